@@ -1,0 +1,69 @@
+// How a heater zone warms and cools. All the joints in a zone share its temperature.
+import ./units { Celsius, Power, Rate, Temperature }
+
+pub data Zone {
+  name: Text,
+  start_temperature: Temperature,
+  warming_rate: Rate,
+  cooling_rate: Rate,
+  warm_power: Power,
+  hold_power: Power,
+  // The lowest maximum among the zone's joints. Its heater is never set higher.
+  max_setpoint: Temperature,
+} where hold_power <= warm_power
+
+// What a heater is told to do. Its thermostat stops it from passing the setpoint.
+pub type Setting =
+  | off
+  | hold(Temperature)  // Stops the zone from cooling below the setpoint, but can't warm it.
+  | warm(Temperature)  // Raises the zone toward the setpoint at its warming rate.
+
+// A heater that's on is charged in full for the minute, even if its thermostat cuts in.
+pub fn Zone.power(self, setting: Setting) -> Power {
+  match setting {
+    :off => 0
+    :hold(_) => @hold_power
+    :warm(_) => @warm_power
+  }
+}
+
+// The temperature after a minute without heat, where `air` is the forecast for that minute's end.
+pub fn Zone.drift(self, now: Temperature, air: Temperature) -> Temperature {
+  // The zone moves toward the air at its cooling rate, and stops when it gets there.
+  claim min(now, air) <= result <= max(now, air)
+  claim max(result - now, now - result) == min(@cooling_rate, max(air - now, now - air))
+
+  if now > air { max(now - @cooling_rate, air) } else { min(now + @cooling_rate, air) }
+}
+
+// The temperature after a minute with the heater at `setting`.
+pub fn Zone.step(self, now: Temperature, air: Temperature, setting: Setting) -> Temperature {
+  // A heater never cools its zone, and never takes it past the setpoint or faster than its rate.
+  claim result >= @drift(now, air)
+  claim result == @drift(now, air) or match setting {
+    :off => false
+    :hold(setpoint) => result <= setpoint and result <= now
+    :warm(setpoint) => result <= setpoint and result <= now + @warming_rate
+  }
+
+  unheated = @drift(now, air)
+  match setting {
+    :off => unheated
+    :hold(setpoint) => max(unheated, min(now, setpoint))
+    :warm(setpoint) => max(unheated, min(now + @warming_rate, setpoint))
+  }
+}
+
+// The lowest temperature from which a minute without heat ends at `goal` or above.
+pub fn Zone.lowest_drifting_to(self, goal: Temperature, air: Temperature) -> Celsius {
+  claim every now: Temperature { (now >= result) == (@drift(now, air) >= goal) }
+
+  if goal > air { goal + @cooling_rate } else { goal - @cooling_rate }
+}
+
+// The highest temperature from which a minute without heat ends at `limit` or below.
+pub fn Zone.highest_drifting_to(self, limit: Temperature, air: Temperature) -> Celsius {
+  claim every now: Temperature { (now <= result) == (@drift(now, air) <= limit) }
+
+  if limit >= air { limit + @cooling_rate } else { limit - @cooling_rate }
+}
