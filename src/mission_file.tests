@@ -1,0 +1,102 @@
+const sample = """
+  \{
+    "power_limit_w": 100, "battery_wh": 2.5,
+    "forecast": [\{"time": "06:00", "air_c": -80}, \{"time": "06:03", "air_c": -79},
+                 \{"time": "08:00", "air_c": -20}],
+    "zones": [
+      \{"name": "arm", "warm_w": 60, "hold_w": 10, "warming_c_per_min": 2,
+       "cooling_c_per_min": 0.5,
+       "joints": [\{"name": "elbow", "min_c": -40, "max_c": 50},
+                  \{"name": "wrist", "min_c": -55, "max_c": 30}]},
+      \{"name": "mast", "warm_w": 20, "hold_w": 4, "warming_c_per_min": 1,
+       "cooling_c_per_min": 0.25, "start_c": -60,
+       "joints": [\{"name": "pan", "min_c": -50, "max_c": 60}]}
+    ],
+    "activities": [
+      \{"name": "Reach", "priority": 1, "minutes": 30, "motor_w": 25.5, "joints": ["elbow", "pan"],
+       "earliest_start": "07:00", "latest_end": "07:45"},
+      \{"name": "Look", "priority": 2, "minutes": 10, "motor_w": 5, "joints": ["pan"]}
+    ]
+  }
+  """
+
+// What the reader says of the sample after one edit.
+fn complaint(original: Str, edited: Str) -> Text {
+  _ = parse(sample.replace(original, edited)) catch e { return e.message }
+  "accepted"
+}
+
+test "the forecast is filled in for every minute" {
+  mission = parse(sample)
+  expect mission.begins.minute == 360 and mission.minutes() == 120
+  expect mission.air[..4] == [-80, -79.667, -79.334, -79] and mission.air[120] == -20
+}
+
+test "limits are read in their units" {
+  expect parse(sample).power_limit == 100 and parse(sample).battery == WattMinutes(150)
+  expect parse(sample.replace(`"battery_wh": 2.5,`, "")).battery is none
+}
+
+test "a zone starts as cold as the air, and its heater respects its most delicate joint" {
+  [arm, mast] = parse(sample).zones else panic("there are two zones")
+  expect arm == Zone {
+    name: "arm",
+    start_temperature: -80,
+    warming_rate: 2,
+    cooling_rate: 0.5,
+    warm_power: 60,
+    hold_power: 10,
+    max_setpoint: 30,
+  }
+
+  expect mast.start_temperature == -60
+}
+
+test "a window counts from the forecast's start, and is all of it by default" {
+  [reach, look] = parse(sample).activities else panic("there are two activities")
+  expect reach == Activity {
+    name: "Reach",
+    priority: 1,
+    minutes: 30,
+    motor_power: 25.5,
+    joints: [
+      Joint { name: "elbow", zone: 0, min: -40, max: 50 },
+      Joint { name: "pan", zone: 1, min: -50, max: 60 },
+    ],
+    earliest_start: 60,
+    latest_end: 105,
+  }
+
+  expect look.earliest_start == 0 and look.latest_end == 120
+}
+
+test "a mistake in the mission is named" {
+  expect complaint("06:03", "06:00") == "the forecast's times must rise, but 06:00 follows 06:00"
+  expect complaint(`"mast"`, `"arm"`) == `two zones are named "arm"`
+  expect complaint(`"wrist"`, `"pan"`) == `two joints are named "pan"`
+  expect complaint(`"Look"`, `"Reach"`) == `two activities are named "Reach"`
+  expect complaint(`["pan"]`, `["tilt"]`) == `activity "Look": no zone has a joint named "tilt"`
+  expect complaint("07:45", "07:29")
+    == `activity "Reach": it takes 30 min, which doesn't fit between 07:00 and 07:29`
+  outside = `activity "Reach": its window must be inside the forecast, which is from 06:00 to 08:00`
+  expect complaint("07:45", "08:01") == outside and complaint("07:00", "05:59") == outside
+}
+
+test "a value that's out of range is named by its place in the file" {
+  expect complaint(`"hold_w": 10`, `"hold_w": 61`) == `"zones[0]": hold_w can't be above warm_w`
+  expect complaint(`"max_c": 30`, `"max_c": -56`)
+    == `"zones[0].joints[1]": min_c can't be above max_c`
+  expect complaint("07:45", "25:00")
+    == `"activities[0].latest_end": must be a time from 00:00 to 24:40`
+  expect complaint(`["pan"]`, "[]") == `"activities[1].joints": needs at least one joint`
+  expect complaint(`"priority": 1`, `"priority": 0`).starts_with(`"activities[0].priority"`)
+  expect complaint("25.5", each("-1", "25.5001", "1e30")).starts_with(`"activities[0].motor_w"`)
+  expect complaint("battery_wh", "batery_wh").contains("batery_wh")
+}
+
+test "a damaged file is read or refused, and never panics" (position: u16, new_byte: u8?) {
+  var source = copy sample.bytes
+  at = Int(position) % source.size
+  if new_byte is some(byte) { source[at] = byte } else { source.truncate(at) }
+  _ = parse(source) catch _ { return }
+}

@@ -1,0 +1,46 @@
+// One day's work for the rover, and the conditions that it has to be done in. Its minutes count
+// from the start of the forecast.
+import ./thermal { Zone }
+import ./units { Minute, Power, Temperature, TimeOfSol, WattMinutes, energy_of }
+
+// `zone` is a position in the mission's zones.
+pub data Joint { name: Text, zone: Size, min: Temperature, max: Temperature } where min <= max
+
+// 1 is the highest.
+pub type Priority = Int where it >= 1
+
+pub data Activity {
+  name: Text,
+  priority: Priority,
+  minutes: Minute,
+  motor_power: Power,
+  joints: List<Joint>,
+  earliest_start: Minute,
+  latest_end: Minute,
+} where minutes >= 1 and earliest_start + minutes <= latest_end
+
+pub data Mission {
+  begins: TimeOfSol,
+  // The air's temperature at the start of each minute, and at the end of the last.
+  air: List<Temperature>,
+  zones: List<Zone>,
+  activities: List<Activity>,
+  power_limit: Power,
+  battery: WattMinutes?,
+} where 2 <= air.size <= units.minutes_per_sol + 1
+
+pub fn Mission.minutes(self) -> Minute { @air.size - 1 }
+
+pub fn Activity.latest_start(self) -> Minute { @latest_end - @minutes }
+
+pub fn Activity.motor_energy(self) -> WattMinutes { energy_of(@motor_power, @minutes) }
+
+pub fn Activity.uses_zone(self, zone: Int) -> Bool { @joints.any(joint => joint.zone == zone) }
+
+pub fn Activity.shares_joint(self, other: Activity) -> Bool {
+  claim result == any ours in @joints {
+    any theirs in other.joints { ours.name == theirs.name }
+  }
+
+  @joints.any(ours => other.joints.any(theirs => ours.name == theirs.name))
+}
