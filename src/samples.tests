@@ -1,0 +1,46 @@
+// A small rover that the tests share, with numbers that are easy to work out by hand.
+import ./missions { Activity, Joint, Mission }
+import ./thermal { Zone }
+import ./units { Minute, Temperature, TimeOfSol }
+
+// From -80, it takes 20 minutes to warm either zone for its joints.
+pub const arm = Zone {
+  name: "arm",
+  start_temperature: -80,
+  warming_rate: 2,
+  cooling_rate: 1,
+  warm_power: 60,
+  hold_power: 10,
+  max_setpoint: 50,
+}
+
+pub const mast = Zone { ..arm, name: "mast" }
+
+pub const elbow = Joint { name: "elbow", zone: 0, min: -40, max: 50 }
+pub const wrist = Joint { name: "wrist", zone: 0, min: -40, max: 50 }
+pub const pan = Joint { name: "pan", zone: 1, min: -40, max: 50 }
+
+// Ten minutes at 20 W, at any time between `from` and `to`.
+pub fn movement(name: Str, priority: Int, joints: [Joint], from: Minute, to: Minute) -> Activity {
+  Activity {
+    name,
+    priority,
+    minutes: 10,
+    motor_power: 20,
+    joints,
+    earliest_start: from,
+    latest_end: to,
+  }
+}
+
+// Five hours at -80, with power to spare.
+pub fn cold_day(activities: [Activity]) -> Mission {
+  Mission {
+    begins: TimeOfSol { minute: 0 },
+    air: List.filled(301, Temperature(-80)),
+    zones: [arm, mast],
+    activities,
+    power_limit: 200,
+    battery: none,
+  }
+}
