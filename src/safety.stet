@@ -1,0 +1,169 @@
+// The rules that make a schedule safe to send to the rover, and a check of them. The check replays
+// the schedule from scratch, and knows nothing of how it was found.
+import ./missions { Activity, Mission }
+import ./schedules { Period, Schedule, milliwatt_minutes, milliwatts_at, temperature_at }
+import ./thermal { Zone }
+import ./units { Minute, Temperature }
+
+pub spec fn is_safe(mission: Mission, schedule: Schedule) -> Bool {
+  schedule.matches(mission)
+    and keeps_windows(mission, schedule)
+    and keeps_joints_apart(mission, schedule)
+    and keeps_heaters_sane(mission, schedule)
+    and keeps_joints_in_range(mission, schedule)
+    and keeps_power_limit(mission, schedule)
+    and keeps_battery(mission, schedule)
+}
+
+// Every joint is in its range from the moment its movement starts to the moment it ends.
+spec fn keeps_joints_in_range(mission: Mission, schedule: Schedule) -> Bool {
+  require schedule.matches(mission)
+
+  every at, activity in mission.activities {
+    if schedule.starts[at] is some(start) {
+      is_in_range(mission, schedule.heaters, activity, start)
+    }
+  }
+}
+
+pub spec fn is_in_range(
+  mission: Mission,
+  heaters: [List<Period>],
+  activity: Activity,
+  start: Minute,
+) -> Bool {
+  require heaters.size == mission.zones.size
+
+  start + activity.minutes <= mission.minutes() and every joint in activity.joints {
+    joint.zone < mission.zones.size and every minute in start..=start + activity.minutes {
+      joint.min
+        <= temperature_at(mission.zones[joint.zone], mission.air, heaters[joint.zone], minute)
+        <= joint.max
+    }
+  }
+}
+
+// Heaters and motors together are within the power limit in every minute.
+spec fn keeps_power_limit(mission: Mission, schedule: Schedule) -> Bool {
+  require schedule.matches(mission)
+
+  every minute in 0..mission.minutes() {
+    milliwatts_at(mission, schedule, minute) <= mission.power_limit.units
+  }
+}
+
+spec fn keeps_battery(mission: Mission, schedule: Schedule) -> Bool {
+  require schedule.matches(mission)
+
+  if mission.battery is some(battery) {
+    milliwatt_minutes(mission, schedule) <= battery.units
+  } else {
+    true
+  }
+}
+
+fn keeps_windows(mission: Mission, schedule: Schedule) -> Bool {
+  require schedule.matches(mission)
+
+  every at, activity in mission.activities {
+    schedule.starts[at] is not some(start)
+      or (activity.earliest_start <= start and start + activity.minutes <= activity.latest_end)
+  }
+}
+
+// Two activities that share a joint don't overlap.
+fn keeps_joints_apart(mission: Mission, schedule: Schedule) -> Bool {
+  require schedule.matches(mission)
+
+  every later, second in mission.activities {
+    every earlier, first in mission.activities[..later] {
+      (schedule.starts[earlier], schedule.starts[later]) is not (some(a), some(b))
+        or a + first.minutes <= b
+        or b + second.minutes <= a
+        or not first.shares_joint(second)
+    }
+  }
+}
+
+// A heater has one setting at a time, only during the day, and never one that's too hot.
+fn keeps_heaters_sane(mission: Mission, schedule: Schedule) -> Bool {
+  require schedule.matches(mission)
+
+  every at, zone in mission.zones { is_sane(zone, schedule.heaters[at], mission.minutes()) }
+}
+
+fn is_sane(zone: Zone, periods: [Period], day_ends: Minute) -> Bool {
+  every at, period in periods {
+    (at == 0 or periods[at - 1].end <= period.start)
+      and period.end <= day_ends
+      and match period.setting {
+        :off => true
+        :hold(setpoint) | :warm(setpoint) => setpoint <= zone.max_setpoint
+      }
+  }
+}
+
+pub type Breach = shape | window | joint_clash | heater | temperature | power | battery
+
+// Returns the first rule that the schedule breaks.
+pub fn find_breach(mission: Mission, schedule: Schedule) -> Breach? {
+  // It accepts every safe schedule, and no other.
+  claim (result is none) == is_safe(mission, schedule)
+
+  if not schedule.matches(mission) { return :shape }
+  if not keeps_windows(mission, schedule) { return :window }
+  if not keeps_joints_apart(mission, schedule) { return :joint_clash }
+  if not keeps_heaters_sane(mission, schedule) { return :heater }
+  if not checks_temperatures(mission, schedule) { return :temperature }
+  if not checks_power(mission, schedule) { return :power }
+  if mission.battery is some(battery) and schedule.energy(mission) > battery { return :battery }
+  none
+}
+
+fn checks_temperatures(mission: Mission, schedule: Schedule) -> Bool {
+  require schedule.matches(mission)
+  claim result == keeps_joints_in_range(mission, schedule)
+
+  replay = Replay.of(mission, schedule)
+  every at, activity in mission.activities {
+    schedule.starts[at] is not some(start) or replay.is_in_range(activity, start)
+  }
+}
+
+fn checks_power(mission: Mission, schedule: Schedule) -> Bool {
+  require schedule.matches(mission)
+  claim result == keeps_power_limit(mission, schedule)
+
+  every minute in 0..mission.minutes() { schedule.power_at(mission, minute) <= mission.power_limit }
+}
+
+// Every zone's temperature through the day.
+pub type Replay { minutes: Minute, zones: List<List<Temperature>> }
+
+pub spec fn Replay.follows(self, mission: Mission, heaters: [List<Period>]) -> Bool {
+  @minutes == mission.minutes()
+    and @zones.size == mission.zones.size
+    and heaters.size == mission.zones.size
+    and every zone in 0..@zones.size {
+      @zones[zone].size == mission.air.size and every minute in 0..mission.air.size {
+        @zones[zone][minute]
+          == temperature_at(mission.zones[zone], mission.air, heaters[zone], minute)
+      }
+    }
+}
+
+pub fn Replay.of(mission: Mission, schedule: Schedule) -> Replay {
+  require schedule.matches(mission)
+  claim result.follows(mission, schedule.heaters)
+
+  zones = List.filled_by(mission.zones.size, zone => schedule.temperatures(mission, zone))
+  Replay { minutes: mission.minutes(), zones }
+}
+
+pub fn Replay.is_in_range(self, activity: Activity, start: Minute) -> Bool {
+  start + activity.minutes <= @minutes and activity.joints.all(joint => {
+    joint.zone < @zones.size and every minute in start..=start + activity.minutes {
+      joint.min <= @zones[joint.zone][minute] <= joint.max
+    }
+  })
+}

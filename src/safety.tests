@@ -1,0 +1,59 @@
+import ./missions { Joint }
+import ./samples { cold_day, elbow, movement, wrist }
+
+const mission = cold_day([
+  movement("Reach", 1, [elbow], 20, 60),
+  movement("Stow", 2, [elbow, wrist], 0, 300),
+  movement("Twist", 3, [wrist], 0, 300),
+])
+
+const warm_up = Period { start: 0, end: 20, setting: :warm(-40) }
+const hold = Period { start: 20, end: 70, setting: :hold(-40) }
+
+fn breach(starts: [Minute?], arm: [Period] = [warm_up, hold], day: Mission = mission) -> Breach? {
+  find_breach(day, Schedule { starts, heaters: [arm, []] })
+}
+
+test "movements may touch, and may overlap if they share no joint" {
+  expect breach([20, 30, 40]) is none
+  expect breach([20, none, 25]) is none
+  expect breach([20, 29, none]) == :joint_clash
+  expect breach([29, 20, none]) == :joint_clash
+}
+
+test "an activity stays in its window" {
+  expect breach([50, none, none]) is none
+  expect breach([each(19, 51), none, none]) == :window
+}
+
+test "a joint is warm from the first moment of its movement to the last" {
+  expect breach([none, each(20, 60), none]) is none
+  expect breach([none, each(19, 61), none]) == :temperature
+}
+
+test "a joint can be too hot" {
+  delicate = cold_day([movement("Peek", 1, [Joint { ..elbow, min: -90, max: -50 }], 0, 300)])
+  expect breach([5], day: delicate) is none
+  expect breach([6], day: delicate) == :temperature
+}
+
+test "heaters and motors count together against the power limit" {
+  expect breach([20, none, 20], day: Mission { ..mission, power_limit: 60 }) is none
+  expect breach([20, none, 20], day: Mission { ..mission, power_limit: 59.999 }) == :power
+  still_warming = [Period { start: 0, end: 30, setting: :warm(-40) }]
+  expect breach([20, none, 20], still_warming, Mission { ..mission, power_limit: 100 }) is none
+  expect breach([20, none, 20], still_warming, Mission { ..mission, power_limit: 99 }) == :power
+}
+
+test "the battery may be emptied, but no more" {
+  expect breach([20, none, none], day: Mission { ..mission, battery: 1900 }) is none
+  expect breach([20, none, none], day: Mission { ..mission, battery: 1899.999 }) == :battery
+}
+
+test "a heater's periods are in order, inside the day, and not too hot" {
+  expect breach([none, none, none], [warm_up, Period { ..hold, start: 19 }]) == :heater
+  expect breach([none, none, none], [Period { ..hold, end: 301 }]) == :heater
+  expect breach([none, none, none], [Period { ..warm_up, setting: :warm(50.001) }]) == :heater
+}
+
+test "a schedule has an entry for each activity" { expect breach([none]) == :shape }
