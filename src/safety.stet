@@ -138,32 +138,41 @@ fn checks_power(mission: Mission, schedule: Schedule) -> Bool {
 }
 
 // Every zone's temperature through the day.
-pub type Replay { minutes: Minute, zones: List<List<Temperature>> }
-
-pub spec fn Replay.follows(self, mission: Mission, heaters: [List<Period>]) -> Bool {
-  @minutes == mission.minutes()
-    and @zones.size == mission.zones.size
-    and heaters.size == mission.zones.size
-    and every zone in 0..@zones.size {
-      @zones[zone].size == mission.air.size and every minute in 0..mission.air.size {
-        @zones[zone][minute]
-          == temperature_at(mission.zones[zone], mission.air, heaters[zone], minute)
-      }
-    }
+pub type Replay {
+  zones: List<List<Temperature>>,
+  pub readonly mission: read Mission,
+  pub readonly heaters: [List<Period>],
 }
+  claim @zones.size == @mission.zones.size and @heaters.size == @zones.size
+  claim every zone in 0..@zones.size {
+    @zones[zone].size == @mission.air.size and every minute in 0..@mission.air.size {
+      @zones[zone][minute]
+        == temperature_at(@mission.zones[zone], @mission.air, @heaters[zone], minute)
+    }
+  }
 
 pub fn Replay.of(mission: Mission, schedule: Schedule) -> Replay {
   require schedule.matches(mission)
-  claim result.follows(mission, schedule.heaters)
+  claim identical(result.mission, mission) and identical(result.heaters, schedule.heaters)
 
-  zones = List.filled_by(mission.zones.size, zone => schedule.temperatures(mission, zone))
-  Replay { minutes: mission.minutes(), zones }
+  Replay {
+    zones: List.filled_by(mission.zones.size, zone => schedule.temperatures(mission, zone)),
+    mission,
+    heaters: schedule.heaters,
+  }
 }
 
 pub fn Replay.is_in_range(self, activity: Activity, start: Minute) -> Bool {
-  start + activity.minutes <= @minutes and activity.joints.all(joint => {
-    joint.zone < @zones.size and every minute in start..=start + activity.minutes {
-      joint.min <= @zones[joint.zone][minute] <= joint.max
+  claim result == is_in_range(@mission, @heaters, activity, start)
+
+  end = start + activity.minutes
+  if end > @mission.minutes() { return false }
+  for joint in activity.joints {
+    if joint.zone >= @zones.size { return false }
+    for minute in start..end + 1 {
+      if not joint.min <= @zones[joint.zone][minute] <= joint.max { return false }
     }
-  })
+  }
+
+  true
 }

@@ -1,0 +1,58 @@
+// The rule that no activity is dropped in favor of a less important one, and a check of it.
+import ./missions { Mission }
+import ./safety { Replay, find_breach, is_safe }
+import ./schedules { Schedule }
+import ./units { Minute }
+
+// The schedule in which `activity` runs at `start`, and all those of lower priority are dropped to
+// make way. The heaters stay as they are.
+pub fn given_slot(mission: Mission, schedule: Schedule, activity: Size, start: Minute) -> Schedule {
+  require schedule.matches(mission) and activity < mission.activities.size
+  claim result.matches(mission) and result.heaters == schedule.heaters
+  claim result.starts[activity] == start
+  claim every at, other in mission.activities {
+    if other.priority > mission.activities[activity].priority {
+      result.starts[at] is none
+    } else {
+      at == activity or result.starts[at] == schedule.starts[at]
+    }
+  }
+
+  priority = mission.activities[activity].priority
+  var starts = List.filled_by(schedule.starts.size, at => {
+    if mission.activities[at].priority > priority { none } else { schedule.starts[at] }
+  })
+
+  starts[activity] = start
+  Schedule { starts, heaters: schedule.heaters }
+}
+
+// Returns a safe schedule that runs a dropped activity at the cost only of lower-priority ones, if
+// the heaters as they're planned allow one.
+pub fn find_slot(mission: Mission, schedule: Schedule, activity: Size) -> Schedule? {
+  require schedule.matches(mission) and activity < mission.activities.size
+  claim if result is some(better) {
+    is_safe(mission, better) and better.starts[activity] is not none
+  }
+
+  claim if result is none {
+    every start: Minute {
+      not is_safe(mission, given_slot(mission, schedule, activity, start))
+    }
+  }
+
+  replay = Replay.of(mission, schedule)
+  for start in 0..units.minutes_per_sol + 1 {
+    invariant every tried in 0..start {
+      not is_safe(mission, given_slot(mission, schedule, activity, tried))
+    }
+
+    // This quick test rules out most starts.
+    if not replay.is_in_range(mission.activities[activity], start) { continue }
+
+    better = given_slot(mission, schedule, activity, start)
+    if find_breach(mission, better) is none { return better }
+  }
+
+  none
+}
