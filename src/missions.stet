@@ -31,6 +31,8 @@ pub data Mission {
 
 pub fn Mission.minutes(self) -> Minute { @air.size - 1 }
 
+pub fn Mission.zone_positions(self) -> List<Int> { List.filled_by(@zones.size, at => at) }
+
 pub fn Activity.latest_start(self) -> Minute { @latest_end - @minutes }
 
 pub fn Activity.motor_energy(self) -> WattMinutes { energy_of(@motor_power, @minutes) }

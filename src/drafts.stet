@@ -1,0 +1,137 @@
+// A schedule in the making. Each change to its movements replans the heaters that it affects, so a
+// draft always keeps every safety rule but the battery's, which is left to the planner.
+import ./corridors { Demand, Trouble }
+import ./heating { Heating, plan_heating }
+import ./missions { Mission }
+import ./schedules { Schedule, setting_at }
+import ./units { Minute, WattMinutes, Watts }
+
+// Why an activity can't start at some minute. A Size is a position in the mission's zones.
+pub type Refusal = joints_busy | motor_power | too_hot(Size) | too_cold(Size) | heater_power
+
+pub type Draft {
+  pub readonly starts: List<Minute?>,
+  pub readonly energy: WattMinutes,
+  heatings: List<Heating>,
+  // The power that's unused in each minute.
+  spare: List<Watts>,
+}
+
+data Stuck { zone: Size, trouble: Trouble }
+
+pub fn Draft.empty(mission: Mission) -> Draft {
+  Draft {
+    starts: List.filled_by(mission.activities.size, _ => none),
+    energy: 0,
+    heatings: List.filled(mission.zones.size, Heating {}),
+    spare: List.filled(mission.minutes(), Watts(mission.power_limit)),
+  }
+}
+
+pub fn Draft.schedule(self) -> Schedule {
+  Schedule { starts: @starts, heaters: @heatings.map(heating => heating.periods) }
+}
+
+// This draft with one more activity. No other movement changes.
+pub fn Draft.adding(self, mission: Mission, at: Size, start: Minute) -> Draft fails Refusal {
+  require @starts[at] is none
+
+  activity = mission.activities[at]
+  end = start + activity.minutes
+  for other_at, other in mission.activities {
+    other_start = @starts[other_at] else continue
+    overlaps = other_start < end and start < other_start + other.minutes
+    if overlaps and other.shares_joint(activity) { fail :joints_busy }
+  }
+
+  var draft = copy self
+  draft.starts[at] = start
+  draft.spend(start, end, activity.motor_power)
+  affected = mission.zone_positions().filter(zone => {
+    activity.uses_zone(zone) or draft.is_heating_in_overload(zone, start, end)
+  })
+
+  for zone in affected { draft.replace_heating(mission, zone, Heating {}) }
+  if draft.spare[start..end].any(spare => spare < 0) { fail :motor_power }
+  draft.heat_in_turn(mission, affected) catch stuck { draft.heat_afresh(mission, stuck.zone) }
+  draft
+}
+
+fn Draft.is_heating_in_overload(self, zone: Size, start: Minute, end: Minute) -> Bool {
+  any minute in start..end {
+    @spare[minute] < 0 and setting_at(@heatings[zone].periods, minute) is not :off
+  }
+}
+
+// Replans every heater. Whenever a zone is left too little power, it gets first pick in the next
+// try. Sharing power among zones is a packing problem, so this can miss a very tight fit.
+fn Draft.heat_afresh(edit self, mission: Mission, first: Size) fails Refusal {
+  var order = mission.zone_positions(), have_led = List<Int>(), leader = first
+  while not have_led.has(leader) {
+    have_led.push(leader)
+    order = [leader] + order.filter(zone => zone != leader)
+    for zone in order { @replace_heating(mission, zone, Heating {}) }
+    @heat_in_turn(mission, order) catch stuck {
+      if stuck.zone != leader {
+        leader = stuck.zone
+        continue
+      }
+
+      match stuck.trouble {
+        :too_hot => fail :too_hot(leader)
+        :too_cold => fail :too_cold(leader)
+      }
+    }
+
+    return
+  }
+
+  fail :heater_power
+}
+
+// Gives each of these unheated zones what it needs from the power that those before it have left.
+fn Draft.heat_in_turn(edit self, mission: Mission, zones: [Int]) fails Stuck {
+  for zone in zones {
+    heating = plan_heating(
+      mission.zones[zone],
+      mission.air,
+      @spare,
+      @demands(mission, zone),
+    ) catch trouble {
+      fail Stuck { zone, trouble }
+    }
+
+    @replace_heating(mission, zone, heating)
+  }
+}
+
+fn Draft.demands(self, mission: Mission, zone: Size) -> List<Demand> {
+  var demands = List<Demand>()
+  for at, activity in mission.activities {
+    start = @starts[at] else continue
+    for joint in activity.joints {
+      if joint.zone != zone { continue }
+      demands.push(Demand { start, end: start + activity.minutes, min: joint.min, max: joint.max })
+    }
+  }
+
+  demands
+}
+
+fn Draft.replace_heating(edit self, mission: Mission, zone: Size, take heating: Heating) {
+  heater = mission.zones[zone]
+  for period in heating.periods {
+    @spend(period.start, period.end, heater.power(period.setting))
+  }
+
+  previous = replace(edit @heatings[zone], heating)
+  for period in previous.periods {
+    @spend(period.start, period.end, -heater.power(period.setting))
+  }
+}
+
+// A negative `power` gives it back.
+fn Draft.spend(edit self, start: Minute, end: Minute, power: Watts) {
+  for edit spare in @spare[start..end] { spare -= power }
+  @energy += units.energy_of(power, end - start)
+}

@@ -1,0 +1,63 @@
+import ./missions { Activity, Joint }
+import ./safety { find_breach }
+import ./samples { arm, cold_day, elbow, mast, movement, pan }
+import ./schedules { Period }
+import ./thermal { Zone }
+
+const reach = movement("Reach", 1, [elbow], 0, 300)
+const look = movement("Look", 2, [pan], 0, 300)
+
+fn limited_to(power_limit: Watts, activities: [Activity]) -> Mission {
+  Mission { ..cold_day(activities), power_limit }
+}
+
+// Adds the mission's activities at these starts, and checks the outcome by replaying it.
+fn drafted(mission: Mission, starts: [Minute]) -> Draft {
+  var draft = Draft.empty(mission)
+  for at, start in starts { draft = draft.adding(mission, at, start) }
+  expect find_breach(mission, draft.schedule()) is none
+  expect draft.energy == draft.schedule().energy(mission)
+  draft
+}
+
+test "movements that follow each other share one warm-up" {
+  draft = drafted(cold_day([reach, reach]), [100, 110])
+  expect draft.schedule().heaters[0] == [
+    Period { start: 80, end: 100, setting: :warm(-40) },
+    Period { start: 100, end: 120, setting: :hold(-40) },
+  ]
+}
+
+test "a joint does one thing at a time" {
+  expect drafted(cold_day([reach, reach]), [100, each(91, 109)]) fails :joints_busy
+}
+
+test "zones take turns to warm up if there isn't power for both" {
+  draft = drafted(limited_to(70, [reach, look]), [100, 100])
+  expect draft.schedule().heaters.map(periods => periods[0].start) == [80, 60]
+}
+
+test "a heater makes way for another zone's motors" {
+  hardy = Activity { ..look, joints: [Joint { ..pan, min: -80 }] }
+  draft = drafted(limited_to(70, [reach, hardy]), [100, 90])
+  expect draft.schedule().heaters[0][0] == Period { start: 70, end: 90, setting: :warm(-40) }
+}
+
+test "a zone that can't warm up early gets first pick of the power" {
+  // The mast can't be warmed beyond -40 and left to cool, but the arm can.
+  mission = Mission {
+    ..limited_to(60, [reach, look]),
+    zones: [arm, Zone { ..mast, max_setpoint: -40 }],
+  }
+
+  draft = drafted(mission, [100, 100])
+  expect draft.schedule().heaters[0][0] == Period { start: 50, end: 80, setting: :warm(-20) }
+}
+
+test "each refusal gives its cause" {
+  expect drafted(limited_to(19, [reach]), [100]) fails :motor_power
+  expect drafted(limited_to(59, [reach]), [100]) fails :too_cold(0)
+  expect drafted(limited_to(70, [reach, look]), [30, 30]) fails :heater_power
+  frail = Activity { ..look, joints: [Joint { ..pan, min: -100, max: -90 }] }
+  expect drafted(cold_day([frail]), [100]) fails :too_hot(1)
+}
