@@ -33,6 +33,15 @@ pub fn Mission.minutes(self) -> Minute { @air.size - 1 }
 
 pub fn Mission.zone_positions(self) -> List<Int> { List.filled_by(@zones.size, at => at) }
 
+// The activities' positions, most important first. Those that tie stay in the file's order.
+pub fn Mission.by_priority(self) -> List<Int> {
+  List.filled_by(@activities.size, at => at).sorted_by(at => @activities[at].priority)
+}
+
+pub fn Mission.can_afford(self, energy: WattMinutes) -> Bool {
+  @battery is not some(battery) or energy <= battery
+}
+
 pub fn Activity.latest_start(self) -> Minute { @latest_end - @minutes }
 
 pub fn Activity.motor_energy(self) -> WattMinutes { energy_of(@motor_power, @minutes) }

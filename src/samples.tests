@@ -44,3 +44,10 @@ pub fn cold_day(activities: [Activity]) -> Mission {
     battery: none,
   }
 }
+
+// The air warms by half a degree a minute until minute 200, where it's `peak`, and then cools.
+pub fn day_peaking_at(peak: Temperature, activities: [Activity]) -> Mission {
+  air: List<Temperature> = List.filled_by(301, at => peak - Temperature(0.5) * (at - 200).abs())
+  zones = [arm, mast].map(zone => Zone { ..zone, start_temperature: air[0] })
+  Mission { ..cold_day(activities), air, zones }
+}
