@@ -1,0 +1,150 @@
+// Prints a plan for the people who'll run it.
+import unicode
+import ./planner { Plan }
+import ./schedules { Period }
+import ./units { Celsius, Minute, Temperature, TimeOfSol, WattMinutes, Watts, energy_of }
+
+pub fn render(plan: Plan) -> Text {
+  [section("TIMELINE", timeline(plan)), section("ENERGY BUDGET", budget(plan))].join("\n")
+}
+
+fn section(title: Str, body: Str) -> Text {
+  var text = "{title}\n"
+  for line in body.lines() { text.add("  {line}\n") }
+  text
+}
+
+// One line of the timeline.
+type Event { start: Minute, end: Minute, action: Text, subject: Text, power: Watts, note: Text }
+
+fn timeline(plan: Plan) -> Text {
+  temperatures =
+    plan.mission.zone_positions().map(zone => plan.schedule.temperatures(plan.mission, zone))
+  var events = List<Event>()
+  for zone, periods in plan.schedule.heaters {
+    for period in periods {
+      events.push(heater_event(plan, zone, period, temperatures[zone]))
+    }
+  }
+
+  for at, start in plan.schedule.starts {
+    if start is some(minute) { events.push(movement_event(plan, at, minute, temperatures)) }
+  }
+
+  if events.is_empty() { return "Nothing runs." }
+
+  var rows: List<List<Text>> = [["Start", "End", "Do", "What", "W", "Wh", "Temperature (°C)"]]
+  for event in events.sorted_by(event => event.start) {
+    rows.push([
+      clock(plan, event.start),
+      clock(plan, event.end),
+      event.action,
+      event.subject,
+      watts(event.power),
+      watt_hours(energy_of(event.power, event.end - event.start)),
+      event.note,
+    ])
+  }
+
+  unicode.format_table(rows, [:left, :left, :left, :left, :right, :right])
+}
+
+fn heater_event(plan: Plan, at: Size, period: Period, temperatures: [Temperature]) -> Event {
+  zone = plan.mission.zones[at]
+
+  // A setpoint is a command, so it's printed exactly.
+  note = match period.setting {
+    :off => ""
+    :hold(setpoint) => "at {exact(setpoint)}"
+    :warm(setpoint) => "from {degrees(temperatures[period.start])} to {exact(setpoint)}"
+  }
+
+  action = match period.setting {
+    :off => "off"
+    :hold(_) => "hold"
+    :warm(_) => "warm"
+  }
+
+  power = zone.power(period.setting)
+  Event { start: period.start, end: period.end, action, subject: zone.name, power, note }
+}
+
+fn movement_event(plan: Plan, at: Size, start: Minute, temperatures: [List<Temperature>]) -> Event {
+  activity = plan.mission.activities[at]
+  end = start + activity.minutes
+  var ranges = List<Text>()
+  for position, zone in plan.mission.zones {
+    if not activity.uses_zone(position) { continue }
+    during = temperatures[position][start..=end].sorted()
+    (low, high) = (degrees(during[0]), degrees(during[activity.minutes]))
+    ranges.push(if low == high { "{zone.name} {low}" } else { "{zone.name} {low} to {high}" })
+  }
+
+  Event {
+    start,
+    end,
+    action: "MOVE",
+    subject: activity.name,
+    power: activity.motor_power,
+    note: ranges.join(", "),
+  }
+}
+
+fn budget(plan: Plan) -> Text {
+  (mission, schedule) = (plan.mission, plan.schedule)
+  var rows = List<List<Text>>()
+  for at, zone in mission.zones {
+    heat = schedule.heaters[at].sum(
+      period => energy_of(zone.power(period.setting), period.end - period.start)
+    )
+    rows.push(energy_row("Heating {zone.name}", heat))
+  }
+
+  var motors: WattMinutes = 0
+  for at, activity in mission.activities {
+    if schedule.starts[at] is not none { motors += activity.motor_energy() }
+  }
+
+  total = schedule.energy(mission)
+  rows.extend([energy_row("Motors", motors), energy_row("Total", total)])
+  if mission.battery is some(battery) {
+    rows.push(energy_row("Battery left", battery - total, " of {watt_hours(battery)}"))
+  }
+
+  rows.push(peak_row(plan))
+  unicode.format_table(rows, [:left, :right])
+}
+
+fn energy_row(label: Str, energy: WattMinutes, remark: Str = "") -> List<Text> {
+  [label, watt_hours(energy), "Wh{remark}"]
+}
+
+fn peak_row(plan: Plan) -> List<Text> {
+  var peak: Watts = 0
+  for minute in 0..plan.mission.minutes() {
+    peak = max(peak, plan.schedule.power_at(plan.mission, minute))
+  }
+
+  ["Peak power", watts(peak), "W of {watts(plan.mission.power_limit)}"]
+}
+
+fn clock(plan: Plan, minute: Minute) -> Text {
+  "{TimeOfSol { minute: plan.mission.begins.minute + minute }}"
+}
+
+fn exact(temperature: Celsius) -> Text { temperature.text().without_trailing_zeros() }
+
+fn watts(power: Watts) -> Text { power.text().without_trailing_zeros() }
+
+type Tenths = Decimal(1)
+type Hundredths = Decimal(2)
+
+fn degrees(temperature: Celsius) -> Text {
+  rounded = Tenths.from_decimal(temperature, :half_even) else panic("rounding can't overflow")
+  rounded.text().without_trailing_zeros()
+}
+
+fn watt_hours(energy: WattMinutes) -> Text {
+  rounded = Hundredths.from_ratio(energy.units, 60_000, :half_up) else panic("it only shrinks")
+  rounded.text()
+}
