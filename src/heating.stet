@@ -1,4 +1,5 @@
-// Plans one zone's heater. It heats as late and as little as the zone's corridor allows.
+// Plans one zone's heater. Before each movement, it either lets the zone cool and warms it as late
+// as its corridor allows, or keeps it heated, whichever takes less energy.
 import ./corridors { Corridor, Demand }
 import ./schedules { Period }
 import ./thermal { Setting, Zone }
@@ -10,15 +11,17 @@ pub data Heating { periods: List<Period> = [], energy: WattMinutes = 0 }
 // at all would meet the demands.
 pub fn plan_heating(zone: Zone, air: [Temperature], spare: [Watts], demands: [Demand]) -> Heating {
   heater = Heater { zone, air, spare, corridor: Corridor.of(zone, air, spare, demands) }
-  var heating = Heating {}, now = zone.start_temperature
-  for minute in 0..heater.corridor.floors.size - 1 {
-    setting = heater.least_setting(minute, now)
-    heating.add(zone, minute, setting)
-    now = zone.step(now, air[minute + 1], setting)
+  var run = Run { now: zone.start_temperature }
+  for demand in demands.sorted_by(demand => demand.start) {
+    if run.minute < demand.start { run = heater.cross_gap(run, demand.start) }
+    while run.minute < demand.end { heater.advance(edit run, heater.least_setting(run)) }
   }
 
-  heating
+  run.heating
 }
+
+// The heating so far, and the temperature that it leaves the zone at.
+type Run { minute: Minute = 0, now: Temperature, heating: Heating = Heating {} }
 
 fn Heating.add(edit self, zone: Zone, minute: Minute, setting: Setting) {
   if setting is :off { return }
@@ -32,14 +35,57 @@ fn Heating.add(edit self, zone: Zone, minute: Minute, setting: Setting) {
 
 type Heater { zone: read Zone, air: [Temperature], spare: [Watts], corridor: Corridor }
 
+fn Heater.advance(self, edit run: Run, setting: Setting) {
+  run.heating.add(@zone, run.minute, setting)
+  run.minute += 1
+  run.now = @zone.step(run.now, @air[run.minute], setting)
+}
+
+// Carries a run on to `end`, where a movement starts, in the cheaper of the two ways.
+fn Heater.cross_gap(self, run: Run, end: Minute) -> Run {
+  goal = @corridor.floors[end]
+  var cooled = copy run, falls_short_at = run.minute
+  while cooled.minute < end {
+    was_warm = cooled.now >= goal
+    @advance(edit cooled, @least_setting(cooled))
+    if was_warm and cooled.now < goal { falls_short_at = cooled.minute - 1 }
+  }
+
+  // Holding starts when the zone last gets too cold, since the sun may do the job until then.
+  var kept = copy run
+  while kept.minute < end and kept.heating.energy < cooled.heating.energy {
+    is_keeping = kept.minute >= falls_short_at
+    @advance(
+      edit kept,
+      if is_keeping { @keeping_setting(kept, goal) } else { @least_setting(kept) },
+    )
+  }
+
+  if kept.heating.energy < cooled.heating.energy { kept } else { cooled }
+}
+
+// The setting that keeps the warmth that the zone has, up to `goal`, wherever that's allowed.
+fn Heater.keeping_setting(self, run: Run, goal: Temperature) -> Setting {
+  (minute, level) = (run.minute, min(run.now, goal))
+  is_useful =
+    level > @zone.drift(run.now, @air[minute + 1]) and level >= @corridor.floors[minute + 1]
+  is_allowed = level <= @highest_setpoint(minute) and @spare[minute] >= @zone.hold_power
+  if is_useful and is_allowed { :hold(level) } else { @least_setting(run) }
+}
+
 // The setting that just keeps a zone that's inside its corridor from falling out of it.
-fn Heater.least_setting(self, minute: Minute, now: Temperature) -> Setting {
+fn Heater.least_setting(self, run: Run) -> Setting {
+  (minute, now) = (run.minute, run.now)
   floor = @corridor.floors[minute + 1]
   if @zone.drift(now, @air[minute + 1]) >= floor { return :off }
 
   // Aiming at the top of the floor's climb makes a whole warm-up one period with one setpoint.
-  top = min(@top_of_climb(minute + 1), min(@corridor.ceilings[minute + 1], @zone.max_setpoint))
+  top = min(@top_of_climb(minute + 1), @highest_setpoint(minute))
   if now < top and @spare[minute] >= @zone.warm_power { :warm(top) } else { :hold(floor) }
+}
+
+fn Heater.highest_setpoint(self, minute: Minute) -> Temperature {
+  min(@corridor.ceilings[minute + 1], @zone.max_setpoint)
 }
 
 fn Heater.top_of_climb(self, from: Minute) -> Temperature {

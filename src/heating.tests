@@ -28,6 +28,32 @@ test "no heat is used if the air is warm enough, or nothing moves" {
   expect plan_heating(arm, cold_air, plenty, []) == Heating {}
 }
 
+test "a zone is kept heated through a gap until that costs as much as a new warm-up" {
+  // A warm-up takes 1,200 watt-minutes, and so does holding for 120 minutes.
+  expect plan_heating(arm, cold_air, plenty, [needs(20, 30), needs(149, 159)]).periods
+    == [period(0, 20, :warm(-40)), period(20, 159, :hold(-40))]
+  expect plan_heating(arm, cold_air, plenty, [needs(150, 160), needs(20, 30)]).periods == [
+    period(0, 20, :warm(-40)),
+    period(20, 30, :hold(-40)),
+    period(130, 150, :warm(-40)),
+    period(150, 160, :hold(-40)),
+  ]
+}
+
+test "the afternoon's warmth is kept for an evening movement" {
+  air: List<Temperature> = List.filled_by(301, at => Temperature(max(-30 - (at - 100).abs(), -80)))
+  expect plan_heating(arm, air, plenty, [needs(150, 160)]).periods == [period(110, 160, :hold(-40))]
+}
+
+test "a zone is held, and then warmed further for a joint that needs more" {
+  expect plan_heating(arm, cold_air, plenty, [needs(20, 30), needs(60, 70, min: -30)]).periods == [
+    period(0, 20, :warm(-40)),
+    period(20, 55, :hold(-40)),
+    period(55, 60, :warm(-30)),
+    period(60, 70, :hold(-30)),
+  ]
+}
+
 test "a zone is warmed early if the power is needed just before it moves" {
   expect plan_heating(arm, cold_air, squeezed(90, 100, 10), [needs(100, 110)]).periods
     == [period(70, 90, :warm(-40)), period(90, 110, :hold(-40))]
