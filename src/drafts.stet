@@ -6,8 +6,13 @@ import ./missions { Mission }
 import ./schedules { Schedule, setting_at }
 import ./units { Minute, WattMinutes, Watts }
 
-// Why an activity can't start at some minute. A Size is a position in the mission's zones.
-pub type Refusal = joints_busy | motor_power | too_hot(Size) | too_cold(Size) | heater_power
+// Why an activity can't start at some minute.
+pub type Refusal =
+  | joints_busy(activity: Size)
+  | motor_power
+  | too_hot(zone: Size)
+  | too_cold(zone: Size)
+  | heater_power
 
 pub type Draft {
   pub readonly starts: List<Minute?>,
@@ -41,7 +46,7 @@ pub fn Draft.adding(self, mission: Mission, at: Size, start: Minute) -> Draft fa
   for other_at, other in mission.activities {
     other_start = @starts[other_at] else continue
     overlaps = other_start < end and start < other_start + other.minutes
-    if overlaps and other.shares_joint(activity) { fail :joints_busy }
+    if overlaps and other.shares_joint(activity) { fail :joints_busy(other_at) }
   }
 
   var draft = copy self
@@ -55,6 +60,34 @@ pub fn Draft.adding(self, mission: Mission, at: Size, start: Minute) -> Draft fa
   if draft.spare[start..end].any(spare => spare < 0) { fail :motor_power }
   draft.heat_in_turn(mission, affected) catch stuck { draft.heat_afresh(mission, stuck.zone) }
   draft
+}
+
+// This draft without some of its activities, or the heat that only they needed. It never takes more
+// energy than it did with them.
+pub fn Draft.without(self, mission: Mission, removed: [Int]) -> Draft {
+  var draft = copy self
+  for at in removed {
+    start = draft.starts[at] else continue
+    activity = mission.activities[at]
+    draft.starts[at] = none
+    draft.spend(start, start + activity.minutes, -activity.motor_power)
+  }
+
+  for zone in mission.zone_positions() {
+    if removed.any(at => @starts[at] is not none and mission.activities[at].uses_zone(zone)) {
+      draft.trim(mission, zone)
+    }
+  }
+
+  draft
+}
+
+// Replans one zone's heater, if that saves energy.
+fn Draft.trim(edit self, mission: Mission, zone: Size) {
+  previous = copy @heatings[zone]
+  @replace_heating(mission, zone, Heating {})
+  @heat_in_turn(mission, [zone]) catch _ { panic("the zone had a heating, so one is found") }
+  if previous.energy < @heatings[zone].energy { @replace_heating(mission, zone, previous) }
 }
 
 fn Draft.is_heating_in_overload(self, zone: Size, start: Minute, end: Minute) -> Bool {

@@ -29,7 +29,7 @@ test "movements that follow each other share one warm-up" {
 }
 
 test "a joint does one thing at a time" {
-  expect drafted(cold_day([reach, reach]), [100, each(91, 109)]) fails :joints_busy
+  expect drafted(cold_day([reach, reach]), [100, each(91, 109)]) fails :joints_busy(0)
 }
 
 test "zones take turns to warm up if there isn't power for both" {
@@ -60,4 +60,9 @@ test "each refusal gives its cause" {
   expect drafted(limited_to(70, [reach, look]), [30, 30]) fails :heater_power
   frail = Activity { ..look, joints: [Joint { ..pan, min: -100, max: -90 }] }
   expect drafted(cold_day([frail]), [100]) fails :too_hot(1)
+}
+
+test "removing an activity removes the heat that only it needed" {
+  mission = cold_day([reach, look, reach])
+  expect drafted(mission, [100, 100, 130]).without(mission, [1, 2]) == drafted(mission, [100])
 }

@@ -32,6 +32,9 @@ const morning_plan = """
     Battery left   4.92  Wh of 30.00
     Peak power       60  W of 100
 
+  DROPPED
+    None.
+
   """
 
 fn with_tool(scene: fn()) {
@@ -42,6 +45,28 @@ test "a mission is read from a file or from standard input" with scenarios {
   with_tool(() => {
     expect run_command("morning.json") == CommandResult { stdout: morning_plan }
     expect run_command("-", input: morning) == CommandResult { stdout: morning_plan }
+  })
+}
+
+// The lines under DROPPED, after one edit to the mission.
+fn dropped_after(original: Str, edited: Str) -> List<Text> {
+  printed = run_command("-", input: morning.replace(original, edited)).stdout
+  (printed.cut_text("DROPPED\n").1 else panic("it has that section")).lines()
+    .map(line => Text(line))
+}
+
+test "a dropped activity is listed with the reason" with scenarios {
+  with_tool(() => {
+    expect dropped_after(`"battery_wh": 30`, `"battery_wh": 25`)
+      == ["  Activity  Priority  Why", "  Reach            1  the battery is 0.09 Wh short"]
+    expect dropped_after("20.5", "101")[1].ends_with("  motors would pass the power limit")
+    expect dropped_after(`"warm_w": 60`, `"warm_w": 101`)[1]
+      .ends_with("  arm can't be warmed into range")
+    expect dropped_after(`-40, "max_c": 50`, `-99, "max_c": -90`)[1].ends_with("  arm is too hot")
+
+    sweep = `{"name": "Sweep", "priority": 2, "minutes": 70, "motor_w": 1, "joints": ["elbow"]},`
+    expect dropped_after(`"activities": [`, `"activities": [` + sweep)[1]
+      == "  Sweep            2  its joints are busy with Reach"
   })
 }
 

@@ -38,6 +38,11 @@ pub fn Mission.by_priority(self) -> List<Int> {
   List.filled_by(@activities.size, at => at).sorted_by(at => @activities[at].priority)
 }
 
+// Those of strictly lower priority than one activity, in the same order.
+pub fn Mission.outranked_by(self, at: Size) -> List<Int> {
+  @by_priority().filter(other => @activities[other].priority > @activities[at].priority)
+}
+
 pub fn Mission.can_afford(self, energy: WattMinutes) -> Bool {
   @battery is not some(battery) or energy <= battery
 }

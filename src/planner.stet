@@ -1,23 +1,36 @@
 // Decides which activities run. It takes them in order of priority, and keeps each one that fits.
+import ./appeals { Dropped }
 import ./drafts { Draft }
 import ./missions { Mission }
 import ./placing
 import ./safety { find_breach, is_safe }
 import ./schedules { Schedule }
 
-pub type Plan { pub readonly mission: Mission, pub readonly schedule: Schedule }
+pub type Plan {
+  pub readonly mission: Mission,
+  pub readonly schedule: Schedule,
+  pub readonly dropped: List<Dropped>,
+}
   claim is_safe(@mission, @schedule)
 
 pub fn make_plan(mission: Mission) -> Plan {
   claim identical(result.mission, mission)
 
-  draft = fill(mission, Draft.empty(mission), mission.by_priority())
-  schedule = draft.schedule()
-  if find_breach(mission, schedule) is some(breach) {
-    panic("the planner broke the {breach.name} rule")
-  }
+  var draft = Draft.empty(mission), waiting = mission.by_priority()
 
-  Plan { mission, schedule }
+  // Each new round keeps one more activity at the cost only of lesser ones, so the rounds end.
+  loop {
+    draft = fill(mission, draft, waiting)
+    schedule = draft.schedule()
+    if find_breach(mission, schedule) is some(breach) {
+      panic("the planner broke the {breach.name} rule")
+    }
+
+    match appeals.hear_all(mission, draft) {
+      :granted(at, fairer) => (draft, waiting) = (fairer, mission.outranked_by(at))
+      :refused(dropped) => return Plan { mission, schedule, dropped }
+    }
+  }
 }
 
 // Adds as many of the waiting activities as will fit, in their order.

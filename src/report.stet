@@ -1,11 +1,19 @@
 // Prints a plan for the people who'll run it.
 import unicode
+import ./appeals { Reason }
+import ./missions { Mission }
 import ./planner { Plan }
 import ./schedules { Period }
 import ./units { Celsius, Minute, Temperature, TimeOfSol, WattMinutes, Watts, energy_of }
 
 pub fn render(plan: Plan) -> Text {
-  [section("TIMELINE", timeline(plan)), section("ENERGY BUDGET", budget(plan))].join("\n")
+  sections = [
+    section("TIMELINE", timeline(plan)),
+    section("ENERGY BUDGET", budget(plan)),
+    section("DROPPED", dropped(plan)),
+  ]
+
+  sections.join("\n")
 }
 
 fn section(title: Str, body: Str) -> Text {
@@ -128,6 +136,39 @@ fn peak_row(plan: Plan) -> List<Text> {
   ["Peak power", watts(peak), "W of {watts(plan.mission.power_limit)}"]
 }
 
+fn dropped(plan: Plan) -> Text {
+  if plan.dropped.is_empty() { return "None." }
+
+  var rows: List<List<Text>> = [["Activity", "Priority", "Why"]]
+  for loss in plan.dropped {
+    activity = plan.mission.activities[loss.activity]
+    rows.push([activity.name, "{activity.priority}", explain(plan.mission, loss.reason)])
+  }
+
+  unicode.format_table(rows, [:left, :right])
+}
+
+fn explain(mission: Mission, reason: Reason) -> Text {
+  match reason {
+    :battery(shortfall) => "the battery is {watt_hours(shortfall, :up)} Wh short"
+    :blocked(refusals) => {
+      var rivals = List<Text>(), causes = List<Text>()
+      for refusal in refusals {
+        match refusal {
+          :joints_busy(rival) => rivals.push(mission.activities[rival].name)
+          :motor_power => causes.push("motors would pass the power limit")
+          :too_hot(zone) => causes.push("{mission.zones[zone].name} is too hot")
+          :too_cold(zone) => causes.push("{mission.zones[zone].name} can't be warmed into range")
+          :heater_power => causes.push("there's too little power for all the heaters")
+        }
+      }
+
+      if not rivals.is_empty() { causes.push("its joints are busy with {rivals.join(", ")}") }
+      causes.join("; at other times, ")
+    }
+  }
+}
+
 fn clock(plan: Plan, minute: Minute) -> Text {
   "{TimeOfSol { minute: plan.mission.begins.minute + minute }}"
 }
@@ -144,7 +185,7 @@ fn degrees(temperature: Celsius) -> Text {
   rounded.text().without_trailing_zeros()
 }
 
-fn watt_hours(energy: WattMinutes) -> Text {
-  rounded = Hundredths.from_ratio(energy.units, 60_000, :half_up) else panic("it only shrinks")
+fn watt_hours(energy: WattMinutes, rounding: Round = :half_up) -> Text {
+  rounded = Hundredths.from_ratio(energy.units, 60_000, rounding) else panic("it only shrinks")
   rounded.text()
 }

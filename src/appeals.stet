@@ -1,0 +1,49 @@
+// Gives each dropped activity a second hearing, at every start in its window, with all the
+// lower-priority activities out of the way and the heaters replanned for it.
+import ./drafts { Draft, Refusal }
+import ./missions { Mission }
+import ./units { WattMinutes }
+
+pub data Dropped { activity: Size, reason: Reason }
+
+pub type Reason =
+  | battery(shortfall: WattMinutes)  // At the start where it would cost least.
+  | blocked(List<Refusal>)           // Each thing that rules out some of its starts.
+
+pub type Outcome =
+  | granted(activity: Size, Draft)  // This draft has that activity, and none that it outranks.
+  | refused(List<Dropped>)
+
+// Stops at the most important activity that can run after all.
+pub fn hear_all(mission: Mission, draft: Draft) -> Outcome {
+  var dropped = List<Dropped>()
+  for activity in mission.by_priority() {
+    if draft.starts[activity] is not none { continue }
+    fairer = hear(mission, draft, activity) catch reason {
+      dropped.push(Dropped { activity, reason })
+      continue
+    }
+
+    return :granted(activity, fairer)
+  }
+
+  :refused(dropped)
+}
+
+fn hear(mission: Mission, draft: Draft, at: Size) -> Draft fails Reason {
+  activity = mission.activities[at]
+  cleared = draft.without(mission, mission.outranked_by(at))
+  var refusals = List<Refusal>(), energies = List<WattMinutes>()
+  for start in activity.earliest_start..=activity.latest_start() {
+    fairer = cleared.adding(mission, at, start) catch refusal {
+      refusals.push_unique(refusal)
+      continue
+    }
+
+    if mission.can_afford(fairer.energy) { return fairer }
+    energies.push(fairer.energy)
+  }
+
+  (some(least), some(battery)) = (energies.min(), mission.battery) else fail :blocked(refusals)
+  fail :battery(least - battery)
+}
