@@ -33,6 +33,23 @@ pub fn Draft.empty(mission: Mission) -> Draft {
   }
 }
 
+// A draft of a safe schedule, without any heat that it wastes.
+pub fn Draft.of(mission: Mission, schedule: Schedule) -> Draft {
+  var draft = Draft { ..Draft.empty(mission), starts: schedule.starts }
+  for at, activity in mission.activities {
+    start = schedule.starts[at] else continue
+    draft.spend(start, start + activity.minutes, activity.motor_power)
+  }
+
+  for at, periods in schedule.heaters {
+    energy = periods.sum(period => period.energy(mission.zones[at]))
+    draft.replace_heating(mission, at, Heating { periods, energy })
+  }
+
+  for zone in mission.zone_positions() { draft.trim(mission, zone) }
+  draft
+}
+
 pub fn Draft.schedule(self) -> Schedule {
   Schedule { starts: @starts, heaters: @heatings.map(heating => heating.periods) }
 }

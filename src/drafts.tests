@@ -66,3 +66,9 @@ test "removing an activity removes the heat that only it needed" {
   mission = cold_day([reach, look, reach])
   expect drafted(mission, [100, 100, 130]).without(mission, [1, 2]) == drafted(mission, [100])
 }
+
+test "a draft of a schedule leaves out the heat that nothing needs" {
+  mission = cold_day([reach, look])
+  wasteful = Schedule { ..drafted(mission, [100, 100]).schedule(), starts: [100, none] }
+  expect Draft.of(mission, wasteful) == drafted(mission, [100])
+}

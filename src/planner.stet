@@ -3,6 +3,7 @@ import ./appeals { Dropped }
 import ./drafts { Draft }
 import ./missions { Mission }
 import ./placing
+import ./priorities { find_wronged, is_fair }
 import ./safety { find_breach, is_safe }
 import ./schedules { Schedule }
 
@@ -12,6 +13,7 @@ pub type Plan {
   pub readonly dropped: List<Dropped>,
 }
   claim is_safe(@mission, @schedule)
+  claim is_fair(@mission, @schedule)
 
 pub fn make_plan(mission: Mission) -> Plan {
   claim identical(result.mission, mission)
@@ -28,7 +30,13 @@ pub fn make_plan(mission: Mission) -> Plan {
 
     match appeals.hear_all(mission, draft) {
       :granted(at, fairer) => (draft, waiting) = (fairer, mission.outranked_by(at))
-      :refused(dropped) => return Plan { mission, schedule, dropped }
+      :refused(dropped) => {
+        // The heaters of the finished schedule may happen to serve an activity that an appeal's
+        // replanning can't.
+        wronged = find_wronged(mission, schedule) else return Plan { mission, schedule, dropped }
+        draft = Draft.of(mission, wronged.remedy)
+        waiting = mission.outranked_by(wronged.activity)
+      }
     }
   }
 }

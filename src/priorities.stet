@@ -27,9 +27,34 @@ pub fn given_slot(mission: Mission, schedule: Schedule, activity: Size, start: M
   Schedule { starts, heaters: schedule.heaters }
 }
 
+// No dropped activity could run safely at any start, even if all those of lower priority made way.
+pub spec fn is_fair(mission: Mission, schedule: Schedule) -> Bool {
+  schedule.matches(mission) and every activity in 0..mission.activities.size {
+    schedule.starts[activity] is not none or every start: Minute {
+      not is_safe(mission, given_slot(mission, schedule, activity, start))
+    }
+  }
+}
+
+// A dropped activity that could have run, and a schedule in which it does.
+pub data Wronged { activity: Size, remedy: Schedule }
+
+pub fn find_wronged(mission: Mission, schedule: Schedule) -> Wronged? {
+  require schedule.matches(mission)
+  claim if result is none { is_fair(mission, schedule) }
+
+  for activity, start in schedule.starts {
+    if start is none and find_slot(mission, schedule, activity) is some(remedy) {
+      return Wronged { activity, remedy }
+    }
+  }
+
+  none
+}
+
 // Returns a safe schedule that runs a dropped activity at the cost only of lower-priority ones, if
 // the heaters as they're planned allow one.
-pub fn find_slot(mission: Mission, schedule: Schedule, activity: Size) -> Schedule? {
+fn find_slot(mission: Mission, schedule: Schedule, activity: Size) -> Schedule? {
   require schedule.matches(mission) and activity < mission.activities.size
   claim if result is some(better) {
     is_safe(mission, better) and better.starts[activity] is not none

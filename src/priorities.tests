@@ -21,15 +21,16 @@ fn rivals(first_priority: Int, second_priority: Int) -> Mission {
 }
 
 test "a slot that a lower-priority activity holds is found" {
-  expect find_slot(rivals(1, 2), schedule, 0) == Schedule { starts: [20, none], heaters }
+  expect find_wronged(rivals(1, 2), schedule)
+    == Wronged { activity: 0, remedy: Schedule { starts: [20, none], heaters } }
 }
 
 test "an activity of equal or higher priority keeps its slot" {
-  expect find_slot(rivals(2, each(1, 2)), schedule, 0) is none
+  expect find_wronged(rivals(2, each(1, 2)), schedule) is none
 }
 
 test "a slot that's too cold or outside the window doesn't serve" {
   dropped = each(movement("Look", 1, [pan], 0, 300), movement("Reach", 1, [elbow], 21, 300))
   mission = cold_day([dropped, movement("Stow", 2, [elbow], 0, 300)])
-  expect find_slot(mission, schedule, 0) is none
+  expect find_wronged(mission, schedule) is none
 }

@@ -102,9 +102,7 @@ fn budget(plan: Plan) -> Text {
   (mission, schedule) = (plan.mission, plan.schedule)
   var rows = List<List<Text>>()
   for at, zone in mission.zones {
-    heat = schedule.heaters[at].sum(
-      period => energy_of(zone.power(period.setting), period.end - period.start)
-    )
+    heat = schedule.heaters[at].sum(period => period.energy(zone))
     rows.push(energy_row("Heating {zone.name}", heat))
   }
 

@@ -7,6 +7,10 @@ import ./units { Minute, Temperature, WattMinutes, Watts }
 // A heater keeps one setting from `start` until just before `end`.
 pub data Period { start: Minute, end: Minute, setting: Setting } where start < end
 
+pub fn Period.energy(self, zone: Zone) -> WattMinutes {
+  units.energy_of(zone.power(@setting), @end - @start)
+}
+
 pub data Schedule {
   // When each of the mission's activities starts, or none if it's dropped.
   starts: List<Minute?>,
