@@ -1,4 +1,5 @@
 import ./missions { Activity }
+import ./model { can_be_heated, drawn_mission, expect_harmless }
 import ./samples { cold_day, day_peaking_at, elbow, movement, pan, wrist }
 import ./units { Minute }
 
@@ -39,4 +40,50 @@ test "the battery goes to the higher priority, and what's left to whatever it ca
   activities = [movement("Look", 2, [pan], 0, 300), reach, movement("Twist", 3, [wrist], 0, 300)]
   expect starts(Mission { ..cold_day(activities), battery: 1700 }) == [none, 20, 20]
   expect starts(Mission { ..cold_day(activities), battery: 1699.999 }) == [none, 20, none]
+}
+
+test "no plan does harm, and each activity is either run or listed as dropped" {
+  var kept = 0, lost = 0
+  for seed in 0..1500 {
+    mission = drawn_mission(seed, zone_count: 1 + seed % 3)
+    plan = make_plan(mission)
+    expect_harmless(mission, plan.schedule)
+    for at, start in plan.schedule.starts {
+      expect plan.dropped.count(loss => loss.activity == at) == if start is none { 1 } else { 0 }
+      if start is none { lost += 1 } else { kept += 1 }
+    }
+  }
+
+  expect kept > 2000 and lost > 1000  // Both outcomes are well covered.
+}
+
+test "with one zone, no heating at all could serve a dropped activity in place of lesser ones" {
+  for seed in 0..500 {
+    mission = Mission { ..drawn_mission(seed, zone_count: 1), battery: none }
+    planned = starts(mission)
+    for at, activity in mission.activities {
+      if planned[at] is not none { continue }
+      var tried = copy planned
+      for other_at, other in mission.activities {
+        if other.priority > activity.priority { tried[other_at] = none }
+      }
+
+      for start in activity.earliest_start..=activity.latest_end - activity.minutes {
+        tried[at] = start
+        expect not can_be_heated(mission, tried)
+      }
+    }
+  }
+}
+
+test "taking the lesser activities out of the mission doesn't bring back a dropped one" {
+  for seed in 0..1000 {
+    mission = drawn_mission(seed, zone_count: 1 + seed % 3)
+    for loss in make_plan(mission).dropped {
+      activity = mission.activities[loss.activity]
+      activities = mission.activities.filter(other => other.priority <= activity.priority)
+      at = activities.find(activity) else panic("it has its own priority")
+      expect starts(Mission { ..mission, activities })[at] is none
+    }
+  }
 }

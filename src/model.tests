@@ -1,0 +1,156 @@
+// A slow, plain model of the rules, in whole degrees and watts, and small missions to try it on. It
+// calls nothing of the program's.
+import random
+import ./missions { Activity, Joint, Mission }
+import ./schedules { Schedule }
+import ./thermal { Setting, Zone }
+import ./units { Minute, Power, Temperature, TimeOfSol, WattMinutes }
+
+const day = 24
+
+// A crowded mission, in which every limit is likely to matter.
+pub fn drawn_mission(seed: Int, zone_count: Int) -> Mission {
+  var rng = random.new(u64(seed))
+  var zones = List<Zone>(), joints = List<Joint>()
+  for zone in 0..zone_count {
+    for side in ["a", "b"] {
+      low = 2 + rng.below(6)
+      (min, max) = (Temperature(low), Temperature(low + 2 + rng.below(6)))
+      joints.push(Joint { name: "{side}{zone}", zone, min, max })
+    }
+
+    zones.push(Zone {
+      name: "zone {zone}",
+      start_temperature: Temperature(rng.below(4)),
+      warming_rate: Temperature(1 + rng.below(3)),
+      cooling_rate: Temperature(rng.below(3)),
+      warm_power: Power(4 + rng.below(4)),
+      hold_power: Power(rng.below(4)),
+      max_setpoint: min(joints[2 * zone].max, joints[2 * zone + 1].max),
+    })
+  }
+
+  var activities = List<Activity>()
+  for number in 0..1 + rng.below(6) {
+    minutes = 1 + rng.below(6)
+    earliest_start = rng.below(day - minutes + 1)
+    activities.push(Activity {
+      name: "activity {number}",
+      priority: 1 + rng.below(4),
+      minutes,
+      motor_power: Power(rng.below(7)),
+      joints: [joints[rng.below(joints.size)], joints[rng.below(joints.size)]],
+      earliest_start,
+      latest_end: min(earliest_start + minutes + rng.below(day), day),
+    })
+  }
+
+  (noon, peak) = (rng.below(day), rng.below(11))
+  Mission {
+    begins: TimeOfSol { minute: 0 },
+    air: List.filled_by(day + 1, minute => Temperature(max(peak - (minute - noon).abs(), 0))),
+    zones,
+    activities,
+    power_limit: Power(6 + rng.below(9)),
+    battery: if rng.below(3) == 0 { WattMinutes(rng.below(120)) } else { none },
+  }
+}
+
+fn whole<D: Decimal>(amount: D) -> Int { amount.units / 1000 }
+
+fn next_degrees(zone: Zone, now: Int, air: Int, setting: Setting) -> Int {
+  var next = now
+  for _ in 0..whole(zone.cooling_rate) { next += (air - next).sign() }
+  (reach, setpoint) = match setting {
+    :off => return next
+    :hold(setpoint) => (now, whole(setpoint))
+    :warm(setpoint) => (now + whole(zone.warming_rate), whole(setpoint))
+  }
+
+  while next < reach and next < setpoint { next += 1 }
+  next
+}
+
+fn heater_watts(zone: Zone, setting: Setting) -> Int {
+  match setting {
+    :off => 0
+    :hold(_) => whole(zone.hold_power)
+    :warm(_) => whole(zone.warm_power)
+  }
+}
+
+// The motors' watts in one minute, or none if two activities are using the same joint.
+fn motor_watts(mission: Mission, starts: [Minute?], minute: Int) -> Int? {
+  var watts = 0, busy = Set<Text>()
+  for at, activity in mission.activities {
+    start = starts[at] else continue
+    if not start <= minute < start + activity.minutes { continue }
+    if activity.joints.any(joint => busy.has(joint.name)) { return none }
+    busy.extend(activity.joints.map(joint => joint.name))
+    watts += whole(activity.motor_power)
+  }
+
+  watts
+}
+
+fn joints_are_comfortable(mission: Mission, starts: [Minute?], minute: Int, zones: [Int]) -> Bool {
+  every at, activity in mission.activities {
+    starts[at] is not some(start)
+      or not start <= minute <= start + activity.minutes
+      or activity.joints.all(joint => whole(joint.min) <= zones[joint.zone] <= whole(joint.max))
+  }
+}
+
+// Runs the schedule a minute at a time, and expects it to do no harm.
+pub fn expect_harmless(mission: Mission, schedule: Schedule) {
+  for at, activity in mission.activities {
+    start = schedule.starts[at] else continue
+    expect activity.earliest_start <= start <= activity.latest_end - activity.minutes
+  }
+
+  var degrees = mission.zones.map(zone => whole(zone.start_temperature)), used = 0
+  expect joints_are_comfortable(mission, schedule.starts, 0, degrees)
+  for minute in 0..day {
+    var watts = motor_watts(mission, schedule.starts, minute) else panic("a joint does two things")
+    for at, zone in mission.zones {
+      running = schedule.heaters[at].filter(period => period.start <= minute < period.end)
+      expect running.size <= 1
+      setting = running.first()?.setting else :off
+      if setting is :hold(setpoint) | :warm(setpoint) { expect setpoint <= zone.max_setpoint }
+      watts += heater_watts(zone, setting)
+      degrees[at] = next_degrees(zone, degrees[at], whole(mission.air[minute + 1]), setting)
+    }
+
+    expect watts <= whole(mission.power_limit)
+    expect joints_are_comfortable(mission, schedule.starts, minute + 1, degrees)
+    used += watts
+  }
+
+  if mission.battery is some(battery) { expect used <= whole(battery) }
+}
+
+// Whether any heating at all serves these starts, for a mission with one zone and no battery.
+pub fn can_be_heated(mission: Mission, starts: [Minute?]) -> Bool {
+  [zone] = mission.zones else panic("it has one zone")
+  var settings: List<Setting> = [:off]
+  for degrees in 0..=whole(zone.max_setpoint) {
+    settings.extend([:hold(Temperature(degrees)), :warm(Temperature(degrees))])
+  }
+
+  var reachable =
+    [whole(zone.start_temperature)].filter(now => joints_are_comfortable(mission, starts, 0, [now]))
+  for minute in 0..day {
+    motors = motor_watts(mission, starts, minute) else return false
+    var next = List<Int>()
+    for setting in settings {
+      if motors + heater_watts(zone, setting) > whole(mission.power_limit) { continue }
+      for now in reachable {
+        next.push_unique(next_degrees(zone, now, whole(mission.air[minute + 1]), setting))
+      }
+    }
+
+    reachable = next.filter(now => joints_are_comfortable(mission, starts, minute + 1, [now]))
+  }
+
+  not reachable.is_empty()
+}
