@@ -3,17 +3,53 @@ import ./drafts { Draft }
 import ./missions { Activity, Mission }
 import ./units { Celsius, Minute, WattMinutes }
 
-// The draft with an activity added at the start that costs least, whatever the battery holds.
+// Cost changes slowly through the day, so the search samples it this many minutes apart.
+const stride = 15
+
+// The draft with an activity added at the cheapest start that's found, whatever the battery holds.
+// It's only none if every start is refused.
 pub fn cheapest(mission: Mission, draft: Draft, at: Size) -> Draft? {
   activity = mission.activities[at]
+  rough = best_of(mission, draft, at, promising_starts(mission, draft, activity))
+  finer = match rough {
+    some(near) => starts_between(activity, near.start - stride, near.start + stride)
+    none => starts_between(activity, activity.earliest_start, activity.latest_start())
+  }
+
+  best_of(mission, draft, at, finer)?.draft
+}
+
+// A sample of the window, with its ends and the starts that touch another movement.
+fn promising_starts(mission: Mission, draft: Draft, activity: Activity) -> List<Int> {
+  (first, last) = (activity.earliest_start, activity.latest_start())
+  var starts: List<Int> = [last]
+  for start in first..last by stride { starts.push(start) }
+  for at, other in mission.activities {
+    other_start = draft.starts[at] else continue
+    for start in [other_start - activity.minutes, other_start + other.minutes] {
+      if first <= start <= last { starts.push_unique(start) }
+    }
+  }
+
+  starts
+}
+
+// Those from `from` to `to` that are in the activity's window.
+fn starts_between(activity: Activity, from: Int, to: Int) -> List<Int> {
+  (first, last) = (max(from, activity.earliest_start), min(to, activity.latest_start()))
+  List.filled_by(last - first + 1, offset => first + offset)
+}
+
+fn best_of(mission: Mission, draft: Draft, at: Size, starts: [Int]) -> Placement? {
   var best: Placement? = none
-  for start in activity.earliest_start..=activity.latest_start() {
+  for start in starts {
     added = draft.adding(mission, at, start) catch _ { continue }
-    placement = Placement { start, air: coldest_air(mission, activity, start), draft: added }
+    air = coldest_air(mission, mission.activities[at], start)
+    placement = Placement { start, air, draft: added }
     if best is not some(rival) or placement.cost() < rival.cost() { best = placement }
   }
 
-  best?.draft
+  best
 }
 
 type Placement { start: Minute, air: Celsius, draft: Draft }
