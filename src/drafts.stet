@@ -1,9 +1,9 @@
 // A schedule in the making. Each change to its movements replans the heaters that it affects, so a
 // draft always keeps every safety rule but the battery's, which is left to the planner.
-import ./corridors { Demand, Trouble }
+import ./corridors { Demand }
 import ./heating { Heating, plan_heating }
 import ./missions { Mission }
-import ./schedules { Schedule, setting_at }
+import ./schedules { Schedule }
 import ./units { Minute, WattMinutes, Watts }
 
 // Why an activity can't start at some minute.
@@ -21,8 +21,6 @@ pub type Draft {
   // The power that's unused in each minute.
   spare: List<Watts>,
 }
-
-data Stuck { zone: Size, trouble: Trouble }
 
 pub fn Draft.empty(mission: Mission) -> Draft {
   Draft {
@@ -69,13 +67,11 @@ pub fn Draft.adding(self, mission: Mission, at: Size, start: Minute) -> Draft fa
   var draft = copy self
   draft.starts[at] = start
   draft.spend(start, end, activity.motor_power)
-  affected = mission.zone_positions().filter(zone => {
-    activity.uses_zone(zone) or draft.is_heating_in_overload(zone, start, end)
-  })
-
-  for zone in affected { draft.replace_heating(mission, zone, Heating {}) }
-  if draft.spare[start..end].any(spare => spare < 0) { fail :motor_power }
-  draft.heat_in_turn(mission, affected) catch stuck { draft.heat_afresh(mission, stuck.zone) }
+  var unheated = mission.zone_positions().filter(zone => activity.uses_zone(zone))
+  for zone in unheated { draft.replace_heating(mission, zone, Heating {}) }
+  unheated.append(draft.shed_heaters(mission))
+  if draft.is_overloaded(start, end) { fail :motor_power }
+  draft.heat_in_turn(mission, unheated)
   draft
 }
 
@@ -103,56 +99,60 @@ pub fn Draft.without(self, mission: Mission, removed: [Int]) -> Draft {
 fn Draft.trim(edit self, mission: Mission, zone: Size) {
   previous = copy @heatings[zone]
   @replace_heating(mission, zone, Heating {})
-  @heat_in_turn(mission, [zone]) catch _ { panic("the zone had a heating, so one is found") }
-  if previous.energy < @heatings[zone].energy { @replace_heating(mission, zone, previous) }
+  fresh = @plan_zone(mission, zone, @spare) catch _ { panic("it had a heating, so one is found") }
+  @replace_heating(mission, zone, if fresh.energy <= previous.energy { fresh } else { previous })
 }
 
-fn Draft.is_heating_in_overload(self, zone: Size, start: Minute, end: Minute) -> Bool {
-  any minute in start..end {
-    @spare[minute] < 0 and setting_at(@heatings[zone].periods, minute) is not :off
-  }
-}
-
-// Replans every heater. Whenever a zone is left too little power, it gets first pick in the next
-// try. Sharing power among zones is a packing problem, so this can miss a very tight fit.
-fn Draft.heat_afresh(edit self, mission: Mission, first: Size) fails Refusal {
-  var order = mission.zone_positions(), have_led = List<Int>(), leader = first
-  while not have_led.has(leader) {
-    have_led.push(leader)
-    order = [leader] + order.filter(zone => zone != leader)
-    for zone in order { @replace_heating(mission, zone, Heating {}) }
-    @heat_in_turn(mission, order) catch stuck {
-      if stuck.zone != leader {
-        leader = stuck.zone
-        continue
-      }
-
-      match stuck.trouble {
-        :too_hot => fail :too_hot(leader)
-        :too_cold => fail :too_cold(leader)
-      }
-    }
-
-    return
-  }
-
-  fail :heater_power
-}
-
-// Gives each of these unheated zones what it needs from the power that those before it have left.
-fn Draft.heat_in_turn(edit self, mission: Mission, zones: [Int]) fails Stuck {
-  for zone in zones {
-    heating = plan_heating(
-      mission.zones[zone],
-      mission.air,
-      @spare,
-      @demands(mission, zone),
-    ) catch trouble {
-      fail Stuck { zone, trouble }
+// Gives each of these unheated zones what it needs from the power that's spare. A zone that's left
+// too little may push in once, and the heaters in its way are then replanned around it. Sharing
+// power among zones is a packing problem, so this can miss a very tight fit.
+fn Draft.heat_in_turn(edit self, mission: Mission, take unheated: List<Int>) fails Refusal {
+  var have_pushed_in = List<Int>()
+  while not unheated.is_empty() {
+    zone = unheated.remove(0)
+    heating = @plan_zone(mission, zone, @spare) catch _ {
+      if have_pushed_in.has(zone) { fail :heater_power }
+      have_pushed_in.push(zone)
+      @plan_zone(mission, zone, @spare_without_heaters(mission))
     }
 
     @replace_heating(mission, zone, heating)
+    if have_pushed_in.has(zone) { unheated.append(@shed_heaters(mission, keeping: zone)) }
   }
+}
+
+fn Draft.plan_zone(self, mission: Mission, zone: Size, spare: [Watts]) -> Heating fails Refusal {
+  plan_heating(mission.zones[zone], mission.air, spare, @demands(mission, zone)) catch trouble {
+    match trouble {
+      :too_hot => fail :too_hot(zone)
+      :too_cold => fail :too_cold(zone)
+    }
+  }
+}
+
+// Turns off heaters until none is on in a minute that's over the power limit, and returns their
+// zones.
+fn Draft.shed_heaters(edit self, mission: Mission, keeping: Size? = none) -> List<Int> {
+  var shed = List<Int>()
+  for zone in mission.zone_positions() {
+    is_in_overload = @heatings[zone].periods.any(period => @is_overloaded(period.start, period.end))
+    if keeping != zone and is_in_overload {
+      @replace_heating(mission, zone, Heating {})
+      shed.push(zone)
+    }
+  }
+
+  shed
+}
+
+fn Draft.is_overloaded(self, start: Minute, end: Minute) -> Bool {
+  @spare[start..end].any(spare => spare < 0)
+}
+
+fn Draft.spare_without_heaters(self, mission: Mission) -> List<Watts> {
+  var unheated = copy self
+  for zone in mission.zone_positions() { unheated.replace_heating(mission, zone, Heating {}) }
+  unheated.spare
 }
 
 fn Draft.demands(self, mission: Mission, zone: Size) -> List<Demand> {
