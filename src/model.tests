@@ -129,28 +129,51 @@ pub fn expect_harmless(mission: Mission, schedule: Schedule) {
   if mission.battery is some(battery) { expect used <= whole(battery) }
 }
 
-// Whether any heating at all serves these starts, for a mission with one zone and no battery.
-pub fn can_be_heated(mission: Mission, starts: [Minute?]) -> Bool {
-  [zone] = mission.zones else panic("it has one zone")
-  var settings: List<Setting> = [:off]
-  for degrees in 0..=whole(zone.max_setpoint) {
-    settings.extend([:hold(Temperature(degrees)), :warm(Temperature(degrees))])
-  }
+// Each zone's temperature, and the watts that it took to get there from the minute before.
+type Outcome { degrees: List<Int>, watts: Int }
 
-  var reachable =
-    [whole(zone.start_temperature)].filter(now => joints_are_comfortable(mission, starts, 0, [now]))
-  for minute in 0..day {
-    motors = motor_watts(mission, starts, minute) else return false
-    var next = List<Int>()
+// Everything that the heaters could do in one minute, within `spare` watts.
+fn outcomes(mission: Mission, degrees: [Int], air: Int, spare: Int) -> List<Outcome> {
+  var all: List<Outcome> = [Outcome { degrees: [], watts: 0 }]
+  for at, zone in mission.zones {
+    var settings: List<Setting> = [:off]
+    for setpoint in 0..=whole(zone.max_setpoint) {
+      settings.extend([:hold(Temperature(setpoint)), :warm(Temperature(setpoint))])
+    }
+
+    var choices = List<(Int, Int)>(), longer = List<Outcome>()
     for setting in settings {
-      if motors + heater_watts(zone, setting) > whole(mission.power_limit) { continue }
-      for now in reachable {
-        next.push_unique(next_degrees(zone, now, whole(mission.air[minute + 1]), setting))
+      choices.push_unique(
+        (next_degrees(zone, degrees[at], air, setting), heater_watts(zone, setting))
+      )
+    }
+
+    for outcome in all {
+      for (next, watts) in choices {
+        longer.push(Outcome { degrees: outcome.degrees + [next], watts: outcome.watts + watts })
       }
     }
 
-    reachable = next.filter(now => joints_are_comfortable(mission, starts, minute + 1, [now]))
+    all = longer
   }
 
-  not reachable.is_empty()
+  all.filter(outcome => outcome.watts <= spare)
+}
+
+// Whether any heating at all serves these starts, whatever the battery holds.
+pub fn can_be_heated(mission: Mission, starts: [Minute?]) -> Bool {
+  var reachable = Set.of([mission.zones.map(zone => whole(zone.start_temperature))])
+  for minute in 0..day {
+    motors = motor_watts(mission, starts, minute) else return false
+    (air, spare) = (whole(mission.air[minute + 1]), whole(mission.power_limit) - motors)
+    var next = Set<List<Int>>()
+    for degrees in reachable {
+      if not joints_are_comfortable(mission, starts, minute, degrees) { continue }
+      for outcome in outcomes(mission, degrees, air, spare) { next.add(outcome.degrees) }
+    }
+
+    reachable = next
+  }
+
+  reachable.any(degrees => joints_are_comfortable(mission, starts, day, degrees))
 }

@@ -57,23 +57,45 @@ test "no plan does harm, and each activity is either run or listed as dropped" {
   expect kept > 2000 and lost > 1000  // Both outcomes are well covered.
 }
 
-test "with one zone, no heating at all could serve a dropped activity in place of lesser ones" {
-  for seed in 0..500 {
-    mission = Mission { ..drawn_mission(seed, zone_count: 1), battery: none }
-    planned = starts(mission)
-    for at, activity in mission.activities {
-      if planned[at] is not none { continue }
-      var tried = copy planned
-      for other_at, other in mission.activities {
-        if other.priority > activity.priority { tried[other_at] = none }
-      }
-
-      for start in activity.earliest_start..=activity.latest_end - activity.minutes {
-        tried[at] = start
-        expect not can_be_heated(mission, tried)
-      }
-    }
+// Whether some start and some heating would serve an activity if all the lesser ones were gone.
+fn could_run(mission: Mission, planned: [Minute?], at: Size) -> Bool {
+  activity = mission.activities[at]
+  var tried = copy planned
+  for other_at, other in mission.activities {
+    if other.priority > activity.priority { tried[other_at] = none }
   }
+
+  for start in activity.earliest_start..=activity.latest_end - activity.minutes {
+    tried[at] = start
+    if can_be_heated(mission, tried) { return true }
+  }
+
+  false
+}
+
+// How many activities are dropped from 500 missions, and how many of those could have run.
+fn count_drops(zone_count: Int) -> (Int, Int) {
+  var dropped = 0, missed = 0
+  for seed in 0..500 {
+    mission = Mission { ..drawn_mission(seed, zone_count), battery: none }
+    plan = make_plan(mission)
+    dropped += plan.dropped.size
+    missed += plan.dropped.count(loss => could_run(mission, plan.schedule.starts, loss.activity))
+  }
+
+  (dropped, missed)
+}
+
+test "with one zone, no heating at all could serve a dropped activity in place of lesser ones" {
+  (dropped, missed) = count_drops(zone_count: 1)
+  expect dropped > 100 and missed == 0
+}
+
+// The planner doesn't pulse two heaters in alternation, which a few of these missions call for.
+test "with two zones, sharing out the power misses under one drop in a hundred" {
+  set_time_limit(120s)
+  (dropped, missed) = count_drops(zone_count: 2)
+  expect missed * 100 < dropped
 }
 
 test "taking the lesser activities out of the mission doesn't bring back a dropped one" {
