@@ -19,6 +19,26 @@ pub fn cheapest(mission: Mission, draft: Draft, at: Size) -> Draft? {
   best_of(mission, draft, at, finer)?.draft
 }
 
+// Moves one activity at a time to its cheapest start, until no such move saves energy. This is how
+// an activity that was placed early comes to share a warm-up with a later one.
+pub fn slide(mission: Mission, take draft: Draft) -> Draft {
+  running = mission.by_priority().filter(at => draft.starts[at] is not none)
+  var turn = 0, turns_without_gain = 0
+  while turns_without_gain < running.size {
+    at = running[turn % running.size]
+    if cheapest(mission, draft.without(mission, [at]), at) is some(moved)
+        and moved.energy < draft.energy {
+      draft = moved
+      turns_without_gain = 0
+    }
+
+    turn += 1
+    turns_without_gain += 1
+  }
+
+  draft
+}
+
 // A sample of the window, with its ends and the starts that touch another movement.
 fn promising_starts(mission: Mission, draft: Draft, activity: Activity) -> List<Int> {
   (first, last) = (activity.earliest_start, activity.latest_start())

@@ -22,7 +22,7 @@ pub fn make_plan(mission: Mission) -> Plan {
 
   // Each new round keeps one more activity at the cost only of lesser ones, so the rounds end.
   loop {
-    draft = fill(mission, draft, waiting)
+    draft = placing.slide(mission, fill(mission, draft, waiting))
     schedule = draft.schedule()
     if find_breach(mission, schedule) is some(breach) {
       panic("the planner broke the {breach.name} rule")
@@ -52,5 +52,8 @@ fn fill(mission: Mission, take draft: Draft, waiting: [Int]) -> Draft {
 
 fn admit(mission: Mission, draft: Draft, at: Size) -> Draft? {
   fuller = try placing.cheapest(mission, draft, at)
-  if mission.can_afford(fuller.energy) { fuller } else { none }
+  if mission.can_afford(fuller.energy) { return fuller }
+
+  thriftier = placing.slide(mission, fuller)
+  if mission.can_afford(thriftier.energy) { thriftier } else { none }
 }

@@ -30,6 +30,16 @@ test "an activity joins another's warm-up" {
   expect starts(cold_day([fixed, reach])) == [103, 103]
 }
 
+test "a more important activity slides to share a lesser one's warm-up" {
+  fixed = movement("Twist", 2, [wrist], 203, 213)
+  expect starts(cold_day([reach, fixed])) == [203, 203]
+}
+
+test "nothing is dropped for lack of energy that sharing a warm-up would save" {
+  fixed = movement("Stow", 2, [elbow], 203, 213)
+  expect starts(Mission { ..cold_day([reach, fixed]), battery: 1800 }) == [193, 203]
+}
+
 test "the higher priority gets a contested slot, and the first in the file wins a tie" {
   first = movement("First", 2, [elbow], 100, 115)
   expect starts(cold_day([first, Activity { ..first, priority: 1 }])) == [none, 100]
