@@ -52,6 +52,11 @@ pub fn Draft.schedule(self) -> Schedule {
   Schedule { starts: @starts, heaters: @heatings.map(heating => heating.periods) }
 }
 
+// The activities that it has, most important first.
+pub fn Draft.running(self, mission: Mission) -> List<Int> {
+  mission.by_priority().filter(at => @starts[at] is not none)
+}
+
 // This draft with one more activity. No other movement changes.
 pub fn Draft.adding(self, mission: Mission, at: Size, start: Minute) -> Draft fails Refusal {
   require @starts[at] is none

@@ -2,6 +2,7 @@
 import ./appeals { Dropped }
 import ./drafts { Draft }
 import ./missions { Mission }
+import ./packing
 import ./placing
 import ./priorities { find_wronged, is_fair }
 import ./safety { find_breach, is_safe }
@@ -51,7 +52,8 @@ fn fill(mission: Mission, take draft: Draft, waiting: [Int]) -> Draft {
 }
 
 fn admit(mission: Mission, draft: Draft, at: Size) -> Draft? {
-  fuller = try placing.cheapest(mission, draft, at)
+  fuller =
+    placing.place(mission, draft, at, :cheapest) else try packing.make_room(mission, draft, at)
   if mission.can_afford(fuller.energy) { return fuller }
 
   thriftier = placing.slide(mission, fuller)

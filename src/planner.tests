@@ -40,6 +40,28 @@ test "nothing is dropped for lack of energy that sharing a warm-up would save" {
   expect starts(Mission { ..cold_day([reach, fixed]), battery: 1800 }) == [193, 203]
 }
 
+test "a more important activity moves aside for one that has nowhere else to go" {
+  fixed = movement("Stow", 2, [elbow], 195, 205)
+  expect starts(day_peaking_at(0, [reach, fixed])) == [185, 195]
+}
+
+test "activities are packed end to end if that's the only way to fit them all" {
+  tight = Activity { ..reach, earliest_start: 180, latest_end: 220 }
+  expect starts(day_peaking_at(0, [tight, tight, tight, tight])) == [180, 190, 200, 210]
+}
+
+test "an activity moves aside to free up power" {
+  fixed = movement("Look", 2, [pan], 195, 205)
+  expect starts(Mission { ..day_peaking_at(0, [reach, fixed]), power_limit: 20 }) == [185, 195]
+}
+
+test "a chain of activities moves to make room" {
+  first = movement("First", 1, [elbow], 195, 215)
+  second = movement("Second", 2, [elbow], 205, 225)
+  fixed = movement("Fixed", 3, [elbow], 195, 205)
+  expect starts(day_peaking_at(0, [first, second, fixed])) == [205, 215, 195]
+}
+
 test "the higher priority gets a contested slot, and the first in the file wins a tie" {
   first = movement("First", 2, [elbow], 100, 115)
   expect starts(cold_day([first, Activity { ..first, priority: 1 }])) == [none, 100]
