@@ -31,17 +31,16 @@ pub fn hear_all(mission: Mission, draft: Draft) -> Outcome {
 }
 
 fn hear(mission: Mission, draft: Draft, at: Size) -> Draft fails Reason {
-  activity = mission.activities[at]
   cleared = draft.without(mission, mission.outranked_by(at))
   var refusals = List<Refusal>(), energies = List<WattMinutes>()
-  for start in activity.earliest_start..=activity.latest_start() {
-    fairer = cleared.adding(mission, at, start) catch refusal {
-      refusals.push_unique(refusal)
-      continue
+  for trial in cleared.try_starts(mission, at, mission.activities[at].starts()) {
+    match trial {
+      :refused(refusal) => refusals.push_unique(refusal)
+      :fits(start, energy) => {
+        if mission.can_afford(energy) { return cleared.adding_tried(mission, at, start) }
+        energies.push(energy)
+      }
     }
-
-    if mission.can_afford(fairer.energy) { return fairer }
-    energies.push(fairer.energy)
   }
 
   (some(least), some(battery)) = (energies.min(), mission.battery) else fail :blocked(refusals)

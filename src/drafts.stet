@@ -1,5 +1,6 @@
 // A schedule in the making. Each change to its movements replans the heaters that it affects, so a
 // draft always keeps every safety rule but the battery's, which is left to the planner.
+import parallel
 import ./corridors { Demand }
 import ./heating { Heating, plan_heating }
 import ./missions { Mission }
@@ -13,6 +14,9 @@ pub type Refusal =
   | too_hot(zone: Size)
   | too_cold(zone: Size)
   | heater_power
+
+// The energy is the whole draft's.
+pub type Trial = fits(start: Minute, energy: WattMinutes) | refused(Refusal)
 
 pub type Draft {
   pub readonly starts: List<Minute?>,
@@ -78,6 +82,20 @@ pub fn Draft.adding(self, mission: Mission, at: Size, start: Minute) -> Draft fa
   if draft.is_overloaded(start, end) { fail :motor_power }
   draft.heat_in_turn(mission, unheated)
   draft
+}
+
+// What would come of adding an activity at each of these starts. Nearly all of the planner's time
+// goes here, so it uses every core.
+pub fn Draft.try_starts(self, mission: Mission, at: Size, starts: [Int]) -> List<Trial> {
+  parallel.filled_by(starts.size, index => {
+    added = @adding(mission, at, starts[index]) catch refusal { return :refused(refusal) }
+    :fits(start: starts[index], energy: added.energy)
+  })
+}
+
+// Adds an activity at a start that a trial has shown to fit.
+pub fn Draft.adding_tried(self, mission: Mission, at: Size, start: Minute) -> Draft {
+  @adding(mission, at, start) catch _ { panic("that start was tried, and it fits") }
 }
 
 // This draft without some of its activities, or the heat that only they needed. It never takes more

@@ -49,6 +49,11 @@ pub fn Mission.can_afford(self, energy: WattMinutes) -> Bool {
 
 pub fn Activity.latest_start(self) -> Minute { @latest_end - @minutes }
 
+// Every start that its window allows.
+pub fn Activity.starts(self) -> List<Int> {
+  List.filled_by(@latest_start() - @earliest_start + 1, delay => @earliest_start + delay)
+}
+
 pub fn Activity.motor_energy(self) -> WattMinutes { energy_of(@motor_power, @minutes) }
 
 pub fn Activity.uses_zone(self, zone: Int) -> Bool { @joints.any(joint => joint.zone == zone) }

@@ -13,12 +13,9 @@ pub type Aim = cheapest | earliest
 pub fn place(mission: Mission, draft: Draft, at: Size, aim: Aim) -> Draft? {
   activity = mission.activities[at]
   rough = best_of(mission, draft, at, aim, promising_starts(mission, draft, activity))
-  finer = match rough {
-    some(near) => starts_between(activity, near.start - stride, near.start + stride)
-    none => starts_between(activity, activity.earliest_start, activity.latest_start())
-  }
-
-  best_of(mission, draft, at, aim, finer)?.draft
+  finer =
+    activity.starts().filter(start => rough is not some(near) or (start - near).abs() < stride)
+  draft.adding_tried(mission, at, try best_of(mission, draft, at, aim, finer))
 }
 
 // Moves one activity at a time to its cheapest start, until no such move saves energy. This is how
@@ -28,8 +25,7 @@ pub fn slide(mission: Mission, take draft: Draft) -> Draft {
   var turn = 0, turns_without_gain = 0
   while turns_without_gain < running.size {
     at = running[turn % running.size]
-    if place(mission, draft.without(mission, [at]), at, :cheapest) is some(moved)
-        and moved.energy < draft.energy {
+    if move_for_gain(mission, draft, at) is some(moved) {
       draft = moved
       turns_without_gain = 0
     }
@@ -39,6 +35,15 @@ pub fn slide(mission: Mission, take draft: Draft) -> Draft {
   }
 
   draft
+}
+
+fn move_for_gain(mission: Mission, draft: Draft, at: Size) -> Draft? {
+  rest = draft.without(mission, [at])
+  adds_no_heat = draft.energy == rest.energy + mission.activities[at].motor_energy()
+  if adds_no_heat { return none }
+
+  moved = try place(mission, rest, at, :cheapest)
+  if moved.energy < draft.energy { moved } else { none }
 }
 
 // A sample of the window, with its ends and the starts that touch another movement.
@@ -56,35 +61,22 @@ fn promising_starts(mission: Mission, draft: Draft, activity: Activity) -> List<
   starts
 }
 
-// Those from `from` to `to` that are in the activity's window.
-fn starts_between(activity: Activity, from: Int, to: Int) -> List<Int> {
-  (first, last) = (max(from, activity.earliest_start), min(to, activity.latest_start()))
-  List.filled_by(last - first + 1, offset => first + offset)
-}
-
-fn best_of(mission: Mission, draft: Draft, at: Size, aim: Aim, starts: [Int]) -> Placement? {
-  var best: Placement? = none
-  for start in starts {
-    added = draft.adding(mission, at, start) catch _ { continue }
-    air = coldest_air(mission, mission.activities[at], start)
-    placement = Placement { start, air, draft: added }
-    if best is not some(rival) or placement.beats(rival, aim) { best = placement }
+// The best of the starts that fit.
+fn best_of(mission: Mission, draft: Draft, at: Size, aim: Aim, starts: [Int]) -> Minute? {
+  var fits = List<Fit>()
+  for trial in draft.try_starts(mission, at, starts) {
+    :fits(start, energy) = trial else continue
+    fits.push(Fit { start, energy, air: coldest_air(mission, mission.activities[at], start) })
   }
 
-  best
-}
-
-type Placement { start: Minute, air: Celsius, draft: Draft }
-
-fn Placement.beats(self, rival: Placement, aim: Aim) -> Bool {
   match aim {
-    :cheapest => @cost() < rival.cost()
-    :earliest => @start < rival.start
+    // Between starts that use the same energy, the warmer leaves more room for a wrong forecast.
+    :cheapest => fits.min_by(fit => (fit.energy, -fit.air, fit.start))?.start
+    :earliest => fits.min_by(fit => fit.start)?.start
   }
 }
 
-// Between starts that use the same energy, the warmer one leaves more room for a wrong forecast.
-fn Placement.cost(self) -> (WattMinutes, Celsius, Int) { (@draft.energy, -@air, @start) }
+type Fit { start: Minute, energy: WattMinutes, air: Celsius }
 
 fn coldest_air(mission: Mission, activity: Activity, start: Minute) -> Celsius {
   mission.air[start..=start + activity.minutes].min() else panic("a movement has a start")
