@@ -48,7 +48,7 @@ pub fn Draft.of(mission: Mission, schedule: Schedule) -> Draft {
     draft.replace_heating(mission, at, Heating { periods, energy })
   }
 
-  for zone in mission.zone_positions() { draft.trim(mission, zone) }
+  draft.trim(mission)
   draft
 }
 
@@ -109,21 +109,18 @@ pub fn Draft.without(self, mission: Mission, removed: [Int]) -> Draft {
     draft.spend(start, start + activity.minutes, -activity.motor_power)
   }
 
-  for zone in mission.zone_positions() {
-    if removed.any(at => @starts[at] is not none and mission.activities[at].uses_zone(zone)) {
-      draft.trim(mission, zone)
-    }
-  }
-
+  draft.trim(mission)
   draft
 }
 
-// Replans one zone's heater, if that saves energy.
-fn Draft.trim(edit self, mission: Mission, zone: Size) {
-  previous = copy @heatings[zone]
-  @replace_heating(mission, zone, Heating {})
-  fresh = @plan_zone(mission, zone, @spare) catch _ { panic("it had a heating, so one is found") }
-  @replace_heating(mission, zone, if fresh.energy <= previous.energy { fresh } else { previous })
+// Replans each heater around the others, wherever that saves energy.
+fn Draft.trim(edit self, mission: Mission) {
+  for zone in mission.zone_positions() {
+    previous = copy @heatings[zone]
+    @replace_heating(mission, zone, Heating {})
+    fresh = @plan_zone(mission, zone, @spare) catch _ { panic("it had a heating, so one is found") }
+    @replace_heating(mission, zone, if fresh.energy <= previous.energy { fresh } else { previous })
+  }
 }
 
 // Gives each of these unheated zones what it needs from the power that's spare. A zone that's left

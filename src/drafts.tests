@@ -67,6 +67,12 @@ test "removing an activity removes the heat that only it needed" {
   expect drafted(mission, [100, 100, 130]).without(mission, [1, 2]) == drafted(mission, [100])
 }
 
+test "removing an activity gives its power back to other zones' heaters" {
+  hardy = Activity { ..look, joints: [Joint { ..pan, min: -80 }] }
+  mission = limited_to(70, [reach, hardy])
+  expect drafted(mission, [100, 90]).without(mission, [1]) == drafted(mission, [100])
+}
+
 test "a draft of a schedule leaves out the heat that nothing needs" {
   mission = cold_day([reach, look])
   wasteful = Schedule { ..drafted(mission, [100, 100]).schedule(), starts: [100, none] }
