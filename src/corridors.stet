@@ -1,6 +1,6 @@
 // Works out, backward from a zone's last movement, the band of temperatures from which all of its
 // later movements can still be served. Any heating that stays inside that corridor will do.
-import ./thermal { Zone }
+import ./thermal { Setting, Zone }
 import ./units { Celsius, Minute, Temperature, Watts, coldest, hottest }
 
 // The zone has to be between `min` and `max` from `start` to `end`, both included.
@@ -14,16 +14,36 @@ pub data Corridor { floors: List<Temperature>, ceilings: List<Temperature> }
 
 // `spare` is the power that's left for this zone's heater in each minute.
 pub fn Corridor.of(zone: Zone, air: [Temperature], spare: [Watts], demands: [Demand]) -> Corridor {
+  claim every course: Course {
+    if course.is_possible(zone, air, spare) and course.meets(demands) {
+      succeeds and course.is_inside(result)
+    }
+  }
+
   var corridor = Corridor.demanded(demands)
   corridor.narrow(zone, air, spare)
   corridor
 }
 
 fn Corridor.demanded(demands: [Demand]) -> Corridor {
+  claim every course: Course {
+    if course.meets(demands) { course.is_inside(result) }
+  }
+
   last = demands.map(demand => demand.end).max() else 0
   var floors = List.filled(last + 1, coldest), ceilings = List.filled(last + 1, hottest)
   for demand in demands {
-    for minute in demand.start..=demand.end {
+    invariant floors.size == last + 1 and ceilings.size == last + 1
+    invariant every course: Course {
+      if course.meets(demands) { course.is_inside(Corridor { floors, ceilings }) }
+    }
+
+    for minute in demand.start..demand.end + 1 {
+      invariant floors.size == last + 1 and ceilings.size == last + 1
+      invariant every course: Course {
+        if course.meets(demands) { course.is_inside(Corridor { floors, ceilings }) }
+      }
+
       floors[minute] = max(floors[minute], demand.min)
       ceilings[minute] = min(ceilings[minute], demand.max)
     }
@@ -33,8 +53,22 @@ fn Corridor.demanded(demands: [Demand]) -> Corridor {
 }
 
 fn Corridor.narrow(edit self, zone: Zone, air: [Temperature], spare: [Watts]) {
+  // It rules out no course that the zone could really take, and so only fails if there is none.
+  claim every course: Course {
+    if course.is_possible(zone, air, spare) and course.is_inside(old self) {
+      succeeds and course.is_inside(self)
+    }
+  }
+
   last = @floors.size - 1
   for minute in reverse 0..last {
+    invariant @floors.size == last + 1
+    invariant every course: Course {
+      if course.is_possible(zone, air, spare) and course.is_inside(old self) {
+        course.is_inside(self)
+      }
+    }
+
     ceiling = zone.highest_drifting_to(@ceilings[minute + 1], air[minute + 1])
     if ceiling < coldest { fail Trouble.too_hot }
     @ceilings[minute] = min(@ceilings[minute], ceiling)
@@ -44,6 +78,13 @@ fn Corridor.narrow(edit self, zone: Zone, air: [Temperature], spare: [Watts]) {
 
   if @floors[last] > @ceilings[last] { fail Trouble.too_cold }
   for minute in reverse 0..last {
+    invariant @floors.size == last + 1
+    invariant every course: Course {
+      if course.is_possible(zone, air, spare) and course.is_inside(old self) {
+        course.is_inside(self)
+      }
+    }
+
     reaching = lowest_reaching(zone, @floors[minute + 1], air[minute + 1], spare[minute])
     floor = max(@floors[minute], reaching)
     if floor > @ceilings[minute] { fail Trouble.too_cold }
@@ -55,7 +96,58 @@ fn Corridor.narrow(edit self, zone: Zone, air: [Temperature], spare: [Watts]) {
 
 // The lowest temperature from which a zone can be at `goal` a minute later, using `spare` at most.
 fn lowest_reaching(zone: Zone, goal: Temperature, air: Temperature, spare: Watts) -> Celsius {
+  // No setting gets there from any lower, and one does from there or above.
+  claim every now: Temperature {
+    every setting: Setting {
+      if is_allowed(zone, setting, spare) and zone.step(now, air, setting) >= goal { now >= result }
+    }
+  }
+
+  claim every now: Temperature {
+    if now >= result {
+      zone.step(now, air, :off) >= goal
+        or (is_allowed(zone, :hold(goal), spare) and zone.step(now, air, :hold(goal)) >= goal)
+        or (is_allowed(zone, :warm(goal), spare) and zone.step(now, air, :warm(goal)) >= goal)
+    }
+  }
+
   unheated = zone.lowest_drifting_to(goal, air)
   if goal > zone.max_setpoint or spare < zone.hold_power { return unheated }
   min(unheated, if spare < zone.warm_power { goal } else { goal - zone.warming_rate })
+}
+
+spec fn is_allowed(zone: Zone, setting: Setting, spare: Watts) -> Bool {
+  match setting {
+    :off => true
+    :hold(setpoint) | :warm(setpoint) =>
+      setpoint <= zone.max_setpoint and zone.power(setting) <= spare
+  }
+}
+
+// A setting for each minute, and a temperature for the start of each and for the end of the last.
+pub data Course { settings: List<Setting>, temperatures: List<Temperature> }
+
+pub spec fn Course.is_possible(self, zone: Zone, air: [Temperature], spare: [Watts]) -> Bool {
+  @temperatures.size == @settings.size + 1
+    and @settings.size < air.size
+    and @settings.size <= spare.size
+    and @temperatures[0] == zone.start_temperature
+    and every minute, setting in @settings {
+      is_allowed(zone, setting, spare[minute])
+        and @temperatures[minute + 1] == zone.step(@temperatures[minute], air[minute + 1], setting)
+    }
+}
+
+spec fn Course.is_inside(self, corridor: Corridor) -> Bool {
+  @temperatures.size >= corridor.floors.size and every minute in 0..corridor.floors.size {
+    corridor.floors[minute] <= @temperatures[minute] <= corridor.ceilings[minute]
+  }
+}
+
+pub spec fn Course.meets(self, demands: [Demand]) -> Bool {
+  @temperatures.size >= 1 and every demand in demands {
+    demand.end < @temperatures.size and every minute in demand.start..demand.end + 1 {
+      demand.min <= @temperatures[minute] <= demand.max
+    }
+  }
 }

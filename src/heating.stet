@@ -1,15 +1,19 @@
 // Plans one zone's heater. Before each movement, it either lets the zone cool and warms it as late
 // as its corridor allows, or keeps it heated, whichever takes less energy.
-import ./corridors { Corridor, Demand }
+import ./corridors { Corridor, Course, Demand }
 import ./schedules { Period }
 import ./thermal { Setting, Zone }
 import ./units { Minute, Temperature, WattMinutes, Watts, energy_of }
 
 pub data Heating { periods: List<Period> = [], energy: WattMinutes = 0 }
 
-// `spare` is the power that's left for this heater in each minute. This only fails if no heating
-// at all would meet the demands.
+// `spare` is the power that's left for this heater in each minute.
 pub fn plan_heating(zone: Zone, air: [Temperature], spare: [Watts], demands: [Demand]) -> Heating {
+  // It only fails if no heating at all would meet the demands.
+  claim every course: Course {
+    if course.is_possible(zone, air, spare) and course.meets(demands) { succeeds }
+  }
+
   heater = Heater { zone, air, spare, corridor: Corridor.of(zone, air, spare, demands) }
   var run = Run { now: zone.start_temperature }
   for demand in demands.sorted_by(demand => demand.start) {
