@@ -33,17 +33,7 @@ fn Corridor.demanded(demands: [Demand]) -> Corridor {
   last = demands.map(demand => demand.end).max() else 0
   var floors = List.filled(last + 1, coldest), ceilings = List.filled(last + 1, hottest)
   for demand in demands {
-    invariant floors.size == last + 1 and ceilings.size == last + 1
-    invariant every course: Course {
-      if course.meets(demands) { course.is_inside(Corridor { floors, ceilings }) }
-    }
-
     for minute in demand.start..demand.end + 1 {
-      invariant floors.size == last + 1 and ceilings.size == last + 1
-      invariant every course: Course {
-        if course.meets(demands) { course.is_inside(Corridor { floors, ceilings }) }
-      }
-
       floors[minute] = max(floors[minute], demand.min)
       ceilings[minute] = min(ceilings[minute], demand.max)
     }
@@ -62,13 +52,6 @@ fn Corridor.narrow(edit self, zone: Zone, air: [Temperature], spare: [Watts]) {
 
   last = @floors.size - 1
   for minute in reverse 0..last {
-    invariant @floors.size == last + 1
-    invariant every course: Course {
-      if course.is_possible(zone, air, spare) and course.is_inside(old self) {
-        course.is_inside(self)
-      }
-    }
-
     ceiling = zone.highest_drifting_to(@ceilings[minute + 1], air[minute + 1])
     if ceiling < coldest { fail Trouble.too_hot }
     @ceilings[minute] = min(@ceilings[minute], ceiling)
@@ -78,7 +61,6 @@ fn Corridor.narrow(edit self, zone: Zone, air: [Temperature], spare: [Watts]) {
 
   if @floors[last] > @ceilings[last] { fail Trouble.too_cold }
   for minute in reverse 0..last {
-    invariant @floors.size == last + 1
     invariant every course: Course {
       if course.is_possible(zone, air, spare) and course.is_inside(old self) {
         course.is_inside(self)

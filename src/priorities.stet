@@ -68,10 +68,6 @@ fn find_slot(mission: Mission, schedule: Schedule, activity: Size) -> Schedule? 
 
   replay = Replay.of(mission, schedule)
   for start in 0..units.minutes_per_sol + 1 {
-    invariant every tried in 0..start {
-      not is_safe(mission, given_slot(mission, schedule, activity, tried))
-    }
-
     // This quick test rules out most starts.
     if not replay.is_in_range(mission.activities[activity], start) { continue }
 

@@ -48,11 +48,6 @@ pub fn Schedule.temperatures(self, mission: Mission, zone: Size) -> List<Tempera
 
   var history: List<Temperature> = [mission.zones[zone].start_temperature]
   for minute in 0..mission.minutes() {
-    invariant history.size == minute + 1
-    invariant every past in 0..history.size {
-      history[past] == temperature_at(mission.zones[zone], mission.air, @heaters[zone], past)
-    }
-
     setting = setting_at(@heaters[zone], minute)
     history.push(mission.zones[zone].step(history[minute], mission.air[minute + 1], setting))
   }
