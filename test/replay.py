@@ -1,0 +1,128 @@
+#!/usr/bin/env python3
+"""Plans full-size missions with the built program, and replays the timeline that it prints.
+
+The replay reads only the mission and the printed text, as an engineer would. It counts in
+thousandths of a degree and of a watt, so it's exact.
+"""
+import json
+import os
+import random
+import re
+import subprocess
+from decimal import Decimal
+
+SOL = 1480
+FORECAST = [(0, -78), (360, -88), (540, -62), (720, -34), (870, -26), (1200, -66), (SOL, -78)]
+
+
+def clock(minute):
+    return "%02d:%02d" % divmod(minute, 60)
+
+
+def minute_of(text):
+    return int(text[:2]) * 60 + int(text[3:])
+
+
+def milli(number):
+    return int(Decimal(str(number)) * 1000)
+
+
+def make_mission(seed, activity_count, zone_count, battery_wh):
+    rng = random.Random(seed)
+    zones = [{
+        "name": f"zone{z}",
+        "warm_w": rng.randint(20, 90),
+        "hold_w": rng.randint(40, 150) / 10,
+        "warming_c_per_min": rng.choice([0.5, 0.875, 1, 1.5]),
+        "cooling_c_per_min": rng.choice([0.125, 0.3, 0.5]),
+        "joints": [{"name": f"joint{z}{side}", "min_c": rng.choice([-55, -40, -20]),
+                    "max_c": rng.choice([-10, 50])} for side in "ab"],
+    } for z in range(zone_count)]
+    joints = [joint["name"] for zone in zones for joint in zone["joints"]]
+    activities = []
+    for number in range(activity_count):
+        minutes = rng.randint(5, 90)
+        start = rng.choice([0, rng.randint(0, SOL - minutes)])
+        end = rng.choice([SOL, min(SOL, start + minutes + rng.randint(0, 300))])
+        activities.append({
+            "name": f"activity{number}", "priority": rng.randint(1, 10), "minutes": minutes,
+            "motor_w": rng.randint(10, 110), "joints": rng.sample(joints, rng.randint(1, 3)),
+            "earliest_start": clock(start), "latest_end": clock(end),
+        })
+    forecast = [{"time": clock(minute), "air_c": degrees} for minute, degrees in FORECAST]
+    return {"power_limit_w": 180, "battery_wh": battery_wh, "forecast": forecast, "zones": zones,
+            "activities": activities}
+
+
+def air_at(minute):
+    for (before, was), (after, becomes) in zip(FORECAST, FORECAST[1:]):
+        if minute <= after:
+            return milli(was) + milli(becomes - was) * (minute - before) // (after - before)
+
+
+def replay_zone(zone, rows, load):
+    """Adds the zone's heater to `load`, and returns its temperature at each minute."""
+    commands = {}
+    for start, end, action, name, note in rows:
+        if name == zone["name"]:
+            setpoint = milli(note.split()[-1])
+            assert all(setpoint <= milli(joint["max_c"]) for joint in zone["joints"]), name
+            for minute in range(start, end):
+                assert minute not in commands, f"{name} has two settings"
+                commands[minute] = (action, setpoint)
+
+    history = [air_at(0)]
+    for minute in range(SOL):
+        now, rate = history[-1], milli(zone["cooling_c_per_min"])
+        following = now + max(-rate, min(rate, air_at(minute + 1) - now))
+        if minute in commands:
+            action, setpoint = commands[minute]
+            gain = milli(zone["warming_c_per_min"]) if action == "warm" else 0
+            following = max(following, min(now + gain, setpoint))
+            load[minute] += milli(zone[action + "_w"])
+        history.append(following)
+    return history
+
+
+def check(mission):
+    printed = subprocess.run([os.environ["PROGRAM"], "-"], input=json.dumps(mission).encode(),
+                             stdout=subprocess.PIPE, check=True).stdout.decode()
+    timeline, budget, dropped = printed.split("\n\n")
+    rows = []
+    for line in timeline.splitlines()[2:]:
+        start, end, action, name, _, _, note = line.split(None, 6)
+        rows.append((minute_of(start), minute_of(end), action, name, note))
+
+    load, joints = [0] * SOL, {}
+    for zone in mission["zones"]:
+        history = replay_zone(zone, rows, load)
+        joints.update({joint["name"]: (joint, history, set()) for joint in zone["joints"]})
+
+    waiting = {activity["name"]: activity for activity in mission["activities"]}
+    for start, end, action, name, _ in rows:
+        if action != "MOVE":
+            continue
+        activity = waiting.pop(name)
+        assert end - start == activity["minutes"], name
+        assert minute_of(activity["earliest_start"]) <= start, name
+        assert end <= minute_of(activity["latest_end"]), name
+        for joint, history, busy in map(joints.get, activity["joints"]):
+            during = history[start:end + 1]
+            assert milli(joint["min_c"]) <= min(during), f"{name} is too cold"
+            assert max(during) <= milli(joint["max_c"]), f"{name} is too hot"
+            assert busy.isdisjoint(range(start, end)), f"{name} uses a busy joint"
+            busy.update(range(start, end))
+        for minute in range(start, end):
+            load[minute] += milli(activity["motor_w"])
+
+    assert max(load) <= milli(mission["power_limit_w"])
+    assert sum(load) <= milli(mission["battery_wh"]) * 60
+    assert milli(re.search(r"Peak power +(\S+)", budget)[1]) == max(load)
+    assert abs(milli(re.search(r"Total +(\S+)", budget)[1]) * 60 - sum(load)) <= 300  # 0.005 Wh
+    assert {line.split()[0] for line in dropped.splitlines()[2:]} == set(waiting)
+    assert len(waiting) < len(mission["activities"]) * 2 // 3, "too little was planned"
+
+
+check(make_mission(seed=1, activity_count=20, zone_count=4, battery_wh=900))
+check(make_mission(seed=2, activity_count=50, zone_count=12, battery_wh=2000))
+check(make_mission(seed=3, activity_count=50, zone_count=12, battery_wh=10000))
