@@ -61,6 +61,13 @@ pub fn Draft.running(self, mission: Mission) -> List<Int> {
   mission.by_priority().filter(at => @starts[at] is not none)
 }
 
+// Those of them that are moving at some time from `from` until just before `to`.
+pub fn Draft.running_between(self, mission: Mission, from: Int, to: Int) -> List<Int> {
+  @running(mission).filter(at => {
+    @starts[at] is some(start) and start < to and from < start + mission.activities[at].minutes
+  })
+}
+
 // This draft with one more activity. No other movement changes.
 pub fn Draft.adding(self, mission: Mission, at: Size, start: Minute) -> Draft fails Refusal {
   require @starts[at] is none

@@ -18,8 +18,14 @@ pub fn place(mission: Mission, draft: Draft, at: Size, aim: Aim) -> Draft? {
   draft.adding_tried(mission, at, try best_of(mission, draft, at, aim, finer))
 }
 
-// Moves one activity at a time to its cheapest start, until no such move saves energy. This is how
-// an activity that was placed early comes to share a warm-up with a later one.
+// Adds all of these activities in turn, or else none.
+pub fn place_all(mission: Mission, take draft: Draft, waiting: [Int], aim: Aim) -> Draft? {
+  for at in waiting { draft = try place(mission, draft, at, aim) }
+  draft
+}
+
+// Moves one activity at a time to a cheaper start, until no such move saves energy. This is how an
+// activity that was placed early comes to share a warm-up with a later one.
 pub fn slide(mission: Mission, take draft: Draft) -> Draft {
   running = draft.running(mission)
   var turn = 0, turns_without_gain = 0
@@ -42,8 +48,17 @@ fn move_for_gain(mission: Mission, draft: Draft, at: Size) -> Draft? {
   adds_no_heat = draft.energy == rest.energy + mission.activities[at].motor_energy()
   if adds_no_heat { return none }
 
-  moved = try place(mission, rest, at, :cheapest)
-  if moved.energy < draft.energy { moved } else { none }
+  if place(mission, rest, at, :cheapest) is some(moved) and moved.energy < draft.energy {
+    return moved
+  }
+
+  // Others may be using its best hours without needing them.
+  alone = try place(mission, Draft.empty(mission), at, :cheapest)
+  if rest.energy + alone.energy >= draft.energy { return none }
+  start = alone.starts[at] else panic("it was just placed")
+  in_the_way = rest.running_between(mission, start, start + mission.activities[at].minutes)
+  traded = try place_all(mission, rest.without(mission, in_the_way), [at] + in_the_way, :cheapest)
+  if traded.energy < draft.energy { traded } else { none }
 }
 
 // A sample of the window, with its ends and the starts that touch another movement.

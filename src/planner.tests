@@ -1,4 +1,4 @@
-import ./missions { Activity }
+import ./missions { Activity, Joint }
 import ./model { can_be_heated, drawn_mission, expect_harmless }
 import ./samples { cold_day, day_peaking_at, elbow, movement, pan, wrist }
 import ./units { Minute }
@@ -38,6 +38,13 @@ test "a more important activity slides to share a lesser one's warm-up" {
 test "nothing is dropped for lack of energy that sharing a warm-up would save" {
   fixed = movement("Stow", 2, [elbow], 203, 213)
   expect starts(Mission { ..cold_day([reach, fixed]), battery: 1800 }) == [193, 203]
+}
+
+test "an activity that needs no heat gives up the warmest hours to one that does" {
+  // The air is only warm enough for the drill from minute 195 to minute 205.
+  drill = movement("Drill", 2, [elbow, Joint { ..wrist, min: -2.5 }], 0, 300)
+  plan = make_plan(day_peaking_at(0, [reach, drill]))
+  expect plan.schedule == Schedule { starts: [185, 195], heaters: [[], []] }
 }
 
 test "a more important activity moves aside for one that has nowhere else to go" {
