@@ -7,6 +7,9 @@
   heater never warms a zone past the lowest maximum of its joints, whether they're moving or not.
 - **What is "a slot that would serve" a dropped activity?** It's taken to be any start in its window
   at which it could run if every lower-priority activity were gone, and the others stayed put.
+  Heaters are replanned for it, but a heating that needs them pulsed in alternation may be missed.
+- **What are "simple warming and cooling rates"?** They're taken to be constant degrees per minute,
+  with a separate, lower power for holding a zone's temperature.
 
 ## Rules that must always hold
 1. Every joint is within its allowed temperature range for the whole of its movement.
@@ -15,3 +18,17 @@
 4. The plan never spends more energy than the battery has for it.
 5. An activity runs whole and inside its window, and no joint does two things at once.
 6. A heater never warms a joint past its maximum.
+
+## Other rules
+- One activity is worth more than any number of lower-priority ones. Between equal priorities, the
+  one that's first in the file is placed first.
+- A kept activity may be moved inside its window to make room for a lesser one, even if that takes
+  more energy.
+- Between starts that take the same energy, an activity is placed at the one with the warmest air,
+  and then the earliest. If it has to be packed in with others, it may be placed earlier.
+- A heater that's on is charged its full power for the whole minute. Motors give off no heat.
+- A window that's shorter than its activity, or reaches outside the forecast, is a mistake in the
+  mission and not a drop. So are an unknown field, an unknown joint and a repeated name.
+- Temperatures are from -273.15 to 1,000 °C, rates up to 1,000 °C a minute, powers up to 1 MW, and
+  the battery up to 1 GWh.
+- Each line's energy is rounded by itself, so the lines may not add up to the total's last digit.
