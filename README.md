@@ -84,6 +84,8 @@ plan is made without passing this check. One that failed would stop the program 
   alternation, so in tiny, power-starved two-zone missions it misses a fit for under 1 drop in 100.
 - That the plan saves energy. The search is local, so it may not find the very cheapest plan, and
   the battery is judged by the plans that it does find.
+- That the warming and cooling which the check and the proofs rely on is as described above. It's
+  compared with two separately written models.
 - Reading the mission, printing the plan, and the reasons given for drops.
 
 On four cores, 20 activities in 5 zones take under a second, 50 in 12 zones take about 7 seconds, and
