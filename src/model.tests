@@ -129,6 +129,15 @@ pub fn expect_harmless(mission: Mission, schedule: Schedule) {
   if mission.battery is some(battery) { expect used <= whole(battery) }
 }
 
+fn settings_of(zone: Zone) -> List<Setting> {
+  var settings: List<Setting> = [:off]
+  for setpoint in 0..=whole(zone.max_setpoint) {
+    settings.extend([:hold(Temperature(setpoint)), :warm(Temperature(setpoint))])
+  }
+
+  settings
+}
+
 // Each zone's temperature, and the watts that it took to get there from the minute before.
 type Outcome { degrees: List<Int>, watts: Int }
 
@@ -136,13 +145,8 @@ type Outcome { degrees: List<Int>, watts: Int }
 fn outcomes(mission: Mission, degrees: [Int], air: Int, spare: Int) -> List<Outcome> {
   var all: List<Outcome> = [Outcome { degrees: [], watts: 0 }]
   for at, zone in mission.zones {
-    var settings: List<Setting> = [:off]
-    for setpoint in 0..=whole(zone.max_setpoint) {
-      settings.extend([:hold(Temperature(setpoint)), :warm(Temperature(setpoint))])
-    }
-
     var choices = List<(Int, Int)>(), longer = List<Outcome>()
-    for setting in settings {
+    for setting in settings_of(zone) {
       choices.push_unique(
         (next_degrees(zone, degrees[at], air, setting), heater_watts(zone, setting))
       )
@@ -176,4 +180,90 @@ pub fn can_be_heated(mission: Mission, starts: [Minute?]) -> Bool {
   }
 
   reachable.any(degrees => joints_are_comfortable(mission, starts, day, degrees))
+}
+
+// What one zone's heating takes. A warm-up is a run of minutes in which the heater is warming.
+pub data Effort { watt_minutes: Int, warm_ups: Int }
+
+Effort is Ordered
+
+pub fn effort_of(mission: Mission, schedule: Schedule, zone: Size) -> Effort {
+  var effort = Effort { watt_minutes: 0, warm_ups: 0 }
+  for period in schedule.heaters[zone] {
+    watts = heater_watts(mission.zones[zone], period.setting)
+    effort.watt_minutes += watts * (period.end - period.start)
+    if period.setting is :warm(_) { effort.warm_ups += 1 }
+  }
+
+  effort
+}
+
+// The least that any heating of one zone takes, on the power that the schedule's motors and other
+// heaters leave it. It's none if no heating would do.
+pub fn least_effort(mission: Mission, schedule: Schedule, at: Size) -> Effort? {
+  zone = mission.zones[at]
+  first = whole(zone.start_temperature)
+  if not suits_zone(mission, schedule.starts, 0, at, first) { return none }
+
+  // The least effort that ends at each temperature, with the heater warming or not.
+  var reached = Map.of_pairs([((first, false), Effort { watt_minutes: 0, warm_ups: 0 })])
+  for minute in 0..day {
+    spare = try spare_watts(mission, schedule, minute, at)
+    var next = Map<(Int, Bool), Effort>()
+    for (now, was_warming), before in reached {
+      for setting in settings_of(zone) {
+        degrees = next_degrees(zone, now, whole(mission.air[minute + 1]), setting)
+        if heater_watts(zone, setting) > spare { continue }
+        if not suits_zone(mission, schedule.starts, minute + 1, at, degrees) { continue }
+        is_warming = setting is :warm(_)
+        effort = Effort {
+          watt_minutes: before.watt_minutes + heater_watts(zone, setting),
+          warm_ups: before.warm_ups + Int(is_warming and not was_warming),
+        }
+
+        edit least = next.get_or_insert((degrees, is_warming), effort)
+        if effort < least { least = effort }
+      }
+    }
+
+    reached = next
+  }
+
+  reached.values().min()
+}
+
+fn spare_watts(mission: Mission, schedule: Schedule, minute: Int, for_zone: Size) -> Int? {
+  var spare = whole(mission.power_limit) - try motor_watts(mission, schedule.starts, minute)
+  for at, zone in mission.zones {
+    for period in schedule.heaters[at] {
+      if at != for_zone and period.start <= minute < period.end {
+        spare -= heater_watts(zone, period.setting)
+      }
+    }
+  }
+
+  spare
+}
+
+fn suits_zone(mission: Mission, starts: [Minute?], minute: Int, zone: Size, degrees: Int) -> Bool {
+  every at, activity in mission.activities {
+    starts[at] is not some(start)
+      or not start <= minute <= start + activity.minutes
+      or activity.joints.all(joint => {
+        joint.zone != zone or whole(joint.min) <= degrees <= whole(joint.max)
+      })
+  }
+}
+
+// The fewest watt-minutes that would serve these starts, if no heater had to share power with
+// another.
+pub fn least_energy(mission: Mission, starts: [Minute?]) -> Int? {
+  unheated = Schedule { starts, heaters: mission.zones.map(_ => []) }
+  var total = 0
+  for minute in 0..day { total += try motor_watts(mission, starts, minute) }
+  for zone in 0..mission.zones.size {
+    total += (try least_effort(mission, unheated, zone)).watt_minutes
+  }
+
+  total
 }

@@ -1,7 +1,9 @@
 import ./missions { Activity, Joint }
-import ./model { can_be_heated, drawn_mission, expect_harmless }
+import ./model {
+  can_be_heated, drawn_mission, effort_of, expect_harmless, least_effort, least_energy,
+}
 import ./samples { cold_day, day_peaking_at, elbow, movement, pan, wrist }
-import ./units { Minute }
+import ./units { Minute, WattMinutes }
 
 fn starts(mission: Mission) -> List<Minute?> { make_plan(mission).schedule.starts }
 
@@ -96,20 +98,25 @@ test "no plan does harm, and each activity is either run or listed as dropped" {
   expect kept > 2000 and lost > 1000  // Both outcomes are well covered.
 }
 
-// Whether some start and some heating would serve an activity if all the lesser ones were gone.
-fn could_run(mission: Mission, planned: [Minute?], at: Size) -> Bool {
+// Each way to start a dropped activity, with all the lesser ones gone and the others staying put.
+fn second_chances(mission: Mission, planned: [Minute?], at: Size) -> List<List<Minute?>> {
   activity = mission.activities[at]
-  var tried = copy planned
+  var tried = copy planned, chances = List<List<Minute?>>()
   for other_at, other in mission.activities {
     if other.priority > activity.priority { tried[other_at] = none }
   }
 
   for start in activity.earliest_start..=activity.latest_end - activity.minutes {
     tried[at] = start
-    if can_be_heated(mission, tried) { return true }
+    chances.push(tried)
   }
 
-  false
+  chances
+}
+
+// Whether some start and some heating would serve an activity if all the lesser ones were gone.
+fn could_run(mission: Mission, planned: [Minute?], at: Size) -> Bool {
+  second_chances(mission, planned, at).any(tried => can_be_heated(mission, tried))
 }
 
 // How many activities are dropped from 500 missions, and how many of those could have run.
@@ -147,4 +154,55 @@ test "taking the lesser activities out of the mission doesn't bring back a dropp
       expect starts(Mission { ..mission, activities })[at] is none
     }
   }
+}
+
+test "no heater spends energy that another heating of its zone would save" {
+  var heated = 0, wasteful = 0
+  for seed in 0..1500 {
+    mission = drawn_mission(seed, zone_count: 1 + seed % 3)
+    schedule = make_plan(mission).schedule
+    for zone in 0..mission.zones.size {
+      spent = effort_of(mission, schedule, zone).watt_minutes
+      if spent > 0 { heated += 1 }
+      if least_effort(mission, schedule, zone)?.watt_minutes != spent { wasteful += 1 }
+    }
+  }
+
+  expect wasteful == 0
+  expect heated > 1000
+}
+
+// One zone may be short of power, but several have all that they could use.
+fn mission_without_rivalry(seed: Int) -> Mission {
+  mission = drawn_mission(seed, zone_count: 1 + seed % 3)
+  power_limit = if mission.zones.size == 1 { mission.power_limit } else { 100 }
+  Mission { ..mission, power_limit, battery: WattMinutes(seed % 90) }
+}
+
+test "no start and no heating would pay for a dropped activity, and its shortfall is the least" {
+  set_time_limit(120s)
+  var short = 0, wronged = 0, overstated = 0
+  for seed in 0..1500 {
+    mission = mission_without_rivalry(seed)
+    battery = mission.battery else panic("it has one")
+    plan = make_plan(mission)
+    expect_harmless(mission, plan.schedule)
+    for loss in plan.dropped {
+      chances = second_chances(mission, plan.schedule.starts, loss.activity)
+      least = chances.filter_map(tried => least_energy(mission, tried)).min() else {
+        expect loss.reason is :blocked(_)
+        continue
+      }
+
+      short += 1
+      if WattMinutes(least) <= battery {
+        wronged += 1
+      } else if loss.reason != :battery(WattMinutes(least) - battery) {
+        overstated += 1
+      }
+    }
+  }
+
+  expect (wronged, overstated) == (0, 0)
+  expect short > 1000
 }
