@@ -76,6 +76,27 @@ fn Corridor.narrow(edit self, zone: Zone, air: [Temperature], spare: [Watts]) {
   if zone.start_temperature < @floors[0] { fail Trouble.too_cold }
 }
 
+// Leaves out the temperatures that the zone can't get to from where it starts the day.
+pub fn Corridor.keep_reachable(edit self, zone: Zone, air: [Temperature], spare: [Watts]) {
+  claim every course: Course {
+    if course.is_possible(zone, air, spare) and course.is_inside(old self) {
+      course.is_inside(self)
+    }
+  }
+
+  @floors[0] = zone.start_temperature
+  @ceilings[0] = zone.start_temperature
+  for minute in 0..@last_minute() {
+    strongest = zone.strongest_mode(spare[minute]).at(zone.max_setpoint)
+    lowest = zone.drift(@floors[minute], air[minute + 1])
+    highest = zone.step(@ceilings[minute], air[minute + 1], strongest)
+    @floors[minute + 1] = max(@floors[minute + 1], lowest)
+    @ceilings[minute + 1] = min(@ceilings[minute + 1], highest)
+  }
+}
+
+pub fn Corridor.last_minute(self) -> Size { @floors.size - 1 }
+
 // The lowest temperature from which a zone can be at `goal` a minute later, using `spare` at most.
 fn lowest_reaching(zone: Zone, goal: Temperature, air: Temperature, spare: Watts) -> Celsius {
   // No setting gets there from any lower, and one does from there or above.
@@ -93,9 +114,7 @@ fn lowest_reaching(zone: Zone, goal: Temperature, air: Temperature, spare: Watts
     }
   }
 
-  unheated = zone.lowest_drifting_to(goal, air)
-  if goal > zone.max_setpoint or spare < zone.hold_power { return unheated }
-  min(unheated, if spare < zone.warm_power { goal } else { goal - zone.warming_rate })
+  zone.lowest_reaching(goal, air, zone.strongest_mode(spare))
 }
 
 spec fn is_allowed(zone: Zone, setting: Setting, spare: Watts) -> Bool {
@@ -120,7 +139,7 @@ pub spec fn Course.is_possible(self, zone: Zone, air: [Temperature], spare: [Wat
     }
 }
 
-spec fn Course.is_inside(self, corridor: Corridor) -> Bool {
+pub spec fn Course.is_inside(self, corridor: Corridor) -> Bool {
   @temperatures.size >= corridor.floors.size and every minute in 0..corridor.floors.size {
     corridor.floors[minute] <= @temperatures[minute] <= corridor.ceilings[minute]
   }
@@ -132,4 +151,12 @@ pub spec fn Course.meets(self, demands: [Demand]) -> Bool {
       demand.min <= @temperatures[minute] <= demand.max
     }
   }
+}
+
+// What its heater draws from one minute on.
+pub spec fn Course.milliwatt_minutes(self, zone: Zone, from: Size) -> Int {
+  claim result >= 0
+
+  if from >= @settings.size { return 0 }
+  zone.power(@settings[from]).units + @milliwatt_minutes(zone, from + 1)
 }

@@ -27,7 +27,7 @@ pub fn plan_heating(zone: Zone, air: [Temperature], spare: [Watts], demands: [De
 // The heating so far, and the temperature that it leaves the zone at.
 type Run { minute: Minute = 0, now: Temperature, heating: Heating = Heating {} }
 
-fn Heating.add(edit self, zone: Zone, minute: Minute, setting: Setting) {
+pub fn Heating.add(edit self, zone: Zone, minute: Minute, setting: Setting) {
   if setting is :off { return }
   @energy += energy_of(zone.power(setting), 1)
   if edit @periods.last() is some(last) and last.end == minute and last.setting == setting {

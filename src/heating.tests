@@ -1,20 +1,5 @@
-import random
 import ./samples { arm }
-import ./schedules { setting_at }
-
-const cold_air = List.filled(301, Temperature(-80))
-const plenty = List.filled(300, Watts(200))
-
-fn needs(start: Minute, end: Minute, min: Temperature = -40, max: Temperature = 50) -> Demand {
-  Demand { start, end, min, max }
-}
-
-fn period(start: Minute, end: Minute, setting: Setting) -> Period { Period { start, end, setting } }
-
-// Only `watts` are spare between two minutes.
-fn squeezed(from: Minute, to: Minute, watts: Watts) -> List<Watts> {
-  List.filled_by(300, minute => if from <= minute < to { watts } else { 200 })
-}
+import ./worlds { World, cold_air, needs, period, plenty, squeezed }
 
 test "a zone is warmed just in time, and held while it moves" {
   expect plan_heating(arm, cold_air, plenty, [needs(100, 110)]) == Heating {
@@ -78,64 +63,6 @@ test "a zone that can't cool in time is too hot" {
   expect plan_heating(hot, cold_air, plenty, [needs(10, 20)]) == Heating {}
 }
 
-// A world that's small enough to try every setting of the heater in every minute.
-type World { zone: Zone, air: List<Temperature>, spare: List<Watts>, demands: List<Demand> }
-
-const world_minutes = 12
-
-fn World.drawn(seed: u64) -> World {
-  var rng = random.new(seed)
-  zone = Zone {
-    ..arm,
-    start_temperature: Temperature(rng.below(8)),
-    warming_rate: Temperature(rng.below(4)),
-    cooling_rate: Temperature(rng.below(3)),
-    max_setpoint: Temperature(4 + rng.below(8)),
-  }
-
-  var world = World { zone, air: [], spare: [], demands: [] }
-  for _ in 0..=world_minutes { world.air.push(Temperature(rng.below(7))) }
-  for _ in 0..world_minutes {
-    world.spare.push([Watts(9), 10, 59, 60, 60, 60][rng.below(6)])
-  }
-
-  for _ in 0..=rng.below(3) {
-    (start, min) = (rng.below(world_minutes - 2), Temperature(rng.below(8)))
-    world.demands.push(needs(start, start + 1 + rng.below(3), min, min + Temperature(rng.below(6))))
-  }
-
-  world
-}
-
-fn World.allows(self, minute: Int, now: Temperature) -> Bool {
-  @demands.all(need => not need.start <= minute <= need.end or need.min <= now <= need.max)
-}
-
-fn World.settings(self, minute: Int) -> List<Setting> {
-  var settings: List<Setting> = [:off]
-  for degrees in 0..=@zone.max_setpoint.to_int(:down) {
-    settings.extend([:hold(Temperature(degrees)), :warm(Temperature(degrees))])
-  }
-
-  settings.filter(setting => @zone.power(setting) <= @spare[minute])
-}
-
-fn World.can_be_heated(self) -> Bool {
-  var reachable = [@zone.start_temperature].filter(now => @allows(0, now))
-  for minute in 0..world_minutes {
-    var next = List<Temperature>()
-    for now in reachable {
-      for setting in @settings(minute) {
-        next.push_unique(@zone.step(now, @air[minute + 1], setting))
-      }
-    }
-
-    reachable = next.filter(now => @allows(minute + 1, now))
-  }
-
-  not reachable.is_empty()
-}
-
 test "a heating is found whenever there is one, and it meets every demand" {
   var found = 0
   for seed in 0..5000 {
@@ -145,17 +72,7 @@ test "a heating is found whenever there is one, and it meets every demand" {
       continue
     }
 
-    var now = world.zone.start_temperature, milliwatt_minutes = 0
-    expect world.allows(0, now)
-    for minute in 0..world_minutes {
-      setting = setting_at(heating.periods, minute)
-      expect world.settings(minute).has(setting)
-      now = world.zone.step(now, world.air[minute + 1], setting)
-      expect world.allows(minute + 1, now)
-      milliwatt_minutes += world.zone.power(setting).units
-    }
-
-    expect heating.energy.units == milliwatt_minutes
+    world.expect_served_by(heating)
     found += 1
   }
 

@@ -1,5 +1,5 @@
 // How a heater zone warms and cools. All the joints in a zone share its temperature.
-import ./units { Celsius, Power, Rate, Temperature }
+import ./units { Celsius, Power, Rate, Temperature, Watts }
 
 pub data Zone {
   name: Text,
@@ -18,6 +18,17 @@ pub type Setting =
   | hold(Temperature)  // Stops the zone from cooling below the setpoint, but can't warm it.
   | warm(Temperature)  // Raises the zone toward the setpoint at its warming rate.
 
+// A setting without its setpoint, from the weakest to the strongest.
+pub type Mode = off | hold | warm
+
+pub fn Mode.at(self, setpoint: Temperature) -> Setting {
+  match self {
+    :off => :off
+    :hold => :hold(setpoint)
+    :warm => :warm(setpoint)
+  }
+}
+
 // A heater that's on is charged in full for the minute, even if its thermostat cuts in.
 pub fn Zone.power(self, setting: Setting) -> Power {
   match setting {
@@ -25,6 +36,13 @@ pub fn Zone.power(self, setting: Setting) -> Power {
     :hold(_) => @hold_power
     :warm(_) => @warm_power
   }
+}
+
+pub fn Zone.power_in(self, mode: Mode) -> Power { @power(mode.at(@max_setpoint)) }
+
+// The most that the heater can do on `spare` power.
+pub fn Zone.strongest_mode(self, spare: Watts) -> Mode {
+  if spare >= @warm_power { :warm } else if spare >= @hold_power { :hold } else { :off }
 }
 
 // The temperature after a minute without heat, where `air` is the forecast for that minute's end.
@@ -59,6 +77,21 @@ pub fn Zone.lowest_drifting_to(self, goal: Temperature, air: Temperature) -> Cel
   claim every now: Temperature { (now >= result) == (@drift(now, air) >= goal) }
 
   if goal > air { goal + @cooling_rate } else { goal - @cooling_rate }
+}
+
+// The lowest temperature from which a minute in `mode` can end at `goal` or above.
+pub fn Zone.lowest_reaching(self, goal: Temperature, air: Temperature, mode: Mode) -> Celsius {
+  claim every now: Temperature {
+    (now >= result) == (@step(now, air, mode.at(@max_setpoint)) >= goal)
+  }
+
+  unheated = @lowest_drifting_to(goal, air)
+  if goal > @max_setpoint { return unheated }
+  match mode {
+    :off => unheated
+    :hold => min(unheated, goal)
+    :warm => min(unheated, goal - @warming_rate)
+  }
 }
 
 // The highest temperature from which a minute without heat ends at `limit` or below.

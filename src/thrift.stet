@@ -1,0 +1,79 @@
+// Finds the heating of one zone that takes the least energy of all. That may mean warming it well
+// past what a joint needs and letting it coast, once or many times.
+import ./corridors { Course, Demand }
+import ./costs { Job }
+import ./fronts { Point, least_energy }
+import ./heating { Heating }
+import ./thermal { Mode, Setting, Zone }
+import ./units { Minute, Temperature, WattMinutes, Watts, energy_of }
+
+// `spare` is the power that's left for this heater in each minute.
+pub fn cheapest_heating(
+  zone: Zone,
+  air: [Temperature],
+  spare: [Watts],
+  demands: [Demand],
+) -> Heating {
+  job = Job.of(zone, air, spare, demands)
+  costs = job.costs_to_finish()
+  least = least_energy(costs[0], zone.start_temperature) else panic("a corridor can be followed")
+  heating = set_thermostat(job, choose_modes(job, costs, least))
+  if heating.energy != least { panic("a heating costs what its modes do") }
+  heating
+}
+
+// A mode for each minute, which together take the `least` energy.
+fn choose_modes(job: Job, costs: [List<Point>], least: WattMinutes) -> List<Mode> {
+  var modes = List<Mode>(), now = job.zone.start_temperature, left = least
+  for minute in 0..job.corridor.last_minute() {
+    mode = Mode.all.first_where(mode => {
+      rest = least_energy(costs[minute + 1], job.warmest_after(minute, now, mode))
+      job.allows(minute, mode) and rest == left - energy_of(job.zone.power_in(mode), 1)
+    }) else panic("the least cost came from some mode")
+
+    modes.push(mode)
+    now = job.warmest_after(minute, now, mode)
+    left -= energy_of(job.zone.power_in(mode), 1)
+  }
+
+  modes
+}
+
+// Gives each run of one mode a single setpoint, the lowest that will do.
+fn set_thermostat(job: Job, modes: [Mode]) -> Heating {
+  var needed = copy job.corridor.floors
+  for minute, mode in reverse modes {
+    lowest = job.zone.lowest_reaching(needed[minute + 1], job.air[minute + 1], mode)
+    needed[minute] = max(needed[minute], lowest)
+  }
+
+  var heating = Heating {}, now = job.zone.start_temperature, start = 0
+  for run in modes.chunks_by(mode => mode) {
+    end = start + run.size
+    goal = needed[start + 1..=end].max() else panic("a run has a minute")
+    for minute in start..end {
+      setting = setting_toward(job, minute, now, run[0], min(goal, job.zone.max_setpoint))
+      heating.add(job.zone, minute, setting)
+      now = job.zone.step(now, job.air[minute + 1], setting)
+    }
+
+    start = end
+  }
+
+  heating
+}
+
+fn setting_toward(
+  job: Job,
+  minute: Minute,
+  now: Temperature,
+  mode: Mode,
+  goal: Temperature,
+) -> Setting {
+  (air, ceiling) = (job.air[minute + 1], job.corridor.ceilings[minute + 1])
+  setpoint = if job.zone.step(now, air, mode.at(goal)) <= ceiling { goal } else { ceiling }
+
+  // Where the two cost the same, a warm-up that has got to its setpoint goes on as a hold.
+  has_arrived = job.zone.step(now, air, :hold(setpoint)) >= setpoint
+  if mode is :warm and has_arrived { :hold(setpoint) } else { mode.at(setpoint) }
+}
