@@ -18,6 +18,8 @@
 4. The plan never spends more energy than the battery has for it.
 5. An activity runs whole and inside its window, and no joint does two things at once.
 6. A heater never warms a joint past its maximum.
+7. No heater spends energy that another heating of that zone alone would save, with the movements
+   as printed and the power that motors and other heaters leave it.
 
 ## Other rules
 - One activity is worth more than any number of lower-priority ones. Between equal priorities, the

@@ -1,10 +1,13 @@
 // A schedule in the making. Each change to its movements replans the heaters that it affects, so a
-// draft always keeps every safety rule but the battery's, which is left to the planner.
+// draft always keeps every safety rule but the battery's, which is left to the planner. There are
+// very many changes, so that replanning is quick and may waste heat. What a draft really costs is
+// the energy of `economized`.
 import parallel
 import ./corridors { Demand }
 import ./heating { Heating, plan_heating }
 import ./missions { Mission }
 import ./schedules { Schedule }
+import ./thrift { cheapest_heating }
 import ./units { Minute, WattMinutes, Watts }
 
 // Why an activity can't start at some minute.
@@ -118,6 +121,35 @@ pub fn Draft.without(self, mission: Mission, removed: [Int]) -> Draft {
 
   draft.trim(mission)
   draft
+}
+
+// The same movements, with each zone's heating the cheapest that the other heaters leave power for.
+pub fn Draft.economized(self, mission: Mission) -> Draft {
+  var draft = copy self, turn = 0, turns_without_change = 0
+
+  // One zone's new heating may free power that another can use.
+  while turns_without_change < mission.zones.size {
+    zone = turn % mission.zones.size
+    previous = copy draft.heatings[zone]
+    draft.replace_heating(mission, zone, Heating {})
+    demands = draft.demands(mission, zone)
+    cheapest = cheapest_heating(mission.zones[zone], mission.air, draft.spare, demands) catch _ {
+      panic("it had a heating, so one is found")
+    }
+
+    // After its first turn, a zone only changes for a gain, so the turns end.
+    is_better = turn < mission.zones.size or cheapest.energy < previous.energy
+    if is_better and cheapest != previous { turns_without_change = 0 }
+    draft.replace_heating(mission, zone, if is_better { cheapest } else { previous })
+    turn += 1
+    turns_without_change += 1
+  }
+
+  draft
+}
+
+pub fn Draft.is_affordable(self, mission: Mission) -> Bool {
+  mission.can_afford(@energy) or mission.can_afford(@economized(mission).energy)
 }
 
 // Replans each heater around the others, wherever that saves energy.

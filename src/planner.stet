@@ -23,8 +23,8 @@ pub fn make_plan(mission: Mission) -> Plan {
 
   // Each new round keeps one more activity at the cost only of lesser ones, so the rounds end.
   loop {
-    draft = placing.slide(mission, fill(mission, draft, waiting))
-    schedule = draft.schedule()
+    draft = improve(mission, fill(mission, draft, waiting))
+    schedule = draft.economized(mission).schedule()
     if find_breach(mission, schedule) is some(breach) {
       panic("the planner broke the {breach.name} rule")
     }
@@ -54,8 +54,14 @@ fn fill(mission: Mission, take draft: Draft, waiting: [Int]) -> Draft {
 fn admit(mission: Mission, draft: Draft, at: Size) -> Draft? {
   fuller =
     placing.place(mission, draft, at, :cheapest) else try packing.make_room(mission, draft, at)
-  if mission.can_afford(fuller.energy) { return fuller }
+  if fuller.is_affordable(mission) { return fuller }
 
   thriftier = placing.slide(mission, fuller)
-  if mission.can_afford(thriftier.energy) { thriftier } else { none }
+  if thriftier.is_affordable(mission) { thriftier } else { none }
+}
+
+// Sliding goes by the quick heatings, so it's undone if it makes the cheapest ones dearer.
+fn improve(mission: Mission, take draft: Draft) -> Draft {
+  slid = placing.slide(mission, copy draft)
+  if slid.economized(mission).energy <= draft.economized(mission).energy { slid } else { draft }
 }
