@@ -20,6 +20,9 @@
 6. A heater never warms a joint past its maximum.
 7. No heater spends energy that another heating of that zone alone would save, with the movements
    as printed and the power that motors and other heaters leave it.
+8. Where heaters don't compete for power, an activity is dropped for the battery only if no start
+   and no heating would pay for it, with lower priorities gone and the others staying put. The
+   shortfall that's printed is then the least possible.
 
 ## Other rules
 - One activity is worth more than any number of lower-priority ones. Between equal priorities, the

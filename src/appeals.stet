@@ -2,7 +2,7 @@
 // lower-priority activities out of the way and the heaters replanned for it.
 import ./drafts { Draft, Refusal }
 import ./missions { Mission }
-import ./units { WattMinutes }
+import ./units { Minute, WattMinutes }
 
 pub data Dropped { activity: Size, reason: Reason }
 
@@ -32,17 +32,32 @@ pub fn hear_all(mission: Mission, draft: Draft) -> Outcome {
 
 fn hear(mission: Mission, draft: Draft, at: Size) -> Draft fails Reason {
   cleared = draft.without(mission, mission.outranked_by(at))
-  var refusals = List<Refusal>(), energies = List<WattMinutes>()
+  var refusals = List<Refusal>(), starts = List<Minute>(), energies = List<WattMinutes>()
   for trial in cleared.try_starts(mission, at, mission.activities[at].starts()) {
     match trial {
       :refused(refusal) => refusals.push_unique(refusal)
       :fits(start, energy) => {
         if mission.can_afford(energy) { return cleared.adding_tried(mission, at, start) }
+        starts.push(start)
         energies.push(energy)
       }
     }
   }
 
-  (some(least), some(battery)) = (energies.min(), mission.battery) else fail :blocked(refusals)
-  fail :battery(least - battery)
+  if starts.is_empty() { fail :blocked(refusals) }
+
+  // The lowest quote is the cheapest start of all, unless zones compete for power. The trials'
+  // heatings are rougher, but they do share it.
+  var shortlist = List<Minute>()
+  for estimates in [cleared.quote_starts(mission, at, starts), energies] {
+    shortlist.push_unique(starts[estimates.find_min_by(energy => energy) else panic("one fits")])
+  }
+
+  var shortfalls = List<WattMinutes>()
+  for start in shortlist {
+    fairer = cleared.adding_tried(mission, at, start)
+    shortfalls.push(mission.shortfall(fairer.economized(mission).energy) else return fairer)
+  }
+
+  fail :battery(shortfalls.min() else panic("one fits"))
 }

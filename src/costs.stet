@@ -1,6 +1,6 @@
-// Works out the least energy that keeps a zone inside its corridor, backward from the corridor's
-// end. A warmer zone can do whatever a colder one can, since its thermostat keeps it under the
-// ceiling. So each minute only needs a front: the lowest temperature for each amount of energy.
+// Works out the least energy that keeps a zone inside its corridor. A warmer zone can do whatever a
+// colder one can, since its thermostat keeps it under the ceiling. So each minute only needs a
+// front, which has the best temperature for each amount of energy.
 import ./corridors { Corridor, Course, Demand }
 import ./fronts { Point, merged }
 import ./thermal { Mode, Zone }
@@ -43,6 +43,41 @@ fn Job.step_back_in(self, mode: Mode, minute: Minute, later: [Point]) -> List<Po
       level: max(lowest, @corridor.floors[minute]),
       energy: point.energy + price,
     })
+  }
+
+  points
+}
+
+// The same costs to finish, for the temperatures that this corridor allows as a minute begins.
+pub fn Job.inside_corridor(self, minute: Minute, costs: [Point]) -> List<Point> {
+  (floor, ceiling) = (@corridor.floors[minute], @corridor.ceilings[minute])
+  allowed = costs.filter(point => point.level <= ceiling)
+  merged(allowed.map(point => Point { ..point, level: max(point.level, floor) }), [])
+}
+
+// For each minute, the energy that has been spent, by the temperature that it gets to. Warmer is
+// better here, so each level is a temperature negated.
+pub fn Job.costs_so_far(self) -> List<List<Point>> {
+  var costs: List<List<Point>> = [[Point { level: -@zone.start_temperature, energy: 0 }]]
+  for minute in 0..@corridor.last_minute() {
+    earlier = costs[minute]
+    heated = merged(@step_on_in(:hold, minute, earlier), @step_on_in(:warm, minute, earlier))
+    costs.push(merged(@step_on_in(:off, minute, earlier), heated))
+  }
+
+  costs
+}
+
+fn Job.step_on_in(self, mode: Mode, minute: Minute, earlier: [Point]) -> List<Point> {
+  var points = List<Point>()
+  if not @allows(minute, mode) { return points }
+
+  points.reserve(earlier.size)
+  price = energy_of(@zone.power_in(mode), 1)
+  for point in earlier {
+    warmest = @warmest_after(minute, -point.level, mode)
+    if warmest < @corridor.floors[minute + 1] { continue }
+    points.push(Point { level: -warmest, energy: point.energy + price })
   }
 
   points

@@ -5,8 +5,10 @@
 import parallel
 import ./corridors { Demand }
 import ./heating { Heating, plan_heating }
-import ./missions { Mission }
+import ./missions { Activity, Mission }
+import ./quotes { Movement, Quoter }
 import ./schedules { Schedule }
+import ./thermal { Zone }
 import ./thrift { cheapest_heating }
 import ./units { Minute, WattMinutes, Watts }
 
@@ -100,6 +102,46 @@ pub fn Draft.try_starts(self, mission: Mission, at: Size, starts: [Int]) -> List
   parallel.filled_by(starts.size, index => {
     added = @adding(mission, at, starts[index]) catch refusal { return :refused(refusal) }
     :fits(start: starts[index], energy: added.energy)
+  })
+}
+
+// For each of these starts, which all fit, the least that the zones which the activity affects
+// could be heated for, if no heater had to share power with another.
+pub fn Draft.quote_starts(self, mission: Mission, at: Size, starts: [Minute]) -> List<WattMinutes> {
+  activity = mission.activities[at]
+  spare = @spare_without_heaters(mission)
+  zones = mission.zone_positions().filter(zone => {
+    is_heated = not @heatings[zone].periods.is_empty()
+    activity.uses_zone(zone) or (is_heated and can_starve(activity, mission.zones[zone], spare))
+  })
+
+  quoters = parallel.map(zones, zone => {
+    Quoter.of(mission.zones[zone], mission.air, spare, @demands(mission, zone)) catch _ {
+      panic("it has a heating, so one is found")
+    }
+  })
+
+  parallel.map(starts, start => {
+    var total: WattMinutes = 0
+    for index, zone in zones {
+      movement = Movement {
+        start,
+        end: start + activity.minutes,
+        motor_power: activity.motor_power,
+        demands: demands_of(activity, start, zone),
+      }
+
+      total += quoters[index].quote(mission.air, movement) catch _ { panic("that start fits") }
+    }
+
+    total
+  })
+}
+
+// Whether an activity's motors would leave a heater less to work with, at some time in its window.
+fn can_starve(activity: Activity, zone: Zone, spare: [Watts]) -> Bool {
+  spare[activity.earliest_start..activity.latest_end].any(watts => {
+    zone.strongest_mode(watts - activity.motor_power) != zone.strongest_mode(watts)
   })
 }
 
@@ -217,14 +259,17 @@ fn Draft.spare_without_heaters(self, mission: Mission) -> List<Watts> {
 fn Draft.demands(self, mission: Mission, zone: Size) -> List<Demand> {
   var demands = List<Demand>()
   for at, activity in mission.activities {
-    start = @starts[at] else continue
-    for joint in activity.joints {
-      if joint.zone != zone { continue }
-      demands.push(Demand { start, end: start + activity.minutes, min: joint.min, max: joint.max })
-    }
+    if @starts[at] is some(start) { demands.append(demands_of(activity, start, zone)) }
   }
 
   demands
+}
+
+fn demands_of(activity: Activity, start: Minute, zone: Size) -> List<Demand> {
+  activity.joints.filter_map(joint => {
+    if joint.zone != zone { return none }
+    Demand { start, end: start + activity.minutes, min: joint.min, max: joint.max }
+  })
 }
 
 fn Draft.replace_heating(edit self, mission: Mission, zone: Size, take heating: Heating) {

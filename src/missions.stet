@@ -43,9 +43,12 @@ pub fn Mission.outranked_by(self, at: Size) -> List<Int> {
   @by_priority().filter(other => @activities[other].priority > @activities[at].priority)
 }
 
-pub fn Mission.can_afford(self, energy: WattMinutes) -> Bool {
-  @battery is not some(battery) or energy <= battery
+// How much more than the battery has this is, or none if it can pay.
+pub fn Mission.shortfall(self, energy: WattMinutes) -> WattMinutes? {
+  if @battery is some(battery) and energy > battery { energy - battery } else { none }
 }
+
+pub fn Mission.can_afford(self, energy: WattMinutes) -> Bool { @shortfall(energy) is none }
 
 pub fn Activity.latest_start(self) -> Minute { @latest_end - @minutes }
 

@@ -172,17 +172,25 @@ test "no heater spends energy that another heating of its zone would save" {
   expect heated > 1000
 }
 
-// One zone may be short of power, but several have all that they could use.
+// No two heaters compete. Either there's power for them all, or only one zone ever needs heat.
 fn mission_without_rivalry(seed: Int) -> Mission {
-  mission = drawn_mission(seed, zone_count: 1 + seed % 3)
-  power_limit = if mission.zones.size == 1 { mission.power_limit } else { 100 }
-  Mission { ..mission, power_limit, battery: WattMinutes(seed % 90) }
+  var mission = drawn_mission(seed, zone_count: 1 + seed % 3)
+  mission.battery = WattMinutes(seed / 2 % 90)
+  if mission.zones.size > 1 and seed % 2 == 0 { return Mission { ..mission, power_limit: 100 } }
+
+  for edit activity in mission.activities {
+    for edit joint in activity.joints {
+      if joint.zone > 0 { joint.min = 0 }
+    }
+  }
+
+  mission
 }
 
 test "no start and no heating would pay for a dropped activity, and its shortfall is the least" {
   set_time_limit(120s)
   var short = 0, wronged = 0, overstated = 0
-  for seed in 0..1500 {
+  for seed in 0..3000 {
     mission = mission_without_rivalry(seed)
     battery = mission.battery else panic("it has one")
     plan = make_plan(mission)

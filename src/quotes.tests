@@ -1,0 +1,30 @@
+import ./thrift { cheapest_heating }
+import ./worlds { World }
+
+test "a quote is what the cheapest heating takes once the movement is added" {
+  var heated = 0
+  for seed in 0..20_000 {
+    var world = World.drawn(u64(seed))
+    world.zone.hold_power = [Watts(0), 10, 25, 59, 60][seed % 5]
+    added = world.demands.pop() else panic("a world has a demand")
+    quoter = Quoter.of(world.zone, world.air, world.spare, world.demands) catch _ { continue }
+
+    demands: List<Demand> = if seed % 3 == 0 { [] } else { [added] }
+    movement = Movement {
+      start: added.start,
+      end: added.end,
+      motor_power: Power(seed % 2),
+      demands,
+    }
+
+    quote = quoter.quote(world.air, movement) catch _ { none }
+
+    for edit watts in world.spare[added.start..added.end] { watts -= movement.motor_power }
+    world.demands.extend(demands)
+    heating = cheapest_heating(world.zone, world.air, world.spare, world.demands) catch _ { none }
+    expect quote == heating?.energy
+    if quote is some(energy) and energy > 0 { heated += 1 }
+  }
+
+  expect heated > 2000
+}
