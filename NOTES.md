@@ -31,6 +31,9 @@
   more energy.
 - Between starts that take the same energy, an activity is placed at the one with the warmest air,
   and then the earliest. If it has to be packed in with others, it may be placed earlier.
+- Between heatings that take the same energy, a zone gets the one with the fewest warm-ups, then
+  the fewest holds, and then the latest heat. Each setpoint is the lowest that will do.
+- Unbroken warming is one line, whose setpoint is the temperature that it ends at.
 - A heater that's on is charged its full power for the whole minute. Motors give off no heat.
 - A window that's shorter than its activity, or reaches outside the forecast, is a mistake in the
   mission and not a drop. So are an unknown field, an unknown joint and a repeated name.

@@ -7,6 +7,7 @@ import ./corridors { Demand }
 import ./heating { Heating, plan_heating }
 import ./missions { Activity, Mission }
 import ./quotes { Movement, Quoter }
+import ./routes { Pulses }
 import ./schedules { Schedule }
 import ./thermal { Zone }
 import ./thrift { cheapest_heating }
@@ -166,7 +167,7 @@ pub fn Draft.without(self, mission: Mission, removed: [Int]) -> Draft {
 }
 
 // The same movements, with each zone's heating the cheapest that the other heaters leave power for.
-pub fn Draft.economized(self, mission: Mission) -> Draft {
+pub fn Draft.economized(self, mission: Mission, pulses: Pulses = :any_number) -> Draft {
   var draft = copy self, turn = 0, turns_without_change = 0
 
   // One zone's new heating may free power that another can use.
@@ -174,13 +175,15 @@ pub fn Draft.economized(self, mission: Mission) -> Draft {
     zone = turn % mission.zones.size
     previous = copy draft.heatings[zone]
     draft.replace_heating(mission, zone, Heating {})
-    demands = draft.demands(mission, zone)
-    cheapest = cheapest_heating(mission.zones[zone], mission.air, draft.spare, demands) catch _ {
+    (heater, demands) = (mission.zones[zone], draft.demands(mission, zone))
+    cheapest = cheapest_heating(heater, mission.air, draft.spare, demands, pulses) catch _ {
       panic("it had a heating, so one is found")
     }
 
     // After its first turn, a zone only changes for a gain, so the turns end.
-    is_better = turn < mission.zones.size or cheapest.energy < previous.energy
+    is_better = turn < mission.zones.size
+      or cheapest.energy < previous.energy
+      or (pulses is :fewest and cheapest.warm_ups() < previous.warm_ups())
     if is_better and cheapest != previous { turns_without_change = 0 }
     draft.replace_heating(mission, zone, if is_better { cheapest } else { previous })
     turn += 1

@@ -7,6 +7,8 @@ import ./units { Minute, Temperature, WattMinutes, Watts, energy_of }
 
 pub data Heating { periods: List<Period> = [], energy: WattMinutes = 0 }
 
+pub fn Heating.warm_ups(self) -> Int { @periods.count(period => period.setting is :warm(_)) }
+
 // `spare` is the power that's left for this heater in each minute.
 pub fn plan_heating(zone: Zone, air: [Temperature], spare: [Watts], demands: [Demand]) -> Heating {
   // It only fails if no heating at all would meet the demands.

@@ -198,6 +198,21 @@ pub fn effort_of(mission: Mission, schedule: Schedule, zone: Size) -> Effort {
   effort
 }
 
+// Expects each run of warming to be one period, which ends at its setpoint.
+pub fn expect_whole_warm_ups(mission: Mission, schedule: Schedule, at: Size) {
+  (zone, periods) = (mission.zones[at], schedule.heaters[at])
+  var degrees = whole(zone.start_temperature)
+  for minute in 0..day {
+    running = periods.first_where(period => period.start <= minute < period.end)
+    degrees =
+      next_degrees(zone, degrees, whole(mission.air[minute + 1]), running?.setting else :off)
+    if running is some(period) and period.setting is :warm(setpoint) and period.end == minute + 1 {
+      expect degrees == whole(setpoint)
+      expect not periods.any(next => next.start == period.end and next.setting is :warm(_))
+    }
+  }
+}
+
 // The least that any heating of one zone takes, on the power that the schedule's motors and other
 // heaters leave it. It's none if no heating would do.
 pub fn least_effort(mission: Mission, schedule: Schedule, at: Size) -> Effort? {

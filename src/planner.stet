@@ -24,7 +24,9 @@ pub fn make_plan(mission: Mission) -> Plan {
   // Each new round keeps one more activity at the cost only of lesser ones, so the rounds end.
   loop {
     draft = improve(mission, fill(mission, draft, waiting))
-    schedule = draft.economized(mission).schedule()
+
+    // The battery was judged by the first of these, and the second can't take more.
+    schedule = draft.economized(mission).economized(mission, :fewest).schedule()
     if find_breach(mission, schedule) is some(breach) {
       panic("the planner broke the {breach.name} rule")
     }

@@ -1,8 +1,10 @@
 import ./missions { Activity, Joint }
 import ./model {
-  can_be_heated, drawn_mission, effort_of, expect_harmless, least_effort, least_energy,
+  can_be_heated, drawn_mission, effort_of, expect_harmless, expect_whole_warm_ups, least_effort,
+  least_energy,
 }
 import ./samples { cold_day, day_peaking_at, elbow, movement, pan, wrist }
+import ./thermal { Zone }
 import ./units { Minute, WattMinutes }
 
 fn starts(mission: Mission) -> List<Minute?> { make_plan(mission).schedule.starts }
@@ -170,6 +172,30 @@ test "no heater spends energy that another heating of its zone would save" {
 
   expect wasteful == 0
   expect heated > 1000
+}
+
+test "of a zone's cheapest heatings, a plan has the one with the fewest warm-ups, each on one line" {
+  var pulsed = 0
+  for seed in 0..1500 {
+    var mission = drawn_mission(seed, zone_count: 1 + seed % 3)
+
+    // Ties are commonest where holding costs as much as warming, or both are free.
+    for edit zone in mission.zones {
+      if seed % 5 < 2 { zone.hold_power = zone.warm_power }
+      if seed % 25 == 2 { zone = Zone { ..zone, warm_power: 0, hold_power: 0 } }
+    }
+
+    schedule = make_plan(mission).schedule
+    expect_harmless(mission, schedule)
+    for zone in 0..mission.zones.size {
+      effort = effort_of(mission, schedule, zone)
+      expect least_effort(mission, schedule, zone) == effort
+      expect_whole_warm_ups(mission, schedule, zone)
+      if effort.warm_ups > 1 { pulsed += 1 }
+    }
+  }
+
+  expect pulsed > 100
 }
 
 // No two heaters compete. Either there's power for them all, or only one zone ever needs heat.

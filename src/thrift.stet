@@ -2,10 +2,11 @@
 // past what a joint needs and letting it coast, once or many times.
 import ./corridors { Course, Demand }
 import ./costs { Job }
-import ./fronts { Point, least_energy }
+import ./fronts { least_energy }
 import ./heating { Heating }
+import ./routes { Pulses, choose_modes }
 import ./thermal { Mode, Setting, Zone }
-import ./units { Minute, Temperature, WattMinutes, Watts, energy_of }
+import ./units { Minute, Temperature, Watts }
 
 // `spare` is the power that's left for this heater in each minute.
 pub fn cheapest_heating(
@@ -13,30 +14,14 @@ pub fn cheapest_heating(
   air: [Temperature],
   spare: [Watts],
   demands: [Demand],
+  pulses: Pulses = :fewest,
 ) -> Heating {
   job = Job.of(zone, air, spare, demands)
   costs = job.costs_to_finish()
   least = least_energy(costs[0], zone.start_temperature) else panic("a corridor can be followed")
-  heating = set_thermostat(job, choose_modes(job, costs, least))
+  heating = set_thermostat(job, choose_modes(job, costs, least, pulses))
   if heating.energy != least { panic("a heating costs what its modes do") }
   heating
-}
-
-// A mode for each minute, which together take the `least` energy.
-fn choose_modes(job: Job, costs: [List<Point>], least: WattMinutes) -> List<Mode> {
-  var modes = List<Mode>(), now = job.zone.start_temperature, left = least
-  for minute in 0..job.corridor.last_minute() {
-    mode = Mode.all.first_where(mode => {
-      rest = least_energy(costs[minute + 1], job.warmest_after(minute, now, mode))
-      job.allows(minute, mode) and rest == left - energy_of(job.zone.power_in(mode), 1)
-    }) else panic("the least cost came from some mode")
-
-    modes.push(mode)
-    now = job.warmest_after(minute, now, mode)
-    left -= energy_of(job.zone.power_in(mode), 1)
-  }
-
-  modes
 }
 
 // Gives each run of one mode a single setpoint, the lowest that will do.

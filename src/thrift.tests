@@ -19,12 +19,27 @@ test "a zone is warmed no further than it needs to coast" {
     == [period(80, 101, :warm(-38.6))]
 }
 
+test "one long warm-up is preferred to pulses that cost the same" {
+  expect cheapest_heating(slow_arm, cold_air, plenty, [needs(100, 163)]).periods
+    == [period(80, 103, :warm(-34))]
+  expect cheapest_heating(arm, cold_air, plenty, [needs(20, 30), needs(60, 70, min: -30)]).periods
+    == [period(0, 25, :warm(-30)), period(25, 70, :hold(-30))]
+}
+
+test "a zone is held through a gap until a new warm-up would be cheaper" {
+  // A warm-up takes 1,200 watt-minutes, and so does holding for 120 minutes.
+  expect cheapest_heating(arm, cold_air, plenty, [needs(20, 30), needs(150, 160)]).periods
+    == [period(0, 20, :warm(-40)), period(20, 160, :hold(-40))]
+  expect cheapest_heating(arm, cold_air, plenty, [needs(20, 30), needs(151, 161)]).warm_ups() == 2
+}
+
 test "no heating of a small world is cheaper than the one that's found" {
   var heated = 0
   for seed in 0..5000 {
     var world = World.drawn(u64(seed))
     world.zone.hold_power = [Watts(0), 10, 25, 59, 60][seed % 5]
-    heating = cheapest_heating(world.zone, world.air, world.spare, world.demands) catch _ {
+    pulses = Pulses.all[seed % 2]
+    heating = cheapest_heating(world.zone, world.air, world.spare, world.demands, pulses) catch _ {
       expect world.least_energy() is none
       continue
     }
