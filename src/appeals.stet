@@ -46,12 +46,10 @@ fn hear(mission: Mission, draft: Draft, at: Size) -> Draft fails Reason {
 
   if starts.is_empty() { fail :blocked(refusals) }
 
-  // The lowest quote is the cheapest start of all, unless zones compete for power. The trials'
-  // heatings are rougher, but they do share it.
-  var shortlist = List<Minute>()
-  for estimates in [cleared.quote_starts(mission, at, starts), energies] {
-    shortlist.push_unique(starts[estimates.find_min_by(energy => energy) else panic("one fits")])
-  }
+  // The first is the cheapest start of all, unless heaters compete for power. The trials' heatings
+  // are rougher, but they do share it.
+  var shortlist: List<Minute> = [cleared.thriftiest_start(mission, at, starts)]
+  shortlist.push_unique(starts[energies.find_min_by(energy => energy) else panic("one fits")])
 
   var shortfalls = List<WattMinutes>()
   for start in shortlist {

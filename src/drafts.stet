@@ -6,7 +6,7 @@ import parallel
 import ./corridors { Demand }
 import ./heating { Heating, plan_heating }
 import ./missions { Activity, Mission }
-import ./quotes { Movement, Quoter }
+import ./quotes { Movement, Quoter, lowest_quoted }
 import ./routes { Pulses }
 import ./schedules { Schedule }
 import ./thermal { Zone }
@@ -106,9 +106,9 @@ pub fn Draft.try_starts(self, mission: Mission, at: Size, starts: [Int]) -> List
   })
 }
 
-// For each of these starts, which all fit, the least that the zones which the activity affects
-// could be heated for, if no heater had to share power with another.
-pub fn Draft.quote_starts(self, mission: Mission, at: Size, starts: [Minute]) -> List<WattMinutes> {
+// Of these starts, which all fit, the first of those that would cost least if no heater had to
+// share power with another.
+pub fn Draft.thriftiest_start(self, mission: Mission, at: Size, starts: [Minute]) -> Minute {
   activity = mission.activities[at]
   spare = @spare_without_heaters(mission)
   zones = mission.zone_positions().filter(zone => {
@@ -122,16 +122,11 @@ pub fn Draft.quote_starts(self, mission: Mission, at: Size, starts: [Minute]) ->
     }
   })
 
-  parallel.map(starts, start => {
+  lowest_quoted(starts, activity.minutes, (start, end) => {
     var total: WattMinutes = 0
     for index, zone in zones {
-      movement = Movement {
-        start,
-        end: start + activity.minutes,
-        motor_power: activity.motor_power,
-        demands: demands_of(activity, start, zone),
-      }
-
+      demands = demands_of(activity, zone, start, end)
+      movement = Movement { start, end, motor_power: activity.motor_power, demands }
       total += quoters[index].quote(mission.air, movement) catch _ { panic("that start fits") }
     }
 
@@ -262,16 +257,16 @@ fn Draft.spare_without_heaters(self, mission: Mission) -> List<Watts> {
 fn Draft.demands(self, mission: Mission, zone: Size) -> List<Demand> {
   var demands = List<Demand>()
   for at, activity in mission.activities {
-    if @starts[at] is some(start) { demands.append(demands_of(activity, start, zone)) }
+    start = @starts[at] else continue
+    demands.append(demands_of(activity, zone, start, start + activity.minutes))
   }
 
   demands
 }
 
-fn demands_of(activity: Activity, start: Minute, zone: Size) -> List<Demand> {
+fn demands_of(activity: Activity, zone: Size, start: Minute, end: Minute) -> List<Demand> {
   activity.joints.filter_map(joint => {
-    if joint.zone != zone { return none }
-    Demand { start, end: start + activity.minutes, min: joint.min, max: joint.max }
+    if joint.zone == zone { Demand { start, end, min: joint.min, max: joint.max } } else { none }
   })
 }
 

@@ -1,3 +1,4 @@
+import random
 import ./thrift { cheapest_heating }
 import ./worlds { World }
 
@@ -27,4 +28,14 @@ test "a quote is what the cheapest heating takes once the movement is added" {
   }
 
   expect heated > 2000
+}
+
+test "skipping blocks of starts never loses the first of the lowest" (seed: u64) {
+  var rng = random.new(seed)
+  (minutes, prices) = (1 + rng.below(30), List.filled_by(130, _ => WattMinutes(rng.below(3))))
+  var starts: List<Minute> = List.filled_by(100, start => start)
+  rng.shuffle(edit starts)
+  starts.truncate(1 + rng.below(100))
+  expect lowest_quoted(starts, minutes, (start, end) => prices[start..end].sum())
+    == starts.min_by(start => prices[start..start + minutes].sum())
 }
