@@ -9,7 +9,7 @@ import ./missions { Activity, Mission }
 import ./quotes { Movement, Quoter, lowest_quoted }
 import ./routes { Pulses }
 import ./schedules { Schedule }
-import ./thermal { Zone }
+import ./thermal { Mode, Zone }
 import ./thrift { cheapest_heating }
 import ./units { Minute, WattMinutes, Watts }
 
@@ -163,29 +163,57 @@ pub fn Draft.without(self, mission: Mission, removed: [Int]) -> Draft {
 
 // The same movements, with each zone's heating the cheapest that the other heaters leave power for.
 pub fn Draft.economized(self, mission: Mission, pulses: Pulses = :any_number) -> Draft {
-  var draft = copy self, turn = 0, turns_without_change = 0
+  var draft = copy self
 
-  // One zone's new heating may free power that another can use.
-  while turns_without_change < mission.zones.size {
-    zone = turn % mission.zones.size
-    previous = copy draft.heatings[zone]
-    draft.replace_heating(mission, zone, Heating {})
-    (heater, demands) = (mission.zones[zone], draft.demands(mission, zone))
-    cheapest = cheapest_heating(heater, mission.air, draft.spare, demands, pulses) catch _ {
-      panic("it had a heating, so one is found")
+  // For each zone whose heating is settled, the strongest mode that it could use in each minute.
+  var settled = Map<Int, List<Mode>>()
+  loop {
+    // One zone's new heating may free power that another can use.
+    offers = mission.zone_positions().map(zone => draft.modes_open_to(mission, zone))
+    due = mission.zone_positions().filter(zone => {
+      settled.get(zone) is not some(had)
+        or any minute, mode in offers[zone] { Int(mode) > Int(had[minute]) }
+    })
+
+    if due.is_empty() { return draft }
+    proposals = parallel.map(due, zone => draft.cheapest_for(mission, zone, pulses))
+    for index, zone in due {
+      // A zone that has been settled only changes for a gain, so this ends.
+      if not settled.has(zone) or proposals[index].beats(draft.heatings[zone]) {
+        // If an earlier zone has just taken the power, this one is still due next time.
+        if not draft.try_heating(mission, zone, proposals[index]) { continue }
+      }
+
+      settled[zone] = offers[zone]
     }
-
-    // After its first turn, a zone only changes for a gain, so the turns end.
-    is_better = turn < mission.zones.size
-      or cheapest.energy < previous.energy
-      or (pulses is :fewest and cheapest.warm_ups() < previous.warm_ups())
-    if is_better and cheapest != previous { turns_without_change = 0 }
-    draft.replace_heating(mission, zone, if is_better { cheapest } else { previous })
-    turn += 1
-    turns_without_change += 1
   }
+}
 
-  draft
+fn Draft.cheapest_for(self, mission: Mission, zone: Size, pulses: Pulses) -> Heating {
+  (spare, demands) = (@spare_for(mission, zone), @demands(mission, zone))
+  cheapest_heating(mission.zones[zone], mission.air, spare, demands, pulses) catch _ {
+    panic("it has a heating, so one is found")
+  }
+}
+
+// Gives a zone this heating if there's power for it.
+fn Draft.try_heating(edit self, mission: Mission, zone: Size, heating: Heating) -> Bool {
+  previous = copy @heatings[zone]
+  @replace_heating(mission, zone, heating)
+  fits = not @is_overloaded(0, mission.minutes())
+  if not fits { @replace_heating(mission, zone, previous) }
+  fits
+}
+
+// The power that the motors and the other heaters leave a zone.
+fn Draft.spare_for(self, mission: Mission, zone: Size) -> List<Watts> {
+  var unheated = copy self
+  unheated.replace_heating(mission, zone, Heating {})
+  unheated.spare
+}
+
+fn Draft.modes_open_to(self, mission: Mission, zone: Size) -> List<Mode> {
+  @spare_for(mission, zone).map(watts => mission.zones[zone].strongest_mode(watts))
 }
 
 pub fn Draft.is_affordable(self, mission: Mission) -> Bool {

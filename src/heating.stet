@@ -9,6 +9,10 @@ pub data Heating { periods: List<Period> = [], energy: WattMinutes = 0 }
 
 pub fn Heating.warm_ups(self) -> Int { @periods.count(period => period.setting is :warm(_)) }
 
+pub fn Heating.beats(self, other: Heating) -> Bool {
+  (@energy, @warm_ups()) < (other.energy, other.warm_ups())
+}
+
 // `spare` is the power that's left for this heater in each minute.
 pub fn plan_heating(zone: Zone, air: [Temperature], spare: [Watts], demands: [Demand]) -> Heating {
   // It only fails if no heating at all would meet the demands.

@@ -56,7 +56,7 @@ fn fill(mission: Mission, take draft: Draft, waiting: [Int]) -> Draft {
 fn admit(mission: Mission, draft: Draft, at: Size) -> Draft? {
   fuller =
     placing.place(mission, draft, at, :cheapest) else try packing.make_room(mission, draft, at)
-  if fuller.is_affordable(mission) { return fuller }
+  if mission.can_afford(fuller.energy) { return fuller }
 
   thriftier = placing.slide(mission, fuller)
   if thriftier.is_affordable(mission) { thriftier } else { none }
