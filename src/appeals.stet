@@ -48,7 +48,8 @@ fn hear(mission: Mission, draft: Draft, at: Size) -> Draft fails Reason {
 
   // The first is the cheapest start of all, unless heaters compete for power. The trials' heatings
   // are rougher, but they do share it.
-  var shortlist: List<Minute> = [cleared.thriftiest_start(mission, at, starts)]
+  zones = cleared.zones_affected_by(mission, at)
+  var shortlist: List<Minute> = [cleared.thriftiest_start(mission, at, starts, zones)]
   shortlist.push_unique(starts[energies.find_min_by(energy => energy) else panic("one fits")])
 
   var shortfalls = List<WattMinutes>()

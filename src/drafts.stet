@@ -9,7 +9,7 @@ import ./missions { Activity, Mission }
 import ./quotes { Movement, Quoter, lowest_quoted }
 import ./routes { Pulses }
 import ./schedules { Schedule }
-import ./thermal { Mode, Zone }
+import ./thermal { Mode }
 import ./thrift { cheapest_heating }
 import ./units { Minute, WattMinutes, Watts }
 
@@ -89,7 +89,7 @@ pub fn Draft.adding(self, mission: Mission, at: Size, start: Minute) -> Draft fa
   var draft = copy self
   draft.starts[at] = start
   draft.spend(start, end, activity.motor_power)
-  var unheated = mission.zone_positions().filter(zone => activity.uses_zone(zone))
+  var unheated = mission.zones_of(at)
   for zone in unheated { draft.replace_heating(mission, zone, Heating {}) }
   unheated.append(draft.shed_heaters(mission))
   if draft.is_overloaded(start, end) { fail :motor_power }
@@ -106,16 +106,17 @@ pub fn Draft.try_starts(self, mission: Mission, at: Size, starts: [Int]) -> List
   })
 }
 
-// Of these starts, which all fit, the first of those that would cost least if no heater had to
-// share power with another.
-pub fn Draft.thriftiest_start(self, mission: Mission, at: Size, starts: [Minute]) -> Minute {
+// Of these starts, which all fit, the first of those at which `zones` would take the least heat, if
+// no heater had to share power with another.
+pub fn Draft.thriftiest_start(
+  self,
+  mission: Mission,
+  at: Size,
+  starts: [Minute],
+  zones: [Int],
+) -> Minute {
   activity = mission.activities[at]
   spare = @spare_without_heaters(mission)
-  zones = mission.zone_positions().filter(zone => {
-    is_heated = not @heatings[zone].periods.is_empty()
-    activity.uses_zone(zone) or (is_heated and can_starve(activity, mission.zones[zone], spare))
-  })
-
   quoters = parallel.map(zones, zone => {
     Quoter.of(mission.zones[zone], mission.air, spare, @demands(mission, zone)) catch _ {
       panic("it has a heating, so one is found")
@@ -134,10 +135,16 @@ pub fn Draft.thriftiest_start(self, mission: Mission, at: Size, starts: [Minute]
   })
 }
 
-// Whether an activity's motors would leave a heater less to work with, at some time in its window.
-fn can_starve(activity: Activity, zone: Zone, spare: [Watts]) -> Bool {
-  spare[activity.earliest_start..activity.latest_end].any(watts => {
-    zone.strongest_mode(watts - activity.motor_power) != zone.strongest_mode(watts)
+// An activity's own zones, and the heated ones that its motors could leave with less to work with.
+pub fn Draft.zones_affected_by(self, mission: Mission, at: Size) -> List<Int> {
+  (activity, spare) = (mission.activities[at], @spare_without_heaters(mission))
+  mission.zone_positions().filter(zone => {
+    heater = mission.zones[zone]
+    can_starve = spare[activity.earliest_start..activity.latest_end].any(watts => {
+      heater.strongest_mode(watts - activity.motor_power) != heater.strongest_mode(watts)
+    })
+
+    activity.uses_zone(zone) or (can_starve and not @heatings[zone].periods.is_empty())
   })
 }
 

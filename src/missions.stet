@@ -33,6 +33,11 @@ pub fn Mission.minutes(self) -> Minute { @air.size - 1 }
 
 pub fn Mission.zone_positions(self) -> List<Int> { List.filled_by(@zones.size, at => at) }
 
+// The zones that one activity's joints are in.
+pub fn Mission.zones_of(self, at: Size) -> List<Int> {
+  @zone_positions().filter(zone => @activities[at].uses_zone(zone))
+}
+
 // The activities' positions, most important first. Those that tie stay in the file's order.
 pub fn Mission.by_priority(self) -> List<Int> {
   List.filled_by(@activities.size, at => at).sorted_by(at => @activities[at].priority)

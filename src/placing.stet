@@ -45,8 +45,7 @@ pub fn slide(mission: Mission, take draft: Draft) -> Draft {
 
 fn move_for_gain(mission: Mission, draft: Draft, at: Size) -> Draft? {
   rest = draft.without(mission, [at])
-  adds_no_heat = draft.energy == rest.energy + mission.activities[at].motor_energy()
-  if adds_no_heat { return none }
+  if adds_no_heat(draft, rest, mission.activities[at]) { return none }
 
   if place(mission, rest, at, :cheapest) is some(moved) and moved.energy < draft.energy {
     return moved
@@ -59,6 +58,29 @@ fn move_for_gain(mission: Mission, draft: Draft, at: Size) -> Draft? {
   in_the_way = rest.running_between(mission, start, start + mission.activities[at].minutes)
   traded = try place_all(mission, rest.without(mission, in_the_way), [at] + in_the_way, :cheapest)
   if traded.energy < draft.energy { traded } else { none }
+}
+
+// Gives each of these activities one move, to the start that suits the cheapest heatings. The quick
+// ones that placed it never coast, so they may favor another.
+pub fn fine_tune(mission: Mission, take draft: Draft, movable: [Int]) -> Draft {
+  for at in movable {
+    if draft.starts[at] is none { continue }
+    activity = mission.activities[at]
+    rest = draft.without(mission, [at])
+    if adds_no_heat(draft, rest, activity) { continue }
+
+    fits = fits_among(mission, rest, at, activity.starts()).sorted_by(fit => fit.preference())
+    if fits.is_empty() { continue }
+    zones = mission.zones_of(at)
+    start = rest.thriftiest_start(mission, at, fits.map(fit => fit.start), zones)
+    if draft.starts[at] != start { draft = rest.adding_tried(mission, at, start) }
+  }
+
+  draft
+}
+
+fn adds_no_heat(draft: Draft, rest: Draft, activity: Activity) -> Bool {
+  draft.energy == rest.energy + activity.motor_energy()
 }
 
 // A sample of the window, with its ends and the starts that touch another movement.
@@ -78,20 +100,24 @@ fn promising_starts(mission: Mission, draft: Draft, activity: Activity) -> List<
 
 // The best of the starts that fit.
 fn best_of(mission: Mission, draft: Draft, at: Size, aim: Aim, starts: [Int]) -> Minute? {
-  var fits = List<Fit>()
-  for trial in draft.try_starts(mission, at, starts) {
-    :fits(start, energy) = trial else continue
-    fits.push(Fit { start, energy, air: coldest_air(mission, mission.activities[at], start) })
-  }
-
+  fits = fits_among(mission, draft, at, starts)
   match aim {
-    // Between starts that use the same energy, the warmer leaves more room for a wrong forecast.
-    :cheapest => fits.min_by(fit => (fit.energy, -fit.air, fit.start))?.start
+    :cheapest => fits.min_by(fit => (fit.energy, fit.preference()))?.start
     :earliest => fits.min_by(fit => fit.start)?.start
   }
 }
 
+fn fits_among(mission: Mission, draft: Draft, at: Size, starts: [Int]) -> List<Fit> {
+  draft.try_starts(mission, at, starts).filter_map(trial => {
+    :fits(start, energy) = trial else return none
+    Fit { start, energy, air: coldest_air(mission, mission.activities[at], start) }
+  })
+}
+
 type Fit { start: Minute, energy: WattMinutes, air: Celsius }
+
+// Between starts that use the same energy, the warmer leaves more room for a wrong forecast.
+fn Fit.preference(self) -> (Celsius, Minute) { (-@air, @start) }
 
 fn coldest_air(mission: Mission, activity: Activity, start: Minute) -> Celsius {
   mission.air[start..=start + activity.minutes].min() else panic("a movement has a start")

@@ -23,7 +23,7 @@ pub fn make_plan(mission: Mission) -> Plan {
 
   // Each new round keeps one more activity at the cost only of lesser ones, so the rounds end.
   loop {
-    draft = improve(mission, fill(mission, draft, waiting))
+    draft = improve(mission, fill(mission, draft, waiting), waiting)
 
     // The battery was judged by the first of these, and the second can't take more.
     schedule = draft.economized(mission).economized(mission, :fewest).schedule()
@@ -62,8 +62,11 @@ fn admit(mission: Mission, draft: Draft, at: Size) -> Draft? {
   if thriftier.is_affordable(mission) { thriftier } else { none }
 }
 
-// Sliding goes by the quick heatings, so it's undone if it makes the cheapest ones dearer.
-fn improve(mission: Mission, take draft: Draft) -> Draft {
+// Sliding and tuning both go by estimates, so each is undone if the draft's real cost rises.
+fn improve(mission: Mission, take draft: Draft, newcomers: [Int]) -> Draft {
   slid = placing.slide(mission, copy draft)
-  if slid.economized(mission).energy <= draft.economized(mission).energy { slid } else { draft }
+  tuned = placing.fine_tune(mission, copy slid, newcomers)
+  var choices: List<Draft> = [tuned, slid, draft]
+  choices.dedup()
+  choices.min_by(choice => choice.economized(mission).energy) else panic("there's a choice")
 }

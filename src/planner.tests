@@ -240,3 +240,19 @@ test "no start and no heating would pay for a dropped activity, and its shortfal
   expect (wronged, overstated) == (0, 0)
   expect short > 1000
 }
+
+test "a lone activity starts where its cheapest heating costs least" {
+  var heated = 0
+  for seed in 0..1000 {
+    drawn = drawn_mission(seed, zone_count: 1)
+    mission = Mission { ..drawn, activities: drawn.activities[..1], battery: none }
+    schedule = make_plan(mission).schedule
+    if schedule.starts[0] is none { continue }
+    chances = second_chances(mission, schedule.starts, 0)
+    expect least_energy(mission, schedule.starts)
+      == chances.filter_map(tried => least_energy(mission, tried)).min()
+    if not schedule.heaters[0].is_empty() { heated += 1 }
+  }
+
+  expect heated > 200
+}
