@@ -2,7 +2,7 @@
 // colder one can, since its thermostat keeps it under the ceiling. So each minute only needs a
 // front, which has the best temperature for each amount of energy.
 import ./corridors { Corridor, Course, Demand }
-import ./fronts { Point, merged }
+import ./fronts { Point, covers, merged }
 import ./thermal { Mode, Zone }
 import ./units { Minute, Temperature, Watts, energy_of }
 
@@ -10,33 +10,86 @@ import ./units { Minute, Temperature, Watts, energy_of }
 pub data Job { zone: read Zone, air: [Temperature], spare: [Watts], corridor: Corridor }
 
 pub fn Job.of(zone: Zone, air: [Temperature], spare: [Watts], demands: [Demand]) -> Job {
+  claim if succeeds { identical(result.zone, zone) }
+  claim every course: Course {
+    if course.is_possible(zone, air, spare) and course.meets(demands) {
+      succeeds and result.is_done_by(course)
+    }
+  }
+
   var corridor = Corridor.of(zone, air, spare, demands)
   corridor.keep_reachable(zone, air, spare)
   Job { zone, air, spare, corridor }
 }
 
+pub spec fn Job.is_done_by(self, course: Course) -> Bool {
+  course.is_possible(@zone, @air, @spare) and course.is_inside(@corridor)
+}
+
+// Whether these costs to finish are no higher than what a course spends from one minute on.
+pub spec fn Job.undercuts(self, course: Course, minute: Size, costs: [Point]) -> Bool {
+  minute < course.temperatures.size
+    and covers(costs, course.temperatures[minute], course.milliwatt_minutes(@zone, minute))
+}
+
 // For each minute, the energy that's still to be spent, by the temperature that it takes.
 pub fn Job.costs_to_finish(self) -> List<List<Point>> {
+  claim result.size >= 1
+  claim every course: Course {
+    if @is_done_by(course) { @undercuts(course, 0, result[0]) }
+  }
+
   last = @corridor.last_minute()
   var costs = List.filled(last + 1, List<Point>())
   costs[last] = [Point { level: @corridor.floors[last], energy: 0 }]
-  for minute in reverse 0..last { costs[minute] = @step_back(minute, costs[minute + 1]) }
+  for minute in reverse 0..last {
+    invariant every course: Course {
+      if @is_done_by(course) { @undercuts(course, minute, costs[minute]) }
+    }
+
+    costs[minute] = @step_back(minute, costs[minute + 1])
+  }
+
   costs
 }
 
 // The costs to finish as a minute begins, from those as it ends.
 pub fn Job.step_back(self, minute: Minute, later: [Point]) -> List<Point> {
+  require minute < @corridor.last_minute()
+  claim every course: Course {
+    if @is_done_by(course) and @undercuts(course, minute + 1, later) {
+      @undercuts(course, minute, result)
+    }
+  }
+
   heated = merged(@step_back_in(:hold, minute, later), @step_back_in(:warm, minute, later))
   merged(@step_back_in(:off, minute, later), heated)
 }
 
 fn Job.step_back_in(self, mode: Mode, minute: Minute, later: [Point]) -> List<Point> {
+  require minute < @corridor.last_minute()
+  claim every course: Course {
+    if @is_done_by(course)
+        and @undercuts(course, minute + 1, later)
+        and course.settings[minute].mode() == mode {
+      @undercuts(course, minute, result)
+    }
+  }
+
   var points = List<Point>()
   if not @allows(minute, mode) { return points }
 
   points.reserve(later.size)
   price = energy_of(@zone.power_in(mode), 1)
-  for point in later {
+  for at, point in later {
+    invariant every course: Course {
+      if @is_done_by(course)
+          and @undercuts(course, minute + 1, later[..at])
+          and course.settings[minute].mode() == mode {
+        @undercuts(course, minute, points)
+      }
+    }
+
     lowest = @zone.lowest_reaching(point.level, @air[minute + 1], mode)
     if lowest > @corridor.ceilings[minute] { continue }
     points.push(Point {

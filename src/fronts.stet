@@ -4,11 +4,29 @@ import ./units { Celsius, WattMinutes }
 
 pub data Point { level: Celsius, energy: WattMinutes }
 
+// Whether some point is as good as this level and this many milliwatt-minutes.
+pub spec fn covers(points: [Point], level: Celsius, energy: Int) -> Bool {
+  any point in points { point.level <= level and point.energy.units <= energy }
+}
+
 // The front of two lists whose levels never fall.
 pub fn merged(ours: [Point], theirs: [Point]) -> List<Point> {
+  // Nothing that's worth having is lost.
+  claim every level: Celsius {
+    every energy: Int {
+      if covers(ours, level, energy) or covers(theirs, level, energy) {
+        covers(result, level, energy)
+      }
+    }
+  }
+
   var front = List<Point>(), our_next = 0, their_next = 0
   front.reserve(ours.size + theirs.size)
   while our_next < ours.size or their_next < theirs.size {
+    invariant our_next <= ours.size and their_next <= theirs.size
+    invariant every at in 0..our_next { covers(front, ours[at].level, ours[at].energy.units) }
+    invariant every at in 0..their_next { covers(front, theirs[at].level, theirs[at].energy.units) }
+
     is_our_turn = their_next == theirs.size
       or (our_next < ours.size and ours[our_next].level <= theirs[their_next].level)
     if is_our_turn {
@@ -24,6 +42,13 @@ pub fn merged(ours: [Point], theirs: [Point]) -> List<Point> {
 }
 
 fn offer(edit front: List<Point>, point: Point) {
+  claim covers(front, point.level, point.energy.units)
+  claim every level: Celsius {
+    every energy: Int {
+      if covers(old front, level, energy) { covers(front, level, energy) }
+    }
+  }
+
   if edit front.last() is some(last) {
     if last.is_as_good_as(point) { return }
     if point.is_as_good_as(last) {

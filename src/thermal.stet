@@ -29,6 +29,14 @@ pub fn Mode.at(self, setpoint: Temperature) -> Setting {
   }
 }
 
+pub spec fn Setting.mode(self) -> Mode {
+  match self {
+    :off => :off
+    :hold(_) => :hold
+    :warm(_) => :warm
+  }
+}
+
 // A heater that's on is charged in full for the minute, even if its thermostat cuts in.
 pub fn Zone.power(self, setting: Setting) -> Power {
   match setting {

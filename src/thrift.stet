@@ -2,7 +2,6 @@
 // past what a joint needs and letting it coast, once or many times.
 import ./corridors { Course, Demand }
 import ./costs { Job }
-import ./fronts { least_energy }
 import ./heating { Heating }
 import ./routes { Pulses, choose_modes }
 import ./thermal { Mode, Setting, Zone }
@@ -16,9 +15,16 @@ pub fn cheapest_heating(
   demands: [Demand],
   pulses: Pulses = :fewest,
 ) -> Heating {
+  // No heating that meets the demands takes less energy.
+  claim every course: Course {
+    if course.is_possible(zone, air, spare) and course.meets(demands) {
+      succeeds and result.energy.units <= course.milliwatt_minutes(zone, 0)
+    }
+  }
+
   job = Job.of(zone, air, spare, demands)
   costs = job.costs_to_finish()
-  least = least_energy(costs[0], zone.start_temperature) else panic("a corridor can be followed")
+  least = costs[0].min_by(point => point.energy)?.energy else panic("a corridor can be followed")
   heating = set_thermostat(job, choose_modes(job, costs, least, pulses))
   if heating.energy != least { panic("a heating costs what its modes do") }
   heating
