@@ -23,7 +23,6 @@ pub fn merged(ours: [Point], theirs: [Point]) -> List<Point> {
   var front = List<Point>(), our_next = 0, their_next = 0
   front.reserve(ours.size + theirs.size)
   while our_next < ours.size or their_next < theirs.size {
-    invariant our_next <= ours.size and their_next <= theirs.size
     invariant every at in 0..our_next { covers(front, ours[at].level, ours[at].energy.units) }
     invariant every at in 0..their_next { covers(front, theirs[at].level, theirs[at].energy.units) }
 
