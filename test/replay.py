@@ -2,13 +2,15 @@
 """Plans full-size missions with the built program, and replays the timeline that it prints.
 
 The replay reads only the mission and the printed text, as an engineer would. It counts in
-thousandths of a degree and of a watt, so it's exact.
+thousandths of a degree and of a watt, so it's exact. It also works out each zone's cheapest heating
+for itself, and expects the timeline's to cost the same.
 """
 import json
 import os
 import random
 import re
 import subprocess
+import time
 from decimal import Decimal
 
 SOL = 1480
@@ -27,14 +29,14 @@ def milli(number):
     return int(Decimal(str(number)) * 1000)
 
 
-def make_mission(seed, activity_count, zone_count, battery_wh):
+def make_mission(seed, activity_count, zone_count, battery_wh, cooling_rates=(0.125, 0.3, 0.5)):
     rng = random.Random(seed)
     zones = [{
         "name": f"zone{z}",
         "warm_w": rng.randint(20, 90),
         "hold_w": rng.randint(40, 150) / 10,
         "warming_c_per_min": rng.choice([0.5, 0.875, 1, 1.5]),
-        "cooling_c_per_min": rng.choice([0.125, 0.3, 0.5]),
+        "cooling_c_per_min": rng.choice(cooling_rates),
         "joints": [{"name": f"joint{z}{side}", "min_c": rng.choice([-55, -40, -20]),
                     "max_c": rng.choice([-10, 50])} for side in "ab"],
     } for z in range(zone_count)]
@@ -60,8 +62,8 @@ def air_at(minute):
             return milli(was) + milli(becomes - was) * (minute - before) // (after - before)
 
 
-def replay_zone(zone, rows, load):
-    """Adds the zone's heater to `load`, and returns its temperature at each minute."""
+def replay_zone(zone, rows):
+    """Returns the zone's temperature and its heater's power, at each minute."""
     commands = {}
     for start, end, action, name, note in rows:
         if name == zone["name"]:
@@ -71,7 +73,7 @@ def replay_zone(zone, rows, load):
                 assert minute not in commands, f"{name} has two settings"
                 commands[minute] = (action, setpoint)
 
-    history = [air_at(0)]
+    history, draw = [air_at(0)], [0] * SOL
     for minute in range(SOL):
         now, rate = history[-1], milli(zone["cooling_c_per_min"])
         following = now + max(-rate, min(rate, air_at(minute + 1) - now))
@@ -79,24 +81,53 @@ def replay_zone(zone, rows, load):
             action, setpoint = commands[minute]
             gain = milli(zone["warming_c_per_min"]) if action == "warm" else 0
             following = max(following, min(now + gain, setpoint))
-            load[minute] += milli(zone[action + "_w"])
+            draw[minute] = milli(zone[action + "_w"])
         history.append(following)
-    return history
+
+    warm_ups = [row for row in rows if row[2:4] == ("warm", zone["name"])]
+    for _, end, _, name, note in warm_ups:
+        assert history[end] == milli(note.split()[-1]), f"{name} doesn't end at its setpoint"
+        assert all(start != end for start, *_ in warm_ups), f"{name} has a warm-up on two lines"
+    return history, draw
+
+
+def least_heat(zone, floors, spare):
+    """The air never gets above a joint's maximum here, so a warmer zone is never worse off."""
+    cooling, warming = milli(zone["cooling_c_per_min"]), milli(zone["warming_c_per_min"])
+    top = min(milli(joint["max_c"]) for joint in zone["joints"])
+    modes = [(0, milli(zone["hold_w"])), (warming, milli(zone["warm_w"]))]
+    states = [(air_at(0), 0)]
+    for minute in range(max(floors, default=0)):
+        air, options = air_at(minute + 1), []
+        for now, spent in states:
+            drifted = now + max(-cooling, min(cooling, air - now))
+            options.append((drifted, spent))
+            options += [(max(drifted, min(now + gain, top)), spent + power)
+                        for gain, power in modes if power <= spare[minute]]
+        states = []
+        for now, spent in sorted(options, key=lambda option: (-option[0], option[1])):
+            if now >= floors.get(minute + 1, now) and (not states or spent < states[-1][1]):
+                states.append((now, spent))
+    return states[-1][1]
 
 
 def check(mission):
+    began = time.monotonic()
     printed = subprocess.run([os.environ["PROGRAM"], "-"], input=json.dumps(mission).encode(),
                              stdout=subprocess.PIPE, check=True).stdout.decode()
+    assert time.monotonic() - began < 30, "planning took over half a minute"
     timeline, budget, dropped = printed.split("\n\n")
     rows = []
     for line in timeline.splitlines()[2:]:
         start, end, action, name, _, _, note = line.split(None, 6)
         rows.append((minute_of(start), minute_of(end), action, name, note))
 
-    load, joints = [0] * SOL, {}
+    load, joints, heaters = [0] * SOL, {}, []
     for zone in mission["zones"]:
-        history = replay_zone(zone, rows, load)
-        joints.update({joint["name"]: (joint, history, set()) for joint in zone["joints"]})
+        (history, draw), floors = replay_zone(zone, rows), {}
+        load = [others + own for others, own in zip(load, draw)]
+        heaters.append((zone, draw, floors))
+        joints.update({joint["name"]: (joint, history, set(), floors) for joint in zone["joints"]})
 
     waiting = {activity["name"]: activity for activity in mission["activities"]}
     for start, end, action, name, _ in rows:
@@ -106,16 +137,23 @@ def check(mission):
         assert end - start == activity["minutes"], name
         assert minute_of(activity["earliest_start"]) <= start, name
         assert end <= minute_of(activity["latest_end"]), name
-        for joint, history, busy in map(joints.get, activity["joints"]):
+        for joint, history, busy, floors in map(joints.get, activity["joints"]):
             during = history[start:end + 1]
             assert milli(joint["min_c"]) <= min(during), f"{name} is too cold"
             assert max(during) <= milli(joint["max_c"]), f"{name} is too hot"
             assert busy.isdisjoint(range(start, end)), f"{name} uses a busy joint"
             busy.update(range(start, end))
+            lowest = milli(joint["min_c"])
+            floors.update({at: max(lowest, floors.get(at, lowest)) for at in range(start, end + 1)})
         for minute in range(start, end):
             load[minute] += milli(activity["motor_w"])
 
-    assert max(load) <= milli(mission["power_limit_w"])
+    limit = milli(mission["power_limit_w"])
+    for zone, draw, floors in heaters:
+        spare = [limit - total + own for total, own in zip(load, draw)]
+        assert sum(draw) == least_heat(zone, floors, spare), f"{zone['name']} wastes heat"
+
+    assert max(load) <= limit
     assert sum(load) <= milli(mission["battery_wh"]) * 60
     assert milli(re.search(r"Peak power +(\S+)", budget)[1]) == max(load)
     assert abs(milli(re.search(r"Total +(\S+)", budget)[1]) * 60 - sum(load)) <= 300  # 0.005 Wh
@@ -126,3 +164,5 @@ def check(mission):
 check(make_mission(seed=1, activity_count=20, zone_count=4, battery_wh=900))
 check(make_mission(seed=2, activity_count=50, zone_count=12, battery_wh=2000))
 check(make_mission(seed=3, activity_count=50, zone_count=12, battery_wh=10000))
+check(make_mission(seed=4, activity_count=50, zone_count=12, battery_wh=1500,
+                   cooling_rates=(0.05, 0.1, 0.137)))
