@@ -223,10 +223,6 @@ fn Draft.modes_open_to(self, mission: Mission, zone: Size) -> List<Mode> {
   @spare_for(mission, zone).map(watts => mission.zones[zone].strongest_mode(watts))
 }
 
-pub fn Draft.is_affordable(self, mission: Mission) -> Bool {
-  mission.can_afford(@energy) or mission.can_afford(@economized(mission).energy)
-}
-
 // Replans each heater around the others, wherever that saves energy.
 fn Draft.trim(edit self, mission: Mission) {
   for zone in mission.zone_positions() {

@@ -58,8 +58,11 @@ fn admit(mission: Mission, draft: Draft, at: Size) -> Draft? {
     placing.place(mission, draft, at, :cheapest) else try packing.make_room(mission, draft, at)
   if mission.can_afford(fuller.energy) { return fuller }
 
-  thriftier = placing.slide(mission, fuller)
-  if thriftier.is_affordable(mission) { thriftier } else { none }
+  slid = placing.slide(mission, fuller)
+  if mission.can_afford(slid.energy) { return slid }
+
+  tuned = placing.fine_tune(mission, slid, [at])
+  if mission.can_afford(tuned.economized(mission).energy) { tuned } else { none }
 }
 
 // Sliding and tuning both go by estimates, so each is undone if the draft's real cost rises.

@@ -256,3 +256,18 @@ test "a lone activity starts where its cheapest heating costs least" {
 
   expect heated > 200
 }
+
+test "of equal priorities, the first in the file runs if any start and heating would pay for it" {
+  var ran = 0
+  for seed in 0..1000 {
+    var mission = drawn_mission(seed, zone_count: 1)
+    for edit activity in mission.activities { activity.priority = 1 }
+    alone = second_chances(mission, mission.activities.map(_ => none), 0)
+    least = alone.filter_map(tried => least_energy(mission, tried)).min() else continue
+    mission.battery = WattMinutes(least)
+    expect starts(mission)[0] is not none
+    ran += 1
+  }
+
+  expect ran > 500
+}
