@@ -1,23 +1,17 @@
 # Notes
 
 ## Open questions about the spec
-- **May two activities run at once?** The spec doesn't say. They may if they share no joint and the
-  power limit allows it. To keep two apart, give them a joint in common or separate windows.
-- **Does a joint's maximum apply while it's idle?** The spec only speaks of movements. To be safe, a
-  heater never warms a zone past the lowest maximum of its joints, whether they're moving or not.
-- **What is "a slot that would serve" a dropped activity?** It's taken to be any start in its window
-  at which it could run if every lower-priority activity were gone, and the others stayed put.
-  Heaters are replanned for it, but a heating that needs them pulsed in alternation may be missed.
-- **What are "simple warming and cooling rates"?** They're taken to be constant degrees per minute,
-  with a separate, lower power for holding a zone's temperature.
+None.
 
 ## Rules that must always hold
 1. Every joint is within its allowed temperature range for the whole of its movement.
 2. Heaters and motors together never exceed the power limit in any minute.
-3. An activity is never dropped while a lower-priority one holds a slot that would serve it.
+3. An activity is never dropped while a lower-priority one holds a slot or energy that would serve
+   it. A slot is any start in its window at which it could run if every lower-priority activity were
+   gone, and the others stayed put. Where heaters compete for power, finding one is a best effort.
 4. The plan never spends more energy than the battery has for it.
 5. An activity runs whole and inside its window, and no joint does two things at once.
-6. A heater never warms a joint past its maximum.
+6. A heater never warms a joint past its maximum, whether the joint is moving or idle.
 7. No heater spends energy that another heating of that zone alone would save, with the movements
    as printed and the power that motors and other heaters leave it.
 8. Where heaters don't compete for power, an activity is dropped for the battery only if no start
@@ -25,6 +19,8 @@
    shortfall that's printed is then the least possible.
 
 ## Other rules
+- Two activities may run at once, if they share no joint and the power limit allows it.
+- Warming and cooling rates are constant degrees per minute.
 - One activity is worth more than any number of lower-priority ones. Between equal priorities, the
   one that's first in the file is placed first.
 - A kept activity may be moved inside its window to make room for a lesser one, even if that takes

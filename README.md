@@ -1,8 +1,9 @@
 # Rover Warm-Up Planner
 
 `warmup` places a Mars rover's movements and heater periods through one day. It takes activities in
-order of priority, slides them toward warmer hours and each other's warm-ups, and decides for each
-gap whether to keep a zone heated or let it cool.
+order of priority, and slides them toward warmer hours and each other's warm-ups. Each zone then gets
+the heating that takes the least energy, whether that means holding it, letting it cool, or warming
+it past a joint's minimum and coasting.
 
     stet build                   # writes tmp/main
     tmp/main examples/sol.json   # or - for standard input
@@ -76,17 +77,31 @@ plan is made without passing this check. One that failed would stop the program 
   every lower-priority activity gave up its slot.
 - Planning one zone's heater only fails if no heating at all would serve its movements with the
   power that it's offered.
+- No heating that would serve a zone's movements, on the power that it's offered, takes less energy
+  than the least that the planner works out for it. That the heating which it then chooses takes
+  just that much is checked on every call.
 
 **Only tested:**
-- That a dropped activity couldn't run with the heaters replanned for it, either. The planner tries
-  that at every start, with the lower-priority activities gone. In one-zone missions without a
-  battery limit, this agreed with a search of every possible heating. It doesn't pulse heaters in
-  alternation, so in tiny, power-starved two-zone missions it misses a fit for under 1 drop in 100.
-- That the plan saves energy. The search is local, so it may not find the very cheapest plan, and
-  the battery is judged by the plans that it does find.
+- That each zone is offered all the power that the motors and the other heaters leave it, so that no
+  printed heating could be cheaper by itself. Also that it has the fewest warm-ups of the cheapest
+  heatings, each on one line. These agreed with a search of every possible heating.
+- That a dropped activity couldn't run with the heaters replanned for it, either, and that a
+  battery's shortfall is the least possible. The planner weighs every start, with the lower-priority
+  activities gone and the others staying put. Where heaters don't compete for power, this agreed
+  with a search of every start and every heating.
+- That the starts save energy. That search is local, so moving several activities at once might
+  make a cheaper plan.
 - That the warming and cooling which the check and the proofs rely on is as described above. It's
   compared with two separately written models.
 - Reading the mission, printing the plan, and the reasons given for drops.
 
-On four cores, 20 activities in 5 zones take under a second, 50 in 12 zones take about 7 seconds, and
-100 in 16 zones, which is nearly twice what fits in a day, take about a minute.
+**Sharing tight power among zones is a best effort.** Where one heater has to make way for another,
+changing two zones' heatings together might save energy, so an activity may be dropped that could
+have run, and a shortfall may be overstated. In tiny, power-starved two-zone missions without a
+battery limit, the planner misses a fit for under 1 drop in 100.
+
+On four cores, 20 activities in 5 zones take about a second, 50 in 12 zones take 2 to 8 seconds, and
+100 in 16 zones, which is nearly twice what fits in a day, take about half a minute. Two kinds of
+zone have far more heatings to compare: those that both warm and cool very slowly (under 0.4 and
+0.05 °C a minute), and those whose warming and holding cost the same per degree, with rates given to
+two or three places. With 12 such zones, 50 activities take up to 30 seconds and 3 GB.

@@ -1,5 +1,6 @@
-// Plans one zone's heater. Before each movement, it either lets the zone cool and warms it as late
-// as its corridor allows, or keeps it heated, whichever takes less energy.
+// Plans one zone's heater quickly, for the search. Before each movement, it either lets the zone
+// cool and warms it as late as its corridor allows, or keeps it heated, whichever takes less
+// energy. The heating that's printed, and that the battery is judged by, comes from thrift.stet.
 import ./corridors { Corridor, Course, Demand }
 import ./schedules { Period }
 import ./thermal { Setting, Zone }
