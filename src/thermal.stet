@@ -39,6 +39,16 @@ pub spec fn Setting.mode(self) -> Mode {
 
 // A heater that's on is charged in full for the minute, even if its thermostat cuts in.
 pub fn Zone.power(self, setting: Setting) -> Power {
+  claim if setting is :off { result == 0 }
+
+  // No heat is free: slowing the cooling costs a hold at least, and any rise costs a warm-up.
+  claim every now: Temperature {
+    every air: Temperature {
+      heated = @step(now, air, setting)
+      heated == @drift(now, air) or result >= if heated > now { @warm_power } else { @hold_power }
+    }
+  }
+
   match setting {
     :off => 0
     :hold(_) => @hold_power
@@ -72,12 +82,32 @@ pub fn Zone.step(self, now: Temperature, air: Temperature, setting: Setting) -> 
     :warm(setpoint) => result <= setpoint and result <= now + @warming_rate
   }
 
+  // It does all that it can within those limits: it falls short of the setpoint only by holding the
+  // zone where it was, or by warming it at the full rate.
+  claim match setting {
+    :off => true
+    :hold(setpoint) => result >= setpoint or result >= now
+    :warm(setpoint) => result >= setpoint or result >= now + @warming_rate
+  }
+
   unheated = @drift(now, air)
   match setting {
     :off => unheated
     :hold(setpoint) => max(unheated, min(now, setpoint))
     :warm(setpoint) => max(unheated, min(now + @warming_rate, setpoint))
   }
+}
+
+// Warmth is never a handicap: under the same setting, a colder zone doesn't overtake a warmer one.
+pub proof fn warmer_stays_warmer(
+  zone: Zone,
+  colder: Temperature,
+  warmer: Temperature,
+  air: Temperature,
+  setting: Setting,
+) {
+  require colder <= warmer
+  claim zone.step(colder, air, setting) <= zone.step(warmer, air, setting)
 }
 
 // The lowest temperature from which a minute without heat ends at `goal` or above.
