@@ -276,3 +276,13 @@ test "the battery pays for two zones that each coast" with scenarios {
     expect run_command("-", input: mission) == CommandResult { stdout: plan }
   })
 }
+
+test "an idle joint isn't overheated for the sake of one that moves" with scenarios {
+  with_tool(() => {
+    elbow = `{"name": "elbow"`
+    expect dropped_after(elbow, `{"name": "lens", "min_c": -90, "max_c": -40}, ` + elbow)
+      == ["  None."]
+    expect dropped_after(elbow, `{"name": "lens", "min_c": -90, "max_c": -40.001}, ` + elbow)[1]
+      .ends_with("  arm can't be warmed into range")
+  })
+}

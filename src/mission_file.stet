@@ -66,6 +66,7 @@ pub fn parse(source: [u8]) -> Mission {
     begins: file.forecast[0].time,
     zones: file.zones.map(entry => entry.to_zone(air[0])),
     activities: file.activities.map(entry => entry.to_activity(joints, file.forecast)),
+    joints,
     air,
     power_limit: file.power_limit_w,
     battery: file.battery_wh.map(watt_hours => WattMinutes.units(watt_hours.units * 60)),

@@ -24,10 +24,15 @@ pub data Mission {
   // The air's temperature at the start of each minute, and at the end of the last.
   air: List<Temperature>,
   zones: List<Zone>,
+  // All of the rover's joints, including any that no activity moves.
+  joints: List<Joint>,
   activities: List<Activity>,
   power_limit: Power,
   battery: WattMinutes?,
-} where 2 <= air.size <= units.minutes_per_sol + 1
+}
+  where 2 <= air.size <= units.minutes_per_sol + 1,
+    joints.all(joint => joint.zone < zones.size and zones[joint.zone].max_setpoint <= joint.max),
+    activities.all(activity => activity.joints.all(joint => joints.has(joint)))
 
 pub fn Mission.minutes(self) -> Minute { @air.size - 1 }
 

@@ -50,6 +50,7 @@ pub fn drawn_mission(seed: Int, zone_count: Int) -> Mission {
     begins: TimeOfSol { minute: 0 },
     air: List.filled_by(day + 1, minute => Temperature(max(peak - (minute - noon).abs(), 0))),
     zones,
+    joints,
     activities,
     power_limit: Power(6 + rng.below(9)),
     battery: if rng.below(3) == 0 { WattMinutes(rng.below(120)) } else { none },
@@ -116,7 +117,11 @@ pub fn expect_harmless(mission: Mission, schedule: Schedule) {
       running = schedule.heaters[at].filter(period => period.start <= minute < period.end)
       expect running.size <= 1
       setting = running.first()?.setting else :off
-      if setting is :hold(setpoint) | :warm(setpoint) { expect setpoint <= zone.max_setpoint }
+      if setting is :hold(setpoint) | :warm(setpoint) {
+        expect setpoint <= zone.max_setpoint
+        expect mission.joints.all(joint => joint.zone != at or setpoint <= joint.max)
+      }
+
       watts += heater_watts(zone, setting)
       degrees[at] = next_degrees(zone, degrees[at], whole(mission.air[minute + 1]), setting)
     }

@@ -5,7 +5,7 @@ import ./missions { Mission }
 import ./packing
 import ./placing
 import ./priorities { find_wronged, is_fair }
-import ./safety { find_breach, is_safe }
+import ./safety { find_breach, is_safe, never_overheats, safe_heaters_never_overheat }
 import ./schedules { Schedule }
 
 pub type Plan {
@@ -14,6 +14,7 @@ pub type Plan {
   pub readonly dropped: List<Dropped>,
 }
   claim is_safe(@mission, @schedule)
+  claim never_overheats(@mission, @schedule)
   claim is_fair(@mission, @schedule)
 
 pub fn make_plan(mission: Mission) -> Plan {
@@ -31,6 +32,7 @@ pub fn make_plan(mission: Mission) -> Plan {
       panic("the planner broke the {breach.name} rule")
     }
 
+    proof safe_heaters_never_overheat(mission, schedule)
     match appeals.hear_all(mission, draft) {
       :granted(at, fairer) => (draft, waiting) = (fairer, mission.outranked_by(at))
       :refused(dropped) => {

@@ -204,13 +204,18 @@ fn mission_without_rivalry(seed: Int) -> Mission {
   mission.battery = WattMinutes(seed / 2 % 90)
   if mission.zones.size > 1 and seed % 2 == 0 { return Mission { ..mission, power_limit: 100 } }
 
-  for edit activity in mission.activities {
-    for edit joint in activity.joints {
-      if joint.zone > 0 { joint.min = 0 }
-    }
-  }
+  hardened(mission)
+}
 
-  mission
+// Only the first zone's joints ever need heat.
+fn hardened(mission: Mission) -> Mission {
+  activities =
+    mission.activities.map(activity => Activity { ..activity, joints: hardy(activity.joints) })
+  Mission { ..mission, joints: hardy(mission.joints), activities }
+}
+
+fn hardy(joints: [Joint]) -> List<Joint> {
+  joints.map(joint => Joint { ..joint, min: if joint.zone > 0 { 0 } else { joint.min } })
 }
 
 test "no start and no heating would pay for a dropped activity, and its shortfall is the least" {

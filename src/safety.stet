@@ -103,6 +103,23 @@ fn is_sane(zone: Zone, periods: [Period], day_ends: Minute) -> Bool {
   }
 }
 
+// In any minute that a joint ends above its maximum, moving or idle, its heater gave it no heat.
+pub spec fn never_overheats(mission: Mission, schedule: Schedule) -> Bool {
+  schedule.matches(mission) and every joint in mission.joints {
+    (zone, periods) = (mission.zones[joint.zone], schedule.heaters[joint.zone])
+    every minute in 0..mission.minutes() {
+      before = temperature_at(zone, mission.air, periods, minute)
+      after = temperature_at(zone, mission.air, periods, minute + 1)
+      after <= joint.max or after == zone.drift(before, mission.air[minute + 1])
+    }
+  }
+}
+
+pub proof fn safe_heaters_never_overheat(mission: Mission, schedule: Schedule) {
+  require is_safe(mission, schedule)
+  claim never_overheats(mission, schedule)
+}
+
 pub type Breach = shape | window | joint_clash | heater | temperature | power | battery
 
 // Returns the first rule that the schedule breaks.

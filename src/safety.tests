@@ -33,8 +33,12 @@ test "a joint is warm from the first moment of its movement to the last" {
 
 test "a joint can be too hot" {
   delicate = cold_day([movement("Peek", 1, [Joint { ..elbow, min: -90, max: -50 }], 0, 300)])
-  expect breach([5], day: delicate) is none
-  expect breach([6], day: delicate) == :temperature
+  sunny = Mission { ..delicate, air: List.filled(301, Temperature(0)) }
+  expect breach([20], [], sunny) is none
+  expect breach([21], [], sunny) == :temperature
+
+  // Its heater may not take it there either, whether that's during its movement or after it.
+  expect breach([each(5, 6)], day: delicate) == :heater
 }
 
 test "heaters and motors count together against the power limit" {

@@ -35,10 +35,17 @@ pub fn movement(name: Str, priority: Int, joints: [Joint], from: Minute, to: Min
 
 // Five hours at -80, with power to spare.
 pub fn cold_day(activities: [Activity]) -> Mission {
+  var joints: List<Joint> = [elbow, wrist, pan], zones: List<Zone> = [arm, mast]
+  for joint in activities.flat_map(activity => activity.joints) {
+    joints.push_unique(joint)
+    zones[joint.zone].max_setpoint = min(zones[joint.zone].max_setpoint, joint.max)
+  }
+
   Mission {
     begins: TimeOfSol { minute: 0 },
     air: List.filled(301, Temperature(-80)),
-    zones: [arm, mast],
+    zones,
+    joints,
     activities,
     power_limit: 200,
     battery: none,
