@@ -14,10 +14,27 @@ pub type Outcome =
   | granted(activity: Size, Draft)  // This draft has that activity, and none that it outranks.
   | refused(List<Dropped>)
 
+// Each activity that has no start is listed once, and nothing else is.
+pub spec fn lists_drops(starts: [Minute?], dropped: [Dropped]) -> Bool {
+  (every loss in dropped { loss.activity < starts.size }) and every at, start in starts {
+    dropped.count(loss => loss.activity == at) == if start is none { 1 } else { 0 }
+  }
+}
+
 // Stops at the most important activity that can run after all.
 pub fn hear_all(mission: Mission, draft: Draft) -> Outcome {
+  require draft.starts.size == mission.activities.size
+  claim if result is :refused(dropped) { lists_drops(draft.starts, dropped) }
+
+  in_turn = mission.by_priority()
   var dropped = List<Dropped>()
-  for activity in mission.by_priority() {
+  for turn, activity in in_turn {
+    invariant every loss in dropped { loss.activity < draft.starts.size }
+    invariant every at, start in draft.starts {
+      dropped.count(loss => loss.activity == at)
+        == if start is none { in_turn[..turn].count_of(at) } else { 0 }
+    }
+
     if draft.starts[activity] is not none { continue }
     fairer = hear(mission, draft, activity) catch reason {
       dropped.push(Dropped { activity, reason })

@@ -170,6 +170,8 @@ pub fn Draft.without(self, mission: Mission, removed: [Int]) -> Draft {
 
 // The same movements, with each zone's heating the cheapest that the other heaters leave power for.
 pub fn Draft.economized(self, mission: Mission, pulses: Pulses = :any_number) -> Draft {
+  claim result.starts == @starts
+
   var draft = copy self
 
   // For each zone whose heating is settled, the strongest mode that it could use in each minute.

@@ -45,6 +45,15 @@ pub fn Mission.zones_of(self, at: Size) -> List<Int> {
 
 // The activities' positions, most important first. Those that tie stay in the file's order.
 pub fn Mission.by_priority(self) -> List<Int> {
+  claim every at in result { 0 <= at < @activities.size }
+  claim every at in 0..@activities.size { result.count_of(at) == 1 }
+  claim every later in 0..result.size {
+    every earlier in 0..later {
+      (first, second) = (result[earlier], result[later])
+      (@activities[first].priority, first) < (@activities[second].priority, second)
+    }
+  }
+
   List.filled_by(@activities.size, at => at).sorted_by(at => @activities[at].priority)
 }
 

@@ -1,5 +1,5 @@
 // Decides which activities run. It takes them in order of priority, and keeps each one that fits.
-import ./appeals { Dropped }
+import ./appeals { Dropped, lists_drops }
 import ./drafts { Draft }
 import ./missions { Mission }
 import ./packing
@@ -16,6 +16,7 @@ pub type Plan {
   claim is_safe(@mission, @schedule)
   claim never_overheats(@mission, @schedule)
   claim is_fair(@mission, @schedule)
+  claim lists_drops(@schedule.starts, @dropped)
 
 pub fn make_plan(mission: Mission) -> Plan {
   claim identical(result.mission, mission)
