@@ -2,6 +2,7 @@
 // lower-priority activities out of the way and the heaters replanned for it.
 import ./drafts { Draft, Refusal }
 import ./missions { Mission }
+import ./priorities { makes_way }
 import ./units { Minute, WattMinutes }
 
 pub data Dropped { activity: Size, reason: Reason }
@@ -25,6 +26,9 @@ pub spec fn lists_drops(starts: [Minute?], dropped: [Dropped]) -> Bool {
 pub fn hear_all(mission: Mission, draft: Draft) -> Outcome {
   require draft.starts.size == mission.activities.size
   claim if result is :refused(dropped) { lists_drops(draft.starts, dropped) }
+  claim if result is :granted(at, fairer) {
+    makes_way(mission, draft.starts, fairer.starts, at) and draft.starts[at] is none
+  }
 
   in_turn = mission.by_priority()
   var dropped = List<Dropped>()
@@ -48,6 +52,9 @@ pub fn hear_all(mission: Mission, draft: Draft) -> Outcome {
 }
 
 fn hear(mission: Mission, draft: Draft, at: Size) -> Draft fails Reason {
+  require at < draft.starts.size and draft.starts.size == mission.activities.size
+  claim if succeeds { makes_way(mission, draft.starts, result.starts, at) }
+
   cleared = draft.without(mission, mission.outranked_by(at))
   var refusals = List<Refusal>(), starts = List<Minute>(), energies = List<WattMinutes>()
   for trial in cleared.try_starts(mission, at, mission.activities[at].starts()) {

@@ -62,6 +62,12 @@ pub fn Draft.schedule(self) -> Schedule {
   Schedule { starts: @starts, heaters: @heatings.map(heating => heating.periods) }
 }
 
+// It has every activity that `other` has, though perhaps at other times.
+pub spec fn Draft.keeps(self, other: Draft) -> Bool {
+  @starts.size == other.starts.size
+    and every at, start in other.starts { start is none or @starts[at] is not none }
+}
+
 // The activities that it has, most important first.
 pub fn Draft.running(self, mission: Mission) -> List<Int> {
   mission.by_priority().filter(at => @starts[at] is not none)
@@ -77,6 +83,7 @@ pub fn Draft.running_between(self, mission: Mission, from: Int, to: Int) -> List
 // This draft with one more activity. No other movement changes.
 pub fn Draft.adding(self, mission: Mission, at: Size, start: Minute) -> Draft fails Refusal {
   require @starts[at] is none
+  claim if succeeds { result.starts == @starts.with_item_at(at, start) }
 
   activity = mission.activities[at]
   end = start + activity.minutes
@@ -156,6 +163,11 @@ pub fn Draft.adding_tried(self, mission: Mission, at: Size, start: Minute) -> Dr
 // This draft without some of its activities, or the heat that only they needed. It never takes more
 // energy than it did with them.
 pub fn Draft.without(self, mission: Mission, removed: [Int]) -> Draft {
+  claim result.starts.size == @starts.size
+  claim every at, start in @starts {
+    result.starts[at] == if removed.has(at) { none } else { start }
+  }
+
   var draft = copy self
   for at in removed {
     start = draft.starts[at] else continue

@@ -59,6 +59,11 @@ pub fn Mission.by_priority(self) -> List<Int> {
 
 // Those of strictly lower priority than one activity, in the same order.
 pub fn Mission.outranked_by(self, at: Size) -> List<Int> {
+  require at < @activities.size
+  claim every other_at, other in @activities {
+    result.has(other_at) == (other.priority > @activities[at].priority)
+  }
+
   @by_priority().filter(other => @activities[other].priority > @activities[at].priority)
 }
 

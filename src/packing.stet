@@ -6,6 +6,9 @@ import ./placing { Aim, place, place_all }
 
 // Takes out more and more of the other activities, and puts them back around the new one.
 pub fn make_room(mission: Mission, draft: Draft, at: Size) -> Draft? {
+  require at < draft.starts.size
+  claim if result is some(packed) { packed.keeps(draft) and packed.starts[at] is not none }
+
   if place(mission, Draft.empty(mission), at, :earliest) is none { return none }
 
   activity = mission.activities[at]
@@ -19,6 +22,10 @@ pub fn make_room(mission: Mission, draft: Draft, at: Size) -> Draft? {
     (cleared, waiting) = (draft.without(mission, group), group + [at])
     for aim in Aim.all {
       in_turn = waiting.sorted_by(next => urgency(mission.activities[next], aim))
+      prove every other in 0..draft.starts.size {
+        in_turn.has(other) == (other == at or group.has(other))
+      }
+
       if place_all(mission, copy cleared, in_turn, aim) is some(packed) { return packed }
     }
   }

@@ -11,6 +11,8 @@ pub type Aim = cheapest | earliest
 // The draft with an activity added at the best start that's found, whatever the battery holds. It's
 // only none if every start is refused.
 pub fn place(mission: Mission, draft: Draft, at: Size, aim: Aim) -> Draft? {
+  claim if result is some(fuller) { fuller.keeps(draft) and fuller.starts[at] is not none }
+
   activity = mission.activities[at]
   rough = best_of(mission, draft, at, aim, promising_starts(mission, draft, activity))
   finer =
@@ -20,6 +22,11 @@ pub fn place(mission: Mission, draft: Draft, at: Size, aim: Aim) -> Draft? {
 
 // Adds all of these activities in turn, or else none.
 pub fn place_all(mission: Mission, take draft: Draft, waiting: [Int], aim: Aim) -> Draft? {
+  claim if result is some(fuller) {
+    fuller.keeps(old draft)
+      and every at, start in fuller.starts { start is not none or not waiting.has(at) }
+  }
+
   for at in waiting { draft = try place(mission, draft, at, aim) }
   draft
 }
@@ -27,6 +34,8 @@ pub fn place_all(mission: Mission, take draft: Draft, waiting: [Int], aim: Aim) 
 // Moves one activity at a time to a cheaper start, until no such move saves energy. This is how an
 // activity that was placed early comes to share a warm-up with a later one.
 pub fn slide(mission: Mission, take draft: Draft) -> Draft {
+  claim result.keeps(old draft)
+
   running = draft.running(mission)
   var turn = 0, turns_without_gain = 0
   while turns_without_gain < running.size {
@@ -44,6 +53,8 @@ pub fn slide(mission: Mission, take draft: Draft) -> Draft {
 }
 
 fn move_for_gain(mission: Mission, draft: Draft, at: Size) -> Draft? {
+  claim if result is some(moved) { moved.keeps(draft) and moved.energy < draft.energy }
+
   rest = draft.without(mission, [at])
   if adds_no_heat(draft, rest, mission.activities[at]) { return none }
 
@@ -63,6 +74,8 @@ fn move_for_gain(mission: Mission, draft: Draft, at: Size) -> Draft? {
 // Gives each of these activities one move, to the start that suits the cheapest heatings. The quick
 // ones that placed it never coast, so they may favor another.
 pub fn fine_tune(mission: Mission, take draft: Draft, movable: [Int]) -> Draft {
+  claim result.keeps(old draft)
+
   for at in movable {
     if draft.starts[at] is none { continue }
     activity = mission.activities[at]

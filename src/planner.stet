@@ -5,6 +5,7 @@ import ./missions { Mission }
 import ./packing
 import ./placing
 import ./priorities { find_wronged, is_fair }
+import ./progress { keeping_loses_nothing, loss, making_way_gains }
 import ./safety { find_breach, is_safe, never_overheats, safe_heaters_never_overheat }
 import ./schedules { Schedule }
 
@@ -25,7 +26,11 @@ pub fn make_plan(mission: Mission) -> Plan {
 
   // Each new round keeps one more activity at the cost only of lesser ones, so the rounds end.
   loop {
+    decreases loss(mission, draft.starts)
+
+    spec began = draft.starts
     draft = improve(mission, fill(mission, draft, waiting), waiting)
+    proof keeping_loses_nothing(mission, began, draft.starts)
 
     // The battery was judged by the first of these, and the second can't take more.
     schedule = draft.economized(mission).economized(mission, :fewest).schedule()
@@ -35,11 +40,15 @@ pub fn make_plan(mission: Mission) -> Plan {
 
     proof safe_heaters_never_overheat(mission, schedule)
     match appeals.hear_all(mission, draft) {
-      :granted(at, fairer) => (draft, waiting) = (fairer, mission.outranked_by(at))
+      :granted(at, fairer) => {
+        proof making_way_gains(mission, draft.starts, fairer.starts, at)
+        (draft, waiting) = (fairer, mission.outranked_by(at))
+      }
       :refused(dropped) => {
         // The heaters of the finished schedule may happen to serve an activity that an appeal's
         // replanning can't.
         wronged = find_wronged(mission, schedule) else return Plan { mission, schedule, dropped }
+        proof making_way_gains(mission, draft.starts, wronged.remedy.starts, wronged.activity)
         draft = Draft.of(mission, wronged.remedy)
         waiting = mission.outranked_by(wronged.activity)
       }
@@ -49,6 +58,8 @@ pub fn make_plan(mission: Mission) -> Plan {
 
 // Adds as many of the waiting activities as will fit, in their order.
 fn fill(mission: Mission, take draft: Draft, waiting: [Int]) -> Draft {
+  claim result.keeps(old draft)
+
   for at in waiting {
     if admit(mission, draft, at) is some(fuller) { draft = fuller }
   }
@@ -70,6 +81,8 @@ fn admit(mission: Mission, draft: Draft, at: Size) -> Draft? {
 
 // Sliding and tuning both go by estimates, so each is undone if the draft's real cost rises.
 fn improve(mission: Mission, take draft: Draft, newcomers: [Int]) -> Draft {
+  claim result.keeps(old draft)
+
   slid = placing.slide(mission, copy draft)
   tuned = placing.fine_tune(mission, copy slid, newcomers)
   var choices: List<Draft> = [tuned, slid, draft]

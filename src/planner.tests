@@ -3,9 +3,9 @@ import ./model {
   can_be_heated, drawn_mission, effort_of, expect_harmless, expect_whole_warm_ups, least_effort,
   least_energy,
 }
-import ./samples { cold_day, day_peaking_at, elbow, movement, pan, wrist }
+import ./samples { arm, cold_day, day_peaking_at, elbow, movement, pan, wrist }
 import ./thermal { Zone }
-import ./units { Minute, WattMinutes }
+import ./units { Minute, Temperature, WattMinutes }
 
 fn starts(mission: Mission) -> List<Minute?> { make_plan(mission).schedule.starts }
 
@@ -275,4 +275,67 @@ test "of equal priorities, the first in the file runs if any start and heating w
   }
 
   expect ran > 500
+}
+
+// The first activity that loses its appeal, though the finished heaters would serve it. The tests
+// below expect one, so that they can't stop reaching that part of `make_plan` unnoticed.
+fn first_wronged(mission: Mission) -> Size? {
+  var draft = Draft.empty(mission), waiting = mission.by_priority()
+  loop {
+    draft = improve(mission, fill(mission, draft, waiting), waiting)
+    :granted(at, fairer) = appeals.hear_all(mission, draft) else break
+    (draft, waiting) = (fairer, mission.outranked_by(at))
+  }
+
+  find_wronged(mission, draft.economized(mission).economized(mission, :fewest).schedule())?.activity
+}
+
+test "an activity runs if the finished heaters serve it, even though replanning them can't" {
+  (lift, turn) = (Joint { ..elbow, min: 7 }, Joint { ..wrist, min: 4 })
+  (look, tilt) = (Joint { ..pan, min: 2 }, Joint { ..pan, name: "tilt", min: 2 })
+  late = movement("Late", 1, [look], 14, 24)
+  activities = [
+    Activity {
+      ..late,
+      priority: 2,
+      joints: [tilt, turn],
+      earliest_start: 20,
+      minutes: 2,
+      motor_power: 3,
+    },
+    Activity { ..late, minutes: 6, motor_power: 3 },
+    Activity { ..late, joints: [lift, look], earliest_start: 15, minutes: 4, motor_power: 1 },
+  ]
+
+  // There isn't power to warm both zones at once.
+  heater = Zone { ..arm, start_temperature: 0, warm_power: 5, hold_power: 3 }
+  mission = Mission {
+    ..cold_day(activities),
+    air: List.filled_by(25, minute => Temperature(max(3 - (minute - 20).abs(), 0))),
+    zones: [
+      Zone { ..heater, warming_rate: 1, cooling_rate: 2, max_setpoint: 7 },
+      Zone { ..heater, name: "mast", max_setpoint: 4 },
+    ],
+    power_limit: 9,
+  }
+
+  expect first_wronged(mission) == 0
+  plan = make_plan(mission)
+  expect plan.schedule.starts == [22, 14, 20] and plan.dropped.is_empty()
+  expect_harmless(mission, plan.schedule)
+}
+
+// These are all such missions in 120,000. In the first the appeal finds the battery short, and in
+// the second a lesser activity has to make way.
+test "a drawn mission's wronged activity runs in the end" {
+  (seed, zone_count, wronged) = each((9702, 2, 5), (9850, 3, 0), (11_275, 3, 3), (11_748, 3, 0))
+  mission = drawn_mission(seed, zone_count)
+  expect first_wronged(mission) == wronged
+
+  schedule = make_plan(mission).schedule
+  expect schedule.starts[wronged] is not none
+  expect_harmless(mission, schedule)
+  for zone in 0..zone_count {
+    expect least_effort(mission, schedule, zone) == effort_of(mission, schedule, zone)
+  }
 }

@@ -4,19 +4,34 @@ import ./safety { Replay, find_breach, is_safe }
 import ./schedules { Schedule }
 import ./units { Minute }
 
+// In `after`, an activity runs, all those of lower priority are gone, and the others have stayed
+// where they were in `before`.
+pub spec fn makes_way(
+  mission: Mission,
+  before: [Minute?],
+  after: [Minute?],
+  activity: Int,
+) -> Bool {
+  before.size == mission.activities.size
+    and after.size == before.size
+    and 0 <= activity < after.size
+    and after[activity] is not none
+    and every at, other in mission.activities {
+      if other.priority > mission.activities[activity].priority {
+        after[at] is none
+      } else {
+        at == activity or after[at] == before[at]
+      }
+    }
+}
+
 // The schedule in which `activity` runs at `start`, and all those of lower priority are dropped to
 // make way. The heaters stay as they are.
 pub fn given_slot(mission: Mission, schedule: Schedule, activity: Size, start: Minute) -> Schedule {
   require schedule.matches(mission) and activity < mission.activities.size
   claim result.matches(mission) and result.heaters == schedule.heaters
   claim result.starts[activity] == start
-  claim every at, other in mission.activities {
-    if other.priority > mission.activities[activity].priority {
-      result.starts[at] is none
-    } else {
-      at == activity or result.starts[at] == schedule.starts[at]
-    }
-  }
+  claim makes_way(mission, schedule.starts, result.starts, activity)
 
   priority = mission.activities[activity].priority
   var starts = List.filled_by(schedule.starts.size, at => {
@@ -43,6 +58,13 @@ pub fn find_wronged(mission: Mission, schedule: Schedule) -> Wronged? {
   require schedule.matches(mission)
   claim if result is none { is_fair(mission, schedule) }
 
+  // The remedy is safe, and runs a dropped activity at the cost only of lesser ones.
+  claim if result is some(wronged) {
+    is_safe(mission, wronged.remedy)
+      and makes_way(mission, schedule.starts, wronged.remedy.starts, wronged.activity)
+      and schedule.starts[wronged.activity] is none
+  }
+
   for activity, start in schedule.starts {
     if start is none and find_slot(mission, schedule, activity) is some(remedy) {
       return Wronged { activity, remedy }
@@ -57,7 +79,7 @@ pub fn find_wronged(mission: Mission, schedule: Schedule) -> Wronged? {
 fn find_slot(mission: Mission, schedule: Schedule, activity: Size) -> Schedule? {
   require schedule.matches(mission) and activity < mission.activities.size
   claim if result is some(better) {
-    is_safe(mission, better) and better.starts[activity] is not none
+    is_safe(mission, better) and makes_way(mission, schedule.starts, better.starts, activity)
   }
 
   claim if result is none {
