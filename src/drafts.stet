@@ -3,12 +3,14 @@
 // very many changes, so that replanning is quick and may waste heat. What a draft really costs is
 // the energy of `economized`.
 import parallel
-import ./corridors { Demand }
+import ./courses {
+  course_is_possible, course_of, demands_of, demands_on, motors_leave_enough, serves,
+}
 import ./heating { Heating, plan_heating }
 import ./missions { Activity, Mission }
 import ./quotes { Movement, Quoter, lowest_quoted }
 import ./routes { Pulses }
-import ./schedules { Schedule }
+import ./schedules { Schedule, spare_after_motors }
 import ./thermal { Mode }
 import ./thrift { cheapest_heating }
 import ./units { Minute, WattMinutes, Watts }
@@ -82,8 +84,22 @@ pub fn Draft.running_between(self, mission: Mission, from: Int, to: Int) -> List
 
 // This draft with one more activity. No other movement changes.
 pub fn Draft.adding(self, mission: Mission, at: Size, start: Minute) -> Draft fails Refusal {
-  require @starts[at] is none
+  require @starts.size == mission.activities.size and @starts[at] is none
   claim if succeeds { result.starts == @starts.with_item_at(at, start) }
+
+  // Unless it blames the sharing of power among heaters, no heating at all would have done.
+  claim if fails refusal and refusal is not :heater_power {
+    every schedule: Schedule {
+      not serves(mission, schedule, @starts.with_item_at(at, start))
+    }
+  }
+
+  // An activity that it blames does share a joint, and is moving at the time.
+  claim if fails :joints_busy(rival) {
+    mission.activities[rival].shares_joint(mission.activities[at])
+      and @starts[rival] is some(other)
+      and start - mission.activities[rival].minutes < other < start + mission.activities[at].minutes
+  }
 
   activity = mission.activities[at]
   end = start + activity.minutes
@@ -95,11 +111,14 @@ pub fn Draft.adding(self, mission: Mission, at: Size, start: Minute) -> Draft fa
 
   var draft = copy self
   draft.starts[at] = start
+  if spare_after_motors(mission, draft.starts)[start..end].any(spare => spare < 0) {
+    fail :motor_power
+  }
+
   draft.spend(start, end, activity.motor_power)
   var unheated = mission.zones_of(at)
   for zone in unheated { draft.replace_heating(mission, zone, Heating {}) }
   unheated.append(draft.shed_heaters(mission))
-  if draft.is_overloaded(start, end) { fail :motor_power }
   draft.heat_in_turn(mission, unheated)
   draft
 }
@@ -123,9 +142,9 @@ pub fn Draft.thriftiest_start(
   zones: [Int],
 ) -> Minute {
   activity = mission.activities[at]
-  spare = @spare_without_heaters(mission)
+  spare = spare_after_motors(mission, @starts)
   quoters = parallel.map(zones, zone => {
-    Quoter.of(mission.zones[zone], mission.air, spare, @demands(mission, zone)) catch _ {
+    Quoter.of(mission.zones[zone], mission.air, spare, demands_on(mission, @starts, zone)) catch _ {
       panic("it has a heating, so one is found")
     }
   })
@@ -144,7 +163,7 @@ pub fn Draft.thriftiest_start(
 
 // An activity's own zones, and the heated ones that its motors could leave with less to work with.
 pub fn Draft.zones_affected_by(self, mission: Mission, at: Size) -> List<Int> {
-  (activity, spare) = (mission.activities[at], @spare_without_heaters(mission))
+  (activity, spare) = (mission.activities[at], spare_after_motors(mission, @starts))
   mission.zone_positions().filter(zone => {
     heater = mission.zones[zone]
     can_starve = spare[activity.earliest_start..activity.latest_end].any(watts => {
@@ -211,7 +230,7 @@ pub fn Draft.economized(self, mission: Mission, pulses: Pulses = :any_number) ->
 }
 
 fn Draft.cheapest_for(self, mission: Mission, zone: Size, pulses: Pulses) -> Heating {
-  (spare, demands) = (@spare_for(mission, zone), @demands(mission, zone))
+  (spare, demands) = (@spare_for(mission, zone), demands_on(mission, @starts, zone))
   cheapest_heating(mission.zones[zone], mission.air, spare, demands, pulses) catch _ {
     panic("it has a heating, so one is found")
   }
@@ -251,13 +270,18 @@ fn Draft.trim(edit self, mission: Mission) {
 // too little may push in once, and the heaters in its way are then replanned around it. Sharing
 // power among zones is a packing problem, so this can miss a very tight fit.
 fn Draft.heat_in_turn(edit self, mission: Mission, take unheated: List<Int>) fails Refusal {
+  claim @starts == old @starts
+  claim if fails refusal and refusal is not :heater_power {
+    every schedule: Schedule { not serves(mission, schedule, @starts) }
+  }
+
   var have_pushed_in = List<Int>()
   while not unheated.is_empty() {
     zone = unheated.remove(0)
     heating = @plan_zone(mission, zone, @spare) catch _ {
       if have_pushed_in.has(zone) { fail :heater_power }
       have_pushed_in.push(zone)
-      @plan_zone(mission, zone, @spare_without_heaters(mission))
+      @plan_zone_alone(mission, zone)
     }
 
     @replace_heating(mission, zone, heating)
@@ -265,8 +289,29 @@ fn Draft.heat_in_turn(edit self, mission: Mission, take unheated: List<Int>) fai
   }
 }
 
+// Plans a zone's heater as if no other needed power.
+fn Draft.plan_zone_alone(self, mission: Mission, zone: Size) -> Heating fails Refusal {
+  require zone < mission.zones.size
+  claim every schedule: Schedule {
+    if serves(mission, schedule, @starts) { succeeds }
+  }
+
+  spare = spare_after_motors(mission, @starts)
+  prove every schedule: Schedule {
+    if serves(mission, schedule, @starts) {
+      course_of(mission, schedule, zone).is_possible(mission.zones[zone], mission.air, spare)
+    }
+  } by {
+    motors_leave_enough(mission, schedule, zone)
+    course_is_possible(mission, schedule, zone, spare)
+  }
+
+  @plan_zone(mission, zone, spare)
+}
+
 fn Draft.plan_zone(self, mission: Mission, zone: Size, spare: [Watts]) -> Heating fails Refusal {
-  plan_heating(mission.zones[zone], mission.air, spare, @demands(mission, zone)) catch trouble {
+  demands = demands_on(mission, @starts, zone)
+  plan_heating(mission.zones[zone], mission.air, spare, demands) catch trouble {
     match trouble {
       :too_hot => fail :too_hot(zone)
       :too_cold => fail :too_cold(zone)
@@ -291,28 +336,6 @@ fn Draft.shed_heaters(edit self, mission: Mission, keeping: Size? = none) -> Lis
 
 fn Draft.is_overloaded(self, start: Minute, end: Minute) -> Bool {
   @spare[start..end].any(spare => spare < 0)
-}
-
-fn Draft.spare_without_heaters(self, mission: Mission) -> List<Watts> {
-  var unheated = copy self
-  for zone in mission.zone_positions() { unheated.replace_heating(mission, zone, Heating {}) }
-  unheated.spare
-}
-
-fn Draft.demands(self, mission: Mission, zone: Size) -> List<Demand> {
-  var demands = List<Demand>()
-  for at, activity in mission.activities {
-    start = @starts[at] else continue
-    demands.append(demands_of(activity, zone, start, start + activity.minutes))
-  }
-
-  demands
-}
-
-fn demands_of(activity: Activity, zone: Size, start: Minute, end: Minute) -> List<Demand> {
-  activity.joints.filter_map(joint => {
-    if joint.zone == zone { Demand { start, end, min: joint.min, max: joint.max } } else { none }
-  })
 }
 
 fn Draft.replace_heating(edit self, mission: Mission, zone: Size, take heating: Heating) {

@@ -6,13 +6,17 @@ import ./thermal { Zone }
 import ./units { Minute, Temperature }
 
 pub spec fn is_safe(mission: Mission, schedule: Schedule) -> Bool {
+  is_workable(mission, schedule) and keeps_battery(mission, schedule)
+}
+
+// It would be safe on a battery that was large enough.
+pub spec fn is_workable(mission: Mission, schedule: Schedule) -> Bool {
   schedule.matches(mission)
     and keeps_windows(mission, schedule)
     and keeps_joints_apart(mission, schedule)
     and keeps_heaters_sane(mission, schedule)
     and keeps_joints_in_range(mission, schedule)
     and keeps_power_limit(mission, schedule)
-    and keeps_battery(mission, schedule)
 }
 
 // Every joint is in its range from the moment its movement starts to the moment it ends.

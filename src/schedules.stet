@@ -1,6 +1,6 @@
 // What the rover is told to do, and the temperatures, power and energy that follow from it. The
 // spec functions here are the terms in which the rules are stated.
-import ./missions { Mission }
+import ./missions { Activity, Mission }
 import ./thermal { Setting, Zone }
 import ./units { Minute, Temperature, WattMinutes, Watts }
 
@@ -55,11 +55,8 @@ pub fn Schedule.temperatures(self, mission: Mission, zone: Size) -> List<Tempera
   history
 }
 
-pub fn Schedule.is_moving(self, mission: Mission, activity: Size, minute: Minute) -> Bool {
-  require @matches(mission) and activity < @starts.size
-
-  @starts[activity] is some(start)
-    and start <= minute < start + mission.activities[activity].minutes
+pub fn is_moving(activity: Activity, start: Minute?, minute: Minute) -> Bool {
+  start is some(first) and first <= minute < first + activity.minutes
 }
 
 // What all the heaters and motors draw in one minute.
@@ -67,13 +64,23 @@ pub spec fn milliwatts_at(mission: Mission, schedule: Schedule, minute: Minute) 
   require schedule.matches(mission)
 
   heaters = range_list(0, mission.zones.size)
-    .sum(zone => mission.zones[zone].power(setting_at(schedule.heaters[zone], minute)).units)
-  motors = range_list(0, mission.activities.size).sum(activity => {
-    is_moving = schedule.is_moving(mission, activity, minute)
-    if is_moving { mission.activities[activity].motor_power.units } else { 0 }
-  })
+    .sum(zone => heater_milliwatts(mission.zones[zone], schedule.heaters[zone], minute))
+  heaters + motor_milliwatts(mission, schedule.starts, minute)
+}
 
-  heaters + motors
+pub spec fn heater_milliwatts(zone: Zone, periods: [Period], minute: Minute) -> Int {
+  claim result >= 0
+
+  zone.power(setting_at(periods, minute)).units
+}
+
+pub spec fn motor_milliwatts(mission: Mission, starts: [Minute?], minute: Minute) -> Int {
+  require starts.size == mission.activities.size
+
+  range_list(0, starts.size).sum(at => {
+    activity = mission.activities[at]
+    if is_moving(activity, starts[at], minute) { activity.motor_power.units } else { 0 }
+  })
 }
 
 // What they draw over the whole day.
@@ -90,7 +97,7 @@ pub fn Schedule.power_at(self, mission: Mission, minute: Minute) -> Watts {
   var heaters: Watts = 0, motors: Watts = 0
   for at, zone in mission.zones { heaters += zone.power(setting_at(@heaters[at], minute)) }
   for at, activity in mission.activities {
-    if @is_moving(mission, at, minute) { motors += activity.motor_power }
+    if is_moving(activity, @starts[at], minute) { motors += activity.motor_power }
   }
 
   heaters + motors
@@ -103,4 +110,33 @@ pub fn Schedule.energy(self, mission: Mission) -> WattMinutes {
   var total = 0
   for minute in 0..mission.minutes() { total += @power_at(mission, minute).units }
   WattMinutes.units(total)
+}
+
+// The power that the motors leave for the heaters in each minute.
+pub fn spare_after_motors(mission: Mission, starts: [Minute?]) -> List<Watts> {
+  require starts.size == mission.activities.size
+  claim result.size == mission.minutes()
+  claim every minute in 0..mission.minutes() {
+    result[minute].units == mission.power_limit.units - motor_milliwatts(mission, starts, minute)
+  }
+
+  var spare = List.filled(mission.minutes(), Watts(mission.power_limit))
+  for at, activity in mission.activities {
+    invariant spare.size == mission.minutes()
+    invariant every minute in 0..mission.minutes() {
+      spare[minute].units
+        == mission.power_limit.units - range_list(0, at).sum(done => {
+          if is_moving(mission.activities[done], starts[done], minute) {
+            mission.activities[done].motor_power.units
+          } else {
+            0
+          }
+        })
+    }
+
+    start = starts[at] else continue
+    for edit watts in spare[start..start + activity.minutes] { watts -= activity.motor_power }
+  }
+
+  spare
 }
