@@ -1,8 +1,10 @@
 // Gives each dropped activity a second hearing, at every start in its window, with all the
 // lower-priority activities out of the way and the heaters replanned for it.
+import ./courses { serves_with }
 import ./drafts { Draft, Refusal }
 import ./missions { Mission }
-import ./priorities { makes_way }
+import ./priorities { gives_slot, makes_way }
+import ./schedules { Schedule }
 import ./units { Minute, WattMinutes }
 
 pub data Dropped { activity: Size, reason: Reason }
@@ -22,10 +24,24 @@ pub spec fn lists_drops(starts: [Minute?], dropped: [Dropped]) -> Bool {
   }
 }
 
+// Whether the reason for a drop is true, however the heaters might be replanned.
+pub spec fn is_justified(mission: Mission, starts: [Minute?], at: Size, reason: Reason) -> Bool {
+  match reason {
+    :blocked(refusals) => refusals.has(:heater_power)
+      or every other: Schedule { not gives_slot(mission, starts, at, other) }
+    :battery(_) => true
+  }
+}
+
 // Stops at the most important activity that can run after all.
 pub fn hear_all(mission: Mission, draft: Draft) -> Outcome {
   require draft.starts.size == mission.activities.size
-  claim if result is :refused(dropped) { lists_drops(draft.starts, dropped) }
+  claim if result is :refused(dropped) {
+    lists_drops(draft.starts, dropped) and every loss in dropped {
+      is_justified(mission, draft.starts, loss.activity, loss.reason)
+    }
+  }
+
   claim if result is :granted(at, fairer) {
     makes_way(mission, draft.starts, fairer.starts, at) and draft.starts[at] is none
   }
@@ -54,21 +70,20 @@ pub fn hear_all(mission: Mission, draft: Draft) -> Outcome {
 fn hear(mission: Mission, draft: Draft, at: Size) -> Draft fails Reason {
   require at < draft.starts.size and draft.starts.size == mission.activities.size
   claim if succeeds { makes_way(mission, draft.starts, result.starts, at) }
+  claim if fails reason { is_justified(mission, draft.starts, at, reason) }
 
   cleared = draft.without(mission, mission.outranked_by(at))
-  var refusals = List<Refusal>(), starts = List<Minute>(), energies = List<WattMinutes>()
-  for trial in cleared.try_starts(mission, at, mission.activities[at].starts()) {
-    match trial {
-      :refused(refusal) => refusals.push_unique(refusal)
-      :fits(start, energy) => {
-        if mission.can_afford(energy) { return cleared.adding_tried(mission, at, start) }
-        starts.push(start)
-        energies.push(energy)
-      }
+  prove every other: Schedule {
+    if gives_slot(mission, draft.starts, at, other) {
+      serves_with(mission, other, cleared.starts, at)
     }
   }
 
+  Trials { starts, energies, refusals } = try_every_start(mission, cleared, at)
   if starts.is_empty() { fail :blocked(refusals) }
+  if energies.find_where(energy => mission.can_afford(energy)) is some(first) {
+    return cleared.adding_tried(mission, at, starts[first])
+  }
 
   // The first is the cheapest start of all, unless heaters compete for power. The trials' heatings
   // are rougher, but they do share it.
@@ -83,4 +98,51 @@ fn hear(mission: Mission, draft: Draft, at: Size) -> Draft fails Reason {
   }
 
   fail :battery(shortfalls.min() else panic("one fits"))
+}
+
+// The starts that fit, the draft's energy with each, and what rules out the others.
+type Trials {
+  starts: List<Minute> = [],
+  energies: List<WattMinutes> = [],
+  refusals: List<Refusal> = [],
+}
+
+fn try_every_start(mission: Mission, draft: Draft, at: Size) -> Trials {
+  require at < draft.starts.size and draft.starts.size == mission.activities.size
+
+  // No start is missed, unless that's for the sharing of power among heaters.
+  claim result.refusals.has(:heater_power) or every other: Schedule {
+    if serves_with(mission, other, draft.starts, at) {
+      other.starts[at] is some(start) and result.starts.has(start)
+    }
+  }
+
+  var trials = Trials {}
+  tried = draft.try_starts(mission, at, mission.activities[at].starts())
+  prove every other: Schedule {
+    if serves_with(mission, other, draft.starts, at) {
+      other.starts[at] is some(start)
+        and tried.get(start - mission.activities[at].earliest_start) is some(trial)
+        and (trial is :refused(:heater_power) or (trial is :fits(found, _) and found == start))
+    }
+  }
+
+  for index, trial in tried {
+    invariant every done in 0..index {
+      match tried[done] {
+        :refused(refusal) => trials.refusals.has(refusal)
+        :fits(start, _) => trials.starts.has(start)
+      }
+    }
+
+    match trial {
+      :refused(refusal) => trials.refusals.push_unique(refusal)
+      :fits(start, energy) => {
+        trials.starts.push(start)
+        trials.energies.push(energy)
+      }
+    }
+  }
+
+  trials
 }

@@ -36,6 +36,19 @@ pub spec fn serves(mission: Mission, schedule: Schedule, starts: [Minute?]) -> B
   is_workable(mission, schedule) and schedule.starts == starts
 }
 
+// The same, but with one more activity, which may start at any time.
+pub spec fn serves_with(
+  mission: Mission,
+  schedule: Schedule,
+  starts: [Minute?],
+  added: Size,
+) -> Bool {
+  added < starts.size
+    and schedule.starts.size == starts.size
+    and schedule.starts[added] is some(start)
+    and serves(mission, schedule, starts.with_item_at(added, start))
+}
+
 // What the movements at these starts ask of a zone.
 pub fn demands_on(mission: Mission, starts: [Minute?], zone: Size) -> List<Demand> {
   require starts.size == mission.activities.size and zone < mission.zones.size

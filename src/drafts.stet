@@ -126,6 +126,17 @@ pub fn Draft.adding(self, mission: Mission, at: Size, start: Minute) -> Draft fa
 // What would come of adding an activity at each of these starts. Nearly all of the planner's time
 // goes here, so it uses every core.
 pub fn Draft.try_starts(self, mission: Mission, at: Size, starts: [Int]) -> List<Trial> {
+  require at < @starts.size
+  claim result.size == starts.size
+  claim every index, trial in result {
+    match trial {
+      :fits(start, _) => start == starts[index]
+      :refused(refusal) => refusal is :heater_power or every schedule: Schedule {
+        not serves(mission, schedule, @starts.with_item_at(at, starts[index]))
+      }
+    }
+  }
+
   parallel.filled_by(starts.size, index => {
     added = @adding(mission, at, starts[index]) catch refusal { return :refused(refusal) }
     :fits(start: starts[index], energy: added.energy)

@@ -78,6 +78,8 @@ pub fn Activity.latest_start(self) -> Minute { @latest_end - @minutes }
 
 // Every start that its window allows.
 pub fn Activity.starts(self) -> List<Int> {
+  claim result == range_list(@earliest_start, @latest_end - @minutes + 1)
+
   List.filled_by(@latest_start() - @earliest_start + 1, delay => @earliest_start + delay)
 }
 

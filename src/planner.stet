@@ -1,5 +1,5 @@
 // Decides which activities run. It takes them in order of priority, and keeps each one that fits.
-import ./appeals { Dropped, lists_drops }
+import ./appeals { Dropped, is_justified, lists_drops }
 import ./drafts { Draft }
 import ./missions { Mission }
 import ./packing
@@ -18,6 +18,9 @@ pub type Plan {
   claim never_overheats(@mission, @schedule)
   claim is_fair(@mission, @schedule)
   claim lists_drops(@schedule.starts, @dropped)
+  claim every drop in @dropped {
+    is_justified(@mission, @schedule.starts, drop.activity, drop.reason)
+  }
 
 pub fn make_plan(mission: Mission) -> Plan {
   claim identical(result.mission, mission)

@@ -1,6 +1,6 @@
 // The rule that no activity is dropped in favor of a less important one, and a check of it.
 import ./missions { Mission }
-import ./safety { Replay, find_breach, is_safe }
+import ./safety { Replay, find_breach, is_safe, is_workable }
 import ./schedules { Schedule }
 import ./units { Minute }
 
@@ -23,6 +23,17 @@ pub spec fn makes_way(
         at == activity or after[at] == before[at]
       }
     }
+}
+
+// `other` runs an activity in place of lesser ones, with its heaters planned in any way at all, and
+// keeps every rule but perhaps the battery's.
+pub spec fn gives_slot(
+  mission: Mission,
+  starts: [Minute?],
+  activity: Int,
+  other: Schedule,
+) -> Bool {
+  is_workable(mission, other) and makes_way(mission, starts, other.starts, activity)
 }
 
 // The schedule in which `activity` runs at `start`, and all those of lower priority are dropped to
