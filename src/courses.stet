@@ -5,7 +5,8 @@ import ./corridors { Course, Demand }
 import ./missions { Activity, Mission }
 import ./safety { is_workable }
 import ./schedules {
-  Schedule, heater_milliwatts, milliwatts_at, motor_milliwatts, setting_at, temperature_at,
+  Schedule, heater_milliwatt_minutes, heater_milliwatts, milliwatts_at, motor_milliwatts,
+  setting_at, temperature_at,
 }
 import ./units { Minute, Watts }
 
@@ -103,4 +104,23 @@ pub proof fn motors_leave_enough(mission: Mission, schedule: Schedule, zone: Siz
     heater_milliwatts(mission.zones[zone], schedule.heaters[zone], minute)
       <= mission.power_limit.units - motor_milliwatts(mission, schedule.starts, minute)
   }
+}
+
+// A course costs just what the schedule's heater draws.
+pub proof fn course_costs_its_heat(mission: Mission, schedule: Schedule, zone: Size) {
+  require schedule.matches(mission), zone < mission.zones.size
+  claim course_of(mission, schedule, zone).milliwatt_minutes(mission.zones[zone], 0)
+    == heater_milliwatt_minutes(mission, schedule, zone)
+
+  course_costs_the_rest(mission, schedule, zone, 0)
+}
+
+proof fn course_costs_the_rest(mission: Mission, schedule: Schedule, zone: Size, from: Minute) {
+  require schedule.matches(mission), zone < mission.zones.size, from <= mission.minutes()
+  decreases mission.minutes() - from
+  claim course_of(mission, schedule, zone).milliwatt_minutes(mission.zones[zone], from)
+    == range_list(from, mission.minutes())
+      .sum(minute => heater_milliwatts(mission.zones[zone], schedule.heaters[zone], minute))
+
+  if from < mission.minutes() { course_costs_the_rest(mission, schedule, zone, from + 1) }
 }

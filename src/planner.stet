@@ -8,6 +8,7 @@ import ./priorities { find_wronged, is_fair }
 import ./progress { keeping_loses_nothing, loss, making_way_gains }
 import ./safety { find_breach, is_safe, never_overheats, safe_heaters_never_overheat }
 import ./schedules { Schedule }
+import ./waste { find_waste, is_thrifty }
 
 pub type Plan {
   pub readonly mission: Mission,
@@ -16,6 +17,7 @@ pub type Plan {
 }
   claim is_safe(@mission, @schedule)
   claim never_overheats(@mission, @schedule)
+  claim is_thrifty(@mission, @schedule)
   claim is_fair(@mission, @schedule)
   claim lists_drops(@schedule.starts, @dropped)
   claim every drop in @dropped {
@@ -50,7 +52,11 @@ pub fn make_plan(mission: Mission) -> Plan {
       :refused(dropped) => {
         // The heaters of the finished schedule may happen to serve an activity that an appeal's
         // replanning can't.
-        wronged = find_wronged(mission, schedule) else return Plan { mission, schedule, dropped }
+        wronged = find_wronged(mission, schedule) else {
+          if find_waste(mission, schedule) is not none { panic("the planner wasted heat") }
+          return Plan { mission, schedule, dropped }
+        }
+
         proof making_way_gains(mission, draft.starts, wronged.remedy.starts, wronged.activity)
         draft = Draft.of(mission, wronged.remedy)
         waiting = mission.outranked_by(wronged.activity)

@@ -112,6 +112,26 @@ pub fn Schedule.energy(self, mission: Mission) -> WattMinutes {
   WattMinutes.units(total)
 }
 
+// What one zone's heater draws over the whole day.
+pub spec fn heater_milliwatt_minutes(mission: Mission, schedule: Schedule, zone: Size) -> Int {
+  require schedule.matches(mission) and zone < mission.zones.size
+
+  range_list(0, mission.minutes())
+    .sum(minute => heater_milliwatts(mission.zones[zone], schedule.heaters[zone], minute))
+}
+
+pub fn Schedule.heater_energy(self, mission: Mission, zone: Size) -> WattMinutes {
+  require @matches(mission) and zone < mission.zones.size
+  claim result.units == heater_milliwatt_minutes(mission, self, zone)
+
+  var total = 0
+  for minute in 0..mission.minutes() {
+    total += mission.zones[zone].power(setting_at(@heaters[zone], minute)).units
+  }
+
+  WattMinutes.units(total)
+}
+
 // The power that the motors leave for the heaters in each minute.
 pub fn spare_after_motors(mission: Mission, starts: [Minute?]) -> List<Watts> {
   require starts.size == mission.activities.size

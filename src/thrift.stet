@@ -2,10 +2,11 @@
 // past what a joint needs and letting it coast, once or many times.
 import ./corridors { Course, Demand }
 import ./costs { Job }
+import ./fronts { Point }
 import ./heating { Heating }
 import ./routes { Pulses, choose_modes }
 import ./thermal { Mode, Setting, Zone }
-import ./units { Minute, Temperature, Watts }
+import ./units { Minute, Temperature, WattMinutes, Watts }
 
 // `spare` is the power that's left for this heater in each minute.
 pub fn cheapest_heating(
@@ -24,10 +25,30 @@ pub fn cheapest_heating(
 
   job = Job.of(zone, air, spare, demands)
   costs = job.costs_to_finish()
-  least = costs[0].min_by(point => point.energy)?.energy else panic("a corridor can be followed")
+  least = least_of(costs[0])
   heating = set_thermostat(job, choose_modes(job, costs, least, pulses))
   if heating.energy != least { panic("a heating costs what its modes do") }
   heating
+}
+
+// What the cheapest heating takes, without the work of choosing one.
+pub fn least_heat(
+  zone: Zone,
+  air: [Temperature],
+  spare: [Watts],
+  demands: [Demand],
+) -> WattMinutes {
+  claim every course: Course {
+    if course.is_possible(zone, air, spare) and course.meets(demands) {
+      succeeds and result.units <= course.milliwatt_minutes(zone, 0)
+    }
+  }
+
+  least_of(Job.of(zone, air, spare, demands).costs_to_finish()[0])
+}
+
+fn least_of(costs: [Point]) -> WattMinutes {
+  costs.min_by(point => point.energy)?.energy else panic("a corridor can be followed")
 }
 
 // Gives each run of one mode a single setpoint, the lowest that will do.
