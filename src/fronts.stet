@@ -9,8 +9,22 @@ pub spec fn covers(points: [Point], level: Celsius, energy: Int) -> Bool {
   any point in points { point.level <= level and point.energy.units <= energy }
 }
 
-// The front of two lists whose levels never fall.
+// The levels never fall.
+pub spec fn is_rising(points: [Point]) -> Bool {
+  every later in 0..points.size {
+    every earlier in 0..later { points[earlier].level <= points[later].level }
+  }
+}
+
+pub spec fn is_front(points: [Point]) -> Bool {
+  is_rising(points) and every later in 0..points.size {
+    every earlier in 0..later { points[earlier].energy >= points[later].energy }
+  }
+}
+
 pub fn merged(ours: [Point], theirs: [Point]) -> List<Point> {
+  claim if is_rising(ours) and is_rising(theirs) { is_front(result) }
+
   // Nothing that's worth having is lost.
   claim every level: Celsius {
     every energy: Int {
@@ -25,6 +39,12 @@ pub fn merged(ours: [Point], theirs: [Point]) -> List<Point> {
   while our_next < ours.size or their_next < theirs.size {
     invariant every at in 0..our_next { covers(front, ours[at].level, ours[at].energy.units) }
     invariant every at in 0..their_next { covers(front, theirs[at].level, theirs[at].energy.units) }
+    invariant if is_rising(ours) and is_rising(theirs) {
+      is_front(front) and every kept in front {
+        (our_next == ours.size or kept.level <= ours[our_next].level)
+          and (their_next == theirs.size or kept.level <= theirs[their_next].level)
+      }
+    }
 
     is_our_turn = their_next == theirs.size
       or (our_next < ours.size and ours[our_next].level <= theirs[their_next].level)
@@ -48,6 +68,10 @@ fn offer(edit front: List<Point>, point: Point) {
     }
   }
 
+  claim if is_front(old front) and every kept in old front { kept.level <= point.level } {
+    is_front(front) and every kept in front { kept.level <= point.level }
+  }
+
   if edit front.last() is some(last) {
     if last.is_as_good_as(point) { return }
     if point.is_as_good_as(last) {
@@ -65,6 +89,10 @@ fn Point.is_as_good_as(self, other: Point) -> Bool {
 
 // The least energy of a front's points that are at `level` or below.
 pub fn least_energy(front: [Point], level: Celsius) -> WattMinutes? {
+  claim every point in front {
+    if is_front(front) and point.level <= level { result is some(least) and least <= point.energy }
+  }
+
   front.get(front.partition_point(point => point.level <= level) - 1)?.energy
 }
 

@@ -1,21 +1,42 @@
 // Says what a zone's cheapest heating would take with one more movement, wherever that starts. The
 // day before and after the movement is worked out once, so each start only costs its own minutes.
 import parallel
-import ./corridors { Demand }
-import ./costs { Job }
-import ./fronts { Point, least_energy }
+import ./corridors { Course, Demand }
+import ./costs { Job, undercuts_so_far }
+import ./fronts { Point, covers, is_front, is_rising, least_energy }
 import ./thermal { Zone }
 import ./units { Minute, Power, Temperature, WattMinutes, Watts, coldest, hottest }
 
 pub type Quoter {
-  zone: Zone,
-  spare: List<Watts>,
+  pub readonly zone: Zone,
+  pub readonly spare: List<Watts>,
   demands: List<Demand>,
   costs_so_far: List<List<Point>>,
   costs_to_finish: List<List<Point>>,
 }
 
+// The course is one that the zone could take, and none of the costs that are kept is above its own.
+pub spec fn Quoter.knows(self, air: [Temperature], course: Course) -> Bool {
+  course.is_possible(@zone, air, @spare)
+    and course.meets(@demands)
+    and (every minute, costs in @costs_so_far { undercuts_so_far(@zone, course, minute, costs) })
+    and every minute, costs in @costs_to_finish {
+      is_rising(costs)
+        and minute < course.temperatures.size
+        and covers(costs, course.temperatures[minute], course.milliwatt_minutes(@zone, minute))
+    }
+}
+
 pub fn Quoter.of(zone: Zone, air: [Temperature], spare: [Watts], demands: [Demand]) -> Quoter {
+  claim if succeeds { identical(result.zone, zone) and result.spare == spare }
+  claim every course: Course {
+    if course.is_possible(zone, air, spare)
+        and course.meets(demands)
+        and course.settings.size == spare.size {
+      succeeds and result.knows(air, course)
+    }
+  }
+
   // The new movement may come after all the others.
   all_day = demands + [Demand { start: 0, end: spare.size, min: coldest, max: hottest }]
   job = Job.of(zone, air, spare, all_day)
@@ -31,14 +52,42 @@ pub fn Quoter.of(zone: Zone, air: [Temperature], spare: [Watts], demands: [Deman
 // It makes no demands of a zone that it doesn't use, but its motors still take power.
 pub data Movement { start: Minute, end: Minute, motor_power: Power, demands: List<Demand> }
 
+// The course meets the movement's demands, and leaves power for its motors.
+pub spec fn Quoter.suits(self, course: Course, movement: Movement) -> Bool {
+  course.meets(movement.demands)
+    and movement.end <= course.settings.size <= @spare.size
+    and every minute in movement.start..movement.end {
+      @zone.power(course.settings[minute]).units + movement.motor_power.units
+        <= @spare[minute].units
+    }
+}
+
 pub fn Quoter.quote(self, air: [Temperature], movement: Movement) -> WattMinutes {
+  // No heating that serves the movement too takes less.
+  claim every course: Course {
+    if @knows(air, course) and @suits(course, movement) {
+      succeeds and result.units <= course.milliwatt_minutes(@zone, 0)
+    }
+  }
+
   (start, end) = (movement.start, movement.end)
   var spare = copy @spare
   for edit watts in spare[start..end] { watts -= movement.motor_power }
   job = Job.of(@zone, air, spare, @demands + movement.demands)
+  prove every course: Course {
+    if @knows(air, course) and @suits(course, movement) { job.is_done_by(course) }
+  }
 
   var costs = job.inside_corridor(end, @costs_to_finish[end])
-  for minute in reverse start..end { costs = job.step_back(minute, costs) }
+  for minute in reverse start..end {
+    invariant every course: Course {
+      if @knows(air, course) and job.is_done_by(course) {
+        is_front(costs) and job.undercuts(course, minute, costs)
+      }
+    }
+
+    costs = job.step_back(minute, costs)
+  }
 
   // The costs so far don't know the new ceilings, but a thermostat keeps under those for free.
   totals = @costs_so_far[start].filter_map(so_far => {
