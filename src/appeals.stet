@@ -3,6 +3,7 @@
 import ./courses { serves_with }
 import ./drafts { Draft, Refusal }
 import ./missions { Mission }
+import ./pricing { thriftiest_start }
 import ./priorities { gives_slot, makes_way }
 import ./schedules { Schedule }
 import ./units { Minute, WattMinutes }
@@ -88,7 +89,7 @@ fn hear(mission: Mission, draft: Draft, at: Size) -> Draft fails Reason {
   // The first is the cheapest start of all, unless heaters compete for power. The trials' heatings
   // are rougher, but they do share it.
   zones = cleared.zones_affected_by(mission, at)
-  var shortlist: List<Minute> = [cleared.thriftiest_start(mission, at, starts, zones)]
+  var shortlist: List<Minute> = [thriftiest_start(mission, cleared.starts, at, starts, zones).start]
   shortlist.push_unique(starts[energies.find_min_by(energy => energy) else panic("one fits")])
 
   var shortfalls = List<WattMinutes>()

@@ -3,12 +3,9 @@
 // very many changes, so that replanning is quick and may waste heat. What a draft really costs is
 // the energy of `economized`.
 import parallel
-import ./courses {
-  course_is_possible, course_of, demands_of, demands_on, motors_leave_enough, serves,
-}
+import ./courses { course_is_possible, course_of, demands_on, motors_leave_enough, serves }
 import ./heating { Heating, plan_heating }
 import ./missions { Activity, Mission }
-import ./quotes { Movement, Quoter, lowest_quoted }
 import ./routes { Pulses }
 import ./schedules { Schedule, spare_after_motors }
 import ./thermal { Mode }
@@ -140,35 +137,6 @@ pub fn Draft.try_starts(self, mission: Mission, at: Size, starts: [Int]) -> List
   parallel.filled_by(starts.size, index => {
     added = @adding(mission, at, starts[index]) catch refusal { return :refused(refusal) }
     :fits(start: starts[index], energy: added.energy)
-  })
-}
-
-// Of these starts, which all fit, the first of those at which `zones` would take the least heat, if
-// no heater had to share power with another.
-pub fn Draft.thriftiest_start(
-  self,
-  mission: Mission,
-  at: Size,
-  starts: [Minute],
-  zones: [Int],
-) -> Minute {
-  activity = mission.activities[at]
-  spare = spare_after_motors(mission, @starts)
-  quoters = parallel.map(zones, zone => {
-    Quoter.of(mission.zones[zone], mission.air, spare, demands_on(mission, @starts, zone)) catch _ {
-      panic("it has a heating, so one is found")
-    }
-  })
-
-  lowest_quoted(starts, activity.minutes, (start, end) => {
-    var total: WattMinutes = 0
-    for index, zone in zones {
-      demands = demands_of(activity, zone, start, end)
-      movement = Movement { start, end, motor_power: activity.motor_power, demands }
-      total += quoters[index].quote(mission.air, movement) catch _ { panic("that start fits") }
-    }
-
-    total
   })
 }
 

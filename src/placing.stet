@@ -1,6 +1,7 @@
 // Chooses when activities start.
 import ./drafts { Draft }
 import ./missions { Activity, Mission }
+import ./pricing { thriftiest_start }
 import ./units { Celsius, Minute, WattMinutes }
 
 // Cost changes slowly through the day, so the search samples it this many minutes apart.
@@ -85,7 +86,7 @@ pub fn fine_tune(mission: Mission, take draft: Draft, movable: [Int]) -> Draft {
     fits = fits_among(mission, rest, at, activity.starts()).sorted_by(fit => fit.preference())
     if fits.is_empty() { continue }
     zones = mission.zones_of(at)
-    start = rest.thriftiest_start(mission, at, fits.map(fit => fit.start), zones)
+    start = thriftiest_start(mission, rest.starts, at, fits.map(fit => fit.start), zones).start
     if draft.starts[at] != start { draft = rest.adding_tried(mission, at, start) }
   }
 

@@ -100,33 +100,111 @@ pub fn Quoter.quote(self, air: [Temperature], movement: Movement) -> WattMinutes
 // Starts are weighed up in blocks of this many minutes. It only affects the speed.
 const block_minutes = 12
 
+pub data Offer { start: Minute, energy: WattMinutes }
+
 // The first of these starts with the lowest quote. `quote` takes a start and an end, and is never
 // higher for a part of a movement than for all of it.
 pub fn lowest_quoted(
   starts: [Minute],
   minutes: Minute,
   quote: pure fn(Minute, Minute) -> WattMinutes,
-) -> Minute {
-  // No start in a block costs less than the minutes that all its starts have in common.
-  ranks = List.filled_by(starts.size, rank => rank)
-  blocks = ranks.group_by(rank => starts[rank] / min(block_minutes, minutes)).values()
-  bounds = parallel.map(blocks, block => {
-    times = block.map(rank => starts[rank]).sorted()
-    Bid { energy: quote(times[times.size - 1], times[0] + minutes), rank: block[0] }
-  })
-
-  var best: Bid? = none
-  for at in List.filled_by(blocks.size, at => at).sorted_by(at => bounds[at]) {
-    if best is some(bid) and bid <= bounds[at] { break }
-    var bids = parallel.map(blocks[at], rank => {
-      Bid { energy: quote(starts[rank], starts[rank] + minutes), rank }
-    })
-
-    if best is some(bid) { bids.push(bid) }
-    best = bids.min()
+) -> Offer {
+  // No block is skipped unless the minutes that its movements share are already quoted at as much.
+  claim every block in blocks_of(starts, minutes) {
+    block_costs_at_least(result.energy, block, starts, minutes, quote)
   }
 
-  starts[(best else panic("there's a start")).rank]
+  blocks = blocks_of(starts, minutes)
+  bounds = parallel.map(blocks, block => bound_on(block, starts, minutes, quote))
+  in_turn = List.filled_by(blocks.size, at => at).sorted_by(at => bounds[at])
+  prove every at in 0..blocks.size { in_turn.has(at) }
+
+  var best: Bid? = none
+  for turn, at in in_turn {
+    invariant every done in 0..turn {
+      best is some(bid)
+        and block_costs_at_least(bid.energy, blocks[in_turn[done]], starts, minutes, quote)
+    }
+
+    if best is some(bid) and bid <= bounds[at] {
+      prove every later in turn..in_turn.size { bid.energy <= bounds[in_turn[later]].energy }
+      prove every block in blocks {
+        block_costs_at_least(bid.energy, block, starts, minutes, quote)
+      }
+
+      break
+    }
+
+    lowest = lowest_in(blocks[at], starts, minutes, quote)
+    best = min(lowest, best else lowest)
+  }
+
+  lowest = best else panic("there's a start")
+  prove every block in blocks {
+    block_costs_at_least(lowest.energy, block, starts, minutes, quote)
+  }
+
+  Offer { start: starts[lowest.rank], energy: lowest.energy }
+}
+
+spec fn block_costs_at_least(
+  energy: WattMinutes,
+  block: [Int],
+  starts: [Minute],
+  minutes: Minute,
+  quote: pure fn(Minute, Minute) -> WattMinutes,
+) -> Bool {
+  (from, to) = shared_minutes(block, starts, minutes)
+  energy <= quote(from, to) or every rank in block {
+    0 <= rank < starts.size
+      and starts[rank] + minutes <= units.minutes_per_sol
+      and energy <= quote(starts[rank], starts[rank] + minutes)
+  }
+}
+
+fn shared_minutes(block: [Int], starts: [Minute], minutes: Minute) -> (Minute, Minute) {
+  claim every rank in block {
+    0 <= rank < starts.size and starts[rank] <= result.0 and result.1 <= starts[rank] + minutes
+  }
+
+  times = block.map(rank => starts[rank]).sorted()
+  (times[times.size - 1], times[0] + minutes)
+}
+
+// The ranks of the starts, in groups that are close enough for their movements all to overlap.
+fn blocks_of(starts: [Minute], minutes: Minute) -> List<List<Int>> {
+  claim every rank in 0..starts.size {
+    any block in result { block.has(rank) }
+  }
+
+  ranks = List.filled_by(starts.size, rank => rank)
+  ranks.group_by(rank => starts[rank] / min(block_minutes, minutes)).values()
+}
+
+// No start in a block costs less than the minutes that all its starts have in common.
+fn bound_on(
+  block: [Int],
+  starts: [Minute],
+  minutes: Minute,
+  quote: pure fn(Minute, Minute) -> WattMinutes,
+) -> Bid {
+  claim block_costs_at_least(result.energy, block, starts, minutes, quote)
+
+  (from, to) = shared_minutes(block, starts, minutes)
+  Bid { energy: quote(from, to), rank: block[0] }
+}
+
+fn lowest_in(
+  block: [Int],
+  starts: [Minute],
+  minutes: Minute,
+  quote: pure fn(Minute, Minute) -> WattMinutes,
+) -> Bid {
+  claim block_costs_at_least(result.energy, block, starts, minutes, quote)
+
+  bids =
+    parallel.map(block, rank => Bid { energy: quote(starts[rank], starts[rank] + minutes), rank })
+  bids.min() else panic("a block has a start")
 }
 
 // `rank` is a position in the starts.

@@ -36,6 +36,7 @@ test "skipping blocks of starts never loses the first of the lowest" (seed: u64)
   var starts: List<Minute> = List.filled_by(100, start => start)
   rng.shuffle(edit starts)
   starts.truncate(1 + rng.below(100))
-  expect lowest_quoted(starts, minutes, (start, end) => prices[start..end].sum())
-    == starts.min_by(start => prices[start..start + minutes].sum())
+  offer = lowest_quoted(starts, minutes, (start, end) => prices[start..end].sum())
+  expect offer.start == starts.min_by(start => prices[start..start + minutes].sum())
+  expect offer.energy == prices[offer.start..offer.start + minutes].sum()
 }

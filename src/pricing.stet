@@ -1,0 +1,223 @@
+// Works out the least that one more activity could cost, with the others staying at their `planned`
+// starts, if no heater had to share power with another. Sharing can only add to that.
+import parallel
+import ./courses {
+  course_costs_its_heat, course_is_possible, course_of, demands_of, demands_on, motors_leave_enough,
+  serves_with,
+}
+import ./missions { Mission }
+import ./quotes { Movement, Offer, Quoter, lowest_quoted }
+import ./schedules {
+  Schedule, heater_milliwatt_minutes, heater_milliwatts, is_moving, motor_milliwatts,
+  spare_after_motors,
+}
+import ./units { Minute, WattMinutes }
+
+// Of these starts, which all fit, the first of those at which `zones` would take the least heat.
+pub fn thriftiest_start(
+  mission: Mission,
+  planned: [Minute?],
+  at: Size,
+  starts: [Minute],
+  zones: [Int],
+) -> Offer {
+  require is_missing(mission, planned, at)
+
+  // No schedule that has it at any of these starts heats those zones for less.
+  claim every other: Schedule {
+    if serves_with(mission, other, planned, at)
+        and other.starts[at] is some(start)
+        and starts.has(start) {
+      result.energy.units <= heat_in(mission, other, zones)
+    }
+  }
+
+  quoters = parallel.map(zones, zone => quoter_for(mission, planned, at, zone))
+  prove are_quoters_for(mission, planned, at, zones, quoters)
+  lowest_quoted(starts, mission.activities[at].minutes, (from, to) => {
+    quote_zones(mission, planned, at, zones, quoters, from, to)
+  })
+}
+
+fn is_missing(mission: Mission, planned: [Minute?], at: Size) -> Bool {
+  planned.size == mission.activities.size and at < planned.size and planned[at] is none
+}
+
+spec fn heat_in(mission: Mission, schedule: Schedule, zones: [Int]) -> Int {
+  require schedule.matches(mission)
+
+  zones.sum(zone => heat_of(mission, schedule, zone))
+}
+
+spec fn heat_of(mission: Mission, schedule: Schedule, zone: Int) -> Int {
+  require schedule.matches(mission)
+
+  if 0 <= zone < mission.zones.size { heater_milliwatt_minutes(mission, schedule, zone) } else { 0 }
+}
+
+spec fn are_quoters_for(
+  mission: Mission,
+  planned: [Minute?],
+  at: Size,
+  zones: [Int],
+  quoters: [Quoter],
+) -> Bool {
+  require is_missing(mission, planned, at)
+
+  quoters.size == zones.size
+    and every index, zone in zones { is_quoter_for(mission, planned, at, zone, quoters[index]) }
+}
+
+// It knows the zone's course in every schedule that adds the activity.
+spec fn is_quoter_for(
+  mission: Mission,
+  planned: [Minute?],
+  at: Size,
+  zone: Int,
+  quoter: Quoter,
+) -> Bool {
+  require is_missing(mission, planned, at)
+
+  0 <= zone < mission.zones.size
+    and identical(quoter.zone, mission.zones[zone])
+    and quoter.spare.size == mission.minutes()
+    and (every minute in 0..mission.minutes() {
+      quoter.spare[minute].units
+        == mission.power_limit.units - motor_milliwatts(mission, planned, minute)
+    })
+    and every other: Schedule {
+      if serves_with(mission, other, planned, at) {
+        quoter.knows(mission.air, course_of(mission, other, zone))
+      }
+    }
+}
+
+fn quoter_for(mission: Mission, planned: [Minute?], at: Size, zone: Size) -> Quoter {
+  require is_missing(mission, planned, at) and zone < mission.zones.size
+  claim is_quoter_for(mission, planned, at, zone, result)
+
+  (spare, demands) = (spare_after_motors(mission, planned), demands_on(mission, planned, zone))
+  prove every other: Schedule {
+    if serves_with(mission, other, planned, at) {
+      course_of(mission, other, zone).is_possible(mission.zones[zone], mission.air, spare)
+    }
+  } by {
+    one_more_leaves_enough(mission, planned, at, other, zone)
+    course_is_possible(mission, other, zone, spare)
+  }
+
+  Quoter.of(mission.zones[zone], mission.air, spare, demands) catch _ {
+    panic("it has a heating, so one is found")
+  }
+}
+
+fn quote_zones(
+  mission: Mission,
+  planned: [Minute?],
+  at: Size,
+  zones: [Int],
+  quoters: [Quoter],
+  from: Minute,
+  to: Minute,
+) -> WattMinutes {
+  require is_missing(mission, planned, at)
+  claim if are_quoters_for(mission, planned, at, zones, quoters) {
+    every other: Schedule {
+      if moves_through(mission, other, planned, at, from, to) {
+        result.units <= heat_in(mission, other, zones)
+      }
+    }
+  }
+
+  var total: WattMinutes = 0
+  for index, zone in zones {
+    invariant if are_quoters_for(mission, planned, at, zones, quoters) {
+      every other: Schedule {
+        if moves_through(mission, other, planned, at, from, to) {
+          total.units <= heat_in(mission, other, zones[..index])
+        }
+      }
+    }
+
+    total += quote_zone(mission, planned, at, zone, quoters[index], from, to)
+  }
+
+  total
+}
+
+fn quote_zone(
+  mission: Mission,
+  planned: [Minute?],
+  at: Size,
+  zone: Size,
+  quoter: Quoter,
+  from: Minute,
+  to: Minute,
+) -> WattMinutes {
+  require is_missing(mission, planned, at)
+  claim if is_quoter_for(mission, planned, at, zone, quoter) {
+    every other: Schedule {
+      if moves_through(mission, other, planned, at, from, to) {
+        result.units <= heat_of(mission, other, zone)
+      }
+    }
+  }
+
+  activity = mission.activities[at]
+  demands = demands_of(activity, zone, from, to)
+  movement = Movement { start: from, end: to, motor_power: activity.motor_power, demands }
+  prove every other: Schedule {
+    if is_quoter_for(mission, planned, at, zone, quoter)
+        and moves_through(mission, other, planned, at, from, to) {
+      course = course_of(mission, other, zone)
+      quoter.suits(course, movement)
+        and course.milliwatt_minutes(quoter.zone, 0) == heat_of(mission, other, zone)
+    }
+  } by {
+    one_more_leaves_enough(mission, planned, at, other, zone)
+    course_costs_its_heat(mission, other, zone)
+  }
+
+  quoter.quote(mission.air, movement) catch _ { panic("that start fits") }
+}
+
+// `other` adds the activity, and it's moving for all of the time between two minutes.
+spec fn moves_through(
+  mission: Mission,
+  other: Schedule,
+  planned: [Minute?],
+  at: Size,
+  from: Minute,
+  to: Minute,
+) -> Bool {
+  serves_with(mission, other, planned, at)
+    and other.starts[at] is some(start)
+    and start <= from
+    and to <= start + mission.activities[at].minutes
+}
+
+// No heater draws more than the planned motors and the added one leave.
+proof fn one_more_leaves_enough(
+  mission: Mission,
+  planned: [Minute?],
+  at: Size,
+  other: Schedule,
+  zone: Size,
+) {
+  require is_missing(mission, planned, at),
+    serves_with(mission, other, planned, at),
+    zone < mission.zones.size
+  claim every minute in 0..mission.minutes() {
+    activity = mission.activities[at]
+    added = if is_moving(activity, other.starts[at], minute) {
+      activity.motor_power.units
+    } else {
+      0
+    }
+
+    heater_milliwatts(mission.zones[zone], other.heaters[zone], minute) + added
+      <= mission.power_limit.units - motor_milliwatts(mission, planned, minute)
+  }
+
+  motors_leave_enough(mission, other, zone)
+}
