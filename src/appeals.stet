@@ -3,9 +3,11 @@
 import ./courses { serves_with }
 import ./drafts { Draft, Refusal }
 import ./missions { Mission }
-import ./pricing { thriftiest_start }
+import ./pricing { least_beside, thriftiest_start }
 import ./priorities { gives_slot, makes_way }
-import ./schedules { Schedule }
+import ./rivalry { finds_rivalry, may_compete }
+import ./safety { find_breach }
+import ./schedules { Schedule, milliwatt_minutes }
 import ./units { Minute, WattMinutes }
 
 pub data Dropped { activity: Size, reason: Reason }
@@ -28,9 +30,27 @@ pub spec fn lists_drops(starts: [Minute?], dropped: [Dropped]) -> Bool {
 // Whether the reason for a drop is true, however the heaters might be replanned.
 pub spec fn is_justified(mission: Mission, starts: [Minute?], at: Size, reason: Reason) -> Bool {
   match reason {
-    :blocked(refusals) => refusals.has(:heater_power)
+    :blocked(refusals) => (refusals.has(:heater_power) and may_compete(mission, starts, at))
       or every other: Schedule { not gives_slot(mission, starts, at, other) }
-    :battery(_) => true
+    :battery(shortfall) => mission.battery is some(battery)
+      and shortfall > 0
+      and could_run_on(mission, starts, at, battery.units + shortfall.units)
+      and (may_compete(mission, starts, at)
+        or needs_at_least(mission, starts, at, battery.units + shortfall.units))
+  }
+}
+
+// Some start and some heating would run an activity in place of lesser ones, for just this much.
+spec fn could_run_on(mission: Mission, starts: [Minute?], at: Size, energy: Int) -> Bool {
+  any other: Schedule {
+    gives_slot(mission, starts, at, other) and milliwatt_minutes(mission, other) == energy
+  }
+}
+
+// No start and no heating would do that for less.
+spec fn needs_at_least(mission: Mission, starts: [Minute?], at: Size, energy: Int) -> Bool {
+  every other: Schedule {
+    if gives_slot(mission, starts, at, other) { milliwatt_minutes(mission, other) >= energy }
   }
 }
 
@@ -81,6 +101,9 @@ fn hear(mission: Mission, draft: Draft, at: Size) -> Draft fails Reason {
   }
 
   Trials { starts, energies, refusals } = try_every_start(mission, cleared, at)
+  has_rivalry = finds_rivalry(mission, draft.starts, at)
+  if refusals.has(:heater_power) and not has_rivalry { panic("a heater was denied spare power") }
+
   if starts.is_empty() { fail :blocked(refusals) }
   if energies.find_where(energy => mission.can_afford(energy)) is some(first) {
     return cleared.adding_tried(mission, at, starts[first])
@@ -89,16 +112,41 @@ fn hear(mission: Mission, draft: Draft, at: Size) -> Draft fails Reason {
   // The first is the cheapest start of all, unless heaters compete for power. The trials' heatings
   // are rougher, but they do share it.
   zones = cleared.zones_affected_by(mission, at)
-  var shortlist: List<Minute> = [thriftiest_start(mission, cleared.starts, at, starts, zones).start]
-  shortlist.push_unique(starts[energies.find_min_by(energy => energy) else panic("one fits")])
+  offer = thriftiest_start(mission, cleared.starts, at, starts, zones)
+  var shortlist: List<Minute> = [offer.start]
+  if has_rivalry {
+    shortlist.push_unique(starts[energies.find_min_by(energy => energy) else panic("one fits")])
+  }
 
   var shortfalls = List<WattMinutes>()
   for start in shortlist {
+    invariant every shortfall in shortfalls {
+      mission.battery is some(battery)
+        and shortfall > 0
+        and could_run_on(mission, draft.starts, at, battery.units + shortfall.units)
+    }
+
     fairer = cleared.adding_tried(mission, at, start)
-    shortfalls.push(mission.shortfall(fairer.economized(mission).energy) else return fairer)
+    schedule = fairer.economized(mission).schedule()
+    shortfalls.push(replayed_shortfall(mission, schedule) else return fairer)
+    prove gives_slot(mission, draft.starts, at, schedule)
   }
 
-  fail :battery(shortfalls.min() else panic("one fits"))
+  shortfall = shortfalls.min() else panic("one fits")
+  if not has_rivalry {
+    least = offer.energy + least_beside(mission, cleared.starts, at, zones)
+    if mission.shortfall(least) != shortfall { panic("the planner overstated a shortfall") }
+  }
+
+  fail :battery(shortfall)
+}
+
+// Goes by a replay of the schedule, so that a shortfall is never that of one which is unsafe
+// anyway.
+fn replayed_shortfall(mission: Mission, schedule: Schedule) -> WattMinutes? {
+  breach = try find_breach(mission, schedule)
+  if breach is not :battery { panic("an appeal broke the {breach.name} rule") }
+  mission.shortfall(schedule.energy(mission))
 }
 
 // The starts that fit, the draft's energy with each, and what rules out the others.

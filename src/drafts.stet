@@ -142,6 +142,8 @@ pub fn Draft.try_starts(self, mission: Mission, at: Size, starts: [Int]) -> List
 
 // An activity's own zones, and the heated ones that its motors could leave with less to work with.
 pub fn Draft.zones_affected_by(self, mission: Mission, at: Size) -> List<Int> {
+  claim result == range_list(0, mission.zones.size).filter(zone => result.has(zone))
+
   (activity, spare) = (mission.activities[at], spare_after_motors(mission, @starts))
   mission.zone_positions().filter(zone => {
     heater = mission.zones[zone]

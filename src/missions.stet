@@ -36,7 +36,11 @@ pub data Mission {
 
 pub fn Mission.minutes(self) -> Minute { @air.size - 1 }
 
-pub fn Mission.zone_positions(self) -> List<Int> { List.filled_by(@zones.size, at => at) }
+pub fn Mission.zone_positions(self) -> List<Int> {
+  claim result == range_list(0, @zones.size)
+
+  List.filled_by(@zones.size, at => at)
+}
 
 // The zones that one activity's joints are in.
 pub fn Mission.zones_of(self, at: Size) -> List<Int> {

@@ -3,6 +3,7 @@ import ./model {
   can_be_heated, drawn_mission, effort_of, expect_harmless, expect_whole_warm_ups, least_effort,
   least_energy,
 }
+import ./rivalry { finds_rivalry }
 import ./samples { arm, cold_day, day_peaking_at, elbow, movement, pan, wrist }
 import ./thermal { Zone }
 import ./units { Minute, Temperature, WattMinutes }
@@ -227,6 +228,7 @@ test "no start and no heating would pay for a dropped activity, and its shortfal
     plan = make_plan(mission)
     expect_harmless(mission, plan.schedule)
     for loss in plan.dropped {
+      expect not finds_rivalry(mission, plan.schedule.starts, loss.activity)
       chances = second_chances(mission, plan.schedule.starts, loss.activity)
       least = chances.filter_map(tried => least_energy(mission, tried)).min() else {
         expect loss.reason is :blocked(_)

@@ -8,9 +8,11 @@ import ./courses {
 import ./missions { Mission }
 import ./quotes { Movement, Offer, Quoter, lowest_quoted }
 import ./schedules {
-  Schedule, heater_milliwatt_minutes, heater_milliwatts, is_moving, motor_milliwatts,
-  spare_after_motors,
+  Schedule, heater_milliwatt_minutes, heater_milliwatts, is_moving, milliwatt_minutes, motor_energy,
+  motor_milliwatt_minutes, motor_milliwatts, spare_after_motors,
 }
+import ./thrift { least_heat }
+import ./totals { energy_adds_up, one_more_adds_its_motors }
 import ./units { Minute, WattMinutes }
 
 // Of these starts, which all fit, the first of those at which `zones` would take the least heat.
@@ -39,11 +41,64 @@ pub fn thriftiest_start(
   })
 }
 
+// The least that the motors and all the zones except `zones` could take, wherever it starts.
+pub fn least_beside(mission: Mission, planned: [Minute?], at: Size, zones: [Int]) -> WattMinutes {
+  require is_missing(mission, planned, at)
+  proved require zones == range_list(0, mission.zones.size).filter(zone => zones.has(zone))
+  claim every other: Schedule {
+    if serves_with(mission, other, planned, at) {
+      result.units + heat_in(mission, other, zones) <= milliwatt_minutes(mission, other)
+    }
+  }
+
+  rest = mission.zone_positions().filter(zone => not zones.has(zone))
+  heats = parallel.map(rest, zone => least_heat_of(mission, planned, at, zone).units)
+  motors = motor_energy(mission, planned) + mission.activities[at].motor_energy()
+  prove every other: Schedule {
+    if serves_with(mission, other, planned, at) {
+      motors.units + heats.sum() + heat_in(mission, other, zones)
+        <= milliwatt_minutes(mission, other)
+    }
+  } by {
+    energy_adds_up(mission, other)
+    if other.starts[at] is some(start) { one_more_adds_its_motors(mission, planned, at, start) }
+    prove heats.sum() <= heat_in(mission, other, rest)
+    prove heat_in(mission, other, zones) + heat_in(mission, other, rest)
+      == heat_in(mission, other, range_list(0, mission.zones.size))
+  }
+
+  motors + WattMinutes.units(heats.sum())
+}
+
+fn least_heat_of(mission: Mission, planned: [Minute?], at: Size, zone: Size) -> WattMinutes {
+  require is_missing(mission, planned, at) and zone < mission.zones.size
+  claim every other: Schedule {
+    if serves_with(mission, other, planned, at) { result.units <= heat_of(mission, other, zone) }
+  }
+
+  (spare, demands) = (spare_after_motors(mission, planned), demands_on(mission, planned, zone))
+  prove every other: Schedule {
+    if serves_with(mission, other, planned, at) {
+      course = course_of(mission, other, zone)
+      course.is_possible(mission.zones[zone], mission.air, spare)
+        and course.milliwatt_minutes(mission.zones[zone], 0) == heat_of(mission, other, zone)
+    }
+  } by {
+    one_more_leaves_enough(mission, planned, at, other, zone)
+    course_is_possible(mission, other, zone, spare)
+    course_costs_its_heat(mission, other, zone)
+  }
+
+  least_heat(mission.zones[zone], mission.air, spare, demands) catch _ {
+    panic("it has a heating, so one is found")
+  }
+}
+
 fn is_missing(mission: Mission, planned: [Minute?], at: Size) -> Bool {
   planned.size == mission.activities.size and at < planned.size and planned[at] is none
 }
 
-spec fn heat_in(mission: Mission, schedule: Schedule, zones: [Int]) -> Int {
+pub spec fn heat_in(mission: Mission, schedule: Schedule, zones: [Int]) -> Int {
   require schedule.matches(mission)
 
   zones.sum(zone => heat_of(mission, schedule, zone))

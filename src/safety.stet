@@ -130,6 +130,7 @@ pub type Breach = shape | window | joint_clash | heater | temperature | power | 
 pub fn find_breach(mission: Mission, schedule: Schedule) -> Breach? {
   // It accepts every safe schedule, and no other.
   claim (result is none) == is_safe(mission, schedule)
+  claim (result is none | some(:battery)) == is_workable(mission, schedule)
 
   if not schedule.matches(mission) { return :shape }
   if not keeps_windows(mission, schedule) { return :window }

@@ -132,6 +132,29 @@ pub fn Schedule.heater_energy(self, mission: Mission, zone: Size) -> WattMinutes
   WattMinutes.units(total)
 }
 
+// What the motors draw over the whole day.
+pub spec fn motor_milliwatt_minutes(mission: Mission, starts: [Minute?]) -> Int {
+  require starts.size == mission.activities.size
+
+  range_list(0, starts.size).sum(at => motors_take(mission.activities[at], starts[at]))
+}
+
+pub spec fn motors_take(activity: Activity, start: Minute?) -> Int {
+  if start is none { 0 } else { activity.motor_power.units * activity.minutes }
+}
+
+pub fn motor_energy(mission: Mission, starts: [Minute?]) -> WattMinutes {
+  require starts.size == mission.activities.size
+  claim result.units == motor_milliwatt_minutes(mission, starts)
+
+  var total: WattMinutes = 0
+  for at, activity in mission.activities {
+    if starts[at] is not none { total += activity.motor_energy() }
+  }
+
+  total
+}
+
 // The power that the motors leave for the heaters in each minute.
 pub fn spare_after_motors(mission: Mission, starts: [Minute?]) -> List<Watts> {
   require starts.size == mission.activities.size

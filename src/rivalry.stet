@@ -1,0 +1,39 @@
+// Says when heaters may have to compete for power, which is when the planner's drops and shortfalls
+// are only a best effort.
+import ./missions { Mission }
+import ./schedules { motor_milliwatts, spare_after_motors }
+import ./units { Minute }
+
+// Two or more zones may need heat, and in some minute they couldn't all be warmed at once, beside
+// the motors at these starts and those of the dropped activity.
+pub spec fn may_compete(mission: Mission, starts: [Minute?], dropped: Size) -> Bool {
+  require starts.size == mission.activities.size and dropped < starts.size
+
+  rivals = range_list(0, mission.zones.size).filter(zone => may_need_heat(mission, zone))
+  wanted = rivals.sum(zone => mission.zones[zone].warm_power.units)
+    + mission.activities[dropped].motor_power.units
+  rivals.size >= 2 and any minute in 0..mission.minutes() {
+    wanted + motor_milliwatts(mission, starts, minute) > mission.power_limit.units
+  }
+}
+
+// The zone starts the day too cold for one of its joints, or the air gets that cold.
+fn may_need_heat(mission: Mission, zone: Size) -> Bool {
+  require zone < mission.zones.size
+
+  mission.joints.any(joint => {
+    joint.zone == zone
+      and (mission.zones[zone].start_temperature < joint.min
+        or mission.air.any(air => air < joint.min))
+  })
+}
+
+pub fn finds_rivalry(mission: Mission, starts: [Minute?], dropped: Size) -> Bool {
+  require starts.size == mission.activities.size and dropped < starts.size
+  claim result == may_compete(mission, starts, dropped)
+
+  rivals = mission.zone_positions().filter(zone => may_need_heat(mission, zone))
+  wanted = rivals.sum(zone => mission.zones[zone].warm_power.units)
+    + mission.activities[dropped].motor_power.units
+  rivals.size >= 2 and spare_after_motors(mission, starts).any(spare => spare.units < wanted)
+}

@@ -1,0 +1,19 @@
+import ./missions { Joint }
+import ./samples { arm, cold_day, elbow, mast, movement, pan }
+import ./thermal { Zone }
+
+const day = cold_day([movement("Reach", 1, [elbow], 0, 300), movement("Stow", 2, [elbow], 0, 300)])
+
+test "heaters don't compete if there's power for them all and for the motors" {
+  expect not finds_rivalry(Mission { ..day, power_limit: 160 }, [100, none], 1)
+  expect finds_rivalry(Mission { ..day, power_limit: 159.999 }, [100, none], 1)
+  expect not finds_rivalry(Mission { ..day, power_limit: 140 }, [none, none], 1)
+}
+
+test "a zone that's never too cold for its joints is nobody's rival" {
+  hardy = Mission { ..day, joints: [elbow, Joint { ..pan, min: -80 }], power_limit: 60 }
+  expect not finds_rivalry(hardy, [100, none], 1)
+
+  chilled = Mission { ..hardy, zones: [arm, Zone { ..mast, start_temperature: -80.001 }] }
+  expect finds_rivalry(chilled, [100, none], 1)
+}
