@@ -48,35 +48,83 @@ data ActivityEntry {
 }
 
 pub fn parse(source: [u8]) -> Mission {
-  file = json.decode_strict<MissionFile>(source) catch e { fail Invalid { message: "{e}" } }
-  air = air_by_minute(file.forecast)
-
-  var joints = List<Joint>()
-  for zone, entry in file.zones {
-    for joint in entry.joints {
-      joints.push(Joint { name: joint.name, zone, min: joint.min_c, max: joint.max_c })
-    }
+  claim if succeeds {
+    json.decode_strict<MissionFile>(source) returns file and file.describes(result)
   }
 
-  refuse_repeats("zones", file.zones.map(zone => Text(zone.name)))
+  file = json.decode_strict<MissionFile>(source) catch e { fail Invalid { message: "{e}" } }
+  file.to_mission()
+}
+
+// The mission has all that the file gives, with the same numbers, and nothing more.
+spec fn MissionFile.describes(self, mission: Mission) -> Bool {
+  mission.begins == @forecast[0].time
+    and follows(@forecast, mission.air)
+    and mission.power_limit == @power_limit_w
+    and match @battery_wh {
+      none => mission.battery is none
+      some(watt_hours) =>
+        mission.battery is some(battery) and battery.units == watt_hours.units * 60
+    }
+    and mission.zones.size == @zones.size
+    and (every at, entry in @zones { entry.describes(mission.zones[at], @forecast[0].air_c) })
+    and are_joints_of(@zones, mission.joints)
+    and mission.joints.all_distinct(joint => joint.name)
+    and mission.activities.size == @activities.size
+    and every at, entry in @activities { entry.describes(mission.activities[at], @forecast) }
+}
+
+fn MissionFile.to_mission(self) -> Mission {
+  claim if succeeds { @describes(result) }
+
+  (air, joints) = (air_by_minute(@forecast), joints_of(@zones))
+  refuse_repeats("zones", @zones.map(zone => Text(zone.name)))
   refuse_repeats("joints", joints.map(joint => joint.name))
-  refuse_repeats("activities", file.activities.map(activity => Text(activity.name)))
+  refuse_repeats("activities", @activities.map(activity => Text(activity.name)))
 
   Mission {
-    begins: file.forecast[0].time,
-    zones: file.zones.map(entry => entry.to_zone(air[0])),
-    activities: file.activities.map(entry => entry.to_activity(joints, file.forecast)),
+    begins: @forecast[0].time,
+    zones: @zones.map(entry => entry.to_zone(air[0])),
+    activities: @activities.map(entry => entry.to_activity(joints, @forecast)),
     joints,
     air,
-    power_limit: file.power_limit_w,
-    battery: file.battery_wh.map(watt_hours => WattMinutes.units(watt_hours.units * 60)),
+    power_limit: @power_limit_w,
+    battery: @battery_wh.map(watt_hours => WattMinutes.units(watt_hours.units * 60)),
   }
 }
 
-// Joins the readings by straight lines, rounding toward cold.
+// The air runs from the first reading to the last, along the straight lines between them.
+spec fn follows(readings: [Reading], air: [Temperature]) -> Bool {
+  require readings.size >= 1
+
+  begins = readings[0].time.minute
+  air.size == readings[readings.size - 1].time.minute - begins + 1
+    and air[0] == readings[0].air_c
+    and every at in 1..readings.size {
+      (from, to) = (readings[at - 1], readings[at])
+      begins <= from.time.minute < to.time.minute < begins + air.size
+        and every minute in from.time.minute + 1..to.time.minute + 1 {
+          is_on_line(from, to, minute, air[minute - begins])
+        }
+    }
+}
+
+// It's never warmer than the line, and is colder by less than a thousandth of a degree.
+spec fn is_on_line(from: Reading, to: Reading, minute: Int, air: Temperature) -> Bool {
+  span = to.time.minute - from.time.minute
+  exact = (to.air_c.units - from.air_c.units) * (minute - from.time.minute)
+  0 <= exact - (air.units - from.air_c.units) * span < span
+}
+
 fn air_by_minute(forecast: Forecast) -> List<Temperature> {
+  claim succeeds
+    == every at in 1..forecast.size { forecast[at - 1].time.minute < forecast[at].time.minute }
+  claim if succeeds { follows(forecast, result) }
+
   var air: List<Temperature> = [forecast[0].air_c]
   for at in 1..forecast.size {
+    invariant follows(forecast[..at], air)
+
     (from, to) = (forecast[at - 1], forecast[at])
     span = to.time.minute - from.time.minute
     if span <= 0 {
@@ -92,9 +140,41 @@ fn air_by_minute(forecast: Forecast) -> List<Temperature> {
   air
 }
 
+spec fn are_joints_of(zones: [ZoneEntry], joints: [Joint]) -> Bool {
+  (every joint in joints {
+    joint.zone < zones.size and any entry in zones[joint.zone].joints { entry.describes(joint) }
+  })
+    and every at, zone in zones {
+      every entry in zone.joints {
+        any joint in joints { joint.zone == at and entry.describes(joint) }
+      }
+    }
+}
+
+spec fn JointEntry.describes(self, joint: Joint) -> Bool {
+  joint.name == @name and joint.min == @min_c and joint.max == @max_c
+}
+
+fn joints_of(zones: [ZoneEntry]) -> List<Joint> {
+  claim are_joints_of(zones, result)
+
+  var joints = List<Joint>()
+  for zone, entry in zones {
+    for joint in entry.joints {
+      joints.push(Joint { name: joint.name, zone, min: joint.min_c, max: joint.max_c })
+    }
+  }
+
+  joints
+}
+
 fn refuse_repeats(kind: Str, names: [Text]) {
+  claim succeeds == names.all_distinct(name => name)
+
   var seen = Set<Text>()
-  for name in names {
+  for at, name in names {
+    invariant every other: Text { seen.has(other) == names[..at].has(other) }
+
     if seen.has(name) {
       fail Invalid { message: "two {kind} are named {json.quote(name)}" }
     }
@@ -103,7 +183,18 @@ fn refuse_repeats(kind: Str, names: [Text]) {
   }
 }
 
+spec fn ZoneEntry.describes(self, zone: Zone, first_air: Temperature) -> Bool {
+  zone.name == @name
+    and zone.start_temperature == (@start_c else first_air)
+    and (zone.warming_rate, zone.cooling_rate) == (@warming_c_per_min, @cooling_c_per_min)
+    and (zone.warm_power, zone.hold_power) == (@warm_w, @hold_w)
+    and (every joint in @joints { zone.max_setpoint <= joint.max_c })
+    and any joint in @joints { zone.max_setpoint == joint.max_c }
+}
+
 fn ZoneEntry.to_zone(self, first_air: Temperature) -> Zone {
+  claim @describes(result, first_air)
+
   Zone {
     name: @name,
     start_temperature: @start_c else first_air,
@@ -115,7 +206,32 @@ fn ZoneEntry.to_zone(self, first_air: Temperature) -> Zone {
   }
 }
 
+spec fn ActivityEntry.describes(self, activity: Activity, forecast: Forecast) -> Bool {
+  (begins, ends) = (forecast[0].time, forecast[forecast.size - 1].time)
+  activity.name == @name
+    and (activity.priority, activity.minutes, activity.motor_power)
+      == (@priority, @minutes, @motor_w)
+    and begins.minute + activity.earliest_start == (@earliest_start else begins).minute
+    and begins.minute + activity.latest_end == (@latest_end else ends).minute <= ends.minute
+    and (every joint in activity.joints { @joints.has(joint.name) })
+    and every name in @joints {
+      any joint in activity.joints { joint.name == name }
+    }
+}
+
+// Its joints exist, and its window is inside the forecast and long enough.
+spec fn ActivityEntry.makes_sense(self, known_joints: [Joint], forecast: Forecast) -> Bool {
+  (begins, ends) = (forecast[0].time, forecast[forecast.size - 1].time)
+  (from, to) = ((@earliest_start else begins).minute, (@latest_end else ends).minute)
+  begins.minute <= from and from + @minutes <= to <= ends.minute and every name in @joints {
+    any joint in known_joints { joint.name == name }
+  }
+}
+
 fn ActivityEntry.to_activity(self, known_joints: [Joint], forecast: Forecast) -> Activity {
+  claim succeeds == @makes_sense(known_joints, forecast)
+  claim if succeeds { @describes(result, forecast) }
+
   var joints = List<Joint>()
   for name in @joints {
     joint = known_joints.first_where(known => known.name == name)

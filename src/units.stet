@@ -47,6 +47,17 @@ test "a time reads back as it's printed" (time: TimeOfSol) {
   expect TimeOfSol.read("{time}") == time
 }
 
+test "every minute of the sol is printed and read as its hour and minute" {
+  for hour in 0..=25 {
+    for minute in 0..=60 {
+      text = "{hour / 10}{hour % 10}:{minute / 10}{minute % 10}"
+      is_valid = minute < 60 and (hour, minute) <= (24, 40)
+      expect TimeOfSol.read(text)?.minute == if is_valid { hour * 60 + minute } else { none }
+      if TimeOfSol.read(text) is some(time) { expect "{time}" == text }
+    }
+  }
+}
+
 expect TimeOfSol.read("9:05") == TimeOfSol { minute: 545 }
 expect TimeOfSol.read("24:40") == TimeOfSol { minute: 1480 }
 expect TimeOfSol.read(each("24:41", "12:60", "12:5", "12", ":30", "-1:00", "012:00", "")) is none
