@@ -18,6 +18,11 @@ data Options {
 Options is cli.Cli { mission as "MISSION" }
 
 fn main() -> u8 {
+  // The only plan that's printed is one for the mission that was read.
+  claim before report.render(plan) {
+    any mission_file.parse(_) returned mission { identical(plan.mission, mission) }
+  }
+
   options = cli.read<Options>("warmup") catch e { return cli.report(e) }
   source = io.reader_or_stdin(options.mission.path()).read_all() catch e {
     return report_error(2, "{e}")

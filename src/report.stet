@@ -3,7 +3,7 @@ import unicode
 import ./appeals { Reason }
 import ./missions { Mission }
 import ./planner { Plan }
-import ./schedules { Period }
+import ./schedules { Period, Schedule, motor_energy }
 import ./units { Celsius, Minute, Temperature, TimeOfSol, WattMinutes, Watts, energy_of }
 
 pub fn render(plan: Plan) -> Text {
@@ -22,27 +22,63 @@ fn section(title: Str, body: Str) -> Text {
   text
 }
 
+// What one line of the timeline is about.
+type Entry = heating(zone: Size, Period) | movement(activity: Size, start: Minute)
+
+fn Entry.start(self) -> Minute {
+  match self {
+    :heating(_, period) => period.start
+    :movement(_, start) => start
+  }
+}
+
+fn entries(schedule: Schedule) -> List<Entry> {
+  // They're all that the schedule has and nothing else, in order of time.
+  claim every entry in result { entry.is_in(schedule) }
+  claim every zone, periods in schedule.heaters {
+    every period in periods { result.has(:heating(zone, period)) }
+  }
+
+  claim every at, start in schedule.starts {
+    if start is some(minute) { result.has(:movement(at, minute)) }
+  }
+
+  claim every at in 1..result.size { result[at - 1].start() <= result[at].start() }
+
+  var found = List<Entry>()
+  for zone, periods in schedule.heaters {
+    for period in periods { found.push(:heating(zone, period)) }
+  }
+
+  for at, start in schedule.starts {
+    if start is some(minute) { found.push(:movement(at, minute)) }
+  }
+
+  found.sorted_by(entry => entry.start())
+}
+
+spec fn Entry.is_in(self, schedule: Schedule) -> Bool {
+  match self {
+    :heating(zone, period) => zone < schedule.heaters.size and schedule.heaters[zone].has(period)
+    :movement(at, start) => at < schedule.starts.size and schedule.starts[at] == start
+  }
+}
+
 // One line of the timeline.
 type Event { start: Minute, end: Minute, action: Text, subject: Text, power: Watts, note: Text }
 
 fn timeline(plan: Plan) -> Text {
   temperatures =
     plan.mission.zone_positions().map(zone => plan.schedule.temperatures(plan.mission, zone))
-  var events = List<Event>()
-  for zone, periods in plan.schedule.heaters {
-    for period in periods {
-      events.push(heater_event(plan, zone, period, temperatures[zone]))
-    }
-  }
-
-  for at, start in plan.schedule.starts {
-    if start is some(minute) { events.push(movement_event(plan, at, minute, temperatures)) }
-  }
+  events = entries(plan.schedule).map(entry => match entry {
+    :heating(zone, period) => heater_event(plan, zone, period, temperatures[zone])
+    :movement(at, start) => movement_event(plan, at, start, temperatures)
+  })
 
   if events.is_empty() { return "Nothing runs." }
 
   var rows: List<List<Text>> = [["Start", "End", "Do", "What", "W", "Wh", "Temperature (°C)"]]
-  for event in events.sorted_by(event => event.start) {
+  for event in events {
     rows.push([
       clock(plan, event.start),
       clock(plan, event.end),
@@ -102,16 +138,10 @@ fn budget(plan: Plan) -> Text {
   (mission, schedule) = (plan.mission, plan.schedule)
   var rows = List<List<Text>>()
   for at, zone in mission.zones {
-    heat = schedule.heaters[at].sum(period => period.energy(zone))
-    rows.push(energy_row("Heating {zone.name}", heat))
+    rows.push(energy_row("Heating {zone.name}", schedule.heater_energy(mission, at)))
   }
 
-  var motors: WattMinutes = 0
-  for at, activity in mission.activities {
-    if schedule.starts[at] is not none { motors += activity.motor_energy() }
-  }
-
-  total = schedule.energy(mission)
+  (motors, total) = (motor_energy(mission, schedule.starts), schedule.energy(mission))
   rows.extend([energy_row("Motors", motors), energy_row("Total", total)])
   if mission.battery is some(battery) {
     rows.push(energy_row("Battery left", battery - total, " of {watt_hours(battery)}"))
