@@ -256,17 +256,20 @@ fn Draft.heat_in_turn(edit self, mission: Mission, take unheated: List<Int>) fai
     every schedule: Schedule { not serves(mission, schedule, @starts) }
   }
 
-  var have_pushed_in = List<Int>()
+  var has_pushed_in = List.filled(mission.zones.size, false)
   while not unheated.is_empty() {
+    decreases (has_pushed_in.count(has => not has), unheated.size)
+
     zone = unheated.remove(0)
     heating = @plan_zone(mission, zone, @spare) catch _ {
-      if have_pushed_in.has(zone) { fail :heater_power }
-      have_pushed_in.push(zone)
-      @plan_zone_alone(mission, zone)
+      if has_pushed_in[zone] { fail :heater_power }
+      has_pushed_in[zone] = true
+      @replace_heating(mission, zone, @plan_zone_alone(mission, zone))
+      unheated.append(@shed_heaters(mission, keeping: zone))
+      continue
     }
 
     @replace_heating(mission, zone, heating)
-    if have_pushed_in.has(zone) { unheated.append(@shed_heaters(mission, keeping: zone)) }
   }
 }
 

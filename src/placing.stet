@@ -40,6 +40,8 @@ pub fn slide(mission: Mission, take draft: Draft) -> Draft {
   running = draft.running(mission)
   var turn = 0, turns_without_gain = 0
   while turns_without_gain < running.size {
+    decreases (draft.energy.units - Int.min_value(), running.size - turns_without_gain)
+
     at = running[turn % running.size]
     if move_for_gain(mission, draft, at) is some(moved) {
       draft = moved

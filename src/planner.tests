@@ -1,3 +1,4 @@
+import random
 import ./missions { Activity, Joint }
 import ./model {
   can_be_heated, drawn_mission, effort_of, expect_harmless, expect_whole_warm_ups, least_effort,
@@ -6,7 +7,7 @@ import ./model {
 import ./rivalry { finds_rivalry }
 import ./samples { arm, cold_day, day_peaking_at, elbow, movement, pan, wrist }
 import ./thermal { Zone }
-import ./units { Minute, Temperature, WattMinutes }
+import ./units { Celsius, Minute, Temperature, WattMinutes, Watts }
 
 fn starts(mission: Mission) -> List<Minute?> { make_plan(mission).schedule.starts }
 
@@ -340,4 +341,40 @@ test "a drawn mission's wronged activity runs in the end" {
   for zone in 0..zone_count {
     expect least_effort(mission, schedule, zone) == effort_of(mission, schedule, zone)
   }
+}
+
+// A drawn mission with thousandths in its numbers, and a spell of air that may be too hot.
+fn uneven_mission(seed: Int) -> Mission {
+  var mission = drawn_mission(seed, zone_count: 1 + seed % 3), rng = random.new(u64(seed))
+  for edit air in mission.air { air += Celsius.units(rng.below(1000)) }
+  for edit air in mission.air[rng.below(20)..][..5] { air += Celsius(seed % 4 * 4) }
+  for edit zone in mission.zones {
+    zone.warming_rate = Celsius.units(rng.below(4000))
+    zone.cooling_rate = Celsius.units(rng.below(2000))
+    zone.warm_power += Watts.units(rng.below(1000))
+    zone.hold_power += Watts.units(rng.below(1000))
+  }
+
+  power_limit = if seed % 2 == 0 { 100 } else { mission.power_limit }
+  Mission { ..mission, power_limit, battery: WattMinutes.units(rng.below(100_000)) }
+}
+
+// The model only knows whole numbers. But `make_plan` checks its own answer, and would panic.
+test "a mission with uneven numbers gets a plan, whose first shortfall is exactly what's lacking" {
+  var short = 0
+  for seed in 0..600 {
+    mission = uneven_mission(seed)
+    first = make_plan(mission).dropped.first() else continue
+    :battery(shortfall) = first.reason else continue
+    if first.activity != mission.by_priority()[0] or seed % 2 == 1 { continue }
+
+    // Equals stay put in an appeal, so only an activity that has none is judged by itself.
+    if mission.outranked_by(first.activity).size < mission.activities.size - 1 { continue }
+    enough = shortfall + (mission.battery else panic("it has one"))
+    expect starts(Mission { ..mission, battery: enough })[first.activity] is not none
+    expect starts(Mission { ..mission, battery: enough - 0.001 })[first.activity] is none
+    short += 1
+  }
+
+  expect short > 20
 }
