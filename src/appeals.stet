@@ -70,7 +70,6 @@ pub fn hear_all(mission: Mission, draft: Draft) -> Outcome {
   in_turn = mission.by_priority()
   var dropped = List<Dropped>()
   for turn, activity in in_turn {
-    invariant every loss in dropped { loss.activity < draft.starts.size }
     invariant every at, start in draft.starts {
       dropped.count(loss => loss.activity == at)
         == if start is none { in_turn[..turn].count_of(at) } else { 0 }

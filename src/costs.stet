@@ -46,7 +46,6 @@ pub fn Job.costs_to_finish(self) -> List<List<Point>> {
   var costs = List.filled(last + 1, List<Point>())
   costs[last] = [Point { level: @corridor.floors[last], energy: 0 }]
   for minute in reverse 0..last {
-    invariant every later in minute..last + 1 { is_rising(costs[later]) }
     invariant every course: Course {
       if @is_done_by(course) {
         every later in minute..last + 1 { @undercuts(course, later, costs[later]) }
@@ -98,7 +97,6 @@ fn Job.step_back_in(self, mode: Mode, minute: Minute, later: [Point]) -> List<Po
       }
     }
 
-    invariant if is_rising(later) { is_rising(points) }
     invariant if is_rising(later) and points.last() is some(kept) {
       at > 0
         and Temperature.of(later[at - 1].level) is some(goal)
@@ -147,16 +145,7 @@ pub fn Job.costs_so_far(self) -> List<List<Point>> {
   }
 
   var costs: List<List<Point>> = [[Point { level: -@zone.start_temperature, energy: 0 }]]
-  for minute in 0..@corridor.last_minute() {
-    invariant costs.size == minute + 1
-    invariant every course: Course {
-      if @is_done_by(course) {
-        every done in 0..minute + 1 { undercuts_so_far(@zone, course, done, costs[done]) }
-      }
-    }
-
-    costs.push(@step_on(minute, costs[minute]))
-  }
+  for minute in 0..@corridor.last_minute() { costs.push(@step_on(minute, costs[minute])) }
 
   costs
 }

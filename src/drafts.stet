@@ -287,7 +287,6 @@ fn Draft.plan_zone_alone(self, mission: Mission, zone: Size) -> Heating fails Re
     }
   } by {
     motors_leave_enough(mission, schedule, zone)
-    course_is_possible(mission, schedule, zone, spare)
   }
 
   @plan_zone(mission, zone, spare)

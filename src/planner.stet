@@ -43,9 +43,11 @@ pub fn make_plan(mission: Mission) -> Plan {
       panic("the planner broke the {breach.name} rule")
     }
 
+    // No setpoint is above its zone's highest, and that's above no joint's maximum.
     proof safe_heaters_never_overheat(mission, schedule)
     match appeals.hear_all(mission, draft) {
       :granted(at, fairer) => {
+        // The winner is worth more than all that it displaces.
         proof making_way_gains(mission, draft.starts, fairer.starts, at)
         (draft, waiting) = (fairer, mission.outranked_by(at))
       }

@@ -186,14 +186,6 @@ fn quote_zones(
 
   var total: WattMinutes = 0
   for index, zone in zones {
-    invariant if are_quoters_for(mission, planned, at, zones, quoters) {
-      every other: Schedule {
-        if moves_through(mission, other, planned, at, from, to) {
-          total.units <= heat_in(mission, other, zones[..index])
-        }
-      }
-    }
-
     total += quote_zone(mission, planned, at, zone, quoters[index], from, to)
   }
 

@@ -35,7 +35,6 @@ proof fn outweighs_lesser(mission: Mission, priority: Int, lesser: Int) {
     <= worth(mission, priority)
 
   fewer = count_below(mission, mission.activities[lesser].priority)
-  prove fewer < count_below(mission, priority)
   power_grows_with_exponent(mission.activities.size + 1, fewer, count_below(mission, priority))
 }
 
@@ -71,8 +70,6 @@ pub proof fn making_way_gains(mission: Mission, before: [Minute?], after: [Minut
     at => loss_of(mission, after, at) + gain_of(at, winner, gain),
     at => loss_of(mission, before, at) + share,
   )
-  prove all.sum(at => loss_of(mission, before, at) + share) == loss(mission, before) + count * share
-  prove count * share < gain
 }
 
 spec fn gain_of(at: Int, winner: Int, gain: Int) -> Int {

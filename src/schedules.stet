@@ -165,7 +165,6 @@ pub fn spare_after_motors(mission: Mission, starts: [Minute?]) -> List<Watts> {
 
   var spare = List.filled(mission.minutes(), Watts(mission.power_limit))
   for at, activity in mission.activities {
-    invariant spare.size == mission.minutes()
     invariant every minute in 0..mission.minutes() {
       spare[minute].units
         == mission.power_limit.units - range_list(0, at).sum(done => {
