@@ -1,7 +1,9 @@
 # Notes
 
 ## Open questions about the spec
-None.
+- Should a warm-up be refused if the air later takes that zone past an idle joint's maximum, when it
+  would have stayed under without the head start? Today it isn't: rule 6 only limits the heater's
+  own heat. It takes air that's hotter than the joint's maximum.
 
 ## Rules that must always hold
 1. Every joint is within its allowed temperature range for the whole of its movement.
@@ -16,7 +18,8 @@ None.
    as printed and the power that motors and other heaters leave it.
 8. Where heaters don't compete for power, an activity is dropped for the battery only if no start
    and no heating would pay for it, with lower priorities gone and the others staying put. The
-   shortfall that's printed is then the least possible.
+   shortfall that's printed is then the least possible. In any mission, it would be enough.
+9. Each activity is either on the timeline or listed once as dropped.
 
 ## Other rules
 - Two activities may run at once, if they share no joint and the power limit allows it.

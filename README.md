@@ -64,36 +64,50 @@ of a sol. Minutes and priorities are whole, and other numbers have up to three d
 
 ## How far to trust a plan
 
-**Checked on every run,** by replaying the finished schedule a minute at a time. It's proved that no
-plan is made without passing this check. One that failed would stop the program with exit code 101.
+The rules are the claims on `Plan`, in [src/planner.stet](src/planner.stet). They speak of the
+mission and the schedule, and not of the printed text. Below, a dropped activity *could run* if it has
+a safe start with the lower-priority activities gone and the others staying put.
+
+**Checked on every run.** It's proved that no plan is made without passing these checks, and that
+they pass nothing which breaks the rule. It's only tested that the planner always passes them. If it
+didn't, the program would stop with exit code 101.
 - Every joint is in its range from the start of its movement to the end.
 - Heaters and motors together are within the power limit in every minute, and within the battery.
-- Each activity is inside its window, no joint does two things at once, and no heater is set above
-  the maximum of any joint in its zone.
+- Each activity is inside its window, and no joint does two things at once.
+- No heater is set above the maximum of any joint in its zone, moving or idle, or gives any heat in
+  a minute that ends above it. The air can still take an idle joint past its maximum.
+- No zone could be heated for less, with the movements and the other heaters as they're planned.
+- With the heaters as they're planned, no dropped activity could run.
+- An activity that's dropped for the battery could run if the shortfall were added to it. Where
+  heaters can't compete for power, it couldn't on any less, however the heaters were replanned.
+- "Too little power for all the heaters" is only given as a reason where heaters can compete.
 
-**Proved:**
-- The check of temperatures, power and energy accepts exactly the schedules that keep those rules.
-- With the heaters as they're planned, a dropped activity couldn't run safely at any start, even if
-  every lower-priority activity gave up its slot.
-- Planning one zone's heater only fails if no heating at all would serve its movements with the
-  power that it's offered.
-- No heating that would serve a zone's movements, on the power that it's offered, takes less energy
-  than the least that the planner works out for it. That the heating which it then chooses takes
-  just that much is checked on every call.
+Heaters *can compete* if two or more zones ever get cold enough to need heat, and in some minute the
+limit wouldn't cover warming them all, beside the planned motors and the dropped activity's.
+
+**Proved, with no check needed:**
+- An activity that's dropped for busy joints, motor power or a zone that's too hot or too cold, and
+  for nothing else, couldn't run with any heating on any battery.
+- The plan lists as dropped exactly the activities that have no start, each once.
+- Rearranging never loses an activity, and one is only displaced for one of higher priority. So the
+  planner's rounds can't go on forever.
+- An unheated zone moves toward the air at its cooling rate. A heater holds it, or warms it at its
+  full rate, as far as the setpoint and no further, and is charged for that.
+- Once the JSON is decoded, a mission that's accepted has the file's limits, zones, joints,
+  activities and windows. Its air is on the forecast's lines, or under 0.001 °C colder.
+- The timeline is made from every heater period and movement of the schedule and from nothing else,
+  in order of time. The zones' and the motors' energies add up to the total, before rounding.
 
 **Only tested:**
-- That each zone is offered all the power that the motors and the other heaters leave it, so that no
-  printed heating could be cheaper by itself. Also that it has the fewest warm-ups of the cheapest
-  heatings, each on one line. These agreed with a search of every possible heating.
-- That a dropped activity couldn't run with the heaters replanned for it, either, and that a
-  battery's shortfall is the least possible. The planner weighs every start, with the lower-priority
-  activities gone and the others staying put. Where heaters don't compete for power, this agreed
-  with a search of every start and every heating.
-- That the starts save energy. That search is local, so moving several activities at once might
-  make a cheaper plan.
-- That the warming and cooling which the check and the proofs rely on is as described above. It's
-  compared with two separately written models.
-- Reading the mission, printing the plan, and the reasons given for drops.
+- That a plan is always made, and in good time. In particular, nothing proves that the loop ends
+  which gives each zone in turn its cheapest heating.
+- That a zone has the fewest warm-ups of its cheapest heatings, each on one line. This agreed with a
+  search of every possible heating.
+- That the starts save energy, and how ties are settled. That search is local, so moving several
+  activities at once might make a cheaper plan.
+- Which causes a drop names, and which zone they blame.
+- Decoding the JSON and its times, and that a whole file is only refused for a real mistake.
+- The printed text. Tests read plans back from it, and replay them in two separately written models.
 
 **Sharing tight power among zones is a best effort.** Where one heater has to make way for another,
 changing two zones' heatings together might save energy, so an activity may be dropped that could
