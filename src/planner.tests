@@ -63,6 +63,13 @@ test "activities are packed end to end if that's the only way to fit them all" {
   expect starts(day_peaking_at(0, [tight, tight, tight, tight])) == [180, 190, 200, 210]
 }
 
+test "an activity goes ahead of a more important one, if it can start sooner" {
+  first = movement("First", 1, [elbow], 195, 210)
+  second = movement("Second", 2, [elbow], 190, 210)
+  third = movement("Third", 3, [elbow], 200, 215)
+  expect starts(day_peaking_at(0, [first, second, third])) == [200, 190, none]
+}
+
 test "an activity moves aside to free up power" {
   fixed = movement("Look", 2, [pan], 195, 205)
   expect starts(Mission { ..day_peaking_at(0, [reach, fixed]), power_limit: 20 }) == [185, 195]
