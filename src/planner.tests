@@ -155,6 +155,39 @@ test "with two zones, sharing out the power misses under one drop in a hundred" 
   expect missed * 100 < dropped
 }
 
+// Two activities that want the same joints, with no shortage of power or energy.
+fn contested_mission(seed: Int) -> Mission {
+  var mission = drawn_mission(seed, zone_count: 1), rng = random.new(u64(seed))
+  joints = copy mission.activities[0].joints
+  mission.activities = List.filled_by(2, at => {
+    (from, minutes) = (rng.below(10), 2 + rng.below(6))
+    Activity {
+      ..movement("activity {at}", 1 + at, joints, 0, 24),
+      minutes,
+      earliest_start: from,
+      latest_end: from + minutes + rng.below(8),
+    }
+  })
+
+  Mission { ..mission, power_limit: 100, battery: none }
+}
+
+test "two activities that want the same joints both run, if any two starts would serve them" {
+  var dropped = 0, missed = 0
+  for seed in 0..2000 {
+    mission = contested_mission(seed)
+    if not starts(mission).has(none) { continue }
+    dropped += 1
+    could_both_run =
+      mission.activities[0].starts().any(first => { could_run(mission, [first, none], 1) })
+
+    if could_both_run { missed += 1 }
+  }
+
+  expect missed == 0
+  expect 500 < dropped < 1500  // Both outcomes are well covered.
+}
+
 test "taking the lesser activities out of the mission doesn't bring back a dropped one" {
   for seed in 0..1000 {
     mission = drawn_mission(seed, zone_count: 1 + seed % 3)
