@@ -20,24 +20,31 @@ pub fn make_room(mission: Mission, draft: Draft, at: Size) -> Draft? {
   for group in groups {
     if group.is_empty() { continue }
     (cleared, waiting) = (draft.without(mission, group), group + [at])
-    for aim in Aim.all {
-      in_turn = waiting.sorted_by(next => urgency(mission.activities[next], aim))
+    for order in Order.all {
+      in_turn = waiting.sorted_by(next => urgency(mission.activities[next], order))
       prove every other in 0..draft.starts.size {
         in_turn.has(other) == (other == at or group.has(other))
       }
 
-      if place_all(mission, copy cleared, in_turn, aim) is some(packed) { return packed }
+      if place_all(mission, copy cleared, in_turn, order.aim) is some(packed) { return packed }
     }
   }
 
   none
 }
 
-// The lowest is placed first: the one with the fewest starts to choose from, or else, when packing
-// end to end, the one that's due soonest.
-fn urgency(activity: Activity, aim: Aim) -> Int {
-  match aim {
-    :cheapest => activity.latest_start() - activity.earliest_start
-    :earliest => activity.latest_end
+// Which activity of a group is put back first, and the start that each one is given.
+table Order     | aim: Aim {
+  fewest_starts | :cheapest
+  due_soonest   | :earliest
+  ready_soonest | :earliest
+}
+
+// The lowest is placed first.
+fn urgency(activity: Activity, order: Order) -> Int {
+  match order {
+    :fewest_starts => activity.latest_start() - activity.earliest_start
+    :due_soonest => activity.latest_end
+    :ready_soonest => activity.earliest_start
   }
 }
