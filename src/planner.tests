@@ -94,6 +94,16 @@ test "the battery goes to the higher priority, and what's left to whatever it ca
   expect starts(Mission { ..cold_day(activities), battery: 1699.999 }) == [none, 20, none]
 }
 
+test "a lesser activity doesn't move the others to where they leave too little for a greater one" {
+  // The battery only pays for the first two if the first starts at 203. The third draws it to 195.
+  first = movement("First", 1, [wrist], 195, 220)
+  second = movement("Second", 2, [elbow], 160, 175)
+  third = movement("Third", 3, [wrist], 175, 195)
+  mission = Mission { ..day_peaking_at(-45, [first, second]), power_limit: 70, battery: 1670 }
+  expect starts(mission) == [203, 165]
+  expect starts(Mission { ..mission, activities: [first, second, third] }) == [203, 165, none]
+}
+
 test "no plan does harm, and each activity is either run or listed as dropped" {
   var kept = 0, lost = 0
   for seed in 0..1500 {
