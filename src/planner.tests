@@ -7,7 +7,7 @@ import ./model {
 import ./rivalry { finds_rivalry }
 import ./samples { arm, cold_day, day_peaking_at, elbow, movement, pan, wrist }
 import ./thermal { Zone }
-import ./units { Celsius, Minute, Temperature, WattMinutes, Watts }
+import ./units { Celsius, Minute, Power, Temperature, WattMinutes, Watts }
 
 fn starts(mission: Mission) -> List<Minute?> { make_plan(mission).schedule.starts }
 
@@ -208,6 +208,49 @@ test "taking the lesser activities out of the mission doesn't bring back a dropp
       expect starts(Mission { ..mission, activities })[at] is none
     }
   }
+}
+
+// Six short activities in order of priority, with room to move each other and a battery that's
+// likely to run out.
+fn roomy_mission(seed: Int) -> Mission {
+  var mission = drawn_mission(seed, zone_count: 1), rng = random.new(u64(seed))
+  joints = copy mission.joints
+  mission.activities = List.filled_by(6, at => {
+    minutes = 2 + rng.below(3)
+    earliest_start = rng.below(24 - minutes + 1)
+    Activity {
+      name: "activity {at}",
+      priority: 1 + at,
+      minutes,
+      motor_power: Power(rng.below(7)),
+      joints: [joints[rng.below(2)]],
+      earliest_start,
+      latest_end: min(earliest_start + minutes + rng.below(24), 24),
+    }
+  })
+
+  Mission { ..mission, battery: WattMinutes(40 + rng.below(80)) }
+}
+
+// Whether each activity runs. If they're in order of priority, the greater list is the better plan.
+fn runs(mission: Mission) -> List<Bool> { starts(mission).map(start => start is not none) }
+
+test "an activity that would run without the lesser ones is only dropped for a greater one" {
+  set_time_limit(120s)
+  var dropped = 0, wronged = 0
+  for seed in 0..3000 {
+    mission = roomy_mission(seed)
+    with_all = runs(mission)
+    for at in 0..5 {
+      if with_all[at] { continue }
+      dropped += 1
+      without_lesser = runs(Mission { ..mission, activities: mission.activities[..=at] })
+      if without_lesser[at] and without_lesser[..] > with_all[..=at] { wronged += 1 }
+    }
+  }
+
+  expect wronged == 0
+  expect dropped > 3000
 }
 
 test "no heater spends energy that another heating of its zone would save" {
