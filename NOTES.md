@@ -10,7 +10,8 @@
 2. Heaters and motors together never exceed the power limit in any minute.
 3. An activity is never dropped while a lower-priority one holds a slot or energy that would serve
    it. A slot is any start in its window at which it could run if every lower-priority activity were
-   gone, and the others stayed put. Where heaters compete for power, finding one is a best effort.
+   gone, and the others stayed put. One is looked for before any lower-priority activity can move
+   the others, and again at the end. Where heaters compete for power, finding one is a best effort.
 4. The plan never spends more energy than the battery has for it.
 5. An activity runs whole and inside its window, and no joint does two things at once.
 6. A heater never warms a joint past its maximum, whether the joint is moving or idle.

@@ -87,6 +87,22 @@ pub fn hear_all(mission: Mission, draft: Draft) -> Outcome {
   :refused(dropped)
 }
 
+// The first of these activities that has no start but can run after all, and a draft that has it.
+pub fn first_granted(mission: Mission, draft: Draft, among: [Int]) -> (Size, Draft)? {
+  require draft.starts.size == mission.activities.size
+  claim if result is some((at, fairer)) {
+    makes_way(mission, draft.starts, fairer.starts, at) and draft.starts[at] is none
+  }
+
+  for at in among {
+    if draft.starts[at] is not none { continue }
+    fairer = hear(mission, draft, at) catch _ { continue }
+    return (at, fairer)
+  }
+
+  none
+}
+
 fn hear(mission: Mission, draft: Draft, at: Size) -> Draft fails Reason {
   require at < draft.starts.size and draft.starts.size == mission.activities.size
   claim if succeeds { makes_way(mission, draft.starts, result.starts, at) }

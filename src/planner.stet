@@ -33,9 +33,7 @@ pub fn make_plan(mission: Mission) -> Plan {
   loop {
     decreases loss(mission, draft.starts)
 
-    spec began = draft.starts
-    draft = improve(mission, fill(mission, draft, waiting), waiting)
-    proof keeping_loses_nothing(mission, began, draft.starts)
+    draft = fill(mission, draft, waiting)
 
     // The battery was judged by the first of these, and the second can't take more.
     schedule = draft.economized(mission).economized(mission, :fewest).schedule()
@@ -67,15 +65,43 @@ pub fn make_plan(mission: Mission) -> Plan {
   }
 }
 
-// Adds as many of the waiting activities as will fit, in their order.
+// Adds as many of the waiting activities as will fit, in their order. Lesser ones may move the
+// others, so none is placed until each that has been left out has had its appeal.
 fn fill(mission: Mission, take draft: Draft, waiting: [Int]) -> Draft {
-  claim result.keeps(old draft)
+  claim loss(mission, result.starts) <= loss(mission, old draft.starts)
 
-  for at in waiting {
-    if admit(mission, draft, at) is some(fuller) { draft = fuller }
+  var newcomers = List<Int>()
+  for peers in waiting.chunks_by(at => mission.activities[at].priority) {
+    if newcomers.any(at => draft.starts[at] is none) {
+      draft = settle(mission, draft, newcomers)
+      newcomers.clear()
+    }
+
+    for at in peers {
+      fuller = admit(mission, draft, at) else continue
+      proof keeping_loses_nothing(mission, draft.starts, fuller.starts)
+      draft = fuller
+    }
+
+    newcomers.extend(peers)
   }
 
-  draft
+  settle(mission, draft, newcomers)
+}
+
+// Improves a draft, and adds each of the newcomers that was left out but then wins its appeal.
+fn settle(mission: Mission, take draft: Draft, newcomers: [Int]) -> Draft {
+  claim loss(mission, result.starts) <= loss(mission, old draft.starts)
+
+  loop {
+    decreases loss(mission, draft.starts)
+
+    improved = improve(mission, copy draft, newcomers)
+    proof keeping_loses_nothing(mission, draft.starts, improved.starts)
+    (at, fairer) = appeals.first_granted(mission, improved, newcomers) else return improved
+    proof making_way_gains(mission, improved.starts, fairer.starts, at)
+    draft = fairer
+  }
 }
 
 fn admit(mission: Mission, draft: Draft, at: Size) -> Draft? {
