@@ -5,7 +5,7 @@ import ./model {
   least_energy,
 }
 import ./rivalry { finds_rivalry }
-import ./samples { arm, cold_day, day_peaking_at, elbow, movement, pan, wrist }
+import ./samples { arm, cold_day, day_peaking_at, elbow, mast, movement, pan, wrist }
 import ./thermal { Zone }
 import ./units { Celsius, Minute, Power, Temperature, WattMinutes, Watts }
 
@@ -102,6 +102,21 @@ test "a lesser activity doesn't move the others to where they leave too little f
   mission = Mission { ..day_peaking_at(-45, [first, second]), power_limit: 70, battery: 1670 }
   expect starts(mission) == [203, 165]
   expect starts(Mission { ..mission, activities: [first, second, third] }) == [203, 165, none]
+}
+
+test "the zone that's cheaper to keep warm is the one that warms early, wherever it's listed" {
+  // There isn't power to warm both at once, so one has to wait for 20 minutes at 10 W or at 30 W.
+  var zones: List<Zone> = [arm, mast]
+  zones[each(0, 1)].hold_power = 30
+  both = movement("Both", 1, [elbow, pan], 100, 110)
+  mission = Mission {
+    ..cold_day([both, movement("Twist", 2, [wrist], 200, 210)]),
+    zones,
+    power_limit: 90,
+    battery: 2 * 20 * 60 + 20 * 10 + 10 * (20 + 10 + 30),
+  }
+
+  expect starts(mission) == [100, none]
 }
 
 test "no plan does harm, and each activity is either run or listed as dropped" {
