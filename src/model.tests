@@ -171,20 +171,30 @@ fn outcomes(mission: Mission, degrees: [Int], air: Int, spare: Int) -> List<Outc
 
 // Whether any heating at all serves these starts, whatever the battery holds.
 pub fn can_be_heated(mission: Mission, starts: [Minute?]) -> Bool {
-  var reachable = Set.of([mission.zones.map(zone => whole(zone.start_temperature))])
+  least_shared_energy(mission, starts) is not none
+}
+
+// The fewest watt-minutes that would serve these starts, with the heaters sharing the power.
+pub fn least_shared_energy(mission: Mission, starts: [Minute?]) -> Int? {
+  var reached = Map.of_pairs([(mission.zones.map(zone => whole(zone.start_temperature)), 0)])
   for minute in 0..day {
-    motors = motor_watts(mission, starts, minute) else return false
+    motors = try motor_watts(mission, starts, minute)
     (air, spare) = (whole(mission.air[minute + 1]), whole(mission.power_limit) - motors)
-    var next = Set<List<Int>>()
-    for degrees in reachable {
+    var next = Map<List<Int>, Int>()
+    for degrees, before in reached {
       if not joints_are_comfortable(mission, starts, minute, degrees) { continue }
-      for outcome in outcomes(mission, degrees, air, spare) { next.add(outcome.degrees) }
+      for outcome in outcomes(mission, degrees, air, spare) {
+        spent = before + motors + outcome.watts
+        edit least = next.get_or_insert(outcome.degrees, spent)
+        least = min(least, spent)
+      }
     }
 
-    reachable = next
+    reached = next
   }
 
-  reachable.any(degrees => joints_are_comfortable(mission, starts, day, degrees))
+  reached.retain((degrees, _) => joints_are_comfortable(mission, starts, day, degrees))
+  reached.values().min()
 }
 
 // What one zone's heating takes. A warm-up is a run of minutes in which the heater is warming.

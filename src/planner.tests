@@ -2,7 +2,7 @@ import random
 import ./missions { Activity, Joint }
 import ./model {
   can_be_heated, drawn_mission, effort_of, expect_harmless, expect_whole_warm_ups, least_effort,
-  least_energy,
+  least_energy, least_shared_energy,
 }
 import ./rivalry { finds_rivalry }
 import ./samples { arm, cold_day, day_peaking_at, elbow, mast, movement, pan, wrist }
@@ -178,6 +178,34 @@ test "with two zones, sharing out the power misses under one drop in a hundred" 
   set_time_limit(120s)
   (dropped, missed) = count_drops(zone_count: 2)
   expect missed * 100 < dropped
+}
+
+// One activity that needs two zones late on a cold day, without the power to warm both at once.
+fn two_zone_mission(seed: Int) -> Mission {
+  drawn = drawn_mission(seed, zone_count: 2)
+  joints: List<Joint> = [drawn.joints[0], drawn.joints[2]]
+  both = Activity { ..drawn.activities[0], joints, minutes: 3, earliest_start: 21, latest_end: 24 }
+  Mission {
+    ..drawn,
+    air: drawn.air.map(_ => Temperature(0)),
+    activities: [both],
+    power_limit: Power(drawn.zones[0].warm_power + drawn.zones[1].warm_power - 1),
+    battery: none,
+  }
+}
+
+test "where two heaters compete, a battery that's just enough is missed under twice in a hundred" {
+  set_time_limit(120s)
+  var affordable = 0, missed = 0
+  for seed in 0..1000 {
+    mission = two_zone_mission(seed)
+    least = least_shared_energy(mission, [21]) else continue
+    affordable += 1
+    if starts(Mission { ..mission, battery: WattMinutes(least) }) != [21] { missed += 1 }
+  }
+
+  expect missed * 50 < affordable
+  expect affordable > 800
 }
 
 // Two activities that want the same joints, with no shortage of power or energy.
