@@ -141,8 +141,8 @@ fn hear(mission: Mission, draft: Draft, at: Size) -> Draft fails Reason {
         and could_run_on(mission, draft.starts, at, battery.units + shortfall.units)
     }
 
-    fairer = cleared.adding_tried(mission, at, start)
-    schedule = fairer.economized(mission).schedule()
+    fairer = cleared.adding_tried(mission, at, start).rebalanced(mission)
+    schedule = fairer.schedule()
     shortfalls.push(replayed_shortfall(mission, schedule) else return fairer)
     prove gives_slot(mission, draft.starts, at, schedule)
   }

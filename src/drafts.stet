@@ -197,7 +197,10 @@ pub fn Draft.economized(self, mission: Mission, pulses: Pulses = :any_number) ->
     })
 
     if due.is_empty() { return draft }
-    proposals = parallel.map(due, zone => draft.cheapest_for(mission, zone, pulses))
+    proposals = parallel.map(due, zone => {
+      draft.cheapest_for(mission, zone, draft.spare_for(mission, zone), pulses)
+    })
+
     for index, zone in due {
       // A zone that has been settled only changes for a gain, so this ends.
       if not settled.has(zone) or proposals[index].beats(draft.heatings[zone]) {
@@ -210,8 +213,52 @@ pub fn Draft.economized(self, mission: Mission, pulses: Pulses = :any_number) ->
   }
 }
 
-fn Draft.cheapest_for(self, mission: Mission, zone: Size, pulses: Pulses) -> Heating {
-  (spare, demands) = (@spare_for(mission, zone), demands_on(mission, @starts, zone))
+// As `economized`, but each zone is also tried with first pick of the power, since it may cost less
+// for the others to make way. That's slower, so it's only for an appeal or a plan to be printed.
+pub fn Draft.rebalanced(self, mission: Mission) -> Draft {
+  claim result.starts == @starts
+
+  var draft = @economized(mission)
+  for zone in mission.zone_positions() {
+    other = draft.with_first_pick(mission, zone) else continue
+    if other.energy < draft.energy { draft = other.economized(mission) }
+  }
+
+  draft
+}
+
+// This draft with one zone heated as if no other needed power, and the others replanned around it.
+// It's none if that zone has nothing to gain, or the others can't make way.
+fn Draft.with_first_pick(self, mission: Mission, zone: Size) -> Draft? {
+  claim if result is some(other) { other.starts == @starts }
+
+  spare = spare_after_motors(mission, @starts)
+  is_hindered =
+    spare.map(watts => mission.zones[zone].strongest_mode(watts)) != @modes_open_to(mission, zone)
+  if not is_hindered { return none }
+  heating = @cheapest_for(mission, zone, spare, :any_number)
+  if heating.energy == @heatings[zone].energy { return none }
+
+  var draft = copy self
+  draft.replace_heating(mission, zone, heating)
+  shed = draft.shed_heaters(mission, keeping: zone)
+  draft.heat_in_turn(mission, shed) catch _ { return none }
+  for other in shed {
+    cheapest = draft.cheapest_for(mission, other, draft.spare_for(mission, other), :any_number)
+    draft.replace_heating(mission, other, cheapest)
+  }
+
+  draft
+}
+
+fn Draft.cheapest_for(
+  self,
+  mission: Mission,
+  zone: Size,
+  spare: [Watts],
+  pulses: Pulses,
+) -> Heating {
+  demands = demands_on(mission, @starts, zone)
   cheapest_heating(mission.zones[zone], mission.air, spare, demands, pulses) catch _ {
     panic("it has a heating, so one is found")
   }

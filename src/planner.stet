@@ -35,8 +35,8 @@ pub fn make_plan(mission: Mission) -> Plan {
 
     draft = fill(mission, draft, waiting)
 
-    // The battery was judged by the first of these, and the second can't take more.
-    schedule = draft.economized(mission).economized(mission, :fewest).schedule()
+    // The battery was judged by `economized`, and neither of these can take more.
+    schedule = draft.rebalanced(mission).economized(mission, :fewest).schedule()
     if find_breach(mission, schedule) is some(breach) {
       panic("the planner broke the {breach.name} rule")
     }

@@ -426,7 +426,7 @@ fn first_wronged(mission: Mission) -> Size? {
     (draft, waiting) = (fairer, mission.outranked_by(at))
   }
 
-  find_wronged(mission, draft.economized(mission).economized(mission, :fewest).schedule())?.activity
+  find_wronged(mission, draft.rebalanced(mission).economized(mission, :fewest).schedule())?.activity
 }
 
 test "an activity runs if the finished heaters serve it, even though replanning them can't" {
@@ -464,10 +464,10 @@ test "an activity runs if the finished heaters serve it, even though replanning 
   expect_harmless(mission, plan.schedule)
 }
 
-// These are all such missions in 120,000. In the first the appeal finds the battery short, and in
-// the second a lesser activity has to make way.
+// About one drawn mission in 50,000 is like these. In the first, a lesser activity has to make way.
 test "a drawn mission's wronged activity runs in the end" {
-  (seed, zone_count, wronged) = each((9702, 2, 5), (9850, 3, 0), (11_275, 3, 3), (11_748, 3, 0))
+  (seed, zone_count, wronged) =
+    each((9850, 3, 0), (11_275, 3, 3), (11_748, 3, 0), (26_769, 3, 5), (53_282, 2, 2))
   mission = drawn_mission(seed, zone_count)
   expect first_wronged(mission) == wronged
 
@@ -475,6 +475,18 @@ test "a drawn mission's wronged activity runs in the end" {
   expect schedule.starts[wronged] is not none
   expect_harmless(mission, schedule)
   for zone in 0..zone_count {
+    expect least_effort(mission, schedule, zone) == effort_of(mission, schedule, zone)
+  }
+}
+
+test "an appeal is granted if the battery pays for it once the heaters have changed places" {
+  mission = drawn_mission(9702, zone_count: 2)
+  expect first_wronged(mission) is none
+
+  schedule = make_plan(mission).schedule
+  expect schedule.starts[5] is not none
+  expect_harmless(mission, schedule)
+  for zone in 0..2 {
     expect least_effort(mission, schedule, zone) == effort_of(mission, schedule, zone)
   }
 }
