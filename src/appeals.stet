@@ -88,6 +88,7 @@ pub fn hear_all(mission: Mission, draft: Draft) -> Outcome {
 }
 
 // The first of these activities that has no start but can run after all, and a draft that has it.
+// It's for a draft that has no lesser ones yet.
 pub fn first_granted(mission: Mission, draft: Draft, among: [Int]) -> (Size, Draft)? {
   require draft.starts.size == mission.activities.size
   claim if result is some((at, fairer)) {
@@ -96,6 +97,9 @@ pub fn first_granted(mission: Mission, draft: Draft, among: [Int]) -> (Size, Dra
 
   for at in among {
     if draft.starts[at] is not none { continue }
+
+    // A shortfall is slow to work out, and isn't needed here.
+    if not mission.can_afford(least_beside(mission, draft.starts, at, zones: [])) { continue }
     fairer = hear(mission, draft, at) catch _ { continue }
     return (at, fairer)
   }

@@ -235,7 +235,7 @@ fn Draft.with_first_pick(self, mission: Mission, zone: Size) -> Draft? {
   spare = spare_after_motors(mission, @starts)
   is_hindered =
     spare.map(watts => mission.zones[zone].strongest_mode(watts)) != @modes_open_to(mission, zone)
-  if not is_hindered { return none }
+  if not is_hindered or @heatings[zone].energy == 0 { return none }
   heating = @cheapest_for(mission, zone, spare, :any_number)
   if heating.energy == @heatings[zone].energy { return none }
 

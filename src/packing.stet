@@ -9,7 +9,7 @@ pub fn make_room(mission: Mission, draft: Draft, at: Size) -> Draft? {
   require at < draft.starts.size
   claim if result is some(packed) { packed.keeps(draft) and packed.starts[at] is not none }
 
-  if place(mission, Draft.empty(mission), at, :earliest) is none { return none }
+  if not fits_alone(mission, at) { return none }
 
   activity = mission.activities[at]
   in_window = draft.running_between(mission, activity.earliest_start, activity.latest_end)
@@ -31,6 +31,11 @@ pub fn make_room(mission: Mission, draft: Draft, at: Size) -> Draft? {
   }
 
   none
+}
+
+// Whether it would have a start if it were the only activity, whatever the battery holds.
+pub fn fits_alone(mission: Mission, at: Size) -> Bool {
+  place(mission, Draft.empty(mission), at, :earliest) is not none
 }
 
 // Which activity of a group is put back first, and the start that each one is given.

@@ -72,7 +72,8 @@ fn fill(mission: Mission, take draft: Draft, waiting: [Int]) -> Draft {
 
   var newcomers = List<Int>()
   for peers in waiting.chunks_by(at => mission.activities[at].priority) {
-    if newcomers.any(at => draft.starts[at] is none) {
+    // Settling is slow, and can't help an activity that wouldn't fit in an empty day.
+    if newcomers.any(at => draft.starts[at] is none and packing.fits_alone(mission, at)) {
       draft = settle(mission, draft, newcomers)
       newcomers.clear()
     }
