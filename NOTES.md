@@ -3,7 +3,15 @@
 ## Open questions about the spec
 - Should a warm-up be refused if the air later takes that zone past an idle joint's maximum, when it
   would have stayed under without the head start? Today it isn't: rule 6 only limits the heater's
-  own heat. It takes air that's hotter than the joint's maximum.
+  own heat. It takes air that's hotter than the joint's maximum, and the plan gives no warning.
+- Does a lower-priority activity "hold a slot" that would only serve the dropped one if a third
+  activity moved too? Today it doesn't: rule 3 has the others staying put, and moving them is a best
+  effort. To promise more would take a search of every arrangement, which is far slower.
+- Is a best effort enough for rule 3 where heaters compete for power? The spec says "never". To
+  promise that would take a search of all the zones' heatings together, which is only practical for
+  tiny missions.
+- Should a zone's heating be exactly the cheapest, whatever memory that takes? Today it is, and
+  some rates take gigabytes. Comparing heatings to 0.1 °C would limit that, but give up rules 7 and 8.
 
 ## Rules that must always hold
 1. Every joint is within its allowed temperature range for the whole of its movement.
@@ -19,7 +27,8 @@
    as printed and the power that motors and other heaters leave it.
 8. Where heaters don't compete for power, an activity is dropped for the battery only if no start
    and no heating would pay for it, with lower priorities gone and the others staying put. The
-   shortfall that's printed is then the least possible. In any mission, it would be enough.
+   shortfall that's printed is then the least possible. In any mission, it would be enough with the
+   others where they're printed.
 9. Each activity is either on the timeline or listed once as dropped.
 
 ## Other rules

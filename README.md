@@ -79,11 +79,13 @@ didn't, the program would stop with exit code 101.
 - No zone could be heated for less, with the movements and the other heaters as they're planned.
 - With the heaters as they're planned, no dropped activity could run.
 - An activity that's dropped for the battery could run if the shortfall were added to it. Where
-  heaters can't compete for power, it couldn't on any less, however the heaters were replanned.
+  heaters can't compete for power, it couldn't on any less, however the heaters were replanned. But a
+  new run on that battery may start the others elsewhere, or keep different ones, and drop it again.
 - "Too little power for all the heaters" is only given as a reason where heaters can compete.
 
 Heaters *can compete* if two or more zones ever get cold enough to need heat, and in some minute the
-limit wouldn't cover warming them all, beside the planned motors and the dropped activity's.
+limit wouldn't cover warming them all, beside the planned motors and the dropped activity's. That
+needn't be a minute in which they're wanted, so it's true of many missions, including the example.
 
 **Proved, with no check needed:**
 - An activity that's dropped for busy joints, motor power or a zone that's too hot or too cold, and
@@ -105,17 +107,21 @@ limit wouldn't cover warming them all, beside the planned motors and the dropped
   search of every possible heating.
 - That the starts save energy, and how ties are settled. That search is local, so moving several
   activities at once might make a cheaper plan.
+- That other activities are moved to make room for one, and that lesser ones don't move them into its
+  way. Only a few arrangements are tried, so a drop might fit if the others started at other times.
 - Which causes a drop names, and which zone they blame.
 - Decoding the JSON and its times, and that a whole file is only refused for a real mistake.
 - The printed text. Tests read plans back from it, and replay them in two separately written models.
 
-**Sharing tight power among zones is a best effort.** Where one heater has to make way for another,
-changing two zones' heatings together might save energy, so an activity may be dropped that could
-have run, and a shortfall may be overstated. In tiny, power-starved two-zone missions without a
-battery limit, the planner misses a fit for under 1 drop in 100.
+**Sharing tight power among zones is a best effort.** Each zone is tried with first pick of the
+power, but another way of sharing it might do better. So an activity may be dropped that could have
+run, even while a lesser one runs, and a shortfall may be overstated. In tiny, power-starved two-zone
+missions, the planner misses a fit for under 1 drop in 100 without a battery limit. If the battery is
+only just enough for an activity, it drops that under 2 times in 100.
 
-On four cores, 20 activities in 5 zones take about a second, 50 in 12 zones take 2 to 8 seconds, and
+On four cores, 20 activities in 5 zones take about a second, 50 in 12 zones take 4 to 10 seconds, and
 100 in 16 zones, which is nearly twice what fits in a day, take about half a minute. Two kinds of
 zone have far more heatings to compare: those that both warm and cool very slowly (under 0.4 and
 0.05 °C a minute), and those whose warming and holding cost the same per degree, with rates given to
-two or three places. With 12 such zones, 50 activities take up to 30 seconds and 3 GB.
+two or three places. With 12 such zones, 50 activities can take over a minute and several GB. Nothing
+limits the memory: one such zone that's kept warm for 20 hours has taken 30 seconds and 5.5 GB.
