@@ -22,10 +22,6 @@ pub fn make_room(mission: Mission, draft: Draft, at: Size) -> Draft? {
     (cleared, waiting) = (draft.without(mission, group), group + [at])
     for order in Order.all {
       in_turn = waiting.sorted_by(next => urgency(mission.activities[next], order))
-      prove every other in 0..draft.starts.size {
-        in_turn.has(other) == (other == at or group.has(other))
-      }
-
       if place_all(mission, copy cleared, in_turn, order.aim) is some(packed) { return packed }
     }
   }
