@@ -286,3 +286,143 @@ test "an idle joint isn't overheated for the sake of one that moves" with scenar
       .ends_with("  arm can't be warmed into range")
   })
 }
+
+// A zone with one joint. Its heater is given as the watts to warm and to hold, and then the rates
+// of warming and cooling.
+fn zone_with(name: Str, joint: Str, heater: (Int, Int, F64, F64), min_c: Int = -40) -> Text {
+  """
+    \{"name": "{name}", "warm_w": {heater.0}, "hold_w": {heater.1},
+     "warming_c_per_min": {heater.2}, "cooling_c_per_min": {heater.3},
+     "joints": [\{"name": "{joint}", "min_c": {min_c}, "max_c": 50}]}
+    """
+}
+
+// Forty minutes from -50, without the power to warm two zones at once.
+fn tight_morning(battery_wh: Str, zones: [Text], activities: [Str], last_air_c: Int = -50) -> Text {
+  """
+    \{"power_limit_w": 100, "battery_wh": {battery_wh},
+     "forecast": [\{"time": "06:00", "air_c": -50}, \{"time": "06:40", "air_c": {last_air_c}}],
+     "zones": [{zones.join(", ")}], "activities": [{activities.join(", ")}]}
+    """
+}
+
+const thrifty_arm = zone_with("arm", "drill", (48, 6, 1.0, 1.0))
+const quick_mast = zone_with("mast", "pan", (60, 18, 2.0, 0.5))
+
+const drill_and_pan = `{"name": "Drill", "priority": 1, "minutes": 6, "motor_w": 48,`
+  + ` "joints": ["drill", "pan"], "earliest_start": "06:15", "latest_end": "06:21"}`
+
+test "the same activity runs whichever zone is listed first" with scenarios {
+  with_tool(() => {
+    early_brush = brush.replace("07:00", "06:15").replace("07:02", "06:17")
+    arm_first = tight_morning("21", [thrifty_arm, quick_mast], [drill_and_pan, early_brush])
+    arm_first_plan = """
+      TIMELINE
+        Start  End    Do    What    W    Wh  Temperature (°C)
+        06:00  06:10  warm  arm    48  8.00  from -50 to -40
+        06:10  06:21  hold  arm     6  1.10  at -40
+        06:10  06:15  warm  mast   60  5.00  from -50 to -40
+        06:15  06:21  hold  mast   18  1.80  at -40
+        06:15  06:21  MOVE  Drill  48  4.80  arm -40, mast -40
+
+      ENERGY BUDGET
+        Heating arm    9.10  Wh
+        Heating mast   6.80  Wh
+        Motors         4.80  Wh
+        Total         20.70  Wh
+        Battery left   0.30  Wh of 21.00
+        Peak power       72  W of 100
+
+      DROPPED
+        Activity  Priority  Why
+        Brush            2  its joints are busy with Drill
+
+      """
+
+    expect run_command("-", input: arm_first) == CommandResult { stdout: arm_first_plan }
+
+    mast_first = tight_morning("21", [quick_mast, thrifty_arm], [drill_and_pan, early_brush])
+    mast_first_plan = """
+      TIMELINE
+        Start  End    Do    What    W    Wh  Temperature (°C)
+        06:00  06:10  warm  arm    48  8.00  from -50 to -40
+        06:10  06:15  warm  mast   60  5.00  from -50 to -40
+        06:10  06:21  hold  arm     6  1.10  at -40
+        06:15  06:21  hold  mast   18  1.80  at -40
+        06:15  06:21  MOVE  Drill  48  4.80  mast -40, arm -40
+
+      ENERGY BUDGET
+        Heating mast   6.80  Wh
+        Heating arm    9.10  Wh
+        Motors         4.80  Wh
+        Total         20.70  Wh
+        Battery left   0.30  Wh of 21.00
+        Peak power       72  W of 100
+
+      DROPPED
+        Activity  Priority  Why
+        Brush            2  its joints are busy with Drill
+
+      """
+
+    expect run_command("-", input: mast_first) == CommandResult { stdout: mast_first_plan }
+  })
+}
+
+test "the zone that's listed first may be the one that warms early and waits" with scenarios {
+  with_tool(() => {
+    mast = zone_with("mast", "pan", (72, 12, 1.0, 1.0))
+    arm = zone_with("arm", "drill", (48, 18, 2.0, 1.0))
+    long_drill = `{"name": "Drill", "priority": 1, "minutes": 12, "motor_w": 48,`
+      + ` "joints": ["drill", "pan"], "earliest_start": "06:17", "latest_end": "06:29"}`
+    mission = tight_morning("32.6", [mast, arm], [long_drill])
+    plan = """
+      TIMELINE
+        Start  End    Do    What    W     Wh  Temperature (°C)
+        06:02  06:12  warm  mast   72  12.00  from -50 to -40
+        06:12  06:29  hold  mast   12   3.40  at -40
+        06:12  06:17  warm  arm    48   4.00  from -50 to -40
+        06:17  06:29  hold  arm    18   3.60  at -40
+        06:17  06:29  MOVE  Drill  48   9.60  mast -40, arm -40
+
+      ENERGY BUDGET
+        Heating mast  15.40  Wh
+        Heating arm    7.60  Wh
+        Motors         9.60  Wh
+        Total         32.60  Wh
+        Battery left   0.00  Wh of 32.60
+        Peak power       78  W of 100
+
+      DROPPED
+        None.
+
+      """
+
+    expect run_command("-", input: mission) == CommandResult { stdout: plan }
+  })
+}
+
+test "a shortfall is that of the cheaper order of warm-ups" with scenarios {
+  with_tool(() => {
+    mission = tight_morning("20", [thrifty_arm, quick_mast], [drill_and_pan])
+    plan = """
+      TIMELINE
+        Nothing runs.
+
+      ENERGY BUDGET
+        Heating arm    0.00  Wh
+        Heating mast   0.00  Wh
+        Motors         0.00  Wh
+        Total          0.00  Wh
+        Battery left  20.00  Wh of 20.00
+        Peak power        0  W of 100
+
+      DROPPED
+        Activity  Priority  Why
+        Drill            1  the battery is 0.70 Wh short
+
+      """
+
+    expect run_command("-", input: mission) == CommandResult { stdout: plan }
+  })
+}
