@@ -7,7 +7,7 @@ import ./model {
 import ./rivalry { finds_rivalry }
 import ./samples { arm, cold_day, day_peaking_at, elbow, mast, movement, pan, wrist }
 import ./thermal { Zone }
-import ./units { Celsius, Minute, Power, Temperature, WattMinutes, Watts }
+import ./units { Celsius, Minute, Power, Temperature, WattMinutes, Watts, energy_of }
 
 fn starts(mission: Mission) -> List<Minute?> { make_plan(mission).schedule.starts }
 
@@ -117,6 +117,89 @@ test "the zone that's cheaper to keep warm is the one that warms early, wherever
   }
 
   expect starts(mission) == [100, none]
+}
+
+// The same mission, with its zones listed in this order.
+fn relisted(mission: Mission, order: [Int]) -> Mission {
+  Mission {
+    ..mission,
+    zones: order.map(zone => mission.zones[zone]),
+    joints: renumbered(mission.joints, order).sorted_by(joint => joint.zone),
+    activities: mission.activities.map(activity => {
+      Activity { ..activity, joints: renumbered(activity.joints, order) }
+    }),
+  }
+}
+
+fn renumbered(joints: [Joint], order: [Int]) -> List<Joint> {
+  joints.map(joint => Joint { ..joint, zone: order.find(joint.zone) else panic("it's listed") })
+}
+
+test "listing the zones in another order changes no start, no heating and no shortfall" {
+  set_time_limit(120s)
+  orders: List<List<Int>> = [[1, 0], [0, 2, 1], [1, 0, 2], [1, 2, 0], [2, 0, 1], [2, 1, 0]]
+  var changed = 0
+  for seed in 0..1200 {
+    order = orders[seed % orders.size]
+    mission = drawn_mission(seed, zone_count: order.size)
+    (plan, other) = (make_plan(mission), make_plan(relisted(mission, order)))
+    expected = Schedule { ..plan.schedule, heaters: order.map(zone => plan.schedule.heaters[zone]) }
+    if other.schedule != expected or shortfalls(other) != shortfalls(plan) { changed += 1 }
+  }
+
+  expect changed == 0
+}
+
+fn shortfalls(plan: Plan) -> List<Dropped> {
+  plan.dropped.filter(loss => loss.reason is :battery(_))
+}
+
+// The arm and the mast move at once, soon after there's been time to warm one and then the other.
+// Either may have the first name, and they may be in one activity or in two.
+fn turn_taking_mission(seed: Int) -> Mission {
+  var rng = random.new(u64(seed)), names: List<Text> = ["arm", "mast"]
+  rng.shuffle(edit names)
+  zones = names.map(name => Zone {
+    ..arm,
+    name,
+    start_temperature: -52,
+    warming_rate: Celsius(1 + rng.below(3)),
+    cooling_rate: Celsius(0.5) * (1 + rng.below(2)),
+    warm_power: Power(54 + 6 * rng.below(4)),
+    hold_power: Power(6 + 6 * rng.below(4)),
+  })
+
+  start = zones.sum(zone => minutes_to_warm(zone)) + rng.below(3)
+  groups: List<List<Joint>> = if seed % 2 == 0 { [[elbow, pan]] } else { [[elbow], [pan]] }
+  activities = groups.map(joints => movement(joints[0].name, 1, joints, start, start + 10))
+  Mission {
+    ..cold_day(activities),
+    air: List.filled(41, Temperature(-52)),
+    zones,
+    power_limit: 100,
+  }
+}
+
+fn minutes_to_warm(zone: Zone) -> Int { 12 / zone.warming_rate.to_int(:down) }
+
+// The first zone is held while the second warms, and then both are held for ten minutes.
+fn heat_taking_turns(first: Zone, second: Zone) -> WattMinutes {
+  energy_of(first.warm_power, minutes_to_warm(first))
+    + energy_of(first.hold_power + second.warm_power, minutes_to_warm(second))
+    + energy_of(first.hold_power + second.hold_power, 10)
+}
+
+test "a battery is enough if it pays for either zone to warm first and wait for the other" {
+  var missed = 0
+  for seed in 0..2000 {
+    mission = turn_taking_mission(seed)
+    [one, other] = mission.zones else panic("it has two")
+    heat = min(heat_taking_turns(one, other), heat_taking_turns(other, one))
+    battery = heat + mission.activities.sum(activity => activity.motor_energy())
+    if starts(Mission { ..mission, battery }).has(none) { missed += 1 }
+  }
+
+  expect missed == 0
 }
 
 test "no plan does harm, and each activity is either run or listed as dropped" {
