@@ -30,6 +30,8 @@
    shortfall that's printed is then the least possible. In any mission, it would be enough with the
    others where they're printed.
 9. Each activity is either on the timeline or listed once as dropped.
+10. Listing the zones in another order never changes what runs, when it runs, any zone's heating or
+    any shortfall. Where zones tie, their names settle it.
 
 ## Other rules
 - Two activities may run at once, if they share no joint and the power limit allows it.
@@ -49,3 +51,4 @@
 - Temperatures are from -273.15 to 1,000 °C, rates up to 1,000 °C a minute, powers up to 1 MW, and
   the battery up to 1 GWh.
 - Each line's energy is rounded by itself, so the lines may not add up to the total's last digit.
+- The report lists zones in the file's order.

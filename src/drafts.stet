@@ -191,7 +191,7 @@ pub fn Draft.economized(self, mission: Mission, pulses: Pulses = :any_number) ->
   loop {
     // One zone's new heating may free power that another can use.
     offers = mission.zone_positions().map(zone => draft.modes_open_to(mission, zone))
-    due = mission.zone_positions().filter(zone => {
+    due = mission.zones_by_name().filter(zone => {
       settled.get(zone) is not some(had)
         or any minute, mode in offers[zone] { Int(mode) > Int(had[minute]) }
     })
@@ -219,7 +219,7 @@ pub fn Draft.rebalanced(self, mission: Mission) -> Draft {
   claim result.starts == @starts
 
   var draft = @economized(mission)
-  for zone in mission.zone_positions() {
+  for zone in mission.zones_by_name() {
     other = draft.with_first_pick(mission, zone) else continue
     if other.energy < draft.energy { draft = other.economized(mission) }
   }
@@ -286,7 +286,7 @@ fn Draft.modes_open_to(self, mission: Mission, zone: Size) -> List<Mode> {
 
 // Replans each heater around the others, wherever that saves energy.
 fn Draft.trim(edit self, mission: Mission) {
-  for zone in mission.zone_positions() {
+  for zone in mission.zones_by_name() {
     previous = copy @heatings[zone]
     @replace_heating(mission, zone, Heating {})
     fresh = @plan_zone(mission, zone, @spare) catch _ { panic("it had a heating, so one is found") }
@@ -353,7 +353,7 @@ fn Draft.plan_zone(self, mission: Mission, zone: Size, spare: [Watts]) -> Heatin
 // zones.
 fn Draft.shed_heaters(edit self, mission: Mission, keeping: Size? = none) -> List<Int> {
   var shed = List<Int>()
-  for zone in mission.zone_positions() {
+  for zone in mission.zones_by_name() {
     is_in_overload = @heatings[zone].periods.any(period => @is_overloaded(period.start, period.end))
     if keeping != zone and is_in_overload {
       @replace_heating(mission, zone, Heating {})

@@ -42,9 +42,14 @@ pub fn Mission.zone_positions(self) -> List<Int> {
   List.filled_by(@zones.size, at => at)
 }
 
-// The zones that one activity's joints are in.
+// The order in which zones take their turns at the power. The file's order must never decide that.
+pub fn Mission.zones_by_name(self) -> List<Int> {
+  @zone_positions().sorted_by(zone => @zones[zone].name[..])
+}
+
+// The zones that one activity's joints are in, by name.
 pub fn Mission.zones_of(self, at: Size) -> List<Int> {
-  @zone_positions().filter(zone => @activities[at].uses_zone(zone))
+  @zones_by_name().filter(zone => @activities[at].uses_zone(zone))
 }
 
 // The activities' positions, most important first. Those that tie stay in the file's order.
