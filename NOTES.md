@@ -51,4 +51,6 @@
 - Temperatures are from -273.15 to 1,000 °C, rates up to 1,000 °C a minute, powers up to 1 MW, and
   the battery up to 1 GWh.
 - Each line's energy is rounded by itself, so the lines may not add up to the total's last digit.
+- Where two zones can't warm at once, each is tried as the one that warms first and waits. Beyond
+  that, sharing tight power is a best effort.
 - The report lists zones in the file's order.

@@ -213,8 +213,9 @@ pub fn Draft.economized(self, mission: Mission, pulses: Pulses = :any_number) ->
   }
 }
 
-// As `economized`, but each zone is also tried with first pick of the power, since it may cost less
-// for the others to make way. That's slower, so it's only for an appeal or a plan to be printed.
+// As `economized`, but each zone is also tried with first pick of the power, and with its turn
+// swapped, since it may cost less for the others to make way. That's slower, so it's only for an
+// appeal or a plan to be printed.
 pub fn Draft.rebalanced(self, mission: Mission) -> Draft {
   claim result.starts == @starts
 
@@ -224,7 +225,46 @@ pub fn Draft.rebalanced(self, mission: Mission) -> Draft {
     if other.energy < draft.energy { draft = other.economized(mission) }
   }
 
+  // A swap may suit one pair of zones and not another, so each is weighed by itself.
+  swapped = (@with_turns_swapped(mission) else return draft).economized(mission)
+  unswapped_energy = draft.energy
+  for zone in mission.zones_by_name() {
+    other = draft.with_heating_from(mission, swapped, zone)
+    if other.energy < draft.energy { draft = other }
+  }
+
+  if draft.energy < unswapped_energy { draft.economized(mission) } else { draft }
+}
+
+// This draft reheated, so that the zones which had their pick of the power now make way for those
+// which didn't. It's none if they all had it, or they can't make way.
+fn Draft.with_turns_swapped(self, mission: Mission) -> Draft? {
+  spare = spare_after_motors(mission, @starts)
+  had_its_pick = mission.zone_positions().map(zone => {
+    alone = @plan_zone(mission, zone, spare) catch _ { panic("it has a heating, so one is found") }
+    alone == @heatings[zone]
+  })
+
+  if not had_its_pick.has(false) { return none }
+
+  var draft = copy self
+  in_turn = mission.zones_by_name().reversed().sorted_by(zone => had_its_pick[zone])
+  for zone in in_turn { draft.replace_heating(mission, zone, Heating {}) }
+  draft.heat_in_turn(mission, in_turn) catch _ { return none }
   draft
+}
+
+// This draft with the heating that `other` has for one zone, and for each that's then in the way.
+fn Draft.with_heating_from(self, mission: Mission, other: Draft, zone: Size) -> Draft {
+  claim result.starts == @starts
+
+  var draft = copy self, next = zone
+  loop {
+    draft.replace_heating(mission, next, other.heatings[next])
+    next = mission.zones_by_name().first_where(rival => {
+      draft.heatings[rival] != other.heatings[rival] and draft.heats_in_overload(rival)
+    }) else return draft
+  }
 }
 
 // This draft with one zone heated as if no other needed power, and the others replanned around it.
@@ -354,14 +394,17 @@ fn Draft.plan_zone(self, mission: Mission, zone: Size, spare: [Watts]) -> Heatin
 fn Draft.shed_heaters(edit self, mission: Mission, keeping: Size? = none) -> List<Int> {
   var shed = List<Int>()
   for zone in mission.zones_by_name() {
-    is_in_overload = @heatings[zone].periods.any(period => @is_overloaded(period.start, period.end))
-    if keeping != zone and is_in_overload {
+    if keeping != zone and @heats_in_overload(zone) {
       @replace_heating(mission, zone, Heating {})
       shed.push(zone)
     }
   }
 
   shed
+}
+
+fn Draft.heats_in_overload(self, zone: Size) -> Bool {
+  @heatings[zone].periods.any(period => @is_overloaded(period.start, period.end))
 }
 
 fn Draft.is_overloaded(self, start: Minute, end: Minute) -> Bool {

@@ -78,3 +78,26 @@ test "a draft of a schedule leaves out the heat that nothing needs" {
   wasteful = Schedule { ..drafted(mission, [100, 100]).schedule(), starts: [100, none] }
   expect Draft.of(mission, wasteful) == drafted(mission, [100])
 }
+
+test "one pair of zones swaps turns, while a pair that's better off as it is doesn't" {
+  // It's cheapest for the slow zone to warm first, and to wait while the quick one does.
+  slow = Zone { ..arm, start_temperature: -50, warming_rate: 1, warm_power: 48, hold_power: 6 }
+  quick = Zone { ..slow, warming_rate: 2, cooling_rate: 0.5, warm_power: 60, hold_power: 18 }
+  var zones: List<Zone> = [slow, quick, quick, slow]
+  for at, edit zone in zones { zone.name = "zone {at}" }
+  joints = List.filled_by(4, zone => Joint { ..elbow, name: "joint {zone}", zone })
+  early = Activity { ..movement("Early", 1, joints[..2], 0, 60), minutes: 6, motor_power: 48 }
+  late = Activity { ..early, name: "Late", joints: joints[2..] }
+  mission = Mission {
+    ..limited_to(100, []),
+    air: List.filled(61, units.Temperature(-50)),
+    zones,
+    joints,
+    activities: [early, late],
+  }
+
+  both = drafted(mission, [15, 54])
+  apart = [0, 1].map(at => both.without(mission, [at]).rebalanced(mission).energy)
+  expect apart[1] == 1242
+  expect both.rebalanced(mission).energy == apart[0] + apart[1]
+}
