@@ -426,3 +426,32 @@ test "a shortfall is that of the cheaper order of warm-ups" with scenarios {
     expect run_command("-", input: mission) == CommandResult { stdout: plan }
   })
 }
+
+test "the shortfall that's printed is the least that was found" with scenarios {
+  with_tool(() => {
+    arm = zone_with("arm", "drill", (72, 18, 3.0, 0.5), min_c: -45)
+    mast = zone_with("mast", "pan", (48, 30, 1.0, 0.5))
+    short_drill = `{"name": "Drill", "priority": 1, "minutes": 3, "motor_w": 12,`
+      + ` "joints": ["drill", "pan"], "earliest_start": "06:08", "latest_end": "06:19"}`
+    mission = tight_morning("12", [arm, mast], [short_drill])
+    plan = """
+      TIMELINE
+        Nothing runs.
+
+      ENERGY BUDGET
+        Heating arm    0.00  Wh
+        Heating mast   0.00  Wh
+        Motors         0.00  Wh
+        Total          0.00  Wh
+        Battery left  12.00  Wh of 12.00
+        Peak power        0  W of 100
+
+      DROPPED
+        Activity  Priority  Why
+        Drill            1  the battery is 0.90 Wh short
+
+      """
+
+    expect run_command("-", input: mission) == CommandResult { stdout: plan }
+  })
+}
