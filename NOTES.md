@@ -27,8 +27,8 @@
    as printed and the power that motors and other heaters leave it.
 8. Where heaters don't compete for power, an activity is dropped for the battery only if no start
    and no heating would pay for it, with lower priorities gone and the others staying put. The
-   shortfall that's printed is then the least possible. In any mission, it would be enough with the
-   others where they're printed.
+   shortfall that's printed is then the least possible. In any mission, it's the least that the
+   planner found, and it would be enough with the others where they're printed.
 9. Each activity is either on the timeline or listed once as dropped.
 10. Listing the zones in another order never changes what runs, when it runs, any zone's heating or
     any shortfall. Where zones tie, their names settle it.

@@ -112,6 +112,11 @@ fn hear(mission: Mission, draft: Draft, at: Size) -> Draft fails Reason {
   claim if succeeds { makes_way(mission, draft.starts, result.starts, at) }
   claim if fails reason { is_justified(mission, draft.starts, at, reason) }
 
+  // Even where heaters compete, no schedule that it tried falls short by less than it says.
+  claim if fails :battery(shortfall) {
+    every replayed_shortfall(_, _) returned found { found is some(other) and shortfall <= other }
+  }
+
   cleared = draft.without(mission, mission.outranked_by(at))
   prove every other: Schedule {
     if gives_slot(mission, draft.starts, at, other) {
