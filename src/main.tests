@@ -455,3 +455,32 @@ test "the shortfall that's printed is the least that was found" with scenarios {
     expect run_command("-", input: mission) == CommandResult { stdout: plan }
   })
 }
+
+test "a shortfall is the least possible beside a zone that no activity uses" with scenarios {
+  with_tool(() => {
+    arm = zone_with("arm", "drill", (72, 30, 2.0, 1.0), min_c: -45)
+    mast = zone_with("mast", "pan", (72, 6, 2.0, 1.0), min_c: -45)
+    drill_alone = `{"name": "Drill", "priority": 1, "minutes": 6, "motor_w": 48,`
+      + ` "joints": ["drill"], "earliest_start": "06:05", "latest_end": "06:19"}`
+    mission = tight_morning("9", [arm, mast], [drill_alone], last_air_c: -42)
+    plan = """
+      TIMELINE
+        Nothing runs.
+
+      ENERGY BUDGET
+        Heating arm   0.00  Wh
+        Heating mast  0.00  Wh
+        Motors        0.00  Wh
+        Total         0.00  Wh
+        Battery left  9.00  Wh of 9.00
+        Peak power       0  W of 100
+
+      DROPPED
+        Activity  Priority  Why
+        Drill            1  the battery is 0.70 Wh short
+
+      """
+
+    expect run_command("-", input: mission) == CommandResult { stdout: plan }
+  })
+}
