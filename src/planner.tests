@@ -468,6 +468,28 @@ test "no start and no heating would pay for a dropped activity, and its shortfal
   expect short > 1000
 }
 
+test "a zone that no activity uses changes no plan, and excuses no drop" {
+  var excused = 0
+  for seed in 0..600 {
+    mission = drawn_mission(seed, zone_count: 1 + seed % 3)
+    larger = Mission {
+      ..mission,
+      zones: mission.zones + [mast],
+      joints: mission.joints + [Joint { ..pan, zone: mission.zones.size }],
+    }
+
+    (plan, other) = (make_plan(mission), make_plan(larger))
+    expect other.schedule == Schedule { ..plan.schedule, heaters: plan.schedule.heaters + [[]] }
+    expect other.dropped == plan.dropped
+    excused += plan.dropped.count(loss => {
+      finds_rivalry(larger, plan.schedule.starts, loss.activity)
+        != finds_rivalry(mission, plan.schedule.starts, loss.activity)
+    })
+  }
+
+  expect excused == 0
+}
+
 test "a lone activity starts where its cheapest heating costs least" {
   var heated = 0
   for seed in 0..1000 {

@@ -9,6 +9,17 @@ import ./units { Minute }
 pub spec fn may_compete(mission: Mission, starts: [Minute?], dropped: Size) -> Bool {
   require starts.size == mission.activities.size and dropped < starts.size
 
+  // It takes two zones that activities use to excuse a drop or a shortfall.
+  claim if result {
+    any first in 0..mission.zones.size {
+      any second in 0..mission.zones.size {
+        first != second
+          and (any activity in mission.activities { activity.uses_zone(first) })
+          and any activity in mission.activities { activity.uses_zone(second) }
+      }
+    }
+  }
+
   rivals = range_list(0, mission.zones.size).filter(zone => may_need_heat(mission, zone))
   wanted = rivals.sum(zone => mission.zones[zone].warm_power.units)
     + mission.activities[dropped].motor_power.units
