@@ -32,6 +32,8 @@
 9. Each activity is either on the timeline or listed once as dropped.
 10. Listing the zones in another order never changes what runs, when it runs, any zone's heating or
     any shortfall. Where zones tie, their names settle it.
+11. A zone that no activity uses is no rival for power, so it never excuses a drop or an overstated
+    shortfall.
 
 ## Other rules
 - Two activities may run at once, if they share no joint and the power limit allows it.

@@ -28,11 +28,13 @@ pub spec fn may_compete(mission: Mission, starts: [Minute?], dropped: Size) -> B
   }
 }
 
-// The zone starts the day too cold for one of its joints, or the air gets that cold.
+// An activity uses the zone, and it starts the day too cold for one of its joints, or the air gets
+// that cold.
 fn may_need_heat(mission: Mission, zone: Size) -> Bool {
   require zone < mission.zones.size
 
-  mission.joints.any(joint => {
+  is_used = mission.activities.any(activity => activity.uses_zone(zone))
+  is_used and mission.joints.any(joint => {
     joint.zone == zone
       and (mission.zones[zone].start_temperature < joint.min
         or mission.air.any(air => air < joint.min))
