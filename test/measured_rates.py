@@ -1,0 +1,14 @@
+#!/usr/bin/env python3
+"""Checks the memory taken by the missions in missions/, which have very many heatings to compare.
+
+Other scripts run beside this one, so it's slow/drawn_rates.py that checks their times.
+"""
+import re
+import sys
+
+sys.dont_write_bytecode = True
+from measuring import plan_within_limits, saved_mission
+
+plans = {name: plan_within_limits(name, saved_mission(name))
+         for name in ("long.json", "slow.json", "even.json")}
+assert re.search(r"Total +518\.19 ", plans["long.json"])

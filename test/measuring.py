@@ -1,0 +1,29 @@
+"""Runs the built program, $PROGRAM, and holds it to its limits of time and memory."""
+import json
+import os
+import subprocess
+import time
+from pathlib import Path
+
+MAX_BYTES = 2_000_000_000
+
+
+def saved_mission(name):
+    return json.loads((Path(__file__).parent / "missions" / name).read_text())
+
+
+def plan_within_limits(name, mission, max_seconds=None):
+    """Returns the printed plan."""
+    began = time.monotonic()
+    with subprocess.Popen([os.environ["PROGRAM"], "-"], stdin=subprocess.PIPE,
+                          stdout=subprocess.PIPE) as planner:
+        planner.stdin.write(json.dumps(mission).encode())
+        planner.stdin.close()
+        printed = planner.stdout.read().decode()
+        _, status, usage = os.wait4(planner.pid, 0)
+    seconds, peak_bytes = time.monotonic() - began, usage.ru_maxrss * 1024
+    print(f"{name}: {seconds:.1f} s, {peak_bytes / 1e9:.2f} GB", flush=True)
+    assert status == 0, f"{name} wasn't planned"
+    assert peak_bytes < MAX_BYTES, f"{name} took too much memory"
+    assert max_seconds is None or seconds < max_seconds, f"{name} took too long"
+    return printed
