@@ -1,7 +1,7 @@
 // Chooses among the heatings of a zone that all take the least energy. A route follows the warmest
 // temperatures that its modes allow, and is given up once it can't finish for that energy.
 import ./costs { Job }
-import ./fronts { Point, least_energy }
+import ./fronts { Point }
 import ./thermal { Mode }
 import ./units { Minute, Temperature, WattMinutes, energy_of }
 
@@ -15,41 +15,39 @@ pub fn choose_modes(
   least: WattMinutes,
   pulses: Pulses,
 ) -> List<Mode> {
-  var routes: List<List<Route>> = [[Route { now: job.zone.start_temperature, left: least }]]
+  var routes: List<Route> = [Route { now: job.zone.start_temperature, left: least }]
+  var switches: List<Switch> = [Switch { minute: 0, mode: :off, previous: 0 }]
   for minute in 0..job.corridor.last_minute() {
-    var longer = List<Route>()
-    for previous, route in routes[minute] {
-      for mode in Mode.all {
-        next = Route { ..route.followed_by(job, minute, mode), previous }
-        can_finish = least_energy(costs[minute + 1], next.now) == next.left
-        if job.allows(minute, mode) and can_finish { longer.push(next) }
-      }
+    routes = extended(routes, job, minute, costs[minute + 1], pulses)
+    for edit route in routes {
+      if route.mode == switches[route.last_switch].mode { continue }
+      switches.push(Switch { minute, mode: route.mode, previous: route.last_switch })
+      route.last_switch = switches.size - 1
     }
-
-    routes.push(match pulses {
-      :any_number => copy longer[..1]
-      :fewest => unbeaten(longer)
-    })
   }
 
-  var modes = List<Mode>()
-  var at = routes[routes.size - 1].find_min_by(route => route.fuss) else panic("one route finishes")
-  for choices in reverse routes[1..] {
-    modes.push(choices[at].mode)
-    at = choices[at].previous
+  best = routes.min_by(route => route.fuss) else panic("one route finishes")
+  var modes = List.filled(job.corridor.last_minute(), Mode.off), at = best.last_switch
+  for minute in reverse 0..modes.size {
+    if minute < switches[at].minute { at = switches[at].previous }
+    modes[minute] = switches[at].mode
   }
 
-  modes.reversed()
+  modes
 }
 
-// The end of a route. `previous` is the position of the one that it extends.
+// The end of a route. There can be tens of thousands in each minute, so all that's kept of their
+// past is where they switched modes.
 type Route {
   now: Temperature,
   left: WattMinutes,
   mode: Mode = :off,
   fuss: Fuss = Fuss {},
-  previous: Size = 0,
+  last_switch: Size = 0,
 }
+
+// `previous` is the position of the switch before it on the same route.
+type Switch { minute: Minute, mode: Mode, previous: Size }
 
 // Less is better, and the first field matters most. `earliness` grows with how soon and how
 // strongly the heater runs.
@@ -67,20 +65,51 @@ fn Route.followed_by(self, job: Job, minute: Minute, mode: Mode) -> Route {
       holds: @fuss.holds + Int(mode is :hold and @mode is not :hold),
       earliness: @fuss.earliness + Int(mode) * (job.corridor.last_minute() - minute),
     },
+    last_switch: @last_switch,
   }
 }
 
-// Of the routes in one mode with the same energy left, keeps each that's warmer than all of those
-// with less fuss.
-fn unbeaten(take routes: List<Route>) -> List<Route> {
-  routes.sort_by(route => (route.left, Int(route.mode), route.fuss, -route.now))
-  var kept = List<Route>()
-  for route in routes {
-    is_beaten = kept.last() is some(last)
-      and (last.left, last.mode) == (route.left, route.mode)
-      and last.now >= route.now
-    if not is_beaten { kept.push(route) }
+// The routes a minute later, when the costs to finish are `costs`. They're kept in order of the
+// energy that they have left.
+fn extended(
+  routes: [Route],
+  job: Job,
+  minute: Minute,
+  costs: [Point],
+  pulses: Pulses,
+) -> List<Route> {
+  groups = routes.chunks_by(route => route.left)
+  var longer = List<Route>(), rivals = List<Route>()
+  for mode in Mode.all {
+    if not job.allows(minute, mode) { continue }
+
+    // The points from here on are those that the group can pay for.
+    var affordable = costs.size
+    for group in groups {
+      left = group[0].left - energy_of(job.zone.power_in(mode), 1)
+      while affordable > 0 and costs[affordable - 1].energy <= left { affordable -= 1 }
+      needed = costs.get(affordable)?.level else continue
+      rivals.clear()
+      for route in group {
+        next = route.followed_by(job, minute, mode)
+        if next.now >= needed { rivals.push(next) }
+      }
+
+      add_unbeaten(edit longer, edit rivals)
+    }
+
+    if pulses is :any_number and not longer.is_empty() { break }
   }
 
-  kept
+  longer.sort_by(route => route.left)
+  longer
+}
+
+// Of routes in one mode with the same energy left, keeps each that's warmer than all of those with
+// less fuss.
+fn add_unbeaten(edit kept: List<Route>, edit rivals: [Route]) {
+  rivals.sort_by(route => (route.fuss, -route.now))
+  for at, route in rivals {
+    if at == 0 or route.now > kept[kept.size - 1].now { kept.push(route) }
+  }
 }
