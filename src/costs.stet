@@ -2,15 +2,17 @@
 // colder one can, since its thermostat keeps it under the ceiling. So each minute only needs a
 // front, which has the best temperature for each amount of energy.
 import ./corridors { Corridor, Course, Demand }
-import ./fronts { Point, covers, is_front, is_rising, merged }
+import ./fronts { Point, cost_at, covers, is_front, is_rising, merged }
+import ./layers { Layers }
 import ./thermal { Mode, Zone }
 import ./units { Minute, Temperature, Watts, energy_of }
+import ./untried { is_near_edge, keeps_untried, skips_no_gain, tries_untried, untried_are_enough }
 
 // One zone, the power that's left for its heater in each minute, and what's asked of it.
 pub data Job { zone: read Zone, air: [Temperature], spare: [Watts], corridor: Corridor }
 
 pub fn Job.of(zone: Zone, air: [Temperature], spare: [Watts], demands: [Demand]) -> Job {
-  claim if succeeds { identical(result.zone, zone) }
+  claim if succeeds { identical(result.zone, zone) and result.air == air }
   claim every course: Course {
     if course.is_possible(zone, air, spare) and course.meets(demands) {
       succeeds and result.is_done_by(course)
@@ -26,29 +28,55 @@ pub spec fn Job.is_done_by(self, course: Course) -> Bool {
   course.is_possible(@zone, @air, @spare) and course.is_inside(@corridor)
 }
 
-// Whether these costs to finish are no higher than what a course spends from one minute on.
-pub spec fn Job.undercuts(self, course: Course, minute: Size, costs: [Point]) -> Bool {
-  minute < course.temperatures.size
-    and covers(costs, course.temperatures[minute], course.milliwatt_minutes(@zone, minute))
+// The energy that's still to be spent as some minute begins, by the temperature that it takes.
+//
+// Heat does the same good a minute sooner or later, unless the zone is close to the air or to its
+// floor. So for most points, heating in the minute before can't beat what the front already has.
+// `untried` has the few for which it might, and only those take any work.
+pub type Costs { pub readonly front: Layers, pub readonly untried: List<Point> }
+  claim is_rising(@untried)
+
+pub fn Costs.of(front: [Point]) -> Costs {
+  proved require is_front(front)
+  claim every zone: Zone {
+    every air: Temperature { skips_no_gain(result, zone, air) }
+  }
+
+  claim every now: Temperature { result.front.cost_at(now) == cost_at(front, now) }
+
+  Costs { front: Layers.of(front), untried: front }
 }
 
-// For each minute, the energy that's still to be spent, by the temperature that it takes.
-pub fn Job.costs_to_finish(self) -> List<List<Point>> {
+// Whether these costs skip no gain, and are no higher than what a course spends from one minute on.
+pub spec fn Costs.undercut(
+  self,
+  zone: Zone,
+  air: [Temperature],
+  course: Course,
+  minute: Size,
+) -> Bool {
+  minute < course.temperatures.size
+    and minute < air.size
+    and skips_no_gain(self, zone, air[minute])
+    and @front.cost_at(course.temperatures[minute]) <= course.milliwatt_minutes(zone, minute)
+}
+
+// The costs to finish from each minute.
+pub fn Job.costs_to_finish(self) -> List<Costs> {
   claim result.size >= 1
-  claim every costs in result { is_rising(costs) }
   claim every course: Course {
     if @is_done_by(course) {
-      every minute, costs in result { @undercuts(course, minute, costs) }
+      every minute, costs in result { costs.undercut(@zone, @air, course, minute) }
     }
   }
 
   last = @corridor.last_minute()
-  var costs = List.filled(last + 1, List<Point>())
-  costs[last] = [Point { level: @corridor.floors[last], energy: 0 }]
+  finished = Costs.of([Point { level: @corridor.floors[last], energy: 0 }])
+  var costs = List.filled(last + 1, finished)
   for minute in reverse 0..last {
     invariant every course: Course {
       if @is_done_by(course) {
-        every later in minute..last + 1 { @undercuts(course, later, costs[later]) }
+        every later in minute..last + 1 { costs[later].undercut(@zone, @air, course, later) }
       }
     }
 
@@ -58,28 +86,82 @@ pub fn Job.costs_to_finish(self) -> List<List<Point>> {
   costs
 }
 
+// This many minutes share one list of points. It only affects the speed and the memory.
+const sharing_minutes = 32
+
 // The costs to finish as a minute begins, from those as it ends.
-pub fn Job.step_back(self, minute: Minute, later: [Point]) -> List<Point> {
-  require minute < @corridor.last_minute()
-  claim if is_rising(later) { is_front(result) }
+pub fn Job.step_back(self, minute: Minute, later: Costs) -> Costs {
+  require @has_minute(minute)
   claim every course: Course {
-    if @is_done_by(course) and @undercuts(course, minute + 1, later) {
-      @undercuts(course, minute, result)
+    if @is_done_by(course) and later.undercut(@zone, @air, course, minute + 1) {
+      result.undercut(@zone, @air, course, minute)
     }
   }
 
-  heated = merged(@step_back_in(:hold, minute, later), @step_back_in(:warm, minute, later))
-  merged(@step_back_in(:off, minute, later), heated)
+  (floor, ceiling) = (@corridor.floors[minute], @corridor.ceilings[minute])
+  var front = later.front.before_drifting(@zone, @air[minute + 1], floor, ceiling)
+  heated =
+    merged(@step_back_in(:hold, minute, later.untried), @step_back_in(:warm, minute, later.untried))
+  var untried = front.improve(heated)
+  if not @allows(minute, :warm) {
+    untried = merged(untried, @step_back_in(:off, minute, later.untried))
+  }
+
+  if minute % sharing_minutes == 0 { front = Layers.of(front.points()) }
+  costs = Costs { untried: merged(untried, @near_edges(minute, front)), front }
+  prove if floor <= ceiling { tries_untried(self, minute, later, costs) }
+  prove if floor <= ceiling { keeps_untried(self, minute, later, costs) }
+  prove every course: Course {
+    if @is_done_by(course) and later.undercut(@zone, @air, course, minute + 1) {
+      costs.undercut(@zone, @air, course, minute)
+    }
+  } by {
+    untried_are_enough(self, minute, later, costs, course)
+  }
+
+  costs
+}
+
+fn Job.near_edges(self, minute: Minute, front: Layers) -> List<Point> {
+  require @has_minute(minute)
+  claim is_rising(result)
+  claim every now: Temperature {
+    if now >= @corridor.floors[minute] and is_near_edge(self, minute, now) {
+      cost_at(result, now) <= front.cost_at(now)
+    }
+  }
+
+  (floor, cooling) = (@corridor.floors[minute], @zone.cooling_rate)
+  merged(
+    front.between(floor, floor + @zone.warming_rate + cooling),
+    front.between(min(@air[minute], @zone.max_setpoint - cooling), @air[minute + 1] + cooling),
+  )
+}
+
+pub fn Job.has_minute(self, minute: Minute) -> Bool {
+  minute < @corridor.last_minute() and minute + 1 < @air.size and minute < @spare.size
+}
+
+// The corridor allows this temperature as a minute begins, and there's power for this mode.
+pub spec fn Job.can_use(self, minute: Minute, now: Temperature, mode: Mode) -> Bool {
+  require @has_minute(minute)
+
+  @corridor.floors[minute] <= now <= @corridor.ceilings[minute] and @allows(minute, mode)
+}
+
+// Where a minute in `mode` leaves the zone, at its highest setpoint.
+pub spec fn Job.after(self, minute: Minute, now: Temperature, mode: Mode) -> Temperature {
+  require @has_minute(minute)
+
+  @zone.step(now, @air[minute + 1], mode.at(@zone.max_setpoint))
 }
 
 fn Job.step_back_in(self, mode: Mode, minute: Minute, later: [Point]) -> List<Point> {
-  require minute < @corridor.last_minute() and minute + 1 < @air.size
+  require @has_minute(minute)
   claim if is_rising(later) { is_rising(result) }
-  claim every course: Course {
-    if @is_done_by(course)
-        and @undercuts(course, minute + 1, later)
-        and course.settings[minute].mode() == mode {
-      @undercuts(course, minute, result)
+  claim every now: Temperature {
+    if @can_use(minute, now, mode) {
+      cost_at(result, now) <= cost_at(later, @after(minute, now, mode)) + @zone.power_in(mode).units
     }
   }
 
@@ -89,11 +171,11 @@ fn Job.step_back_in(self, mode: Mode, minute: Minute, later: [Point]) -> List<Po
   points.reserve(later.size)
   price = energy_of(@zone.power_in(mode), 1)
   for at, point in later {
-    invariant every course: Course {
-      if @is_done_by(course)
-          and @undercuts(course, minute + 1, later[..at])
-          and course.settings[minute].mode() == mode {
-        @undercuts(course, minute, points)
+    invariant every now: Temperature {
+      every done in later[..at] {
+        if @can_use(minute, now, mode) and done.level <= @after(minute, now, mode) {
+          covers(points, now, done.energy.units + price.units)
+        }
       }
     }
 
@@ -116,17 +198,21 @@ fn Job.step_back_in(self, mode: Mode, minute: Minute, later: [Point]) -> List<Po
 }
 
 // The same costs to finish, for the temperatures that this corridor allows as a minute begins.
-pub fn Job.inside_corridor(self, minute: Minute, costs: [Point]) -> List<Point> {
-  claim if is_rising(costs) { is_front(result) }
+pub fn Job.inside_corridor(self, minute: Minute, costs: Costs) -> Costs {
   claim every course: Course {
-    if @is_done_by(course) and @undercuts(course, minute, costs) {
-      @undercuts(course, minute, result)
+    if @is_done_by(course) and costs.undercut(@zone, @air, course, minute) {
+      result.undercut(@zone, @air, course, minute)
     }
   }
 
   (floor, ceiling) = (@corridor.floors[minute], @corridor.ceilings[minute])
-  allowed = costs.filter(point => point.level <= ceiling)
-  merged(allowed.map(point => Point { ..point, level: max(point.level, floor) }), [])
+  allowed = costs.front.between(floor, ceiling)
+  floored = allowed.map(point => Point { ..point, level: max(point.level, floor) })
+  prove every now: Temperature {
+    if now >= floor { cost_at(floored, now) <= cost_at(allowed, now) }
+  }
+
+  Costs.of(floored)
 }
 
 // Whether these costs so far are no higher than what a course has spent as one minute begins.

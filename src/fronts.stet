@@ -9,6 +9,21 @@ pub spec fn covers(points: [Point], level: Celsius, energy: Int) -> Bool {
   any point in points { point.level <= level and point.energy.units <= energy }
 }
 
+// The fewest milliwatt-minutes of the points at `level` or below. If there are none, it's as high
+// as any energy can be.
+pub spec fn cost_at(points: [Point], level: Celsius) -> Int {
+  opaque
+
+  claim result <= Int.max_value()
+  claim every point in points { point.level > level or result <= point.energy.units }
+  claim result == Int.max_value()
+    or any point in points { point.level <= level and point.energy.units == result }
+
+  last = points.last() else return Int.max_value()
+  others = cost_at(points[..points.size - 1], level)
+  if last.level <= level { min(last.energy.units, others) } else { others }
+}
+
 // The levels never fall.
 pub spec fn is_rising(points: [Point]) -> Bool {
   every later in 0..points.size {
@@ -34,11 +49,16 @@ pub fn merged(ours: [Point], theirs: [Point]) -> List<Point> {
     }
   }
 
+  claim every level: Celsius {
+    cost_at(result, level) == min(cost_at(ours, level), cost_at(theirs, level))
+  }
+
   var front = List<Point>(), our_next = 0, their_next = 0
   front.reserve(ours.size + theirs.size)
   while our_next < ours.size or their_next < theirs.size {
     invariant every at in 0..our_next { covers(front, ours[at].level, ours[at].energy.units) }
     invariant every at in 0..their_next { covers(front, theirs[at].level, theirs[at].energy.units) }
+    invariant every point in front { ours.has(point) or theirs.has(point) }
     invariant if is_rising(ours) and is_rising(theirs) {
       is_front(front) and every kept in front {
         (our_next == ours.size or kept.level <= ours[our_next].level)
@@ -62,6 +82,7 @@ pub fn merged(ours: [Point], theirs: [Point]) -> List<Point> {
 
 fn offer(edit front: List<Point>, point: Point) {
   claim covers(front, point.level, point.energy.units)
+  claim every kept in front { kept == point or (old front).has(kept) }
   claim every level: Celsius {
     every energy: Int {
       if covers(old front, level, energy) { covers(front, level, energy) }
@@ -85,6 +106,62 @@ fn offer(edit front: List<Point>, point: Point) {
 
 fn Point.is_as_good_as(self, other: Point) -> Bool {
   @level <= other.level and @energy <= other.energy
+}
+
+pub fn lifted(points: [Point], lift: Celsius) -> List<Point> {
+  claim if is_front(points) { is_front(result) }
+  claim every level: Celsius {
+    every raised: Celsius {
+      if raised == level + lift { cost_at(result, raised) == cost_at(points, level) }
+    }
+  }
+
+  points.map(point => Point { ..point, level: point.level + lift })
+}
+
+// The points that give a front's least energy at some level from `low` to `high`.
+pub fn between(front: [Point], low: Celsius, high: Celsius) -> [Point] {
+  proved require is_front(front)
+  claim is_front(result)
+  claim every level: Celsius {
+    if low <= level { cost_at(result, level) == cost_at(front, min(level, high)) }
+  }
+
+  to = front.partition_point(point => point.level <= high)
+  from = max(front[..to].partition_point(point => point.level <= low) - 1, 0)
+  front[from..to]
+}
+
+// A long front is searched this many points at a time. It only affects the speed.
+const leap = 64
+
+// Those of the offers that no point of a front is as good as, once it's raised by `lift`.
+pub fn gains_over(front: [Point], lift: Celsius, offers: [Point]) -> List<Point> {
+  proved require is_rising(offers)
+  claim is_rising(result)
+  claim every point in offers { result.has(point) or is_matched(point, front, lift) }
+
+  var gains = List<Point>(), next = 0
+  for at, point in offers {
+    invariant next == 0
+      or (at > 0 and next <= front.size and front[next - 1].level + lift <= offers[at - 1].level)
+    invariant is_rising(gains)
+      and every gain in gains { at > 0 and gain.level <= offers[at - 1].level }
+    invariant every done in offers[..at] { gains.has(done) or is_matched(done, front, lift) }
+
+    level = point.level - lift
+    while next + leap < front.size and front[next + leap].level <= level { next += leap }
+    while next < front.size and front[next].level <= level { next += 1 }
+    if next == 0 or front[next - 1].energy > point.energy { gains.push(point) }
+  }
+
+  gains
+}
+
+pub spec fn is_matched(point: Point, front: [Point], lift: Celsius) -> Bool {
+  any rival in front {
+    rival.level + lift <= point.level and rival.energy <= point.energy
+  }
 }
 
 // The least energy of a front's points that are at `level` or below.

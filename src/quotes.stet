@@ -2,7 +2,7 @@
 // day before and after the movement is worked out once, so each start only costs its own minutes.
 import parallel
 import ./corridors { Course, Demand }
-import ./costs { Job, undercuts_so_far }
+import ./costs { Costs, Job, undercuts_so_far }
 import ./fronts { Point, covers, is_front, is_rising, least_energy }
 import ./thermal { Zone }
 import ./units { Minute, Power, Temperature, WattMinutes, Watts, coldest, hottest }
@@ -12,7 +12,7 @@ pub type Quoter {
   pub readonly spare: List<Watts>,
   demands: List<Demand>,
   costs_so_far: List<List<Point>>,
-  costs_to_finish: List<List<Point>>,
+  costs_to_finish: List<Costs>,
 }
 
 // The course is one that the zone could take, and none of the costs that are kept is above its own.
@@ -20,11 +20,7 @@ pub spec fn Quoter.knows(self, air: [Temperature], course: Course) -> Bool {
   course.is_possible(@zone, air, @spare)
     and course.meets(@demands)
     and (every minute, costs in @costs_so_far { undercuts_so_far(@zone, course, minute, costs) })
-    and every minute, costs in @costs_to_finish {
-      is_rising(costs)
-        and minute < course.temperatures.size
-        and covers(costs, course.temperatures[minute], course.milliwatt_minutes(@zone, minute))
-    }
+    and every minute, costs in @costs_to_finish { costs.undercut(@zone, air, course, minute) }
 }
 
 pub fn Quoter.of(zone: Zone, air: [Temperature], spare: [Watts], demands: [Demand]) -> Quoter {
@@ -82,7 +78,7 @@ pub fn Quoter.quote(self, air: [Temperature], movement: Movement) -> WattMinutes
   for minute in reverse start..end {
     invariant every course: Course {
       if @knows(air, course) and job.is_done_by(course) {
-        is_front(costs) and job.undercuts(course, minute, costs)
+        costs.undercut(@zone, air, course, minute)
       }
     }
 
@@ -90,8 +86,9 @@ pub fn Quoter.quote(self, air: [Temperature], movement: Movement) -> WattMinutes
   }
 
   // The costs so far don't know the new ceilings, but a thermostat keeps under those for free.
+  front = costs.front.points()
   totals = @costs_so_far[start].filter_map(so_far => {
-    so_far.energy + try least_energy(costs, -so_far.level)
+    so_far.energy + try least_energy(front, -so_far.level)
   })
 
   totals.min() else panic("a corridor can be followed")

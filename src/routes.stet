@@ -1,6 +1,6 @@
 // Chooses among the heatings of a zone that all take the least energy. A route follows the warmest
 // temperatures that its modes allow, and is given up once it can't finish for that energy.
-import ./costs { Job }
+import ./costs { Costs, Job }
 import ./fronts { Point }
 import ./thermal { Mode }
 import ./units { Minute, Temperature, WattMinutes, energy_of }
@@ -9,16 +9,12 @@ import ./units { Minute, Temperature, WattMinutes, energy_of }
 pub type Pulses = any_number | fewest
 
 // A mode for each minute, which together take the `least` energy.
-pub fn choose_modes(
-  job: Job,
-  costs: [List<Point>],
-  least: WattMinutes,
-  pulses: Pulses,
-) -> List<Mode> {
+pub fn choose_modes(job: Job, costs: [Costs], least: WattMinutes, pulses: Pulses) -> List<Mode> {
   var routes: List<Route> = [Route { now: job.zone.start_temperature, left: least }]
   var switches: List<Switch> = [Switch { minute: 0, mode: :off, previous: 0 }]
   for minute in 0..job.corridor.last_minute() {
-    routes = extended(routes, job, minute, costs[minute + 1], pulses)
+    routes =
+      extended(routes, job, minute, within_reach(routes, job, minute, costs[minute + 1]), pulses)
     for edit route in routes {
       if route.mode == switches[route.last_switch].mode { continue }
       switches.push(Switch { minute, mode: route.mode, previous: route.last_switch })
@@ -67,6 +63,19 @@ fn Route.followed_by(self, job: Job, minute: Minute, mode: Mode) -> Route {
     },
     last_switch: @last_switch,
   }
+}
+
+// The costs to finish as a minute ends, for just the temperatures that these routes can get to.
+fn within_reach(routes: [Route], job: Job, minute: Minute, costs: Costs) -> List<Point> {
+  var lowest = routes[0].now, highest = routes[0].now
+  for route in routes {
+    (lowest, highest) = (min(lowest, route.now), max(highest, route.now))
+  }
+
+  costs.front.between(
+    job.warmest_after(minute, lowest, :off),
+    job.warmest_after(minute, highest, :warm),
+  )
 }
 
 // The routes a minute later, when the costs to finish are `costs`. They're kept in order of the

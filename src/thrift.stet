@@ -25,7 +25,7 @@ pub fn cheapest_heating(
 
   job = Job.of(zone, air, spare, demands)
   costs = job.costs_to_finish()
-  least = least_of(costs[0])
+  least = least_of(costs[0].front.points())
   heating = set_thermostat(job, choose_modes(job, costs, least, pulses))
   if heating.energy != least { panic("a heating costs what its modes do") }
   heating
@@ -44,7 +44,7 @@ pub fn least_heat(
     }
   }
 
-  least_of(Job.of(zone, air, spare, demands).costs_to_finish()[0])
+  least_of(Job.of(zone, air, spare, demands).costs_to_finish()[0].front.points())
 }
 
 fn least_of(costs: [Point]) -> WattMinutes {

@@ -5,7 +5,7 @@ import ./heating { Heating }
 import ./samples { arm }
 import ./schedules { Period, setting_at }
 import ./thermal { Setting, Zone }
-import ./units { Minute, Temperature, WattMinutes, Watts }
+import ./units { Celsius, Minute, Temperature, WattMinutes, Watts }
 
 pub const cold_air = List.filled(301, Temperature(-80))
 pub const plenty = List.filled(300, Watts(200))
@@ -47,6 +47,38 @@ pub fn World.drawn(seed: u64) -> World {
   for _ in 0..=rng.below(3) {
     (start, min) = (rng.below(world_minutes - 2), Temperature(rng.below(8)))
     world.demands.push(needs(start, start + 1 + rng.below(3), min, min + Temperature(rng.below(6))))
+  }
+
+  world
+}
+
+// Long enough for several lists of points to be shared, with air that sweeps through the fronts and
+// power that comes and goes. Warming and holding cost about the same per degree.
+pub fn World.drawn_long(seed: u64) -> World {
+  var rng = random.new(seed)
+  (warming, cooling) = (rng.below(10), rng.below(4))
+  zone = Zone {
+    ..arm,
+    start_temperature: Temperature(rng.below(60)),
+    warming_rate: Temperature(warming),
+    cooling_rate: Temperature(cooling),
+    warm_power: Watts(10 * (warming + cooling) + 2 + rng.below(5)),
+    hold_power: Watts(10 * cooling + rng.below(3)),
+    max_setpoint: Temperature(30 + rng.below(50)),
+  }
+
+  var world = World { zone, air: [Temperature(rng.below(40))], spare: [], demands: [] }
+  while world.spare.size < 100 {
+    (trend, spare) = (rng.below(9) - 4, [Watts(0), zone.hold_power, 200, 200][rng.below(4)])
+    for _ in 0..=rng.below(8) {
+      world.air.push((world.air[world.spare.size] + Celsius(trend)).clamp(0, 60))
+      world.spare.push(spare)
+    }
+  }
+
+  for _ in 0..3 {
+    (start, min) = (10 + rng.below(70), Temperature(rng.below(50)))
+    world.demands.push(needs(start, start + 1 + rng.below(20), min, min + Celsius(rng.below(80))))
   }
 
   world
