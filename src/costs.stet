@@ -221,19 +221,36 @@ pub spec fn undercuts_so_far(zone: Zone, course: Course, minute: Size, costs: [P
   minute < course.temperatures.size and covers(costs, -course.temperatures[minute], spent)
 }
 
-// For each minute, the energy that has been spent, by the temperature that it gets to. Warmer is
-// better here, so each level is a temperature negated.
-pub fn Job.costs_so_far(self) -> List<List<Point>> {
+// The costs so far are only kept this many minutes apart, or they could take gigabytes.
+pub const stage_minutes = 16
+
+// For each stage that begins by `until`, the energy that has been spent as it does, by the
+// temperature that it gets to. Warmer is better here, so each level is a temperature negated.
+pub fn Job.costs_so_far(self, until: Minute) -> List<List<Point>> {
   claim every course: Course {
     if @is_done_by(course) {
-      every minute, costs in result { undercuts_so_far(@zone, course, minute, costs) }
+      every stage, costs in result {
+        undercuts_so_far(@zone, course, stage * stage_minutes, costs)
+      }
     }
   }
 
-  var costs: List<List<Point>> = [[Point { level: -@zone.start_temperature, energy: 0 }]]
-  for minute in 0..@corridor.last_minute() { costs.push(@step_on(minute, costs[minute])) }
+  var costs: List<Point> = [Point { level: -@zone.start_temperature, energy: 0 }]
+  var stages: List<List<Point>> = [costs]
+  for minute in 0..until {
+    invariant every course: Course {
+      if @is_done_by(course) {
+        undercuts_so_far(@zone, course, minute, costs) and every stage, kept in stages {
+          undercuts_so_far(@zone, course, stage * stage_minutes, kept)
+        }
+      }
+    }
 
-  costs
+    costs = @step_on(minute, costs)
+    if minute + 1 == stages.size * stage_minutes { stages.push(costs) }
+  }
+
+  stages
 }
 
 // The costs so far as a minute ends, from those as it begins.

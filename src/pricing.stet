@@ -161,7 +161,8 @@ fn quoter_for(mission: Mission, planned: [Minute?], at: Size, zone: Size) -> Quo
     course_is_possible(mission, other, zone, spare)
   }
 
-  Quoter.of(mission.zones[zone], mission.air, spare, demands) catch _ {
+  latest_start = mission.activities[at].latest_start()
+  Quoter.of(mission.zones[zone], mission.air, spare, demands, latest_start) catch _ {
     panic("it has a heating, so one is found")
   }
 }

@@ -1,9 +1,10 @@
 // Says what a zone's cheapest heating would take with one more movement, wherever that starts. The
-// day before and after the movement is worked out once, so each start only costs its own minutes.
+// day before and after the movement is worked out once, so each start only costs its own minutes,
+// and those since its stage began.
 import parallel
 import ./corridors { Course, Demand }
-import ./costs { Costs, Job, undercuts_so_far }
-import ./fronts { Point, covers, is_front, is_rising, least_energy }
+import ./costs { Costs, Job, stage_minutes, undercuts_so_far }
+import ./fronts { Point, least_energy }
 import ./thermal { Zone }
 import ./units { Minute, Power, Temperature, WattMinutes, Watts, coldest, hottest }
 
@@ -19,11 +20,19 @@ pub type Quoter {
 pub spec fn Quoter.knows(self, air: [Temperature], course: Course) -> Bool {
   course.is_possible(@zone, air, @spare)
     and course.meets(@demands)
-    and (every minute, costs in @costs_so_far { undercuts_so_far(@zone, course, minute, costs) })
+    and (every stage, costs in @costs_so_far {
+      undercuts_so_far(@zone, course, stage * stage_minutes, costs)
+    })
     and every minute, costs in @costs_to_finish { costs.undercut(@zone, air, course, minute) }
 }
 
-pub fn Quoter.of(zone: Zone, air: [Temperature], spare: [Watts], demands: [Demand]) -> Quoter {
+pub fn Quoter.of(
+  zone: Zone,
+  air: [Temperature],
+  spare: [Watts],
+  demands: [Demand],
+  latest_start: Minute,
+) -> Quoter {
   claim if succeeds { identical(result.zone, zone) and result.spare == spare }
   claim every course: Course {
     if course.is_possible(zone, air, spare)
@@ -40,7 +49,7 @@ pub fn Quoter.of(zone: Zone, air: [Temperature], spare: [Watts], demands: [Deman
     zone,
     spare,
     demands: all_day,
-    costs_so_far: job.costs_so_far(),
+    costs_so_far: job.costs_so_far(latest_start),
     costs_to_finish: job.costs_to_finish(),
   }
 }
@@ -75,7 +84,9 @@ pub fn Quoter.quote(self, air: [Temperature], movement: Movement) -> WattMinutes
   }
 
   var costs = job.inside_corridor(end, @costs_to_finish[end])
-  for minute in reverse start..end {
+  stage = start / stage_minutes
+  stage_start = stage * stage_minutes
+  for minute in reverse stage_start..end {
     invariant every course: Course {
       if @knows(air, course) and job.is_done_by(course) {
         costs.undercut(@zone, air, course, minute)
@@ -86,11 +97,26 @@ pub fn Quoter.quote(self, air: [Temperature], movement: Movement) -> WattMinutes
   }
 
   // The costs so far don't know the new ceilings, but a thermostat keeps under those for free.
-  front = costs.front.points()
-  totals = @costs_so_far[start].filter_map(so_far => {
-    so_far.energy + try least_energy(front, -so_far.level)
-  })
+  so_far = @costs_so_far[stage]
+  prove every course: Course {
+    if @knows(air, course) { undercuts_so_far(@zone, course, stage_start, so_far) }
+  }
 
+  least_total(so_far, costs)
+}
+
+fn least_total(so_far: [Point], to_finish: Costs) -> WattMinutes {
+  claim every now: Temperature {
+    every point in so_far {
+      rest = to_finish.front.cost_at(now)
+      if point.level <= -now and rest < Int.max_value() {
+        result.units <= point.energy.units + rest
+      }
+    }
+  }
+
+  front = to_finish.front.points()
+  totals = so_far.filter_map(point => point.energy + try least_energy(front, -point.level))
   totals.min() else panic("a corridor can be followed")
 }
 

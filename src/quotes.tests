@@ -4,11 +4,15 @@ import ./worlds { World }
 
 test "a quote is what the cheapest heating takes once the movement is added" {
   var heated = 0
-  for seed in 0..20_000 {
-    var world = World.drawn(u64(seed))
-    world.zone.hold_power = [Watts(0), 10, 25, 59, 60][seed % 5]
+  for seed in 0..22_000 {
+    // Only a long world has more than one stage.
+    is_long = seed >= 20_000
+    var world = if is_long { World.drawn_long(u64(seed)) } else { World.drawn(u64(seed)) }
+    if not is_long { world.zone.hold_power = [Watts(0), 10, 25, 59, 60][seed % 5] }
     added = world.demands.pop() else panic("a world has a demand")
-    quoter = Quoter.of(world.zone, world.air, world.spare, world.demands) catch _ { continue }
+    quoter = Quoter.of(world.zone, world.air, world.spare, world.demands, added.start) catch _ {
+      continue
+    }
 
     demands: List<Demand> = if seed % 3 == 0 { [] } else { [added] }
     movement = Movement {
