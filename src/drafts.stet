@@ -7,9 +7,9 @@ import ./courses { course_is_possible, course_of, demands_on, motors_leave_enoug
 import ./heating { Heating, plan_heating }
 import ./missions { Activity, Mission }
 import ./routes { Pulses }
-import ./schedules { Schedule, spare_after_motors }
+import ./schedules { Schedule, motor_energy, spare_after_motors }
 import ./thermal { Mode }
-import ./thrift { cheapest_heating }
+import ./thrift { cheapest_heating, least_heat }
 import ./units { Minute, WattMinutes, Watts }
 
 // Why an activity can't start at some minute.
@@ -211,6 +211,25 @@ pub fn Draft.economized(self, mission: Mission, pulses: Pulses = :any_number) ->
       settled[zone] = offers[zone]
     }
   }
+}
+
+// Whether the battery pays for this draft once it's economized.
+pub fn Draft.is_affordable(self, mission: Mission) -> Bool {
+  // Sharing power can only add to a zone's heat, and it's much quicker to work that out alone.
+  spare = spare_after_motors(mission, @starts)
+  heats = parallel.map(mission.zone_positions(), zone => {
+    least_heat(
+      mission.zones[zone],
+      mission.air,
+      spare,
+      demands_on(mission, @starts, zone),
+    ) catch _ {
+      panic("it has a heating, so one is found")
+    }
+  })
+
+  mission.can_afford(motor_energy(mission, @starts) + heats.sum())
+    and mission.can_afford(@economized(mission).energy)
 }
 
 // As `economized`, but each zone is also tried with first pick of the power, and with its turn

@@ -101,3 +101,10 @@ test "one pair of zones swaps turns, while a pair that's better off as it is doe
   expect apart[1] == 1242
   expect both.rebalanced(mission).energy == apart[0] + apart[1]
 }
+
+test "a draft is affordable only if the battery also pays for its zones to take turns" {
+  mission = limited_to(70, [reach, look])
+  draft = drafted(mission, [100, 100])
+  expect draft.is_affordable(Mission { ..mission, battery: 3200 })
+  expect not draft.is_affordable(Mission { ..mission, battery: each(WattMinutes(3199.999), 2999) })
+}

@@ -114,7 +114,7 @@ fn admit(mission: Mission, draft: Draft, at: Size) -> Draft? {
   if mission.can_afford(slid.energy) { return slid }
 
   tuned = placing.fine_tune(mission, slid, [at])
-  if mission.can_afford(tuned.economized(mission).energy) { tuned } else { none }
+  if tuned.is_affordable(mission) { tuned } else { none }
 }
 
 // Sliding and tuning both go by estimates, so each is undone if the draft's real cost rises.
