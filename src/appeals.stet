@@ -1,5 +1,6 @@
 // Gives each dropped activity a second hearing, at every start in its window, with all the
 // lower-priority activities out of the way and the heaters replanned for it.
+import parallel
 import ./courses { serves_with }
 import ./drafts { Draft, Refusal }
 import ./missions { Mission }
@@ -68,23 +69,56 @@ pub fn hear_all(mission: Mission, draft: Draft) -> Outcome {
   }
 
   in_turn = mission.by_priority()
-  var dropped = List<Dropped>()
+  var verdicts = List<Verdict>(), dropped = List<Dropped>()
   for turn, activity in in_turn {
     invariant every at, start in draft.starts {
       dropped.count(loss => loss.activity == at)
         == if start is none { in_turn[..turn].count_of(at) } else { 0 }
     }
 
-    if draft.starts[activity] is not none { continue }
-    fairer = hear(mission, draft, activity) catch reason {
-      dropped.push(Dropped { activity, reason })
-      continue
+    invariant turn <= verdicts.size <= in_turn.size
+    invariant every heard, verdict in verdicts {
+      verdict.is_true(mission, draft.starts, in_turn[heard])
     }
 
-    return :granted(activity, fairer)
+    if turn == verdicts.size {
+      verdicts.append(verdicts_on(mission, draft, in_turn[turn..].first_items(batch_size)))
+    }
+
+    match verdicts[turn] {
+      :running => {}
+      :granted(fairer) => return :granted(activity, fairer)
+      :refused(reason) => dropped.push(Dropped { activity, reason })
+    }
   }
 
   :refused(dropped)
+}
+
+// This many activities are heard side by side. More would take more memory, and waste more work
+// whenever an appeal is granted.
+const batch_size = 8
+
+type Verdict = running | granted(Draft) | refused(Reason)
+
+spec fn Verdict.is_true(self, mission: Mission, starts: [Minute?], at: Int) -> Bool {
+  starts.size == mission.activities.size and 0 <= at < starts.size and match self {
+    :running => starts[at] is not none
+    :granted(fairer) => starts[at] is none and makes_way(mission, starts, fairer.starts, at)
+    :refused(reason) => starts[at] is none and is_justified(mission, starts, at, reason)
+  }
+}
+
+fn verdicts_on(mission: Mission, draft: Draft, batch: [Int]) -> List<Verdict> {
+  require draft.starts.size == mission.activities.size
+  claim result.size == batch.size
+  claim every index, verdict in result { verdict.is_true(mission, draft.starts, batch[index]) }
+
+  parallel.map(batch, at => {
+    if draft.starts[at] is not none { return :running }
+    fairer = hear(mission, draft, at) catch reason { return :refused(reason) }
+    :granted(fairer)
+  })
 }
 
 // The first of these activities that has no start but can run after all, and a draft that has it.

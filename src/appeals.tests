@@ -29,3 +29,9 @@ test "each thing that stands in the way is reported" {
   expect hear_all(mission, draft)
     == :refused([Dropped { activity: 0, reason: :blocked([:too_cold(0), :joints_busy(1)]) }])
 }
+
+test "of more appeals than are heard at once, the most important that can run is granted" {
+  hopeless = List.filled(each(batch_size - 1, batch_size), movement("Dawn", 1, [elbow], 0, 10))
+  mission = cold_day(hopeless + [movement("Stow", 2, [elbow], 0, 300), reach])
+  expect hear_all(mission, Draft.empty(mission)) is :granted(at, _) and at == hopeless.size + 1
+}
