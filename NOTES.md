@@ -1,17 +1,7 @@
 # Notes
 
 ## Open questions about the spec
-- Should a warm-up be refused if the air later takes that zone past an idle joint's maximum, when it
-  would have stayed under without the head start? Today it isn't: rule 6 only limits the heater's
-  own heat. It takes air that's hotter than the joint's maximum, and the plan gives no warning.
-- Does a lower-priority activity "hold a slot" that would only serve the dropped one if a third
-  activity moved too? Today it doesn't: rule 3 has the others staying put, and moving them is a best
-  effort. To promise more would take a search of every arrangement, which is far slower.
-- Is a best effort enough for rule 3 where heaters compete for power? The spec says "never". To
-  promise that would take a search of all the zones' heatings together, which is only practical for
-  tiny missions.
-- Should a zone's heating be exactly the cheapest, whatever memory that takes? Today it is, and
-  some rates take gigabytes. Comparing heatings to 0.1 °C would limit that, but give up rules 7 and 8.
+None.
 
 ## Rules that must always hold
 1. Every joint is within its allowed temperature range for the whole of its movement.
@@ -22,13 +12,14 @@
    the others, and again at the end. Where heaters compete for power, finding one is a best effort.
 4. The plan never spends more energy than the battery has for it.
 5. An activity runs whole and inside its window, and no joint does two things at once.
-6. A heater never warms a joint past its maximum, whether the joint is moving or idle.
+6. A heater never warms a joint past its maximum, whether the joint is moving or idle. The air may
+   take an idle joint past it, even after a warm-up's head start.
 7. No heater spends energy that another heating of that zone alone would save, with the movements
    as printed and the power that motors and other heaters leave it.
 8. Where heaters don't compete for power, an activity is dropped for the battery only if no start
    and no heating would pay for it, with lower priorities gone and the others staying put. The
    shortfall that's printed is then the least possible. In any mission, it's the least that the
-   planner found, and it would be enough with the others where they're printed.
+   activity's appeal found, and it would be enough with the others where they're printed.
 9. Each activity is either on the timeline or listed once as dropped.
 10. Listing the zones in another order never changes what runs, when it runs, any zone's heating or
     any shortfall. Where zones tie, their names settle it.

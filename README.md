@@ -52,7 +52,7 @@ of a sol. Minutes and priorities are whole, and other numbers have up to three d
 | `power_limit_w` | The most that heaters and motors may draw together. |
 | `battery_wh` | Optional. The most energy that they may use all day. |
 | `forecast` | Readings of `time` and `air_c`, joined by straight lines. The day runs from the first to the last. |
-| `zones` | Each has a `name`, one heater, and `joints` that share its temperature. |
+| `zones` | Each has a `name`, one heater, and `joints` that share its temperature. Their order only affects the order in the report. |
 | &emsp;`warm_w`, `warming_c_per_min` | The heater's power while it warms the zone, and how fast the zone then rises. |
 | &emsp;`hold_w` | Its power while it only stops the zone from cooling. At most `warm_w`. |
 | &emsp;`cooling_c_per_min` | How fast an unheated zone moves toward the air's temperature, down or up. |
@@ -83,13 +83,16 @@ didn't, the program would stop with exit code 101.
   new run on that battery may start the others elsewhere, or keep different ones, and drop it again.
 - "Too little power for all the heaters" is only given as a reason where heaters can compete.
 
-Heaters *can compete* if two or more zones ever get cold enough to need heat, and in some minute the
-limit wouldn't cover warming them all, beside the planned motors and the dropped activity's. That
-needn't be a minute in which they're wanted, so it's true of many missions, including the example.
+Heaters *can compete* if two or more zones that activities use ever get cold enough to need heat, and
+in some minute the limit wouldn't cover warming them all, beside the planned motors and the dropped
+activity's. That needn't be a minute in which they're wanted, so it's true of many missions,
+including the example. A zone that no activity in the file uses never counts.
 
 **Proved, with no check needed:**
 - An activity that's dropped for busy joints, motor power or a zone that's too hot or too cold, and
   for nothing else, couldn't run with any heating on any battery.
+- A shortfall is the least of those that the planner worked out for that drop, even where heaters
+  compete.
 - The plan lists as dropped exactly the activities that have no start, each once.
 - Rearranging never loses an activity, and one is only displaced for one of higher priority. So the
   planner's rounds can't go on forever.
@@ -101,8 +104,9 @@ needn't be a minute in which they're wanted, so it's true of many missions, incl
   in order of time. The zones' and the motors' energies add up to the total, before rounding.
 
 **Only tested:**
-- That a plan is always made, and in good time. In particular, nothing proves that the loop ends
-  which gives each zone in turn its cheapest heating.
+- That a plan is always made, in the time and memory given below. In particular, nothing proves that
+  the loops end which give each zone in turn its cheapest heating, and which swap zones' turns.
+- That listing the zones in another order changes no start, no heating and no shortfall.
 - That a zone has the fewest warm-ups of its cheapest heatings, each on one line. This agreed with a
   search of every possible heating.
 - That the starts save energy, and how ties are settled. That search is local, so moving several
@@ -113,15 +117,29 @@ needn't be a minute in which they're wanted, so it's true of many missions, incl
 - Decoding the JSON and its times, and that a whole file is only refused for a real mistake.
 - The printed text. Tests read plans back from it, and replay them in two separately written models.
 
-**Sharing tight power among zones is a best effort.** Each zone is tried with first pick of the
-power, but another way of sharing it might do better. So an activity may be dropped that could have
+**Sharing tight power among zones is a best effort.** Zones take their turns in order of name. Each
+is also tried with first pick of the power, and where two can't warm at once, either is tried as the
+one that warms first and waits. But that's only done at one or two of a dropped activity's starts,
+and another start or way of sharing might do better. So an activity may be dropped that could have
 run, even while a lesser one runs, and a shortfall may be overstated. In tiny, power-starved two-zone
 missions, the planner misses a fit for under 1 drop in 100 without a battery limit. If the battery is
 only just enough for an activity, it drops that under 2 times in 100.
 
+## Time and memory
+
 On four cores, 20 activities in 5 zones take about a second, 50 in 12 zones take 4 to 10 seconds, and
 100 in 16 zones, which is nearly twice what fits in a day, take about half a minute. Two kinds of
-zone have far more heatings to compare: those that both warm and cool very slowly (under 0.4 and
-0.05 °C a minute), and those whose warming and holding cost the same per degree, with rates given to
-two or three places. With 12 such zones, 50 activities can take over a minute and several GB. Nothing
-limits the memory: one such zone that's kept warm for 20 hours has taken 30 seconds and 5.5 GB.
+zone have far more heatings to compare: *slow* ones, which both warm and cool very slowly (under 0.4
+and 0.05 °C a minute), and *even* ones, whose warming and holding cost about the same per degree.
+Their heating is still exactly the cheapest. These were measured on four cores:
+
+| Mission | What it has | Time | Memory |
+|-|-|-|-|
+| [long.json](test/missions/long.json) | one even zone, kept warm for 20 hours | 5 s | 0.4 GB |
+| [slow.json](test/missions/slow.json) | 50 activities in 12 slow zones | 10 s | 0.3 GB |
+| [even.json](test/missions/even.json) | 50 activities in 12 even zones | 20 to 22 s | 0.6 GB |
+| Nine drawn ones | 50 activities in 12 slow or even zones | 6 to 25 s | up to 0.5 GB |
+| long.json's zone 12 times | 12 even zones, all kept warm for 20 hours | 20 s | 1.5 GB |
+
+The program sets no limit of its own on either. [slow/drawn_rates.py](slow/drawn_rates.py) holds all
+but the last of these to half a minute and 2 GB.
