@@ -76,7 +76,6 @@ pub fn hear_all(mission: Mission, draft: Draft) -> Outcome {
         == if start is none { in_turn[..turn].count_of(at) } else { 0 }
     }
 
-    invariant turn <= verdicts.size <= in_turn.size
     invariant every heard, verdict in verdicts {
       verdict.is_true(mission, draft.starts, in_turn[heard])
     }

@@ -109,6 +109,8 @@ pub fn Job.step_back(self, minute: Minute, later: Costs) -> Costs {
 
   if minute % sharing_minutes == 0 { front = Layers.of(front.points()) }
   costs = Costs { untried: merged(untried, @near_edges(minute, front)), front }
+
+  // These two facts are all that untried.stet needs to know of the code above.
   prove if floor <= ceiling { tries_untried(self, minute, later, costs) }
   prove if floor <= ceiling { keeps_untried(self, minute, later, costs) }
   prove every course: Course {
@@ -171,14 +173,6 @@ fn Job.step_back_in(self, mode: Mode, minute: Minute, later: [Point]) -> List<Po
   points.reserve(later.size)
   price = energy_of(@zone.power_in(mode), 1)
   for at, point in later {
-    invariant every now: Temperature {
-      every done in later[..at] {
-        if @can_use(minute, now, mode) and done.level <= @after(minute, now, mode) {
-          covers(points, now, done.energy.units + price.units)
-        }
-      }
-    }
-
     invariant if is_rising(later) and points.last() is some(kept) {
       at > 0
         and Temperature.of(later[at - 1].level) is some(goal)
@@ -207,12 +201,7 @@ pub fn Job.inside_corridor(self, minute: Minute, costs: Costs) -> Costs {
 
   (floor, ceiling) = (@corridor.floors[minute], @corridor.ceilings[minute])
   allowed = costs.front.between(floor, ceiling)
-  floored = allowed.map(point => Point { ..point, level: max(point.level, floor) })
-  prove every now: Temperature {
-    if now >= floor { cost_at(floored, now) <= cost_at(allowed, now) }
-  }
-
-  Costs.of(floored)
+  Costs.of(allowed.map(point => Point { ..point, level: max(point.level, floor) }))
 }
 
 // Whether these costs so far are no higher than what a course has spent as one minute begins.

@@ -145,9 +145,6 @@ pub fn gains_over(front: [Point], lift: Celsius, offers: [Point]) -> List<Point>
   for at, point in offers {
     invariant next == 0
       or (at > 0 and next <= front.size and front[next - 1].level + lift <= offers[at - 1].level)
-    invariant is_rising(gains)
-      and every gain in gains { at > 0 and gain.level <= offers[at - 1].level }
-    invariant every done in offers[..at] { gains.has(done) or is_matched(done, front, lift) }
 
     level = point.level - lift
     while next + leap < front.size and front[next + leap].level <= level { next += leap }

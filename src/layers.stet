@@ -101,8 +101,6 @@ pub fn Layers.before_drifting(
   own = drifted_back(merged(between(@own, lowest, highest), leaving), zone, air, floor)
   lift = @lift + zone.cooling_rate
   earlier = Layers { own, common: @common, from: @from + from, to: @from + to, lift }
-  prove every point in common[from..to] { max(air, lowest) < point.level + @lift <= highest }
-  prove earlier.in_common() == common[from..to]
   prove every now: Temperature {
     if floor <= min(now, ceiling) {
       earlier.cost_at(now) == @cost_at(zone.drift(min(now, ceiling), air))
@@ -111,24 +109,9 @@ pub fn Layers.before_drifting(
     next = zone.drift(min(now, ceiling), air)
     prove next == min(zone.drift(now, air), highest) and next >= lowest
     prove cost_at(leaving, zone.drift(now, air)) == cost_at(common[..from], next - @lift)
-    prove cost_at(earlier.own, now)
-      == min(cost_at(@own, next), cost_at(common[..from], next - @lift))
-    prove every point in common[from..to] {
-      (point.level <= now - lift) == (point.level <= next - @lift)
-    }
-
-    prove cost_at(common[from..to], now - lift) == cost_at(common[from..to], next - @lift)
-    prove every point in common[to..] { point.level > next - @lift }
-    cost_splits(common, from, to, next - @lift)
   }
 
   earlier
-}
-
-proof fn cost_splits(points: [Point], from: Size, to: Size, level: Celsius) {
-  require from <= to <= points.size, every point in points[to..] { point.level > level }
-  claim cost_at(points, level)
-    == min(cost_at(points[..from], level), cost_at(points[from..to], level))
 }
 
 fn drifted_back(front: [Point], zone: Zone, air: Temperature, floor: Temperature) -> List<Point> {

@@ -112,8 +112,6 @@ proof fn no_mode_costs_less(
     <= later.front.cost_at(job.after(minute, now, mode)) + job.zone.power_in(mode).units
 
   (zone, air, goal) = (job.zone, job.air[minute + 1], job.after(minute, now, mode))
-  prove accounts_for(later, zone, air, goal, mode)
-  prove job.can_use(minute, now, :off)
   warmer_costs_no_more(
     later.front,
     without_heat(zone, air, goal, mode),
