@@ -91,8 +91,8 @@ including the example. A zone that no activity in the file uses never counts.
 **Proved, with no check needed:**
 - An activity that's dropped for busy joints, motor power or a zone that's too hot or too cold, and
   for nothing else, couldn't run with any heating on any battery.
-- A shortfall is the least of those that the planner worked out for that drop, even where heaters
-  compete.
+- A shortfall is the least of those that the activity's last appeal worked out, even where heaters
+  compete. An appeal tries a dropped activity again, with the lower-priority ones gone.
 - The plan lists as dropped exactly the activities that have no start, each once.
 - Rearranging never loses an activity, and one is only displaced for one of higher priority. So the
   planner's rounds can't go on forever.
@@ -128,7 +128,7 @@ only just enough for an activity, it drops that under 2 times in 100.
 ## Time and memory
 
 On four cores, 20 activities in 5 zones take about a second, 50 in 12 zones take 4 to 10 seconds, and
-100 in 16 zones, which is nearly twice what fits in a day, take about half a minute. Two kinds of
+100 in 16 zones, which is nearly twice what fits in a day, take about 40 seconds. Two kinds of
 zone have far more heatings to compare: *slow* ones, which both warm and cool very slowly (under 0.4
 and 0.05 °C a minute), and *even* ones, whose warming and holding cost about the same per degree.
 Their heating is still exactly the cheapest. These were measured on four cores:
