@@ -1,21 +1,24 @@
-// Gives each dropped activity a second hearing, at every start in its window, with all the
-// lower-priority activities out of the way and the heaters replanned for it.
+// Gives each dropped activity a second hearing, at every start in its window that keeps its waits,
+// with the lower priorities out of the way and the heaters replanned for it.
 import parallel
 import ./courses { serves_with }
 import ./drafts { Draft, Refusal }
 import ./missions { Mission }
 import ./pricing { least_beside, thriftiest_start }
-import ./priorities { gives_slot, makes_way }
+import ./priorities { clears_way, displaced_by, gives_slot, makes_way }
 import ./rivalry { finds_rivalry, may_compete }
-import ./safety { find_breach }
+import ./safety { find_breach, is_workable, may_follow }
 import ./schedules { Schedule, milliwatt_minutes }
 import ./units { Minute, WattMinutes }
+import ./waits { starts_after }
 
 pub data Dropped { activity: Size, reason: Reason }
 
 pub type Reason =
   | battery(shortfall: WattMinutes)  // At the start where it would cost least.
   | blocked(List<Refusal>)           // Each thing that rules out some of its starts.
+  | needs(activity: Size)            // The first in its `after` list that's dropped.
+  | waits                            // No start in its window keeps them.
 
 pub type Outcome =
   | granted(activity: Size, Draft)  // This draft has that activity, and none that it outranks.
@@ -30,15 +33,36 @@ pub spec fn lists_drops(starts: [Minute?], dropped: [Dropped]) -> Bool {
 
 // Whether the reason for a drop is true, however the heaters might be replanned.
 pub spec fn is_justified(mission: Mission, starts: [Minute?], at: Size, reason: Reason) -> Bool {
+  require starts.size == mission.activities.size and at < starts.size
+
+  (activity, missing) = (mission.activities[at], first_missing(mission, starts, at))
   match reason {
+    :needs(need) => missing == need
+    :waits => missing is none
+      and every start in activity.earliest_start..activity.latest_start() + 1 {
+        not may_follow(mission, starts, activity, start)
+      }
     :blocked(refusals) => (refusals.has(:heater_power) and may_compete(mission, starts, at))
-      or every other: Schedule { not gives_slot(mission, starts, at, other) }
+      or every other: Schedule {
+        if missing is none {
+          not gives_slot(mission, starts, at, other)
+        } else {
+          not (is_workable(mission, other) and clears_way(mission, starts, other.starts, at, Set()))
+        }
+      }
     :battery(shortfall) => mission.battery is some(battery)
       and shortfall > 0
       and could_run_on(mission, starts, at, battery.units + shortfall.units)
       and (may_compete(mission, starts, at)
         or needs_at_least(mission, starts, at, battery.units + shortfall.units))
   }
+}
+
+// The first activity in its `after` list that has no start.
+fn first_missing(mission: Mission, starts: [Minute?], at: Size) -> Size? {
+  require starts.size == mission.activities.size and at < starts.size
+
+  mission.activities[at].after.first_where(link => starts[link.activity] is none)?.activity
 }
 
 // Some start and some heating would run an activity in place of lesser ones, for just this much.
@@ -115,9 +139,30 @@ fn verdicts_on(mission: Mission, draft: Draft, batch: [Int]) -> List<Verdict> {
 
   parallel.map(batch, at => {
     if draft.starts[at] is not none { return :running }
+    if first_missing(mission, draft.starts, at) is some(need) {
+      return :refused(why_stranded(mission, draft, at, need))
+    }
+
     fairer = hear(mission, draft, at) catch reason { return :refused(reason) }
     :granted(fairer)
   })
+}
+
+// A follow-up that couldn't run anyway may be why what it needs was dropped, so that's said
+// instead.
+fn why_stranded(mission: Mission, draft: Draft, at: Size, need: Size) -> Reason {
+  require at < draft.starts.size and draft.starts.size == mission.activities.size
+  require first_missing(mission, draft.starts, at) == need
+  claim is_justified(mission, draft.starts, at, result)
+
+  cleared = draft.without(mission, displaced_by(mission, draft.starts, at, spared: Set()))
+  trials = try_every_start(mission, cleared, at, mission.activities[at].starts())
+  if not trials.starts.is_empty() { return :needs(need) }
+  if trials.refusals.has(:heater_power) and not finds_rivalry(mission, draft.starts, at) {
+    panic("a heater was denied spare power")
+  }
+
+  :blocked(trials.refusals)
 }
 
 // The first of these activities that has no start but can run after all, and a draft that has it.
@@ -129,7 +174,9 @@ pub fn first_granted(mission: Mission, draft: Draft, among: [Int]) -> (Size, Dra
   }
 
   for at in among {
-    if draft.starts[at] is not none { continue }
+    if draft.starts[at] is not none or first_missing(mission, draft.starts, at) is not none {
+      continue
+    }
 
     // A shortfall is slow to work out, and isn't needed here.
     if not mission.can_afford(least_beside(mission, draft.starts, at, zones: [])) { continue }
@@ -142,6 +189,7 @@ pub fn first_granted(mission: Mission, draft: Draft, among: [Int]) -> (Size, Dra
 
 fn hear(mission: Mission, draft: Draft, at: Size) -> Draft fails Reason {
   require at < draft.starts.size and draft.starts.size == mission.activities.size
+  require first_missing(mission, draft.starts, at) is none
   claim if succeeds { makes_way(mission, draft.starts, result.starts, at) }
   claim if fails reason { is_justified(mission, draft.starts, at, reason) }
 
@@ -150,14 +198,20 @@ fn hear(mission: Mission, draft: Draft, at: Size) -> Draft fails Reason {
     every replayed_shortfall(_, _) returned found { found is some(other) and shortfall <= other }
   }
 
-  cleared = draft.without(mission, mission.outranked_by(at))
+  open = starts_after(mission, draft.starts, at)
+  if open.is_empty() { fail :waits }
+
+  needs = mission.activities[at].needs
+  cleared = draft.without(mission, displaced_by(mission, draft.starts, at, spared: needs))
   prove every other: Schedule {
     if gives_slot(mission, draft.starts, at, other) {
       serves_with(mission, other, cleared.starts, at)
+        and other.starts[at] is some(start)
+        and open.has(start)
     }
   }
 
-  Trials { starts, energies, refusals } = try_every_start(mission, cleared, at)
+  Trials { starts, energies, refusals } = try_every_start(mission, cleared, at, open)
   has_rivalry = finds_rivalry(mission, draft.starts, at)
   if refusals.has(:heater_power) and not has_rivalry { panic("a heater was denied spare power") }
 
@@ -213,22 +267,25 @@ type Trials {
   refusals: List<Refusal> = [],
 }
 
-fn try_every_start(mission: Mission, draft: Draft, at: Size) -> Trials {
+fn try_every_start(mission: Mission, draft: Draft, at: Size, open: [Int]) -> Trials {
   require at < draft.starts.size and draft.starts.size == mission.activities.size
 
   // No start is missed, unless that's for the sharing of power among heaters.
   claim result.refusals.has(:heater_power) or every other: Schedule {
-    if serves_with(mission, other, draft.starts, at) {
-      other.starts[at] is some(start) and result.starts.has(start)
+    if serves_with(mission, other, draft.starts, at)
+        and other.starts[at] is some(start)
+        and open.has(start) {
+      result.starts.has(start)
     }
   }
 
   var trials = Trials {}
-  tried = draft.try_starts(mission, at, mission.activities[at].starts())
+  tried = draft.try_starts(mission, at, open)
   prove every other: Schedule {
-    if serves_with(mission, other, draft.starts, at) {
-      other.starts[at] is some(start)
-        and tried.get(start - mission.activities[at].earliest_start) is some(trial)
+    if serves_with(mission, other, draft.starts, at)
+        and other.starts[at] is some(start)
+        and open.find(start) is some(index) {
+      tried.get(index) is some(trial)
         and (trial is :refused(:heater_power) or (trial is :fits(found, _) and found == start))
     }
   }

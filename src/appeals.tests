@@ -1,4 +1,4 @@
-import ./samples { cold_day, elbow, movement, pan }
+import ./samples { cold_day, elbow, following, movement, pan }
 
 const reach = movement("Reach", 1, [elbow], 100, 115)
 
@@ -34,4 +34,34 @@ test "of more appeals than are heard at once, the most important that can run is
   hopeless = List.filled(each(batch_size - 1, batch_size), movement("Dawn", 1, [elbow], 0, 10))
   mission = cold_day(hopeless + [movement("Stow", 2, [elbow], 0, 300), reach])
   expect hear_all(mission, Draft.empty(mission)) is :granted(at, _) and at == hopeless.size + 1
+}
+
+test "what an activity needs stays when lower priorities make way for it" {
+  unstow = movement("Unstow", 9, [elbow], 0, 300)
+  mission = cold_day([following(reach, 2, min: 53), movement("Stow", 2, [elbow], 0, 300), unstow])
+  draft = second_at_100(mission).adding(mission, 2, 40)
+  expect hear_all(mission, draft) is :granted(0, fairer) and fairer.starts == [103, none, 40]
+}
+
+test "a follow-up's reason goes only by the starts that keep its waits" {
+  (stow, wide) = (movement("Stow", 1, [elbow], 0, 300), movement("Reach", 1, [elbow], 0, 300))
+  mission = cold_day([following(wide, 2, max: 9), stow, stow])
+  expect hear_all(mission, second_at_100(mission).adding(mission, 2, 90))
+    == :refused([Dropped { activity: 0, reason: :blocked([:joints_busy(1)]) }])
+  expect hear_all(mission, second_at_100(mission).adding(mission, 2, 281))
+    == :refused([Dropped { activity: 0, reason: :waits }])
+}
+
+test "a follow-up blames the first dropped activity in its list, unless it couldn't run anyway" {
+  (dawn, stow) = (movement("Dawn", 3, [elbow], 0, 10), movement("Stow", 2, [elbow], 0, 300))
+  follower = following(following(following(reach, 1), 3), 2)
+
+  // Stow is in its way, but without `after` it wouldn't need Stow.
+  mission = cold_day([follower, stow, dawn, dawn])
+  expect hear_all(mission, second_at_100(mission)) is :refused([first, ..])
+    and first.reason == :needs(3)
+
+  outranked = cold_day([missions.Activity { ..follower, priority: 2 }, stow, dawn, dawn])
+  expect hear_all(outranked, second_at_100(outranked)) is :refused([first, ..])
+    and first.reason == :blocked([:joints_busy(1)])
 }

@@ -32,7 +32,7 @@ pub spec fn course_of(mission: Mission, schedule: Schedule, zone: Size) -> Cours
   }
 }
 
-// A schedule with just these starts, that keeps every rule but perhaps the battery's.
+// A schedule with just these starts, that keeps every rule but perhaps the battery's and the waits.
 pub spec fn serves(mission: Mission, schedule: Schedule, starts: [Minute?]) -> Bool {
   is_workable(mission, schedule) and schedule.starts == starts
 }

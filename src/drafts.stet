@@ -1,7 +1,7 @@
 // A schedule in the making. Each change to its movements replans the heaters that it affects, so a
-// draft always keeps every safety rule but the battery's, which is left to the planner. There are
-// very many changes, so that replanning is quick and may waste heat. What a draft really costs is
-// the energy of `economized`.
+// draft always keeps every safety rule but the battery's and the waits, which are left to the
+// planner. There are very many changes, so that replanning is quick and may waste heat. What a
+// draft really costs is the energy of `economized`.
 import parallel
 import ./courses { course_is_possible, course_of, demands_on, motors_leave_enough, serves }
 import ./heating { Heating, plan_heating }

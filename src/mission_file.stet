@@ -1,6 +1,6 @@
 // Reads a mission from JSON, and refuses one that doesn't make sense.
 import json { Json }
-import ./missions { Activity, Joint, Mission, Priority }
+import ./missions { Activity, Joint, Link, Mission, Priority, with_needs }
 import ./thermal { Zone }
 import ./units { Celsius, Minute, Power, Rate, Temperature, TimeOfSol, WattMinutes }
 
@@ -45,7 +45,10 @@ data ActivityEntry {
   joints: JointNames,
   earliest_start: TimeOfSol?,
   latest_end: TimeOfSol?,
+  after: List<LinkEntry> = [],
 }
+
+data LinkEntry { activity: Text, min_wait_minutes: Minute?, max_wait_minutes: Minute? }
 
 pub fn parse(source: [u8]) -> Mission {
   claim if succeeds {
@@ -71,7 +74,10 @@ spec fn MissionFile.describes(self, mission: Mission) -> Bool {
     and are_joints_of(@zones, mission.joints)
     and mission.joints.all_distinct(joint => joint.name)
     and mission.activities.size == @activities.size
-    and every at, entry in @activities { entry.describes(mission.activities[at], @forecast) }
+    and every at, entry in @activities {
+      entry.describes(mission.activities[at], @forecast)
+        and are_links_of(entry.after, mission.activities[at].after, @activities)
+    }
 }
 
 fn MissionFile.to_mission(self) -> Mission {
@@ -82,10 +88,19 @@ fn MissionFile.to_mission(self) -> Mission {
   refuse_repeats("joints", joints.map(joint => joint.name))
   refuse_repeats("activities", @activities.map(activity => Text(activity.name)))
 
+  activities = with_needs(@activities.map(entry => Activity {
+    ..entry.to_activity(joints, @forecast),
+    after: entry.to_links(@activities),
+  }))
+
+  for at, activity in activities {
+    if activity.needs.has(at) { fail @activities[at].invalid("it needs itself, in a circle") }
+  }
+
   Mission {
     begins: @forecast[0].time,
     zones: @zones.map(entry => entry.to_zone(air[0])),
-    activities: @activities.map(entry => entry.to_activity(joints, @forecast)),
+    activities,
     joints,
     air,
     power_limit: @power_limit_w,
@@ -258,6 +273,36 @@ fn ActivityEntry.to_activity(self, known_joints: [Joint], forecast: Forecast) ->
     earliest_start: from.minute - begins.minute,
     latest_end: to.minute - begins.minute,
   }
+}
+
+spec fn are_links_of(entries: [LinkEntry], links: [Link], known: [ActivityEntry]) -> Bool {
+  links.size == entries.size and every at, entry in entries {
+    links[at].activity < known.size
+      and known[links[at].activity].name == entry.activity
+      and links[at].min_wait == (entry.min_wait_minutes else 0)
+      and links[at].max_wait == entry.max_wait_minutes
+  }
+}
+
+fn ActivityEntry.to_links(self, known: [ActivityEntry]) -> List<Link> {
+  claim if succeeds { are_links_of(@after, result, known) }
+
+  var links = List<Link>()
+  for entry in @after {
+    name = json.quote(entry.activity)
+    activity = known.find_where(other => other.name == entry.activity)
+      else fail @invalid("it follows {name}, but no activity has that name")
+    if links.any(link => link.activity == activity) { fail @invalid("it follows {name} twice") }
+
+    (min_wait, max_wait) = (entry.min_wait_minutes else 0, entry.max_wait_minutes)
+    if max_wait is some(most) and most < min_wait {
+      fail @invalid("after {name}, max_wait_minutes can't be below min_wait_minutes")
+    }
+
+    links.push(Link { activity, min_wait, max_wait })
+  }
+
+  links
 }
 
 fn ActivityEntry.invalid(self, problem: Str) -> Invalid {

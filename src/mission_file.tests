@@ -94,9 +94,71 @@ test "a value that's out of range is named by its place in the file" {
   expect complaint("battery_wh", "batery_wh").contains("batery_wh")
 }
 
+// The sample with a third activity, Stow, and these entries in each activity's `after`.
+fn linked_sample(reach: Str = "", look: Str = "", stow: Str = "") -> Text {
+  third = `{"name": "Stow", "priority": 3, "minutes": 5, "motor_w": 5, "joints": ["elbow"]`
+  sample
+    .replace(`"07:45"`, `"07:45", "after": [` + reach + "]")
+    .replace(
+      `["pan"]}`,
+      `["pan"], "after": [` + look + "]}, " + third + `, "after": [` + stow + "]}",
+    )
+}
+
+fn link_complaint(reach: Str = "", look: Str = "", stow: Str = "") -> Text {
+  _ = parse(linked_sample(reach, look, stow)) catch e { return e.message }
+  "accepted"
+}
+
+const after_reach = `{"activity": "Reach"}`
+const after_look = `{"activity": "Look"}`
+const after_stow = `{"activity": "Stow"}`
+
+test "an activity may follow a later one, and needs all that it needs" {
+  waiting = `{"activity": "Look", "min_wait_minutes": 5, "max_wait_minutes": 1480}`
+  mission = parse(linked_sample(reach: waiting, look: after_stow))
+  expect mission.activities.map(activity => activity.after)
+    == [[Link { activity: 1, min_wait: 5, max_wait: 1480 }], [Link { activity: 2 }], []]
+  expect mission.activities.map(activity => activity.needs.keys().sorted()) == [[1, 2], [2], []]
+}
+
+test "an empty `after` means nothing" {
+  expect parse(linked_sample()).activities[..2] == parse(sample).activities
+}
+
+test "a mistake in `after` names the activity" {
+  expect link_complaint(look: `{"activity": "Peek"}`)
+    == `activity "Look": it follows "Peek", but no activity has that name`
+  expect link_complaint(look: "{after_reach}, {after_stow}, {after_reach}")
+    == `activity "Look": it follows "Reach" twice`
+
+  limits = `{"activity": "Reach", "min_wait_minutes": 5, "max_wait_minutes": 5}`
+  expect link_complaint(look: limits) == "accepted"
+  expect link_complaint(look: limits.replace("5}", "4}"))
+    == `activity "Look": after "Reach", max_wait_minutes can't be below min_wait_minutes`
+  expect link_complaint(look: limits.replace("5,", each("-1,", "1.5,", "1481,")))
+    .starts_with(`"activities[1].after[0].min_wait_minutes"`)
+  expect link_complaint(look: limits.replace("5}", "1481}"))
+    .starts_with(`"activities[1].after[0].max_wait_minutes"`)
+}
+
+test "a circle is blamed on an activity that's in it" {
+  circle = `activity "Look": it needs itself, in a circle`
+  expect link_complaint(look: after_look) == circle
+  expect link_complaint(reach: after_look, look: after_stow, stow: after_look) == circle
+  expect link_complaint(look: after_reach, stow: "{after_reach}, {after_look}") == "accepted"
+}
+
 test "a damaged file is read or refused, and never panics" (position: u16, new_byte: u8?) {
   var source = copy sample.bytes
   at = Int(position) % source.size
   if new_byte is some(byte) { source[at] = byte } else { source.truncate(at) }
+  _ = parse(source) catch _ { return }
+}
+
+test "damaged links are read or refused, and never panic" (position: u16, new_byte: u8) {
+  waiting = `{"activity": "Look", "min_wait_minutes": 5, "max_wait_minutes": 9}`
+  var source = copy linked_sample(reach: waiting, look: after_stow).bytes
+  source[Int(position) % source.size] = new_byte
   _ = parse(source) catch _ { return }
 }

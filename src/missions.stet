@@ -1,5 +1,6 @@
 // One day's work for the rover, and the conditions that it has to be done in. Its minutes count
 // from the start of the forecast.
+import graph
 import ./thermal { Zone }
 import ./units { Minute, Power, Temperature, TimeOfSol, WattMinutes, energy_of }
 
@@ -9,6 +10,10 @@ pub data Joint { name: Text, zone: Size, min: Temperature, max: Temperature } wh
 // 1 is the highest.
 pub type Priority = Int where it >= 1
 
+// An activity that another follows, by its position in the mission. The wait runs from its end to
+// the other's start, and both limits are included.
+pub data Link { activity: Size, min_wait: Minute = 0, max_wait: Minute? = none }
+
 pub data Activity {
   name: Text,
   priority: Priority,
@@ -17,6 +22,9 @@ pub data Activity {
   joints: List<Joint>,
   earliest_start: Minute,
   latest_end: Minute,
+  after: List<Link> = [],
+  // The activities that it follows, and all that they need. `with_needs` works these out.
+  needs: Set<Int> = Set(),
 } where minutes >= 1 and earliest_start + minutes <= latest_end
 
 pub data Mission {
@@ -32,7 +40,38 @@ pub data Mission {
 }
   where 2 <= air.size <= units.minutes_per_sol + 1,
     joints.all(joint => joint.zone < zones.size and zones[joint.zone].max_setpoint <= joint.max),
-    activities.all(activity => activity.joints.all(joint => joints.has(joint)))
+    activities.all(activity => activity.joints.all(joint => joints.has(joint))),
+    needs_add_up(activities)
+
+// Each activity needs just those that it follows and all that they need, and never itself.
+fn needs_add_up(activities: [Activity]) -> Bool {
+  every at, activity in activities {
+    not activity.needs.has(at)
+      and (activity.after.all(link => {
+        link.activity < activities.size
+          and activity.needs.has(link.activity)
+          and activity.needs.has_all(activities[link.activity].needs)
+      }))
+      and activity.needs.all(need => {
+        activity.after.any(link => {
+          link.activity == need or activities[link.activity].needs.has(need)
+        })
+      })
+  }
+}
+
+// An activity that's in a circle comes out needing itself.
+pub fn with_needs(activities: [Activity]) -> List<Activity> {
+  claim result.size == activities.size
+  claim every at, activity in activities {
+    identical(result[at], Activity { ..activity, needs: result[at].needs })
+  }
+
+  activities.map(activity => Activity {
+    ..activity,
+    needs: graph.reachable(activity.followed(), at => activities[at].followed()),
+  })
+}
 
 pub fn Mission.minutes(self) -> Minute { @air.size - 1 }
 
@@ -91,6 +130,8 @@ pub fn Activity.starts(self) -> List<Int> {
 
   List.filled_by(@latest_start() - @earliest_start + 1, delay => @earliest_start + delay)
 }
+
+pub fn Activity.followed(self) -> List<Int> { @after.map(link => link.activity) }
 
 pub fn Activity.motor_energy(self) -> WattMinutes { energy_of(@motor_power, @minutes) }
 

@@ -3,6 +3,7 @@ import ./drafts { Draft }
 import ./missions { Activity, Mission }
 import ./pricing { thriftiest_start }
 import ./units { Celsius, Minute, WattMinutes }
+import ./waits { open_starts }
 
 // Cost changes slowly through the day, so the search samples it this many minutes apart.
 const stride = 15
@@ -10,14 +11,13 @@ const stride = 15
 pub type Aim = cheapest | earliest
 
 // The draft with an activity added at the best start that's found, whatever the battery holds. It's
-// only none if every start is refused.
+// only none if every start is refused, or breaks a wait with an activity that the draft has.
 pub fn place(mission: Mission, draft: Draft, at: Size, aim: Aim) -> Draft? {
   claim if result is some(fuller) { fuller.keeps(draft) and fuller.starts[at] is not none }
 
-  activity = mission.activities[at]
-  rough = best_of(mission, draft, at, aim, promising_starts(mission, draft, activity))
-  finer =
-    activity.starts().filter(start => rough is not some(near) or (start - near).abs() < stride)
+  open = open_starts(mission, draft.starts, at)
+  rough = best_of(mission, draft, at, aim, promising_starts(mission, draft, at, open))
+  finer = open.filter(start => rough is not some(near) or (start - near).abs() < stride)
   draft.adding_tried(mission, at, try best_of(mission, draft, at, aim, finer))
 }
 
@@ -85,7 +85,8 @@ pub fn fine_tune(mission: Mission, take draft: Draft, movable: [Int]) -> Draft {
     rest = draft.without(mission, [at])
     if adds_no_heat(draft, rest, activity) { continue }
 
-    fits = fits_among(mission, rest, at, activity.starts()).sorted_by(fit => fit.preference())
+    open = open_starts(mission, rest.starts, at)
+    fits = fits_among(mission, rest, at, open).sorted_by(fit => fit.preference())
     if fits.is_empty() { continue }
     zones = mission.zones_of(at)
     start = thriftiest_start(mission, rest.starts, at, fits.map(fit => fit.start), zones).start
@@ -99,14 +100,15 @@ fn adds_no_heat(draft: Draft, rest: Draft, activity: Activity) -> Bool {
   draft.energy == rest.energy + activity.motor_energy()
 }
 
-// A sample of the window, with its ends and the starts that touch another movement.
-fn promising_starts(mission: Mission, draft: Draft, activity: Activity) -> List<Int> {
-  (first, last) = (activity.earliest_start, activity.latest_start())
+// A sample of the `open` starts' span, with its ends and the starts that touch another movement.
+fn promising_starts(mission: Mission, draft: Draft, at: Size, open: [Int]) -> List<Int> {
+  (some(first), some(last)) = (open.first(), open.last()) else return []
+  minutes = mission.activities[at].minutes
   var starts: List<Int> = [last]
   for start in first..last by stride { starts.push(start) }
-  for at, other in mission.activities {
-    other_start = draft.starts[at] else continue
-    for start in [other_start - activity.minutes, other_start + other.minutes] {
+  for other_at, other in mission.activities {
+    other_start = draft.starts[other_at] else continue
+    for start in [other_start - minutes, other_start + other.minutes] {
       if first <= start <= last { starts.push_unique(start) }
     }
   }

@@ -79,6 +79,7 @@ fn fill(mission: Mission, take draft: Draft, waiting: [Int]) -> Draft {
     }
 
     for at in peers {
+      if draft.starts[at] is not none { continue }
       fuller = admit(mission, draft, at) else continue
       proof keeping_loses_nothing(mission, draft.starts, fuller.starts)
       draft = fuller
@@ -106,6 +107,7 @@ fn settle(mission: Mission, take draft: Draft, newcomers: [Int]) -> Draft {
 }
 
 fn admit(mission: Mission, draft: Draft, at: Size) -> Draft? {
+  if mission.activities[at].needs.any(need => draft.starts[need] is none) { return none }
   fuller =
     placing.place(mission, draft, at, :cheapest) else try packing.make_room(mission, draft, at)
   if mission.can_afford(fuller.energy) { return fuller }

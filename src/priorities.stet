@@ -1,28 +1,69 @@
 // The rule that no activity is dropped in favor of a less important one, and a check of it.
 import ./missions { Mission }
-import ./safety { Replay, find_breach, is_safe, is_workable }
+import ./safety { Replay, find_breach, is_safe, is_workable, keeps_waits }
 import ./schedules { Schedule }
 import ./units { Minute }
 
-// In `after`, an activity runs, all those of lower priority are gone, and the others have stayed
-// where they were in `before`.
+// Whether one activity counts below another. It doesn't if a follow-up that needs it is running,
+// and is as important as the other. A follow-up that's dropped lends it nothing.
+pub spec fn counts_below(mission: Mission, starts: [Minute?], lesser: Size, at: Size) -> Bool {
+  require starts.size == mission.activities.size and lesser < starts.size and at < starts.size
+
+  priority = mission.activities[at].priority
+  mission.activities[lesser].priority > priority
+    and every follower_at, follower in mission.activities {
+      starts[follower_at] is none or follower.priority > priority or not follower.needs.has(lesser)
+    }
+}
+
+// The activities that count below one, except for those that are `spared`.
+pub fn displaced_by(mission: Mission, starts: [Minute?], at: Size, spared: Set<Int>) -> List<Int> {
+  require starts.size == mission.activities.size and at < starts.size
+  claim every other in 0..starts.size {
+    result.has(other) == (counts_below(mission, starts, other, at) and not spared.has(other))
+  }
+
+  var needed = copy spared
+  for follower_at, follower in mission.activities {
+    if starts[follower_at] is not none and follower.priority <= mission.activities[at].priority {
+      needed.add_all(follower.needs)
+    }
+  }
+
+  mission.outranked_by(at).filter(other => not needed.has(other))
+}
+
+// In `after`, an activity runs, all those that count below it are gone unless they're `spared`, and
+// the others have stayed where they were in `before`.
+pub spec fn clears_way(
+  mission: Mission,
+  before: [Minute?],
+  after: [Minute?],
+  activity: Int,
+  spared: Set<Int>,
+) -> Bool {
+  before.size == mission.activities.size
+    and after.size == before.size
+    and 0 <= activity < after.size
+    and after[activity] is not none
+    and every at in 0..before.size {
+      if counts_below(mission, before, at, activity) and not spared.has(at) {
+        after[at] is none
+      } else {
+        at == activity or after[at] == before[at]
+      }
+    }
+}
+
+// Lower priorities make way for an activity, but whatever it needs stays.
 pub spec fn makes_way(
   mission: Mission,
   before: [Minute?],
   after: [Minute?],
   activity: Int,
 ) -> Bool {
-  before.size == mission.activities.size
-    and after.size == before.size
-    and 0 <= activity < after.size
-    and after[activity] is not none
-    and every at, other in mission.activities {
-      if other.priority > mission.activities[activity].priority {
-        after[at] is none
-      } else {
-        at == activity or after[at] == before[at]
-      }
-    }
+  0 <= activity < mission.activities.size
+    and clears_way(mission, before, after, activity, mission.activities[activity].needs)
 }
 
 // `other` runs an activity in place of lesser ones, with its heaters planned in any way at all, and
@@ -33,20 +74,22 @@ pub spec fn gives_slot(
   activity: Int,
   other: Schedule,
 ) -> Bool {
-  is_workable(mission, other) and makes_way(mission, starts, other.starts, activity)
+  is_workable(mission, other)
+    and keeps_waits(mission, other)
+    and makes_way(mission, starts, other.starts, activity)
 }
 
-// The schedule in which `activity` runs at `start`, and all those of lower priority are dropped to
-// make way. The heaters stay as they are.
+// The schedule in which `activity` runs at `start`, and lower priorities are dropped to make way.
+// The heaters stay as they are.
 pub fn given_slot(mission: Mission, schedule: Schedule, activity: Size, start: Minute) -> Schedule {
   require schedule.matches(mission) and activity < mission.activities.size
   claim result.matches(mission) and result.heaters == schedule.heaters
   claim result.starts[activity] == start
   claim makes_way(mission, schedule.starts, result.starts, activity)
 
-  priority = mission.activities[activity].priority
+  displaced = displaced_by(mission, schedule.starts, activity, mission.activities[activity].needs)
   var starts = List.filled_by(schedule.starts.size, at => {
-    if mission.activities[at].priority > priority { none } else { schedule.starts[at] }
+    if displaced.has(at) { none } else { schedule.starts[at] }
   })
 
   starts[activity] = start

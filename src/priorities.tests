@@ -1,4 +1,4 @@
-import ./samples { cold_day, elbow, movement, pan }
+import ./samples { cold_day, elbow, following, movement, pan }
 import ./schedules { Period }
 
 // The arm is warm from minute 20 to minute 30, and the mast never is.
@@ -33,4 +33,12 @@ test "a slot that's too cold or outside the window doesn't serve" {
   dropped = each(movement("Look", 1, [pan], 0, 300), movement("Reach", 1, [elbow], 21, 300))
   mission = cold_day([dropped, movement("Stow", 2, [elbow], 0, 300)])
   expect find_wronged(mission, schedule) is none
+}
+
+test "an activity counts at the priority of a follow-up only while that runs" {
+  step = movement("Step", 9, [elbow], 0, 300)
+  drill = following(movement("Drill", each(1, 2), [elbow], 0, 300), 1)
+  mission = cold_day([step, following(step, 0), drill, movement("Survey", 2, [elbow], 0, 300)])
+  expect displaced_by(mission, [20, 30, 40, none], 3, spared: Set()) == []
+  expect displaced_by(mission, [20, 30, none, none], 3, spared: Set()) == [0, 1]
 }

@@ -179,6 +179,8 @@ fn dropped(plan: Plan) -> Text {
 fn explain(mission: Mission, reason: Reason) -> Text {
   match reason {
     :battery(shortfall) => "the battery is {watt_hours(shortfall, :up)} Wh short"
+    :needs(need) => "it needs {mission.activities[need].name}, which is dropped"
+    :waits => "no start in its window keeps its waits"
     :blocked(refusals) => {
       var rivals = List<Text>(), causes = List<Text>()
       for refusal in refusals {

@@ -6,10 +6,12 @@ import ./thermal { Zone }
 import ./units { Minute, Temperature }
 
 pub spec fn is_safe(mission: Mission, schedule: Schedule) -> Bool {
-  is_workable(mission, schedule) and keeps_battery(mission, schedule)
+  is_workable(mission, schedule)
+    and keeps_waits(mission, schedule)
+    and keeps_battery(mission, schedule)
 }
 
-// It would be safe on a battery that was large enough.
+// It would be safe on a battery that was large enough, if no activity had to follow another.
 pub spec fn is_workable(mission: Mission, schedule: Schedule) -> Bool {
   schedule.matches(mission)
     and keeps_windows(mission, schedule)
@@ -75,6 +77,27 @@ fn keeps_windows(mission: Mission, schedule: Schedule) -> Bool {
   }
 }
 
+// All that an activity follows runs and has ended, with every wait inside its limits.
+pub fn keeps_waits(mission: Mission, schedule: Schedule) -> Bool {
+  require schedule.matches(mission)
+
+  every at, activity in mission.activities {
+    schedule.starts[at] is not some(start) or may_follow(mission, schedule.starts, activity, start)
+  }
+}
+
+pub fn may_follow(mission: Mission, starts: [Minute?], activity: Activity, start: Int) -> Bool {
+  require starts.size == mission.activities.size
+
+  activity.after.all(link => {
+    link.activity < starts.size
+      and starts[link.activity] is some(earlier)
+      and earlier + mission.activities[link.activity].minutes + link.min_wait <= start
+      and (link.max_wait is not some(most)
+        or start <= earlier + mission.activities[link.activity].minutes + most)
+  })
+}
+
 // Two activities that share a joint don't overlap.
 fn keeps_joints_apart(mission: Mission, schedule: Schedule) -> Bool {
   require schedule.matches(mission)
@@ -124,16 +147,18 @@ pub proof fn safe_heaters_never_overheat(mission: Mission, schedule: Schedule) {
   claim never_overheats(mission, schedule)
 }
 
-pub type Breach = shape | window | joint_clash | heater | temperature | power | battery
+pub type Breach = shape | window | wait | joint_clash | heater | temperature | power | battery
 
 // Returns the first rule that the schedule breaks.
 pub fn find_breach(mission: Mission, schedule: Schedule) -> Breach? {
   // It accepts every safe schedule, and no other.
   claim (result is none) == is_safe(mission, schedule)
-  claim (result is none | some(:battery)) == is_workable(mission, schedule)
+  claim (result is none | some(:battery))
+    == (is_workable(mission, schedule) and keeps_waits(mission, schedule))
 
   if not schedule.matches(mission) { return :shape }
   if not keeps_windows(mission, schedule) { return :window }
+  if not keeps_waits(mission, schedule) { return :wait }
   if not keeps_joints_apart(mission, schedule) { return :joint_clash }
   if not keeps_heaters_sane(mission, schedule) { return :heater }
   if not checks_temperatures(mission, schedule) { return :temperature }

@@ -1,5 +1,5 @@
 import ./missions { Joint }
-import ./samples { cold_day, elbow, movement, wrist }
+import ./samples { cold_day, elbow, following, movement, wrist }
 
 const mission = cold_day([
   movement("Reach", 1, [elbow], 20, 60),
@@ -24,6 +24,17 @@ test "movements may touch, and may overlap if they share no joint" {
 test "an activity stays in its window" {
   expect breach([50, none, none]) is none
   expect breach([each(19, 51), none, none]) == :window
+}
+
+test "a follow-up runs after all that it follows, with every wait inside its limits" {
+  [reach, stow, twist] = mission.activities else panic("it has three")
+  day = cold_day([reach, following(stow, 0, min: 5, max: 8), following(following(twist, 0), 1)])
+  expect breach([20, each(35, 38), none], day: day) is none
+  expect breach([20, each(34, 39), none], day: day) == :wait
+  expect breach([none, 35, none], day: day) == :wait
+  expect breach([20, 35, each(45, 60)], day: day) is none
+  expect breach([20, each(none, 35), 25], day: day) == :wait
+  expect breach([20, none, 45], day: day) == :wait
 }
 
 test "a joint is warm from the first moment of its movement to the last" {

@@ -1,5 +1,5 @@
 // A small rover that the tests share, with numbers that are easy to work out by hand.
-import ./missions { Activity, Joint, Mission }
+import ./missions { Activity, Joint, Link, Mission, with_needs }
 import ./thermal { Zone }
 import ./units { Minute, Temperature, TimeOfSol }
 
@@ -33,6 +33,14 @@ pub fn movement(name: Str, priority: Int, joints: [Joint], from: Minute, to: Min
   }
 }
 
+// The same activity, following one more.
+pub fn following(activity: Activity, at: Size, min: Minute = 0, max: Minute? = none) -> Activity {
+  Activity {
+    ..activity,
+    after: activity.after + [Link { activity: at, min_wait: min, max_wait: max }],
+  }
+}
+
 // Five hours at -80, with power to spare.
 pub fn cold_day(activities: [Activity]) -> Mission {
   var joints: List<Joint> = [elbow, wrist, pan], zones: List<Zone> = [arm, mast]
@@ -46,7 +54,7 @@ pub fn cold_day(activities: [Activity]) -> Mission {
     air: List.filled(301, Temperature(-80)),
     zones,
     joints,
-    activities,
+    activities: with_needs(activities),
     power_limit: 200,
     battery: none,
   }

@@ -1,0 +1,31 @@
+// The starts that an activity's links leave it, with the others where they're planned. A link to an
+// activity that has no start yet rules nothing out.
+import ./missions { Link, Mission }
+import ./units { Minute }
+
+// The starts in its window that keep its own waits.
+pub fn starts_after(mission: Mission, planned: [Minute?], at: Size) -> List<Int> {
+  require planned.size == mission.activities.size and at < planned.size
+
+  activity = mission.activities[at]
+  activity.starts().filter(start => activity.after.all(link => {
+    planned[link.activity] is not some(earlier) or is_kept(mission, link, earlier, start)
+  }))
+}
+
+// Those of them that keep its follow-ups' waits too.
+pub fn open_starts(mission: Mission, planned: [Minute?], at: Size) -> List<Int> {
+  var open = starts_after(mission, planned, at)
+  for follower_at, follower in mission.activities {
+    later = planned[follower_at] else continue
+    link = follower.after.first_where(link => link.activity == at) else continue
+    open.retain(start => is_kept(mission, link, start, later))
+  }
+
+  open
+}
+
+fn is_kept(mission: Mission, link: Link, earlier: Int, later: Int) -> Bool {
+  wait = later - earlier - mission.activities[link.activity].minutes
+  link.min_wait <= wait and (link.max_wait is not some(most) or wait <= most)
+}
