@@ -67,6 +67,10 @@ pub spec fn Draft.keeps(self, other: Draft) -> Bool {
     and every at, start in other.starts { start is none or @starts[at] is not none }
 }
 
+pub spec fn Draft.has_all(self, activities: [Int]) -> Bool {
+  every at, start in @starts { start is not none or not activities.has(at) }
+}
+
 // The activities that it has, most important first.
 pub fn Draft.running(self, mission: Mission) -> List<Int> {
   mission.by_priority().filter(at => @starts[at] is not none)
@@ -100,11 +104,7 @@ pub fn Draft.adding(self, mission: Mission, at: Size, start: Minute) -> Draft fa
 
   activity = mission.activities[at]
   end = start + activity.minutes
-  for other_at, other in mission.activities {
-    other_start = @starts[other_at] else continue
-    overlaps = other_start < end and start < other_start + other.minutes
-    if overlaps and other.shares_joint(activity) { fail :joints_busy(other_at) }
-  }
+  if @rival_of(mission, activity, start) is some(rival) { fail :joints_busy(rival) }
 
   var draft = copy self
   draft.starts[at] = start
@@ -118,6 +118,49 @@ pub fn Draft.adding(self, mission: Mission, at: Size, start: Minute) -> Draft fa
   unheated.append(draft.shed_heaters(mission))
   draft.heat_in_turn(mission, unheated)
   draft
+}
+
+// This draft with several more activities, if they fit. Each zone is only replanned once.
+pub fn Draft.adding_all(self, mission: Mission, added: [Int], starts: [Minute]) -> Draft? {
+  claim if result is some(fuller) { fuller.keeps(self) and fuller.has_all(added) }
+
+  var draft = copy self
+  for index, at in added {
+    (activity, start) = (mission.activities[at], starts[index])
+    if draft.rival_of(mission, activity, start) is not none { return none }
+    draft.starts[at] = start
+    draft.spend(start, start + activity.minutes, activity.motor_power)
+  }
+
+  var unheated =
+    mission.zones_by_name().filter(zone => added.any(at => mission.activities[at].uses_zone(zone)))
+  for zone in unheated { draft.replace_heating(mission, zone, Heating {}) }
+  unheated.append(draft.shed_heaters(mission))
+
+  // No heater is on in a minute that's still over the limit, so the motors alone pass it.
+  if draft.is_overloaded(0, mission.minutes()) { return none }
+  draft.heat_in_turn(mission, unheated) catch _ { return none }
+  draft
+}
+
+// The first activity that would have one of this one's joints.
+fn Draft.rival_of(self, mission: Mission, activity: Activity, start: Minute) -> Size? {
+  for at, other in mission.activities {
+    other_start = @starts[at] else continue
+    overlaps = other_start < start + activity.minutes and start < other_start + other.minutes
+    if overlaps and other.shares_joint(activity) { return at }
+  }
+
+  none
+}
+
+// Those of these starts at which an activity's joints are free, and there's power for its motors.
+pub fn Draft.free_among(self, mission: Mission, at: Size, starts: [Int]) -> List<Int> {
+  (activity, spare) = (mission.activities[at], spare_after_motors(mission, @starts))
+  starts.filter(start => {
+    @rival_of(mission, activity, start) is none
+      and spare[start..start + activity.minutes].all(watts => watts >= activity.motor_power)
+  })
 }
 
 // What would come of adding an activity at each of these starts. Nearly all of the planner's time

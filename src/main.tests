@@ -484,3 +484,284 @@ test "a shortfall is the least possible beside a zone that no activity uses" wit
     expect run_command("-", input: mission) == CommandResult { stdout: plan }
   })
 }
+
+// Forty minutes with one arm, which takes five of them to warm from -50.
+fn arm_morning(
+  activities: [Text],
+  air_c: (Int, Int) = (-50, -50),
+  battery_wh: Int? = none,
+) -> Text {
+  battery = if battery_wh is some(amount) { ` "battery_wh": ` + "{amount}," } else { "" }
+  """
+    \{"power_limit_w": 100,{battery}
+     "forecast": [\{"time": "06:00", "air_c": {air_c.0}}, \{"time": "06:40", "air_c": {air_c.1}}],
+     "zones": [{zone_with("arm", "shoulder", (60, 12, 2.0, 1.0))}],
+     "activities": [{activities.join(", ")}]}
+    """
+}
+
+// An activity for that arm. `more` is its other fields.
+fn arm_work(name: Str, priority: Int, minutes: Int, motor_w: Int, more: [Text] = []) -> Text {
+  fields = [`"joints": ["shoulder"]`] + more
+  """
+    \{"name": "{name}", "priority": {priority}, "minutes": {minutes}, "motor_w": {motor_w},
+     {fields.join(", ")}}
+    """
+}
+
+fn between(from: Str, to: Str) -> Text {
+  "\"earliest_start\": \"{from}\", \"latest_end\": \"{to}\""
+}
+
+fn after(links: [Text]) -> Text { "\"after\": [{links.join(", ")}]" }
+
+fn link(activity: Str, min: Int? = none, max: Int? = none) -> Text {
+  var fields = "\"activity\": \"{activity}\""
+  if min is some(minutes) { fields.add(", \"min_wait_minutes\": {minutes}") }
+  if max is some(minutes) { fields.add(", \"max_wait_minutes\": {minutes}") }
+  "\{{fields}}"
+}
+
+test "what a running follow-up needs counts at its priority" with scenarios {
+  with_tool(() => {
+    activities = [
+      arm_work("Unstow", 9, 5, 24, [between("06:10", "06:15")]),
+      arm_work("Drill", 1, 10, 60, [between("06:15", "06:25"), after([link("Unstow")])]),
+      arm_work("Survey", 2, 5, 12, [between("06:10", "06:15")]),
+    ]
+
+    plan = """
+      TIMELINE
+        Start  End    Do    What     W     Wh  Temperature (°C)
+        06:05  06:10  warm  arm     60   5.00  from -50 to -40
+        06:10  06:25  hold  arm     12   3.00  at -40
+        06:10  06:15  MOVE  Unstow  24   2.00  arm -40
+        06:15  06:25  MOVE  Drill   60  10.00  arm -40
+
+      ENERGY BUDGET
+        Heating arm   8.00  Wh
+        Motors       12.00  Wh
+        Total        20.00  Wh
+        Peak power      72  W of 100
+
+      DROPPED
+        Activity  Priority  Why
+        Survey           2  its joints are busy with Unstow
+
+      """
+
+    expect run_command("-", input: arm_morning(activities)) == CommandResult { stdout: plan }
+  })
+}
+
+test "a follow-up that's dropped lends nothing, and says why it couldn't run anyway"
+    with scenarios {
+  with_tool(() => {
+    activities = [
+      arm_work("Unstow", 9, 5, 24, [between("06:10", "06:15")]),
+      arm_work("Drill", 1, 10, 120, [between("06:15", "06:25"), after([link("Unstow")])]),
+      arm_work("Survey", 2, 5, 12, [between("06:10", "06:15")]),
+    ]
+
+    plan = """
+      TIMELINE
+        Start  End    Do    What     W    Wh  Temperature (°C)
+        06:05  06:10  warm  arm     60  5.00  from -50 to -40
+        06:10  06:15  hold  arm     12  1.00  at -40
+        06:10  06:15  MOVE  Survey  12  1.00  arm -40
+
+      ENERGY BUDGET
+        Heating arm  6.00  Wh
+        Motors       1.00  Wh
+        Total        7.00  Wh
+        Peak power     60  W of 100
+
+      DROPPED
+        Activity  Priority  Why
+        Drill            1  motors would pass the power limit
+        Unstow           9  its joints are busy with Survey
+
+      """
+
+    expect run_command("-", input: arm_morning(activities)) == CommandResult { stdout: plan }
+  })
+}
+
+test "a follow-up is dropped with what it needs, and names the first in its list" with scenarios {
+  with_tool(() => {
+    activities = [
+      arm_work("Drill", 1, 10, 60, [between("06:10", "06:20")]),
+      arm_work("Photograph", 2, 5, 24, [after([link("Drill")])]),
+      arm_work("Stow", 3, 2, 30, [after([link("Photograph"), link("Drill")])]),
+      arm_work("Survey", 4, 5, 12, [between("06:30", "06:35")]),
+    ]
+
+    plan = """
+      TIMELINE
+        Start  End    Do    What     W    Wh  Temperature (°C)
+        06:25  06:30  warm  arm     60  5.00  from -50 to -40
+        06:30  06:35  hold  arm     12  1.00  at -40
+        06:30  06:35  MOVE  Survey  12  1.00  arm -40
+
+      ENERGY BUDGET
+        Heating arm   6.00  Wh
+        Motors        1.00  Wh
+        Total         7.00  Wh
+        Battery left  5.00  Wh of 12.00
+        Peak power      60  W of 100
+
+      DROPPED
+        Activity    Priority  Why
+        Drill              1  the battery is 5.00 Wh short
+        Photograph         2  it needs Drill, which is dropped
+        Stow               3  it needs Photograph, which is dropped
+
+      """
+
+    expect run_command("-", input: arm_morning(activities, battery_wh: 12))
+      == CommandResult { stdout: plan }
+  })
+}
+
+test "the longest wait is allowed, and a minute more causes a drop" with scenarios {
+  with_tool(() => {
+    activities = [
+      arm_work("Drill", 1, 10, 60, [between("06:10", "06:20")]),
+      arm_work("Photograph", 2, 5, 24, [between("06:26", "06:40"), after([link("Drill", max: 5)])]),
+      arm_work("Brush", 3, 5, 24, [between("06:25", "06:40"), after([link("Drill", max: 5)])]),
+    ]
+
+    plan = """
+      TIMELINE
+        Start  End    Do    What    W     Wh  Temperature (°C)
+        06:05  06:10  warm  arm    60   5.00  from -50 to -40
+        06:10  06:30  hold  arm    12   4.00  at -40
+        06:10  06:20  MOVE  Drill  60  10.00  arm -40
+        06:25  06:30  MOVE  Brush  24   2.00  arm -40
+
+      ENERGY BUDGET
+        Heating arm   9.00  Wh
+        Motors       12.00  Wh
+        Total        21.00  Wh
+        Peak power      72  W of 100
+
+      DROPPED
+        Activity    Priority  Why
+        Photograph         2  no start in its window keeps its waits
+
+      """
+
+    expect run_command("-", input: arm_morning(activities)) == CommandResult { stdout: plan }
+  })
+}
+
+test "a follow-up's shortfall is that of the starts which keep its waits" with scenarios {
+  with_tool(() => {
+    activities = [
+      arm_work("Drill", 1, 10, 60, [between("06:10", "06:20")]),
+      arm_work("Photograph", 2, 5, 24, [after([link("Drill", min: 4)])]),
+    ]
+
+    plan = """
+      TIMELINE
+        Start  End    Do    What    W     Wh  Temperature (°C)
+        06:05  06:10  warm  arm    60   5.00  from -50 to -40
+        06:10  06:20  hold  arm    12   2.00  at -40
+        06:10  06:20  MOVE  Drill  60  10.00  arm -40
+
+      ENERGY BUDGET
+        Heating arm    7.00  Wh
+        Motors        10.00  Wh
+        Total         17.00  Wh
+        Battery left   3.00  Wh of 20.00
+        Peak power       72  W of 100
+
+      DROPPED
+        Activity    Priority  Why
+        Photograph         2  the battery is 0.80 Wh short
+
+      """
+
+    expect run_command("-", input: arm_morning(activities, battery_wh: 20))
+      == CommandResult { stdout: plan }
+  })
+}
+
+test "a circle of follow-ups is a mistake in the mission" with scenarios {
+  with_tool(() => {
+    activities = [
+      arm_work("Drill", 1, 10, 60, [after([link("Stow")])]),
+      arm_work("Photograph", 2, 5, 24, [after([link("Drill")])]),
+      arm_work("Stow", 3, 2, 30, [after([link("Photograph")])]),
+    ]
+
+    expect run_command("-", input: arm_morning(activities)) == CommandResult {
+      exit_code: 1,
+      stderr: "warmup: activity \"Drill\": it needs itself, in a circle\n",
+    }
+  })
+}
+
+test "a kept activity moves to make room for a lesser follow-up" with scenarios {
+  with_tool(() => {
+    activities = [
+      arm_work("Photograph", 2, 5, 24, [between("06:00", "06:35"), after([link("Drill")])]),
+      arm_work("Drill", 1, 10, 60),
+    ]
+
+    plan = """
+      TIMELINE
+        Start  End    Do    What         W     Wh  Temperature (°C)
+        06:06  06:20  warm  arm         60  14.00  from -67 to -39
+        06:20  06:30  MOVE  Drill       60  10.00  arm -40 to -39
+        06:21  06:35  hold  arm         12   2.80  at -40
+        06:30  06:35  MOVE  Photograph  24   2.00  arm -40
+
+      ENERGY BUDGET
+        Heating arm  16.80  Wh
+        Motors       12.00  Wh
+        Total        28.80  Wh
+        Peak power      72  W of 100
+
+      DROPPED
+        None.
+
+      """
+
+    expect run_command("-", input: arm_morning(activities, air_c: (-70, -50)))
+      == CommandResult { stdout: plan }
+  })
+}
+
+test "a chain with fixed waits takes the warmest hours as one" with scenarios {
+  with_tool(() => {
+    activities = [
+      arm_work("Drill", 1, 6, 60),
+      arm_work("Photograph", 2, 4, 24, [after([link("Drill", min: 3, max: 3)])]),
+      arm_work("Stow", 3, 2, 30, [after([link("Drill"), link("Photograph", max: 0)])]),
+    ]
+
+    plan = """
+      TIMELINE
+        Start  End    Do    What         W     Wh  Temperature (°C)
+        06:06  06:25  warm  arm         60  19.00  from -78 to -40
+        06:25  06:40  hold  arm         12   3.00  at -40
+        06:25  06:31  MOVE  Drill       60   6.00  arm -40
+        06:34  06:38  MOVE  Photograph  24   1.60  arm -40
+        06:38  06:40  MOVE  Stow        30   1.00  arm -40
+
+      ENERGY BUDGET
+        Heating arm  22.00  Wh
+        Motors        8.60  Wh
+        Total        30.60  Wh
+        Peak power      72  W of 100
+
+      DROPPED
+        None.
+
+      """
+
+    expect run_command("-", input: arm_morning(activities, air_c: (-84, -44)))
+      == CommandResult { stdout: plan }
+  })
+}

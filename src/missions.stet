@@ -105,6 +105,9 @@ pub fn Mission.by_priority(self) -> List<Int> {
   List.filled_by(@activities.size, at => at).sorted_by(at => @activities[at].priority)
 }
 
+// An activity's place in that order, for comparing with another's.
+pub fn Mission.turn_of(self, at: Size) -> (Priority, Size) { (@activities[at].priority, at) }
+
 // Those of strictly lower priority than one activity, in the same order.
 pub fn Mission.outranked_by(self, at: Size) -> List<Int> {
   require at < @activities.size
@@ -132,6 +135,8 @@ pub fn Activity.starts(self) -> List<Int> {
 }
 
 pub fn Activity.followed(self) -> List<Int> { @after.map(link => link.activity) }
+
+pub fn Activity.follows(self, at: Int) -> Bool { @after.any(link => link.activity == at) }
 
 pub fn Activity.motor_energy(self) -> WattMinutes { energy_of(@motor_power, @minutes) }
 

@@ -1,25 +1,40 @@
 // Rearranges a draft for an activity that doesn't fit, since each earlier activity took the start
 // that suited it alone. Nothing that the draft has is ever dropped to make room.
 import ./drafts { Draft }
+import ./groups { Group }
 import ./missions { Activity, Mission }
 import ./placing { Aim, place, place_all }
+import ./waits { linked_with, with_missing_needs }
 
-// Takes out more and more of the other activities, and puts them back around the new one.
+// Takes out more and more of the other activities, and puts them back around the new one and
+// whatever it needs. Linked activities are always taken out together, so that they can move.
 pub fn make_room(mission: Mission, draft: Draft, at: Size) -> Draft? {
   require at < draft.starts.size
   claim if result is some(packed) { packed.keeps(draft) and packed.starts[at] is not none }
 
   if not fits_alone(mission, at) { return none }
 
-  activity = mission.activities[at]
-  in_window = draft.running_between(mission, activity.earliest_start, activity.latest_end)
-  on_its_joints = in_window.filter(other => mission.activities[other].shares_joint(activity))
+  (added, running) = (with_missing_needs(mission, draft.starts, at), draft.running(mission))
+  newcomers = added.map(next => mission.activities[next])
+  in_window = newcomers.flat_map(activity => {
+    draft.running_between(mission, activity.earliest_start, activity.latest_end)
+  })
 
-  var groups: List<List<Int>> = [on_its_joints, in_window, draft.running(mission)]
+  on_its_joints = in_window.filter(other => {
+    newcomers.any(activity => mission.activities[other].shares_joint(activity))
+  })
+
+  in_the_way: List<List<Int>> = [[], on_its_joints, in_window, running]
+  var groups = in_the_way.map(others => {
+    linked = linked_with(mission, others + copy added, among: running)
+    running.filter(other => linked.has(other))
+  })
+
   groups.dedup()
   for group in groups {
-    if group.is_empty() { continue }
-    (cleared, waiting) = (draft.without(mission, group), group + [at])
+    // Even with nothing taken out, another of the newcomers may do better as their leader.
+    if group.is_empty() and added.size == 1 { continue }
+    (cleared, waiting) = (draft.without(mission, group), group + copy added)
     for order in Order.all {
       in_turn = waiting.sorted_by(next => urgency(mission.activities[next], order))
       if place_all(mission, copy cleared, in_turn, order.aim) is some(packed) { return packed }
@@ -29,9 +44,13 @@ pub fn make_room(mission: Mission, draft: Draft, at: Size) -> Draft? {
   none
 }
 
-// Whether it would have a start if it were the only activity, whatever the battery holds.
+// Whether it and each that it needs would have a start as the only activity, whatever the battery
+// holds, and their windows allow their waits.
 pub fn fits_alone(mission: Mission, at: Size) -> Bool {
-  place(mission, Draft.empty(mission), at, :earliest) is not none
+  empty = Draft.empty(mission)
+  members = with_missing_needs(mission, empty.starts, at)
+  Group.of(mission, members, members.map(member => mission.activities[member].starts())) is not none
+    and members.all(member => place(mission, empty, member, :earliest) is not none)
 }
 
 // Which activity of a group is put back first, and the start that each one is given.

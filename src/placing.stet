@@ -1,12 +1,13 @@
 // Chooses when activities start.
+import ./chains
 import ./drafts { Draft }
 import ./missions { Activity, Mission }
 import ./pricing { thriftiest_start }
 import ./units { Celsius, Minute, WattMinutes }
-import ./waits { open_starts }
+import ./waits { linked_with, open_starts }
 
 // Cost changes slowly through the day, so the search samples it this many minutes apart.
-const stride = 15
+pub const stride = 15
 
 pub type Aim = cheapest | earliest
 
@@ -21,14 +22,23 @@ pub fn place(mission: Mission, draft: Draft, at: Size, aim: Aim) -> Draft? {
   draft.adding_tried(mission, at, try best_of(mission, draft, at, aim, finer))
 }
 
-// Adds all of these activities in turn, or else none.
+// Adds all of these activities in turn, or else none. Each brings along those that it's linked
+// with.
 pub fn place_all(mission: Mission, take draft: Draft, waiting: [Int], aim: Aim) -> Draft? {
-  claim if result is some(fuller) {
-    fuller.keeps(old draft)
-      and every at, start in fuller.starts { start is not none or not waiting.has(at) }
+  claim if result is some(fuller) { fuller.keeps(old draft) and fuller.has_all(waiting) }
+
+  for turn, at in waiting {
+    invariant draft.keeps(old draft) and draft.has_all(waiting[..turn])
+
+    if draft.starts[at] is not none { continue }
+    linked = linked_with(mission, [at], among: waiting[turn..]).keys()
+    draft = try if linked.size == 1 {
+      place(mission, draft, at, aim)
+    } else {
+      chains.place(mission, draft, linked, aim)
+    }
   }
 
-  for at in waiting { draft = try place(mission, draft, at, aim) }
   draft
 }
 
@@ -101,7 +111,7 @@ fn adds_no_heat(draft: Draft, rest: Draft, activity: Activity) -> Bool {
 }
 
 // A sample of the `open` starts' span, with its ends and the starts that touch another movement.
-fn promising_starts(mission: Mission, draft: Draft, at: Size, open: [Int]) -> List<Int> {
+pub fn promising_starts(mission: Mission, draft: Draft, at: Size, open: [Int]) -> List<Int> {
   (some(first), some(last)) = (open.first(), open.last()) else return []
   minutes = mission.activities[at].minutes
   var starts: List<Int> = [last]
@@ -137,6 +147,6 @@ type Fit { start: Minute, energy: WattMinutes, air: Celsius }
 // Between starts that use the same energy, the warmer leaves more room for a wrong forecast.
 fn Fit.preference(self) -> (Celsius, Minute) { (-@air, @start) }
 
-fn coldest_air(mission: Mission, activity: Activity, start: Minute) -> Celsius {
+pub fn coldest_air(mission: Mission, activity: Activity, start: Minute) -> Celsius {
   mission.air[start..=start + activity.minutes].min() else panic("a movement has a start")
 }

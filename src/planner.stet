@@ -8,6 +8,7 @@ import ./priorities { find_wronged, is_fair }
 import ./progress { keeping_loses_nothing, loss, making_way_gains }
 import ./safety { find_breach, is_safe, never_overheats, safe_heaters_never_overheat }
 import ./schedules { Schedule }
+import ./waits { with_missing_needs }
 import ./waste { find_waste, is_thrifty }
 
 pub type Plan {
@@ -106,16 +107,23 @@ fn settle(mission: Mission, take draft: Draft, newcomers: [Int]) -> Draft {
   }
 }
 
+// Adds an activity together with all that it needs, or else nothing. So no need takes a turn ahead
+// of its own priority, unless its follow-up runs.
 fn admit(mission: Mission, draft: Draft, at: Size) -> Draft? {
-  if mission.activities[at].needs.any(need => draft.starts[need] is none) { return none }
-  fuller =
-    placing.place(mission, draft, at, :cheapest) else try packing.make_room(mission, draft, at)
+  claim if result is some(fuller) { fuller.keeps(draft) and fuller.starts[at] is not none }
+
+  // A need that has had its own turn and was left out would do no better with a follow-up in tow.
+  added = with_missing_needs(mission, draft.starts, at)
+  if added.any(need => mission.turn_of(need) < mission.turn_of(at)) { return none }
+
+  fuller = placing.place_all(mission, copy draft, added, :cheapest)
+    else try packing.make_room(mission, draft, at)
   if mission.can_afford(fuller.energy) { return fuller }
 
   slid = placing.slide(mission, fuller)
   if mission.can_afford(slid.energy) { return slid }
 
-  tuned = placing.fine_tune(mission, slid, [at])
+  tuned = placing.fine_tune(mission, slid, added)
   if tuned.is_affordable(mission) { tuned } else { none }
 }
 

@@ -1,5 +1,6 @@
 // The starts that an activity's links leave it, with the others where they're planned. A link to an
 // activity that has no start yet rules nothing out.
+import graph
 import ./missions { Link, Mission }
 import ./units { Minute }
 
@@ -23,6 +24,20 @@ pub fn open_starts(mission: Mission, planned: [Minute?], at: Size) -> List<Int> 
   }
 
   open
+}
+
+// These activities, and those of `among` that a run of links joins them to, in either direction.
+pub fn linked_with(mission: Mission, these: [Int], among: [Int]) -> Set<Int> {
+  graph.reachable(these, at => among.filter(other => {
+    mission.activities[at].follows(other) or mission.activities[other].follows(at)
+  }))
+}
+
+// An activity, and then all that it needs which has no start.
+pub fn with_missing_needs(mission: Mission, planned: [Minute?], at: Size) -> List<Int> {
+  claim result.has(at)
+
+  [at] + mission.activities[at].needs.keys().filter(need => planned[need] is none)
 }
 
 fn is_kept(mission: Mission, link: Link, earlier: Int, later: Int) -> Bool {
