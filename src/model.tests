@@ -1,7 +1,7 @@
 // A slow, plain model of the rules, in whole degrees and watts, and small missions to try it on. It
 // calls nothing of the program's.
 import random
-import ./missions { Activity, Joint, Mission }
+import ./missions { Activity, Joint, Link, Mission }
 import ./schedules { Schedule }
 import ./thermal { Setting, Zone }
 import ./units { Minute, Power, Temperature, TimeOfSol, WattMinutes }
@@ -57,6 +57,51 @@ pub fn drawn_mission(seed: Int, zone_count: Int) -> Mission {
   }
 }
 
+// The same mission, in which most activities follow one or two others, earlier or later in the
+// file.
+pub fn with_drawn_links(mission: Mission, seed: Int) -> Mission {
+  var rng = random.new(u64(seed + 1)), activities = copy mission.activities
+  var order = List.filled_by(activities.size, at => at)
+  rng.shuffle(edit order)
+  for turn in 1..order.size {
+    var after = List<Link>(), needs = Set<Int>()
+    for _ in 0..[0, 1, 1, 2][rng.below(4)] {
+      (earlier, min_wait) = (order[rng.below(turn)], rng.below(2) * rng.below(4))
+      if after.any(link => link.activity == earlier) { continue }
+      max_wait: Minute? = if rng.below(3) == 0 {
+        none
+      } else {
+        min_wait + rng.below(2) * rng.below(6)
+      }
+
+      after.push(Link { activity: earlier, min_wait, max_wait })
+      needs.add(earlier)
+      needs.add_all(activities[earlier].needs)
+    }
+
+    activities[order[turn]] = Activity { ..activities[order[turn]], after, needs }
+  }
+
+  // Few drawn windows would leave room for a chain.
+  for edit activity in activities {
+    if rng.below(3) > 0 {
+      activity = Activity { ..activity, earliest_start: 0, latest_end: day }
+    }
+  }
+
+  Mission { ..mission, activities }
+}
+
+// Whether all that this activity follows has a start, and it waits for neither too long nor too
+// short a time after each.
+pub fn waits_its_turn(mission: Mission, starts: [Minute?], at: Size) -> Bool {
+  start = starts[at] else return true
+  mission.activities[at].after.all(link => {
+    ended = (starts[link.activity] else return false) + mission.activities[link.activity].minutes
+    link.min_wait <= start - ended <= (link.max_wait else day)
+  })
+}
+
 fn whole<D: Decimal>(amount: D) -> Int { amount.units / 1000 }
 
 fn next_degrees(zone: Zone, now: Int, air: Int, setting: Setting) -> Int {
@@ -107,6 +152,7 @@ pub fn expect_harmless(mission: Mission, schedule: Schedule) {
   for at, activity in mission.activities {
     start = schedule.starts[at] else continue
     expect activity.earliest_start <= start <= activity.latest_end - activity.minutes
+    expect waits_its_turn(mission, schedule.starts, at)
   }
 
   var degrees = mission.zones.map(zone => whole(zone.start_temperature)), used = 0

@@ -43,7 +43,8 @@ pub fn place_all(mission: Mission, take draft: Draft, waiting: [Int], aim: Aim) 
 }
 
 // Moves one activity at a time to a cheaper start, until no such move saves energy. This is how an
-// activity that was placed early comes to share a warm-up with a later one.
+// activity that was placed early comes to share a warm-up with a later one. It may take the
+// activities that it's linked with along.
 pub fn slide(mission: Mission, take draft: Draft) -> Draft {
   claim result.keeps(old draft)
 
@@ -53,7 +54,8 @@ pub fn slide(mission: Mission, take draft: Draft) -> Draft {
     decreases (draft.energy.units - Int.min_value(), running.size - turns_without_gain)
 
     at = running[turn % running.size]
-    if move_for_gain(mission, draft, at) is some(moved) {
+    gain = move_for_gain(mission, draft, at) else chains.drag_for_gain(mission, draft, at)
+    if gain is some(moved) {
       draft = moved
       turns_without_gain = 0
     }

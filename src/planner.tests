@@ -2,7 +2,7 @@ import random
 import ./missions { Activity, Joint }
 import ./model {
   can_be_heated, drawn_mission, effort_of, expect_harmless, expect_whole_warm_ups, least_effort,
-  least_energy, least_shared_energy,
+  least_energy, least_shared_energy, with_drawn_links,
 }
 import ./rivalry { finds_rivalry }
 import ./samples { arm, cold_day, day_peaking_at, elbow, mast, movement, pan, wrist }
@@ -630,4 +630,27 @@ test "a mission with uneven numbers gets a plan, whose first shortfall is exactl
   }
 
   expect short > 20
+}
+
+fn linked_mission(seed: Int, zone_count: Int) -> Mission {
+  with_drawn_links(drawn_mission(seed, zone_count), seed)
+}
+
+test "with follow-ups, no plan breaks a wait, does other harm or wastes heat" {
+  set_time_limit(120s)
+  var followed = 0
+  for seed in 0..1500 {
+    mission = linked_mission(seed, zone_count: 1 + seed % 3)
+    schedule = make_plan(mission).schedule
+    expect_harmless(mission, schedule)
+    for zone in 0..mission.zones.size {
+      expect least_effort(mission, schedule, zone) == effort_of(mission, schedule, zone)
+    }
+
+    for at, activity in mission.activities {
+      if schedule.starts[at] is not none { followed += activity.after.size }
+    }
+  }
+
+  expect followed > 800
 }
