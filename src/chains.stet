@@ -2,41 +2,45 @@
 // its starts stands for an arrangement of the whole group.
 import parallel
 import ./drafts { Draft }
-import ./groups { Group, Pace }
+import ./groups { Group }
 import ./missions { Mission }
 import ./placing { Aim, coldest_air, promising_starts, stride }
 import ./units { Celsius, Minute, WattMinutes }
-import ./waits { linked_with, open_starts }
+import ./waits { open_starts }
 
 // The draft with all of these added, as close to the first as they can be, whatever the battery
 // holds.
 pub fn place(mission: Mission, draft: Draft, members: [Int], aim: Aim) -> Draft? {
   claim if result is some(fuller) { fuller.keeps(draft) and fuller.has_all(members) }
 
-  var search = Search { mission, draft, group: try free_group(mission, draft, members) }
-  best = search.best(aim) else {
-    search.group = try fitting_group(mission, draft, members)
-    try search.best(aim)
-  }
-
-  draft.adding_all(mission, members, best.starts)
+  Search { mission, draft, group: try free_group(mission, draft, members) }.placed(aim)
 }
 
-// The draft with one activity moved to a cheaper start, and those that it's linked with pushed or
-// pulled along as far as their waits require.
-pub fn drag_for_gain(mission: Mission, draft: Draft, at: Size) -> Draft? {
-  claim if result is some(moved) { moved.keeps(draft) and moved.energy < draft.energy }
+// The same, but it also steers each member clear of the starts at which it couldn't be heated.
+// That's much slower.
+pub fn place_carefully(mission: Mission, draft: Draft, members: [Int], aim: Aim) -> Draft? {
+  claim if result is some(fuller) { fuller.keeps(draft) and fuller.has_all(members) }
 
-  members = linked_with(mission, [at], among: draft.running(mission)).keys()
-  if members.size == 1 { return none }
-  rest = draft.without(mission, members)
-  motors = members.sum(member => mission.activities[member].motor_energy())
-  if draft.energy == rest.energy + motors { return none }
+  if free_group(mission, draft, members) is none { return none }
+  open = members.map(at => {
+    draft.try_starts(mission, at, open_starts(mission, draft.starts, at))
+      .filter_map(trial => if trial is :fits(start, _) { Int(start) } else { none })
+  })
 
-  former = members.map(member => Int(draft.starts[member] else panic("it's running")))
-  search = Search { mission, draft: rest, group: try free_group(mission, rest, members), former }
-  moved = try rest.adding_all(mission, members, (try search.best(:cheapest)).starts)
-  if moved.energy < draft.energy { moved } else { none }
+  Search { mission, draft, group: try Group.of(mission, members, open) }.placed(aim)
+}
+
+// Puts a group that was taken out of the draft `before` back into the `rest` of it, for less
+// energy, by moving its first member. The others are only pushed or pulled as far as they have to
+// be.
+pub fn drag(mission: Mission, rest: Draft, members: [Int], before: Draft) -> Draft? {
+  claim if result is some(fuller) { fuller.keeps(rest) and fuller.has_all(members) }
+
+  starts = members.map(at => Int(before.starts[at] else panic("it was running")))
+  former = Former { starts, energy: before.energy }
+  Search { mission, draft: rest, group: try free_group(mission, rest, members), former }.placed(
+    :cheapest
+  )
 }
 
 // Each member may start wherever its joints are free, and there's power for its motors.
@@ -45,30 +49,33 @@ fn free_group(mission: Mission, draft: Draft, members: [Int]) -> Group? {
   Group.of(mission, members, open)
 }
 
-// Each may start wherever its zones can be heated too, which is much slower to find out.
-fn fitting_group(mission: Mission, draft: Draft, members: [Int]) -> Group? {
-  open = members.map(at => {
-    draft.try_starts(mission, at, open_starts(mission, draft.starts, at))
-      .filter_map(trial => if trial is :fits(start, _) { Int(start) } else { none })
-  })
-
-  Group.of(mission, members, open)
-}
-
 // A start for each member, the draft's energy with them all, and how far below zero the air gets in
 // each movement, from the coldest on.
 type Fit { starts: List<Minute>, energy: WattMinutes, chills: List<Celsius> }
 
-// Looks for room for a group in a draft. The members that follow the leader stay as near as they
-// can to their `former` starts, or else to the leader.
-type Search { mission: read Mission, draft: read Draft, group: Group, former: List<Int>? = none }
+// Looks for room for a group in a draft. The other members stay as near as they can to their former
+// starts, if they had any, and otherwise to the leader.
+type Search { mission: read Mission, draft: read Draft, group: Group, former: Former? = none }
+
+// Where a group was, and the draft's energy with it there.
+type Former { starts: List<Int>, energy: WattMinutes }
+
+// If no promising start fits, about this many more are tried. It only trades time for misses.
+const second_tries = 40
 
 // Samples the leader's starts, and then looks closer, as for one activity.
-fn Search.best(self, aim: Aim) -> Fit? {
+fn Search.placed(self, aim: Aim) -> Draft? {
+  claim if result is some(fuller) { fuller.keeps(@draft) and fuller.has_all(@group.members) }
+
   open = @group.lead_starts()
   rough = best_of(@fits_among(promising_starts(@mission, @draft, @group.members[0], open)), aim)
-  finer = open.filter(start => rough is not some(near) or (start - near.starts[0]).abs() < stride)
-  best_of(@fits_among(finer), aim)
+  near = rough?.starts[0] else @former?.starts[0] else {
+    spread = open.chunks(open.size.ceil_div(second_tries)).map(chunk => chunk[0])
+    (try best_of(@fits_among(spread), aim)).starts[0]
+  }
+
+  best = try best_of(@fits_among(open.filter(start => (start - near).abs() < stride)), aim)
+  @draft.adding_all(@mission, @group.members, best.starts)
 }
 
 fn best_of(fits: [Fit], aim: Aim) -> Fit? {
@@ -84,20 +91,24 @@ fn Search.fits_among(self, lead_starts: [Int]) -> List<Fit> {
 
 // Members that move side by side may leave too little power, so they're then tried apart.
 fn Search.fit_at(self, lead_start: Int) -> Fit? {
-  wishes = @former else @group.members.map(_ => lead_start)
-  var tried = List<Minute>()
-  for pace in Pace.all {
-    starts = try @group.arrange(@mission, lead_start, wishes, pace)
-    if starts != tried and @draft.adding_all(@mission, @group.members, starts) is some(fuller) {
-      chills = List.filled_by(starts.size, member => {
-        -coldest_air(@mission, @mission.activities[@group.members[member]], starts[member])
-      })
+  wishes = @former?.starts else @group.members.map(_ => lead_start)
+  starts = try @group.arrange(@mission, lead_start, wishes, :side_by_side)
+  @fit_of(starts) else {
+    apart = try @group.arrange(@mission, lead_start, wishes, :one_at_a_time)
+    if apart == starts { none } else { @fit_of(apart) }
+  }
+}
 
-      return Fit { starts, energy: fuller.energy, chills: chills.sorted().reversed() }
-    }
-
-    tried = starts
+fn Search.fit_of(self, starts: [Minute]) -> Fit? {
+  members = @group.members
+  if @former is some(former) and @draft.would_reach(@mission, members, starts, former.energy) {
+    return none
   }
 
-  none
+  fuller = try @draft.adding_all(@mission, members, starts)
+  chills = List.filled_by(members.size, member => {
+    -coldest_air(@mission, @mission.activities[members[member]], starts[member])
+  })
+
+  Fit { starts, energy: fuller.energy, chills: chills.sorted().reversed() }
 }

@@ -1,5 +1,5 @@
 import ./missions { Activity, Joint }
-import ./placing { slide }
+import ./placing { place_all, slide, trade_groups }
 import ./samples { cold_day, day_peaking_at, elbow, following, movement, pan, wrist }
 
 const step = movement("Step", 1, [elbow], 0, 300)
@@ -18,7 +18,7 @@ test "a need goes well before its follow-up, if its zone is too hot by then" {
   frail = movement("Peek", 1, [Joint { ..pan, min: -100, max: -60 }], 0, 300)
   cold = cold_day([frail, following(movement("Late", 1, [elbow], 200, 210), 0)])
   mission = Mission { ..cold, air: day_peaking_at(0, []).air }
-  expect place(mission, Draft.empty(mission), [1, 0], :cheapest)?.starts == [70, 200]
+  expect place_all(mission, Draft.empty(mission), [1, 0], :cheapest)?.starts == [70, 200]
 }
 
 test "follow-ups take turns if there isn't power for them to move at once" {
@@ -40,4 +40,12 @@ test "the end of a chain slides as one, while its head stays in its window" {
   early = movement("Early", 1, [pan], 100, 110)
   mission = day_peaking_at(-35, [early, following(step, 0), following(step, 1, max: 0)])
   expect slide(mission, drafted(mission, [100, 110, 120])).starts == [100, 190, 200]
+}
+
+test "an activity that needs no heat gives up the warmest hours to a chain that does" {
+  // The air is only warm enough for the chain from minute 190 to minute 210.
+  drill = movement("Drill", 2, [elbow, Joint { ..wrist, min: -5 }], 0, 300)
+  mission = day_peaking_at(0, [step, drill, following(drill, 1, max: 0)])
+  traded = trade_groups(mission, drafted(mission, [195, 205, 215]), [2])
+  expect traded.starts == [180, 190, 200] and traded.energy == 3 * 10 * 20
 }

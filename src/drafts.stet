@@ -132,8 +132,7 @@ pub fn Draft.adding_all(self, mission: Mission, added: [Int], starts: [Minute]) 
     draft.spend(start, start + activity.minutes, activity.motor_power)
   }
 
-  var unheated =
-    mission.zones_by_name().filter(zone => added.any(at => mission.activities[at].uses_zone(zone)))
+  var unheated = mission.zones_used_by(added)
   for zone in unheated { draft.replace_heating(mission, zone, Heating {}) }
   unheated.append(draft.shed_heaters(mission))
 
@@ -141,6 +140,32 @@ pub fn Draft.adding_all(self, mission: Mission, added: [Int], starts: [Minute]) 
   if draft.is_overloaded(0, mission.minutes()) { return none }
   draft.heat_in_turn(mission, unheated) catch _ { return none }
   draft
+}
+
+// Whether adding these activities looks sure to bring the energy up to `limit`. It goes a zone at a
+// time, as if no other needed power, so it can often tell much sooner than `adding_all`.
+pub fn Draft.would_reach(
+  self,
+  mission: Mission,
+  added: [Int],
+  starts: [Minute],
+  limit: WattMinutes,
+) -> Bool {
+  var planned = copy @starts, energy = @energy
+  for index, at in added {
+    planned[at] = starts[index]
+    energy += mission.activities[at].motor_energy()
+  }
+
+  spare = spare_after_motors(mission, planned)
+  for zone in mission.zones_used_by(added) {
+    demands = demands_on(mission, planned, zone)
+    heating = plan_heating(mission.zones[zone], mission.air, spare, demands) catch _ { return true }
+    energy += heating.energy - @heatings[zone].energy
+    if energy >= limit { return true }
+  }
+
+  false
 }
 
 // The first activity that would have one of this one's joints.

@@ -46,9 +46,9 @@ fn gaps_among(mission: Mission, members: [Int]) -> List<Gap> {
   gaps + gaps.reversed()
 }
 
-// The leader's open starts, from the first that the others allow to the last.
+// The leader's open starts that leave each of the others one, in order.
 pub fn Group.lead_starts(self) -> List<Int> {
-  @open[0].filter(start => @spans[0].first <= start <= @spans[0].last)
+  @open[0].filter(start => @pinned(@spans, 0, start) is not none)
 }
 
 // Whether members that share no joint may move at the same time.

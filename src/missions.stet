@@ -91,6 +91,11 @@ pub fn Mission.zones_of(self, at: Size) -> List<Int> {
   @zones_by_name().filter(zone => @activities[at].uses_zone(zone))
 }
 
+// The same, for any of several activities.
+pub fn Mission.zones_used_by(self, these: [Int]) -> List<Int> {
+  @zones_by_name().filter(zone => these.any(at => @activities[at].uses_zone(zone)))
+}
+
 // The activities' positions, most important first. Those that tie stay in the file's order.
 pub fn Mission.by_priority(self) -> List<Int> {
   claim every at in result { 0 <= at < @activities.size }

@@ -3,8 +3,8 @@
 import ./drafts { Draft }
 import ./groups { Group }
 import ./missions { Activity, Mission }
-import ./placing { Aim, place, place_all }
-import ./waits { linked_with, with_missing_needs }
+import ./placing { Aim, place, place_all, running_with }
+import ./waits { with_missing_needs }
 
 // Takes out more and more of the other activities, and puts them back around the new one and
 // whatever it needs. Linked activities are always taken out together, so that they can move.
@@ -14,7 +14,7 @@ pub fn make_room(mission: Mission, draft: Draft, at: Size) -> Draft? {
 
   if not fits_alone(mission, at) { return none }
 
-  (added, running) = (with_missing_needs(mission, draft.starts, at), draft.running(mission))
+  added = with_missing_needs(mission, draft.starts, at)
   newcomers = added.map(next => mission.activities[next])
   in_window = newcomers.flat_map(activity => {
     draft.running_between(mission, activity.earliest_start, activity.latest_end)
@@ -24,12 +24,8 @@ pub fn make_room(mission: Mission, draft: Draft, at: Size) -> Draft? {
     newcomers.any(activity => mission.activities[other].shares_joint(activity))
   })
 
-  in_the_way: List<List<Int>> = [[], on_its_joints, in_window, running]
-  var groups = in_the_way.map(others => {
-    linked = linked_with(mission, others + copy added, among: running)
-    running.filter(other => linked.has(other))
-  })
-
+  in_the_way: List<List<Int>> = [[], on_its_joints, in_window, draft.running(mission)]
+  var groups = in_the_way.map(others => running_with(mission, draft, others + copy added))
   groups.dedup()
   for group in groups {
     // Even with nothing taken out, another of the newcomers may do better as their leader.

@@ -35,7 +35,11 @@ pub fn place_all(mission: Mission, take draft: Draft, waiting: [Int], aim: Aim) 
     draft = try if linked.size == 1 {
       place(mission, draft, at, aim)
     } else {
-      chains.place(mission, draft, linked, aim)
+      chains.place(mission, draft, linked, aim) else {
+        // It would take too long to be careful with every chain of a crowded day.
+        if linked.size < waiting.size { return none }
+        try chains.place_carefully(mission, draft, linked, aim)
+      }
     }
   }
 
@@ -54,8 +58,7 @@ pub fn slide(mission: Mission, take draft: Draft) -> Draft {
     decreases (draft.energy.units - Int.min_value(), running.size - turns_without_gain)
 
     at = running[turn % running.size]
-    gain = move_for_gain(mission, draft, at) else chains.drag_for_gain(mission, draft, at)
-    if gain is some(moved) {
+    if move_for_gain(mission, draft, at) is some(moved) {
       draft = moved
       turns_without_gain = 0
     }
@@ -70,20 +73,62 @@ pub fn slide(mission: Mission, take draft: Draft) -> Draft {
 fn move_for_gain(mission: Mission, draft: Draft, at: Size) -> Draft? {
   claim if result is some(moved) { moved.keeps(draft) and moved.energy < draft.energy }
 
-  rest = draft.without(mission, [at])
-  if adds_no_heat(draft, rest, mission.activities[at]) { return none }
+  members = linked_with(mission, [at], among: draft.running(mission)).keys()
+  rest = draft.without(mission, members)
+  if adds_no_heat(mission, draft, rest, members) { return none }
+
+  if members.size > 1 {
+    dragged = try chains.drag(mission, rest, members, draft)
+    return if dragged.energy < draft.energy { dragged } else { none }
+  }
 
   if place(mission, rest, at, :cheapest) is some(moved) and moved.energy < draft.energy {
     return moved
   }
 
-  // Others may be using its best hours without needing them.
-  alone = try place(mission, Draft.empty(mission), at, :cheapest)
+  trade_for_gain(mission, draft, rest, members)
+}
+
+// Others may be using the best hours of an activity, or of a linked group, without needing them.
+// `rest` is the draft without its members.
+fn trade_for_gain(mission: Mission, draft: Draft, rest: Draft, members: [Int]) -> Draft? {
+  alone = try place_all(mission, Draft.empty(mission), members, :cheapest)
   if rest.energy + alone.energy >= draft.energy { return none }
-  start = alone.starts[at] else panic("it was just placed")
-  in_the_way = rest.running_between(mission, start, start + mission.activities[at].minutes)
-  traded = try place_all(mission, rest.without(mission, in_the_way), [at] + in_the_way, :cheapest)
+  overlapping = members.flat_map(at => {
+    start = alone.starts[at] else panic("it was just placed")
+    rest.running_between(mission, start, start + mission.activities[at].minutes)
+  })
+
+  in_the_way = running_with(mission, rest, overlapping)
+  cleared = rest.without(mission, in_the_way)
+  traded = try place_all(mission, cleared, members + in_the_way, :cheapest)
   if traded.energy < draft.energy { traded } else { none }
+}
+
+// Gives each linked group that has one of the newcomers one chance to trade. It's too slow to do
+// that for every group, in every round of sliding.
+pub fn trade_groups(mission: Mission, take draft: Draft, newcomers: [Int]) -> Draft {
+  claim result.keeps(old draft)
+
+  var done = Set<Int>()
+  for at in newcomers {
+    if draft.starts[at] is none or done.has(at) { continue }
+    members = linked_with(mission, [at], among: draft.running(mission)).keys()
+    if members.size == 1 { continue }
+    done.extend(members)
+    draft = trade_for_gain(mission, draft, draft.without(mission, members), members) else continue
+  }
+
+  draft
+}
+
+// Those of these activities that the draft has, and all that it has which are linked with them,
+// most important first. They have to be taken out together, or their waits would pin each other
+// down.
+pub fn running_with(mission: Mission, draft: Draft, these: [Int]) -> List<Int> {
+  running = draft.running(mission)
+  linked = linked_with(mission, these, among: running)
+  running.filter(at => linked.has(at))
 }
 
 // Gives each of these activities one move, to the start that suits the cheapest heatings. The quick
@@ -93,9 +138,8 @@ pub fn fine_tune(mission: Mission, take draft: Draft, movable: [Int]) -> Draft {
 
   for at in movable {
     if draft.starts[at] is none { continue }
-    activity = mission.activities[at]
     rest = draft.without(mission, [at])
-    if adds_no_heat(draft, rest, activity) { continue }
+    if adds_no_heat(mission, draft, rest, [at]) { continue }
 
     open = open_starts(mission, rest.starts, at)
     fits = fits_among(mission, rest, at, open).sorted_by(fit => fit.preference())
@@ -108,8 +152,8 @@ pub fn fine_tune(mission: Mission, take draft: Draft, movable: [Int]) -> Draft {
   draft
 }
 
-fn adds_no_heat(draft: Draft, rest: Draft, activity: Activity) -> Bool {
-  draft.energy == rest.energy + activity.motor_energy()
+fn adds_no_heat(mission: Mission, draft: Draft, rest: Draft, removed: [Int]) -> Bool {
+  draft.energy == rest.energy + removed.sum(at => mission.activities[at].motor_energy())
 }
 
 // A sample of the `open` starts' span, with its ends and the starts that touch another movement.

@@ -120,7 +120,7 @@ fn admit(mission: Mission, draft: Draft, at: Size) -> Draft? {
     else try packing.make_room(mission, draft, at)
   if mission.can_afford(fuller.energy) { return fuller }
 
-  slid = placing.slide(mission, fuller)
+  slid = placing.slide(mission, placing.trade_groups(mission, fuller, [at]))
   if mission.can_afford(slid.energy) { return slid }
 
   tuned = placing.fine_tune(mission, slid, added)
@@ -131,7 +131,7 @@ fn admit(mission: Mission, draft: Draft, at: Size) -> Draft? {
 fn improve(mission: Mission, take draft: Draft, newcomers: [Int]) -> Draft {
   claim result.keeps(old draft)
 
-  slid = placing.slide(mission, copy draft)
+  slid = placing.slide(mission, placing.trade_groups(mission, copy draft, newcomers))
   tuned = placing.fine_tune(mission, copy slid, newcomers)
   var choices: List<Draft> = [tuned, slid, draft]
   choices.dedup()
