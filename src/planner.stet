@@ -4,8 +4,8 @@ import ./drafts { Draft }
 import ./missions { Mission }
 import ./packing
 import ./placing
-import ./priorities { find_wronged, is_fair }
-import ./progress { keeping_loses_nothing, loss, making_way_gains }
+import ./priorities { displaced_by, find_wronged, is_fair }
+import ./progress { keeping_loses_nothing, loss, making_way_gains, wins_place }
 import ./safety { find_breach, is_safe, never_overheats, safe_heaters_never_overheat }
 import ./schedules { Schedule }
 import ./waits { with_missing_needs }
@@ -44,13 +44,9 @@ pub fn make_plan(mission: Mission) -> Plan {
 
     // No setpoint is above its zone's highest, and that's above no joint's maximum.
     proof safe_heaters_never_overheat(mission, schedule)
-    match appeals.hear_all(mission, draft) {
-      :granted(at, fairer) => {
-        // The winner is worth more than all that it displaces.
-        proof making_way_gains(mission, draft.starts, fairer.starts, at)
-        (draft, waiting) = (fairer, mission.outranked_by(at))
-      }
-      :refused(dropped) => {
+    (at, fairer) = match appeals.hear_all(mission, draft) {
+      :granted(at, fairer) => (at, fairer)
+      :refused(dropped) => first_with_needs(mission, draft, mission.by_priority()) else {
         // The heaters of the finished schedule may happen to serve an activity that an appeal's
         // replanning can't.
         wronged = find_wronged(mission, schedule) else {
@@ -58,11 +54,14 @@ pub fn make_plan(mission: Mission) -> Plan {
           return Plan { mission, schedule, dropped }
         }
 
-        proof making_way_gains(mission, draft.starts, wronged.remedy.starts, wronged.activity)
-        draft = Draft.of(mission, wronged.remedy)
-        waiting = mission.outranked_by(wronged.activity)
+        (wronged.activity, Draft.of(mission, wronged.remedy))
       }
     }
+
+    // The winner is worth more than all that it displaces.
+    fuller = with_follow_ups(mission, fairer, at)
+    proof making_way_gains(mission, draft.starts, fuller.starts, at)
+    (draft, waiting) = (fuller, mission.outranked_by(at))
   }
 }
 
@@ -101,10 +100,54 @@ fn settle(mission: Mission, take draft: Draft, newcomers: [Int]) -> Draft {
 
     improved = improve(mission, copy draft, newcomers)
     proof keeping_loses_nothing(mission, draft.starts, improved.starts)
-    (at, fairer) = appeals.first_granted(mission, improved, newcomers) else return improved
-    proof making_way_gains(mission, improved.starts, fairer.starts, at)
-    draft = fairer
+    (at, fairer) = appeals.first_granted(mission, improved, newcomers)
+      else first_with_needs(mission, improved, newcomers)
+      else return improved
+    draft = with_follow_ups(mission, fairer, at)
+    proof making_way_gains(mission, improved.starts, draft.starts, at)
   }
+}
+
+// The appeal of a follow-up whose needs aren't all running. This is the first of these that fits
+// together with them once lower priorities are gone, and a draft that has them all.
+fn first_with_needs(mission: Mission, draft: Draft, among: [Int]) -> (Size, Draft)? {
+  require draft.starts.size == mission.activities.size
+  claim if result is some((at, fairer)) { wins_place(mission, draft.starts, fairer.starts, at) }
+
+  for at in among {
+    if draft.starts[at] is not none { continue }
+    added = with_missing_needs(mission, draft.starts, at)
+    if added.size == 1 or has_failed_need(mission, added, at) { continue }
+
+    needs = mission.activities[at].needs
+    cleared = draft.without(mission, displaced_by(mission, draft.starts, at, spared: needs))
+    fuller = placing.place_all(mission, cleared, added, :cheapest) else continue
+    tuned = placing.fine_tune(mission, fuller, added)
+    if tuned.is_affordable(mission) { return (at, tuned) }
+  }
+
+  none
+}
+
+// A need that has had its own turn and was left out would do no better with a follow-up in tow.
+fn has_failed_need(mission: Mission, missing: [Int], at: Size) -> Bool {
+  missing.any(need => mission.turn_of(need) < mission.turn_of(at))
+}
+
+// Gives the follow-ups of an appeal's winner the turns that they missed. Lesser ones are still to
+// come.
+fn with_follow_ups(mission: Mission, take draft: Draft, winner: Size) -> Draft {
+  claim result.keeps(old draft)
+
+  for at in mission.by_priority() {
+    follower = mission.activities[at]
+    if follower.priority > mission.activities[winner].priority { break }
+    if draft.starts[at] is none and follower.needs.has(winner) {
+      draft = admit(mission, draft, at) else continue
+    }
+  }
+
+  draft
 }
 
 // Adds an activity together with all that it needs, or else nothing. So no need takes a turn ahead
@@ -112,9 +155,8 @@ fn settle(mission: Mission, take draft: Draft, newcomers: [Int]) -> Draft {
 fn admit(mission: Mission, draft: Draft, at: Size) -> Draft? {
   claim if result is some(fuller) { fuller.keeps(draft) and fuller.starts[at] is not none }
 
-  // A need that has had its own turn and was left out would do no better with a follow-up in tow.
   added = with_missing_needs(mission, draft.starts, at)
-  if added.any(need => mission.turn_of(need) < mission.turn_of(at)) { return none }
+  if has_failed_need(mission, added, at) { return none }
 
   fuller = placing.place_all(mission, copy draft, added, :cheapest)
     else try packing.make_room(mission, draft, at)

@@ -5,7 +5,7 @@ import ./model {
   least_energy, least_shared_energy, with_drawn_links,
 }
 import ./rivalry { finds_rivalry }
-import ./samples { arm, cold_day, day_peaking_at, elbow, mast, movement, pan, wrist }
+import ./samples { arm, cold_day, day_peaking_at, elbow, following, mast, movement, pan, wrist }
 import ./thermal { Zone }
 import ./units { Celsius, Minute, Power, Temperature, WattMinutes, Watts, energy_of }
 
@@ -653,4 +653,32 @@ test "with follow-ups, no plan breaks a wait, does other harm or wastes heat" {
   }
 
   expect followed > 800
+}
+
+test "a follow-up is tried with its needs in place of lesser ones, but not of what a peer needs" {
+  (unstow, survey) =
+    (movement("Unstow", 9, [elbow], 100, 110), movement("Survey", 2, [elbow], 100, 110))
+  drill = following(movement("Drill", 1, [elbow], 0, 300), 0, max: 0)
+  mission = cold_day([unstow, drill, survey])
+  draft = Draft.empty(mission).adding(mission, 2, 100)
+  expect first_with_needs(mission, draft, [1]) is some((1, fairer))
+    and fairer.starts == [100, 110, none]
+
+  lent = cold_day([unstow, drill, survey, following(movement("Report", 1, [pan], 0, 300), 2)])
+  reporting = Draft.empty(lent).adding(lent, 2, 100).adding(lent, 3, 200)
+  expect first_with_needs(lent, reporting, [1]) is none
+}
+
+test "an appeal's winner moves to make room for a follow-up that missed its turn" {
+  mission = cold_day([reach, following(movement("Stow", 1, [elbow], 100, 110), 0, max: 0)])
+  expect with_follow_ups(mission, Draft.empty(mission).adding(mission, 0, 200), 0).starts
+    == [90, 100]
+}
+
+test "a need gives its slot back if the battery can't pay for its follow-up" {
+  (unstow, survey) =
+    (movement("Unstow", 9, [elbow], 100, 110), movement("Survey", 2, [elbow], 100, 110))
+  mission = cold_day([unstow, following(movement("Drill", 1, [elbow], 0, 300), 0), survey])
+  expect starts(Mission { ..mission, battery: 1800 }) == [100, 110, none]
+  expect starts(Mission { ..mission, battery: 1799.999 }) == [none, none, 100]
 }

@@ -1,7 +1,6 @@
 // Why the planner's rounds end: each one lowers what the dropped activities are worth. Only proofs
 // use this module.
 import ./missions { Mission }
-import ./priorities { makes_way }
 import ./units { Minute }
 
 // What the dropped activities are worth together.
@@ -44,8 +43,22 @@ pub proof fn keeping_loses_nothing(mission: Mission, before: [Minute?], after: [
   claim loss(mission, after) <= loss(mission, before)
 }
 
+// In `after`, a dropped activity runs, and only lower-priority ones have been lost.
+pub spec fn wins_place(mission: Mission, before: [Minute?], after: [Minute?], winner: Int) -> Bool {
+  before.size == mission.activities.size
+    and after.size == before.size
+    and 0 <= winner < after.size
+    and before[winner] is none
+    and after[winner] is not none
+    and every at, other in mission.activities {
+      other.priority > mission.activities[winner].priority
+        or before[at] is none
+        or after[at] is not none
+    }
+}
+
 pub proof fn making_way_gains(mission: Mission, before: [Minute?], after: [Minute?], winner: Int) {
-  require makes_way(mission, before, after, winner), before[winner] is none
+  require wins_place(mission, before, after, winner)
   claim loss(mission, after) < loss(mission, before)
 
   (count, priority) = (mission.activities.size, mission.activities[winner].priority)

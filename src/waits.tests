@@ -1,0 +1,135 @@
+// Whole plans for missions with follow-ups, against a search of every start and every heating.
+import ./appeals { Dropped }
+import ./missions { Activity }
+import ./model {
+  can_be_heated, drawn_mission, least_energy, least_shared_energy, waits_its_turn, with_drawn_links,
+}
+import ./planner { make_plan }
+import ./units { WattMinutes }
+
+fn linked_mission(seed: Int, zone_count: Int = 1) -> Mission {
+  with_drawn_links(drawn_mission(seed, zone_count), seed)
+}
+
+// These activities, and all that they need. It goes by the `after` lists alone.
+fn with_all_needs(mission: Mission, take found: List<Int>) -> List<Int> {
+  for _ in mission.activities {
+    for at in copy found {
+      for link in mission.activities[at].after { found.push_unique(link.activity) }
+    }
+  }
+
+  found
+}
+
+// The starts that are left once lower priorities have made way for an activity.
+fn way_made(mission: Mission, planned: [Minute?], at: Size) -> List<Minute?> {
+  peers = List.filled_by(planned.size, other => other).filter(other => {
+    planned[other] is not none
+      and mission.activities[other].priority <= mission.activities[at].priority
+  })
+
+  staying = with_all_needs(mission, peers + [at])
+  List.filled_by(planned.size, other => if staying.has(other) { planned[other] } else { none })
+}
+
+// Each way to add these activities to those that are `planned`, inside their windows and waits.
+fn arrangements(mission: Mission, planned: [Minute?], added: [Int]) -> List<List<Minute?>> {
+  at = added.first_where(next => {
+    mission.activities[next].after.all(link => not added.has(link.activity))
+  }) else return [copy planned]
+
+  var tried = copy planned, found = List<List<Minute?>>()
+  activity = mission.activities[at]
+  for start in activity.earliest_start..=activity.latest_end - activity.minutes {
+    tried[at] = start
+    if waits_its_turn(mission, tried, at) {
+      found.append(arrangements(mission, tried, added.filter(other => other != at)))
+    }
+  }
+
+  found
+}
+
+fn unlinked(mission: Mission, at: Size) -> Mission {
+  var activities = copy mission.activities
+  activities[at].after = []
+  Mission { ..mission, activities: missions.with_needs(activities) }
+}
+
+// Expects the reason that the ticket's words give, and returns the number of the one that applied.
+fn expect_right_reason(mission: Mission, planned: [Minute?], loss: Dropped) -> Int {
+  at = loss.activity
+  if mission.activities[at].after.first_where(link => planned[link.activity] is none)
+      is some(link) {
+    free = unlinked(mission, at)
+    if arrangements(free, way_made(free, planned, at), [at])
+        .any(tried => can_be_heated(free, tried)) {
+      expect loss.reason == :needs(link.activity)
+      return 0
+    }
+
+    expect loss.reason is :blocked(_)
+    return 1
+  }
+
+  chances = arrangements(mission, way_made(mission, planned, at), [at])
+  if chances.is_empty() {
+    expect loss.reason == :waits
+    return 2
+  }
+
+  least = chances.filter_map(tried => least_energy(mission, tried)).min() else {
+    expect loss.reason is :blocked(_)
+    return 3
+  }
+
+  expect mission.battery is some(battery) and loss.reason == :battery(WattMinutes(least) - battery)
+  expect loss.reason is :battery(shortfall) and shortfall > 0
+  4
+}
+
+test "no drop whose needs run has a slot, and every drop gets the first reason that applies" {
+  set_time_limit(120s)
+  var counts = [0; 5]
+  for seed in 0..2000 {
+    mission = linked_mission(seed)
+    plan = make_plan(mission)
+    for loss in plan.dropped {
+      kind = expect_right_reason(mission, plan.schedule.starts, loss)
+      if not mission.activities[loss.activity].after.is_empty() { counts[kind] += 1 }
+    }
+  }
+
+  expect counts.all(count => count > 50)  // Each reason is well covered.
+}
+
+// Whether the battery pays for these starts, with the heaters sharing the power.
+fn is_paid_for(mission: Mission, starts: [Minute?]) -> Bool {
+  // The first is only a bound, but it's much quicker.
+  least_energy(mission, starts) is some(bound)
+    and mission.can_afford(WattMinutes(bound))
+    and least_shared_energy(mission, starts) is some(least)
+    and mission.can_afford(WattMinutes(least))
+}
+
+test "a follow-up that's dropped with its needs has no room for them all, with lesser ones gone" {
+  set_time_limit(120s)
+  var dropped = 0, missed = 0
+  for seed in 0..2000 {
+    mission = linked_mission(seed)
+    plan = make_plan(mission)
+    for loss in plan.dropped {
+      planned = way_made(mission, plan.schedule.starts, loss.activity)
+      added = with_all_needs(mission, [loss.activity]).filter(at => planned[at] is none)
+      if not 2 <= added.size <= 3 { continue }
+      dropped += 1
+      if arrangements(mission, planned, added).any(tried => is_paid_for(mission, tried)) {
+        missed += 1
+      }
+    }
+  }
+
+  expect missed == 0
+  expect dropped > 500
+}
