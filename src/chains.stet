@@ -1,10 +1,13 @@
 // Chooses when linked activities start, by trying them all at once. One of them leads, and each of
 // its starts stands for an arrangement of the whole group.
 import parallel
+import ./courses { demands_on }
 import ./drafts { Draft }
 import ./groups { Group }
 import ./missions { Mission }
 import ./placing { Aim, coldest_air, promising_starts, stride }
+import ./schedules { spare_after_motors }
+import ./thrift { least_heat }
 import ./units { Celsius, Minute, WattMinutes }
 import ./waits { open_starts }
 
@@ -36,11 +39,43 @@ pub fn place_carefully(mission: Mission, draft: Draft, members: [Int], aim: Aim)
 pub fn drag(mission: Mission, rest: Draft, members: [Int], before: Draft) -> Draft? {
   claim if result is some(fuller) { fuller.keeps(rest) and fuller.has_all(members) }
 
-  starts = members.map(at => Int(before.starts[at] else panic("it was running")))
-  former = Former { starts, energy: before.energy }
-  Search { mission, draft: rest, group: try free_group(mission, rest, members), former }.placed(
-    :cheapest
-  )
+  (group, former) = (try free_group(mission, rest, members), starts_of(before, members))
+  Search { mission, draft: rest, group, former, energy_to_beat: before.energy }.placed(:cheapest)
+}
+
+// This many arrangements have their cheapest heatings worked out, which is slow.
+const shortlist_size = 8
+
+// Puts such a group back near where it was, at the starts that suit the cheapest heatings.
+pub fn fine_tune(mission: Mission, rest: Draft, members: [Int], before: Draft) -> Draft? {
+  claim if result is some(fuller) { fuller.keeps(rest) and fuller.has_all(members) }
+
+  (group, former) = (try free_group(mission, rest, members), starts_of(before, members))
+  near = group.lead_starts().filter(start => (start - former[0]).abs() < stride)
+  fits = Search { mission, draft: rest, group, former }.fits_among(near)
+  var shortlist: List<List<Minute>> = [former]
+  for fit in fits.sorted_by(fit => fit.energy).first_items(shortlist_size) {
+    shortlist.push_unique(fit.starts)
+  }
+
+  heats = parallel.map(shortlist, starts => least_heat_at(mission, rest, members, starts))
+  rest.adding_all(mission, members, shortlist[try heats.find_min_by(heat => heat)])
+}
+
+fn starts_of(draft: Draft, members: [Int]) -> List<Minute> {
+  members.map(at => draft.starts[at] else panic("it was running"))
+}
+
+// What a group's zones would take at these starts, which fit, if no heater had to share power.
+fn least_heat_at(mission: Mission, rest: Draft, members: [Int], starts: [Minute]) -> WattMinutes {
+  planned = rest.starts_with(members, starts)
+  spare = spare_after_motors(mission, planned)
+  mission.zones_used_by(members).sum(zone => {
+    demands = demands_on(mission, planned, zone)
+    least_heat(mission.zones[zone], mission.air, spare, demands) catch _ {
+      panic("it has a heating, so one is found")
+    }
+  })
 }
 
 // Each member may start wherever its joints are free, and there's power for its motors.
@@ -53,12 +88,15 @@ fn free_group(mission: Mission, draft: Draft, members: [Int]) -> Group? {
 // each movement, from the coldest on.
 type Fit { starts: List<Minute>, energy: WattMinutes, chills: List<Celsius> }
 
-// Looks for room for a group in a draft. The other members stay as near as they can to their former
-// starts, if they had any, and otherwise to the leader.
-type Search { mission: read Mission, draft: read Draft, group: Group, former: Former? = none }
-
-// Where a group was, and the draft's energy with it there.
-type Former { starts: List<Int>, energy: WattMinutes }
+// Looks for room for a group in a draft. The other members stay as near as they can to their
+// `former` starts, if they had any, and otherwise to the leader.
+type Search {
+  mission: read Mission,
+  draft: read Draft,
+  group: Group,
+  former: List<Minute>? = none,
+  energy_to_beat: WattMinutes? = none,
+}
 
 // If no promising start fits, about this many more are tried. It only trades time for misses.
 const second_tries = 40
@@ -69,7 +107,7 @@ fn Search.placed(self, aim: Aim) -> Draft? {
 
   open = @group.lead_starts()
   rough = best_of(@fits_among(promising_starts(@mission, @draft, @group.members[0], open)), aim)
-  near = rough?.starts[0] else @former?.starts[0] else {
+  near = rough?.starts[0] else @former?.first() else {
     spread = open.chunks(open.size.ceil_div(second_tries)).map(chunk => chunk[0])
     (try best_of(@fits_among(spread), aim)).starts[0]
   }
@@ -90,8 +128,8 @@ fn Search.fits_among(self, lead_starts: [Int]) -> List<Fit> {
 }
 
 // Members that move side by side may leave too little power, so they're then tried apart.
-fn Search.fit_at(self, lead_start: Int) -> Fit? {
-  wishes = @former?.starts else @group.members.map(_ => lead_start)
+fn Search.fit_at(self, lead_start: Minute) -> Fit? {
+  wishes = @former else @group.members.map(_ => lead_start)
   starts = try @group.arrange(@mission, lead_start, wishes, :side_by_side)
   @fit_of(starts) else {
     apart = try @group.arrange(@mission, lead_start, wishes, :one_at_a_time)
@@ -101,7 +139,7 @@ fn Search.fit_at(self, lead_start: Int) -> Fit? {
 
 fn Search.fit_of(self, starts: [Minute]) -> Fit? {
   members = @group.members
-  if @former is some(former) and @draft.would_reach(@mission, members, starts, former.energy) {
+  if @energy_to_beat is some(limit) and @draft.would_reach(@mission, members, starts, limit) {
     return none
   }
 

@@ -151,12 +151,8 @@ pub fn Draft.would_reach(
   starts: [Minute],
   limit: WattMinutes,
 ) -> Bool {
-  var planned = copy @starts, energy = @energy
-  for index, at in added {
-    planned[at] = starts[index]
-    energy += mission.activities[at].motor_energy()
-  }
-
+  planned = @starts_with(added, starts)
+  var energy = @energy + added.sum(at => mission.activities[at].motor_energy())
   spare = spare_after_motors(mission, planned)
   for zone in mission.zones_used_by(added) {
     demands = demands_on(mission, planned, zone)
@@ -166,6 +162,12 @@ pub fn Draft.would_reach(
   }
 
   false
+}
+
+pub fn Draft.starts_with(self, added: [Int], starts: [Minute]) -> List<Minute?> {
+  var planned = copy @starts
+  for index, at in added { planned[at] = starts[index] }
+  planned
 }
 
 // The first activity that would have one of this one's joints.

@@ -61,7 +61,7 @@ pub fn Group.arrange(
   self,
   mission: Mission,
   lead_start: Int,
-  wishes: [Int],
+  wishes: [Minute],
   pace: Pace,
 ) -> List<Minute>? {
   var spans = try @pinned(@spans, 0, lead_start), placed: List<Int> = [0]

@@ -110,16 +110,23 @@ fn trade_for_gain(mission: Mission, draft: Draft, rest: Draft, members: [Int]) -
 pub fn trade_groups(mission: Mission, take draft: Draft, newcomers: [Int]) -> Draft {
   claim result.keeps(old draft)
 
-  var done = Set<Int>()
-  for at in newcomers {
-    if draft.starts[at] is none or done.has(at) { continue }
-    members = linked_with(mission, [at], among: draft.running(mission)).keys()
-    if members.size == 1 { continue }
-    done.extend(members)
+  for members in groups_with(mission, draft, newcomers) {
     draft = trade_for_gain(mission, draft, draft.without(mission, members), members) else continue
   }
 
   draft
+}
+
+// Each group of two or more linked activities in the draft that has one of these.
+fn groups_with(mission: Mission, draft: Draft, these: [Int]) -> List<List<Int>> {
+  var groups = List<List<Int>>()
+  for at in these {
+    if draft.starts[at] is none or groups.any(members => members.has(at)) { continue }
+    members = linked_with(mission, [at], among: draft.running(mission)).keys()
+    if members.size > 1 { groups.push(members) }
+  }
+
+  groups
 }
 
 // Those of these activities that the draft has, and all that it has which are linked with them,
@@ -132,9 +139,15 @@ pub fn running_with(mission: Mission, draft: Draft, these: [Int]) -> List<Int> {
 }
 
 // Gives each of these activities one move, to the start that suits the cheapest heatings. The quick
-// ones that placed it never coast, so they may favor another.
+// ones that placed it never coast, so they may favor another. Their groups get one too.
 pub fn fine_tune(mission: Mission, take draft: Draft, movable: [Int]) -> Draft {
   claim result.keeps(old draft)
+
+  for members in groups_with(mission, draft, movable) {
+    rest = draft.without(mission, members)
+    if adds_no_heat(mission, draft, rest, members) { continue }
+    draft = chains.fine_tune(mission, rest, members, draft) else continue
+  }
 
   for at in movable {
     if draft.starts[at] is none { continue }

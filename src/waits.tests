@@ -5,6 +5,7 @@ import ./model {
   can_be_heated, drawn_mission, least_energy, least_shared_energy, waits_its_turn, with_drawn_links,
 }
 import ./planner { make_plan }
+import ./samples { following }
 import ./units { WattMinutes }
 
 fn linked_mission(seed: Int, zone_count: Int = 1) -> Mission {
@@ -132,4 +133,33 @@ test "a follow-up that's dropped with its needs has no room for them all, with l
 
   expect missed == 0
   expect dropped > 500
+}
+
+// Three activities in a chain with fixed waits, which may be anywhere in the day.
+fn rigid_chain(seed: Int) -> Mission? {
+  drawn = drawn_mission(seed, zone_count: 1)
+  if drawn.activities.size < 3 { return none }
+  activities = List.filled_by(3, at => {
+    free = Activity { ..drawn.activities[at], earliest_start: 0, latest_end: 24 }
+    if at == 0 { free } else { following(free, at - 1, min: seed % 3, max: seed % 3) }
+  })
+
+  Mission { ..drawn, activities: missions.with_needs(activities), battery: none }
+}
+
+test "a chain with fixed waits misses its cheapest start under once in a hundred" {
+  set_time_limit(120s)
+  var possible = 0, dearer = 0
+  for seed in 0..1500 {
+    mission = rigid_chain(seed) else continue
+    chances = arrangements(mission, [none, none, none], [0, 1, 2])
+    least = chances.filter_map(tried => least_energy(mission, tried)).min() else continue
+    possible += 1
+    planned = make_plan(mission).schedule.starts
+    expect not planned.has(none)
+    if least_energy(mission, planned) != least { dearer += 1 }
+  }
+
+  expect dearer * 100 < possible
+  expect possible > 700
 }
