@@ -655,6 +655,30 @@ test "with follow-ups, no plan breaks a wait, does other harm or wastes heat" {
   expect followed > 800
 }
 
+test "with follow-ups, listing the zones in another order changes no start, heating or shortfall" {
+  set_time_limit(120s)
+  orders: List<List<Int>> = [[1, 0], [0, 2, 1], [1, 0, 2], [1, 2, 0], [2, 0, 1], [2, 1, 0]]
+  for seed in 0..600 {
+    order = orders[seed % orders.size]
+    mission = linked_mission(seed, zone_count: order.size)
+    (plan, other) = (make_plan(mission), make_plan(relisted(mission, order)))
+    expect other.schedule
+      == Schedule { ..plan.schedule, heaters: order.map(zone => plan.schedule.heaters[zone]) }
+    expect shortfalls(other) == shortfalls(plan)
+  }
+}
+
+test "a follow-up that can never run changes nothing for the others" {
+  set_time_limit(120s)
+  for seed in 0..600 {
+    mission = linked_mission(seed, zone_count: 1 + seed % 3)
+    (first, need) = (mission.activities[0], seed % mission.activities.size)
+    too_strong = Activity { ..first, priority: 1, motor_power: 100, after: [] }
+    activities = missions.with_needs(mission.activities + [following(too_strong, need)])
+    expect starts(Mission { ..mission, activities }) == starts(mission) + [none]
+  }
+}
+
 test "a follow-up is tried with its needs in place of lesser ones, but not of what a peer needs" {
   (unstow, survey) =
     (movement("Unstow", 9, [elbow], 100, 110), movement("Survey", 2, [elbow], 100, 110))

@@ -163,3 +163,53 @@ test "a chain with fixed waits misses its cheapest start under once in a hundred
   expect dearer * 100 < possible
   expect possible > 700
 }
+
+// A mission without a battery limit, whose most important activity needs one to three others.
+fn led_by_follow_up(seed: Int, zone_count: Int) -> (Mission, Size)? {
+  var mission = Mission { ..linked_mission(seed, zone_count), battery: none }
+  at = try mission.activities.find_max_by(activity => activity.needs.size)
+  if not 1 <= mission.activities[at].needs.size <= 3 { return none }
+  for other, edit activity in mission.activities {
+    activity.priority = if other == at { 1 } else { activity.priority + 1 }
+  }
+
+  (mission, at)
+}
+
+fn chances_alone(mission: Mission, at: Size) -> List<List<Minute?>> {
+  arrangements(mission, mission.activities.map(_ => none), with_all_needs(mission, [at]))
+}
+
+test "with one zone, a follow-up's needs are fitted in, and seldom missed for a battery that's just enough" {
+  set_time_limit(120s)
+  var possible = 0, missed = 0
+  for seed in 0..2000 {
+    (mission, at) = led_by_follow_up(seed, zone_count: 1) else continue
+    least = chances_alone(mission, at).filter_map(tried => least_energy(mission, tried)).min()
+      else continue
+    possible += 1
+    expect make_plan(mission).schedule.starts[at] is not none
+    if make_plan(Mission { ..mission, battery: WattMinutes(least) }).schedule.starts[at] is none {
+      missed += 1
+    }
+  }
+
+  expect missed * 50 < possible
+  expect possible > 800
+}
+
+test "where two heaters compete, a follow-up's needs are missed under once in a hundred" {
+  set_time_limit(120s)
+  var ran = 0, missed = 0
+  for seed in 0..1000 {
+    (mission, at) = led_by_follow_up(seed, zone_count: 2) else continue
+    if make_plan(mission).schedule.starts[at] is not none {
+      ran += 1
+    } else if chances_alone(mission, at).any(tried => is_paid_for(mission, tried)) {
+      missed += 1
+    }
+  }
+
+  expect missed * 100 < ran + missed
+  expect ran > 300
+}
