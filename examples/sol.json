@@ -29,13 +29,13 @@
     {"name": "Call Earth", "priority": 1, "minutes": 20, "motor_w": 15, "joints": ["antenna"],
      "earliest_start": "08:00", "latest_end": "08:20"},
     {"name": "Drill sample", "priority": 2, "minutes": 60, "motor_w": 90,
-     "joints": ["shoulder", "drill"], "latest_end": "13:00"},
+     "joints": ["shoulder", "drill"]},
     {"name": "Drive to ridge", "priority": 3, "minutes": 75, "motor_w": 110,
      "joints": ["drive", "steering", "pan"], "earliest_start": "13:30"},
     {"name": "Frost survey", "priority": 4, "minutes": 15, "motor_w": 10, "joints": ["pan"],
      "earliest_start": "06:00", "latest_end": "08:00"},
     {"name": "Photograph hole", "priority": 5, "minutes": 20, "motor_w": 25,
-     "joints": ["shoulder"], "earliest_start": "13:00", "latest_end": "13:30"},
+     "joints": ["shoulder"], "after": [{"activity": "Drill sample", "max_wait_minutes": 30}]},
     {"name": "Night microscopy", "priority": 6, "minutes": 90, "motor_w": 25,
      "joints": ["shoulder"], "earliest_start": "22:00"},
     {"name": "Sunset panorama", "priority": 7, "minutes": 25, "motor_w": 10, "joints": ["pan"],
