@@ -56,6 +56,21 @@ def make_mission(seed, activity_count, zone_count, battery_wh, cooling_rates=(0.
             "activities": activities}
 
 
+def with_chains(mission, seed, free_share):
+    """Links the first thirty activities in threes. About `free_share` of them lose their windows."""
+    rng, activities = random.Random(seed), mission["activities"]
+    for number, activity in enumerate(activities[:30]):
+        if rng.random() < free_share:
+            activity.update(earliest_start=clock(0), latest_end=clock(SOL))
+        if number % 3:
+            least, slack = rng.choice([0, 0, 5, 20]), rng.choice([None, 0, 30, 120])
+            link = {"activity": activities[number - 1]["name"], "min_wait_minutes": least}
+            if slack is not None:
+                link["max_wait_minutes"] = least + slack
+            activity["after"] = [link]
+    return mission
+
+
 def air_at(minute):
     for (before, was), (after, becomes) in zip(FORECAST, FORECAST[1:]):
         if minute <= after:
@@ -130,6 +145,7 @@ def check(mission):
         joints.update({joint["name"]: (joint, history, set(), floors) for joint in zone["joints"]})
 
     waiting = {activity["name"]: activity for activity in mission["activities"]}
+    ends = {name: end for _, end, action, name, _ in rows if action == "MOVE"}
     for start, end, action, name, _ in rows:
         if action != "MOVE":
             continue
@@ -137,6 +153,9 @@ def check(mission):
         assert end - start == activity["minutes"], name
         assert minute_of(activity["earliest_start"]) <= start, name
         assert end <= minute_of(activity["latest_end"]), name
+        for link in activity.get("after", []):
+            wait = start - ends[link["activity"]]
+            assert link["min_wait_minutes"] <= wait <= link.get("max_wait_minutes", SOL), name
         for joint, history, busy, floors in map(joints.get, activity["joints"]):
             during = history[start:end + 1]
             assert milli(joint["min_c"]) <= min(during), f"{name} is too cold"
@@ -161,8 +180,11 @@ def check(mission):
     assert len(waiting) < len(mission["activities"]) * 2 // 3, "too little was planned"
 
 
-check(make_mission(seed=1, activity_count=20, zone_count=4, battery_wh=900))
-check(make_mission(seed=2, activity_count=50, zone_count=12, battery_wh=2000))
-check(make_mission(seed=3, activity_count=50, zone_count=12, battery_wh=10000))
-check(make_mission(seed=4, activity_count=50, zone_count=12, battery_wh=1500,
-                   cooling_rates=(0.05, 0.1, 0.137)))
+if __name__ == "__main__":
+    check(make_mission(seed=1, activity_count=20, zone_count=4, battery_wh=900))
+    check(make_mission(seed=2, activity_count=50, zone_count=12, battery_wh=2000))
+    check(make_mission(seed=3, activity_count=50, zone_count=12, battery_wh=10000))
+    check(make_mission(seed=4, activity_count=50, zone_count=12, battery_wh=1500,
+                       cooling_rates=(0.05, 0.1, 0.137)))
+    check(with_chains(make_mission(seed=5, activity_count=50, zone_count=12, battery_wh=1500),
+                      seed=5, free_share=0.7))
