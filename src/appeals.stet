@@ -152,11 +152,20 @@ fn verdicts_on(mission: Mission, draft: Draft, batch: [Int]) -> List<Verdict> {
 // instead.
 fn why_stranded(mission: Mission, draft: Draft, at: Size, need: Size) -> Reason {
   require at < draft.starts.size and draft.starts.size == mission.activities.size
-  require first_missing(mission, draft.starts, at) == need
+  require draft.starts[at] is none and first_missing(mission, draft.starts, at) == need
   claim is_justified(mission, draft.starts, at, result)
 
   cleared = draft.without(mission, displaced_by(mission, draft.starts, at, spared: Set()))
-  trials = try_every_start(mission, cleared, at, mission.activities[at].starts())
+  window = mission.activities[at].starts()
+  prove every other: Schedule {
+    if is_workable(mission, other) and clears_way(mission, draft.starts, other.starts, at, Set()) {
+      serves_with(mission, other, cleared.starts, at)
+        and other.starts[at] is some(start)
+        and window.has(start)
+    }
+  }
+
+  trials = try_every_start(mission, cleared, at, window)
   if not trials.starts.is_empty() { return :needs(need) }
   if trials.refusals.has(:heater_power) and not finds_rivalry(mission, draft.starts, at) {
     panic("a heater was denied spare power")

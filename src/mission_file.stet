@@ -88,11 +88,18 @@ fn MissionFile.to_mission(self) -> Mission {
   refuse_repeats("joints", joints.map(joint => joint.name))
   refuse_repeats("activities", @activities.map(activity => Text(activity.name)))
 
-  activities = with_needs(@activities.map(entry => Activity {
-    ..entry.to_activity(joints, @forecast),
-    after: entry.to_links(@activities),
-  }))
+  var listed = @activities.map(entry => entry.to_activity(joints, @forecast))
+  for at, entry in @activities {
+    invariant listed.size == @activities.size
+    invariant every done, other in @activities {
+      other.describes(listed[done], @forecast)
+        and (done >= at or are_links_of(other.after, listed[done].after, @activities))
+    }
 
+    listed[at].after = entry.to_links(@activities)
+  }
+
+  activities = with_needs(listed)
   for at, activity in activities {
     if activity.needs.has(at) { fail @activities[at].invalid("it needs itself, in a circle") }
   }

@@ -67,10 +67,12 @@ pub fn with_needs(activities: [Activity]) -> List<Activity> {
     identical(result[at], Activity { ..activity, needs: result[at].needs })
   }
 
-  activities.map(activity => Activity {
-    ..activity,
-    needs: graph.reachable(activity.followed(), at => activities[at].followed()),
-  })
+  var linked = copy activities
+  for edit activity in linked {
+    activity.needs = graph.reachable(activity.followed(), at => activities[at].followed())
+  }
+
+  linked
 }
 
 pub fn Mission.minutes(self) -> Minute { @air.size - 1 }
@@ -135,6 +137,9 @@ pub fn Activity.latest_start(self) -> Minute { @latest_end - @minutes }
 // Every start that its window allows.
 pub fn Activity.starts(self) -> List<Int> {
   claim result == range_list(@earliest_start, @latest_end - @minutes + 1)
+  claim every start in @earliest_start..@latest_end - @minutes + 1 { result.has(start) } by {
+    prove result[start - @earliest_start] == start
+  }
 
   List.filled_by(@latest_start() - @earliest_start + 1, delay => @earliest_start + delay)
 }

@@ -23,14 +23,27 @@ pub fn displaced_by(mission: Mission, starts: [Minute?], at: Size, spared: Set<I
     result.has(other) == (counts_below(mission, starts, other, at) and not spared.has(other))
   }
 
-  var needed = copy spared
+  mission.outranked_by(at).filter(other => is_displaced(mission, starts, other, at, spared))
+}
+
+fn is_displaced(
+  mission: Mission,
+  starts: [Minute?],
+  other: Size,
+  at: Size,
+  spared: Set<Int>,
+) -> Bool {
+  require starts.size == mission.activities.size and other < starts.size and at < starts.size
+  claim result == (counts_below(mission, starts, other, at) and not spared.has(other))
+
+  priority = mission.activities[at].priority
+  if mission.activities[other].priority <= priority or spared.has(other) { return false }
   for follower_at, follower in mission.activities {
-    if starts[follower_at] is not none and follower.priority <= mission.activities[at].priority {
-      needed.add_all(follower.needs)
-    }
+    is_remaining = starts[follower_at] is not none and follower.priority <= priority
+    if is_remaining and follower.needs.has(other) { return false }
   }
 
-  mission.outranked_by(at).filter(other => not needed.has(other))
+  true
 }
 
 // In `after`, an activity runs, all those that count below it are gone unless they're `spared`, and
@@ -87,9 +100,13 @@ pub fn given_slot(mission: Mission, schedule: Schedule, activity: Size, start: M
   claim result.starts[activity] == start
   claim makes_way(mission, schedule.starts, result.starts, activity)
 
-  displaced = displaced_by(mission, schedule.starts, activity, mission.activities[activity].needs)
+  needs = mission.activities[activity].needs
   var starts = List.filled_by(schedule.starts.size, at => {
-    if displaced.has(at) { none } else { schedule.starts[at] }
+    if is_displaced(mission, schedule.starts, at, activity, needs) {
+      none
+    } else {
+      schedule.starts[at]
+    }
   })
 
   starts[activity] = start
@@ -142,10 +159,11 @@ fn find_slot(mission: Mission, schedule: Schedule, activity: Size) -> Schedule? 
     }
   }
 
-  replay = Replay.of(mission, schedule)
+  (dropped, replay) = (mission.activities[activity], Replay.of(mission, schedule))
   for start in 0..units.minutes_per_sol + 1 {
-    // This quick test rules out most starts.
-    if not replay.is_in_range(mission.activities[activity], start) { continue }
+    // These quick tests rule out most starts.
+    if not dropped.earliest_start <= start <= dropped.latest_start() { continue }
+    if not replay.is_in_range(dropped, start) { continue }
 
     better = given_slot(mission, schedule, activity, start)
     if find_breach(mission, better) is none { return better }

@@ -2,11 +2,18 @@
 // activity that has no start yet rules nothing out.
 import graph
 import ./missions { Link, Mission }
+import ./safety { may_follow }
 import ./units { Minute }
 
 // The starts in its window that keep its own waits.
 pub fn starts_after(mission: Mission, planned: [Minute?], at: Size) -> List<Int> {
   require planned.size == mission.activities.size and at < planned.size
+
+  // None that the rules allow is left out.
+  claim every start in mission.activities[at].earliest_start
+      ..mission.activities[at].latest_start() + 1 {
+    if may_follow(mission, planned, mission.activities[at], start) { result.has(start) }
+  }
 
   activity = mission.activities[at]
   activity.starts().filter(start => activity.after.all(link => {
