@@ -6,7 +6,10 @@ import ./packing
 import ./placing
 import ./priorities { displaced_by, find_wronged, is_fair }
 import ./progress { keeping_loses_nothing, loss, making_way_gains, wins_place }
-import ./safety { find_breach, is_safe, never_overheats, safe_heaters_never_overheat }
+import ./safety {
+  find_breach, is_safe, never_jumps_ahead, never_overheats, safe_chains_never_jump_ahead,
+  safe_heaters_never_overheat,
+}
 import ./schedules { Schedule }
 import ./waits { with_missing_needs }
 import ./waste { find_waste, is_thrifty }
@@ -18,6 +21,7 @@ pub type Plan {
 }
   claim is_safe(@mission, @schedule)
   claim never_overheats(@mission, @schedule)
+  claim never_jumps_ahead(@mission, @schedule)
   claim is_thrifty(@mission, @schedule)
   claim is_fair(@mission, @schedule)
   claim lists_drops(@schedule.starts, @dropped)
@@ -44,6 +48,7 @@ pub fn make_plan(mission: Mission) -> Plan {
 
     // No setpoint is above its zone's highest, and that's above no joint's maximum.
     proof safe_heaters_never_overheat(mission, schedule)
+    proof safe_chains_never_jump_ahead(mission, schedule)
     (at, fairer) = match appeals.hear_all(mission, draft) {
       :granted(at, fairer) => (at, fairer)
       :refused(dropped) => first_with_needs(mission, draft, mission.by_priority()) else {

@@ -147,6 +147,45 @@ pub proof fn safe_heaters_never_overheat(mission: Mission, schedule: Schedule) {
   claim never_overheats(mission, schedule)
 }
 
+// Nothing starts until all that it needs has run and ended, however far back in its chain.
+pub spec fn never_jumps_ahead(mission: Mission, schedule: Schedule) -> Bool {
+  schedule.matches(mission)
+    and every at in 0..mission.activities.size { needs_have_ended(mission, schedule, at) }
+}
+
+spec fn needs_have_ended(mission: Mission, schedule: Schedule, at: Size) -> Bool {
+  require schedule.matches(mission) and at < mission.activities.size
+
+  schedule.starts[at] is not some(start) or every need_at, need in mission.activities {
+    if mission.activities[at].needs.has(need_at) {
+      schedule.starts[need_at] is some(earlier) and earlier + need.minutes <= start
+    }
+  }
+}
+
+pub proof fn safe_chains_never_jump_ahead(mission: Mission, schedule: Schedule) {
+  require is_safe(mission, schedule)
+  claim never_jumps_ahead(mission, schedule)
+
+  prove every at in 0..mission.activities.size { needs_have_ended(mission, schedule, at) } by {
+    chain_has_ended(mission, schedule, at)
+  }
+}
+
+proof fn chain_has_ended(mission: Mission, schedule: Schedule, at: Size) {
+  require schedule.matches(mission), keeps_waits(mission, schedule), at < mission.activities.size
+  decreases schedule.starts[at] else 0
+  claim needs_have_ended(mission, schedule, at)
+
+  if schedule.starts[at] is not none {
+    prove every link in mission.activities[at].after {
+      needs_have_ended(mission, schedule, link.activity)
+    } by {
+      chain_has_ended(mission, schedule, link.activity)
+    }
+  }
+}
+
 pub type Breach = shape | window | wait | joint_clash | heater | temperature | power | battery
 
 // Returns the first rule that the schedule breaks.
