@@ -45,7 +45,7 @@ data ActivityEntry {
   joints: JointNames,
   earliest_start: TimeOfSol?,
   latest_end: TimeOfSol?,
-  after: List<LinkEntry> = [],
+  after: List<LinkEntry>?,
 }
 
 data LinkEntry { activity: Text, min_wait_minutes: Minute?, max_wait_minutes: Minute? }
@@ -76,7 +76,7 @@ spec fn MissionFile.describes(self, mission: Mission) -> Bool {
     and mission.activities.size == @activities.size
     and every at, entry in @activities {
       entry.describes(mission.activities[at], @forecast)
-        and are_links_of(entry.after, mission.activities[at].after, @activities)
+        and are_links_of(entry.after else [], mission.activities[at].after, @activities)
     }
 }
 
@@ -93,7 +93,7 @@ fn MissionFile.to_mission(self) -> Mission {
     invariant listed.size == @activities.size
     invariant every done, other in @activities {
       other.describes(listed[done], @forecast)
-        and (done >= at or are_links_of(other.after, listed[done].after, @activities))
+        and (done >= at or are_links_of(other.after else [], listed[done].after, @activities))
     }
 
     listed[at].after = entry.to_links(@activities)
@@ -292,10 +292,10 @@ spec fn are_links_of(entries: [LinkEntry], links: [Link], known: [ActivityEntry]
 }
 
 fn ActivityEntry.to_links(self, known: [ActivityEntry]) -> List<Link> {
-  claim if succeeds { are_links_of(@after, result, known) }
+  claim if succeeds { are_links_of(@after else [], result, known) }
 
   var links = List<Link>()
-  for entry in @after {
+  for entry in @after else [] {
     name = json.quote(entry.activity)
     activity = known.find_where(other => other.name == entry.activity)
       else fail @invalid("it follows {name}, but no activity has that name")

@@ -124,6 +124,7 @@ test "an activity may follow a later one, and needs all that it needs" {
 
 test "an empty `after` means nothing" {
   expect parse(linked_sample()).activities[..2] == parse(sample).activities
+  expect parse(linked_sample().replace("[]", "null")) == parse(linked_sample())
 }
 
 test "a mistake in `after` names the activity" {
