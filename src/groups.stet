@@ -18,6 +18,8 @@ type Gap { earlier: Size, later: Size, least: Int, most: Int }
 // A member's first and last open starts that the others haven't ruled out.
 type Span { first: Int, last: Int }
 
+fn Span.width(self) -> Int { @last - @first }
+
 // It's none if no choice among the `open` starts keeps all the waits.
 pub fn Group.of(mission: Mission, members: [Int], take open: List<List<Int>>) -> Group? {
   require open.size == members.size
@@ -54,9 +56,13 @@ pub fn Group.lead_starts(self) -> List<Int> {
 // Whether members that share no joint may move at the same time.
 pub type Pace = side_by_side | one_at_a_time
 
+// How many orders of the members `arrange` tries. It only trades time for misses.
+const max_orders = 3
+
 // A start for each member, with the leader at `lead_start` and the others as near to their `wishes`
-// as they can be. Those with the least choice go first, and none is ever moved again, so this can
-// miss an arrangement where several members follow the same activity, or are followed by it.
+// as they can be. Those with the least choice go first, but one that's left with none goes first
+// next time. That can miss an arrangement where several members follow the same activity, or are
+// followed by it.
 pub fn Group.arrange(
   self,
   mission: Mission,
@@ -64,11 +70,33 @@ pub fn Group.arrange(
   wishes: [Minute],
   pace: Pace,
 ) -> List<Minute>? {
-  var spans = try @pinned(@spans, 0, lead_start), placed: List<Int> = [0]
-  var waiting = List.filled_by(@members.size - 1, index => index + 1)
-  while waiting.find_min_by(member => spans[member].last - spans[member].first) is some(next) {
+  spans = try @pinned(@spans, 0, lead_start)
+  var urgency = List.filled(@members.size, 0)
+  for attempt in 1..=max_orders {
+    return @arranged_by(mission, copy spans, wishes, pace, urgency) catch crowded_out {
+      urgency[crowded_out.member] = attempt
+      continue
+    }
+  }
+
+  none
+}
+
+type CrowdedOut { member: Size }
+
+fn Group.arranged_by(
+  self,
+  mission: Mission,
+  take spans: List<Span>,
+  wishes: [Minute],
+  pace: Pace,
+  urgency: [Int],
+) -> List<Minute> {
+  var placed: List<Int> = [0], waiting = List.filled_by(@members.size - 1, index => index + 1)
+  while waiting.find_min_by(member => (-urgency[member], spans[member].width())) is some(next) {
     member = waiting.remove(next)
-    spans = try @pinned_near(mission, spans, placed, member, wishes[member], pace)
+    spans = @pinned_near(mission, spans, placed, member, wishes[member], pace)
+      else fail CrowdedOut { member }
     placed.push(member)
   }
 
@@ -87,7 +115,7 @@ fn Group.pinned_near(
 ) -> List<Span>? {
   (activity, span) = (mission.activities[@members[member]], spans[member])
   nearest = wish.clamp(span.first, span.last)
-  for distance in 0..=span.last - span.first {
+  for distance in 0..=span.width() {
     for start in [nearest - distance, nearest + distance] {
       if not span.first <= start <= span.last { continue }
       clashes = placed.any(done => {

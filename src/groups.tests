@@ -33,3 +33,8 @@ test "follow-ups that share no joint may be kept apart" {
   expect group_of(mission).arrange(mission, 100, [0, 0, 0], :side_by_side) == [100, 110, 110]
   expect group_of(mission).arrange(mission, 100, [0, 0, 0], :one_at_a_time) == [100, 110, 120]
 }
+
+test "a need that has to end as its follow-up starts isn't crowded out by another need" {
+  mission = cold_day([step, following(following(step, 0), 2, max: 0), step])
+  expect group_of(mission).arrange(mission, 100, [100, 100, 100], :side_by_side) == [100, 120, 110]
+}

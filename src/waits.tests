@@ -180,7 +180,7 @@ fn chances_alone(mission: Mission, at: Size) -> List<List<Minute?>> {
   arrangements(mission, mission.activities.map(_ => none), with_all_needs(mission, [at]))
 }
 
-test "with one zone, a follow-up's needs are fitted in, and seldom missed for a battery that's just enough" {
+test "a follow-up's needs are fitted in, and seldom missed on a battery that's just enough" {
   set_time_limit(120s)
   var possible = 0, missed = 0
   for seed in 0..2000 {
@@ -212,4 +212,23 @@ test "where two heaters compete, a follow-up's needs are missed under once in a 
 
   expect missed * 100 < ran + missed
   expect ran > 300
+}
+
+test "up to three linked activities all run if any starts would serve them, whatever their priorities" {
+  set_time_limit(120s)
+  var fitted = 0, missed = 0
+  for seed in 0..4000 {
+    mission = Mission { ..linked_mission(seed), battery: none }
+    all = List.filled_by(mission.activities.size, at => at)
+    if all.size > 3 or mission.activities.all(activity => activity.after.is_empty()) { continue }
+    if not make_plan(mission).schedule.starts.has(none) {
+      fitted += 1
+    } else if arrangements(mission, all.map(_ => none), all)
+        .any(tried => is_paid_for(mission, tried)) {
+      missed += 1
+    }
+  }
+
+  expect missed == 0
+  expect fitted > 500
 }
