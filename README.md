@@ -61,12 +61,31 @@ of a sol. Minutes and priorities are whole, and other numbers have up to three d
 | `activities` | Each has a `name`, a length in `minutes`, a `motor_w` and the names of its `joints`. |
 | &emsp;`priority` | 1 is the highest. |
 | &emsp;`earliest_start`, `latest_end` | Optional. Its window, which is otherwise the whole day. |
+| &emsp;`after` | Optional. The activities that it follows, which may be later in the file. |
+
+### Following other activities
+
+    "after": [{"activity": "Drill", "min_wait_minutes": 5, "max_wait_minutes": 30}]
+
+An activity *needs* those in its list, and all that they need, and only runs if they all do. Its
+*wait* runs from the named activity's end to its own start. Both limits are optional and inclusive,
+from 0 to 1480. By default the least is 0, and there's no most. Other activities may run during a
+wait, even on the same joints, unless their own `after` or window keeps them out.
+
+While a follow-up runs, all that it needs counts at its priority, where that's higher than their own.
+If it's dropped, they run or not on their own merits. It's then given the first of these reasons:
+1. `it needs Drill, which is dropped`, for the first such in its list. But if something other than the
+   battery would rule out its whole window even without its `after`, that's given instead.
+2. `no start in its window keeps its waits`, from the others as they're printed.
+3. Whatever rules out the starts that do keep its waits.
 
 ## How far to trust a plan
 
 The rules are the claims on `Plan`, in [src/planner.stet](src/planner.stet). They speak of the
 mission and the schedule, and not of the printed text. Below, a dropped activity *could run* if it has
-a safe start with the lower-priority activities gone and the others staying put.
+a safe start that keeps its waits, with the lower-priority activities gone and the others staying put.
+Whatever it needs stays too, and so does whatever a remaining activity needs. A follow-up that's
+dropped keeps nothing in place for anyone else.
 
 **Checked on every run.** It's proved that no plan is made without passing these checks, and that
 they pass nothing which breaks the rule. It's only tested that the planner always passes them. If it
@@ -74,6 +93,7 @@ didn't, the program would stop with exit code 101.
 - Every joint is in its range from the start of its movement to the end.
 - Heaters and motors together are within the power limit in every minute, and within the battery.
 - Each activity is inside its window, and no joint does two things at once.
+- No activity runs unless all that it needs runs and has ended, with every wait inside its limits.
 - No heater is set above the maximum of any joint in its zone, moving or idle, or gives any heat in
   a minute that ends above it. The air can still take an idle joint past its maximum.
 - No zone could be heated for less, with the movements and the other heaters as they're planned.
@@ -90,16 +110,19 @@ including the example. A zone that no activity in the file uses never counts.
 
 **Proved, with no check needed:**
 - An activity that's dropped for busy joints, motor power or a zone that's too hot or too cold, and
-  for nothing else, couldn't run with any heating on any battery.
+  for nothing else, couldn't run with any heating on any battery. If something in its list is
+  dropped too, it couldn't even without its `after`.
+- "It needs Drill" names the first dropped activity in its list. "No start in its window keeps its
+  waits" is true, and is only said if all of its list runs.
 - A shortfall is the least of those that the activity's last appeal worked out, even where heaters
   compete. An appeal tries a dropped activity again, with the lower-priority ones gone.
 - The plan lists as dropped exactly the activities that have no start, each once.
-- Rearranging never loses an activity, and one is only displaced for one of higher priority. So the
-  planner's rounds can't go on forever.
+- Rearranging never loses an activity, and an appeal only displaces those of lower priority than its
+  winner. So the planner's rounds can't go on forever.
 - An unheated zone moves toward the air at its cooling rate. A heater holds it, or warms it at its
   full rate, as far as the setpoint and no further, and is charged for that.
 - Once the JSON is decoded, a mission that's accepted has the file's limits, zones, joints,
-  activities and windows. Its air is on the forecast's lines, or under 0.001 °C colder.
+  activities, windows and waits. Its air is on the forecast's lines, or under 0.001 °C colder.
 - The timeline is made from every heater period and movement of the schedule and from nothing else,
   in order of time. The zones' and the motors' energies add up to the total, before rounding.
 
@@ -113,8 +136,11 @@ including the example. A zone that no activity in the file uses never counts.
   activities at once might make a cheaper plan.
 - That other activities are moved to make room for one, and that lesser ones don't move them into its
   way. Only a few arrangements are tried, so a drop might fit if the others started at other times.
-- Which causes a drop names, and which zone they blame.
-- Decoding the JSON and its times, and that a whole file is only refused for a real mistake.
+- That linked activities slide together, and that a follow-up is placed with what it needs.
+- Which causes a drop names, which zone they blame, and that a follow-up gets the first reason that
+  applies.
+- Decoding the JSON and its times, that a whole file is only refused for a real mistake, and that
+  each mistake in `after` is refused.
 - The printed text. Tests read plans back from it, and replay them in two separately written models.
 
 **Sharing tight power among zones is a best effort.** Zones take their turns in order of name. Each
@@ -124,6 +150,21 @@ and another start or way of sharing might do better. So an activity may be dropp
 run, even while a lesser one runs, and a shortfall may be overstated. In tiny, power-starved two-zone
 missions, the planner misses a fit for under 1 drop in 100 without a battery limit. If the battery is
 only just enough for an activity, it drops that under 2 times in 100.
+
+**Finding starts for a follow-up and its needs together is a best effort too.** The promises about
+slots and shortfalls are for a follow-up whose needs are all running. Otherwise it's tried together
+with them, with lower priorities gone, at a sample of its starts and with its needs as close to it as
+they can be. So it may be dropped though some arrangement would fit, and lesser ones may then run in
+its place. Against a search of every start and heating, in tiny missions with two to four linked
+activities:
+
+| Mission | Missed |
+|-|-|
+| One zone, no battery limit, the follow-up first in priority | none of about 900 |
+| The same, with a battery that's only just enough | under 2 in 100 |
+| Two zones that compete for power, no battery limit | under 1 in 100 |
+| One zone, no battery limit, any priorities, with room for all of up to three activities | none of about 750 |
+| The same with four (measured once, and not a test) | about 1 in 100 |
 
 ## Time and memory
 
@@ -143,3 +184,7 @@ Their heating is still exactly the cheapest. These were measured on four cores:
 
 The program sets no limit of its own on either. [slow/drawn_rates.py](slow/drawn_rates.py) holds all
 but the last of these to half a minute and 2 GB.
+
+Fifty activities in 12 ordinary zones, thirty of them in chains of three, take 2 to 16 seconds and
+under 0.1 GB. Chains with no windows take longest. [slow/chains.py](slow/chains.py) holds 24 such
+missions to half a minute and 2 GB.
