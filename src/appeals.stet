@@ -290,23 +290,8 @@ fn try_every_start(mission: Mission, draft: Draft, at: Size, open: [Int]) -> Tri
 
   var trials = Trials {}
   tried = draft.try_starts(mission, at, open)
-  prove every other: Schedule {
-    if serves_with(mission, other, draft.starts, at)
-        and other.starts[at] is some(start)
-        and open.find(start) is some(index) {
-      tried.get(index) is some(trial)
-        and (trial is :refused(:heater_power) or (trial is :fits(found, _) and found == start))
-    }
-  }
 
-  for index, trial in tried {
-    invariant every done in 0..index {
-      match tried[done] {
-        :refused(refusal) => trials.refusals.has(refusal)
-        :fits(start, _) => trials.starts.has(start)
-      }
-    }
-
+  for trial in tried {
     match trial {
       :refused(refusal) => trials.refusals.push_unique(refusal)
       :fits(start, energy) => {

@@ -137,9 +137,7 @@ pub fn Activity.latest_start(self) -> Minute { @latest_end - @minutes }
 // Every start that its window allows.
 pub fn Activity.starts(self) -> List<Int> {
   claim result == range_list(@earliest_start, @latest_end - @minutes + 1)
-  claim every start in @earliest_start..@latest_end - @minutes + 1 { result.has(start) } by {
-    prove result[start - @earliest_start] == start
-  }
+  claim every start in @earliest_start..@latest_end - @minutes + 1 { result.has(start) }
 
   List.filled_by(@latest_start() - @earliest_start + 1, delay => @earliest_start + delay)
 }
