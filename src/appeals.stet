@@ -61,6 +61,14 @@ pub spec fn is_justified(mission: Mission, starts: [Minute?], at: Size, reason: 
 // The first activity in its `after` list that has no start.
 fn first_missing(mission: Mission, starts: [Minute?], at: Size) -> Size? {
   require starts.size == mission.activities.size and at < starts.size
+  spec links = mission.activities[at].after
+  claim (result is none) == every link in links { starts[link.activity] is not none }
+  claim if result is some(need) {
+    starts[need] is none and any index, link in links {
+      link.activity == need
+        and every earlier in links[..index] { starts[earlier.activity] is not none }
+    }
+  }
 
   mission.activities[at].after.first_where(link => starts[link.activity] is none)?.activity
 }

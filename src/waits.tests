@@ -214,7 +214,7 @@ test "where two heaters compete, a follow-up's needs are missed under once in a 
   expect ran > 300
 }
 
-test "up to three linked activities all run if any starts would serve them, whatever their priorities" {
+test "up to three linked activities of any priorities all run, if any starts would serve them" {
   set_time_limit(120s)
   var fitted = 0, missed = 0
   for seed in 0..4000 {
