@@ -1,12 +1,11 @@
 # Notes
 
 ## Open questions about the spec
-- A follow-up that needs a dropped activity gets its own reason if it's ruled out "even without
-  `after`". Is that its own list, or everyone's? It's taken as its own: what it needs then makes way
-  like any lesser activity, but other follow-ups that run still lend their priorities.
+None.
 
 ## Rules that must always hold
-1. Every joint is within its allowed temperature range for the whole of its movement.
+1. Every joint is within its allowed temperature range for the whole of its movement, and at least
+   the mission's margin above its own minimum. Exactly the margin is enough.
 2. Heaters and motors together never exceed the power limit in any minute.
 3. An activity is never dropped while a lower-priority one holds a slot or energy that would serve
    it. A slot is any start in its window that keeps its waits, and at which it could run if the
@@ -36,6 +35,8 @@
     own. So when lower priorities make way for an activity, whatever it needs stays, and so does
     whatever a remaining activity needs.
 14. An activity never displaces a higher-priority one for the sake of a follow-up that doesn't run.
+15. If the air turns out colder than the forecast, at any times and by no more than the margin, the
+    plan as printed still moves no joint below its minimum.
 
 ## Other rules
 - Two activities may run at once, if they share no joint and the power limit allows it.
@@ -57,8 +58,12 @@
 - In `after`, an unknown name, a name given twice, a most below the least and a circle are mistakes.
   Waits that the windows can't meet cause a drop.
 - A dropped follow-up blames the first dropped activity in its list, unless something other than the
-  battery rules out its whole window anyway. If all of its list runs, it blames its waits if they
-  leave no start, and otherwise whatever rules out the starts that keep them.
+  battery rules out its whole window even without its own list. What it needs then makes way like
+  any lesser activity, but other follow-ups that run still lend their priorities. If all of its list
+  runs, it blames its waits if they leave no start, and otherwise whatever rules out the starts that
+  keep them.
+- A margin that's wider than a joint's range causes a drop, and isn't a mistake in the mission. The
+  zone "can't be warmed into range", except at starts where it would be too hot anyway.
 - Temperatures are from -273.15 to 1,000 °C, rates up to 1,000 °C a minute, powers up to 1 MW, and
   the battery up to 1 GWh.
 - Each line's energy is rounded by itself, so the lines may not add up to the total's last digit.
