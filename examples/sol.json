@@ -31,7 +31,8 @@
     {"name": "Drill sample", "priority": 2, "minutes": 60, "motor_w": 90,
      "joints": ["shoulder", "drill"]},
     {"name": "Drive to ridge", "priority": 3, "minutes": 75, "motor_w": 110,
-     "joints": ["drive", "steering", "pan"], "earliest_start": "13:30"},
+     "joints": ["drive", "steering", "pan"], "earliest_start": "13:30",
+     "after": [{"activity": "Photograph hole"}]},
     {"name": "Frost survey", "priority": 4, "minutes": 15, "motor_w": 10, "joints": ["pan"],
      "earliest_start": "06:00", "latest_end": "08:00"},
     {"name": "Photograph hole", "priority": 5, "minutes": 20, "motor_w": 25,
