@@ -3,8 +3,9 @@
 import ./thermal { Setting, Zone }
 import ./units { Celsius, Minute, Temperature, Watts, coldest, hottest }
 
-// The zone has to be between `min` and `max` from `start` to `end`, both included.
-pub data Demand { start: Minute, end: Minute, min: Temperature, max: Temperature } where start < end
+// The zone has to be between `min` and `max` from `start` to `end`, both included. A margin can put
+// `min` above `max`, or even above every temperature.
+pub data Demand { start: Minute, end: Minute, min: Celsius, max: Temperature } where start < end
 
 pub type Trouble = too_cold | too_hot
 
@@ -22,6 +23,9 @@ pub fn Corridor.of(zone: Zone, air: [Temperature], spare: [Watts], demands: [Dem
 
   var corridor = Corridor.demanded(demands)
   corridor.narrow(zone, air, spare)
+
+  // No floor can stand for these. They come last, so that a zone that's too hot is still called so.
+  if demands.any(demand => demand.min > hottest) { fail Trouble.too_cold }
   corridor
 }
 
@@ -33,8 +37,9 @@ fn Corridor.demanded(demands: [Demand]) -> Corridor {
   last = demands.map(demand => demand.end).max() else 0
   var floors = List.filled(last + 1, coldest), ceilings = List.filled(last + 1, hottest)
   for demand in demands {
+    floor: Temperature = min(demand.min, hottest)
     for minute in demand.start..demand.end + 1 {
-      floors[minute] = max(floors[minute], demand.min)
+      floors[minute] = max(floors[minute], floor)
       ceilings[minute] = min(ceilings[minute], demand.max)
     }
   }

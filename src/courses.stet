@@ -8,7 +8,7 @@ import ./schedules {
   Schedule, heater_milliwatt_minutes, heater_milliwatts, milliwatts_at, motor_milliwatts,
   setting_at, temperature_at,
 }
-import ./units { Minute, Watts }
+import ./units { Margin, Minute, Watts }
 
 pub spec fn course_of(mission: Mission, schedule: Schedule, zone: Size) -> Course {
   opaque
@@ -64,7 +64,7 @@ pub fn demands_on(mission: Mission, starts: [Minute?], zone: Size) -> List<Deman
   var demands = List<Demand>()
   for at, activity in mission.activities {
     start = starts[at] else continue
-    demands.append(demands_of(activity, zone, start, start + activity.minutes))
+    demands.append(demands_of(activity, mission.margin, zone, start, start + activity.minutes))
   }
 
   demands
@@ -75,15 +75,22 @@ pub spec fn has_all(schedule: Schedule, starts: [Minute?]) -> Bool {
     and every at, start in starts { start is none or schedule.starts[at] == start }
 }
 
-pub fn demands_of(activity: Activity, zone: Size, start: Minute, end: Minute) -> List<Demand> {
+pub fn demands_of(
+  activity: Activity,
+  margin: Margin,
+  zone: Size,
+  start: Minute,
+  end: Minute,
+) -> List<Demand> {
   claim every demand in result {
     demand.start == start and demand.end == end and any joint in activity.joints {
-      joint.zone == zone and joint.min == demand.min and joint.max == demand.max
+      joint.zone == zone and joint.min + margin == demand.min and joint.max == demand.max
     }
   }
 
   activity.joints.filter_map(joint => {
-    if joint.zone == zone { Demand { start, end, min: joint.min, max: joint.max } } else { none }
+    if joint.zone != zone { return none }
+    Demand { start, end, min: joint.min_with(margin), max: joint.max }
   })
 }
 

@@ -2,10 +2,13 @@
 // from the start of the forecast.
 import graph
 import ./thermal { Zone }
-import ./units { Minute, Power, Temperature, TimeOfSol, WattMinutes, energy_of }
+import ./units { Celsius, Margin, Minute, Power, Temperature, TimeOfSol, WattMinutes, energy_of }
 
 // `zone` is a position in the mission's zones.
 pub data Joint { name: Text, zone: Size, min: Temperature, max: Temperature } where min <= max
+
+// The coldest that it may move at. That can be above its maximum, and then it can't move at all.
+pub fn Joint.min_with(self, margin: Margin) -> Celsius { @min + margin }
 
 // 1 is the highest.
 pub type Priority = Int where it >= 1
@@ -37,6 +40,7 @@ pub data Mission {
   activities: List<Activity>,
   power_limit: Power,
   battery: WattMinutes?,
+  margin: Margin = 0,
 }
   where 2 <= air.size <= units.minutes_per_sol + 1,
     joints.all(joint => joint.zone < zones.size and zones[joint.zone].max_setpoint <= joint.max),

@@ -139,11 +139,15 @@ fn motor_watts(mission: Mission, starts: [Minute?], minute: Int) -> Int? {
   watts
 }
 
+fn may_move(mission: Mission, joint: Joint, degrees: Int) -> Bool {
+  degrees - whole(joint.min) >= whole(mission.margin) and degrees <= whole(joint.max)
+}
+
 fn joints_are_comfortable(mission: Mission, starts: [Minute?], minute: Int, zones: [Int]) -> Bool {
   every at, activity in mission.activities {
     starts[at] is not some(start)
       or not start <= minute <= start + activity.minutes
-      or activity.joints.all(joint => whole(joint.min) <= zones[joint.zone] <= whole(joint.max))
+      or activity.joints.all(joint => may_move(mission, joint, zones[joint.zone]))
   }
 }
 
@@ -325,9 +329,7 @@ fn suits_zone(mission: Mission, starts: [Minute?], minute: Int, zone: Size, degr
   every at, activity in mission.activities {
     starts[at] is not some(start)
       or not start <= minute <= start + activity.minutes
-      or activity.joints.all(joint => {
-        joint.zone != zone or whole(joint.min) <= degrees <= whole(joint.max)
-      })
+      or activity.joints.all(joint => joint.zone != zone or may_move(mission, joint, degrees))
   }
 }
 

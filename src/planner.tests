@@ -7,7 +7,7 @@ import ./model {
 import ./rivalry { finds_rivalry }
 import ./samples { arm, cold_day, day_peaking_at, elbow, following, mast, movement, pan, wrist }
 import ./thermal { Zone }
-import ./units { Celsius, Minute, Power, Temperature, WattMinutes, Watts, energy_of }
+import ./units { Celsius, Margin, Minute, Power, Temperature, WattMinutes, Watts, energy_of }
 
 fn starts(mission: Mission) -> List<Minute?> { make_plan(mission).schedule.starts }
 
@@ -705,4 +705,91 @@ test "a need gives its slot back if the battery can't pay for its follow-up" {
   mission = cold_day([unstow, following(movement("Drill", 1, [elbow], 0, 300), 0), survey])
   expect starts(Mission { ..mission, battery: 1800 }) == [100, 110, none]
   expect starts(Mission { ..mission, battery: 1799.999 }) == [none, none, 100]
+}
+
+// A margin of up to four degrees, which is wider than some of the drawn joints' ranges.
+fn with_margin(mission: Mission, seed: Int) -> Mission {
+  Mission { ..mission, margin: Margin(1 + seed / 6 % 4) }
+}
+
+test "with a margin, no plan moves a joint without it, does other harm or wastes heat" {
+  set_time_limit(120s)
+  var kept = 0
+  for seed in 0..1500 {
+    drawn = with_margin(drawn_mission(seed, zone_count: 1 + seed % 3), seed)
+    mission = if seed % 2 == 0 { drawn } else { with_drawn_links(drawn, seed) }
+    schedule = make_plan(mission).schedule
+    expect_harmless(mission, schedule)
+    for zone in 0..mission.zones.size {
+      expect least_effort(mission, schedule, zone) == effort_of(mission, schedule, zone)
+    }
+
+    kept += schedule.starts.count(start => start is not none)
+  }
+
+  expect kept > 1000
+}
+
+test "with a margin, no dropped activity could run, and a shortfall is the least with its heat" {
+  set_time_limit(120s)
+  var blocked = 0, short = 0
+  for seed in 0..1500 {
+    drawn = with_margin(drawn_mission(seed, zone_count: 1 + seed % 2), seed)
+    power_limit = if drawn.zones.size > 1 { 100 } else { drawn.power_limit }
+    battery = WattMinutes(seed % 97)
+    mission = Mission { ..drawn, power_limit, battery }
+    plan = make_plan(mission)
+    for loss in plan.dropped {
+      chances = second_chances(mission, plan.schedule.starts, loss.activity)
+      if chances.filter_map(tried => least_energy(mission, tried)).min() is some(least) {
+        expect WattMinutes(least) > battery
+        expect loss.reason == :battery(WattMinutes(least) - battery)
+        short += 1
+      } else {
+        expect loss.reason is :blocked(_)
+        blocked += 1
+      }
+    }
+  }
+
+  expect blocked > 500 and short > 500
+}
+
+// One movement of a joint with this range, on a day when it and the air stay at one temperature.
+fn steady_day(air: Temperature, min: Temperature, max: Temperature, margin: Margin) -> Mission {
+  joints: List<Joint> = [Joint { ..elbow, min, max }]
+  Mission {
+    ..cold_day([]),
+    air: List.filled(31, air),
+    zones: [Zone { ..arm, start_temperature: air, max_setpoint: max }],
+    joints,
+    activities: [movement("Reach", 1, joints, 20, 30)],
+    margin,
+  }
+}
+
+test "a margin may take up a joint's whole range, and any more causes a drop" {
+  max = each(Temperature(-30), units.hottest)
+  air = max - each(Celsius(0), 5, 20)
+  expect starts(steady_day(air, max - 10, max, margin: 10)) == [20]
+  expect make_plan(steady_day(air, max - 10, max, margin: each(Margin(10.001), 50))).dropped
+    == [Dropped { activity: 0, reason: :blocked([:too_cold(0)]) }]
+}
+
+test "a zone that's too hot is called so, whatever the margin" {
+  max = each(Temperature(-30), 999)
+  expect make_plan(steady_day(max + 1, max - 10, max, margin: each(Margin(0), 5, 50))).dropped
+    == [Dropped { activity: 0, reason: :blocked([:too_hot(0)]) }]
+}
+
+test "an idle joint needs no margin, and isn't overheated for another's" {
+  day = cold_day([reach])
+  mission = Mission {
+    ..day,
+    zones: [Zone { ..arm, max_setpoint: -35 }, mast],
+    joints: day.joints + [Joint { name: "lens", zone: 0, min: -36, max: -35 }],
+  }
+
+  expect starts(Mission { ..mission, margin: 5 }) != [none]
+  expect starts(Mission { ..mission, margin: 5.001 }) == [none]
 }

@@ -212,7 +212,7 @@ fn quote_zone(
   }
 
   activity = mission.activities[at]
-  demands = demands_of(activity, zone, from, to)
+  demands = demands_of(activity, mission.margin, zone, from, to)
   movement = Movement { start: from, end: to, motor_power: activity.motor_power, demands }
   prove every other: Schedule {
     if is_quoter_for(mission, planned, at, zone, quoter)

@@ -29,15 +29,16 @@ pub spec fn may_compete(mission: Mission, starts: [Minute?], dropped: Size) -> B
 }
 
 // An activity uses the zone, and it starts the day too cold for one of its joints, or the air gets
-// that cold.
+// that cold. A joint that no activity moves needs no margin.
 fn may_need_heat(mission: Mission, zone: Size) -> Bool {
   require zone < mission.zones.size
 
   is_used = mission.activities.any(activity => activity.uses_zone(zone))
   is_used and mission.joints.any(joint => {
-    joint.zone == zone
-      and (mission.zones[zone].start_temperature < joint.min
-        or mission.air.any(air => air < joint.min))
+    if joint.zone != zone { return false }
+    moves = mission.activities.any(activity => activity.joints.has(joint))
+    lowest = joint.min_with(if moves { mission.margin } else { 0 })
+    mission.zones[zone].start_temperature < lowest or mission.air.any(air => air < lowest)
   })
 }
 

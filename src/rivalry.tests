@@ -22,6 +22,14 @@ test "a zone that's never too cold for its joints is nobody's rival" {
   expect finds_rivalry(chilled, [100, none], 1)
 }
 
+test "a margin can make a zone a rival, but not for the sake of a joint that never moves" {
+  (hardy_pan, idle) = (Joint { ..pan, min: -85 }, Joint { ..pan, name: "tilt", min: -80 })
+  activities: List<Activity> = [reach, Activity { ..look, joints: [hardy_pan] }]
+  hardy = Mission { ..day, joints: [elbow, hardy_pan, idle], activities, power_limit: 60 }
+  expect not finds_rivalry(Mission { ..hardy, margin: 5 }, [100, none], 1)
+  expect finds_rivalry(Mission { ..hardy, margin: 5.001 }, [100, none], 1)
+}
+
 test "a zone that no activity uses is nobody's rival" {
   expect not finds_rivalry(Mission { ..cold_day([reach, reach]), power_limit: 60 }, [100, none], 1)
 }

@@ -21,7 +21,8 @@ pub spec fn is_workable(mission: Mission, schedule: Schedule) -> Bool {
     and keeps_power_limit(mission, schedule)
 }
 
-// Every joint is in its range from the moment its movement starts to the moment it ends.
+// Every joint is in its range, and has its margin above the minimum, from the moment its movement
+// starts to the moment it ends.
 spec fn keeps_joints_in_range(mission: Mission, schedule: Schedule) -> Bool {
   require schedule.matches(mission)
 
@@ -42,7 +43,7 @@ pub spec fn is_in_range(
 
   start + activity.minutes <= mission.minutes() and every joint in activity.joints {
     joint.zone < mission.zones.size and every minute in start..=start + activity.minutes {
-      joint.min
+      joint.min + mission.margin
         <= temperature_at(mission.zones[joint.zone], mission.air, heaters[joint.zone], minute)
         <= joint.max
     }
@@ -255,8 +256,9 @@ pub fn Replay.is_in_range(self, activity: Activity, start: Minute) -> Bool {
   if end > @mission.minutes() { return false }
   for joint in activity.joints {
     if joint.zone >= @zones.size { return false }
+    lowest = joint.min_with(@mission.margin)
     for minute in start..end + 1 {
-      if not joint.min <= @zones[joint.zone][minute] <= joint.max { return false }
+      if not lowest <= @zones[joint.zone][minute] <= joint.max { return false }
     }
   }
 

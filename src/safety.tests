@@ -42,10 +42,23 @@ test "a joint is warm from the first moment of its movement to the last" {
   expect breach([none, each(19, 61), none]) == :temperature
 }
 
+test "a joint has its margin from the first moment to the last, and exactly that is enough" {
+  heating = [
+    Period { start: 0, end: 22, setting: :warm(-36) },
+    Period { start: 22, end: 70, setting: :hold(-36) },
+  ]
+
+  wary = Mission { ..mission, margin: 4 }
+  expect breach([none, each(22, 60), none], heating, wary) is none
+  expect breach([none, each(21, 61), none], heating, wary) == :temperature
+  expect breach([none, 30, none], heating, Mission { ..mission, margin: 4.001 }) == :temperature
+}
+
 test "a joint can be too hot" {
   delicate = cold_day([movement("Peek", 1, [Joint { ..elbow, min: -90, max: -50 }], 0, 300)])
   sunny = Mission { ..delicate, air: List.filled(301, Temperature(0)) }
   expect breach([20], [], sunny) is none
+  expect breach([20], [], Mission { ..sunny, margin: 5 }) is none
   expect breach([21], [], sunny) == :temperature
 
   // Its heater may not take it there either, whether that's during its movement or after it.

@@ -13,6 +13,9 @@ pub type Temperature = Celsius where -273.15 <= it <= 1000
 // Degrees per minute.
 pub type Rate = Celsius where 0 <= it <= 1000
 
+// How much colder than the forecast a plan allows the air to be.
+pub type Margin = Celsius where 0 <= it <= 50
+
 pub type Power = Watts where 0 <= it <= 1_000_000
 
 // A Martian day lasts 24 hours and 40 minutes, to the nearest minute.
