@@ -1,5 +1,6 @@
 // These tests run the real main on a simulated machine.
 import server/scenarios { CommandResult, run_command }
+import ./units { Celsius }
 
 const morning = """
   \{
@@ -488,7 +489,7 @@ test "a shortfall is the least possible beside a zone that no activity uses" wit
 // Forty minutes with one arm, which takes five of them to warm from -50.
 fn arm_morning(
   activities: [Text],
-  air_c: (Int, Int) = (-50, -50),
+  air_c: (Celsius, Celsius) = (-50, -50),
   battery_wh: Int? = none,
 ) -> Text {
   battery = if battery_wh is some(amount) { ` "battery_wh": ` + "{amount}," } else { "" }
@@ -763,5 +764,183 @@ test "a chain with fixed waits takes the warmest hours as one" with scenarios {
 
     expect run_command("-", input: arm_morning(activities, air_c: (-84, -44)))
       == CommandResult { stdout: plan }
+  })
+}
+
+fn with_margin(margin_c: Str, mission: Str) -> Text {
+  mission.replace(`"forecast"`, `"margin_c": ` + margin_c + `, "forecast"`)
+}
+
+const fixed_drill = arm_work("Drill", 1, 10, 60, [between("06:20", "06:30")])
+
+test "a joint is warmed and held to its margin" with scenarios {
+  with_tool(() => {
+    mission = with_margin("4", arm_morning([fixed_drill], air_c: (-60, -60)))
+    plan = """
+      TIMELINE
+        Start  End    Do    What    W     Wh  Temperature (°C)
+        06:08  06:20  warm  arm    60  12.00  from -60 to -36
+        06:20  06:30  hold  arm    12   2.00  at -36
+        06:20  06:30  MOVE  Drill  60  10.00  arm -36
+
+      ENERGY BUDGET
+        Heating arm  14.00  Wh
+        Motors       10.00  Wh
+        Total        24.00  Wh
+        Peak power      72  W of 100
+
+      DROPPED
+        None.
+
+      """
+
+    expect run_command("-", input: mission) == CommandResult { stdout: plan }
+  })
+}
+
+test "air that gives exactly the margin calls for no heat" with scenarios {
+  with_tool(() => {
+    mission = with_margin("2.5", arm_morning([fixed_drill], air_c: (-37.5, -37.5)))
+    plan = """
+      TIMELINE
+        Start  End    Do    What    W     Wh  Temperature (°C)
+        06:20  06:30  MOVE  Drill  60  10.00  arm -37.5
+
+      ENERGY BUDGET
+        Heating arm   0.00  Wh
+        Motors       10.00  Wh
+        Total        10.00  Wh
+        Peak power      60  W of 100
+
+      DROPPED
+        None.
+
+      """
+
+    expect run_command("-", input: mission) == CommandResult { stdout: plan }
+  })
+}
+
+test "the heater makes up the part of the margin that the air doesn't give" with scenarios {
+  with_tool(() => {
+    mission = with_margin("4", arm_morning([fixed_drill], air_c: (-38, -38)))
+    plan = """
+      TIMELINE
+        Start  End    Do    What    W     Wh  Temperature (°C)
+        06:19  06:20  warm  arm    60   1.00  from -38 to -36
+        06:20  06:30  hold  arm    12   2.00  at -36
+        06:20  06:30  MOVE  Drill  60  10.00  arm -36
+
+      ENERGY BUDGET
+        Heating arm   3.00  Wh
+        Motors       10.00  Wh
+        Total        13.00  Wh
+        Peak power      72  W of 100
+
+      DROPPED
+        None.
+
+      """
+
+    expect run_command("-", input: mission) == CommandResult { stdout: plan }
+  })
+}
+
+test "an activity is dropped if there's no time to warm it to its margin" with scenarios {
+  with_tool(() => {
+    early = arm_work("Drill", 1, 10, 60, [between("06:10", "06:20")])
+    mission = with_margin("4", arm_morning([early], air_c: (-60, -60)))
+    plan = """
+      TIMELINE
+        Nothing runs.
+
+      ENERGY BUDGET
+        Heating arm  0.00  Wh
+        Motors       0.00  Wh
+        Total        0.00  Wh
+        Peak power      0  W of 100
+
+      DROPPED
+        Activity  Priority  Why
+        Drill            1  arm can't be warmed into range
+
+      """
+
+    expect run_command("-", input: mission) == CommandResult { stdout: plan }
+  })
+}
+
+test "a follow-up's shortfall includes the margin's heat" with scenarios {
+  with_tool(() => {
+    activities = [fixed_drill, arm_work("Photograph", 2, 5, 24, [after([link("Drill", max: 0)])])]
+    mission = with_margin("4", arm_morning(activities, air_c: (-60, -60), battery_wh: 26))
+    plan = """
+      TIMELINE
+        Start  End    Do    What    W     Wh  Temperature (°C)
+        06:08  06:20  warm  arm    60  12.00  from -60 to -36
+        06:20  06:30  hold  arm    12   2.00  at -36
+        06:20  06:30  MOVE  Drill  60  10.00  arm -36
+
+      ENERGY BUDGET
+        Heating arm   14.00  Wh
+        Motors        10.00  Wh
+        Total         24.00  Wh
+        Battery left   2.00  Wh of 26.00
+        Peak power       72  W of 100
+
+      DROPPED
+        Activity    Priority  Why
+        Photograph         2  the battery is 1.00 Wh short
+
+      """
+
+    expect run_command("-", input: mission) == CommandResult { stdout: plan }
+  })
+}
+
+test "each joint has the margin above its own minimum" with scenarios {
+  with_tool(() => {
+    arm = zone_with("arm", "shoulder", (60, 12, 2.0, 1.0))
+      .replace("}]", `}, {"name": "bit", "min_c": -30, "max_c": 40}], "start_c": -58`)
+    mast = zone_with("mast", "pan", (30, 6, 2.0, 1.0), min_c: -50)
+    activity = fixed_drill.replace(`"shoulder"`, `"shoulder", "bit", "pan"`)
+    mission = """
+      \{"power_limit_w": 100, "margin_c": 6,
+       "forecast": [\{"time": "06:00", "air_c": -60}, \{"time": "06:40", "air_c": -60}],
+       "zones": [{arm}, {mast}], "activities": [{activity}]}
+      """
+
+    plan = """
+      TIMELINE
+        Start  End    Do    What    W     Wh  Temperature (°C)
+        06:00  06:17  warm  arm    60  17.00  from -58 to -24
+        06:12  06:20  warm  mast   30   4.00  from -60 to -44
+        06:17  06:30  hold  arm    12   2.60  at -24
+        06:20  06:30  hold  mast    6   1.00  at -44
+        06:20  06:30  MOVE  Drill  60  10.00  arm -24, mast -44
+
+      ENERGY BUDGET
+        Heating arm   19.60  Wh
+        Heating mast   5.00  Wh
+        Motors        10.00  Wh
+        Total         34.60  Wh
+        Peak power       90  W of 100
+
+      DROPPED
+        None.
+
+      """
+
+    expect run_command("-", input: mission) == CommandResult { stdout: plan }
+  })
+}
+
+test "a margin outside 0 to 50 is a mistake in the mission" with scenarios {
+  with_tool(() => {
+    for margin_c in ["-1", "50.001"] {
+      mission = with_margin(margin_c, arm_morning([fixed_drill], air_c: (-60, -60)))
+      refused = run_command("-", input: mission)
+      expect refused.exit_code == 1 and refused.stdout == "" and refused.stderr.contains("margin_c")
+    }
   })
 }

@@ -2,7 +2,7 @@
 import json { Json }
 import ./missions { Activity, Joint, Link, Mission, Priority, with_needs }
 import ./thermal { Zone }
-import ./units { Celsius, Minute, Power, Rate, Temperature, TimeOfSol, WattMinutes }
+import ./units { Celsius, Margin, Minute, Power, Rate, Temperature, TimeOfSol, WattMinutes }
 
 pub data Invalid { pub message: Text }
 
@@ -16,6 +16,7 @@ type JointNames = List<Text> where it.size >= 1, "needs at least one joint"
 
 data MissionFile is Json {
   power_limit_w: Power,
+  margin_c: Margin?,
   battery_wh: Battery?,
   forecast: Forecast,
   zones: List<ZoneEntry>,
@@ -56,7 +57,16 @@ pub fn parse(source: [u8]) -> Mission {
   }
 
   file = json.decode_strict<MissionFile>(source) catch e { fail Invalid { message: "{e}" } }
+  if file.margin_c is not none { refuse_quoted_margin(source) }
   file.to_mission()
+}
+
+// The decoder takes text such as "4" for a decimal, but a margin has to be a number.
+fn refuse_quoted_margin(source: [u8]) {
+  document = json.parse(source) catch e { fail Invalid { message: "{e}" } }
+  if document.at("margin_c").as_text() is not none {
+    fail Invalid { message: `"margin_c": must be a number` }
+  }
 }
 
 // The mission has all that the file gives, with the same numbers, and nothing more.
@@ -64,6 +74,7 @@ spec fn MissionFile.describes(self, mission: Mission) -> Bool {
   mission.begins == @forecast[0].time
     and follows(@forecast, mission.air)
     and mission.power_limit == @power_limit_w
+    and mission.margin == (@margin_c else 0)
     and match @battery_wh {
       none => mission.battery is none
       some(watt_hours) =>
@@ -112,6 +123,7 @@ fn MissionFile.to_mission(self) -> Mission {
     air,
     power_limit: @power_limit_w,
     battery: @battery_wh.map(watt_hours => WattMinutes.units(watt_hours.units * 60)),
+    margin: @margin_c else 0,
   }
 }
 

@@ -94,6 +94,21 @@ test "a value that's out of range is named by its place in the file" {
   expect complaint("battery_wh", "batery_wh").contains("batery_wh")
 }
 
+fn sample_with_margin(margin: Str) -> Text {
+  sample.replace("2.5,", `2.5, "margin_c": ` + margin + ",")
+}
+
+test "a margin is from 0 to 50, and is 0 if it's left out or null" {
+  margin = each(Margin(0), 0.001, 2.5, 49.999, 50)
+  expect parse(sample_with_margin("{margin}")) == Mission { ..parse(sample), margin }
+  expect parse(sample).margin == 0 and parse(sample_with_margin("null")) == parse(sample)
+}
+
+test "any other margin is a mistake that names the field" {
+  margin = each("-0.001", "50.001", "1.0001", "1e30", "true", "[4]", `{}`, `"4"`, `"four"`, `""`)
+  expect complaint(sample, sample_with_margin(margin)).starts_with(`"margin_c": `)
+}
+
 // The sample with a third activity, Stow, and these entries in each activity's `after`.
 fn linked_sample(reach: Str = "", look: Str = "", stow: Str = "") -> Text {
   third = `{"name": "Stow", "priority": 3, "minutes": 5, "motor_w": 5, "joints": ["elbow"]`
