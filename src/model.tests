@@ -184,6 +184,27 @@ pub fn expect_harmless(mission: Mission, schedule: Schedule) {
   if mission.battery is some(battery) { expect used <= whole(battery) }
 }
 
+// Whether the schedule would move a joint below its minimum, if the air were this many degrees
+// colder at each minute. The zones start the day colder with it.
+pub fn moves_too_cold(mission: Mission, schedule: Schedule, chills: [Int]) -> Bool {
+  for at, activity in mission.activities {
+    start = schedule.starts[at] else continue
+    for joint in activity.joints {
+      (zone, periods) = (mission.zones[joint.zone], schedule.heaters[joint.zone])
+      var history: List<Int> = [whole(zone.start_temperature) - chills[0]]
+      for minute in 0..start + activity.minutes {
+        running = periods.first_where(period => period.start <= minute < period.end)
+        air = whole(mission.air[minute + 1]) - chills[minute + 1]
+        history.push(next_degrees(zone, history[minute], air, running?.setting else :off))
+      }
+
+      if history[start..].any(degrees => degrees < whole(joint.min)) { return true }
+    }
+  }
+
+  false
+}
+
 fn settings_of(zone: Zone) -> List<Setting> {
   var settings: List<Setting> = [:off]
   for setpoint in 0..=whole(zone.max_setpoint) {

@@ -13,6 +13,7 @@ import ./safety {
 import ./schedules { Schedule }
 import ./waits { with_missing_needs }
 import ./waste { find_waste, is_thrifty }
+import ./weather { safe_plans_withstand_colder_air, withstands_colder_air }
 
 pub type Plan {
   pub readonly mission: Mission,
@@ -20,6 +21,7 @@ pub type Plan {
   pub readonly dropped: List<Dropped>,
 }
   claim is_safe(@mission, @schedule)
+  claim withstands_colder_air(@mission, @schedule)
   claim never_overheats(@mission, @schedule)
   claim never_jumps_ahead(@mission, @schedule)
   claim is_thrifty(@mission, @schedule)
@@ -49,6 +51,7 @@ pub fn make_plan(mission: Mission) -> Plan {
     // No setpoint is above its zone's highest, and that's above no joint's maximum.
     proof safe_heaters_never_overheat(mission, schedule)
     proof safe_chains_never_jump_ahead(mission, schedule)
+    proof safe_plans_withstand_colder_air(mission, schedule)
     (at, fairer) = match appeals.hear_all(mission, draft) {
       :granted(at, fairer) => (at, fairer)
       :refused(dropped) => first_with_needs(mission, draft, mission.by_priority()) else {

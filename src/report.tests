@@ -1,8 +1,10 @@
+import random
 import ./missions { Activity, Joint }
-import ./model { drawn_mission, effort_of, expect_harmless }
+import ./model { drawn_mission, effort_of, expect_harmless, moves_too_cold }
 import ./planner { make_plan }
 import ./samples { cold_day, elbow, movement }
 import ./thermal { Setting }
+import ./units { Margin }
 
 // Not on the hour, so that a minute of the plan can't pass for a time of day.
 const begins = TimeOfSol { minute: 590 }
@@ -98,6 +100,23 @@ test "a printed plan reads back as its schedule, and its budget and drops agree 
   }
 
   expect line_count > 1000
+}
+
+test "a printed plan withstands air that's colder by up to its margin, at any times" {
+  var harmed_by_more = 0
+  for seed in 0..1000 {
+    margin = 1 + seed % 4
+    drawn = drawn_mission(seed, zone_count: 1 + seed % 3)
+    mission = Mission { ..drawn, begins, margin: Margin(margin) }
+    schedule = read_back(mission, tables(render(make_plan(mission)))[0][1..])
+    expect not moves_too_cold(mission, schedule, mission.air.map(_ => margin))
+
+    var rng = random.new(u64(seed))
+    expect not moves_too_cold(mission, schedule, mission.air.map(_ => rng.below(margin + 1)))
+    if moves_too_cold(mission, schedule, mission.air.map(_ => margin + 1)) { harmed_by_more += 1 }
+  }
+
+  expect harmed_by_more > 200  // The replay can tell.
 }
 
 test "every cause of a drop is given" {
