@@ -3,7 +3,8 @@
 
 The replay reads only the mission and the printed text, as an engineer would. It counts in
 thousandths of a degree and of a watt, so it's exact. It also works out each zone's cheapest heating
-for itself, and expects the timeline's to cost the same.
+for itself, and expects the timeline's to cost the same. A mission with a margin is replayed in air
+that's colder by that much too.
 """
 import json
 import os
@@ -77,8 +78,9 @@ def air_at(minute):
             return milli(was) + milli(becomes - was) * (minute - before) // (after - before)
 
 
-def replay_zone(zone, rows):
-    """Returns the zone's temperature and its heater's power, at each minute."""
+def replay_zone(zone, rows, chill=0):
+    """Returns the zone's temperature and its heater's power at each minute, in air that's `chill`
+    below the forecast."""
     commands = {}
     for start, end, action, name, note in rows:
         if name == zone["name"]:
@@ -88,22 +90,24 @@ def replay_zone(zone, rows):
                 assert minute not in commands, f"{name} has two settings"
                 commands[minute] = (action, setpoint)
 
-    history, draw = [air_at(0)], [0] * SOL
+    history, draw = [air_at(0) - chill], [0] * SOL
     for minute in range(SOL):
         now, rate = history[-1], milli(zone["cooling_c_per_min"])
-        following = now + max(-rate, min(rate, air_at(minute + 1) - now))
+        following = now + max(-rate, min(rate, air_at(minute + 1) - chill - now))
         if minute in commands:
             action, setpoint = commands[minute]
             gain = milli(zone["warming_c_per_min"]) if action == "warm" else 0
             following = max(following, min(now + gain, setpoint))
             draw[minute] = milli(zone[action + "_w"])
         history.append(following)
+    return history, draw
 
+
+def check_warm_ups(zone, rows, history):
     warm_ups = [row for row in rows if row[2:4] == ("warm", zone["name"])]
     for _, end, _, name, note in warm_ups:
         assert history[end] == milli(note.split()[-1]), f"{name} doesn't end at its setpoint"
         assert all(start != end for start, *_ in warm_ups), f"{name} has a warm-up on two lines"
-    return history, draw
 
 
 def least_heat(zone, floors, spare):
@@ -138,8 +142,12 @@ def check(mission):
         rows.append((minute_of(start), minute_of(end), action, name, note))
 
     load, joints, heaters = [0] * SOL, {}, []
+    margin, chilled = milli(mission.get("margin_c", 0)), {}
     for zone in mission["zones"]:
         (history, draw), floors = replay_zone(zone, rows), {}
+        check_warm_ups(zone, rows, history)
+        colder, _ = replay_zone(zone, rows, chill=margin)
+        chilled.update({joint["name"]: colder for joint in zone["joints"]})
         load = [others + own for others, own in zip(load, draw)]
         heaters.append((zone, draw, floors))
         joints.update({joint["name"]: (joint, history, set(), floors) for joint in zone["joints"]})
@@ -157,12 +165,13 @@ def check(mission):
             wait = start - ends[link["activity"]]
             assert link["min_wait_minutes"] <= wait <= link.get("max_wait_minutes", SOL), name
         for joint, history, busy, floors in map(joints.get, activity["joints"]):
-            during = history[start:end + 1]
-            assert milli(joint["min_c"]) <= min(during), f"{name} is too cold"
+            during, lowest = history[start:end + 1], milli(joint["min_c"]) + margin
+            assert lowest <= min(during), f"{name} is too cold"
+            coldest = min(chilled[joint["name"]][start:end + 1])
+            assert milli(joint["min_c"]) <= coldest, f"{name} is too cold in colder air"
             assert max(during) <= milli(joint["max_c"]), f"{name} is too hot"
             assert busy.isdisjoint(range(start, end)), f"{name} uses a busy joint"
             busy.update(range(start, end))
-            lowest = milli(joint["min_c"])
             floors.update({at: max(lowest, floors.get(at, lowest)) for at in range(start, end + 1)})
         for minute in range(start, end):
             load[minute] += milli(activity["motor_w"])
