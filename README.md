@@ -50,6 +50,7 @@ of a sol. Minutes and priorities are whole, and other numbers have up to three d
 | Field | Meaning |
 |-|-|
 | `power_limit_w` | The most that heaters and motors may draw together. |
+| `margin_c` | Optional, from 0 to 50, and otherwise 0. How many degrees above its `min_c` each joint is kept while it moves. |
 | `battery_wh` | Optional. The most energy that they may use all day. |
 | `forecast` | Readings of `time` and `air_c`, joined by straight lines. The day runs from the first to the last. |
 | `zones` | Each has a `name`, one heater, and `joints` that share its temperature. Their order only affects the order in the report. |
@@ -62,6 +63,21 @@ of a sol. Minutes and priorities are whole, and other numbers have up to three d
 | &emsp;`priority` | 1 is the highest. |
 | &emsp;`earliest_start`, `latest_end` | Optional. Its window, which is otherwise the whole day. |
 | &emsp;`after` | Optional. The activities that it follows, which may be later in the file. |
+
+### A margin for colder air
+
+    "margin_c": 3
+
+Without a margin, a plan takes each joint right down to its minimum, and relies on the forecast being
+right. With one, the air may turn out colder than the forecast, at any times and by up to the margin,
+and the plan as printed still moves no joint below its `min_c`. Zones may start the day that much
+colder too. It doesn't protect against warmer air taking a joint past its `max_c`, or against wrong
+warming and cooling rates.
+
+From the start of a movement to its end, each joint that it uses is at least the margin above its own
+`min_c`. Idle joints need none. The heater makes up what the air doesn't give, so a margin costs
+energy, and a shortfall includes it. An activity that can't have its margin is dropped, for the usual
+reasons. The report's temperatures still go by the forecast as given.
 
 ### Following other activities
 
@@ -90,7 +106,8 @@ dropped keeps nothing in place for anyone else.
 **Checked on every run.** It's proved that no plan is made without passing these checks, and that
 they pass nothing which breaks the rule. It's only tested that the planner always passes them. If it
 didn't, the program would stop with exit code 101.
-- Every joint is in its range from the start of its movement to the end.
+- Every joint is in its range, and at least the margin above its minimum, from the start of its
+  movement to the end.
 - Heaters and motors together are within the power limit in every minute, and within the battery.
 - Each activity is inside its window, and no joint does two things at once.
 - No activity runs unless all that it needs runs and has ended, with every wait inside its limits.
@@ -106,9 +123,12 @@ didn't, the program would stop with exit code 101.
 Heaters *can compete* if two or more zones that activities use ever get cold enough to need heat, and
 in some minute the limit wouldn't cover warming them all, beside the planned motors and the dropped
 activity's. That needn't be a minute in which they're wanted, so it's true of many missions,
-including the example. A zone that no activity in the file uses never counts.
+including the example. Heat for the margin counts, and a zone that no activity in the file uses never
+does.
 
 **Proved, with no check needed:**
+- A plan that passes those checks moves no joint below its minimum, in any air and from any starting
+  temperatures that are never colder than the mission's by more than the margin.
 - An activity that's dropped for busy joints, motor power or a zone that's too hot or too cold, and
   for nothing else, couldn't run with any heating on any battery. If something in its list is
   dropped too, it couldn't even without its `after`.
@@ -121,7 +141,7 @@ including the example. A zone that no activity in the file uses never counts.
   winner. So the planner's rounds can't go on forever.
 - An unheated zone moves toward the air at its cooling rate. A heater holds it, or warms it at its
   full rate, as far as the setpoint and no further, and is charged for that.
-- Once the JSON is decoded, a mission that's accepted has the file's limits, zones, joints,
+- Once the JSON is decoded, a mission that's accepted has the file's limits, margin, zones, joints,
   activities, windows and waits. Its air is on the forecast's lines, or under 0.001 °C colder.
 - The timeline is made from every heater period and movement of the schedule and from nothing else,
   in order of time. The zones' and the motors' energies add up to the total, before rounding.
@@ -140,7 +160,7 @@ including the example. A zone that no activity in the file uses never counts.
 - Which causes a drop names, which zone they blame, and that a follow-up gets the first reason that
   applies.
 - Decoding the JSON and its times, that a whole file is only refused for a real mistake, and that
-  each mistake in `after` is refused.
+  each mistake in `after` or `margin_c` is refused.
 - The printed text. Tests read plans back from it, and replay them in two separately written models.
 
 **Sharing tight power among zones is a best effort.** Zones take their turns in order of name. Each
