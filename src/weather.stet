@@ -65,6 +65,7 @@ pub proof fn safe_plans_withstand_colder_air(mission: Mission, schedule: Schedul
         weather.chills_within_margin(mission, schedule, zone, minute)
       }
     } by {
+      // A joint moves with the margin to spare, and its zone never loses more than that.
       chill_never_grows(mission, schedule, weather, zone, minute)
     }
   }
@@ -97,6 +98,7 @@ proof fn chill_never_grows(
   claim weather.chills_within_margin(mission, schedule, zone, minute)
 
   if minute > 0 {
+    // The gap was within the margin a minute ago, and one step keeps it so.
     chill_never_grows(mission, schedule, weather, zone, minute - 1)
   }
 }
