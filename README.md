@@ -98,10 +98,17 @@ If it's dropped, they run or not on their own merits. It's then given the first 
 ## How far to trust a plan
 
 The rules are the claims on `Plan`, in [src/planner.stet](src/planner.stet). They speak of the
-mission and the schedule, and not of the printed text. Below, a dropped activity *could run* if it has
-a safe start that keeps its waits, with the lower-priority activities gone and the others staying put.
-Whatever it needs stays too, and so does whatever a remaining activity needs. A follow-up that's
-dropped keeps nothing in place for anyone else.
+mission and the schedule. That the printed text matches the schedule is only tested. Two terms are
+used below:
+
+- A dropped activity *could run* if it has a safe start that keeps its waits, with the lower-priority
+  activities gone and the others staying put. Whatever it needs stays too, and so does whatever a
+  remaining activity needs. A follow-up that's dropped keeps nothing in place for anyone else.
+- Heaters *can compete* if two or more zones may need heat, and in some minute the power limit
+  wouldn't cover warming them all, beside the planned motors and the dropped activity's. Any minute
+  of the day counts, so this is true of many missions, including the example. A zone may need heat if
+  an activity uses it, and its starting temperature or the air is too cold for any of its joints,
+  even one that never moves. For a joint that does move, that includes the margin.
 
 **Checked on every run.** It's proved that no plan is made without passing these checks, and that
 they pass nothing which breaks the rule. It's only tested that the planner always passes them. If it
@@ -114,17 +121,15 @@ didn't, the program would stop with exit code 101.
 - No heater is set above the maximum of any joint in its zone, moving or idle, or gives any heat in
   a minute that ends above it. The air can still take an idle joint past its maximum.
 - No zone could be heated for less, with the movements and the other heaters as they're planned.
-- With the heaters as they're planned, no dropped activity could run.
+- No dropped activity could run with the heaters as they're planned.
+- Where heaters can't compete, no dropped activity could run with any other heating either.
 - An activity that's dropped for the battery could run if the shortfall were added to it. Where
-  heaters can't compete for power, it couldn't on any less, however the heaters were replanned. But a
-  new run on that battery may start the others elsewhere, or keep different ones, and drop it again.
-- "Too little power for all the heaters" is only given as a reason where heaters can compete.
+  heaters can't compete, it couldn't on any less. But a new run on that battery may start the others
+  elsewhere, or keep different ones, and drop it again.
 
-Heaters *can compete* if two or more zones that activities use ever get cold enough to need heat, and
-in some minute the limit wouldn't cover warming them all, beside the planned motors and the dropped
-activity's. That needn't be a minute in which they're wanted, so it's true of many missions,
-including the example. Heat for the margin counts, and a zone that no activity in the file uses never
-does.
+So the rule that no activity is dropped while a lesser one holds its slot has two gaps: where heaters
+can compete, and where something that it needs is dropped too. Both are a best effort, as set out
+below. [REVIEWS.md](REVIEWS.md) has a mission for each that drops a priority 1 activity needlessly.
 
 **Proved, with no check needed:**
 - A plan that passes those checks moves no joint below its minimum, in any air and from any starting
@@ -134,13 +139,13 @@ does.
   dropped too, it couldn't even without its `after`.
 - "It needs Drill" names the first dropped activity in its list. "No start in its window keeps its
   waits" is true, and is only said if all of its list runs.
-- A shortfall is the least of those that the activity's last appeal worked out, even where heaters
-  compete. An appeal tries a dropped activity again, with the lower-priority ones gone.
+- An *appeal* tries a dropped activity again, with the lower-priority ones gone. It gives the least
+  of the shortfalls that it works out. Where heaters compete, that's at only one or two starts.
 - The plan lists as dropped exactly the activities that have no start, each once.
 - Rearranging never loses an activity, and an appeal only displaces those of lower priority than its
   winner. So the planner's rounds can't go on forever.
 - An unheated zone moves toward the air at its cooling rate. A heater holds it, or warms it at its
-  full rate, as far as the setpoint and no further, and is charged for that.
+  full rate, as far as the setpoint and no further, and is never undercharged for that.
 - Once the JSON is decoded, a mission that's accepted has the file's limits, margin, zones, joints,
   activities, windows and waits. Its air is on the forecast's lines, or under 0.001 °C colder.
 - The timeline is made from every heater period and movement of the schedule and from nothing else,
@@ -158,7 +163,8 @@ does.
   way. Only a few arrangements are tried, so a drop might fit if the others started at other times.
 - That linked activities slide together, and that a follow-up is placed with what it needs.
 - Which causes a drop names, which zone they blame, and that a follow-up gets the first reason that
-  applies.
+  applies. The program stops rather than say "too little power for all the heaters" where they can't
+  compete, but that check isn't proved.
 - Decoding the JSON and its times, that a whole file is only refused for a real mistake, and that
   each mistake in `after` or `margin_c` is refused.
 - The printed text. Tests read plans back from it, and replay them in two separately written models.
@@ -167,16 +173,16 @@ does.
 is also tried with first pick of the power, and where two can't warm at once, either is tried as the
 one that warms first and waits. But that's only done at one or two of a dropped activity's starts,
 and another start or way of sharing might do better. So an activity may be dropped that could have
-run, even while a lesser one runs, and a shortfall may be overstated. In tiny, power-starved two-zone
-missions, the planner misses a fit for under 1 drop in 100 without a battery limit. If the battery is
-only just enough for an activity, it drops that under 2 times in 100.
+run, even while a lesser one runs, and a shortfall may be overstated. In power-starved missions of two
+zones and 24 minutes, the planner misses a fit for under 1 drop in 100 without a battery limit. If
+the battery is only just enough for an activity, it drops that under 2 times in 100.
 
 **Finding starts for a follow-up and its needs together is a best effort too.** The promises about
 slots and shortfalls are for a follow-up whose needs are all running. Otherwise it's tried together
 with them, with lower priorities gone, at a sample of its starts and with its needs as close to it as
 they can be. So it may be dropped though some arrangement would fit, and lesser ones may then run in
-its place. Against a search of every start and heating, in tiny missions with two to four linked
-activities:
+its place. Against a search of every start and heating, in 24-minute missions with two to four
+linked activities:
 
 | Mission | Missed |
 |-|-|
