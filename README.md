@@ -214,3 +214,7 @@ but the last of these to half a minute and 2 GB.
 Fifty activities in 12 ordinary zones, thirty of them in chains of three, take 2 to 16 seconds and
 under 0.1 GB. Chains with no windows take longest. [slow/chains.py](slow/chains.py) holds 24 such
 missions to half a minute and 2 GB.
+
+The scripts in test/ hold six drawn missions to half a minute and 2 GB, one at a time. Run them by
+`stet test --thorough --scripts`. Without `--thorough` they get a development build, which takes over
+twice as long and can miss that limit.

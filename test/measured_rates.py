@@ -1,7 +1,7 @@
 #!/usr/bin/env python3
 """Checks the memory taken by the missions in missions/, which have very many heatings to compare.
 
-Other scripts run beside this one, so it's slow/drawn_rates.py that checks their times.
+It's slow/drawn_rates.py that checks their times, with no other script's replay running beside it.
 """
 import re
 import sys

@@ -1,8 +1,10 @@
 """Runs the built program, $PROGRAM, and holds it to its limits of time and memory."""
+import fcntl
 import json
 import os
 import subprocess
 import time
+from contextlib import contextmanager
 from pathlib import Path
 
 MAX_BYTES = 2_000_000_000
@@ -12,6 +14,18 @@ def saved_mission(name):
     return json.loads((Path(__file__).parent / "missions" / name).read_text())
 
 
+@contextmanager
+def sole_planner():
+    """Waits until no other script is planning, and keeps them waiting meanwhile.
+
+    Scripts run side by side, and a planner uses every core, so its time only counts when it's alone.
+    """
+    with open(__file__) as lock:
+        fcntl.flock(lock, fcntl.LOCK_EX)
+        yield
+
+
+@sole_planner()
 def plan_within_limits(name, mission, max_seconds=None):
     """Returns the printed plan."""
     began = time.monotonic()

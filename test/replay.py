@@ -6,13 +6,13 @@ thousandths of a degree and of a watt, so it's exact. It also works out each zon
 for itself, and expects the timeline's to cost the same. A mission with a margin is replayed in air
 that's colder by that much too.
 """
-import json
-import os
 import random
 import re
-import subprocess
-import time
+import sys
 from decimal import Decimal
+
+sys.dont_write_bytecode = True
+from measuring import plan_within_limits
 
 SOL = 1480
 FORECAST = [(0, -78), (360, -88), (540, -62), (720, -34), (870, -26), (1200, -66), (SOL, -78)]
@@ -131,10 +131,7 @@ def least_heat(zone, floors, spare):
 
 
 def check(mission):
-    began = time.monotonic()
-    printed = subprocess.run([os.environ["PROGRAM"], "-"], input=json.dumps(mission).encode(),
-                             stdout=subprocess.PIPE, check=True).stdout.decode()
-    assert time.monotonic() - began < 30, "planning took over half a minute"
+    printed = plan_within_limits("the drawn mission", mission, max_seconds=30)
     timeline, budget, dropped = printed.split("\n\n")
     rows = []
     for line in timeline.splitlines()[2:]:
