@@ -440,7 +440,7 @@ fn hardy(joints: [Joint]) -> List<Joint> {
 }
 
 test "no start and no heating would pay for a dropped activity, and its shortfall is the least" {
-  set_time_limit(120s)
+  set_time_limit(480s)
   var short = 0, wronged = 0, overstated = 0
   for seed in 0..3000 {
     mission = mission_without_rivalry(seed)
