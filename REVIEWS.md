@@ -86,3 +86,9 @@ README.md names each of these, so they aren't counted as bugs.
    mission with a `max_c` of -10, a `margin_c` of 5, and air that rises from -30 °C at 08:00 to 0 °C
    at 14:00. Reach ends at 12:00, at exactly -10 °C, so any warmer air takes it out of range. Every
    earlier start costs the same, and has room on both sides. Should a tie keep clear of the maximum?
+
+### Time, for the owner to decide
+With 50 activities in 12 even zones, the half a minute depends on the machine. On this review's four
+cores, with nothing else running, slow/drawn_rates.py failed at "busy_day, even_heater, seed 0",
+which took 30.6 s. even.json took 28.5 s in that run, and up to 42 s in others. slow/chains.py passed,
+at 4 to 19 s. The limit is left as it is. If it must hold on such a machine, the planner needs tuning.
