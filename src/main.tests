@@ -944,3 +944,52 @@ test "a margin outside 0 to 50 is a mistake in the mission" with scenarios {
     }
   })
 }
+
+// Holding the arm for Drill leaves too little power for Pan, which moves this joint.
+fn drill_beside_pan(joint: Str) -> Text {
+  window = between("12:20", "12:40")
+  """
+    \{"power_limit_w": 100,
+     "forecast": [\{"time": "12:00", "air_c": -30}, \{"time": "13:00", "air_c": -30}],
+     "zones": [
+       \{"name": "arm", "warm_w": 60, "hold_w": 12, "warming_c_per_min": 1, "cooling_c_per_min": 1,
+        "joints": [\{"name": "drill", "min_c": -20, "max_c": -19},
+                   \{"name": "wrist", "min_c": -40, "max_c": 50}]},
+       {zone_with("mast", "pan", (30, 5, 1.0, 1.0), min_c: -50)}],
+     "activities": [
+       \{"name": "Drill", "priority": 1, "minutes": 20, "motor_w": 70, "joints": ["drill"],
+        {window}},
+       \{"name": "Pan", "priority": 2, "minutes": 20, "motor_w": 25, "joints": ["{joint}"],
+        {window}}]}
+    """
+}
+
+test "a drop only says that a zone can't be warmed if the activity uses it" with scenarios {
+  with_tool(() => {
+    (joint, cause) = each(
+      ("pan", "it would leave too little power to heat arm"),
+      ("wrist", "arm can't be warmed into range"),
+    )
+    plan = """
+      TIMELINE
+        Start  End    Do    What    W     Wh  Temperature (°C)
+        12:10  12:20  warm  arm    60  10.00  from -30 to -20
+        12:20  12:40  hold  arm    12   4.00  at -20
+        12:20  12:40  MOVE  Drill  70  23.33  arm -20
+
+      ENERGY BUDGET
+        Heating arm   14.00  Wh
+        Heating mast   0.00  Wh
+        Motors        23.33  Wh
+        Total         37.33  Wh
+        Peak power       82  W of 100
+
+      DROPPED
+        Activity  Priority  Why
+        Pan              2  {cause}
+
+      """
+
+    expect run_command("-", input: drill_beside_pan(joint)) == CommandResult { stdout: plan }
+  })
+}
