@@ -42,14 +42,16 @@ pub spec fn is_justified(mission: Mission, starts: [Minute?], at: Size, reason: 
       and every start in activity.earliest_start..activity.latest_start() + 1 {
         not may_follow(mission, starts, activity, start)
       }
-    :blocked(refusals) => (refusals.has(:heater_power) and may_compete(mission, starts, at))
-      or every other: Schedule {
-        if missing is none {
-          not gives_slot(mission, starts, at, other)
-        } else {
-          not (is_workable(mission, other) and clears_way(mission, starts, other.starts, at, Set()))
-        }
-      }
+    :blocked(refusals) => (every refusal in refusals { refusal.blames_own_zone(activity) })
+      and ((refusals.has(:heater_power) and may_compete(mission, starts, at))
+        or every other: Schedule {
+          if missing is none {
+            not gives_slot(mission, starts, at, other)
+          } else {
+            not (is_workable(mission, other)
+              and clears_way(mission, starts, other.starts, at, Set()))
+          }
+        })
     :battery(shortfall) => mission.battery is some(battery)
       and shortfall > 0
       and could_run_on(mission, starts, at, battery.units + shortfall.units)
@@ -286,6 +288,8 @@ type Trials {
 
 fn try_every_start(mission: Mission, draft: Draft, at: Size, open: [Int]) -> Trials {
   require at < draft.starts.size and draft.starts.size == mission.activities.size
+
+  claim every refusal in result.refusals { refusal.blames_own_zone(mission.activities[at]) }
 
   // No start is missed, unless that's for the sharing of power among heaters.
   claim result.refusals.has(:heater_power) or every other: Schedule {

@@ -20,6 +20,14 @@ pub type Refusal =
   | too_cold(zone: Size)
   | heater_power
 
+// It calls no zone too hot or too cold unless the activity has a joint there.
+pub spec fn Refusal.blames_own_zone(self, activity: Activity) -> Bool {
+  match self {
+    :too_hot(zone) | :too_cold(zone) => any joint in activity.joints { joint.zone == zone }
+    else => true
+  }
+}
+
 // The energy is the whole draft's.
 pub type Trial = fits(start: Minute, energy: WattMinutes) | refused(Refusal)
 
@@ -94,6 +102,8 @@ pub fn Draft.adding(self, mission: Mission, at: Size, start: Minute) -> Draft fa
       not serves(mission, schedule, @starts.with_item_at(at, start))
     }
   }
+
+  claim if fails refusal { refusal.blames_own_zone(mission.activities[at]) }
 
   // An activity that it blames does share a joint, and is moving at the time.
   claim if fails :joints_busy(rival) {
@@ -202,6 +212,10 @@ pub fn Draft.try_starts(self, mission: Mission, at: Size, starts: [Int]) -> List
         not serves(mission, schedule, @starts.with_item_at(at, starts[index]))
       }
     }
+  }
+
+  claim every trial in result {
+    if trial is :refused(refusal) { refusal.blames_own_zone(mission.activities[at]) }
   }
 
   parallel.filled_by(starts.size, index => {
