@@ -18,6 +18,7 @@ pub type Refusal =
   | motor_power
   | too_hot(zone: Size)
   | too_cold(zone: Size)
+  | starves(zone: Size)  // It doesn't use that zone, but would take the power that heats it.
   | heater_power
 
 // It calls no zone too hot or too cold unless the activity has a joint there.
@@ -25,6 +26,14 @@ pub spec fn Refusal.blames_own_zone(self, activity: Activity) -> Bool {
   match self {
     :too_hot(zone) | :too_cold(zone) => any joint in activity.joints { joint.zone == zone }
     else => true
+  }
+}
+
+// An activity can only trouble a zone that it doesn't use by drawing power.
+fn Refusal.put_to(self, activity: Activity) -> Refusal {
+  match self {
+    :too_hot(zone) | :too_cold(zone) if not activity.uses_zone(zone) => :starves(zone)
+    else => self
   }
 }
 
@@ -126,7 +135,7 @@ pub fn Draft.adding(self, mission: Mission, at: Size, start: Minute) -> Draft fa
   var unheated = mission.zones_of(at)
   for zone in unheated { draft.replace_heating(mission, zone, Heating {}) }
   unheated.append(draft.shed_heaters(mission))
-  draft.heat_in_turn(mission, unheated)
+  draft.heat_in_turn(mission, unheated) catch refusal { fail refusal.put_to(activity) }
   draft
 }
 
@@ -442,6 +451,7 @@ fn Draft.trim(edit self, mission: Mission) {
 // power among zones is a packing problem, so this can miss a very tight fit.
 fn Draft.heat_in_turn(edit self, mission: Mission, take unheated: List<Int>) fails Refusal {
   claim @starts == old @starts
+  claim if fails refusal { refusal is not :joints_busy(_) }
   claim if fails refusal and refusal is not :heater_power {
     every schedule: Schedule { not serves(mission, schedule, @starts) }
   }

@@ -189,6 +189,8 @@ fn explain(mission: Mission, reason: Reason) -> Text {
           :motor_power => causes.push("motors would pass the power limit")
           :too_hot(zone) => causes.push("{mission.zones[zone].name} is too hot")
           :too_cold(zone) => causes.push("{mission.zones[zone].name} can't be warmed into range")
+          :starves(zone) =>
+            causes.push("it would leave too little power to heat {mission.zones[zone].name}")
           :heater_power => causes.push("there's too little power for all the heaters")
         }
       }

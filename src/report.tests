@@ -124,6 +124,9 @@ test "every cause of a drop is given" {
   expect explain(mission, :blocked([:joints_busy(1), :heater_power, :too_hot(1), :joints_busy(0)]))
     == "there's too little power for all the heaters; at other times, mast is too hot; "
       + "at other times, its joints are busy with Stow, Reach"
+  expect explain(mission, :blocked([:too_cold(0), :starves(1)]))
+    == "arm can't be warmed into range; at other times, "
+      + "it would leave too little power to heat mast"
 }
 
 test "a shortfall is rounded up, so that adding it to the battery is enough" {
