@@ -1,6 +1,7 @@
 // Gives each dropped activity a second hearing, at every start in its window that keeps its waits,
 // with the lower priorities out of the way and the heaters replanned for it.
 import parallel
+import ./budgets { is_out_of_reach }
 import ./courses { serves_with }
 import ./drafts { Draft, Refusal }
 import ./missions { Mission }
@@ -198,7 +199,7 @@ pub fn first_granted(mission: Mission, draft: Draft, among: [Int]) -> (Size, Dra
     }
 
     // A shortfall is slow to work out, and isn't needed here.
-    if not mission.can_afford(least_beside(mission, draft.starts, at, zones: [])) { continue }
+    if is_out_of_reach(mission, draft, [at]) { continue }
     fairer = hear(mission, draft, at) catch _ { continue }
     return (at, fairer)
   }
@@ -242,11 +243,10 @@ fn hear(mission: Mission, draft: Draft, at: Size) -> Draft fails Reason {
   // The first is the cheapest start of all, unless heaters compete for power. The trials' heatings
   // are rougher, but they do share it.
   zones = cleared.zones_affected_by(mission, at)
-  offer = thriftiest_start(mission, cleared.starts, at, starts, zones)
+  guess = starts[energies.find_min_by(energy => energy) else panic("one fits")]
+  offer = thriftiest_start(mission, cleared.starts, at, starts, guess, zones)
   var shortlist: List<Minute> = [offer.start]
-  if has_rivalry {
-    shortlist.push_unique(starts[energies.find_min_by(energy => energy) else panic("one fits")])
-  }
+  if has_rivalry { shortlist.push_unique(guess) }
 
   var shortfalls = List<WattMinutes>()
   for start in shortlist {

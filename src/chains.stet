@@ -1,13 +1,11 @@
 // Chooses when linked activities start, by trying them all at once. One of them leads, and each of
 // its starts stands for an arrangement of the whole group.
 import parallel
-import ./courses { demands_on }
 import ./drafts { Draft }
 import ./groups { Group }
 import ./missions { Mission }
 import ./placing { Aim, coldest_air, promising_starts, stride }
-import ./schedules { spare_after_motors }
-import ./thrift { least_heat }
+import ./pricing { least_heats }
 import ./units { Celsius, Minute, WattMinutes }
 import ./waits { open_starts }
 
@@ -58,7 +56,11 @@ pub fn fine_tune(mission: Mission, rest: Draft, members: [Int], before: Draft) -
     shortlist.push_unique(fit.starts)
   }
 
-  heats = parallel.map(shortlist, starts => least_heat_at(mission, rest, members, starts))
+  zones = mission.zones_used_by(members)
+  heats = parallel.map(
+    shortlist,
+    starts => least_heats(mission, rest.starts_with(members, starts), zones).sum(),
+  )
   rest.adding_all(mission, members, shortlist[try heats.find_min_by(heat => heat)])
 }
 
@@ -66,21 +68,12 @@ fn starts_of(draft: Draft, members: [Int]) -> List<Minute> {
   members.map(at => draft.starts[at] else panic("it was running"))
 }
 
-// What a group's zones would take at these starts, which fit, if no heater had to share power.
-fn least_heat_at(mission: Mission, rest: Draft, members: [Int], starts: [Minute]) -> WattMinutes {
-  planned = rest.starts_with(members, starts)
-  spare = spare_after_motors(mission, planned)
-  mission.zones_used_by(members).sum(zone => {
-    demands = demands_on(mission, planned, zone)
-    least_heat(mission.zones[zone], mission.air, spare, demands) catch _ {
-      panic("it has a heating, so one is found")
-    }
-  })
-}
-
 // Each member may start wherever its joints are free, and there's power for its motors.
 fn free_group(mission: Mission, draft: Draft, members: [Int]) -> Group? {
-  open = members.map(at => draft.free_among(mission, at, open_starts(mission, draft.starts, at)))
+  open = parallel.map(
+    members,
+    at => draft.free_among(mission, at, open_starts(mission, draft.starts, at)),
+  )
   Group.of(mission, members, open)
 }
 

@@ -2,10 +2,10 @@
 // colder one can, since its thermostat keeps it under the ceiling. So each minute only needs a
 // front, which has the best temperature for each amount of energy.
 import ./corridors { Corridor, Course, Demand }
-import ./fronts { Point, cost_at, covers, is_front, is_rising, merged }
+import ./fronts { Point, cost_at, covers, is_front, is_rising, least_energy, merged }
 import ./layers { Layers }
 import ./thermal { Mode, Zone }
-import ./units { Minute, Temperature, Watts, energy_of }
+import ./units { Minute, Temperature, WattMinutes, Watts, energy_of }
 import ./untried { is_near_edge, keeps_untried, skips_no_gain, tries_untried, untried_are_enough }
 
 // One zone, the power that's left for its heater in each minute, and what's asked of it.
@@ -214,10 +214,16 @@ pub spec fn undercuts_so_far(zone: Zone, course: Course, minute: Size, costs: [P
 pub const stage_minutes = 16
 
 // For each stage that begins by `until`, the energy that has been spent as it does, by the
-// temperature that it gets to. Warmer is better here, so each level is a temperature negated.
-pub fn Job.costs_so_far(self, until: Minute) -> List<List<Point>> {
+// temperature that it gets to. Warmer is better here, so each level is a temperature negated. Most
+// points couldn't finish the day for under `cap`, and it saves much time to leave those out.
+pub fn Job.costs_so_far(
+  self,
+  until: Minute,
+  to_finish: [Costs],
+  cap: WattMinutes,
+) -> List<List<Point>> {
   claim every course: Course {
-    if @is_done_by(course) {
+    if @is_done_under(course, to_finish, cap) {
       every stage, costs in result {
         undercuts_so_far(@zone, course, stage * stage_minutes, costs)
       }
@@ -228,7 +234,7 @@ pub fn Job.costs_so_far(self, until: Minute) -> List<List<Point>> {
   var stages: List<List<Point>> = [costs]
   for minute in 0..until {
     invariant every course: Course {
-      if @is_done_by(course) {
+      if @is_done_under(course, to_finish, cap) {
         undercuts_so_far(@zone, course, minute, costs) and every stage, kept in stages {
           undercuts_so_far(@zone, course, stage * stage_minutes, kept)
         }
@@ -236,10 +242,36 @@ pub fn Job.costs_so_far(self, until: Minute) -> List<List<Point>> {
     }
 
     costs = @step_on(minute, costs)
-    if minute + 1 == stages.size * stage_minutes { stages.push(costs) }
+    if minute + 1 == stages.size * stage_minutes {
+      costs = finishing_under(costs, to_finish[minute + 1], cap)
+      stages.push(costs)
+    }
   }
 
   stages
+}
+
+// The course does the job for less than `cap`, and none of the costs to finish is above its own.
+pub spec fn Job.is_done_under(self, course: Course, to_finish: [Costs], cap: WattMinutes) -> Bool {
+  @is_done_by(course)
+    and course.milliwatt_minutes(@zone, 0) < cap.units
+    and every minute, costs in to_finish { costs.undercut(@zone, @air, course, minute) }
+}
+
+fn finishing_under(so_far: [Point], to_finish: Costs, cap: WattMinutes) -> List<Point> {
+  claim every now: Temperature {
+    every point in so_far {
+      rest = to_finish.front.cost_at(now)
+      if point.level <= -now and rest < Int.max_value() and point.energy.units + rest < cap.units {
+        result.has(point)
+      }
+    }
+  }
+
+  front = to_finish.front.points()
+  so_far.filter(
+    point => least_energy(front, -point.level) is some(rest) and point.energy + rest < cap
+  )
 }
 
 // The costs so far as a minute ends, from those as it begins.
@@ -265,23 +297,17 @@ fn Job.step_on_in(self, mode: Mode, minute: Minute, earlier: [Point]) -> List<Po
     }
   }
 
-  var points = List<Point>()
-  if not @allows(minute, mode) { return points }
+  if not @allows(minute, mode) { return [] }
 
-  points.reserve(earlier.size)
   price = energy_of(@zone.power_in(mode), 1)
-  for at, point in earlier {
-    invariant every course: Course {
-      if @is_done_by(course)
-          and undercuts_so_far(@zone, course, minute, earlier[..at])
-          and course.settings[minute].mode() == mode {
-        undercuts_so_far(@zone, course, minute + 1, points)
-      }
-    }
+  var points = earlier.map(point => Point {
+    level: -@warmest_after(minute, -point.level, mode),
+    energy: point.energy + price,
+  })
 
-    warmest = @warmest_after(minute, -point.level, mode)
-    if warmest < @corridor.floors[minute + 1] { continue }
-    points.push(Point { level: -warmest, energy: point.energy + price })
+  // The coldest come last.
+  while points.last() is some(last) and -last.level < @corridor.floors[minute + 1] {
+    _ = points.pop()
   }
 
   points

@@ -6,10 +6,11 @@ import parallel
 import ./courses { course_is_possible, course_of, demands_on, motors_leave_enough, serves }
 import ./heating { Heating, plan_heating }
 import ./missions { Activity, Mission }
+import ./pricing { least_heats }
 import ./routes { Pulses }
 import ./schedules { Schedule, motor_energy, spare_after_motors }
 import ./thermal { Mode }
-import ./thrift { cheapest_heating, least_heat }
+import ./thrift { cheapest_heating }
 import ./units { Minute, WattMinutes, Watts }
 
 // Why an activity can't start at some minute.
@@ -171,7 +172,7 @@ pub fn Draft.would_reach(
   limit: WattMinutes,
 ) -> Bool {
   planned = @starts_with(added, starts)
-  var energy = @energy + added.sum(at => mission.activities[at].motor_energy())
+  var energy = @energy + mission.motor_energy_of(added)
   spare = spare_after_motors(mission, planned)
   for zone in mission.zones_used_by(added) {
     demands = demands_on(mission, planned, zone)
@@ -309,18 +310,7 @@ pub fn Draft.economized(self, mission: Mission, pulses: Pulses = :any_number) ->
 // Whether the battery pays for this draft once it's economized.
 pub fn Draft.is_affordable(self, mission: Mission) -> Bool {
   // Sharing power can only add to a zone's heat, and it's much quicker to work that out alone.
-  spare = spare_after_motors(mission, @starts)
-  heats = parallel.map(mission.zone_positions(), zone => {
-    least_heat(
-      mission.zones[zone],
-      mission.air,
-      spare,
-      demands_on(mission, @starts, zone),
-    ) catch _ {
-      panic("it has a heating, so one is found")
-    }
-  })
-
+  heats = least_heats(mission, @starts, mission.zone_positions())
   mission.can_afford(motor_energy(mission, @starts) + heats.sum())
     and mission.can_afford(@economized(mission).energy)
 }

@@ -80,6 +80,55 @@ pub fn merged(ours: [Point], theirs: [Point]) -> List<Point> {
   front
 }
 
+// As `merged`, but much quicker if the front is long and the others are `few`.
+pub fn patched(front: [Point], few: [Point]) -> List<Point> {
+  proved require is_front(front) and is_rising(few)
+  claim is_front(result)
+  claim every level: Celsius {
+    cost_at(result, level) == min(cost_at(front, level), cost_at(few, level))
+  }
+
+  var points = List<Point>(), next = 0
+  points.reserve(front.size + few.size)
+  for at, point in few {
+    invariant next <= front.size and is_front(points)
+    invariant every done in 0..next { covers(points, front[done].level, front[done].energy.units) }
+    invariant every done in 0..at { covers(points, few[done].level, few[done].energy.units) }
+    invariant every kept in points { front.has(kept) or few.has(kept) }
+    invariant every kept in points {
+      (next == front.size or kept.level <= front[next].level)
+        and (at == few.size or kept.level <= few[at].level)
+    }
+
+    from = next
+    next = skip_to(front, from, point.level)
+    offer_all(edit points, front[from..next])
+    prove every kept in points { kept.level <= point.level }
+    offer(edit points, point)
+  }
+
+  offer_all(edit points, front[next..])
+  points
+}
+
+fn offer_all(edit front: List<Point>, run: [Point]) {
+  claim every point in run { covers(front, point.level, point.energy.units) }
+  claim every kept in front { run.has(kept) or (old front).has(kept) }
+  claim every kept in old front { front.has(kept) }
+  claim if is_front(old front)
+      and is_front(run)
+      and every kept in old front { run.is_empty() or kept.level <= run[0].level } {
+    is_front(front)
+  }
+
+  var from = 0
+  while from < run.size and front.last() is some(last) and last.is_as_good_as(run[from]) {
+    from += 1
+  }
+
+  front.extend(run[from..])
+}
+
 fn offer(edit front: List<Point>, point: Point) {
   claim covers(front, point.level, point.energy.units)
   claim every kept in front { kept == point or (old front).has(kept) }
@@ -135,6 +184,19 @@ pub fn between(front: [Point], low: Celsius, high: Celsius) -> [Point] {
 // A long front is searched this many points at a time. It only affects the speed.
 const leap = 64
 
+// The position of the first point from `from` on that's above `level`.
+fn skip_to(front: [Point], from: Size, level: Celsius) -> Size {
+  require from <= front.size
+  claim from <= result <= front.size
+  claim result == from or front[result - 1].level <= level
+  claim result == front.size or front[result].level > level
+
+  var next = from
+  while next + leap < front.size and front[next + leap].level <= level { next += leap }
+  while next < front.size and front[next].level <= level { next += 1 }
+  next
+}
+
 // Those of the offers that no point of a front is as good as, once it's raised by `lift`.
 pub fn gains_over(front: [Point], lift: Celsius, offers: [Point]) -> List<Point> {
   proved require is_rising(offers)
@@ -146,9 +208,7 @@ pub fn gains_over(front: [Point], lift: Celsius, offers: [Point]) -> List<Point>
     invariant next == 0
       or (at > 0 and next <= front.size and front[next - 1].level + lift <= offers[at - 1].level)
 
-    level = point.level - lift
-    while next + leap < front.size and front[next + leap].level <= level { next += leap }
-    while next < front.size and front[next].level <= level { next += 1 }
+    next = skip_to(front, next, point.level - lift)
     if next == 0 or front[next - 1].energy > point.energy { gains.push(point) }
   }
 

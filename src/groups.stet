@@ -1,5 +1,6 @@
 // Finds starts for several linked activities at once, that keep the waits between them. It knows
 // nothing of heat, so each arrangement still has to be tried in a draft.
+import parallel
 import ./missions { Mission }
 import ./units { Minute, minutes_per_sol }
 
@@ -50,7 +51,7 @@ fn gaps_among(mission: Mission, members: [Int]) -> List<Gap> {
 
 // The leader's open starts that leave each of the others one, in order.
 pub fn Group.lead_starts(self) -> List<Int> {
-  @open[0].filter(start => @pinned(@spans, 0, start) is not none)
+  parallel.filter(@open[0], start => @pinned(@spans, 0, start) is not none)
 }
 
 // Whether members that share no joint may move at the same time.

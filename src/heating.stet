@@ -21,7 +21,8 @@ pub fn plan_heating(zone: Zone, air: [Temperature], spare: [Watts], demands: [De
     if course.is_possible(zone, air, spare) and course.meets(demands) { succeeds }
   }
 
-  heater = Heater { zone, air, spare, corridor: Corridor.of(zone, air, spare, demands) }
+  corridor = Corridor.of(zone, air, spare, demands)
+  heater = Heater { zone, air, spare, tops: tops_of_climbs(corridor.floors), corridor }
   var run = Run { now: zone.start_temperature }
   for demand in demands.sorted_by(demand => demand.start) {
     if run.minute < demand.start { run = heater.cross_gap(run, demand.start) }
@@ -44,7 +45,13 @@ pub fn Heating.add(edit self, zone: Zone, minute: Minute, setting: Setting) {
   }
 }
 
-type Heater { zone: read Zone, air: [Temperature], spare: [Watts], corridor: Corridor }
+type Heater {
+  zone: read Zone,
+  air: [Temperature],
+  spare: [Watts],
+  tops: List<Temperature>,
+  corridor: Corridor,
+}
 
 fn Heater.advance(self, edit run: Run, setting: Setting) {
   run.heating.add(@zone, run.minute, setting)
@@ -91,7 +98,7 @@ fn Heater.least_setting(self, run: Run) -> Setting {
   if @zone.drift(now, @air[minute + 1]) >= floor { return :off }
 
   // Aiming at the top of the floor's climb makes a whole warm-up one period with one setpoint.
-  top = min(@top_of_climb(minute + 1), @highest_setpoint(minute))
+  top = min(@tops[minute + 1], @highest_setpoint(minute))
   if now < top and @spare[minute] >= @zone.warm_power { :warm(top) } else { :hold(floor) }
 }
 
@@ -99,8 +106,12 @@ fn Heater.highest_setpoint(self, minute: Minute) -> Temperature {
   min(@corridor.ceilings[minute + 1], @zone.max_setpoint)
 }
 
-fn Heater.top_of_climb(self, from: Minute) -> Temperature {
-  var at = from
-  while @corridor.floors.get(at + 1) is some(next) and next > @corridor.floors[at] { at += 1 }
-  @corridor.floors[at]
+// For each minute, how high the floor gets before it next stops rising.
+fn tops_of_climbs(floors: [Temperature]) -> List<Temperature> {
+  var tops = copy floors
+  for at in reverse 1..floors.size {
+    if floors[at] > floors[at - 1] { tops[at - 1] = tops[at] }
+  }
+
+  tops
 }

@@ -1,7 +1,9 @@
 // A front that's kept for every minute of a day. It may have tens of thousands of points, and from
 // one minute to the one before, nearly all of them just rise by the zone's cooling rate. So many
 // minutes share those in one list, and each has a short one of its own for the rest.
-import ./fronts { Point, between, cost_at, gains_over, is_front, is_rising, lifted, merged }
+import ./fronts {
+  Point, between, cost_at, gains_over, is_front, is_rising, lifted, merged, patched,
+}
 import ./thermal { Zone }
 import ./units { Celsius, Temperature }
 
@@ -69,7 +71,7 @@ pub fn Layers.improve(edit self, offers: [Point]) -> List<Point> {
   claim every now: Temperature { @cost_at(now) <= cost_at(offers, now) }
 
   gains = gains_over(@in_common(), @lift, gains_over(@own, 0, offers))
-  if not gains.is_empty() { @own = merged(@own, gains) }
+  if not gains.is_empty() { @own = patched(@own, gains) }
   gains
 }
 
@@ -98,7 +100,7 @@ pub fn Layers.before_drifting(
 
   // Those that are below the air, or would fall below the floor, don't move with the rest.
   leaving = lifted(between(common[..from], lowest - @lift, highest - @lift), @lift)
-  own = drifted_back(merged(between(@own, lowest, highest), leaving), zone, air, floor)
+  own = drifted_back(patched(between(@own, lowest, highest), leaving), zone, air, floor)
   lift = @lift + zone.cooling_rate
   earlier = Layers { own, common: @common, from: @from + from, to: @from + to, lift }
   prove every now: Temperature {

@@ -102,6 +102,10 @@ pub fn Mission.zones_used_by(self, these: [Int]) -> List<Int> {
   @zones_by_name().filter(zone => these.any(at => @activities[at].uses_zone(zone)))
 }
 
+pub fn Mission.motor_energy_of(self, these: [Int]) -> WattMinutes {
+  these.sum(at => @activities[at].motor_energy())
+}
+
 // The activities' positions, most important first. Those that tie stay in the file's order.
 pub fn Mission.by_priority(self) -> List<Int> {
   claim every at in result { 0 <= at < @activities.size }

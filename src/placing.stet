@@ -151,14 +151,15 @@ pub fn fine_tune(mission: Mission, take draft: Draft, movable: [Int]) -> Draft {
 
   for at in movable {
     if draft.starts[at] is none { continue }
+    open = open_starts(mission, draft.starts, at)
+    if open.size == 1 { continue }
     rest = draft.without(mission, [at])
     if adds_no_heat(mission, draft, rest, [at]) { continue }
 
-    open = open_starts(mission, rest.starts, at)
     fits = fits_among(mission, rest, at, open).sorted_by(fit => fit.preference())
-    if fits.is_empty() { continue }
-    zones = mission.zones_of(at)
-    start = thriftiest_start(mission, rest.starts, at, fits.map(fit => fit.start), zones).start
+    guess = fits.min_by(fit => fit.energy)?.start else continue
+    (starts, zones) = (fits.map(fit => fit.start), mission.zones_of(at))
+    start = thriftiest_start(mission, rest.starts, at, starts, guess, zones).start
     if draft.starts[at] != start { draft = rest.adding_tried(mission, at, start) }
   }
 
@@ -166,7 +167,7 @@ pub fn fine_tune(mission: Mission, take draft: Draft, movable: [Int]) -> Draft {
 }
 
 fn adds_no_heat(mission: Mission, draft: Draft, rest: Draft, removed: [Int]) -> Bool {
-  draft.energy == rest.energy + removed.sum(at => mission.activities[at].motor_energy())
+  draft.energy == rest.energy + mission.motor_energy_of(removed)
 }
 
 // A sample of the `open` starts' span, with its ends and the starts that touch another movement.

@@ -1,5 +1,6 @@
 // Decides which activities run. It takes them in order of priority, and keeps each one that fits.
 import ./appeals { Dropped, is_justified, lists_drops }
+import ./budgets { is_out_of_reach, pays_for_motors }
 import ./drafts { Draft }
 import ./missions { Mission }
 import ./packing
@@ -129,7 +130,9 @@ fn first_with_needs(mission: Mission, draft: Draft, among: [Int]) -> (Size, Draf
 
     needs = mission.activities[at].needs
     cleared = draft.without(mission, displaced_by(mission, draft.starts, at, spared: needs))
-    fuller = placing.place_all(mission, cleared, added, :cheapest) else continue
+    if not pays_for_motors(mission, cleared, added) { continue }
+    fuller = placing.place_all(mission, copy cleared, added, :cheapest) else continue
+    if is_out_of_reach(mission, cleared, added) { continue }
     tuned = placing.fine_tune(mission, fuller, added)
     if tuned.is_affordable(mission) { return (at, tuned) }
   }
@@ -164,7 +167,9 @@ fn admit(mission: Mission, draft: Draft, at: Size) -> Draft? {
   claim if result is some(fuller) { fuller.keeps(draft) and fuller.starts[at] is not none }
 
   added = with_missing_needs(mission, draft.starts, at)
-  if has_failed_need(mission, added, at) { return none }
+  if has_failed_need(mission, added, at) or not pays_for_motors(mission, draft, added) {
+    return none
+  }
 
   fuller = placing.place_all(mission, copy draft, added, :cheapest)
     else try packing.make_room(mission, draft, at)
@@ -172,6 +177,12 @@ fn admit(mission: Mission, draft: Draft, at: Size) -> Draft? {
 
   slid = placing.slide(mission, placing.trade_groups(mission, fuller, [at]))
   if mission.can_afford(slid.energy) { return slid }
+
+  // Tuning is slow, and moves none of the others unless this one needs them.
+  moves_others = mission.activities[at].needs.any(need => draft.starts[need] is not none)
+  if not moves_others and is_out_of_reach(mission, slid.without(mission, added), added) {
+    return none
+  }
 
   tuned = placing.fine_tune(mission, slid, added)
   if tuned.is_affordable(mission) { tuned } else { none }
@@ -185,5 +196,6 @@ fn improve(mission: Mission, take draft: Draft, newcomers: [Int]) -> Draft {
   tuned = placing.fine_tune(mission, copy slid, newcomers)
   var choices: List<Draft> = [tuned, slid, draft]
   choices.dedup()
+  if choices is [only] { return only }
   choices.min_by(choice => choice.economized(mission).energy) else panic("there's a choice")
 }

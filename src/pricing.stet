@@ -5,6 +5,7 @@ import ./courses {
   course_costs_its_heat, course_is_possible, course_of, demands_of, demands_on, motors_leave_enough,
   serves_with,
 }
+import ./heating { plan_heating }
 import ./missions { Mission }
 import ./quotes { Movement, Offer, Quoter, lowest_quoted }
 import ./schedules {
@@ -13,14 +14,16 @@ import ./schedules {
 }
 import ./thrift { least_heat }
 import ./totals { energy_adds_up, one_more_adds_its_motors }
-import ./units { Minute, WattMinutes }
+import ./units { Minute, WattMinutes, energy_of }
 
 // Of these starts, which all fit, the first of those at which `zones` would take the least heat.
+// The nearer that the `guess` among them comes to that, the sooner it's found.
 pub fn thriftiest_start(
   mission: Mission,
   planned: [Minute?],
   at: Size,
   starts: [Minute],
+  guess: Minute,
   zones: [Int],
 ) -> Offer {
   require is_missing(mission, planned, at)
@@ -34,10 +37,89 @@ pub fn thriftiest_start(
     }
   }
 
-  quoters = parallel.map(zones, zone => quoter_for(mission, planned, at, zone))
+  // Quotes are capped a little above the guess's heats. A capped one is too low, so if it wins, the
+  // caps have to be raised.
+  guessed = zones.map(zone => rough_heat(mission, planned, at, guess, zone))
+  var leeway = energy_of(zones.sum(zone => mission.zones[zone].warm_power), leeway_minutes) + 0.001
+  loop {
+    caps = guessed.map(heat => heat + leeway)
+    (offer, is_capped) = lowest_offer(mission, planned, at, starts, zones, caps)
+    if not is_capped { return offer }
+    leeway = leeway * 10
+  }
+}
+
+// The same, but no zone is quoted above its cap. It also says whether that has lowered the offer.
+pub fn lowest_offer(
+  mission: Mission,
+  planned: [Minute?],
+  at: Size,
+  starts: [Minute],
+  zones: [Int],
+  caps: [WattMinutes],
+) -> (Offer, Bool) {
+  require is_missing(mission, planned, at)
+  claim every other: Schedule {
+    if serves_with(mission, other, planned, at)
+        and other.starts[at] is some(start)
+        and starts.has(start) {
+      result.0.energy.units <= heat_in(mission, other, zones)
+    }
+  }
+
+  (minutes, latest_start) = (mission.activities[at].minutes, starts.max() else panic("one fits"))
+  quoters = parallel.filled_by(zones.size, index => {
+    quoter_for(mission, planned, at, zones[index], latest_start, caps[index])
+  })
+
   prove are_quoters_for(mission, planned, at, zones, quoters)
-  lowest_quoted(starts, mission.activities[at].minutes, (from, to) => {
+  offer = lowest_quoted(starts, minutes, (from, to) => {
     quote_zones(mission, planned, at, zones, quoters, from, to)
+  })
+
+  prove every other: Schedule {
+    if serves_with(mission, other, planned, at)
+        and other.starts[at] is some(start)
+        and starts.has(start) {
+      offer.energy.units <= heat_in(mission, other, zones)
+    }
+  }
+
+  is_capped = any index, quoter in quoters {
+    quote_zone(mission, planned, at, zones[index], quoter, offer.start, offer.start + minutes)
+      == caps[index]
+  }
+
+  (offer, is_capped)
+}
+
+// The first caps allow for this many more minutes of warming. It only affects the speed.
+const leeway_minutes = 5
+
+// What a zone's quick heating takes, with the activity at a start that fits.
+pub fn rough_heat(
+  mission: Mission,
+  planned: [Minute?],
+  at: Size,
+  start: Minute,
+  zone: Size,
+) -> WattMinutes {
+  var fuller = copy planned
+  fuller[at] = start
+  (spare, demands) = (spare_after_motors(mission, fuller), demands_on(mission, fuller, zone))
+  plan_heating(mission.zones[zone], mission.air, spare, demands).energy catch _ {
+    panic("that start fits")
+  }
+}
+
+// What each of these zones would take at starts that fit.
+pub fn least_heats(mission: Mission, planned: [Minute?], zones: [Int]) -> List<WattMinutes> {
+  spare = spare_after_motors(mission, planned)
+  parallel.map(zones, zone => {
+    demands = demands_on(mission, planned, zone)
+    least_heat(mission.zones[zone], mission.air, spare, demands) catch _ {
+      panic("it has a heating, so one is found")
+    }
   })
 }
 
@@ -147,7 +229,14 @@ spec fn is_quoter_for(
     }
 }
 
-fn quoter_for(mission: Mission, planned: [Minute?], at: Size, zone: Size) -> Quoter {
+fn quoter_for(
+  mission: Mission,
+  planned: [Minute?],
+  at: Size,
+  zone: Size,
+  latest_start: Minute,
+  cap: WattMinutes,
+) -> Quoter {
   require is_missing(mission, planned, at) and zone < mission.zones.size
   claim is_quoter_for(mission, planned, at, zone, result)
 
@@ -161,8 +250,7 @@ fn quoter_for(mission: Mission, planned: [Minute?], at: Size, zone: Size) -> Quo
     course_is_possible(mission, other, zone, spare)
   }
 
-  latest_start = mission.activities[at].latest_start()
-  Quoter.of(mission.zones[zone], mission.air, spare, demands, latest_start) catch _ {
+  Quoter.of(mission.zones[zone], mission.air, spare, demands, latest_start, cap) catch _ {
     panic("it has a heating, so one is found")
   }
 }

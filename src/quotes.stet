@@ -12,6 +12,8 @@ pub type Quoter {
   pub readonly zone: Zone,
   pub readonly spare: List<Watts>,
   demands: List<Demand>,
+  // Whatever would take more than this is quoted at just this much.
+  cap: WattMinutes,
   costs_so_far: List<List<Point>>,
   costs_to_finish: List<Costs>,
 }
@@ -20,7 +22,7 @@ pub type Quoter {
 pub spec fn Quoter.knows(self, air: [Temperature], course: Course) -> Bool {
   course.is_possible(@zone, air, @spare)
     and course.meets(@demands)
-    and (every stage, costs in @costs_so_far {
+    and (course.milliwatt_minutes(@zone, 0) >= @cap.units or every stage, costs in @costs_so_far {
       undercuts_so_far(@zone, course, stage * stage_minutes, costs)
     })
     and every minute, costs in @costs_to_finish { costs.undercut(@zone, air, course, minute) }
@@ -32,6 +34,7 @@ pub fn Quoter.of(
   spare: [Watts],
   demands: [Demand],
   latest_start: Minute,
+  cap: WattMinutes,
 ) -> Quoter {
   claim if succeeds { identical(result.zone, zone) and result.spare == spare }
   claim every course: Course {
@@ -45,12 +48,14 @@ pub fn Quoter.of(
   // The new movement may come after all the others.
   all_day = demands + [Demand { start: 0, end: spare.size, min: coldest, max: hottest }]
   job = Job.of(zone, air, spare, all_day)
+  costs_to_finish = job.costs_to_finish()
   Quoter {
     zone,
     spare,
     demands: all_day,
-    costs_so_far: job.costs_so_far(latest_start),
-    costs_to_finish: job.costs_to_finish(),
+    cap,
+    costs_so_far: job.costs_so_far(latest_start, costs_to_finish, cap),
+    costs_to_finish,
   }
 }
 
@@ -99,13 +104,16 @@ pub fn Quoter.quote(self, air: [Temperature], movement: Movement) -> WattMinutes
   // The costs so far don't know the new ceilings, but a thermostat keeps under those for free.
   so_far = @costs_so_far[stage]
   prove every course: Course {
-    if @knows(air, course) { undercuts_so_far(@zone, course, stage_start, so_far) }
+    if @knows(air, course) and course.milliwatt_minutes(@zone, 0) < @cap.units {
+      undercuts_so_far(@zone, course, stage_start, so_far)
+    }
   }
 
-  least_total(so_far, costs)
+  least_total(so_far, costs, @cap)
 }
 
-fn least_total(so_far: [Point], to_finish: Costs) -> WattMinutes {
+fn least_total(so_far: [Point], to_finish: Costs, cap: WattMinutes) -> WattMinutes {
+  claim result <= cap
   claim every now: Temperature {
     every point in so_far {
       rest = to_finish.front.cost_at(now)
@@ -117,7 +125,7 @@ fn least_total(so_far: [Point], to_finish: Costs) -> WattMinutes {
 
   front = to_finish.front.points()
   totals = so_far.filter_map(point => point.energy + try least_energy(front, -point.level))
-  totals.min() else panic("a corridor can be followed")
+  min(totals.min() else cap, cap)
 }
 
 // Starts are weighed up in blocks of this many minutes. It only affects the speed.

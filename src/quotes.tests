@@ -2,6 +2,10 @@ import random
 import ./thrift { cheapest_heating }
 import ./worlds { World }
 
+fn quoter_of(world: World, latest_start: Minute, cap: WattMinutes) -> Quoter {
+  Quoter.of(world.zone, world.air, world.spare, world.demands, latest_start, cap)
+}
+
 test "a quote is what the cheapest heating takes once the movement is added" {
   var heated = 0
   for seed in 0..22_000 {
@@ -10,9 +14,8 @@ test "a quote is what the cheapest heating takes once the movement is added" {
     var world = if is_long { World.drawn_long(u64(seed)) } else { World.drawn(u64(seed)) }
     if not is_long { world.zone.hold_power = [Watts(0), 10, 25, 59, 60][seed % 5] }
     added = world.demands.pop() else panic("a world has a demand")
-    quoter = Quoter.of(world.zone, world.air, world.spare, world.demands, added.start) catch _ {
-      continue
-    }
+    before = copy world
+    quoter = quoter_of(before, added.start, cap: 1_000_000) catch _ { continue }
 
     demands: List<Demand> = if seed % 3 == 0 { [] } else { [added] }
     movement = Movement {
@@ -28,7 +31,13 @@ test "a quote is what the cheapest heating takes once the movement is added" {
     world.demands.extend(demands)
     heating = cheapest_heating(world.zone, world.air, world.spare, world.demands) catch _ { none }
     expect quote == heating?.energy
-    if quote is some(energy) and energy > 0 { heated += 1 }
+    energy = quote else continue
+    if energy > 0 { heated += 1 }
+
+    // A cap only changes the quotes that are above it.
+    for cap in [energy + 0.001, WattMinutes.units(energy.units / 2)] {
+      expect quoter_of(before, added.start, cap).quote(world.air, movement) == min(energy, cap)
+    }
   }
 
   expect heated > 2000

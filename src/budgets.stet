@@ -1,0 +1,52 @@
+// Tells early that the battery can't pay for more activities. Most of a tight battery's activities
+// are like that, and it would take far longer to find their best starts.
+import ./drafts { Draft }
+import ./missions { Mission }
+import ./pricing { least_heats, lowest_offer, rough_heat }
+import ./units { Minute, WattMinutes }
+import ./waits { starts_after }
+
+// Whether the battery would pay for a draft with more activities, if nothing needed heat.
+pub fn pays_for_motors(mission: Mission, draft: Draft, added: [Int]) -> Bool {
+  mission.can_afford(mission.motor_energy_of(draft.running(mission) + added))
+}
+
+// Whether it's sure not to pay for them at any starts, with the draft's own staying put.
+pub fn is_out_of_reach(mission: Mission, draft: Draft, added: [Int]) -> Bool {
+  battery = mission.battery else return false
+  heats = least_heats(mission, draft.starts, mission.zone_positions())
+  var left = battery - heats.sum() - mission.motor_energy_of(draft.running(mission) + added)
+
+  // They may share their heat, so only one of them is charged for each zone.
+  var charged = List<Int>()
+  for at in added {
+    zones = mission.zones_of(at)
+    if left < 0 or zones.any(zone => charged.has(zone)) { continue }
+    left -= heat_added(mission, draft, at, heats, left) else return true
+    charged.extend(zones)
+  }
+
+  left < 0
+}
+
+// An activity adds at least this much to the draft's `heats`, wherever it starts. It's none if no
+// start fits. There's no need to count much past what's `left`.
+fn heat_added(
+  mission: Mission,
+  draft: Draft,
+  at: Size,
+  heats: [WattMinutes],
+  left: WattMinutes,
+) -> WattMinutes? {
+  fits = draft.try_starts(mission, at, starts_after(mission, draft.starts, at))
+    .filter_map(trial => if trial is :fits(start, energy) { (start, energy) } else { none })
+  (guess, _) = try fits.min_by(fit => fit.1)
+  starts: List<Minute> = fits.map(fit => fit.0)
+  zones = mission.zones_of(at)
+  caps = zones.map(zone => {
+    min(rough_heat(mission, draft.starts, at, guess, zone), heats[zone] + left + 0.001)
+  })
+
+  (offer, _) = lowest_offer(mission, draft.starts, at, starts, zones, caps)
+  offer.energy - zones.sum(zone => heats[zone])
+}
