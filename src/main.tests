@@ -993,3 +993,46 @@ test "a drop only says that a zone can't be warmed if the activity uses it" with
     expect run_command("-", input: drill_beside_pan(joint)) == CommandResult { stdout: plan }
   })
 }
+
+// Dig and then Scoop, on a night that's coldest at 03:30. `heater` is the arm's holding and
+// cooling.
+fn dig_and_scoop(limits: Str, air_c: (Int, Int), heater: (Int, F64), dig: Str, scoop: Str) -> Text {
+  arm = zone_with("arm", "shoulder", (60, heater.0, 2.0, heater.1))
+    .replace("}]", `}, {"name": "wrist", "min_c": -40, "max_c": 50}]`)
+  """
+    \{{limits},
+     "forecast": [\{"time": "02:00", "air_c": -60}, \{"time": "03:30", "air_c": {air_c.0}},
+                  \{"time": "05:00", "air_c": {air_c.1}}],
+     "zones": [{arm}], "activities": [{dig}, {scoop}]}
+    """
+}
+
+test "a battery that's exactly enough for the unlimited plan keeps all of it" with scenarios {
+  with_tool(() => {
+    dig = arm_work("Dig", 1, 10, 30, [`"latest_end": "03:40"`])
+    scoop = arm_work("Scoop", 1, 10, 30, [between("03:40", "04:00")])
+    mission =
+      dig_and_scoop(`"power_limit_w": 100, "battery_wh": 31.6`, (-78, -42), (18, 0.5), dig, scoop)
+    plan = """
+      TIMELINE
+        Start  End    Do    What    W     Wh  Temperature (°C)
+        03:12  03:33  warm  arm    60  21.00  from -74.4 to -32.5
+        03:30  03:40  MOVE  Dig    30   5.00  arm -38.4 to -32.5
+        03:40  03:50  MOVE  Scoop  30   5.00  arm -40 to -36
+        03:48  03:50  hold  arm    18   0.60  at -40
+
+      ENERGY BUDGET
+        Heating arm   21.60  Wh
+        Motors        10.00  Wh
+        Total         31.60  Wh
+        Battery left   0.00  Wh of 31.60
+        Peak power       90  W of 100
+
+      DROPPED
+        None.
+
+      """
+
+    expect run_command("-", input: mission) == CommandResult { stdout: plan }
+  })
+}

@@ -1,0 +1,52 @@
+// Plans for whole days on the example's rover.
+import ./mission_file
+import ./missions { Activity, Mission, with_needs }
+import ./planner { make_plan }
+import ./samples { following }
+import ./units { Minute, Power, TimeOfSol, WattMinutes }
+
+const example: [u8] = embed "../examples/sol.json"
+
+// It has no battery limit.
+fn sol(activities: [Activity]) -> Mission {
+  Mission { ..mission_file.parse(example), activities: with_needs(activities), battery: none }
+}
+
+fn at(time: Str) -> Minute { (TimeOfSol.read(time) else panic("it's a time")).minute }
+
+// It has priority 1.
+fn work(
+  minutes: Minute,
+  motor_power: Power,
+  joints: [Str],
+  from: Str = "00:00",
+  to: Str = "24:40",
+) -> Activity {
+  Activity {
+    name: joints.join(" and "),
+    priority: 1,
+    minutes,
+    motor_power,
+    joints: sol([]).joints.filter(joint => joints.has(joint.name)),
+    earliest_start: at(from),
+    latest_end: at(to),
+  }
+}
+
+fn watt_hours(amount: WattMinutes) -> WattMinutes { amount * 60 }
+
+test "a battery that's enough keeps a follow-up whose heater takes turns with its need's" {
+  unstow = Activity { ..work(10, 10, ["shoulder"], "08:07", "08:27"), priority: 3 }
+  mission = sol([unstow, following(work(20, 90, ["drive"], to: "08:37"), 0, max: 30)])
+  battery = watt_hours(each(164.734, 175, 183))
+  expect make_plan(Mission { ..mission, battery }).dropped.is_empty()
+}
+
+test "a battery that's enough keeps two activities that both have to move for it" {
+  mission = sol([
+    work(90, 10, ["shoulder", "steering"], to: "06:55"),
+    work(90, 25, ["steering"], "05:55", "08:35"),
+  ])
+  battery = watt_hours(each(300.467, 305))
+  expect make_plan(Mission { ..mission, battery }).dropped.is_empty()
+}
