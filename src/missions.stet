@@ -133,6 +133,8 @@ pub fn Mission.outranked_by(self, at: Size) -> List<Int> {
   @by_priority().filter(other => @activities[other].priority > @activities[at].priority)
 }
 
+pub fn Mission.without_battery(self) -> Mission { Mission { ..self, battery: none } }
+
 // How much more than the battery has this is, or none if it can pay.
 pub fn Mission.shortfall(self, energy: WattMinutes) -> WattMinutes? {
   if @battery is some(battery) and energy > battery { energy - battery } else { none }

@@ -6,10 +6,10 @@ import ./missions { Mission }
 import ./packing
 import ./placing
 import ./priorities { displaced_by, find_wronged, is_fair }
-import ./progress { keeping_loses_nothing, loss, making_way_gains, wins_place }
+import ./progress { is_no_worse, keeping_loses_nothing, loss, making_way_gains, wins_place }
 import ./safety {
-  find_breach, is_safe, never_jumps_ahead, never_overheats, safe_chains_never_jump_ahead,
-  safe_heaters_never_overheat,
+  find_breach, is_safe, keeps_battery, never_jumps_ahead, never_overheats,
+  safe_chains_never_jump_ahead, safe_heaters_never_overheat,
 }
 import ./schedules { Schedule }
 import ./waits { with_missing_needs }
@@ -71,6 +71,16 @@ pub fn make_plan(mission: Mission) -> Plan {
     fuller = with_follow_ups(mission, fairer, at)
     proof making_way_gains(mission, draft.starts, fuller.starts, at)
     (draft, waiting) = (fuller, mission.outranked_by(at))
+  }
+}
+
+// With up to 20 activities, a battery that pays for the unlimited plan never gives a worse choice.
+pub proof fn enough_battery_loses_nothing(mission: Mission) {
+  require mission.activities.size <= 20
+
+  spec unlimited = make_plan(mission.without_battery()).schedule
+  claim if keeps_battery(mission, unlimited) {
+    is_no_worse(mission, unlimited.starts, make_plan(mission).schedule.starts)
   }
 }
 

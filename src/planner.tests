@@ -793,3 +793,23 @@ test "an idle joint needs no margin, and isn't overheated for another's" {
   expect starts(Mission { ..mission, margin: 5 }) != [none]
   expect starts(Mission { ..mission, margin: 5.001 }) == [none]
 }
+
+// At the highest priority where two plans' activities differ, `ours` has all that `theirs` has.
+fn expect_no_worse(mission: Mission, ours: [Minute?], theirs: [Minute?]) {
+  changed = mission.by_priority().filter(at => (ours[at] is none) != (theirs[at] is none))
+  levels = changed.chunks_by(at => mission.activities[at].priority)
+  if levels.first() is some(highest) { expect highest.all(at => ours[at] is not none) }
+}
+
+test "a battery that pays for the unlimited plan keeps the same activities, or better ones" {
+  set_time_limit(120s)
+  for seed in 0..4000 {
+    drawn = drawn_mission(seed, zone_count: 1 + seed % 3)
+    mission = (if seed % 2 == 0 { drawn } else { with_drawn_links(drawn, seed) }).without_battery()
+    unlimited = make_plan(mission).schedule
+    limited = Mission { ..mission, battery: unlimited.energy(mission) + WattMinutes(seed % 5 / 4) }
+    schedule = make_plan(limited).schedule
+    expect_no_worse(mission, schedule.starts, unlimited.starts)
+    expect_harmless(limited, schedule)
+  }
+}

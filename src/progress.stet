@@ -57,6 +57,13 @@ pub spec fn wins_place(mission: Mission, before: [Minute?], after: [Minute?], wi
     }
 }
 
+// `after` has the same activities as `before`, or better ones by priority.
+pub spec fn is_no_worse(mission: Mission, before: [Minute?], after: [Minute?]) -> Bool {
+  (after.size == before.size
+      and every at, start in before { (start is none) == (after[at] is none) })
+    or any winner in 0..after.size { wins_place(mission, before, after, winner) }
+}
+
 pub proof fn making_way_gains(mission: Mission, before: [Minute?], after: [Minute?], winner: Int) {
   require wins_place(mission, before, after, winner)
   claim loss(mission, after) < loss(mission, before)

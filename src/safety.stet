@@ -59,7 +59,7 @@ spec fn keeps_power_limit(mission: Mission, schedule: Schedule) -> Bool {
   }
 }
 
-spec fn keeps_battery(mission: Mission, schedule: Schedule) -> Bool {
+pub spec fn keeps_battery(mission: Mission, schedule: Schedule) -> Bool {
   require schedule.matches(mission)
 
   if mission.battery is some(battery) {
