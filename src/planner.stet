@@ -5,8 +5,10 @@ import ./drafts { Draft }
 import ./missions { Mission }
 import ./packing
 import ./placing
-import ./priorities { displaced_by, find_wronged, is_fair }
-import ./progress { is_no_worse, keeping_loses_nothing, loss, making_way_gains, wins_place }
+import ./priorities { displaced_by, find_wronged, finds_no_worse, is_fair }
+import ./progress {
+  is_no_worse, keeping_loses_nothing, loss, making_way_gains, stays_no_worse, wins_place,
+}
 import ./safety {
   find_breach, is_safe, keeps_battery, never_jumps_ahead, never_overheats,
   safe_chains_never_jump_ahead, safe_heaters_never_overheat,
@@ -32,16 +34,44 @@ pub type Plan {
     is_justified(@mission, @schedule.starts, drop.activity, drop.reason)
   }
 
+// A larger mission would take too long to plan twice.
+const max_planned_twice = 20
+
 pub fn make_plan(mission: Mission) -> Plan {
   claim identical(result.mission, mission)
+  claim if mission.battery is none { identical(result, plan_afresh(mission)) }
+  claim if mission.battery is not none and mission.activities.size <= max_planned_twice {
+    other = plan_afresh(mission.without_battery()).schedule
+    if keeps_battery(mission, other) { is_no_worse(mission, other.starts, result.schedule.starts) }
+  }
 
-  var draft = Draft.empty(mission), waiting = mission.by_priority()
+  plan = plan_afresh(mission)
+  if mission.battery is none or plan.dropped.is_empty() { return plan }
+  if mission.activities.size > max_planned_twice { return plan }
+
+  // The way to a cheap plan may lead through drafts that the battery couldn't pay for.
+  unlimited = plan_afresh(mission.without_battery()).schedule
+  if not mission.can_afford(unlimited.energy(mission)) { return plan }
+  if finds_no_worse(mission, unlimited.starts, plan.schedule.starts) { return plan }
+  plan_from(mission, Draft.of(mission, unlimited), waiting: [])
+}
+
+fn plan_afresh(mission: Mission) -> Plan {
+  plan_from(mission, Draft.empty(mission), waiting: mission.by_priority())
+}
+
+fn plan_from(mission: Mission, take draft: Draft, take waiting: List<Int>) -> Plan {
+  claim identical(result.mission, mission)
+  claim is_no_worse(mission, old draft.starts, result.schedule.starts)
 
   // Each new round keeps one more activity at the cost only of lesser ones, so the rounds end.
   loop {
     decreases loss(mission, draft.starts)
+    invariant is_no_worse(mission, old draft.starts, draft.starts)
 
+    spec before = draft.starts
     draft = fill(mission, draft, waiting)
+    proof stays_no_worse(mission, old draft.starts, before, draft.starts)
 
     // The battery was judged by `economized`, and neither of these can take more.
     schedule = draft.rebalanced(mission).economized(mission, :fewest).schedule()
@@ -70,17 +100,19 @@ pub fn make_plan(mission: Mission) -> Plan {
     // The winner is worth more than all that it displaces.
     fuller = with_follow_ups(mission, fairer, at)
     proof making_way_gains(mission, draft.starts, fuller.starts, at)
+    proof stays_no_worse(mission, old draft.starts, draft.starts, fuller.starts)
     (draft, waiting) = (fuller, mission.outranked_by(at))
   }
 }
 
 // With up to 20 activities, a battery that pays for the unlimited plan never gives a worse choice.
 pub proof fn enough_battery_loses_nothing(mission: Mission) {
-  require mission.activities.size <= 20
+  require mission.activities.size <= 20 and mission.battery is not none
 
-  spec unlimited = make_plan(mission.without_battery()).schedule
-  claim if keeps_battery(mission, unlimited) {
-    is_no_worse(mission, unlimited.starts, make_plan(mission).schedule.starts)
+  claim if make_plan(mission.without_battery()) returns unlimited
+      and make_plan(mission) returns plan
+      and keeps_battery(mission, unlimited.schedule) {
+    is_no_worse(mission, unlimited.schedule.starts, plan.schedule.starts)
   }
 }
 
@@ -88,42 +120,56 @@ pub proof fn enough_battery_loses_nothing(mission: Mission) {
 // others, so none is placed until each that has been left out has had its appeal.
 fn fill(mission: Mission, take draft: Draft, waiting: [Int]) -> Draft {
   claim loss(mission, result.starts) <= loss(mission, old draft.starts)
+  claim is_no_worse(mission, old draft.starts, result.starts)
 
   var newcomers = List<Int>()
   for peers in waiting.chunks_by(at => mission.activities[at].priority) {
+    invariant is_no_worse(mission, old draft.starts, draft.starts)
+
     // Settling is slow, and can't help an activity that wouldn't fit in an empty day.
     if newcomers.any(at => draft.starts[at] is none and packing.fits_alone(mission, at)) {
+      spec before = draft.starts
       draft = settle(mission, draft, newcomers)
+      proof stays_no_worse(mission, old draft.starts, before, draft.starts)
       newcomers.clear()
     }
 
     for at in peers {
+      invariant is_no_worse(mission, old draft.starts, draft.starts)
+
       if draft.starts[at] is not none { continue }
       fuller = admit(mission, draft, at) else continue
       proof keeping_loses_nothing(mission, draft.starts, fuller.starts)
+      proof stays_no_worse(mission, old draft.starts, draft.starts, fuller.starts)
       draft = fuller
     }
 
     newcomers.extend(peers)
   }
 
-  settle(mission, draft, newcomers)
+  settled = settle(mission, copy draft, newcomers)
+  proof stays_no_worse(mission, old draft.starts, draft.starts, settled.starts)
+  settled
 }
 
 // Improves a draft, and adds each of the newcomers that was left out but then wins its appeal.
 fn settle(mission: Mission, take draft: Draft, newcomers: [Int]) -> Draft {
   claim loss(mission, result.starts) <= loss(mission, old draft.starts)
+  claim is_no_worse(mission, old draft.starts, result.starts)
 
   loop {
     decreases loss(mission, draft.starts)
+    invariant is_no_worse(mission, old draft.starts, draft.starts)
 
     improved = improve(mission, copy draft, newcomers)
     proof keeping_loses_nothing(mission, draft.starts, improved.starts)
+    proof stays_no_worse(mission, old draft.starts, draft.starts, improved.starts)
     (at, fairer) = appeals.first_granted(mission, improved, newcomers)
       else first_with_needs(mission, improved, newcomers)
       else return improved
     draft = with_follow_ups(mission, fairer, at)
     proof making_way_gains(mission, improved.starts, draft.starts, at)
+    proof stays_no_worse(mission, old draft.starts, improved.starts, draft.starts)
   }
 }
 

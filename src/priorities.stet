@@ -1,5 +1,6 @@
 // The rule that no activity is dropped in favor of a less important one, and a check of it.
 import ./missions { Mission }
+import ./progress { is_no_worse }
 import ./safety { Replay, find_breach, is_safe, is_workable, keeps_waits }
 import ./schedules { Schedule }
 import ./units { Minute }
@@ -170,4 +171,16 @@ fn find_slot(mission: Mission, schedule: Schedule, activity: Size) -> Schedule? 
   }
 
   none
+}
+
+// Whether `after` has gained an activity that outranks all that it has lost, if it has lost any.
+pub fn finds_no_worse(mission: Mission, before: [Minute?], after: [Minute?]) -> Bool {
+  require before.size == mission.activities.size and after.size == before.size
+  claim if result { is_no_worse(mission, before, after) }
+
+  in_turn = mission.by_priority()
+  prove every at in 0..before.size { in_turn.has(at) }
+  lost = in_turn.first_where(at => before[at] is not none and after[at] is none) else return true
+  gained = in_turn.first_where(at => before[at] is none and after[at] is not none) else return false
+  mission.activities[gained].priority < mission.activities[lost].priority
 }

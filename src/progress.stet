@@ -1,5 +1,5 @@
-// Why the planner's rounds end: each one lowers what the dropped activities are worth. Only proofs
-// use this module.
+// Why the planner's rounds end: each one lowers what the dropped activities are worth. None makes
+// the choice of activities worse. Only proofs use this module.
 import ./missions { Mission }
 import ./units { Minute }
 
@@ -41,6 +41,7 @@ pub proof fn keeping_loses_nothing(mission: Mission, before: [Minute?], after: [
   require after.size == before.size
   require every at, start in before { start is none or after[at] is not none }
   claim loss(mission, after) <= loss(mission, before)
+  claim is_no_worse(mission, before, after)
 }
 
 // In `after`, a dropped activity runs, and only lower-priority ones have been lost.
@@ -57,16 +58,73 @@ pub spec fn wins_place(mission: Mission, before: [Minute?], after: [Minute?], wi
     }
 }
 
-// `after` has the same activities as `before`, or better ones by priority.
+// `after` has the same activities as `before`, or better ones: for any that it has lost, it has
+// gained one of higher priority.
 pub spec fn is_no_worse(mission: Mission, before: [Minute?], after: [Minute?]) -> Bool {
-  (after.size == before.size
-      and every at, start in before { (start is none) == (after[at] is none) })
-    or any winner in 0..after.size { wins_place(mission, before, after, winner) }
+  every lost_at, lost in mission.activities {
+    not is_gained(after, before, lost_at) or gains_above(mission, before, after, lost.priority)
+  }
+}
+
+spec fn is_gained(before: [Minute?], after: [Minute?], at: Int) -> Bool {
+  has_start(after, at) and not has_start(before, at)
+}
+
+spec fn has_start(starts: [Minute?], at: Int) -> Bool {
+  0 <= at < starts.size and starts[at] is not none
+}
+
+pub proof fn stays_no_worse(
+  mission: Mission,
+  first: [Minute?],
+  second: [Minute?],
+  third: [Minute?],
+) {
+  require is_no_worse(mission, first, second), is_no_worse(mission, second, third)
+  claim is_no_worse(mission, first, third)
+
+  prove every lost_at, lost in mission.activities {
+    not is_gained(third, first, lost_at) or gains_above(mission, first, third, lost.priority)
+  } by {
+    if is_gained(third, first, lost_at) { loss_is_repaid(mission, first, second, third, lost_at) }
+  }
+}
+
+spec fn gains_above(mission: Mission, before: [Minute?], after: [Minute?], priority: Int) -> Bool {
+  any at, gained in mission.activities {
+    is_gained(before, after, at) and gained.priority < priority
+  }
+}
+
+// What one step gains for a loss, the other may lose again, but only for something higher still.
+proof fn loss_is_repaid(
+  mission: Mission,
+  first: [Minute?],
+  second: [Minute?],
+  third: [Minute?],
+  lost: Size,
+) {
+  require is_no_worse(mission, first, second), is_no_worse(mission, second, third)
+  require lost < mission.activities.size,
+    is_gained(second, first, lost) or is_gained(third, second, lost)
+  decreases mission.activities[lost].priority
+  claim gains_above(mission, first, third, mission.activities[lost].priority)
+
+  priority = mission.activities[lost].priority
+  prove every at, higher in mission.activities {
+    if higher.priority < priority
+        and (is_gained(second, first, at) or is_gained(third, second, at)) {
+      gains_above(mission, first, third, priority)
+    }
+  } by {
+    loss_is_repaid(mission, first, second, third, at)
+  }
 }
 
 pub proof fn making_way_gains(mission: Mission, before: [Minute?], after: [Minute?], winner: Int) {
   require wins_place(mission, before, after, winner)
   claim loss(mission, after) < loss(mission, before)
+  claim is_no_worse(mission, before, after)
 
   (count, priority) = (mission.activities.size, mission.activities[winner].priority)
   (all, gain) = (range_list(0, count), worth(mission, priority))
