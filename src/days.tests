@@ -50,3 +50,9 @@ test "a battery that's enough keeps two activities that both have to move for it
   battery = watt_hours(each(300.467, 305))
   expect make_plan(Mission { ..mission, battery }).dropped.is_empty()
 }
+
+test "a drive ends early enough for its follow-up to warm up" {
+  drill = following(work(60, 90, ["drill"], to: "16:00"), 0)
+  mission = Mission { ..sol([work(180, 110, ["drive"]), drill]), power_limit: 120 }
+  expect make_plan(mission).dropped.is_empty()
+}

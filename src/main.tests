@@ -1036,3 +1036,72 @@ test "a battery that's exactly enough for the unlimited plan keeps all of it" wi
     expect run_command("-", input: mission) == CommandResult { stdout: plan }
   })
 }
+
+// The drive leaves too little power to warm the arm, which then takes ten minutes.
+fn drive_then_drill(max_wait: Int?) -> Text {
+  wheels = zone_with("wheels", "drive", (60, 12, 1.0, 0.5), min_c: -45)
+  arm = zone_with("arm", "drill", (60, 12, 1.0, 1.0), min_c: -20).replace(": 50", ": 40")
+  """
+    \{"power_limit_w": 120,
+     "forecast": [\{"time": "12:00", "air_c": -30}, \{"time": "13:50", "air_c": -30},
+                  \{"time": "15:00", "air_c": -23}],
+     "zones": [{wheels}, {arm}],
+     "activities": [
+       \{"name": "Drive", "priority": 1, "minutes": 60, "motor_w": 110, "joints": ["drive"],
+        "earliest_start": "12:30"},
+       \{"name": "Drill", "priority": 1, "minutes": 10, "motor_w": 90, "joints": ["drill"],
+        "latest_end": "13:50", {after([link("Drive", max: max_wait)])}}]}
+    """
+}
+
+test "a follow-up gets the pause that it needs to warm up" with scenarios {
+  with_tool(() => {
+    plan = """
+      TIMELINE
+        Start  End    Do    What     W      Wh  Temperature (°C)
+        12:30  13:30  MOVE  Drive  110  110.00  wheels -30
+        13:30  13:40  warm  arm     60   10.00  from -30 to -20
+        13:40  13:50  hold  arm     12    2.00  at -20
+        13:40  13:50  MOVE  Drill   90   15.00  arm -20
+
+      ENERGY BUDGET
+        Heating wheels    0.00  Wh
+        Heating arm      12.00  Wh
+        Motors          125.00  Wh
+        Total           137.00  Wh
+        Peak power         110  W of 120
+
+      DROPPED
+        None.
+
+      """
+
+    for max_wait in [none, some(10)] {
+      expect run_command("-", input: drive_then_drill(max_wait)) == CommandResult { stdout: plan }
+    }
+  })
+}
+
+test "a follow-up is dropped if its wait is too short to warm up in" with scenarios {
+  with_tool(() => {
+    plan = """
+      TIMELINE
+        Start  End    Do    What     W      Wh  Temperature (°C)
+        14:00  15:00  MOVE  Drive  110  110.00  wheels -29 to -23
+
+      ENERGY BUDGET
+        Heating wheels    0.00  Wh
+        Heating arm       0.00  Wh
+        Motors          110.00  Wh
+        Total           110.00  Wh
+        Peak power         110  W of 120
+
+      DROPPED
+        Activity  Priority  Why
+        Drill            1  no start in its window keeps its waits
+
+      """
+
+    expect run_command("-", input: drive_then_drill(max_wait: 9)) == CommandResult { stdout: plan }
+  })
+}
