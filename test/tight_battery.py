@@ -1,12 +1,11 @@
 #!/usr/bin/env python3
 """Holds two missions that the battery can't nearly finish to half a minute, and to good plans."""
-import json
 import re
 import sys
 from decimal import Decimal
-from pathlib import Path
 
 sys.dont_write_bytecode = True
+from days import example_rover
 from measuring import plan_within_limits
 
 EVEN, SLOW = (0.503, 0.101), (0.251, 0.013)
@@ -14,7 +13,7 @@ EVEN, SLOW = (0.503, 0.101), (0.251, 0.013)
 
 def steps(priorities, rates, is_chain):
     """The example's rover and battery, where warming and holding cost the same per degree."""
-    mission = json.loads((Path(__file__).parent.parent / "examples" / "sol.json").read_text())
+    mission = example_rover(battery_wh=350)
     warming, cooling = rates
     for zone in mission["zones"]:
         zone.update(warming_c_per_min=warming, cooling_c_per_min=cooling,
