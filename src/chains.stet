@@ -22,13 +22,20 @@ pub fn place(mission: Mission, draft: Draft, members: [Int], aim: Aim) -> Draft?
 pub fn place_carefully(mission: Mission, draft: Draft, members: [Int], aim: Aim) -> Draft? {
   claim if result is some(fuller) { fuller.keeps(draft) and fuller.has_all(members) }
 
-  if free_group(mission, draft, members) is none { return none }
-  open = members.map(at => {
-    draft.try_starts(mission, at, open_starts(mission, draft.starts, at))
-      .filter_map(trial => if trial is :fits(start, _) { Int(start) } else { none })
-  })
+  Search { mission, draft, group: try careful_group(mission, draft, members) }.placed(aim)
+}
 
-  Search { mission, draft, group: try Group.of(mission, members, open) }.placed(aim)
+// A need's motors may leave too little power to warm its follow-up's zones. So this samples the
+// starts of a member that needs no other, and has each of the rest wait until it fits.
+pub fn place_with_pauses(mission: Mission, draft: Draft, members: [Int]) -> Draft? {
+  claim if result is some(fuller) { fuller.keeps(draft) and fuller.has_all(members) }
+
+  needs_first = members.sorted_by(at => mission.activities[at].needs.size)
+  search = Search { mission, draft, group: try careful_group(mission, draft, needs_first) }
+  open = search.group.lead_starts()
+  fits = parallel.map(spread(open) + open.last_items(1), start => search.fit_in_turn(start))
+  best = try best_of(fits.filter_map(fit => fit), :cheapest)
+  draft.adding_all(mission, needs_first, best.starts)
 }
 
 // Puts a group that was taken out of the draft `before` back into the `rest` of it, for less
@@ -77,6 +84,17 @@ fn free_group(mission: Mission, draft: Draft, members: [Int]) -> Group? {
   Group.of(mission, members, open)
 }
 
+// Each member may start wherever it would fit by itself.
+fn careful_group(mission: Mission, draft: Draft, members: [Int]) -> Group? {
+  if free_group(mission, draft, members) is none { return none }
+  open = members.map(at => {
+    draft.try_starts(mission, at, open_starts(mission, draft.starts, at))
+      .filter_map(trial => if trial is :fits(start, _) { Int(start) } else { none })
+  })
+
+  Group.of(mission, members, open)
+}
+
 // A start for each member, the draft's energy with them all, and how far below zero the air gets in
 // each movement, from the coldest on.
 type Fit { starts: List<Minute>, energy: WattMinutes, chills: List<Celsius> }
@@ -100,13 +118,34 @@ fn Search.placed(self, aim: Aim) -> Draft? {
 
   open = @group.lead_starts()
   rough = best_of(@fits_among(promising_starts(@mission, @draft, @group.members[0], open)), aim)
-  near = rough?.starts[0] else @former?.first() else {
-    spread = open.chunks(open.size.ceil_div(second_tries)).map(chunk => chunk[0])
-    (try best_of(@fits_among(spread), aim)).starts[0]
-  }
+  near = rough?.starts[0]
+    else @former?.first()
+    else (try best_of(@fits_among(spread(open)), aim)).starts[0]
 
   best = try best_of(@fits_among(open.filter(start => (start - near).abs() < stride)), aim)
   @draft.adding_all(@mission, @group.members, best.starts)
+}
+
+fn spread(starts: [Int]) -> List<Int> {
+  starts.chunks(starts.size.ceil_div(second_tries)).map(chunk => chunk[0])
+}
+
+fn Search.fit_in_turn(self, lead_start: Minute) -> Fit? {
+  var group = copy @group, starts: List<Minute> = [lead_start]
+  for member in 1..group.members.size {
+    if not group.pin(member - 1, starts[member - 1]) { return none }
+    so_far = try @draft.adding_all(@mission, group.members[..member], starts)
+    starts.push(try soonest_fit(@mission, so_far, group.members[member], group.starts_of(member)))
+  }
+
+  @fit_of(starts)
+}
+
+// This supposes that if some pause is long enough, so is any longer one.
+fn soonest_fit(mission: Mission, draft: Draft, at: Size, open: [Int]) -> Minute? {
+  free = draft.free_among(mission, at, open)
+  too_soon = free.partition_point(start => draft.adding_all(mission, [at], [start]) is none)
+  Minute(try free.get(too_soon))
 }
 
 fn best_of(fits: [Fit], aim: Aim) -> Fit? {

@@ -56,3 +56,10 @@ test "a drive ends early enough for its follow-up to warm up" {
   mission = Mission { ..sol([work(180, 110, ["drive"]), drill]), power_limit: 120 }
   expect make_plan(mission).dropped.is_empty()
 }
+
+test "another activity moves aside for a chain that needs a pause" {
+  drill = following(work(60, 90, ["drill"], to: "16:00"), 1)
+  activities = [work(120, 110, ["pan"]), work(180, 110, ["drive"]), drill]
+  mission = Mission { ..sol(activities), power_limit: 120 }
+  expect make_plan(mission).dropped.is_empty()
+}

@@ -54,6 +54,17 @@ pub fn Group.lead_starts(self) -> List<Int> {
   parallel.filter(@open[0], start => @pinned(@spans, 0, start) is not none)
 }
 
+// A member's open starts that the others haven't yet ruled out, in order.
+pub fn Group.starts_of(self, member: Size) -> List<Int> {
+  @open[member].filter(start => @spans[member].first <= start <= @spans[member].last)
+}
+
+// Fixes a member's start, unless that would leave another with none.
+pub fn Group.pin(edit self, member: Size, start: Int) -> Bool {
+  @spans = @pinned(@spans, member, start) else return false
+  true
+}
+
 // Whether members that share no joint may move at the same time.
 pub type Pace = side_by_side | one_at_a_time
 

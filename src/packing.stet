@@ -1,5 +1,6 @@
 // Rearranges a draft for an activity that doesn't fit, since each earlier activity took the start
 // that suited it alone. Nothing that the draft has is ever dropped to make room.
+import ./chains
 import ./drafts { Draft }
 import ./groups { Group }
 import ./missions { Activity, Mission }
@@ -35,6 +36,14 @@ pub fn make_room(mission: Mission, draft: Draft, at: Size) -> Draft? {
       in_turn = waiting.sorted_by(next => urgency(mission.activities[next], order))
       if place_all(mission, copy cleared, in_turn, order.aim) is some(packed) { return packed }
     }
+  }
+
+  // As a last resort, its own chain is given pauses to warm up in.
+  chain = groups[0] + copy added
+  if chain.size == 1 { return none }
+  for group in groups {
+    paused = chains.place_with_pauses(mission, draft.without(mission, group), chain) else continue
+    if place_all(mission, paused, group, :cheapest) is some(packed) { return packed }
   }
 
   none

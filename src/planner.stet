@@ -1,6 +1,7 @@
 // Decides which activities run. It takes them in order of priority, and keeps each one that fits.
 import ./appeals { Dropped, is_justified, lists_drops }
 import ./budgets { is_out_of_reach, pays_for_motors }
+import ./chains
 import ./drafts { Draft }
 import ./missions { Mission }
 import ./packing
@@ -187,7 +188,9 @@ fn first_with_needs(mission: Mission, draft: Draft, among: [Int]) -> (Size, Draf
     needs = mission.activities[at].needs
     cleared = draft.without(mission, displaced_by(mission, draft.starts, at, spared: needs))
     if not pays_for_motors(mission, cleared, added) { continue }
-    fuller = placing.place_all(mission, copy cleared, added, :cheapest) else continue
+    fuller = placing.place_all(mission, copy cleared, added, :cheapest)
+      else chains.place_with_pauses(mission, cleared, added)
+      else continue
     if is_out_of_reach(mission, cleared, added) { continue }
     tuned = placing.fine_tune(mission, fuller, added)
     if tuned.is_affordable(mission) { return (at, tuned) }
