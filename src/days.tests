@@ -63,3 +63,10 @@ test "another activity moves aside for a chain that needs a pause" {
   mission = Mission { ..sol(activities), power_limit: 120 }
   expect make_plan(mission).dropped.is_empty()
 }
+
+test "two activities share a warm-up, though both have to move for it" {
+  mission =
+    sol([work(20, 90, ["steering"], to: "04:55"), work(20, 10, ["drive"], "03:55", "09:25")])
+  plan = make_plan(mission)
+  expect plan.dropped.is_empty() and plan.schedule.energy(mission) <= watt_hours(137.334)
+}

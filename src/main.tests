@@ -1105,3 +1105,59 @@ test "a follow-up is dropped if its wait is too short to warm up in" with scenar
     expect run_command("-", input: drive_then_drill(max_wait: 9)) == CommandResult { stdout: plan }
   })
 }
+
+test "two activities on one joint both move to run back to back" with scenarios {
+  with_tool(() => {
+    dig = arm_work("Dig", 1, 10, 30, [`"latest_end": "03:20"`])
+    scoop = arm_work("Scoop", 1, 10, 30, [between("03:20", "04:20")])
+    mission = dig_and_scoop(`"power_limit_w": 100`, (-69, -51), (24, 1.0), dig, scoop)
+    plan = """
+      TIMELINE
+        Start  End    Do    What    W     Wh  Temperature (°C)
+        02:57  03:16  warm  arm    60  19.00  from -65.7 to -28
+        03:10  03:20  MOVE  Dig    30   5.00  arm -39.7 to -28
+        03:20  03:30  MOVE  Scoop  30   5.00  arm -40 to -32
+        03:28  03:30  hold  arm    24   0.80  at -40
+
+      ENERGY BUDGET
+        Heating arm  19.80  Wh
+        Motors       10.00  Wh
+        Total        29.80  Wh
+        Peak power      90  W of 100
+
+      DROPPED
+        None.
+
+      """
+
+    expect run_command("-", input: mission) == CommandResult { stdout: plan }
+  })
+}
+
+test "two activities in one zone both move to start together" with scenarios {
+  with_tool(() => {
+    dig = arm_work("Dig", 1, 10, 30, [`"latest_end": "03:20"`])
+    scoop = arm_work("Scoop", 1, 10, 30, [between("03:10", "04:20")]).replace("shoulder", "wrist")
+    mission = dig_and_scoop(`"power_limit_w": 100`, (-69, -51), (24, 1.0), dig, scoop)
+    plan = """
+      TIMELINE
+        Start  End    Do    What    W     Wh  Temperature (°C)
+        02:57  03:10  warm  arm    60  13.00  from -65.7 to -40
+        03:10  03:20  hold  arm    24   4.00  at -40
+        03:10  03:20  MOVE  Dig    30   5.00  arm -40
+        03:10  03:20  MOVE  Scoop  30   5.00  arm -40
+
+      ENERGY BUDGET
+        Heating arm  17.00  Wh
+        Motors       10.00  Wh
+        Total        27.00  Wh
+        Peak power      84  W of 100
+
+      DROPPED
+        None.
+
+      """
+
+    expect run_command("-", input: mission) == CommandResult { stdout: plan }
+  })
+}
