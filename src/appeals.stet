@@ -186,7 +186,6 @@ fn why_stranded(mission: Mission, draft: Draft, at: Size, need: Size) -> Reason 
 }
 
 // The first of these activities that has no start but can run after all, and a draft that has it.
-// It's for a draft that has no lesser ones yet.
 pub fn first_granted(mission: Mission, draft: Draft, among: [Int]) -> (Size, Draft)? {
   require draft.starts.size == mission.activities.size
   claim if result is some((at, fairer)) {
@@ -199,7 +198,8 @@ pub fn first_granted(mission: Mission, draft: Draft, among: [Int]) -> (Size, Dra
     }
 
     // A shortfall is slow to work out, and isn't needed here.
-    if is_out_of_reach(mission, draft, [at]) { continue }
+    lesser = displaced_by(mission, draft.starts, at, spared: mission.activities[at].needs)
+    if is_out_of_reach(mission, draft.without(mission, lesser), [at]) { continue }
     fairer = hear(mission, draft, at) catch _ { continue }
     return (at, fairer)
   }

@@ -37,7 +37,8 @@ fn watt_hours(amount: WattMinutes) -> WattMinutes { amount * 60 }
 
 test "a battery that's enough keeps a follow-up whose heater takes turns with its need's" {
   unstow = Activity { ..work(10, 10, ["shoulder"], "08:07", "08:27"), priority: 3 }
-  mission = sol([unstow, following(work(20, 90, ["drive"], to: "08:37"), 0, max: 30)])
+  drive = following(work(20, 90, ["drive"], to: "08:37"), 0, max: 30)
+  mission = sol([unstow, drive])
   battery = watt_hours(each(164.734, 175, 183))
   expect make_plan(Mission { ..mission, battery }).dropped.is_empty()
 }
@@ -69,4 +70,20 @@ test "two activities share a warm-up, though both have to move for it" {
     sol([work(20, 90, ["steering"], to: "04:55"), work(20, 10, ["drive"], "03:55", "09:25")])
   plan = make_plan(mission)
   expect plan.dropped.is_empty() and plan.schedule.energy(mission) <= watt_hours(137.334)
+}
+
+test "a lesser activity that the battery can't pay for as well costs no greater one its place" {
+  unstow = Activity { ..work(10, 10, ["shoulder"], "08:07", "08:27"), priority: 3 }
+  drive = following(work(20, 90, ["drive"], to: "08:37"), 0, max: 30)
+  look = Activity { ..work(60, 30, ["pan"]), priority: 9 }
+  mission = Mission { ..sol([unstow, drive, look]), battery: watt_hours(165) }
+  expect make_plan(mission).dropped.map(loss => loss.activity) == [2]
+}
+
+test "with twenty activities, a battery that's enough still keeps them all" {
+  unstow = work(10, 10, ["shoulder"], "08:07", "08:27")
+  drive = following(work(20, 90, ["drive"], to: "08:37"), 1, max: 30)
+  looks = List.filled(18, work(1, 0, ["pan"], "14:00", "14:18"))
+  mission = Mission { ..sol([drive, unstow] + looks), battery: watt_hours(164.734) }
+  expect make_plan(mission).dropped.is_empty()
 }

@@ -85,6 +85,14 @@ pub spec fn Draft.keeps(self, other: Draft) -> Bool {
     and every at, start in other.starts { start is none or @starts[at] is not none }
 }
 
+pub fn Draft.has_more_than(self, other: Draft) -> Bool {
+  require @starts.size == other.starts.size
+  claim if result { @keeps(other) }
+
+  (every at, start in other.starts { start is none or @starts[at] is not none })
+    and any at, start in other.starts { start is none and @starts[at] is not none }
+}
+
 pub spec fn Draft.has_all(self, activities: [Int]) -> Bool {
   every at, start in @starts { start is not none or not activities.has(at) }
 }

@@ -133,6 +133,11 @@ pub fn Mission.outranked_by(self, at: Size) -> List<Int> {
   @by_priority().filter(other => @activities[other].priority > @activities[at].priority)
 }
 
+// Those of strictly higher priority.
+pub fn Mission.outranking(self, at: Size) -> List<Int> {
+  @by_priority().filter(other => @activities[other].priority < @activities[at].priority)
+}
+
 pub fn Mission.without_battery(self) -> Mission { Mission { ..self, battery: none } }
 
 // How much more than the battery has this is, or none if it can pay.

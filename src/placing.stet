@@ -166,7 +166,7 @@ pub fn fine_tune(mission: Mission, take draft: Draft, movable: [Int]) -> Draft {
   draft
 }
 
-fn adds_no_heat(mission: Mission, draft: Draft, rest: Draft, removed: [Int]) -> Bool {
+pub fn adds_no_heat(mission: Mission, draft: Draft, rest: Draft, removed: [Int]) -> Bool {
   draft.energy == rest.energy + mission.motor_energy_of(removed)
 }
 

@@ -5,6 +5,7 @@ import ./chains
 import ./drafts { Draft }
 import ./missions { Mission }
 import ./packing
+import ./pairs { share_warm_ups }
 import ./placing
 import ./priorities { displaced_by, find_wronged, finds_no_worse, is_fair }
 import ./progress {
@@ -70,9 +71,11 @@ fn plan_from(mission: Mission, take draft: Draft, take waiting: List<Int>) -> Pl
     decreases loss(mission, draft.starts)
     invariant is_no_worse(mission, old draft.starts, draft.starts)
 
-    spec before = draft.starts
-    draft = fill(mission, draft, waiting)
-    proof stays_no_worse(mission, old draft.starts, before, draft.starts)
+    filled = fill(mission, copy draft, waiting)
+    proof stays_no_worse(mission, old draft.starts, draft.starts, filled.starts)
+    draft = pair_up(mission, copy filled)
+    proof keeping_loses_nothing(mission, filled.starts, draft.starts)
+    proof stays_no_worse(mission, old draft.starts, filled.starts, draft.starts)
 
     // The battery was judged by `economized`, and neither of these can take more.
     schedule = draft.rebalanced(mission).economized(mission, :fewest).schedule()
@@ -84,19 +87,23 @@ fn plan_from(mission: Mission, take draft: Draft, take waiting: List<Int>) -> Pl
     proof safe_heaters_never_overheat(mission, schedule)
     proof safe_chains_never_jump_ahead(mission, schedule)
     proof safe_plans_withstand_colder_air(mission, schedule)
-    (at, fairer) = match appeals.hear_all(mission, draft) {
-      :granted(at, fairer) => (at, fairer)
-      :refused(dropped) => first_with_needs(mission, draft, mission.by_priority()) else {
-        // The heaters of the finished schedule may happen to serve an activity that an appeal's
-        // replanning can't.
-        wronged = find_wronged(mission, schedule) else {
-          if find_waste(mission, schedule) is not none { panic("the planner wasted heat") }
-          return Plan { mission, schedule, dropped }
-        }
 
-        (wronged.activity, Draft.of(mission, wronged.remedy))
+    // What pairing saves often pays for another activity, and that's quicker to find by itself.
+    hopeful: List<Int> = if draft.starts == filled.starts { [] } else { mission.by_priority() }
+    (at, fairer) = appeals.first_granted(mission, draft, hopeful)
+      else match appeals.hear_all(mission, draft) {
+        :granted(at, fairer) => (at, fairer)
+        :refused(dropped) => first_with_needs(mission, draft, mission.by_priority()) else {
+          // The heaters of the finished schedule may happen to serve an activity that an appeal's
+          // replanning can't.
+          wronged = find_wronged(mission, schedule) else {
+            if find_waste(mission, schedule) is not none { panic("the planner wasted heat") }
+            return Plan { mission, schedule, dropped }
+          }
+
+          (wronged.activity, Draft.of(mission, wronged.remedy))
+        }
       }
-    }
 
     // The winner is worth more than all that it displaces.
     fuller = with_follow_ups(mission, fairer, at)
@@ -123,7 +130,8 @@ fn fill(mission: Mission, take draft: Draft, waiting: [Int]) -> Draft {
   claim loss(mission, result.starts) <= loss(mission, old draft.starts)
   claim is_no_worse(mission, old draft.starts, result.starts)
 
-  var newcomers = List<Int>()
+  is_small = mission.activities.size <= max_planned_twice
+  var newcomers = List<Int>(), may_pay_for_all = is_small and mission.battery is not none
   for peers in waiting.chunks_by(at => mission.activities[at].priority) {
     invariant is_no_worse(mission, old draft.starts, draft.starts)
 
@@ -133,6 +141,19 @@ fn fill(mission: Mission, take draft: Draft, waiting: [Int]) -> Draft {
       draft = settle(mission, draft, newcomers)
       proof stays_no_worse(mission, old draft.starts, before, draft.starts)
       newcomers.clear()
+
+      // They also get the last chances that they'd have in a mission without the lesser ones.
+      spec settled = draft.starts
+      greater = mission.outranking(peers[0])
+      if is_small { draft = pair_up_for(mission, draft, greater) }
+      if may_pay_for_all and greater.any(at => draft.starts[at] is none) {
+        unlimited = draft_of_all(mission.without_battery(), greater)
+        may_pay_for_all = mission.can_afford(unlimited.energy)
+        if may_pay_for_all and unlimited.has_more_than(draft) { draft = unlimited }
+      }
+
+      proof keeping_loses_nothing(mission, settled, draft.starts)
+      proof stays_no_worse(mission, old draft.starts, settled, draft.starts)
     }
 
     for at in peers {
@@ -257,4 +278,40 @@ fn improve(mission: Mission, take draft: Draft, newcomers: [Int]) -> Draft {
   choices.dedup()
   if choices is [only] { return only }
   choices.min_by(choice => choice.economized(mission).energy) else panic("there's a choice")
+}
+
+// Shares more warm-ups, if that lowers the draft's real cost.
+fn pair_up(mission: Mission, take draft: Draft) -> Draft {
+  claim result.keeps(old draft)
+
+  paired = share_warm_ups(mission, copy draft)
+  moved = draft.running(mission).filter(at => paired.starts[at] != draft.starts[at])
+  if moved.is_empty() { return draft }
+
+  improved = improve(mission, paired, moved)
+  if improved.rebalanced(mission).energy < draft.rebalanced(mission).energy {
+    improved
+  } else {
+    draft
+  }
+}
+
+// Pairs up, but only for as long as that wins a place for one of these activities.
+fn pair_up_for(mission: Mission, take draft: Draft, these: [Int]) -> Draft {
+  claim result.keeps(old draft)
+
+  loop {
+    left_out = these.filter(at => draft.starts[at] is none)
+    if left_out.is_empty() { return draft }
+    paired = pair_up(mission, copy draft)
+    if paired.starts == draft.starts { return draft }
+    fuller = settle(mission, paired, left_out)
+    if not fuller.has_more_than(draft) { return draft }
+    draft = fuller
+  }
+}
+
+// The best draft that's found for just these activities, at its real cost.
+fn draft_of_all(mission: Mission, these: [Int]) -> Draft {
+  pair_up(mission, fill(mission, Draft.empty(mission), these)).rebalanced(mission)
 }
