@@ -46,7 +46,8 @@ pub fn Layers.points(self) -> List<Point> {
   claim is_front(result)
   claim every now: Temperature { cost_at(result, now) == @cost_at(now) }
 
-  merged(@own, lifted(@in_common(), @lift))
+  common = lifted(@in_common(), @lift)
+  if common.size > @own.size { patched(common, @own) } else { patched(@own, common) }
 }
 
 // The points that give the least energy at some level from `low` to `high`.

@@ -1,4 +1,5 @@
 // Decides which activities run. It takes them in order of priority, and keeps each one that fits.
+import parallel
 import ./appeals { Dropped, is_justified, lists_drops }
 import ./budgets { is_out_of_reach, pays_for_motors }
 import ./chains
@@ -77,21 +78,20 @@ fn plan_from(mission: Mission, take draft: Draft, take waiting: List<Int>) -> Pl
     proof keeping_loses_nothing(mission, filled.starts, draft.starts)
     proof stays_no_worse(mission, old draft.starts, filled.starts, draft.starts)
 
-    // The battery was judged by `economized`, and neither of these can take more.
-    schedule = draft.rebalanced(mission).economized(mission, :fewest).schedule()
-    if find_breach(mission, schedule) is some(breach) {
-      panic("the planner broke the {breach.name} rule")
-    }
-
-    // No setpoint is above its zone's highest, and that's above no joint's maximum.
-    proof safe_heaters_never_overheat(mission, schedule)
-    proof safe_chains_never_jump_ahead(mission, schedule)
-    proof safe_plans_withstand_colder_air(mission, schedule)
-
     // What pairing saves often pays for another activity, and that's quicker to find by itself.
     hopeful: List<Int> = if draft.starts == filled.starts { [] } else { mission.by_priority() }
-    (at, fairer) = appeals.first_granted(mission, draft, hopeful)
-      else match appeals.hear_all(mission, draft) {
+    (at, fairer) = appeals.first_granted(mission, draft, hopeful) else {
+      // The battery was judged by `economized`, and neither of these can take more.
+      schedule = draft.rebalanced(mission).economized(mission, :fewest).schedule()
+      if find_breach(mission, schedule) is some(breach) {
+        panic("the planner broke the {breach.name} rule")
+      }
+
+      // No setpoint is above its zone's highest, and that's above no joint's maximum.
+      proof safe_heaters_never_overheat(mission, schedule)
+      proof safe_chains_never_jump_ahead(mission, schedule)
+      proof safe_plans_withstand_colder_air(mission, schedule)
+      match appeals.hear_all(mission, draft) {
         :granted(at, fairer) => (at, fairer)
         :refused(dropped) => first_with_needs(mission, draft, mission.by_priority()) else {
           // The heaters of the finished schedule may happen to serve an activity that an appeal's
@@ -104,6 +104,7 @@ fn plan_from(mission: Mission, take draft: Draft, take waiting: List<Int>) -> Pl
           (wronged.activity, Draft.of(mission, wronged.remedy))
         }
       }
+    }
 
     // The winner is worth more than all that it displaces.
     fuller = with_follow_ups(mission, fairer, at)
@@ -289,11 +290,9 @@ fn pair_up(mission: Mission, take draft: Draft) -> Draft {
   if moved.is_empty() { return draft }
 
   improved = improve(mission, paired, moved)
-  if improved.rebalanced(mission).energy < draft.rebalanced(mission).energy {
-    improved
-  } else {
-    draft
-  }
+  (before, after) =
+    parallel.both_complete(() => draft.rebalanced(mission), () => improved.rebalanced(mission))
+  if after.energy < before.energy { improved } else { draft }
 }
 
 // Pairs up, but only for as long as that wins a place for one of these activities.
