@@ -6,9 +6,9 @@ import parallel
 import ./courses { course_is_possible, course_of, demands_on, motors_leave_enough, serves }
 import ./heating { Heating, plan_heating }
 import ./missions { Activity, Mission }
-import ./pricing { least_heats }
+import ./pricing { least_total }
 import ./routes { Pulses }
-import ./schedules { Schedule, motor_energy, spare_after_motors }
+import ./schedules { Schedule, spare_after_motors }
 import ./thermal { Mode }
 import ./thrift { cheapest_heating }
 import ./units { Minute, WattMinutes, Watts }
@@ -318,8 +318,7 @@ pub fn Draft.economized(self, mission: Mission, pulses: Pulses = :any_number) ->
 // Whether the battery pays for this draft once it's economized.
 pub fn Draft.is_affordable(self, mission: Mission) -> Bool {
   // Sharing power can only add to a zone's heat, and it's much quicker to work that out alone.
-  heats = least_heats(mission, @starts, mission.zone_positions())
-  mission.can_afford(motor_energy(mission, @starts) + heats.sum())
+  mission.can_afford(least_total(mission, @starts))
     and mission.can_afford(@economized(mission).energy)
 }
 

@@ -8,6 +8,7 @@ import ./missions { Mission }
 import ./packing
 import ./pairs { share_warm_ups }
 import ./placing
+import ./pricing { least_total }
 import ./priorities { displaced_by, find_wronged, finds_no_worse, is_fair }
 import ./progress {
   is_no_worse, keeping_loses_nothing, loss, making_way_gains, stays_no_worse, wins_place,
@@ -16,7 +17,7 @@ import ./safety {
   find_breach, is_safe, keeps_battery, never_jumps_ahead, never_overheats,
   safe_chains_never_jump_ahead, safe_heaters_never_overheat,
 }
-import ./schedules { Schedule }
+import ./schedules { Schedule, milliwatt_minutes }
 import ./waits { with_missing_needs }
 import ./waste { find_waste, is_thrifty }
 import ./weather { safe_plans_withstand_colder_air, withstands_colder_air }
@@ -42,76 +43,43 @@ const max_planned_twice = 20
 
 pub fn make_plan(mission: Mission) -> Plan {
   claim identical(result.mission, mission)
-  claim if mission.battery is none { identical(result, plan_afresh(mission)) }
+  claim if mission.battery is none { identical(result, plan_from(mission, first_draft(mission))) }
   claim if mission.battery is not none and mission.activities.size <= max_planned_twice {
-    other = plan_afresh(mission.without_battery()).schedule
-    if keeps_battery(mission, other) { is_no_worse(mission, other.starts, result.schedule.starts) }
+    if plan_from(mission.without_battery(), first_draft(mission.without_battery())) returns other
+        and keeps_battery(mission, other.schedule) {
+      is_no_worse(mission, other.schedule.starts, result.schedule.starts)
+    }
   }
 
-  plan = plan_afresh(mission)
+  plan = plan_from(mission, first_draft(mission))
   if mission.battery is none or plan.dropped.is_empty() { return plan }
   if mission.activities.size > max_planned_twice { return plan }
 
   // The way to a cheap plan may lead through drafts that the battery couldn't pay for.
-  unlimited = plan_afresh(mission.without_battery()).schedule
-  if not mission.can_afford(unlimited.energy(mission)) { return plan }
-  if finds_no_worse(mission, unlimited.starts, plan.schedule.starts) { return plan }
-  plan_from(mission, Draft.of(mission, unlimited), waiting: [])
-}
+  unlimited = mission.without_battery()
+  draft = first_draft(unlimited)
 
-fn plan_afresh(mission: Mission) -> Plan {
-  plan_from(mission, Draft.empty(mission), waiting: mission.by_priority())
-}
-
-fn plan_from(mission: Mission, take draft: Draft, take waiting: List<Int>) -> Plan {
-  claim identical(result.mission, mission)
-  claim is_no_worse(mission, old draft.starts, result.schedule.starts)
-
-  // Each new round keeps one more activity at the cost only of lesser ones, so the rounds end.
-  loop {
-    decreases loss(mission, draft.starts)
-    invariant is_no_worse(mission, old draft.starts, draft.starts)
-
-    filled = fill(mission, copy draft, waiting)
-    proof stays_no_worse(mission, old draft.starts, draft.starts, filled.starts)
-    draft = pair_up(mission, copy filled)
-    proof keeping_loses_nothing(mission, filled.starts, draft.starts)
-    proof stays_no_worse(mission, old draft.starts, filled.starts, draft.starts)
-
-    // What pairing saves often pays for another activity, and that's quicker to find by itself.
-    hopeful: List<Int> = if draft.starts == filled.starts { [] } else { mission.by_priority() }
-    (at, fairer) = appeals.first_granted(mission, draft, hopeful) else {
-      // The battery was judged by `economized`, and neither of these can take more.
-      schedule = draft.rebalanced(mission).economized(mission, :fewest).schedule()
-      if find_breach(mission, schedule) is some(breach) {
-        panic("the planner broke the {breach.name} rule")
-      }
-
-      // No setpoint is above its zone's highest, and that's above no joint's maximum.
-      proof safe_heaters_never_overheat(mission, schedule)
-      proof safe_chains_never_jump_ahead(mission, schedule)
-      proof safe_plans_withstand_colder_air(mission, schedule)
-      match appeals.hear_all(mission, draft) {
-        :granted(at, fairer) => (at, fairer)
-        :refused(dropped) => first_with_needs(mission, draft, mission.by_priority()) else {
-          // The heaters of the finished schedule may happen to serve an activity that an appeal's
-          // replanning can't.
-          wronged = find_wronged(mission, schedule) else {
-            if find_waste(mission, schedule) is not none { panic("the planner wasted heat") }
-            return Plan { mission, schedule, dropped }
-          }
-
-          (wronged.activity, Draft.of(mission, wronged.remedy))
-        }
+  // Finishing a draft is slow, and doesn't change its starts if it has every activity.
+  if not draft.starts.has(none) and not mission.can_afford(least_total(unlimited, draft.starts)) {
+    prove every other: Schedule {
+      if other.matches(mission) {
+        milliwatt_minutes(unlimited, other) == milliwatt_minutes(mission, other)
       }
     }
 
-    // The winner is worth more than all that it displaces.
-    fuller = with_follow_ups(mission, fairer, at)
-    proof making_way_gains(mission, draft.starts, fuller.starts, at)
-    proof stays_no_worse(mission, old draft.starts, draft.starts, fuller.starts)
-    (draft, waiting) = (fuller, mission.outranked_by(at))
+    prove every other: Schedule {
+      if is_safe(unlimited, other) and other.starts == draft.starts {
+        not keeps_battery(mission, other)
+      }
+    }
+
+    return plan
   }
+
+  schedule = plan_from(unlimited, draft).schedule
+  if not mission.can_afford(schedule.energy(mission)) { return plan }
+  if finds_no_worse(mission, schedule.starts, plan.schedule.starts) { return plan }
+  plan_from(mission, Draft.of(mission, schedule))
 }
 
 // With up to 20 activities, a battery that pays for the unlimited plan never gives a worse choice.
@@ -122,6 +90,82 @@ pub proof fn enough_battery_loses_nothing(mission: Mission) {
       and make_plan(mission) returns plan
       and keeps_battery(mission, unlimited.schedule) {
     is_no_worse(mission, unlimited.schedule.starts, plan.schedule.starts)
+  }
+}
+
+fn first_draft(mission: Mission) -> Draft {
+  arrange(mission, Draft.empty(mission), waiting: mission.by_priority())
+}
+
+// Gives each dropped activity its appeal, and finishes the draft once none wins.
+fn plan_from(mission: Mission, take draft: Draft) -> Plan {
+  claim identical(result.mission, mission)
+  claim is_safe(mission, result.schedule)
+  claim is_no_worse(mission, old draft.starts, result.schedule.starts)
+  claim (old draft.starts).has(none) or result.schedule.starts == old draft.starts
+
+  // Each new round keeps one more activity at the cost only of lesser ones, so the rounds end.
+  loop {
+    decreases loss(mission, draft.starts)
+    invariant is_no_worse(mission, old draft.starts, draft.starts)
+    invariant (old draft.starts).has(none) or draft.starts == old draft.starts
+
+    // The battery was judged by `economized`, and neither of these can take more.
+    schedule = draft.rebalanced(mission).economized(mission, :fewest).schedule()
+    if find_breach(mission, schedule) is some(breach) {
+      panic("the planner broke the {breach.name} rule")
+    }
+
+    // No setpoint is above its zone's highest, and that's above no joint's maximum.
+    proof safe_heaters_never_overheat(mission, schedule)
+    proof safe_chains_never_jump_ahead(mission, schedule)
+    proof safe_plans_withstand_colder_air(mission, schedule)
+    (at, fairer) = match appeals.hear_all(mission, draft) {
+      :granted(at, fairer) => (at, fairer)
+      :refused(dropped) => first_with_needs(mission, draft, mission.by_priority()) else {
+        // The heaters of the finished schedule may happen to serve an activity that an appeal's
+        // replanning can't.
+        wronged = find_wronged(mission, schedule) else {
+          if find_waste(mission, schedule) is not none { panic("the planner wasted heat") }
+          return Plan { mission, schedule, dropped }
+        }
+
+        (wronged.activity, Draft.of(mission, wronged.remedy))
+      }
+    }
+
+    // The winner is worth more than all that it displaces.
+    fuller = with_follow_ups(mission, fairer, at)
+    proof making_way_gains(mission, draft.starts, fuller.starts, at)
+    proof stays_no_worse(mission, old draft.starts, draft.starts, fuller.starts)
+    draft = arrange(mission, copy fuller, mission.outranked_by(at))
+    proof stays_no_worse(mission, old draft.starts, fuller.starts, draft.starts)
+  }
+}
+
+// Fills a draft, and then pairs its activities up.
+fn arrange(mission: Mission, take draft: Draft, take waiting: List<Int>) -> Draft {
+  claim loss(mission, result.starts) <= loss(mission, old draft.starts)
+  claim is_no_worse(mission, old draft.starts, result.starts)
+
+  loop {
+    decreases loss(mission, draft.starts)
+    invariant is_no_worse(mission, old draft.starts, draft.starts)
+
+    filled = fill(mission, copy draft, waiting)
+    proof stays_no_worse(mission, old draft.starts, draft.starts, filled.starts)
+    paired = pair_up(mission, filled) else return filled
+    proof keeping_loses_nothing(mission, filled.starts, paired.starts)
+    proof stays_no_worse(mission, old draft.starts, filled.starts, paired.starts)
+
+    // Pairing mustn't close a slot that a dropped activity could have, and it often opens one.
+    earlier = first_winner(mission, filled, mission.by_priority())
+    spec heard = if earlier is none { paired.starts } else { filled.starts }
+    (at, fairer) =
+      earlier else first_winner(mission, paired, mission.by_priority()) else return paired
+    (draft, waiting) = (with_follow_ups(mission, fairer, at), mission.outranked_by(at))
+    proof making_way_gains(mission, heard, draft.starts, at)
+    proof stays_no_worse(mission, old draft.starts, heard, draft.starts)
   }
 }
 
@@ -187,13 +231,18 @@ fn settle(mission: Mission, take draft: Draft, newcomers: [Int]) -> Draft {
     improved = improve(mission, copy draft, newcomers)
     proof keeping_loses_nothing(mission, draft.starts, improved.starts)
     proof stays_no_worse(mission, old draft.starts, draft.starts, improved.starts)
-    (at, fairer) = appeals.first_granted(mission, improved, newcomers)
-      else first_with_needs(mission, improved, newcomers)
-      else return improved
+    (at, fairer) = first_winner(mission, improved, newcomers) else return improved
     draft = with_follow_ups(mission, fairer, at)
     proof making_way_gains(mission, improved.starts, draft.starts, at)
     proof stays_no_worse(mission, old draft.starts, improved.starts, draft.starts)
   }
+}
+
+// One of these that wins its appeal, and a draft that has it. It works out no reasons for the rest.
+fn first_winner(mission: Mission, draft: Draft, among: [Int]) -> (Size, Draft)? {
+  claim if result is some((at, fairer)) { wins_place(mission, draft.starts, fairer.starts, at) }
+
+  appeals.first_granted(mission, draft, among) else first_with_needs(mission, draft, among)
 }
 
 // The appeal of a follow-up whose needs aren't all running. This is the first of these that fits
@@ -213,7 +262,10 @@ fn first_with_needs(mission: Mission, draft: Draft, among: [Int]) -> (Size, Draf
     fuller = placing.place_all(mission, copy cleared, added, :cheapest)
       else chains.place_with_pauses(mission, cleared, added)
       else continue
-    if is_out_of_reach(mission, cleared, added) { continue }
+    if not mission.can_afford(fuller.energy) and is_out_of_reach(mission, cleared, added) {
+      continue
+    }
+
     tuned = placing.fine_tune(mission, fuller, added)
     if tuned.is_affordable(mission) { return (at, tuned) }
   }
@@ -282,17 +334,17 @@ fn improve(mission: Mission, take draft: Draft, newcomers: [Int]) -> Draft {
 }
 
 // Shares more warm-ups, if that lowers the draft's real cost.
-fn pair_up(mission: Mission, take draft: Draft) -> Draft {
-  claim result.keeps(old draft)
+fn pair_up(mission: Mission, draft: Draft) -> Draft? {
+  claim if result is some(cheaper) { cheaper.keeps(draft) }
 
   paired = share_warm_ups(mission, copy draft)
   moved = draft.running(mission).filter(at => paired.starts[at] != draft.starts[at])
-  if moved.is_empty() { return draft }
+  if moved.is_empty() { return none }
 
   improved = improve(mission, paired, moved)
   (before, after) =
     parallel.both_complete(() => draft.rebalanced(mission), () => improved.rebalanced(mission))
-  if after.energy < before.energy { improved } else { draft }
+  if after.energy < before.energy { improved } else { none }
 }
 
 // Pairs up, but only for as long as that wins a place for one of these activities.
@@ -302,8 +354,7 @@ fn pair_up_for(mission: Mission, take draft: Draft, these: [Int]) -> Draft {
   loop {
     left_out = these.filter(at => draft.starts[at] is none)
     if left_out.is_empty() { return draft }
-    paired = pair_up(mission, copy draft)
-    if paired.starts == draft.starts { return draft }
+    paired = pair_up(mission, draft) else return draft
     fuller = settle(mission, paired, left_out)
     if not fuller.has_more_than(draft) { return draft }
     draft = fuller
@@ -312,5 +363,6 @@ fn pair_up_for(mission: Mission, take draft: Draft, these: [Int]) -> Draft {
 
 // The best draft that's found for just these activities, at its real cost.
 fn draft_of_all(mission: Mission, these: [Int]) -> Draft {
-  pair_up(mission, fill(mission, Draft.empty(mission), these)).rebalanced(mission)
+  filled = fill(mission, Draft.empty(mission), these)
+  (pair_up(mission, filled) else filled).rebalanced(mission)
 }

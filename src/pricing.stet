@@ -3,7 +3,7 @@
 import parallel
 import ./courses {
   course_costs_its_heat, course_is_possible, course_of, demands_of, demands_on, motors_leave_enough,
-  serves_with,
+  serves, serves_with,
 }
 import ./heating { plan_heating }
 import ./missions { Mission }
@@ -112,15 +112,55 @@ pub fn rough_heat(
   }
 }
 
+// The least that the motors and heaters could take at starts that fit.
+pub fn least_total(mission: Mission, planned: [Minute?]) -> WattMinutes {
+  require planned.size == mission.activities.size
+  claim every other: Schedule {
+    if serves(mission, other, planned) { result.units <= milliwatt_minutes(mission, other) }
+  }
+
+  heats =
+    parallel.map(mission.zone_positions(), zone => least_heat_in(mission, planned, zone).units)
+  motors = motor_energy(mission, planned)
+  prove every other: Schedule {
+    if serves(mission, other, planned) {
+      motors.units + heats.sum() <= milliwatt_minutes(mission, other)
+    }
+  } by {
+    energy_adds_up(mission, other)
+    prove heats.sum() <= heat_in(mission, other, range_list(0, mission.zones.size))
+  }
+
+  motors + WattMinutes.units(heats.sum())
+}
+
 // What each of these zones would take at starts that fit.
 pub fn least_heats(mission: Mission, planned: [Minute?], zones: [Int]) -> List<WattMinutes> {
-  spare = spare_after_motors(mission, planned)
-  parallel.map(zones, zone => {
-    demands = demands_on(mission, planned, zone)
-    least_heat(mission.zones[zone], mission.air, spare, demands) catch _ {
-      panic("it has a heating, so one is found")
+  parallel.map(zones, zone => least_heat_in(mission, planned, zone))
+}
+
+fn least_heat_in(mission: Mission, planned: [Minute?], zone: Size) -> WattMinutes {
+  require planned.size == mission.activities.size and zone < mission.zones.size
+  claim every other: Schedule {
+    if serves(mission, other, planned) { result.units <= heat_of(mission, other, zone) }
+  }
+
+  (spare, demands) = (spare_after_motors(mission, planned), demands_on(mission, planned, zone))
+  prove every other: Schedule {
+    if serves(mission, other, planned) {
+      course = course_of(mission, other, zone)
+      course.is_possible(mission.zones[zone], mission.air, spare)
+        and course.milliwatt_minutes(mission.zones[zone], 0) == heat_of(mission, other, zone)
     }
-  })
+  } by {
+    motors_leave_enough(mission, other, zone)
+    course_is_possible(mission, other, zone, spare)
+    course_costs_its_heat(mission, other, zone)
+  }
+
+  least_heat(mission.zones[zone], mission.air, spare, demands) catch _ {
+    panic("it has a heating, so one is found")
+  }
 }
 
 // The least that the motors and all the zones except `zones` could take, wherever it starts.
