@@ -16,6 +16,45 @@ pub fn make_room(mission: Mission, draft: Draft, at: Size) -> Draft? {
   if not fits_alone(mission, at) { return none }
 
   added = with_missing_needs(mission, draft.starts, at)
+  for group in in_the_way_of(mission, draft, added) {
+    // Even with nothing taken out, another of the newcomers may do better as their leader.
+    if group.is_empty() and added.size == 1 { continue }
+    (cleared, waiting) = (draft.without(mission, group), group + copy added)
+    for order in Order.all {
+      in_turn = waiting.sorted_by(next => urgency(mission.activities[next], order))
+      if place_all(mission, copy cleared, in_turn, order.aim) is some(packed) { return packed }
+    }
+  }
+
+  none
+}
+
+// The same for a follow-up, but its own chain goes back first, with pauses to warm up in.
+pub fn make_room_with_pauses(mission: Mission, draft: Draft, at: Size) -> Draft? {
+  require at < draft.starts.size
+  claim if result is some(packed) { packed.keeps(draft) and packed.starts[at] is not none }
+
+  if mission.activities[at].after.is_empty() or not fits_alone(mission, at) { return none }
+
+  added = with_missing_needs(mission, draft.starts, at)
+  groups = in_the_way_of(mission, draft, added)
+  chain = groups[0] + copy added
+
+  // Where it's only the battery that keeps the chain out, sliding has already tried pauses.
+  close = chains.place(mission, draft.without(mission, groups[0]), chain, :cheapest)
+  if close is some(packed) and not mission.can_afford(packed.energy) { return none }
+
+  for group in groups {
+    paused = chains.place_with_pauses(mission, draft.without(mission, group), chain) else continue
+    if place_all(mission, paused, group, :cheapest) is some(packed) { return packed }
+  }
+
+  none
+}
+
+// More and more of a draft's activities, beginning with just those that are linked with the new
+// ones.
+fn in_the_way_of(mission: Mission, draft: Draft, added: [Int]) -> List<List<Int>> {
   newcomers = added.map(next => mission.activities[next])
   in_window = newcomers.flat_map(activity => {
     draft.running_between(mission, activity.earliest_start, activity.latest_end)
@@ -28,25 +67,7 @@ pub fn make_room(mission: Mission, draft: Draft, at: Size) -> Draft? {
   in_the_way: List<List<Int>> = [[], on_its_joints, in_window, draft.running(mission)]
   var groups = in_the_way.map(others => running_with(mission, draft, others + copy added))
   groups.dedup()
-  for group in groups {
-    // Even with nothing taken out, another of the newcomers may do better as their leader.
-    if group.is_empty() and added.size == 1 { continue }
-    (cleared, waiting) = (draft.without(mission, group), group + copy added)
-    for order in Order.all {
-      in_turn = waiting.sorted_by(next => urgency(mission.activities[next], order))
-      if place_all(mission, copy cleared, in_turn, order.aim) is some(packed) { return packed }
-    }
-  }
-
-  // As a last resort, its own chain is given pauses to warm up in.
-  chain = groups[0] + copy added
-  if chain.size == 1 { return none }
-  for group in groups {
-    paused = chains.place_with_pauses(mission, draft.without(mission, group), chain) else continue
-    if place_all(mission, paused, group, :cheapest) is some(packed) { return packed }
-  }
-
-  none
+  groups
 }
 
 // Whether it and each that it needs would have a start as the only activity, whatever the battery

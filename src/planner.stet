@@ -231,7 +231,9 @@ fn settle(mission: Mission, take draft: Draft, newcomers: [Int]) -> Draft {
     improved = improve(mission, copy draft, newcomers)
     proof keeping_loses_nothing(mission, draft.starts, improved.starts)
     proof stays_no_worse(mission, old draft.starts, draft.starts, improved.starts)
-    (at, fairer) = first_winner(mission, improved, newcomers) else return improved
+    (at, fairer) = first_winner(mission, improved, newcomers)
+      else first_with_pauses(mission, improved, newcomers)
+      else return improved
     draft = with_follow_ups(mission, fairer, at)
     proof making_way_gains(mission, improved.starts, draft.starts, at)
     proof stays_no_worse(mission, old draft.starts, improved.starts, draft.starts)
@@ -306,13 +308,42 @@ fn admit(mission: Mission, draft: Draft, at: Size) -> Draft? {
 
   fuller = placing.place_all(mission, copy draft, added, :cheapest)
     else try packing.make_room(mission, draft, at)
+  within_battery(mission, fuller, added)
+}
+
+// The first of these follow-ups that fits once its chain has pauses, and a draft that has it. That
+// may move many others, so it's a last resort.
+fn first_with_pauses(mission: Mission, draft: Draft, among: [Int]) -> (Size, Draft)? {
+  require draft.starts.size == mission.activities.size
+  claim if result is some((at, fuller)) { wins_place(mission, draft.starts, fuller.starts, at) }
+
+  for at in among {
+    if draft.starts[at] is not none { continue }
+    added = with_missing_needs(mission, draft.starts, at)
+    if has_failed_need(mission, added, at) or not pays_for_motors(mission, draft, added) {
+      continue
+    }
+
+    fuller = packing.make_room_with_pauses(mission, draft, at) else continue
+    if within_battery(mission, fuller, added) is some(paid_for) { return (at, paid_for) }
+  }
+
+  none
+}
+
+// Slides and tunes a draft as far as it takes for the battery to pay for it. An activity has just
+// been `added`, and then whatever it was missing.
+fn within_battery(mission: Mission, take fuller: Draft, added: [Int]) -> Draft? {
+  claim if result is some(paid_for) { paid_for.keeps(old fuller) }
+
+  at = added[0]
   if mission.can_afford(fuller.energy) { return fuller }
 
   slid = placing.slide(mission, placing.trade_groups(mission, fuller, [at]))
   if mission.can_afford(slid.energy) { return slid }
 
   // Tuning is slow, and moves none of the others unless this one needs them.
-  moves_others = mission.activities[at].needs.any(need => draft.starts[need] is not none)
+  moves_others = mission.activities[at].needs.any(need => not added.has(need))
   if not moves_others and is_out_of_reach(mission, slid.without(mission, added), added) {
     return none
   }
