@@ -37,21 +37,31 @@ None.
 14. An activity never displaces a higher-priority one for the sake of a follow-up that doesn't run.
 15. If the air turns out colder than the forecast, at any times and by no more than the margin, the
     plan as printed still moves no joint below its minimum.
+16. With up to 20 activities, a battery that pays for the plan made without a battery limit keeps the
+    same activities, or better ones by priority. Exactly enough is enough.
+17. No drop says that a zone is too hot or can't be warmed unless the activity has a joint there.
 
 ## Other rules
 - Two activities may run at once, if they share no joint and the power limit allows it.
 - Warming and cooling rates are constant degrees per minute.
 - One activity is worth more than any number of lower-priority ones. Between equal priorities, the
-  one that's first in the file is placed first. What it needs is placed with it.
+  one that's first in the file is placed first. What it needs is placed with it. But a follow-up
+  that only fits with a pause to warm up is placed after its equals, and before any lesser one.
+- A choice of activities is only better than another if, at the highest priority where they differ,
+  it has all that the other has.
 - A kept activity may be moved inside its window to make room for a lesser one, even if that takes
   more energy. That includes making room for its own follow-up.
-- Between starts that take the same energy, an activity is placed at the one with the warmest air,
-  and then the earliest. If it has to be packed in with others, it may be placed earlier.
+- Of the starts that are tried and take the same energy, an activity is placed at the one with the
+  warmest air, and then the earliest. Not all are tried, so a warmer one may be missed. If it has to
+  be packed in with others, it may be placed earlier.
+- Two activities only both move to share a warm-up if that saves energy.
 - Linked activities slide together, and a chain with fixed waits slides as one. Other activities may
   run during a wait, and zones may cool.
 - Between heatings that take the same energy, a zone gets the one with the fewest warm-ups, then
-  the fewest holds, and then the latest heat. Each setpoint is the lowest that will do.
-- Unbroken warming is one line, whose setpoint is the temperature that it ends at.
+  the fewest holds, and then the latest heat. Each setpoint is the lowest that will do, unless the
+  heater takes 0 W.
+- Unbroken warming is one line, whose setpoint is the temperature that it ends at, unless the heater
+  takes 0 W.
 - A heater that's on is charged its full power for the whole minute. Motors give off no heat.
 - A window that's shorter than its activity, or reaches outside the forecast, is a mistake in the
   mission and not a drop. So are an unknown field, an unknown joint and a repeated name.
@@ -68,5 +78,5 @@ None.
   the battery up to 1 GWh.
 - Each line's energy is rounded by itself, so the lines may not add up to the total's last digit.
 - Where two zones can't warm at once, each is tried as the one that warms first and waits. Beyond
-  that, sharing tight power is a best effort.
+  that, and among three or more zones, sharing tight power is a best effort.
 - The report lists zones in the file's order.

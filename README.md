@@ -95,6 +95,12 @@ If it's dropped, they run or not on their own merits. It's then given the first 
 2. `no start in its window keeps its waits`, from the others as they're printed.
 3. Whatever rules out the starts that do keep its waits.
 
+### A zone that's blamed for a drop
+
+A drop only says that a zone `is too hot` or `can't be warmed into range` if the activity has a joint
+there. If its motors would take the power that some other zone needs, it says `it would leave too
+little power to heat arm`.
+
 ## How far to trust a plan
 
 The rules are the claims on `Plan`, in [src/planner.stet](src/planner.stet). They speak of the
@@ -129,14 +135,19 @@ didn't, the program would stop with exit code 101.
 
 So the rule that no activity is dropped while a lesser one holds its slot has two gaps: where heaters
 can compete, and where something that it needs is dropped too. Both are a best effort, as set out
-below. [REVIEWS.md](REVIEWS.md) has a mission for each that drops a priority 1 activity needlessly.
+below. [REVIEWS.md](REVIEWS.md) has a mission with three competing zones that drops a priority 1
+activity needlessly.
 
 **Proved, with no check needed:**
 - A plan that passes those checks moves no joint below its minimum, in any air and from any starting
   temperatures that are never colder than the mission's by more than the margin.
-- An activity that's dropped for busy joints, motor power or a zone that's too hot or too cold, and
-  for nothing else, couldn't run with any heating on any battery. If something in its list is
-  dropped too, it couldn't even without its `after`.
+- With up to 20 activities, a battery that pays for the plan made without `battery_wh` keeps the same
+  activities or better ones: if it loses any, it gains one of higher priority. Exactly enough is
+  enough, going by the total before it's rounded for printing.
+- An activity that's dropped for busy joints, motor power, a zone that's too hot or too cold, or one
+  that it would leave too little power to heat, and for nothing else, couldn't run with any heating
+  on any battery. If something in its list is dropped too, it couldn't even without its `after`.
+- No drop calls a zone too hot or too cold unless the activity has a joint there.
 - "It needs Drill" names the first dropped activity in its list. "No start in its window keeps its
   waits" is true, and is only said if all of its list runs.
 - An *appeal* tries a dropped activity again, with the lower-priority ones gone. It gives the least
@@ -153,7 +164,8 @@ below. [REVIEWS.md](REVIEWS.md) has a mission for each that drops a priority 1 a
 
 **Only tested:**
 - That a plan is always made, in the time and memory given below. In particular, nothing proves that
-  the loops end which give each zone in turn its cheapest heating, and which swap zones' turns.
+  the loops end which give each zone in turn its cheapest heating, which swap zones' turns, which
+  widen the search for an activity's cheapest start, and which pair activities up for a dropped one.
 - That listing the zones in another order changes no start, no heating and no shortfall.
 - That a zone has the fewest warm-ups of its cheapest heatings, each on one line. This agreed with a
   search of every possible heating.
@@ -162,9 +174,9 @@ below. [REVIEWS.md](REVIEWS.md) has a mission for each that drops a priority 1 a
 - That other activities are moved to make room for one, and that lesser ones don't move them into its
   way. Only a few arrangements are tried, so a drop might fit if the others started at other times.
 - That linked activities slide together, and that a follow-up is placed with what it needs.
-- Which causes a drop names, which zone they blame, and that a follow-up gets the first reason that
-  applies. The program stops rather than say "too little power for all the heaters" where they can't
-  compete, but that check isn't proved.
+- Which causes a drop names, that the zone they name is the one in trouble, and that a follow-up gets
+  the first reason that applies. The program stops rather than say "too little power for all the
+  heaters" where they can't compete, but that check isn't proved.
 - Decoding the JSON and its times, that a whole file is only refused for a real mistake, and that
   each mistake in `after` or `margin_c` is refused.
 - The printed text. Tests read plans back from it, and replay them in two separately written models.
@@ -180,9 +192,10 @@ the battery is only just enough for an activity, it drops that under 2 times in 
 **Finding starts for a follow-up and its needs together is a best effort too.** The promises about
 slots and shortfalls are for a follow-up whose needs are all running. Otherwise it's tried together
 with them, with lower priorities gone, at a sample of its starts and with its needs as close to it as
-they can be. So it may be dropped though some arrangement would fit, and lesser ones may then run in
-its place. Against a search of every start and heating, in 24-minute missions with two to four
-linked activities:
+they can be. If nothing fits that way, each step of the chain waits until it has had time to warm up.
+So it may be dropped though some arrangement would fit, and lesser ones may then run in its place.
+Against a search of every start and heating, in 24-minute missions with two to four linked
+activities:
 
 | Mission | Missed |
 |-|-|
@@ -192,9 +205,34 @@ linked activities:
 | One zone, no battery limit, any priorities, with room for all of up to three activities | none of about 750 |
 | The same with four (measured once, and not a test) | about 1 in 100 |
 
+For whole days with tight power, [test/pauses.py](test/pauses.py) draws chains that are known to fit
+with a pause, alone on the example's rover at 110 to 130 W. Under 1 in 100 is missed: none of 114
+chains of two, none of 187 of three, and none of 197 of four (measured once, and not a test).
+
+**Sharing a warm-up is a best effort.** Each two activities in a zone are tried starting together and
+back to back, at a sample of times, and the cheaper plan is taken. [slow/pairs.py](slow/pairs.py)
+compares whole days of two activities with plans that pin them in those ways, every ten minutes:
+
+| Rover | Days | Cost more | By over 1% | Worst |
+|-|-|-|-|-|
+| The example's | 382 | 2 | 0 | 0.3% |
+| With a zone that's cheaper to let coast than to hold | 383 | 5 | 1 | 1.8% |
+
+**Beyond 20 activities, a battery that's enough is a best effort.** Such a mission isn't planned again
+without its battery limit, and its activities are only paired up once all have been placed. So it may
+drop one that the unlimited plan would keep and the battery would pay for.
+
+**Other limits,** for which REVIEWS.md has missions:
+- With three zones that share tight power, a higher power limit can drop an activity that a lower one
+  keeps. The miss rates above are for two.
+- Of equally cheap starts, the search may miss the one with the warmest air. It may also take one that
+  puts a joint right at its maximum.
+- With a `warm_w` of 0, one warm-up may be printed on two lines, with a setpoint that it doesn't reach.
+  With a `hold_w` of 0, a hold's setpoint may be higher than it needs to be. Both are safe, and free.
+
 ## Time and memory
 
-On four cores, 20 activities in 5 zones take about a second, 50 in 12 zones take 4 to 10 seconds, and
+On four cores, 20 activities in 5 zones take 1 to 3 seconds, 50 in 12 zones take 4 to 14 seconds, and
 100 in 16 zones, which is nearly twice what fits in a day, take about 40 seconds. Two kinds of
 zone have far more heatings to compare: *slow* ones, which both warm and cool very slowly (under 0.4
 and 0.05 °C a minute), and *even* ones, whose warming and holding cost about the same per degree.
@@ -204,17 +242,21 @@ Their heating is still exactly the cheapest. These were measured on four cores:
 |-|-|-|-|
 | [long.json](test/missions/long.json) | one even zone, kept warm for 20 hours | 5 s | 0.4 GB |
 | [slow.json](test/missions/slow.json) | 50 activities in 12 slow zones | 10 s | 0.3 GB |
-| [even.json](test/missions/even.json) | 50 activities in 12 even zones | 20 to 22 s | 0.6 GB |
-| Nine drawn ones | 50 activities in 12 slow or even zones | 6 to 25 s | up to 0.5 GB |
+| [even.json](test/missions/even.json) | 50 activities in 12 even zones | 20 to 25 s | 0.6 GB |
+| Nine drawn ones | 50 activities in 12 slow or even zones | 4 to 25 s | up to 0.5 GB |
 | long.json's zone 12 times | 12 even zones, all kept warm for 20 hours | 20 s | 1.5 GB |
 
 The program sets no limit of its own on either. [slow/drawn_rates.py](slow/drawn_rates.py) holds all
 but the last of these to half a minute and 2 GB.
 
-Fifty activities in 12 ordinary zones, thirty of them in chains of three, take 2 to 16 seconds and
+Fifty activities in 12 ordinary zones, thirty of them in chains of three, take 2 to 20 seconds and
 under 0.1 GB. Chains with no windows take longest. [slow/chains.py](slow/chains.py) holds 24 such
 missions to half a minute and 2 GB.
 
-The scripts in test/ hold six drawn missions to half a minute and 2 GB, one at a time. Run them by
+Forty or fifty activities in three slow or even zones, on a battery that can't finish them, take 2 to
+25 seconds and up to 0.5 GB. One long chain whose priorities rise takes longest.
+[slow/tight_batteries.py](slow/tight_batteries.py) holds 12 such missions to half a minute and 2 GB.
+
+The scripts in test/ hold eight large missions to half a minute and 2 GB, one at a time. Run them by
 `stet test --thorough --scripts`. Without `--thorough` they get a development build, which takes over
 twice as long and can miss that limit.

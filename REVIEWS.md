@@ -1,5 +1,8 @@
 # Reviews
 
+These say what each review found at the time. The first one's gap 1 has since been mended, and so have
+the second one's bug 1 and its four gaps. README.md names the rest as limits.
+
 ## 2027-01-08, at 042c1e6
 
 Two small bugs. No plan was unsafe, and nothing panicked or hung. The first two gaps below matter
