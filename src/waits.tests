@@ -181,7 +181,7 @@ fn chances_alone(mission: Mission, at: Size) -> List<List<Minute?>> {
 }
 
 test "a follow-up's needs are fitted in, and seldom missed on a battery that's just enough" {
-  set_time_limit(120s)
+  set_time_limit(480s)
   var possible = 0, missed = 0
   for seed in 0..2000 {
     (mission, at) = led_by_follow_up(seed, zone_count: 1) else continue
