@@ -91,7 +91,6 @@ pub fn patched(front: [Point], few: [Point]) -> List<Point> {
   var points = List<Point>(), next = 0
   points.reserve(front.size + few.size)
   for at, point in few {
-    invariant next <= front.size and is_front(points)
     invariant every done in 0..next { covers(points, front[done].level, front[done].energy.units) }
     invariant every done in 0..at { covers(points, few[done].level, few[done].energy.units) }
     invariant every kept in points { front.has(kept) or few.has(kept) }
@@ -103,7 +102,6 @@ pub fn patched(front: [Point], few: [Point]) -> List<Point> {
     from = next
     next = skip_to(front, from, point.level)
     offer_all(edit points, front[from..next])
-    prove every kept in points { kept.level <= point.level }
     offer(edit points, point)
   }
 

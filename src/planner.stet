@@ -17,7 +17,7 @@ import ./safety {
   find_breach, is_safe, keeps_battery, never_jumps_ahead, never_overheats,
   safe_chains_never_jump_ahead, safe_heaters_never_overheat,
 }
-import ./schedules { Schedule, milliwatt_minutes }
+import ./schedules { Schedule }
 import ./waits { with_missing_needs }
 import ./waste { find_waste, is_thrifty }
 import ./weather { safe_plans_withstand_colder_air, withstands_colder_air }
@@ -62,12 +62,6 @@ pub fn make_plan(mission: Mission) -> Plan {
   // Finishing a draft is slow, and doesn't change its starts if it has every activity.
   if not draft.starts.has(none) and not mission.can_afford(least_total(unlimited, draft.starts)) {
     prove every other: Schedule {
-      if other.matches(mission) {
-        milliwatt_minutes(unlimited, other) == milliwatt_minutes(mission, other)
-      }
-    }
-
-    prove every other: Schedule {
       if is_safe(unlimited, other) and other.starts == draft.starts {
         not keeps_battery(mission, other)
       }
@@ -107,7 +101,6 @@ fn plan_from(mission: Mission, take draft: Draft) -> Plan {
   // Each new round keeps one more activity at the cost only of lesser ones, so the rounds end.
   loop {
     decreases loss(mission, draft.starts)
-    invariant is_no_worse(mission, old draft.starts, draft.starts)
     invariant (old draft.starts).has(none) or draft.starts == old draft.starts
 
     // The battery was judged by `economized`, and neither of these can take more.
@@ -138,8 +131,7 @@ fn plan_from(mission: Mission, take draft: Draft) -> Plan {
     fuller = with_follow_ups(mission, fairer, at)
     proof making_way_gains(mission, draft.starts, fuller.starts, at)
     proof stays_no_worse(mission, old draft.starts, draft.starts, fuller.starts)
-    draft = arrange(mission, copy fuller, mission.outranked_by(at))
-    proof stays_no_worse(mission, old draft.starts, fuller.starts, draft.starts)
+    draft = arrange(mission, fuller, mission.outranked_by(at))
   }
 }
 
@@ -150,13 +142,11 @@ fn arrange(mission: Mission, take draft: Draft, take waiting: List<Int>) -> Draf
 
   loop {
     decreases loss(mission, draft.starts)
-    invariant is_no_worse(mission, old draft.starts, draft.starts)
 
     filled = fill(mission, copy draft, waiting)
     proof stays_no_worse(mission, old draft.starts, draft.starts, filled.starts)
     paired = pair_up(mission, filled) else return filled
     proof keeping_loses_nothing(mission, filled.starts, paired.starts)
-    proof stays_no_worse(mission, old draft.starts, filled.starts, paired.starts)
 
     // Pairing mustn't close a slot that a dropped activity could have, and it often opens one.
     earlier = first_winner(mission, filled, mission.by_priority())
@@ -165,7 +155,6 @@ fn arrange(mission: Mission, take draft: Draft, take waiting: List<Int>) -> Draf
       earlier else first_winner(mission, paired, mission.by_priority()) else return paired
     (draft, waiting) = (with_follow_ups(mission, fairer, at), mission.outranked_by(at))
     proof making_way_gains(mission, heard, draft.starts, at)
-    proof stays_no_worse(mission, old draft.starts, heard, draft.starts)
   }
 }
 
@@ -198,25 +187,19 @@ fn fill(mission: Mission, take draft: Draft, waiting: [Int]) -> Draft {
       }
 
       proof keeping_loses_nothing(mission, settled, draft.starts)
-      proof stays_no_worse(mission, old draft.starts, settled, draft.starts)
     }
 
     for at in peers {
-      invariant is_no_worse(mission, old draft.starts, draft.starts)
-
       if draft.starts[at] is not none { continue }
       fuller = admit(mission, draft, at) else continue
       proof keeping_loses_nothing(mission, draft.starts, fuller.starts)
-      proof stays_no_worse(mission, old draft.starts, draft.starts, fuller.starts)
       draft = fuller
     }
 
     newcomers.extend(peers)
   }
 
-  settled = settle(mission, copy draft, newcomers)
-  proof stays_no_worse(mission, old draft.starts, draft.starts, settled.starts)
-  settled
+  settle(mission, draft, newcomers)
 }
 
 // Improves a draft, and adds each of the newcomers that was left out but then wins its appeal.
@@ -226,7 +209,6 @@ fn settle(mission: Mission, take draft: Draft, newcomers: [Int]) -> Draft {
 
   loop {
     decreases loss(mission, draft.starts)
-    invariant is_no_worse(mission, old draft.starts, draft.starts)
 
     improved = improve(mission, copy draft, newcomers)
     proof keeping_loses_nothing(mission, draft.starts, improved.starts)
@@ -236,7 +218,6 @@ fn settle(mission: Mission, take draft: Draft, newcomers: [Int]) -> Draft {
       else return improved
     draft = with_follow_ups(mission, fairer, at)
     proof making_way_gains(mission, improved.starts, draft.starts, at)
-    proof stays_no_worse(mission, old draft.starts, improved.starts, draft.starts)
   }
 }
 

@@ -526,7 +526,7 @@ test "of equal priorities, the first in the file runs if any start and heating w
 fn first_wronged(mission: Mission) -> Size? {
   var draft = Draft.empty(mission), waiting = mission.by_priority()
   loop {
-    draft = fill(mission, draft, waiting)
+    draft = arrange(mission, draft, waiting)
     :granted(at, fairer) = appeals.hear_all(mission, draft) else break
     (draft, waiting) = (fairer, mission.outranked_by(at))
   }

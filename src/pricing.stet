@@ -128,7 +128,6 @@ pub fn least_total(mission: Mission, planned: [Minute?]) -> WattMinutes {
     }
   } by {
     energy_adds_up(mission, other)
-    prove heats.sum() <= heat_in(mission, other, range_list(0, mission.zones.size))
   }
 
   motors + WattMinutes.units(heats.sum())

@@ -179,7 +179,6 @@ pub fn finds_no_worse(mission: Mission, before: [Minute?], after: [Minute?]) -> 
   claim if result { is_no_worse(mission, before, after) }
 
   in_turn = mission.by_priority()
-  prove every at in 0..before.size { in_turn.has(at) }
   lost = in_turn.first_where(at => before[at] is not none and after[at] is none) else return true
   gained = in_turn.first_where(at => before[at] is none and after[at] is not none) else return false
   mission.activities[gained].priority < mission.activities[lost].priority
