@@ -242,7 +242,7 @@ Their heating is still exactly the cheapest. These were measured on four cores:
 |-|-|-|-|
 | [long.json](test/missions/long.json) | one even zone, kept warm for 20 hours | 5 s | 0.4 GB |
 | [slow.json](test/missions/slow.json) | 50 activities in 12 slow zones | 10 s | 0.3 GB |
-| [even.json](test/missions/even.json) | 50 activities in 12 even zones | 20 to 25 s | 0.6 GB |
+| [even.json](test/missions/even.json) | 50 activities in 12 even zones | 22 to 29 s | 0.6 GB |
 | Nine drawn ones | 50 activities in 12 slow or even zones | 4 to 25 s | up to 0.5 GB |
 | long.json's zone 12 times | 12 even zones, all kept warm for 20 hours | 20 s | 1.5 GB |
 
