@@ -6,12 +6,12 @@ import ./pricing { least_heats, lowest_offer, rough_heat }
 import ./units { Minute, WattMinutes }
 import ./waits { starts_after }
 
-// Whether the battery would pay for a draft with more activities, if nothing needed heat.
-pub fn pays_for_motors(mission: Mission, draft: Draft, added: [Int]) -> Bool {
-  mission.can_afford(mission.motor_energy_of(draft.running(mission) + added))
+// Whether the battery would pay for these activities, if nothing needed heat.
+pub fn pays_for_motors(mission: Mission, these: [Int]) -> Bool {
+  mission.can_afford(mission.motor_energy_of(these))
 }
 
-// Whether it's sure not to pay for them at any starts, with the draft's own staying put.
+// Whether it's sure not to pay for more activities at any starts, with the draft's own staying put.
 pub fn is_out_of_reach(mission: Mission, draft: Draft, added: [Int]) -> Bool {
   battery = mission.battery else return false
   heats = least_heats(mission, draft.starts, mission.zone_positions())

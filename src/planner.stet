@@ -1,24 +1,20 @@
 // Decides which activities run. It takes them in order of priority, and keeps each one that fits.
 import parallel
+import ./admissions { admit, first_winner, first_with_needs, first_with_pauses, with_follow_ups }
 import ./appeals { Dropped, is_justified, lists_drops }
-import ./budgets { is_out_of_reach, pays_for_motors }
-import ./chains
 import ./drafts { Draft }
 import ./missions { Mission }
 import ./packing
 import ./pairs { share_warm_ups }
 import ./placing
 import ./pricing { least_total }
-import ./priorities { displaced_by, find_wronged, finds_no_worse, is_fair }
-import ./progress {
-  is_no_worse, keeping_loses_nothing, loss, making_way_gains, stays_no_worse, wins_place,
-}
+import ./priorities { find_wronged, finds_no_worse, is_fair }
+import ./progress { is_no_worse, keeping_loses_nothing, loss, making_way_gains, stays_no_worse }
 import ./safety {
   find_breach, is_safe, keeps_battery, never_jumps_ahead, never_overheats,
   safe_chains_never_jump_ahead, safe_heaters_never_overheat,
 }
 import ./schedules { Schedule }
-import ./waits { with_missing_needs }
 import ./waste { find_waste, is_thrifty }
 import ./weather { safe_plans_withstand_colder_air, withstands_colder_air }
 
@@ -190,7 +186,6 @@ fn fill(mission: Mission, take draft: Draft, waiting: [Int]) -> Draft {
     }
 
     for at in peers {
-      if draft.starts[at] is not none { continue }
       fuller = admit(mission, draft, at) else continue
       proof keeping_loses_nothing(mission, draft.starts, fuller.starts)
       draft = fuller
@@ -219,118 +214,6 @@ fn settle(mission: Mission, take draft: Draft, newcomers: [Int]) -> Draft {
     draft = with_follow_ups(mission, fairer, at)
     proof making_way_gains(mission, improved.starts, draft.starts, at)
   }
-}
-
-// One of these that wins its appeal, and a draft that has it. It works out no reasons for the rest.
-fn first_winner(mission: Mission, draft: Draft, among: [Int]) -> (Size, Draft)? {
-  claim if result is some((at, fairer)) { wins_place(mission, draft.starts, fairer.starts, at) }
-
-  appeals.first_granted(mission, draft, among) else first_with_needs(mission, draft, among)
-}
-
-// The appeal of a follow-up whose needs aren't all running. This is the first of these that fits
-// together with them once lower priorities are gone, and a draft that has them all.
-fn first_with_needs(mission: Mission, draft: Draft, among: [Int]) -> (Size, Draft)? {
-  require draft.starts.size == mission.activities.size
-  claim if result is some((at, fairer)) { wins_place(mission, draft.starts, fairer.starts, at) }
-
-  for at in among {
-    if draft.starts[at] is not none { continue }
-    added = with_missing_needs(mission, draft.starts, at)
-    if added.size == 1 or has_failed_need(mission, added, at) { continue }
-
-    needs = mission.activities[at].needs
-    cleared = draft.without(mission, displaced_by(mission, draft.starts, at, spared: needs))
-    if not pays_for_motors(mission, cleared, added) { continue }
-    fuller = placing.place_all(mission, copy cleared, added, :cheapest)
-      else chains.place_with_pauses(mission, cleared, added)
-      else continue
-    if not mission.can_afford(fuller.energy) and is_out_of_reach(mission, cleared, added) {
-      continue
-    }
-
-    tuned = placing.fine_tune(mission, fuller, added)
-    if tuned.is_affordable(mission) { return (at, tuned) }
-  }
-
-  none
-}
-
-// A need that has had its own turn and was left out would do no better with a follow-up in tow.
-fn has_failed_need(mission: Mission, missing: [Int], at: Size) -> Bool {
-  missing.any(need => mission.turn_of(need) < mission.turn_of(at))
-}
-
-// Gives the follow-ups of an appeal's winner the turns that they missed. Lesser ones are still to
-// come.
-fn with_follow_ups(mission: Mission, take draft: Draft, winner: Size) -> Draft {
-  claim result.keeps(old draft)
-
-  for at in mission.by_priority() {
-    follower = mission.activities[at]
-    if follower.priority > mission.activities[winner].priority { break }
-    if draft.starts[at] is none and follower.needs.has(winner) {
-      draft = admit(mission, draft, at) else continue
-    }
-  }
-
-  draft
-}
-
-// Adds an activity together with all that it needs, or else nothing. So no need takes a turn ahead
-// of its own priority, unless its follow-up runs.
-fn admit(mission: Mission, draft: Draft, at: Size) -> Draft? {
-  claim if result is some(fuller) { fuller.keeps(draft) and fuller.starts[at] is not none }
-
-  added = with_missing_needs(mission, draft.starts, at)
-  if has_failed_need(mission, added, at) or not pays_for_motors(mission, draft, added) {
-    return none
-  }
-
-  fuller = placing.place_all(mission, copy draft, added, :cheapest)
-    else try packing.make_room(mission, draft, at)
-  within_battery(mission, fuller, added)
-}
-
-// The first of these follow-ups that fits once its chain has pauses, and a draft that has it. That
-// may move many others, so it's a last resort.
-fn first_with_pauses(mission: Mission, draft: Draft, among: [Int]) -> (Size, Draft)? {
-  require draft.starts.size == mission.activities.size
-  claim if result is some((at, fuller)) { wins_place(mission, draft.starts, fuller.starts, at) }
-
-  for at in among {
-    if draft.starts[at] is not none { continue }
-    added = with_missing_needs(mission, draft.starts, at)
-    if has_failed_need(mission, added, at) or not pays_for_motors(mission, draft, added) {
-      continue
-    }
-
-    fuller = packing.make_room_with_pauses(mission, draft, at) else continue
-    if within_battery(mission, fuller, added) is some(paid_for) { return (at, paid_for) }
-  }
-
-  none
-}
-
-// Slides and tunes a draft as far as it takes for the battery to pay for it. An activity has just
-// been `added`, and then whatever it was missing.
-fn within_battery(mission: Mission, take fuller: Draft, added: [Int]) -> Draft? {
-  claim if result is some(paid_for) { paid_for.keeps(old fuller) }
-
-  at = added[0]
-  if mission.can_afford(fuller.energy) { return fuller }
-
-  slid = placing.slide(mission, placing.trade_groups(mission, fuller, [at]))
-  if mission.can_afford(slid.energy) { return slid }
-
-  // Tuning is slow, and moves none of the others unless this one needs them.
-  moves_others = mission.activities[at].needs.any(need => not added.has(need))
-  if not moves_others and is_out_of_reach(mission, slid.without(mission, added), added) {
-    return none
-  }
-
-  tuned = placing.fine_tune(mission, slid, added)
-  if tuned.is_affordable(mission) { tuned } else { none }
 }
 
 // Sliding and tuning both go by estimates, so each is undone if the draft's real cost rises.
