@@ -522,16 +522,10 @@ test "of equal priorities, the first in the file runs if any start and heating w
 }
 
 // The first activity that loses its appeal, though the finished heaters would serve it. The tests
-// below expect one, so that they can't stop reaching that part of `make_plan` unnoticed.
+// below expect one, so that they can't stop reaching that part of `finish` unnoticed.
 fn first_wronged(mission: Mission) -> Size? {
-  var draft = Draft.empty(mission), waiting = mission.by_priority()
-  loop {
-    draft = arrange(mission, draft, waiting)
-    :granted(at, fairer) = appeals.hear_all(mission, draft) else break
-    (draft, waiting) = (fairer, mission.outranked_by(at))
-  }
-
-  find_wronged(mission, draft.rebalanced(mission).economized(mission, :fewest).schedule())?.activity
+  (schedule, _) = hear_appeals(mission, first_draft(mission))
+  find_wronged(mission, schedule)?.activity
 }
 
 test "an activity runs if the finished heaters serve it, even though replanning them can't" {
