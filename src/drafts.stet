@@ -135,20 +135,11 @@ pub fn Draft.adding(self, mission: Mission, at: Size, start: Minute) -> Draft fa
   }
 
   activity = mission.activities[at]
-  end = start + activity.minutes
   if @rival_of(mission, activity, start) is some(rival) { fail :joints_busy(rival) }
 
   var draft = copy self
-  draft.starts[at] = start
-  if spare_after_motors(mission, draft.starts)[start..end].any(spare => spare < 0) {
-    fail :motor_power
-  }
-
-  draft.spend(start, end, activity.motor_power)
-  var unheated = mission.zones_of(at)
-  for zone in unheated { draft.replace_heating(mission, zone, Heating {}) }
-  unheated.append(draft.shed_heaters(mission))
-  draft.heat_in_turn(mission, unheated) catch refusal { fail refusal.put_to(activity) }
+  if not draft.start_motors(mission, at, start) { fail :motor_power }
+  draft.reheat(mission, mission.zones_of(at)) catch refusal { fail refusal.put_to(activity) }
   draft
 }
 
@@ -158,20 +149,29 @@ pub fn Draft.adding_all(self, mission: Mission, added: [Int], starts: [Minute]) 
 
   var draft = copy self
   for index, at in added {
-    (activity, start) = (mission.activities[at], starts[index])
-    if draft.rival_of(mission, activity, start) is not none { return none }
-    draft.starts[at] = start
-    draft.spend(start, start + activity.minutes, activity.motor_power)
+    if draft.rival_of(mission, mission.activities[at], starts[index]) is not none { return none }
+    if not draft.start_motors(mission, at, starts[index]) { return none }
   }
 
-  var unheated = mission.zones_used_by(added)
-  for zone in unheated { draft.replace_heating(mission, zone, Heating {}) }
-  unheated.append(draft.shed_heaters(mission))
-
-  // No heater is on in a minute that's still over the limit, so the motors alone pass it.
-  if draft.is_overloaded(0, mission.minutes()) { return none }
-  draft.heat_in_turn(mission, unheated) catch _ { return none }
+  draft.reheat(mission, mission.zones_used_by(added)) catch _ { return none }
   draft
+}
+
+// Gives an activity its start and its power, and leaves the heaters as they are. Returns false if
+// the motors would pass the power limit even with every heater off.
+fn Draft.start_motors(edit self, mission: Mission, at: Size, start: Minute) -> Bool {
+  require @starts.size == mission.activities.size and at < @starts.size
+  claim @starts == (old @starts).with_item_at(at, start)
+  claim result or every schedule: Schedule { not serves(mission, schedule, @starts) }
+
+  activity = mission.activities[at]
+  end = start + activity.minutes
+  @starts[at] = start
+  @spend(start, end, activity.motor_power)
+
+  // The first test is much the quicker, and is usually enough.
+  not @is_overloaded(start, end)
+    or spare_after_motors(mission, @starts)[start..end].all(spare => spare >= 0)
 }
 
 // Whether adding these activities looks sure to bring the energy up to `limit`. It goes a zone at a

@@ -2,6 +2,19 @@
 // and may waste heat.
 part of drafts
 
+// Replans these zones in turn, and then any other whose heater has been left without power.
+fn Draft.reheat(edit self, mission: Mission, take zones: List<Int>) fails Refusal {
+  claim @starts == old @starts
+  claim if fails refusal { refusal is not :joints_busy(_) }
+  claim if fails refusal and refusal is not :heater_power {
+    every schedule: Schedule { not serves(mission, schedule, @starts) }
+  }
+
+  for zone in zones { @replace_heating(mission, zone, Heating {}) }
+  zones.append(@shed_heaters(mission))
+  @heat_in_turn(mission, zones)
+}
+
 // Gives each of these unheated zones what it needs from the power that's spare. A zone that's left
 // too little may push in once, and the heaters in its way are then replanned around it. Sharing
 // power among zones is a packing problem, so this can miss a very tight fit.

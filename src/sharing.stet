@@ -78,8 +78,7 @@ fn Draft.with_turns_swapped(self, mission: Mission) -> Draft? {
 
   var draft = copy self
   in_turn = mission.zones_by_name().reversed().sorted_by(zone => had_its_pick[zone])
-  for zone in in_turn { draft.replace_heating(mission, zone, Heating {}) }
-  draft.heat_in_turn(mission, in_turn) catch _ { return none }
+  draft.reheat(mission, in_turn) catch _ { return none }
   draft
 }
 
