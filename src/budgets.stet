@@ -3,7 +3,7 @@
 import ./drafts { Draft }
 import ./missions { Mission }
 import ./pricing { least_heats, lowest_offer, rough_heat }
-import ./units { Minute, WattMinutes }
+import ./units { Minute, WattMinutes, smallest_energy }
 import ./waits { starts_after }
 
 // Whether the battery would pay for these activities, if nothing needed heat.
@@ -43,10 +43,14 @@ fn heat_added(
   (guess, _) = try fits.min_by(fit => fit.1)
   starts: List<Minute> = fits.map(fit => fit.0)
   zones = mission.zones_of(at)
+
+  // The battery does pay for exactly what's left, so a cap has to be above that to rule anything
+  // out.
+  too_much = left + smallest_energy
   caps = zones.map(zone => {
-    min(rough_heat(mission, draft.starts, at, guess, zone), heats[zone] + left + 0.001)
+    min(rough_heat(mission, draft.starts, at, guess, zone), heats[zone] + too_much)
   })
 
-  (offer, _) = lowest_offer(mission, draft.starts, at, starts, zones, caps)
+  offer = lowest_offer(mission, draft.starts, at, starts, zones, caps).offer
   offer.energy - zones.sum(zone => heats[zone])
 }

@@ -10,7 +10,7 @@ import parallel
 import ./courses { course_is_possible, course_of, demands_on, motors_leave_enough, serves }
 import ./heating { Heating, plan_heating }
 import ./missions { Activity, Mission }
-import ./pricing { least_total }
+import ./pricing { least_plan_energy }
 import ./routes { Pulses }
 import ./schedules { Schedule, spare_after_motors }
 import ./thermal { Mode }

@@ -15,7 +15,7 @@ import ./arranging { arrange }
 import ./drafts { Draft }
 import ./last_chances { is_small }
 import ./missions { Mission }
-import ./pricing { least_total }
+import ./pricing { least_plan_energy }
 import ./priorities { find_wronged, finds_no_worse, is_fair }
 import ./progress { is_no_worse, loss, making_way_gains, stays_no_worse, wins_place }
 import ./safety {
@@ -62,7 +62,8 @@ pub fn make_plan(mission: Mission) -> Plan {
   draft = first_draft(unlimited)
 
   // Finishing a draft is slow, and doesn't change its starts if it has every activity.
-  if not draft.starts.has(none) and not mission.can_afford(least_total(unlimited, draft.starts)) {
+  if not draft.starts.has(none)
+      and not mission.can_afford(least_plan_energy(unlimited, draft.starts)) {
     prove every other: Schedule {
       if is_safe(unlimited, other) and other.starts == draft.starts {
         not keeps_battery(mission, other)

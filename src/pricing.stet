@@ -2,19 +2,20 @@
 // starts, if no heater had to share power with another. Sharing can only add to that.
 import parallel
 import ./courses {
-  course_costs_its_heat, course_is_possible, course_of, demands_of, demands_on, motors_leave_enough,
-  serves, serves_with,
+  course_costs_its_heat, course_is_possible, course_of, demands_of, demands_on, has_all,
+  motors_leave_enough, serves, serves_with,
 }
 import ./heating { plan_heating }
 import ./missions { Mission }
 import ./quotes { Movement, Offer, Quoter, lowest_quoted }
+import ./safety { is_workable }
 import ./schedules {
   Schedule, heater_milliwatt_minutes, heater_milliwatts, is_moving, milliwatt_minutes, motor_energy,
   motor_milliwatt_minutes, motor_milliwatts, spare_after_motors,
 }
 import ./thrift { least_heat }
 import ./totals { energy_adds_up, one_more_adds_its_motors }
-import ./units { Minute, WattMinutes, energy_of }
+import ./units { Minute, WattMinutes, energy_of, smallest_energy }
 
 // Of these starts, which all fit, the first of those at which `zones` would take the least heat.
 // The nearer that the `guess` among them comes to that, the sooner it's found.
@@ -33,23 +34,32 @@ pub fn thriftiest_start(
     if serves_with(mission, other, planned, at)
         and other.starts[at] is some(start)
         and starts.has(start) {
-      result.energy.units <= heat_in(mission, other, zones)
+      result.energy.units <= total_heat(mission, other, zones)
     }
   }
 
   // Quotes are capped a little above the guess's heats. A capped one is too low, so if it wins, the
   // caps have to be raised.
   guessed = zones.map(zone => rough_heat(mission, planned, at, guess, zone))
-  var leeway = energy_of(zones.sum(zone => mission.zones[zone].warm_power), leeway_minutes) + 0.001
+  warm_power = zones.sum(zone => mission.zones[zone].warm_power)
+
+  // With heaters of 0 W, the leeway would otherwise be 0, and could never grow.
+  var leeway = energy_of(warm_power, leeway_minutes) + smallest_energy
   loop {
     caps = guessed.map(heat => heat + leeway)
-    (offer, is_capped) = lowest_offer(mission, planned, at, starts, zones, caps)
+    CappedOffer { offer, is_capped } = lowest_offer(mission, planned, at, starts, zones, caps)
     if not is_capped { return offer }
     leeway = leeway * 10
   }
 }
 
-// The same, but no zone is quoted above its cap. It also says whether that has lowered the offer.
+pub data CappedOffer {
+  offer: Offer,
+  // Some zone's quote reached its cap, so the offer may be too low, and another start cheaper.
+  is_capped: Bool,
+}
+
+// As `thriftiest_start`, but no zone is quoted above its cap.
 pub fn lowest_offer(
   mission: Mission,
   planned: [Minute?],
@@ -57,13 +67,13 @@ pub fn lowest_offer(
   starts: [Minute],
   zones: [Int],
   caps: [WattMinutes],
-) -> (Offer, Bool) {
+) -> CappedOffer {
   require is_missing(mission, planned, at)
   claim every other: Schedule {
     if serves_with(mission, other, planned, at)
         and other.starts[at] is some(start)
         and starts.has(start) {
-      result.0.energy.units <= heat_in(mission, other, zones)
+      result.offer.energy.units <= total_heat(mission, other, zones)
     }
   }
 
@@ -81,7 +91,7 @@ pub fn lowest_offer(
     if serves_with(mission, other, planned, at)
         and other.starts[at] is some(start)
         and starts.has(start) {
-      offer.energy.units <= heat_in(mission, other, zones)
+      offer.energy.units <= total_heat(mission, other, zones)
     }
   }
 
@@ -90,7 +100,7 @@ pub fn lowest_offer(
       == caps[index]
   }
 
-  (offer, is_capped)
+  CappedOffer { offer, is_capped }
 }
 
 // The first caps allow for this many more minutes of warming. It only affects the speed.
@@ -113,14 +123,14 @@ pub fn rough_heat(
 }
 
 // The least that the motors and heaters could take at starts that fit.
-pub fn least_total(mission: Mission, planned: [Minute?]) -> WattMinutes {
+pub fn least_plan_energy(mission: Mission, planned: [Minute?]) -> WattMinutes {
   require planned.size == mission.activities.size
   claim every other: Schedule {
     if serves(mission, other, planned) { result.units <= milliwatt_minutes(mission, other) }
   }
 
   heats =
-    parallel.map(mission.zone_positions(), zone => least_heat_in(mission, planned, zone).units)
+    parallel.map(mission.zone_positions(), zone => least_zone_heat(mission, planned, zone).units)
   motors = motor_energy(mission, planned)
   prove every other: Schedule {
     if serves(mission, other, planned) {
@@ -135,24 +145,27 @@ pub fn least_total(mission: Mission, planned: [Minute?]) -> WattMinutes {
 
 // What each of these zones would take at starts that fit.
 pub fn least_heats(mission: Mission, planned: [Minute?], zones: [Int]) -> List<WattMinutes> {
-  parallel.map(zones, zone => least_heat_in(mission, planned, zone))
+  parallel.map(zones, zone => least_zone_heat(mission, planned, zone))
 }
 
-fn least_heat_in(mission: Mission, planned: [Minute?], zone: Size) -> WattMinutes {
+// The least that one zone could take for starts that fit. More activities could only add to it.
+fn least_zone_heat(mission: Mission, planned: [Minute?], zone: Size) -> WattMinutes {
   require planned.size == mission.activities.size and zone < mission.zones.size
   claim every other: Schedule {
-    if serves(mission, other, planned) { result.units <= heat_of(mission, other, zone) }
+    if is_workable(mission, other) and has_all(other, planned) {
+      result.units <= zone_heat(mission, other, zone)
+    }
   }
 
   (spare, demands) = (spare_after_motors(mission, planned), demands_on(mission, planned, zone))
   prove every other: Schedule {
-    if serves(mission, other, planned) {
+    if is_workable(mission, other) and has_all(other, planned) {
       course = course_of(mission, other, zone)
       course.is_possible(mission.zones[zone], mission.air, spare)
-        and course.milliwatt_minutes(mission.zones[zone], 0) == heat_of(mission, other, zone)
+        and course.milliwatt_minutes(mission.zones[zone], 0) == zone_heat(mission, other, zone)
     }
   } by {
-    motors_leave_enough(mission, other, zone)
+    fewer_motors_leave_enough(mission, planned, other, zone)
     course_is_possible(mission, other, zone, spare)
     course_costs_its_heat(mission, other, zone)
   }
@@ -168,64 +181,41 @@ pub fn least_beside(mission: Mission, planned: [Minute?], at: Size, zones: [Int]
   proved require zones == range_list(0, mission.zones.size).filter(zone => zones.has(zone))
   claim every other: Schedule {
     if serves_with(mission, other, planned, at) {
-      result.units + heat_in(mission, other, zones) <= milliwatt_minutes(mission, other)
+      result.units + total_heat(mission, other, zones) <= milliwatt_minutes(mission, other)
     }
   }
 
   rest = mission.zone_positions().filter(zone => not zones.has(zone))
-  heats = parallel.map(rest, zone => least_heat_of(mission, planned, at, zone).units)
+  heats = parallel.map(rest, zone => least_zone_heat(mission, planned, zone).units)
   motors = motor_energy(mission, planned) + mission.activities[at].motor_energy()
   prove every other: Schedule {
     if serves_with(mission, other, planned, at) {
-      motors.units + heats.sum() + heat_in(mission, other, zones)
+      motors.units + heats.sum() + total_heat(mission, other, zones)
         <= milliwatt_minutes(mission, other)
     }
   } by {
     energy_adds_up(mission, other)
     if other.starts[at] is some(start) { one_more_adds_its_motors(mission, planned, at, start) }
-    prove heats.sum() <= heat_in(mission, other, rest)
-    prove heat_in(mission, other, zones) + heat_in(mission, other, rest)
-      == heat_in(mission, other, range_list(0, mission.zones.size))
+    prove heats.sum() <= total_heat(mission, other, rest)
+    prove total_heat(mission, other, zones) + total_heat(mission, other, rest)
+      == total_heat(mission, other, range_list(0, mission.zones.size))
   }
 
   motors + WattMinutes.units(heats.sum())
-}
-
-fn least_heat_of(mission: Mission, planned: [Minute?], at: Size, zone: Size) -> WattMinutes {
-  require is_missing(mission, planned, at) and zone < mission.zones.size
-  claim every other: Schedule {
-    if serves_with(mission, other, planned, at) { result.units <= heat_of(mission, other, zone) }
-  }
-
-  (spare, demands) = (spare_after_motors(mission, planned), demands_on(mission, planned, zone))
-  prove every other: Schedule {
-    if serves_with(mission, other, planned, at) {
-      course = course_of(mission, other, zone)
-      course.is_possible(mission.zones[zone], mission.air, spare)
-        and course.milliwatt_minutes(mission.zones[zone], 0) == heat_of(mission, other, zone)
-    }
-  } by {
-    one_more_leaves_enough(mission, planned, at, other, zone)
-    course_is_possible(mission, other, zone, spare)
-    course_costs_its_heat(mission, other, zone)
-  }
-
-  least_heat(mission.zones[zone], mission.air, spare, demands) catch _ {
-    panic("it has a heating, so one is found")
-  }
 }
 
 fn is_missing(mission: Mission, planned: [Minute?], at: Size) -> Bool {
   planned.size == mission.activities.size and at < planned.size and planned[at] is none
 }
 
-pub spec fn heat_in(mission: Mission, schedule: Schedule, zones: [Int]) -> Int {
+// What the heaters of all these zones draw over the day, in milliwatt-minutes.
+spec fn total_heat(mission: Mission, schedule: Schedule, zones: [Int]) -> Int {
   require schedule.matches(mission)
 
-  zones.sum(zone => heat_of(mission, schedule, zone))
+  zones.sum(zone => zone_heat(mission, schedule, zone))
 }
 
-spec fn heat_of(mission: Mission, schedule: Schedule, zone: Int) -> Int {
+spec fn zone_heat(mission: Mission, schedule: Schedule, zone: Int) -> Int {
   require schedule.matches(mission)
 
   if 0 <= zone < mission.zones.size { heater_milliwatt_minutes(mission, schedule, zone) } else { 0 }
@@ -307,7 +297,7 @@ fn quote_zones(
   claim if are_quoters_for(mission, planned, at, zones, quoters) {
     every other: Schedule {
       if moves_through(mission, other, planned, at, from, to) {
-        result.units <= heat_in(mission, other, zones)
+        result.units <= total_heat(mission, other, zones)
       }
     }
   }
@@ -333,7 +323,7 @@ fn quote_zone(
   claim if is_quoter_for(mission, planned, at, zone, quoter) {
     every other: Schedule {
       if moves_through(mission, other, planned, at, from, to) {
-        result.units <= heat_of(mission, other, zone)
+        result.units <= zone_heat(mission, other, zone)
       }
     }
   }
@@ -346,7 +336,7 @@ fn quote_zone(
         and moves_through(mission, other, planned, at, from, to) {
       course = course_of(mission, other, zone)
       quoter.suits(course, movement)
-        and course.milliwatt_minutes(quoter.zone, 0) == heat_of(mission, other, zone)
+        and course.milliwatt_minutes(quoter.zone, 0) == zone_heat(mission, other, zone)
     }
   } by {
     one_more_leaves_enough(mission, planned, at, other, zone)
@@ -369,6 +359,22 @@ spec fn moves_through(
     and other.starts[at] is some(start)
     and start <= from
     and to <= start + mission.activities[at].minutes
+}
+
+// No heater draws more than the planned motors leave, whatever else runs.
+proof fn fewer_motors_leave_enough(
+  mission: Mission,
+  planned: [Minute?],
+  other: Schedule,
+  zone: Size,
+) {
+  require is_workable(mission, other), has_all(other, planned), zone < mission.zones.size
+  claim every minute in 0..mission.minutes() {
+    heater_milliwatts(mission.zones[zone], other.heaters[zone], minute)
+      <= mission.power_limit.units - motor_milliwatts(mission, planned, minute)
+  }
+
+  motors_leave_enough(mission, other, zone)
 }
 
 // No heater draws more than the planned motors and the added one leave.

@@ -109,10 +109,11 @@ pub fn Quoter.quote(self, air: [Temperature], movement: Movement) -> WattMinutes
     }
   }
 
-  least_total(so_far, costs, @cap)
+  cheapest_join(so_far, costs, @cap)
 }
 
-fn least_total(so_far: [Point], to_finish: Costs, cap: WattMinutes) -> WattMinutes {
+// The least heat for a whole day, of the ways that its two parts can meet at one temperature.
+fn cheapest_join(so_far: [Point], to_finish: Costs, cap: WattMinutes) -> WattMinutes {
   claim result <= cap
   claim every now: Temperature {
     every point in so_far {

@@ -38,7 +38,7 @@ pub fn Draft.economized(self, mission: Mission, pulses: Pulses = :any_number) ->
 // Whether the battery pays for this draft once it's economized.
 pub fn Draft.is_affordable(self, mission: Mission) -> Bool {
   // Sharing power can only add to a zone's heat, and it's much quicker to work that out alone.
-  mission.can_afford(least_total(mission, @starts))
+  mission.can_afford(least_plan_energy(mission, @starts))
     and mission.can_afford(@economized(mission).energy)
 }
 

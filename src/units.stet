@@ -5,6 +5,9 @@ pub type Celsius = Decimal(3)
 pub type Watts = Decimal(3)
 pub type WattMinutes = Decimal(3)
 
+// No two energies differ by less, unless they're equal.
+pub const smallest_energy: WattMinutes = 0.001
+
 pub const coldest: Temperature = -273.15
 pub const hottest: Temperature = 1000
 
