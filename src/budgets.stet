@@ -1,9 +1,10 @@
 // Tells early that the battery can't pay for more activities. Most of a tight battery's activities
 // are like that, and it would take far longer to find their best starts.
 import ./drafts { Draft }
+import ./fits { lone_fits }
 import ./missions { Mission }
 import ./pricing { least_heats, lowest_offer, rough_heat }
-import ./units { Minute, WattMinutes, smallest_energy }
+import ./units { WattMinutes, smallest_energy }
 import ./waits { starts_after }
 
 // Whether the battery would pay for these activities, if nothing needed heat.
@@ -38,10 +39,11 @@ fn heat_added(
   heats: [WattMinutes],
   left: WattMinutes,
 ) -> WattMinutes? {
-  fits = draft.try_starts(mission, at, starts_after(mission, draft.starts, at))
-    .filter_map(trial => if trial is :fits(start, energy) { (start, energy) } else { none })
-  (guess, _) = try fits.min_by(fit => fit.1)
-  starts: List<Minute> = fits.map(fit => fit.0)
+  fits = lone_fits(mission, draft, at, starts_after(mission, draft.starts, at))
+
+  // The guess only sets the caps, so its air makes no difference.
+  guess = (try fits.min_by(fit => fit.energy)).lead_start()
+  starts = fits.map(fit => fit.lead_start())
   zones = mission.zones_of(at)
 
   // The battery does pay for exactly what's left, so a cap has to be above that to rule anything

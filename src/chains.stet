@@ -2,11 +2,14 @@
 // its starts stands for an arrangement of the whole group.
 import parallel
 import ./drafts { Draft }
+import ./fits {
+  Aim, Fit, SecondTry, best_of, fits_among, lone_fits, promising_starts, search, spread,
+  starts_near,
+}
 import ./groups { Group }
 import ./missions { Mission }
-import ./placing { Aim, coldest_air, promising_starts, stride }
 import ./pricing { least_heats }
-import ./units { Celsius, Minute, WattMinutes }
+import ./units { Minute, WattMinutes }
 import ./waits { open_starts }
 
 // The draft with all of these added, as close to the first as they can be, whatever the battery
@@ -14,7 +17,7 @@ import ./waits { open_starts }
 pub fn place(mission: Mission, draft: Draft, members: [Int], aim: Aim) -> Draft? {
   claim if result is some(fuller) { fuller.keeps(draft) and fuller.has_all(members) }
 
-  Search { mission, draft, group: try free_group(mission, draft, members) }.placed(aim)
+  Attempt { mission, draft, group: try free_group(mission, draft, members) }.placed(aim)
 }
 
 // The same, but it also steers each member clear of the starts at which it couldn't be heated.
@@ -22,7 +25,7 @@ pub fn place(mission: Mission, draft: Draft, members: [Int], aim: Aim) -> Draft?
 pub fn place_carefully(mission: Mission, draft: Draft, members: [Int], aim: Aim) -> Draft? {
   claim if result is some(fuller) { fuller.keeps(draft) and fuller.has_all(members) }
 
-  Search { mission, draft, group: try careful_group(mission, draft, members) }.placed(aim)
+  Attempt { mission, draft, group: try careful_group(mission, draft, members) }.placed(aim)
 }
 
 // A need's motors may leave too little power to warm its follow-up's zones. So this samples the
@@ -31,10 +34,12 @@ pub fn place_with_pauses(mission: Mission, draft: Draft, members: [Int]) -> Draf
   claim if result is some(fuller) { fuller.keeps(draft) and fuller.has_all(members) }
 
   needs_first = members.sorted_by(at => mission.activities[at].needs.size)
-  search = Search { mission, draft, group: try careful_group(mission, draft, needs_first) }
-  open = search.group.lead_starts()
-  fits = parallel.map(spread(open) + open.last_items(1), start => search.fit_in_turn(start))
-  best = try best_of(fits.filter_map(fit => fit), :cheapest)
+  attempt = Attempt { mission, draft, group: try careful_group(mission, draft, needs_first) }
+  open = attempt.group.lead_starts()
+
+  // Finding one start's pauses is slow, so it doesn't look closer. Sliding does that later.
+  fits = fits_among(spread(open) + open.last_items(1), start => attempt.fit_in_turn(start))
+  best = try best_of(fits, :cheapest)
   draft.adding_all(mission, needs_first, best.starts)
 }
 
@@ -45,7 +50,7 @@ pub fn drag(mission: Mission, rest: Draft, members: [Int], before: Draft) -> Dra
   claim if result is some(fuller) { fuller.keeps(rest) and fuller.has_all(members) }
 
   (group, former) = (try free_group(mission, rest, members), starts_of(before, members))
-  Search { mission, draft: rest, group, former, energy_to_beat: before.energy }.placed(:cheapest)
+  Attempt { mission, draft: rest, group, former, energy_to_beat: before.energy }.placed(:cheapest)
 }
 
 // This many arrangements have their cheapest heatings worked out, which is slow.
@@ -56,8 +61,9 @@ pub fn fine_tune(mission: Mission, rest: Draft, members: [Int], before: Draft) -
   claim if result is some(fuller) { fuller.keeps(rest) and fuller.has_all(members) }
 
   (group, former) = (try free_group(mission, rest, members), starts_of(before, members))
-  near = group.lead_starts().filter(start => (start - former[0]).abs() < stride)
-  fits = Search { mission, draft: rest, group, former }.fits_among(near)
+  near = starts_near(group.lead_starts(), former[0])
+  attempt = Attempt { mission, draft: rest, group, former }
+  fits = fits_among(near, start => attempt.fit_at(start))
   var shortlist: List<List<Minute>> = [former]
   for fit in fits.sorted_by(fit => fit.energy).first_items(shortlist_size) {
     shortlist.push_unique(fit.starts)
@@ -88,20 +94,16 @@ fn free_group(mission: Mission, draft: Draft, members: [Int]) -> Group? {
 fn careful_group(mission: Mission, draft: Draft, members: [Int]) -> Group? {
   if free_group(mission, draft, members) is none { return none }
   open = members.map(at => {
-    draft.try_starts(mission, at, open_starts(mission, draft.starts, at))
-      .filter_map(trial => if trial is :fits(start, _) { Int(start) } else { none })
+    fits = lone_fits(mission, draft, at, open_starts(mission, draft.starts, at))
+    fits.map(fit => Int(fit.lead_start()))
   })
 
   Group.of(mission, members, open)
 }
 
-// A start for each member, the draft's energy with them all, and how far below zero the air gets in
-// each movement, from the coldest on.
-type Fit { starts: List<Minute>, energy: WattMinutes, chills: List<Celsius> }
-
 // Looks for room for a group in a draft. The other members stay as near as they can to their
 // `former` starts, if they had any, and otherwise to the leader.
-type Search {
+type Attempt {
   mission: read Mission,
   draft: read Draft,
   group: Group,
@@ -109,28 +111,20 @@ type Search {
   energy_to_beat: WattMinutes? = none,
 }
 
-// If no promising start fits, about this many more are tried. It only trades time for misses.
-const second_tries = 40
-
-// Samples the leader's starts, and then looks closer, as for one activity.
-fn Search.placed(self, aim: Aim) -> Draft? {
+fn Attempt.placed(self, aim: Aim) -> Draft? {
   claim if result is some(fuller) { fuller.keeps(@draft) and fuller.has_all(@group.members) }
 
   open = @group.lead_starts()
-  rough = best_of(@fits_among(promising_starts(@mission, @draft, @group.members[0], open)), aim)
-  near = rough?.starts[0]
-    else @former?.first()
-    else (try best_of(@fits_among(spread(open)), aim)).starts[0]
+  sample = promising_starts(@mission, @draft, @group.members[0], open)
 
-  best = try best_of(@fits_among(open.filter(start => (start - near).abs() < stride)), aim)
+  // It would take too long to try a group at every start. One that's being moved is known to fit
+  // where it was. A new one's open starts may be so scattered that the sample falls between them.
+  second_try: SecondTry = if @former is some(starts) { :near(starts[0]) } else { :spread }
+  best = try best_of(search(open, sample, aim, second_try, start => @fit_at(start)), aim)
   @draft.adding_all(@mission, @group.members, best.starts)
 }
 
-fn spread(starts: [Int]) -> List<Int> {
-  starts.chunks(starts.size.ceil_div(second_tries)).map(chunk => chunk[0])
-}
-
-fn Search.fit_in_turn(self, lead_start: Minute) -> Fit? {
+fn Attempt.fit_in_turn(self, lead_start: Minute) -> Fit? {
   var group = copy @group, starts: List<Minute> = [lead_start]
   for member in 1..group.members.size {
     if not group.pin(member - 1, starts[member - 1]) { return none }
@@ -148,19 +142,8 @@ fn soonest_fit(mission: Mission, draft: Draft, at: Size, open: [Int]) -> Minute?
   Minute(try free.get(too_soon))
 }
 
-fn best_of(fits: [Fit], aim: Aim) -> Fit? {
-  match aim {
-    :cheapest => fits.min_by(fit => (fit.energy, fit.chills[..], fit.starts[0]))
-    :earliest => fits.min_by(fit => fit.starts[0])
-  }
-}
-
-fn Search.fits_among(self, lead_starts: [Int]) -> List<Fit> {
-  parallel.map(lead_starts, lead_start => @fit_at(lead_start)).filter_map(fit => fit)
-}
-
 // Members that move side by side may leave too little power, so they're then tried apart.
-fn Search.fit_at(self, lead_start: Minute) -> Fit? {
+fn Attempt.fit_at(self, lead_start: Minute) -> Fit? {
   wishes = @former else @group.members.map(_ => lead_start)
   starts = try @group.arrange(@mission, lead_start, wishes, :side_by_side)
   @fit_of(starts) else {
@@ -169,16 +152,11 @@ fn Search.fit_at(self, lead_start: Minute) -> Fit? {
   }
 }
 
-fn Search.fit_of(self, starts: [Minute]) -> Fit? {
+fn Attempt.fit_of(self, starts: [Minute]) -> Fit? {
   members = @group.members
   if @energy_to_beat is some(limit) and @draft.would_reach(@mission, members, starts, limit) {
     return none
   }
 
-  fuller = try @draft.adding_all(@mission, members, starts)
-  chills = List.filled_by(members.size, member => {
-    -coldest_air(@mission, @mission.activities[members[member]], starts[member])
-  })
-
-  Fit { starts, energy: fuller.energy, chills: chills.sorted().reversed() }
+  Fit.of(@mission, @draft, members, starts)
 }

@@ -222,8 +222,8 @@ pub fn Draft.free_among(self, mission: Mission, at: Size, starts: [Int]) -> List
   })
 }
 
-// What would come of adding an activity at each of these starts. Nearly all of the planner's time
-// goes here, so it uses every core.
+// What would come of adding an activity at each of these starts. Unlike a search for fits, it says
+// why each of the others is refused, which an appeal has to know.
 pub fn Draft.try_starts(self, mission: Mission, at: Size, starts: [Int]) -> List<Trial> {
   require at < @starts.size
   claim result.size == starts.size

@@ -2,9 +2,10 @@
 // that suited it alone. Nothing that the draft has is ever dropped to make room.
 import ./chains
 import ./drafts { Draft }
+import ./fits { Aim }
 import ./groups { Group }
 import ./missions { Activity, Mission }
-import ./placing { Aim, place, place_all, running_with }
+import ./placing { place, place_all, running_with }
 import ./waits { with_missing_needs }
 
 // Takes out more and more of the other activities, and puts them back around the new one and

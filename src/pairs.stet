@@ -2,10 +2,11 @@
 // where neither gains by moving alone.
 import parallel
 import ./drafts { Draft }
+import ./fits { Fit, search, stride }
 import ./missions { Mission }
-import ./placing { adds_no_heat, coldest_air, stride }
+import ./placing { adds_no_heat }
 import ./pricing { least_heats }
-import ./units { Celsius, Minute, WattMinutes }
+import ./units { Minute }
 import ./waits { open_starts }
 
 // With no more pairs than this, there's time to judge each by its cheapest heatings.
@@ -48,12 +49,6 @@ fn pairs_in(mission: Mission, draft: Draft) -> List<List<Int>> {
   pairs
 }
 
-// The draft's energy with a pair at these starts, and how far below zero the air gets as they move.
-// Less is better, and the first field matters most.
-type Fit { energy: WattMinutes, chill: Celsius, starts: List<Minute> }
-
-Fit is Ordered
-
 // The best few ways to add a pair so that they start together, and the same for each order of
 // running back to back, or as nearly as their windows and waits allow. The best of all is first.
 fn close_fits(mission: Mission, rest: Draft, pair: [Int]) -> List<Fit> {
@@ -86,29 +81,29 @@ fn least_lag(mission: Mission, earlier: Size, later: Size) -> Int {
 // This many fits are kept for each lag.
 const shortlist_size = 4
 
-// Samples the first activity's `open` starts and then looks closer, with the second `lag` behind.
+// Searches the first activity's `open` starts, with the second `lag` behind.
 fn fits_at_lag(mission: Mission, rest: Draft, pair: [Int], lag: Int, open: [Int]) -> List<Fit> {
   last = open.last() else return []
   keeps_waits = open_starts(mission, rest.starts_with(pair[..1], [last]), pair[1]).has(last + lag)
   if not keeps_waits { return [] }
 
+  // Every pair gets a search for each lag, so it's kept short. Both activities already run, so a
+  // miss drops neither, and there's no need for the starts that touch other movements, or a second
+  // try.
   sample = open.chunks(stride).map(chunk => chunk[0]) + [last]
-  near = fits_among(mission, rest, pair, lag, sample).min()?.starts[0] else return []
-  finer = open.filter(start => (start - near).abs() < stride)
-  copy fits_among(mission, rest, pair, lag, finer).sorted().first_items(shortlist_size)
+  fits = search(open, sample, :cheapest, :give_up, start => {
+    pair_fit(mission, rest, pair, [start, start + lag])
+  })
+
+  copy fits.sorted().first_items(shortlist_size)
 }
 
-fn fits_among(mission: Mission, rest: Draft, pair: [Int], lag: Int, open: [Int]) -> List<Fit> {
-  parallel
-    .map(open, start => fit_of(mission, rest, pair, [start, start + lag]))
-    .filter_map(fit => fit)
-}
-
-fn fit_of(mission: Mission, rest: Draft, pair: [Int], starts: [Minute]) -> Fit? {
-  fuller = try rest.adding_all(mission, pair, starts)
-  airs =
-    [0, 1].map(member => coldest_air(mission, mission.activities[pair[member]], starts[member]))
-  Fit { energy: fuller.energy, chill: -min(airs[0], airs[1]), starts }
+// A pair shares one warm-up, so only the coldest air that either meets counts. After that, a tie
+// goes to the earlier starts, where a chain's would go to the air of its other movements.
+fn pair_fit(mission: Mission, rest: Draft, pair: [Int], starts: [Minute]) -> Fit? {
+  var fit = try Fit.of(mission, rest, pair, starts)
+  fit.chills.truncate(1)
+  fit
 }
 
 // The starts of the fit whose cheapest heatings take least, if that's less than in the draft.

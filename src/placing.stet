@@ -1,15 +1,10 @@
-// Chooses when activities start.
+// Chooses when activities start, one at a time. It leaves linked groups to chains.stet.
 import ./chains
 import ./drafts { Draft }
-import ./missions { Activity, Mission }
+import ./fits { Aim, Fit, best_of, lone_fits, promising_starts, search }
+import ./missions { Mission }
 import ./pricing { thriftiest_start }
-import ./units { Celsius, Minute, WattMinutes }
 import ./waits { linked_with, open_starts }
-
-// Cost changes slowly through the day, so the search samples it this many minutes apart.
-pub const stride = 15
-
-pub type Aim = cheapest | earliest
 
 // The draft with an activity added at the best start that's found, whatever the battery holds. It's
 // only none if every start is refused, or breaks a wait with an activity that the draft has.
@@ -17,9 +12,11 @@ pub fn place(mission: Mission, draft: Draft, at: Size, aim: Aim) -> Draft? {
   claim if result is some(fuller) { fuller.keeps(draft) and fuller.starts[at] is not none }
 
   open = open_starts(mission, draft.starts, at)
-  rough = best_of(mission, draft, at, aim, promising_starts(mission, draft, at, open))
-  finer = open.filter(start => rough is not some(near) or (start - near).abs() < stride)
-  draft.adding_tried(mission, at, try best_of(mission, draft, at, aim, finer))
+  sample = promising_starts(mission, draft, at, open)
+
+  // Callers rely on it to miss no slot, and one activity is quick enough to try everywhere.
+  fits = search(open, sample, aim, :every_start, start => Fit.of(mission, draft, [at], [start]))
+  draft.adding_tried(mission, at, (try best_of(fits, aim)).lead_start())
 }
 
 // Adds all of these activities in turn, or else none. Each brings along those that it's linked
@@ -156,9 +153,11 @@ pub fn fine_tune(mission: Mission, take draft: Draft, movable: [Int]) -> Draft {
     rest = draft.without(mission, [at])
     if adds_no_heat(mission, draft, rest, [at]) { continue }
 
-    fits = fits_among(mission, rest, at, open).sorted_by(fit => fit.preference())
-    guess = fits.min_by(fit => fit.energy)?.start else continue
-    (starts, zones) = (fits.map(fit => fit.start), mission.zones_of(at))
+    // One activity can be priced at every start, so it needs no shortlist. The first of the
+    // thriftiest wins, and its quick heating's energy mustn't settle that tie.
+    fits = lone_fits(mission, rest, at, open).sorted_by(fit => (fit.chills[0], fit.lead_start()))
+    guess = best_of(fits, :cheapest)?.lead_start() else continue
+    (starts, zones) = (fits.map(fit => fit.lead_start()), mission.zones_of(at))
     start = thriftiest_start(mission, rest.starts, at, starts, guess, zones).start
     if draft.starts[at] != start { draft = rest.adding_tried(mission, at, start) }
   }
@@ -168,45 +167,4 @@ pub fn fine_tune(mission: Mission, take draft: Draft, movable: [Int]) -> Draft {
 
 pub fn adds_no_heat(mission: Mission, draft: Draft, rest: Draft, removed: [Int]) -> Bool {
   draft.energy == rest.energy + mission.motor_energy_of(removed)
-}
-
-// A sample of the `open` starts' span, with its ends and the starts that touch another movement.
-pub fn promising_starts(mission: Mission, draft: Draft, at: Size, open: [Int]) -> List<Int> {
-  (some(first), some(last)) = (open.first(), open.last()) else return []
-  minutes = mission.activities[at].minutes
-  var starts: List<Int> = [last]
-  for start in first..last by stride { starts.push(start) }
-  for other_at, other in mission.activities {
-    other_start = draft.starts[other_at] else continue
-    for start in [other_start - minutes, other_start + other.minutes] {
-      if first <= start <= last { starts.push_unique(start) }
-    }
-  }
-
-  starts
-}
-
-// The best of the starts that fit.
-fn best_of(mission: Mission, draft: Draft, at: Size, aim: Aim, starts: [Int]) -> Minute? {
-  fits = fits_among(mission, draft, at, starts)
-  match aim {
-    :cheapest => fits.min_by(fit => (fit.energy, fit.preference()))?.start
-    :earliest => fits.min_by(fit => fit.start)?.start
-  }
-}
-
-fn fits_among(mission: Mission, draft: Draft, at: Size, starts: [Int]) -> List<Fit> {
-  draft.try_starts(mission, at, starts).filter_map(trial => {
-    :fits(start, energy) = trial else return none
-    Fit { start, energy, air: coldest_air(mission, mission.activities[at], start) }
-  })
-}
-
-type Fit { start: Minute, energy: WattMinutes, air: Celsius }
-
-// Between starts that use the same energy, the warmer leaves more room for a wrong forecast.
-fn Fit.preference(self) -> (Celsius, Minute) { (-@air, @start) }
-
-pub fn coldest_air(mission: Mission, activity: Activity, start: Minute) -> Celsius {
-  mission.air[start..=start + activity.minutes].min() else panic("a movement has a start")
 }
