@@ -4,11 +4,10 @@ import parallel
 import ./drafts { Draft }
 import ./fits {
   Aim, Fit, SecondTry, best_of, fits_among, lone_fits, promising_starts, search, spread,
-  starts_near,
+  starts_near, thriftiest_of,
 }
 import ./groups { Group }
 import ./missions { Mission }
-import ./pricing { least_heats }
 import ./units { Minute, WattMinutes }
 import ./waits { open_starts }
 
@@ -49,7 +48,7 @@ pub fn place_with_pauses(mission: Mission, draft: Draft, members: [Int]) -> Draf
 pub fn drag(mission: Mission, rest: Draft, members: [Int], before: Draft) -> Draft? {
   claim if result is some(fuller) { fuller.keeps(rest) and fuller.has_all(members) }
 
-  (group, former) = (try free_group(mission, rest, members), starts_of(before, members))
+  (group, former) = (try free_group(mission, rest, members), before.starts_of(members))
   Attempt { mission, draft: rest, group, former, energy_to_beat: before.energy }.placed(:cheapest)
 }
 
@@ -60,25 +59,15 @@ const shortlist_size = 8
 pub fn fine_tune(mission: Mission, rest: Draft, members: [Int], before: Draft) -> Draft? {
   claim if result is some(fuller) { fuller.keeps(rest) and fuller.has_all(members) }
 
-  (group, former) = (try free_group(mission, rest, members), starts_of(before, members))
+  (group, former) = (try free_group(mission, rest, members), before.starts_of(members))
   near = starts_near(group.lead_starts(), former[0])
   attempt = Attempt { mission, draft: rest, group, former }
   fits = fits_among(near, start => attempt.fit_at(start))
-  var shortlist: List<List<Minute>> = [former]
-  for fit in fits.sorted_by(fit => fit.energy).first_items(shortlist_size) {
-    shortlist.push_unique(fit.starts)
-  }
 
-  zones = mission.zones_used_by(members)
-  heats = parallel.map(
-    shortlist,
-    starts => least_heats(mission, rest.starts_with(members, starts), zones).sum(),
-  )
-  rest.adding_all(mission, members, shortlist[try heats.find_min_by(heat => heat)])
-}
-
-fn starts_of(draft: Draft, members: [Int]) -> List<Minute> {
-  members.map(at => draft.starts[at] else panic("it was running"))
+  // Placing the group has already weighed the air. This only looks for less heat, so of fits that
+  // take the same energy, the earliest are listed.
+  shortlist = copy fits.sorted_by(fit => fit.energy).first_items(shortlist_size)
+  rest.adding_all(mission, members, thriftiest_of(mission, rest, members, former, shortlist))
 }
 
 // Each member may start wherever its joints are free, and there's power for its motors.

@@ -196,6 +196,10 @@ pub fn Draft.would_reach(
   false
 }
 
+pub fn Draft.starts_of(self, running: [Int]) -> List<Minute> {
+  running.map(at => @starts[at] else panic("it's running"))
+}
+
 pub fn Draft.starts_with(self, added: [Int], starts: [Minute]) -> List<Minute?> {
   var planned = copy @starts
   for index, at in added { planned[at] = starts[index] }

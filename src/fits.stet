@@ -7,6 +7,7 @@
 import parallel
 import ./drafts { Draft }
 import ./missions { Activity, Mission }
+import ./pricing { least_heats }
 import ./units { Celsius, Minute, WattMinutes }
 
 // One way to add some activities to a draft. Less is better, and the first field matters most.
@@ -112,4 +113,25 @@ const spread_size = 40
 
 pub fn spread(open: [Int]) -> List<Int> {
   open.chunks(open.size.ceil_div(spread_size)).map(chunk => chunk[0])
+}
+
+// Of a group's `former` starts and a shortlist of others, those whose cheapest heatings take least.
+// A fit's quick heatings never coast, so they may favor another. The first wins a tie, so the group
+// only moves for a gain. `rest` is the draft without it.
+pub fn thriftiest_of(
+  mission: Mission,
+  rest: Draft,
+  members: [Int],
+  former: [Minute],
+  shortlist: [Fit],
+) -> List<Minute> {
+  var choices: List<List<Minute>> = [former]
+  for fit in shortlist { choices.push_unique(fit.starts) }
+
+  zones = mission.zones_used_by(members)
+  heats = parallel.map(choices, starts => {
+    least_heats(mission, rest.starts_with(members, starts), zones).sum()
+  })
+
+  choices[heats.find_min_by(heat => heat) else panic("there's a choice")]
 }

@@ -1,11 +1,9 @@
 // Moves two activities of one zone at once, so that they share a warm-up. Sliding can't find that
 // where neither gains by moving alone.
-import parallel
 import ./drafts { Draft }
-import ./fits { Fit, search, stride }
+import ./fits { Fit, search, stride, thriftiest_of }
 import ./missions { Mission }
 import ./placing { adds_no_heat }
-import ./pricing { least_heats }
 import ./units { Minute }
 import ./waits { open_starts }
 
@@ -24,7 +22,10 @@ pub fn share_warm_ups(mission: Mission, take draft: Draft) -> Draft {
     fits = close_fits(mission, rest, pair)
     best = fits.first() else continue
     starts = if pairs.size <= few_pairs {
-      thriftier_starts(mission, draft, pair, fits) else continue
+      former = draft.starts_of(pair)
+      thriftiest = thriftiest_of(mission, rest, pair, former, fits)
+      if thriftiest == former { continue }
+      thriftiest
     } else {
       if best.energy >= draft.energy { continue }
       copy best.starts
@@ -104,13 +105,4 @@ fn pair_fit(mission: Mission, rest: Draft, pair: [Int], starts: [Minute]) -> Fit
   var fit = try Fit.of(mission, rest, pair, starts)
   fit.chills.truncate(1)
   fit
-}
-
-// The starts of the fit whose cheapest heatings take least, if that's less than in the draft.
-fn thriftier_starts(mission: Mission, draft: Draft, pair: [Int], fits: [Fit]) -> List<Minute>? {
-  zones = mission.zones_used_by(pair)
-  choices = [copy draft.starts] + fits.map(fit => draft.starts_with(pair, fit.starts))
-  heats = parallel.map(choices, planned => least_heats(mission, planned, zones).sum())
-  best = try heats.find_min_by(heat => heat)
-  if best == 0 { none } else { fits[best - 1].starts }
 }
