@@ -1,23 +1,18 @@
 // These tests run the real main on a simulated machine.
+import json
 import server/scenarios { CommandResult, run_command }
+import ./printed/files { Activity, MissionFile, Zone, joint, readings }
 import ./units { Celsius }
 
-const morning = """
-  \{
-    "power_limit_w": 100,
-    "battery_wh": 30,
-    "forecast": [\{"time": "06:00", "air_c": -80}, \{"time": "08:00", "air_c": -80}],
-    "zones": [
-      \{"name": "arm", "warm_w": 60, "hold_w": 10,
-       "warming_c_per_min": 2, "cooling_c_per_min": 1,
-       "joints": [\{"name": "elbow", "min_c": -40, "max_c": 50}]}
-    ],
-    "activities": [
-      \{"name": "Reach", "priority": 1, "minutes": 10, "motor_w": 20.5, "joints": ["elbow"],
-       "earliest_start": "07:00", "latest_end": "07:10"}
-    ]
-  }
-  """
+const elbow_arm = Zone { ..files.arm, hold_w: 10, joints: [joint("elbow")] }
+const reach = files.work("Reach", 1, 10, 20.5).moving(["elbow"]).between("07:00", "07:10")
+
+const morning = MissionFile {
+  battery_wh: 30,
+  forecast: readings([("06:00", -80), ("08:00", -80)]),
+  zones: [elbow_arm],
+  activities: [reach],
+}
 
 const morning_plan = """
   TIMELINE
@@ -39,44 +34,70 @@ const morning_plan = """
   """
 
 fn with_tool(scene: fn()) {
-  scenarios.run(main, autostart: false, files: [("morning.json", morning)], scene)
+  scenarios.run(main, autostart: false, files: [("morning.json", json.encode(morning))], scene)
+}
+
+// What the command does with a mission on its standard input.
+pub fn run(mission: MissionFile) -> CommandResult {
+  var outcome = CommandResult {}
+  with_tool(() => outcome = run_command("-", input: json.encode(mission)))
+  outcome
 }
 
 test "a mission is read from a file or from standard input" with scenarios {
   with_tool(() => {
     expect run_command("morning.json") == CommandResult { stdout: morning_plan }
-    expect run_command("-", input: morning) == CommandResult { stdout: morning_plan }
+    expect run_command("-", input: json.encode(morning)) == CommandResult { stdout: morning_plan }
   })
 }
 
-// The lines under DROPPED, after one edit to the mission.
-fn dropped_after(original: Str, edited: Str) -> List<Text> {
-  printed = run_command("-", input: morning.replace(original, edited)).stdout
+// The lines under DROPPED.
+fn drops(mission: MissionFile) -> List<Text> {
+  printed = run(mission).stdout
   (printed.cut_text("DROPPED\n").1 else panic("it has that section")).lines()
     .map(line => Text(line))
 }
 
-test "a dropped activity is listed with the reason" with scenarios {
-  with_tool(() => {
-    expect dropped_after(`"battery_wh": 30`, `"battery_wh": 25`)
-      == ["  Activity  Priority  Why", "  Reach            1  the battery is 0.09 Wh short"]
-    expect dropped_after("20.5", "101")[1].ends_with("  motors would pass the power limit")
-    expect dropped_after(`"warm_w": 60`, `"warm_w": 101`)[1]
-      .ends_with("  arm can't be warmed into range")
-    expect dropped_after(`-40, "max_c": 50`, `-99, "max_c": -90`)[1].ends_with("  arm is too hot")
+fn morning_of(activities: [Activity]) -> MissionFile { MissionFile { ..morning, activities } }
 
-    sweep = `{"name": "Sweep", "priority": 2, "minutes": 70, "motor_w": 1, "joints": ["elbow"]},`
-    expect dropped_after(`"activities": [`, `"activities": [` + sweep)[1]
-      == "  Sweep            2  its joints are busy with Reach"
+fn morning_in(zone: Zone) -> MissionFile { MissionFile { ..morning, zones: [zone] } }
+
+test "a dropped activity is listed with the reason" with scenarios {
+  expect drops(MissionFile { ..morning, battery_wh: 25 })
+    == ["  Activity  Priority  Why", "  Reach            1  the battery is 0.09 Wh short"]
+  expect drops(morning_of([Activity { ..reach, motor_w: 101 }]))[1]
+    .ends_with("  motors would pass the power limit")
+  expect drops(morning_in(Zone { ..elbow_arm, warm_w: 101 }))[1]
+    .ends_with("  arm can't be warmed into range")
+  expect drops(morning_in(Zone {
+    ..elbow_arm,
+    joints: [joint("elbow", min_c: -99, max_c: -90)],
+  }))[1].ends_with("  arm is too hot")
+
+  sweep = files.work("Sweep", 2, 70, 1).moving(["elbow"])
+  expect drops(morning_of([sweep, reach]))[1]
+    == "  Sweep            2  its joints are busy with Reach"
+}
+
+fn morning_with_lens(max_c: F64) -> MissionFile {
+  morning_in(Zone {
+    ..elbow_arm,
+    joints: [joint("lens", min_c: -90, max_c: max_c), joint("elbow")],
   })
+}
+
+test "an idle joint isn't overheated for the sake of one that moves" with scenarios {
+  expect drops(morning_with_lens(max_c: -40)) == ["  None."]
+  expect drops(morning_with_lens(max_c: -40.001))[1].ends_with("  arm can't be warmed into range")
 }
 
 test "each kind of failure has its exit code" with scenarios {
   with_tool(() => {
-    expect run_command("-", input: morning.replace(`["elbow"]`, `["knee"]`)) == CommandResult {
-      exit_code: 1,
-      stderr: "warmup: activity \"Reach\": no zone has a joint named \"knee\"\n",
-    }
+    expect run_command("-", input: json.encode(morning_of([reach.moving(["knee"])])))
+      == CommandResult {
+        exit_code: 1,
+        stderr: "warmup: activity \"Reach\": no zone has a joint named \"knee\"\n",
+      }
 
     expect run_command("x")
       == CommandResult { exit_code: 2, stderr: "warmup: \"x\": no such file or folder\n" }
@@ -86,10 +107,8 @@ test "each kind of failure has its exit code" with scenarios {
 }
 
 test "a name can't put control characters on the terminal" with scenarios {
-  with_tool(() => {
-    printed = run_command("-", input: morning.replace("Reach", `Re\u001b\nach`)).stdout
-    expect printed.contains("Re\u{fffd}\u{fffd}ach")
-  })
+  printed = run(morning_of([Activity { ..reach, name: "Re\u{1b}\nach" }])).stdout
+  expect printed.contains("Re\u{fffd}\u{fffd}ach")
 }
 
 // A zone that cools so slowly that a minute of warming does the work of 21 minutes of holding.
@@ -275,16 +294,6 @@ test "the battery pays for two zones that each coast" with scenarios {
       """
 
     expect run_command("-", input: mission) == CommandResult { stdout: plan }
-  })
-}
-
-test "an idle joint isn't overheated for the sake of one that moves" with scenarios {
-  with_tool(() => {
-    elbow = `{"name": "elbow"`
-    expect dropped_after(elbow, `{"name": "lens", "min_c": -90, "max_c": -40}, ` + elbow)
-      == ["  None."]
-    expect dropped_after(elbow, `{"name": "lens", "min_c": -90, "max_c": -40.001}, ` + elbow)[1]
-      .ends_with("  arm can't be warmed into range")
   })
 }
 
