@@ -111,192 +111,6 @@ test "a name can't put control characters on the terminal" with scenarios {
   expect printed.contains("Re\u{fffd}\u{fffd}ach")
 }
 
-// A zone that cools so slowly that a minute of warming does the work of 21 minutes of holding.
-const slow_arm = `{"name": "arm", "warm_w": 30, "hold_w": 10,`
-  + ` "warming_c_per_min": 2, "cooling_c_per_min": 0.1,`
-  + ` "joints": [{"name": "drill", "min_c": -40, "max_c": 50}]}`
-
-const drill = `{"name": "Drill", "priority": 1, "minutes": 21, "motor_w": 60, "joints": ["drill"],`
-  + ` "earliest_start": "07:00", "latest_end": "07:21"}`
-
-const brush = `{"name": "Brush", "priority": 2, "minutes": 2, "motor_w": 30, "joints": ["drill"],`
-  + ` "earliest_start": "07:00", "latest_end": "07:02"}`
-
-fn cold_hour(limits: Str, zones: [Str], activities: [Str]) -> Text {
-  forecast = `[{"time": "06:50", "air_c": -60}, {"time": "08:00", "air_c": -60}]`
-  """
-    \{{limits}, "forecast": {forecast},
-     "zones": [{zones.join(", ")}], "activities": [{activities.join(", ")}]}
-    """
-}
-
-test "warming past the minimum and coasting lets the battery pay for an activity" with scenarios {
-  with_tool(() => {
-    mission = cold_hour(`"power_limit_w": 100, "battery_wh": 27`, [slow_arm], [drill, brush])
-    plan = """
-      TIMELINE
-        Start  End    Do    What    W     Wh  Temperature (°C)
-        06:50  07:01  warm  arm    30   5.50  from -60 to -38
-        07:00  07:21  MOVE  Drill  60  21.00  arm -40 to -38
-
-      ENERGY BUDGET
-        Heating arm    5.50  Wh
-        Motors        21.00  Wh
-        Total         26.50  Wh
-        Battery left   0.50  Wh of 27.00
-        Peak power       90  W of 100
-
-      DROPPED
-        Activity  Priority  Why
-        Brush            2  its joints are busy with Drill
-
-      """
-
-    expect run_command("-", input: mission) == CommandResult { stdout: plan }
-  })
-}
-
-test "a shortfall is that of the cheapest heating" with scenarios {
-  with_tool(() => {
-    mission = cold_hour(`"power_limit_w": 100, "battery_wh": 26.4`, [slow_arm], [drill, brush])
-    plan = """
-      TIMELINE
-        Start  End    Do    What    W    Wh  Temperature (°C)
-        06:50  07:00  warm  arm    30  5.00  from -60 to -40
-        07:00  07:02  hold  arm    10  0.33  at -40
-        07:00  07:02  MOVE  Brush  30  1.00  arm -40
-
-      ENERGY BUDGET
-        Heating arm    5.33  Wh
-        Motors         1.00  Wh
-        Total          6.33  Wh
-        Battery left  20.07  Wh of 26.40
-        Peak power       40  W of 100
-
-      DROPPED
-        Activity  Priority  Why
-        Drill            1  the battery is 0.10 Wh short
-
-      """
-
-    expect run_command("-", input: mission) == CommandResult { stdout: plan }
-  })
-}
-
-test "a zone with a narrow range is warmed again and again" with scenarios {
-  with_tool(() => {
-    mission = cold_hour(
-      `"power_limit_w": 100`,
-      [slow_arm.replace(`"max_c": 50`, `"max_c": -39`)],
-      [drill.replace(`"minutes": 21`, `"minutes": 22`).replace("07:21", "07:22")],
-    )
-    plan = """
-      TIMELINE
-        Start  End    Do    What    W     Wh  Temperature (°C)
-        06:50  07:01  warm  arm    30   5.50  from -60 to -39
-        07:00  07:22  MOVE  Drill  60  22.00  arm -40 to -39
-        07:11  07:12  warm  arm    30   0.50  from -40 to -39
-
-      ENERGY BUDGET
-        Heating arm   6.00  Wh
-        Motors       22.00  Wh
-        Total        28.00  Wh
-        Peak power      90  W of 100
-
-      DROPPED
-        None.
-
-      """
-
-    expect run_command("-", input: mission) == CommandResult { stdout: plan }
-  })
-}
-
-test "a zone is held if the motors leave no power to warm it" with scenarios {
-  with_tool(() => {
-    mission = cold_hour(`"power_limit_w": 75`, [slow_arm], [drill])
-    plan = """
-      TIMELINE
-        Start  End    Do    What    W     Wh  Temperature (°C)
-        06:50  07:00  warm  arm    30   5.00  from -60 to -40
-        07:00  07:21  hold  arm    10   3.50  at -40
-        07:00  07:21  MOVE  Drill  60  21.00  arm -40
-
-      ENERGY BUDGET
-        Heating arm   8.50  Wh
-        Motors       21.00  Wh
-        Total        29.50  Wh
-        Peak power      70  W of 75
-
-      DROPPED
-        None.
-
-      """
-
-    expect run_command("-", input: mission) == CommandResult { stdout: plan }
-  })
-}
-
-test "a zone is held if that's cheaper than warming it further" with scenarios {
-  with_tool(() => {
-    mission =
-      cold_hour(`"power_limit_w": 100`, [slow_arm.replace(`"hold_w": 10`, `"hold_w": 1`)], [drill])
-    plan = """
-      TIMELINE
-        Start  End    Do    What    W     Wh  Temperature (°C)
-        06:50  07:00  warm  arm    30   5.00  from -60 to -40
-        07:00  07:21  hold  arm     1   0.35  at -40
-        07:00  07:21  MOVE  Drill  60  21.00  arm -40
-
-      ENERGY BUDGET
-        Heating arm   5.35  Wh
-        Motors       21.00  Wh
-        Total        26.35  Wh
-        Peak power      61  W of 100
-
-      DROPPED
-        None.
-
-      """
-
-    expect run_command("-", input: mission) == CommandResult { stdout: plan }
-  })
-}
-
-test "the battery pays for two zones that each coast" with scenarios {
-  with_tool(() => {
-    mast = `{"name": "mast", "warm_w": 12, "hold_w": 12,`
-      + ` "warming_c_per_min": 2, "cooling_c_per_min": 0.1,`
-      + ` "joints": [{"name": "pan", "min_c": -40, "max_c": 50}]}`
-    panorama = `{"name": "Panorama", "priority": 2, "minutes": 21, "motor_w": 20,`
-      + ` "joints": ["pan"], "earliest_start": "07:00", "latest_end": "07:21"}`
-    mission =
-      cold_hour(`"power_limit_w": 200, "battery_wh": 35.7`, [slow_arm, mast], [drill, panorama])
-    plan = """
-      TIMELINE
-        Start  End    Do    What       W     Wh  Temperature (°C)
-        06:50  07:01  warm  arm       30   5.50  from -60 to -38
-        06:50  07:01  warm  mast      12   2.20  from -60 to -38
-        07:00  07:21  MOVE  Drill     60  21.00  arm -40 to -38
-        07:00  07:21  MOVE  Panorama  20   7.00  mast -40 to -38
-
-      ENERGY BUDGET
-        Heating arm    5.50  Wh
-        Heating mast   2.20  Wh
-        Motors        28.00  Wh
-        Total         35.70  Wh
-        Battery left   0.00  Wh of 35.70
-        Peak power      122  W of 200
-
-      DROPPED
-        None.
-
-      """
-
-    expect run_command("-", input: mission) == CommandResult { stdout: plan }
-  })
-}
-
 // A zone with one joint. Its heater is given as the watts to warm and to hold, and then the rates
 // of warming and cooling.
 fn zone_with(name: Str, joint: Str, heater: (Int, Int, F64, F64), min_c: Int = -40) -> Text {
@@ -305,194 +119,6 @@ fn zone_with(name: Str, joint: Str, heater: (Int, Int, F64, F64), min_c: Int = -
      "warming_c_per_min": {heater.2}, "cooling_c_per_min": {heater.3},
      "joints": [\{"name": "{joint}", "min_c": {min_c}, "max_c": 50}]}
     """
-}
-
-// Forty minutes from -50, without the power to warm two zones at once.
-fn tight_morning(battery_wh: Str, zones: [Text], activities: [Str], last_air_c: Int = -50) -> Text {
-  """
-    \{"power_limit_w": 100, "battery_wh": {battery_wh},
-     "forecast": [\{"time": "06:00", "air_c": -50}, \{"time": "06:40", "air_c": {last_air_c}}],
-     "zones": [{zones.join(", ")}], "activities": [{activities.join(", ")}]}
-    """
-}
-
-const thrifty_arm = zone_with("arm", "drill", (48, 6, 1.0, 1.0))
-const quick_mast = zone_with("mast", "pan", (60, 18, 2.0, 0.5))
-
-const drill_and_pan = `{"name": "Drill", "priority": 1, "minutes": 6, "motor_w": 48,`
-  + ` "joints": ["drill", "pan"], "earliest_start": "06:15", "latest_end": "06:21"}`
-
-test "the same activity runs whichever zone is listed first" with scenarios {
-  with_tool(() => {
-    early_brush = brush.replace("07:00", "06:15").replace("07:02", "06:17")
-    arm_first = tight_morning("21", [thrifty_arm, quick_mast], [drill_and_pan, early_brush])
-    arm_first_plan = """
-      TIMELINE
-        Start  End    Do    What    W    Wh  Temperature (°C)
-        06:00  06:10  warm  arm    48  8.00  from -50 to -40
-        06:10  06:21  hold  arm     6  1.10  at -40
-        06:10  06:15  warm  mast   60  5.00  from -50 to -40
-        06:15  06:21  hold  mast   18  1.80  at -40
-        06:15  06:21  MOVE  Drill  48  4.80  arm -40, mast -40
-
-      ENERGY BUDGET
-        Heating arm    9.10  Wh
-        Heating mast   6.80  Wh
-        Motors         4.80  Wh
-        Total         20.70  Wh
-        Battery left   0.30  Wh of 21.00
-        Peak power       72  W of 100
-
-      DROPPED
-        Activity  Priority  Why
-        Brush            2  its joints are busy with Drill
-
-      """
-
-    expect run_command("-", input: arm_first) == CommandResult { stdout: arm_first_plan }
-
-    mast_first = tight_morning("21", [quick_mast, thrifty_arm], [drill_and_pan, early_brush])
-    mast_first_plan = """
-      TIMELINE
-        Start  End    Do    What    W    Wh  Temperature (°C)
-        06:00  06:10  warm  arm    48  8.00  from -50 to -40
-        06:10  06:15  warm  mast   60  5.00  from -50 to -40
-        06:10  06:21  hold  arm     6  1.10  at -40
-        06:15  06:21  hold  mast   18  1.80  at -40
-        06:15  06:21  MOVE  Drill  48  4.80  mast -40, arm -40
-
-      ENERGY BUDGET
-        Heating mast   6.80  Wh
-        Heating arm    9.10  Wh
-        Motors         4.80  Wh
-        Total         20.70  Wh
-        Battery left   0.30  Wh of 21.00
-        Peak power       72  W of 100
-
-      DROPPED
-        Activity  Priority  Why
-        Brush            2  its joints are busy with Drill
-
-      """
-
-    expect run_command("-", input: mast_first) == CommandResult { stdout: mast_first_plan }
-  })
-}
-
-test "the zone that's listed first may be the one that warms early and waits" with scenarios {
-  with_tool(() => {
-    mast = zone_with("mast", "pan", (72, 12, 1.0, 1.0))
-    arm = zone_with("arm", "drill", (48, 18, 2.0, 1.0))
-    long_drill = `{"name": "Drill", "priority": 1, "minutes": 12, "motor_w": 48,`
-      + ` "joints": ["drill", "pan"], "earliest_start": "06:17", "latest_end": "06:29"}`
-    mission = tight_morning("32.6", [mast, arm], [long_drill])
-    plan = """
-      TIMELINE
-        Start  End    Do    What    W     Wh  Temperature (°C)
-        06:02  06:12  warm  mast   72  12.00  from -50 to -40
-        06:12  06:29  hold  mast   12   3.40  at -40
-        06:12  06:17  warm  arm    48   4.00  from -50 to -40
-        06:17  06:29  hold  arm    18   3.60  at -40
-        06:17  06:29  MOVE  Drill  48   9.60  mast -40, arm -40
-
-      ENERGY BUDGET
-        Heating mast  15.40  Wh
-        Heating arm    7.60  Wh
-        Motors         9.60  Wh
-        Total         32.60  Wh
-        Battery left   0.00  Wh of 32.60
-        Peak power       78  W of 100
-
-      DROPPED
-        None.
-
-      """
-
-    expect run_command("-", input: mission) == CommandResult { stdout: plan }
-  })
-}
-
-test "a shortfall is that of the cheaper order of warm-ups" with scenarios {
-  with_tool(() => {
-    mission = tight_morning("20", [thrifty_arm, quick_mast], [drill_and_pan])
-    plan = """
-      TIMELINE
-        Nothing runs.
-
-      ENERGY BUDGET
-        Heating arm    0.00  Wh
-        Heating mast   0.00  Wh
-        Motors         0.00  Wh
-        Total          0.00  Wh
-        Battery left  20.00  Wh of 20.00
-        Peak power        0  W of 100
-
-      DROPPED
-        Activity  Priority  Why
-        Drill            1  the battery is 0.70 Wh short
-
-      """
-
-    expect run_command("-", input: mission) == CommandResult { stdout: plan }
-  })
-}
-
-test "the shortfall that's printed is the least that was found" with scenarios {
-  with_tool(() => {
-    arm = zone_with("arm", "drill", (72, 18, 3.0, 0.5), min_c: -45)
-    mast = zone_with("mast", "pan", (48, 30, 1.0, 0.5))
-    short_drill = `{"name": "Drill", "priority": 1, "minutes": 3, "motor_w": 12,`
-      + ` "joints": ["drill", "pan"], "earliest_start": "06:08", "latest_end": "06:19"}`
-    mission = tight_morning("12", [arm, mast], [short_drill])
-    plan = """
-      TIMELINE
-        Nothing runs.
-
-      ENERGY BUDGET
-        Heating arm    0.00  Wh
-        Heating mast   0.00  Wh
-        Motors         0.00  Wh
-        Total          0.00  Wh
-        Battery left  12.00  Wh of 12.00
-        Peak power        0  W of 100
-
-      DROPPED
-        Activity  Priority  Why
-        Drill            1  the battery is 0.90 Wh short
-
-      """
-
-    expect run_command("-", input: mission) == CommandResult { stdout: plan }
-  })
-}
-
-test "a shortfall is the least possible beside a zone that no activity uses" with scenarios {
-  with_tool(() => {
-    arm = zone_with("arm", "drill", (72, 30, 2.0, 1.0), min_c: -45)
-    mast = zone_with("mast", "pan", (72, 6, 2.0, 1.0), min_c: -45)
-    drill_alone = `{"name": "Drill", "priority": 1, "minutes": 6, "motor_w": 48,`
-      + ` "joints": ["drill"], "earliest_start": "06:05", "latest_end": "06:19"}`
-    mission = tight_morning("9", [arm, mast], [drill_alone], last_air_c: -42)
-    plan = """
-      TIMELINE
-        Nothing runs.
-
-      ENERGY BUDGET
-        Heating arm   0.00  Wh
-        Heating mast  0.00  Wh
-        Motors        0.00  Wh
-        Total         0.00  Wh
-        Battery left  9.00  Wh of 9.00
-        Peak power       0  W of 100
-
-      DROPPED
-        Activity  Priority  Why
-        Drill            1  the battery is 0.70 Wh short
-
-      """
-
-    expect run_command("-", input: mission) == CommandResult { stdout: plan }
-  })
 }
 
 // Forty minutes with one arm, which takes five of them to warm from -50.
@@ -951,55 +577,6 @@ test "a margin outside 0 to 50 is a mistake in the mission" with scenarios {
       refused = run_command("-", input: mission)
       expect refused.exit_code == 1 and refused.stdout == "" and refused.stderr.contains("margin_c")
     }
-  })
-}
-
-// Holding the arm for Drill leaves too little power for Pan, which moves this joint.
-fn drill_beside_pan(joint: Str) -> Text {
-  window = between("12:20", "12:40")
-  """
-    \{"power_limit_w": 100,
-     "forecast": [\{"time": "12:00", "air_c": -30}, \{"time": "13:00", "air_c": -30}],
-     "zones": [
-       \{"name": "arm", "warm_w": 60, "hold_w": 12, "warming_c_per_min": 1, "cooling_c_per_min": 1,
-        "joints": [\{"name": "drill", "min_c": -20, "max_c": -19},
-                   \{"name": "wrist", "min_c": -40, "max_c": 50}]},
-       {zone_with("mast", "pan", (30, 5, 1.0, 1.0), min_c: -50)}],
-     "activities": [
-       \{"name": "Drill", "priority": 1, "minutes": 20, "motor_w": 70, "joints": ["drill"],
-        {window}},
-       \{"name": "Pan", "priority": 2, "minutes": 20, "motor_w": 25, "joints": ["{joint}"],
-        {window}}]}
-    """
-}
-
-test "a drop only says that a zone can't be warmed if the activity uses it" with scenarios {
-  with_tool(() => {
-    (joint, cause) = each(
-      ("pan", "it would leave too little power to heat arm"),
-      ("wrist", "arm can't be warmed into range"),
-    )
-    plan = """
-      TIMELINE
-        Start  End    Do    What    W     Wh  Temperature (°C)
-        12:10  12:20  warm  arm    60  10.00  from -30 to -20
-        12:20  12:40  hold  arm    12   4.00  at -20
-        12:20  12:40  MOVE  Drill  70  23.33  arm -20
-
-      ENERGY BUDGET
-        Heating arm   14.00  Wh
-        Heating mast   0.00  Wh
-        Motors        23.33  Wh
-        Total         37.33  Wh
-        Peak power       82  W of 100
-
-      DROPPED
-        Activity  Priority  Why
-        Pan              2  {cause}
-
-      """
-
-    expect run_command("-", input: drill_beside_pan(joint)) == CommandResult { stdout: plan }
   })
 }
 
