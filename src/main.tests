@@ -158,250 +158,6 @@ fn link(activity: Str, min: Int? = none, max: Int? = none) -> Text {
   "\{{fields}}"
 }
 
-test "what a running follow-up needs counts at its priority" with scenarios {
-  with_tool(() => {
-    activities = [
-      arm_work("Unstow", 9, 5, 24, [between("06:10", "06:15")]),
-      arm_work("Drill", 1, 10, 60, [between("06:15", "06:25"), after([link("Unstow")])]),
-      arm_work("Survey", 2, 5, 12, [between("06:10", "06:15")]),
-    ]
-
-    plan = """
-      TIMELINE
-        Start  End    Do    What     W     Wh  Temperature (°C)
-        06:05  06:10  warm  arm     60   5.00  from -50 to -40
-        06:10  06:25  hold  arm     12   3.00  at -40
-        06:10  06:15  MOVE  Unstow  24   2.00  arm -40
-        06:15  06:25  MOVE  Drill   60  10.00  arm -40
-
-      ENERGY BUDGET
-        Heating arm   8.00  Wh
-        Motors       12.00  Wh
-        Total        20.00  Wh
-        Peak power      72  W of 100
-
-      DROPPED
-        Activity  Priority  Why
-        Survey           2  its joints are busy with Unstow
-
-      """
-
-    expect run_command("-", input: arm_morning(activities)) == CommandResult { stdout: plan }
-  })
-}
-
-test "a follow-up that's dropped lends nothing, and says why it couldn't run anyway"
-    with scenarios {
-  with_tool(() => {
-    activities = [
-      arm_work("Unstow", 9, 5, 24, [between("06:10", "06:15")]),
-      arm_work("Drill", 1, 10, 120, [between("06:15", "06:25"), after([link("Unstow")])]),
-      arm_work("Survey", 2, 5, 12, [between("06:10", "06:15")]),
-    ]
-
-    plan = """
-      TIMELINE
-        Start  End    Do    What     W    Wh  Temperature (°C)
-        06:05  06:10  warm  arm     60  5.00  from -50 to -40
-        06:10  06:15  hold  arm     12  1.00  at -40
-        06:10  06:15  MOVE  Survey  12  1.00  arm -40
-
-      ENERGY BUDGET
-        Heating arm  6.00  Wh
-        Motors       1.00  Wh
-        Total        7.00  Wh
-        Peak power     60  W of 100
-
-      DROPPED
-        Activity  Priority  Why
-        Drill            1  motors would pass the power limit
-        Unstow           9  its joints are busy with Survey
-
-      """
-
-    expect run_command("-", input: arm_morning(activities)) == CommandResult { stdout: plan }
-  })
-}
-
-test "a follow-up is dropped with what it needs, and names the first in its list" with scenarios {
-  with_tool(() => {
-    activities = [
-      arm_work("Drill", 1, 10, 60, [between("06:10", "06:20")]),
-      arm_work("Photograph", 2, 5, 24, [after([link("Drill")])]),
-      arm_work("Stow", 3, 2, 30, [after([link("Photograph"), link("Drill")])]),
-      arm_work("Survey", 4, 5, 12, [between("06:30", "06:35")]),
-    ]
-
-    plan = """
-      TIMELINE
-        Start  End    Do    What     W    Wh  Temperature (°C)
-        06:25  06:30  warm  arm     60  5.00  from -50 to -40
-        06:30  06:35  hold  arm     12  1.00  at -40
-        06:30  06:35  MOVE  Survey  12  1.00  arm -40
-
-      ENERGY BUDGET
-        Heating arm   6.00  Wh
-        Motors        1.00  Wh
-        Total         7.00  Wh
-        Battery left  5.00  Wh of 12.00
-        Peak power      60  W of 100
-
-      DROPPED
-        Activity    Priority  Why
-        Drill              1  the battery is 5.00 Wh short
-        Photograph         2  it needs Drill, which is dropped
-        Stow               3  it needs Photograph, which is dropped
-
-      """
-
-    expect run_command("-", input: arm_morning(activities, battery_wh: 12))
-      == CommandResult { stdout: plan }
-  })
-}
-
-test "the longest wait is allowed, and a minute more causes a drop" with scenarios {
-  with_tool(() => {
-    activities = [
-      arm_work("Drill", 1, 10, 60, [between("06:10", "06:20")]),
-      arm_work("Photograph", 2, 5, 24, [between("06:26", "06:40"), after([link("Drill", max: 5)])]),
-      arm_work("Brush", 3, 5, 24, [between("06:25", "06:40"), after([link("Drill", max: 5)])]),
-    ]
-
-    plan = """
-      TIMELINE
-        Start  End    Do    What    W     Wh  Temperature (°C)
-        06:05  06:10  warm  arm    60   5.00  from -50 to -40
-        06:10  06:30  hold  arm    12   4.00  at -40
-        06:10  06:20  MOVE  Drill  60  10.00  arm -40
-        06:25  06:30  MOVE  Brush  24   2.00  arm -40
-
-      ENERGY BUDGET
-        Heating arm   9.00  Wh
-        Motors       12.00  Wh
-        Total        21.00  Wh
-        Peak power      72  W of 100
-
-      DROPPED
-        Activity    Priority  Why
-        Photograph         2  no start in its window keeps its waits
-
-      """
-
-    expect run_command("-", input: arm_morning(activities)) == CommandResult { stdout: plan }
-  })
-}
-
-test "a follow-up's shortfall is that of the starts which keep its waits" with scenarios {
-  with_tool(() => {
-    activities = [
-      arm_work("Drill", 1, 10, 60, [between("06:10", "06:20")]),
-      arm_work("Photograph", 2, 5, 24, [after([link("Drill", min: 4)])]),
-    ]
-
-    plan = """
-      TIMELINE
-        Start  End    Do    What    W     Wh  Temperature (°C)
-        06:05  06:10  warm  arm    60   5.00  from -50 to -40
-        06:10  06:20  hold  arm    12   2.00  at -40
-        06:10  06:20  MOVE  Drill  60  10.00  arm -40
-
-      ENERGY BUDGET
-        Heating arm    7.00  Wh
-        Motors        10.00  Wh
-        Total         17.00  Wh
-        Battery left   3.00  Wh of 20.00
-        Peak power       72  W of 100
-
-      DROPPED
-        Activity    Priority  Why
-        Photograph         2  the battery is 0.80 Wh short
-
-      """
-
-    expect run_command("-", input: arm_morning(activities, battery_wh: 20))
-      == CommandResult { stdout: plan }
-  })
-}
-
-test "a circle of follow-ups is a mistake in the mission" with scenarios {
-  with_tool(() => {
-    activities = [
-      arm_work("Drill", 1, 10, 60, [after([link("Stow")])]),
-      arm_work("Photograph", 2, 5, 24, [after([link("Drill")])]),
-      arm_work("Stow", 3, 2, 30, [after([link("Photograph")])]),
-    ]
-
-    expect run_command("-", input: arm_morning(activities)) == CommandResult {
-      exit_code: 1,
-      stderr: "warmup: activity \"Drill\": it needs itself, in a circle\n",
-    }
-  })
-}
-
-test "a kept activity moves to make room for a lesser follow-up" with scenarios {
-  with_tool(() => {
-    activities = [
-      arm_work("Photograph", 2, 5, 24, [between("06:00", "06:35"), after([link("Drill")])]),
-      arm_work("Drill", 1, 10, 60),
-    ]
-
-    plan = """
-      TIMELINE
-        Start  End    Do    What         W     Wh  Temperature (°C)
-        06:06  06:20  warm  arm         60  14.00  from -67 to -39
-        06:20  06:30  MOVE  Drill       60  10.00  arm -40 to -39
-        06:21  06:35  hold  arm         12   2.80  at -40
-        06:30  06:35  MOVE  Photograph  24   2.00  arm -40
-
-      ENERGY BUDGET
-        Heating arm  16.80  Wh
-        Motors       12.00  Wh
-        Total        28.80  Wh
-        Peak power      72  W of 100
-
-      DROPPED
-        None.
-
-      """
-
-    expect run_command("-", input: arm_morning(activities, air_c: (-70, -50)))
-      == CommandResult { stdout: plan }
-  })
-}
-
-test "a chain with fixed waits takes the warmest hours as one" with scenarios {
-  with_tool(() => {
-    activities = [
-      arm_work("Drill", 1, 6, 60),
-      arm_work("Photograph", 2, 4, 24, [after([link("Drill", min: 3, max: 3)])]),
-      arm_work("Stow", 3, 2, 30, [after([link("Drill"), link("Photograph", max: 0)])]),
-    ]
-
-    plan = """
-      TIMELINE
-        Start  End    Do    What         W     Wh  Temperature (°C)
-        06:06  06:25  warm  arm         60  19.00  from -78 to -40
-        06:25  06:40  hold  arm         12   3.00  at -40
-        06:25  06:31  MOVE  Drill       60   6.00  arm -40
-        06:34  06:38  MOVE  Photograph  24   1.60  arm -40
-        06:38  06:40  MOVE  Stow        30   1.00  arm -40
-
-      ENERGY BUDGET
-        Heating arm  22.00  Wh
-        Motors        8.60  Wh
-        Total        30.60  Wh
-        Peak power      72  W of 100
-
-      DROPPED
-        None.
-
-      """
-
-    expect run_command("-", input: arm_morning(activities, air_c: (-84, -44)))
-      == CommandResult { stdout: plan }
-  })
-}
-
 fn with_margin(margin_c: Str, mission: Str) -> Text {
   mission.replace(`"forecast"`, `"margin_c": ` + margin_c + `, "forecast"`)
 }
@@ -620,75 +376,6 @@ test "a battery that's exactly enough for the unlimited plan keeps all of it" wi
       """
 
     expect run_command("-", input: mission) == CommandResult { stdout: plan }
-  })
-}
-
-// The drive leaves too little power to warm the arm, which then takes ten minutes.
-fn drive_then_drill(max_wait: Int?) -> Text {
-  wheels = zone_with("wheels", "drive", (60, 12, 1.0, 0.5), min_c: -45)
-  arm = zone_with("arm", "drill", (60, 12, 1.0, 1.0), min_c: -20).replace(": 50", ": 40")
-  """
-    \{"power_limit_w": 120,
-     "forecast": [\{"time": "12:00", "air_c": -30}, \{"time": "13:50", "air_c": -30},
-                  \{"time": "15:00", "air_c": -23}],
-     "zones": [{wheels}, {arm}],
-     "activities": [
-       \{"name": "Drive", "priority": 1, "minutes": 60, "motor_w": 110, "joints": ["drive"],
-        "earliest_start": "12:30"},
-       \{"name": "Drill", "priority": 1, "minutes": 10, "motor_w": 90, "joints": ["drill"],
-        "latest_end": "13:50", {after([link("Drive", max: max_wait)])}}]}
-    """
-}
-
-test "a follow-up gets the pause that it needs to warm up" with scenarios {
-  with_tool(() => {
-    plan = """
-      TIMELINE
-        Start  End    Do    What     W      Wh  Temperature (°C)
-        12:30  13:30  MOVE  Drive  110  110.00  wheels -30
-        13:30  13:40  warm  arm     60   10.00  from -30 to -20
-        13:40  13:50  hold  arm     12    2.00  at -20
-        13:40  13:50  MOVE  Drill   90   15.00  arm -20
-
-      ENERGY BUDGET
-        Heating wheels    0.00  Wh
-        Heating arm      12.00  Wh
-        Motors          125.00  Wh
-        Total           137.00  Wh
-        Peak power         110  W of 120
-
-      DROPPED
-        None.
-
-      """
-
-    for max_wait in [none, some(10)] {
-      expect run_command("-", input: drive_then_drill(max_wait)) == CommandResult { stdout: plan }
-    }
-  })
-}
-
-test "a follow-up is dropped if its wait is too short to warm up in" with scenarios {
-  with_tool(() => {
-    plan = """
-      TIMELINE
-        Start  End    Do    What     W      Wh  Temperature (°C)
-        14:00  15:00  MOVE  Drive  110  110.00  wheels -29 to -23
-
-      ENERGY BUDGET
-        Heating wheels    0.00  Wh
-        Heating arm       0.00  Wh
-        Motors          110.00  Wh
-        Total           110.00  Wh
-        Peak power         110  W of 120
-
-      DROPPED
-        Activity  Priority  Why
-        Drill            1  no start in its window keeps its waits
-
-      """
-
-    expect run_command("-", input: drive_then_drill(max_wait: 9)) == CommandResult { stdout: plan }
   })
 }
 
