@@ -32,9 +32,7 @@ const morning_plan = """
 
   """
 
-fn with_tool(scene: fn()) {
-  scenarios.run(main, autostart: false, files: [("morning.json", json.encode(morning))], scene)
-}
+fn with_tool(scene: fn()) { scenarios.run(main, autostart: false, scene) }
 
 // What the command does with a mission on its standard input.
 pub fn run(mission: MissionFile) -> CommandResult {
@@ -43,11 +41,19 @@ pub fn run(mission: MissionFile) -> CommandResult {
   outcome
 }
 
-test "a mission is read from a file or from standard input" with scenarios {
-  with_tool(() => {
-    expect run_command("morning.json") == CommandResult { stdout: morning_plan }
-    expect run_command("-", input: json.encode(morning)) == CommandResult { stdout: morning_plan }
+// The same, with the mission in a file.
+pub fn run_from_file(path: Str, mission: MissionFile) -> CommandResult {
+  var outcome = CommandResult {}
+  scenarios.run(main, autostart: false, files: [(path, json.encode(mission))], () => {
+    outcome = run_command(path)
   })
+
+  outcome
+}
+
+test "a mission is read from a file or from standard input" with scenarios {
+  expect run_from_file("morning.json", morning) == CommandResult { stdout: morning_plan }
+  expect run(morning) == CommandResult { stdout: morning_plan }
 }
 
 // The lines under DROPPED.
@@ -91,15 +97,22 @@ test "an idle joint isn't overheated for the sake of one that moves" with scenar
 }
 
 test "each kind of failure has its exit code" with scenarios {
-  with_tool(() => {
-    expect run_command("-", input: json.encode(morning_of([reach.moving(["knee"])])))
-      == CommandResult {
-        exit_code: 1,
-        stderr: "warmup: activity \"Reach\": no zone has a joint named \"knee\"\n",
-      }
+  expect run(morning_of([reach.moving(["knee"])])) == CommandResult {
+    exit_code: 1,
+    stderr: "warmup: activity \"Reach\": no zone has a joint named \"knee\"\n",
+  }
 
-    expect run_command("x")
-      == CommandResult { exit_code: 2, stderr: "warmup: \"x\": no such file or folder\n" }
+  expect run(files.morning([files.work("Kneel", 1, 10, 60).moving(["knee"])])) == CommandResult {
+    exit_code: 1,
+    stderr: "warmup: activity \"Kneel\": no zone has a joint named \"knee\"\n",
+  }
+
+  with_tool(() => {
+    for path in ["x", "nowhere.json"] {
+      expect run_command(path)
+        == CommandResult { exit_code: 2, stderr: "warmup: \"{path}\": no such file or folder\n" }
+    }
+
     expect run_command("").exit_code == 2
     expect run_command("--help").stdout.contains("MISSION")
   })

@@ -176,3 +176,31 @@ test "the battery pays for two zones that each coast" with scenarios {
 
   expect run(mission) == CommandResult { stdout: plan }
 }
+
+test "setpoints are printed exactly, and a plan may end with the sol" with scenarios {
+  mission = MissionFile {
+    forecast: readings([("24:00", -50), ("24:40", -50)]),
+    zones: [Zone { ..arm, joints: [joint("shoulder", min_c: -39.875)] }],
+    activities: [work("Drill", 1, 10, 60).starting_from("24:30")],
+  }
+
+  plan = """
+    TIMELINE
+      Start  End    Do    What    W     Wh  Temperature (°C)
+      24:24  24:30  warm  arm    60   6.00  from -50 to -38.875
+      24:30  24:40  MOVE  Drill  60  10.00  arm -39.9 to -38.9
+      24:31  24:40  hold  arm    12   1.80  at -39.875
+
+    ENERGY BUDGET
+      Heating arm   7.80  Wh
+      Motors       10.00  Wh
+      Total        17.80  Wh
+      Peak power      72  W of 100
+
+    DROPPED
+      None.
+
+    """
+
+  expect run(mission) == CommandResult { stdout: plan }
+}
