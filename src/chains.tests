@@ -1,13 +1,8 @@
 import ./missions { Activity, Joint }
 import ./placing { place_all, slide, trade_groups }
-import ./samples { cold_day, day_peaking_at, elbow, following, movement, pan, wrist }
+import ./samples { cold_day, day_peaking_at, drafted, elbow, following, movement, pan, wrist }
 
 const step = movement("Step", 1, [elbow], 0, 300)
-
-fn drafted(mission: Mission, starts: [Minute]) -> Draft {
-  Draft.empty(mission).adding_all(mission, List.filled_by(starts.size, at => at), starts)
-    else panic("they fit")
-}
 
 test "a chain that needs no heat is placed in the warmest hours" {
   mission = day_peaking_at(0, [step, following(step, 0, min: 20, max: 20)])

@@ -1,6 +1,5 @@
 import ./missions { Activity, Joint }
-import ./safety { find_breach }
-import ./samples { arm, cold_day, elbow, mast, movement, pan }
+import ./samples { arm, cold_day, drafted, elbow, mast, movement, pan }
 import ./schedules { Period }
 import ./thermal { Zone }
 
@@ -9,15 +8,6 @@ const look = movement("Look", 2, [pan], 0, 300)
 
 fn limited_to(power_limit: Watts, activities: [Activity]) -> Mission {
   Mission { ..cold_day(activities), power_limit }
-}
-
-// Adds the mission's activities at these starts, and checks the outcome by replaying it.
-fn drafted(mission: Mission, starts: [Minute]) -> Draft {
-  var draft = Draft.empty(mission)
-  for at, start in starts { draft = draft.adding(mission, at, start) }
-  expect find_breach(mission, draft.schedule()) is none
-  expect draft.energy == draft.schedule().energy(mission)
-  draft
 }
 
 test "movements that follow each other share one warm-up" {

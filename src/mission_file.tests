@@ -32,6 +32,10 @@ test "the forecast is filled in for every minute" {
   expect mission.air[..4] == [-80, -79.667, -79.334, -79] and mission.air[120] == -20
 }
 
+test "a number may be written with all three of its places" {
+  expect parse(sample.replace("-80", "-80.000")) == parse(sample)
+}
+
 test "limits are read in their units" {
   expect parse(sample).power_limit == 100 and parse(sample).battery == WattMinutes(150)
   expect parse(sample.replace(`"battery_wh": 2.5,`, "")).battery is none

@@ -92,6 +92,10 @@ pub fn with_drawn_links(mission: Mission, seed: Int) -> Mission {
   Mission { ..mission, activities }
 }
 
+pub fn linked_mission(seed: Int, zone_count: Int) -> Mission {
+  with_drawn_links(drawn_mission(seed, zone_count), seed)
+}
+
 // Whether all that this activity follows has a start, and it waits for neither too long nor too
 // short a time after each.
 pub fn waits_its_turn(mission: Mission, starts: [Minute?], at: Size) -> Bool {
@@ -284,6 +288,13 @@ pub fn effort_of(mission: Mission, schedule: Schedule, zone: Size) -> Effort {
   effort
 }
 
+// Expects no other heating of any one zone to take less energy, or as much in fewer warm-ups.
+pub fn expect_no_waste(mission: Mission, schedule: Schedule) {
+  for zone in 0..mission.zones.size {
+    expect least_effort(mission, schedule, zone) == effort_of(mission, schedule, zone)
+  }
+}
+
 // Expects each run of warming to be one period, which ends at its setpoint.
 pub fn expect_whole_warm_ups(mission: Mission, schedule: Schedule, at: Size) {
   (zone, periods) = (mission.zones[at], schedule.heaters[at])
@@ -301,7 +312,7 @@ pub fn expect_whole_warm_ups(mission: Mission, schedule: Schedule, at: Size) {
 
 // The least that any heating of one zone takes, on the power that the schedule's motors and other
 // heaters leave it. It's none if no heating would do.
-pub fn least_effort(mission: Mission, schedule: Schedule, at: Size) -> Effort? {
+fn least_effort(mission: Mission, schedule: Schedule, at: Size) -> Effort? {
   zone = mission.zones[at]
   first = whole(zone.start_temperature)
   if not suits_zone(mission, schedule.starts, 0, at, first) { return none }

@@ -1,12 +1,11 @@
-import ./samples { cold_day, elbow, following, movement, pan, wrist }
+import ./samples { cold_day, drafted, elbow, following, movement, pan, wrist }
 
 const reach = movement("Reach", 1, [elbow], 0, 150)
 
 // The starts once the activities have been paired, from these ones.
 fn paired(activities: [missions.Activity], starts: [Minute]) -> List<Minute?> {
-  (mission, all) = (cold_day(activities), List.filled_by(starts.size, at => at))
-  draft = Draft.empty(mission).adding_all(mission, all, starts) else panic("they fit")
-  share_warm_ups(mission, draft).starts
+  mission = cold_day(activities)
+  share_warm_ups(mission, drafted(mission, starts)).starts
 }
 
 test "a pair starts together if its joints allow that, and otherwise runs back to back" {

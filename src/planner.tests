@@ -1,8 +1,8 @@
 import random
 import ./missions { Activity, Joint }
 import ./model {
-  can_be_heated, drawn_mission, effort_of, expect_harmless, expect_whole_warm_ups, least_effort,
-  least_energy, least_shared_energy, with_drawn_links,
+  can_be_heated, drawn_mission, effort_of, expect_harmless, expect_no_waste, expect_whole_warm_ups,
+  least_energy, least_shared_energy, linked_mission, with_drawn_links,
 }
 import ./rivalry { finds_rivalry }
 import ./samples { arm, cold_day, day_peaking_at, elbow, following, mast, movement, pan, wrist }
@@ -135,23 +135,31 @@ fn renumbered(joints: [Joint], order: [Int]) -> List<Joint> {
   joints.map(joint => Joint { ..joint, zone: order.find(joint.zone) else panic("it's listed") })
 }
 
-test "listing the zones in another order changes no start, no heating and no shortfall" {
-  set_time_limit(120s)
-  orders: List<List<Int>> = [[1, 0], [0, 2, 1], [1, 0, 2], [1, 2, 0], [2, 0, 1], [2, 1, 0]]
-  var changed = 0
-  for seed in 0..1200 {
-    order = orders[seed % orders.size]
-    mission = drawn_mission(seed, zone_count: order.size)
-    (plan, other) = (make_plan(mission), make_plan(relisted(mission, order)))
-    expected = Schedule { ..plan.schedule, heaters: order.map(zone => plan.schedule.heaters[zone]) }
-    if other.schedule != expected or shortfalls(other) != shortfalls(plan) { changed += 1 }
-  }
-
-  expect changed == 0
-}
-
 fn shortfalls(plan: Plan) -> List<Dropped> {
   plan.dropped.filter(loss => loss.reason is :battery(_))
+}
+
+// `draw` takes a seed and a count of zones.
+fn expect_same_in_any_zone_order(seed_count: Int, draw: fn(Int, Int) -> Mission) {
+  orders: List<List<Int>> = [[1, 0], [0, 2, 1], [1, 0, 2], [1, 2, 0], [2, 0, 1], [2, 1, 0]]
+  for seed in 0..seed_count {
+    order = orders[seed % orders.size]
+    mission = draw(seed, order.size)
+    (plan, other) = (make_plan(mission), make_plan(relisted(mission, order)))
+    expect other.schedule
+      == Schedule { ..plan.schedule, heaters: order.map(zone => plan.schedule.heaters[zone]) }
+    expect shortfalls(other) == shortfalls(plan)
+  }
+}
+
+test "listing the zones in another order changes no start, no heating and no shortfall" {
+  set_time_limit(120s)
+  expect_same_in_any_zone_order(1200, drawn_mission)
+}
+
+test "with follow-ups, listing the zones in another order changes no start, heating or shortfall" {
+  set_time_limit(120s)
+  expect_same_in_any_zone_order(600, linked_mission)
 }
 
 // The arm and the mast move at once, soon after there's been time to warm one and then the other.
@@ -380,18 +388,15 @@ test "an activity that would run without the lesser ones is only dropped for a g
 }
 
 test "no heater spends energy that another heating of its zone would save" {
-  var heated = 0, wasteful = 0
+  var heated = 0
   for seed in 0..1500 {
     mission = drawn_mission(seed, zone_count: 1 + seed % 3)
     schedule = make_plan(mission).schedule
-    for zone in 0..mission.zones.size {
-      spent = effort_of(mission, schedule, zone).watt_minutes
-      if spent > 0 { heated += 1 }
-      if least_effort(mission, schedule, zone)?.watt_minutes != spent { wasteful += 1 }
-    }
+    expect_no_waste(mission, schedule)
+    heated += mission.zone_positions()
+      .count(zone => effort_of(mission, schedule, zone).watt_minutes > 0)
   }
 
-  expect wasteful == 0
   expect heated > 1000
 }
 
@@ -408,11 +413,10 @@ test "of a zone's cheapest heatings, a plan has the one with the fewest warm-ups
 
     schedule = make_plan(mission).schedule
     expect_harmless(mission, schedule)
+    expect_no_waste(mission, schedule)
     for zone in 0..mission.zones.size {
-      effort = effort_of(mission, schedule, zone)
-      expect least_effort(mission, schedule, zone) == effort
       expect_whole_warm_ups(mission, schedule, zone)
-      if effort.warm_ups > 1 { pulsed += 1 }
+      if effort_of(mission, schedule, zone).warm_ups > 1 { pulsed += 1 }
     }
   }
 
@@ -573,9 +577,7 @@ test "a drawn mission's wronged activity runs in the end" {
   schedule = make_plan(mission).schedule
   expect schedule.starts[wronged] is not none
   expect_harmless(mission, schedule)
-  for zone in 0..zone_count {
-    expect least_effort(mission, schedule, zone) == effort_of(mission, schedule, zone)
-  }
+  expect_no_waste(mission, schedule)
 }
 
 test "an appeal is granted if the battery pays for it once the heaters have changed places" {
@@ -585,9 +587,7 @@ test "an appeal is granted if the battery pays for it once the heaters have chan
   schedule = make_plan(mission).schedule
   expect schedule.starts[5] is not none
   expect_harmless(mission, schedule)
-  for zone in 0..2 {
-    expect least_effort(mission, schedule, zone) == effort_of(mission, schedule, zone)
-  }
+  expect_no_waste(mission, schedule)
 }
 
 // A drawn mission with thousandths in its numbers, and a spell of air that may be too hot.
@@ -626,10 +626,6 @@ test "a mission with uneven numbers gets a plan, whose first shortfall is exactl
   expect short > 20
 }
 
-fn linked_mission(seed: Int, zone_count: Int) -> Mission {
-  with_drawn_links(drawn_mission(seed, zone_count), seed)
-}
-
 test "with follow-ups, no plan breaks a wait, does other harm or wastes heat" {
   set_time_limit(120s)
   var followed = 0
@@ -637,9 +633,7 @@ test "with follow-ups, no plan breaks a wait, does other harm or wastes heat" {
     mission = linked_mission(seed, zone_count: 1 + seed % 3)
     schedule = make_plan(mission).schedule
     expect_harmless(mission, schedule)
-    for zone in 0..mission.zones.size {
-      expect least_effort(mission, schedule, zone) == effort_of(mission, schedule, zone)
-    }
+    expect_no_waste(mission, schedule)
 
     for at, activity in mission.activities {
       if schedule.starts[at] is not none { followed += activity.after.size }
@@ -647,19 +641,6 @@ test "with follow-ups, no plan breaks a wait, does other harm or wastes heat" {
   }
 
   expect followed > 800
-}
-
-test "with follow-ups, listing the zones in another order changes no start, heating or shortfall" {
-  set_time_limit(120s)
-  orders: List<List<Int>> = [[1, 0], [0, 2, 1], [1, 0, 2], [1, 2, 0], [2, 0, 1], [2, 1, 0]]
-  for seed in 0..600 {
-    order = orders[seed % orders.size]
-    mission = linked_mission(seed, zone_count: order.size)
-    (plan, other) = (make_plan(mission), make_plan(relisted(mission, order)))
-    expect other.schedule
-      == Schedule { ..plan.schedule, heaters: order.map(zone => plan.schedule.heaters[zone]) }
-    expect shortfalls(other) == shortfalls(plan)
-  }
 }
 
 test "a follow-up that can never run changes nothing for the others" {
@@ -694,9 +675,7 @@ test "with a margin, no plan moves a joint without it, does other harm or wastes
     mission = if seed % 2 == 0 { drawn } else { with_drawn_links(drawn, seed) }
     schedule = make_plan(mission).schedule
     expect_harmless(mission, schedule)
-    for zone in 0..mission.zones.size {
-      expect least_effort(mission, schedule, zone) == effort_of(mission, schedule, zone)
-    }
+    expect_no_waste(mission, schedule)
 
     kept += schedule.starts.count(start => start is not none)
   }

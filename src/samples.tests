@@ -1,5 +1,7 @@
 // A small rover that the tests share, with numbers that are easy to work out by hand.
+import ./drafts { Draft }
 import ./missions { Activity, Joint, Link, Mission, with_needs }
+import ./safety { find_breach }
 import ./thermal { Zone }
 import ./units { Minute, Temperature, TimeOfSol }
 
@@ -65,4 +67,14 @@ pub fn day_peaking_at(peak: Temperature, activities: [Activity]) -> Mission {
   air: List<Temperature> = List.filled_by(301, at => peak - Temperature(0.5) * (at - 200).abs())
   zones = [arm, mast].map(zone => Zone { ..zone, start_temperature: air[0] })
   Mission { ..cold_day(activities), air, zones }
+}
+
+// Adds the mission's activities at these starts, one at a time, and checks the outcome by replaying
+// it.
+pub fn drafted(mission: Mission, starts: [Minute]) -> Draft {
+  var draft = Draft.empty(mission)
+  for at, start in starts { draft = draft.adding(mission, at, start) }
+  expect find_breach(mission, draft.schedule()) is none
+  expect draft.energy == draft.schedule().energy(mission)
+  draft
 }

@@ -2,15 +2,11 @@
 import ./appeals { Dropped }
 import ./missions { Activity }
 import ./model {
-  can_be_heated, drawn_mission, least_energy, least_shared_energy, waits_its_turn, with_drawn_links,
+  can_be_heated, drawn_mission, least_energy, least_shared_energy, linked_mission, waits_its_turn,
 }
 import ./planner { make_plan }
 import ./samples { following }
 import ./units { WattMinutes }
-
-fn linked_mission(seed: Int, zone_count: Int = 1) -> Mission {
-  with_drawn_links(drawn_mission(seed, zone_count), seed)
-}
 
 // These activities, and all that they need. It goes by the `after` lists alone.
 fn with_all_needs(mission: Mission, take found: List<Int>) -> List<Int> {
@@ -58,7 +54,8 @@ fn unlinked(mission: Mission, at: Size) -> Mission {
   Mission { ..mission, activities: missions.with_needs(activities) }
 }
 
-// Expects the reason that the ticket's words give, and returns the number of the one that applied.
+// Expects the first reason that applies, in the order that README.md gives, and returns a number
+// for its kind.
 fn expect_right_reason(mission: Mission, planned: [Minute?], loss: Dropped) -> Int {
   at = loss.activity
   if mission.activities[at].after.first_where(link => planned[link.activity] is none)
@@ -94,7 +91,7 @@ test "no drop whose needs run has a slot, and every drop gets the first reason t
   set_time_limit(120s)
   var counts = [0; 5]
   for seed in 0..2000 {
-    mission = linked_mission(seed)
+    mission = linked_mission(seed, zone_count: 1)
     plan = make_plan(mission)
     for loss in plan.dropped {
       kind = expect_right_reason(mission, plan.schedule.starts, loss)
@@ -118,7 +115,7 @@ test "a follow-up that's dropped with its needs has no room for them all, with l
   set_time_limit(120s)
   var dropped = 0, missed = 0
   for seed in 0..2000 {
-    mission = linked_mission(seed)
+    mission = linked_mission(seed, zone_count: 1)
     plan = make_plan(mission)
     for loss in plan.dropped {
       planned = way_made(mission, plan.schedule.starts, loss.activity)
@@ -218,7 +215,7 @@ test "up to three linked activities of any priorities all run, if any starts wou
   set_time_limit(120s)
   var fitted = 0, missed = 0
   for seed in 0..4000 {
-    mission = Mission { ..linked_mission(seed), battery: none }
+    mission = Mission { ..linked_mission(seed, zone_count: 1), battery: none }
     all = List.filled_by(mission.activities.size, at => at)
     if all.size > 3 or mission.activities.all(activity => activity.after.is_empty()) { continue }
     if not make_plan(mission).schedule.starts.has(none) {
