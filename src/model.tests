@@ -4,7 +4,7 @@ import random
 import ./missions { Activity, Joint, Link, Mission }
 import ./schedules { Schedule }
 import ./thermal { Setting, Zone }
-import ./units { Minute, Power, Temperature, TimeOfSol, WattMinutes }
+import ./units { Margin, Minute, Power, Temperature, TimeOfSol, WattMinutes }
 
 const day = 24
 
@@ -90,6 +90,11 @@ pub fn with_drawn_links(mission: Mission, seed: Int) -> Mission {
   }
 
   Mission { ..mission, activities }
+}
+
+// A margin of up to four degrees, which is wider than some of the drawn joints' ranges.
+pub fn with_drawn_margin(mission: Mission, seed: Int) -> Mission {
+  Mission { ..mission, margin: Margin(1 + seed / 6 % 4) }
 }
 
 pub fn linked_mission(seed: Int, zone_count: Int) -> Mission {

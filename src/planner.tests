@@ -1,15 +1,11 @@
-import random
+// Plans for missions that were made or picked by hand. plans/ has drawn ones, and whole days.
 import ./missions { Activity, Joint }
-import ./model {
-  can_be_heated, drawn_mission, effort_of, expect_harmless, expect_no_waste, expect_whole_warm_ups,
-  least_energy, least_shared_energy, linked_mission, with_drawn_links,
-}
-import ./rivalry { finds_rivalry }
+import ./model { drawn_mission, expect_harmless, expect_no_waste }
 import ./samples { arm, cold_day, day_peaking_at, elbow, following, mast, movement, pan, wrist }
 import ./thermal { Zone }
-import ./units { Celsius, Margin, Minute, Power, Temperature, WattMinutes, Watts, energy_of }
+import ./units { Celsius, Margin, Temperature }
 
-fn starts(mission: Mission) -> List<Minute?> { make_plan(mission).schedule.starts }
+pub fn starts(mission: Mission) -> List<Minute?> { make_plan(mission).schedule.starts }
 
 const reach = movement("Reach", 1, [elbow], 0, 300)
 
@@ -119,412 +115,6 @@ test "the zone that's cheaper to keep warm is the one that warms early, wherever
   expect starts(mission) == [100, none]
 }
 
-// The same mission, with its zones listed in this order.
-fn relisted(mission: Mission, order: [Int]) -> Mission {
-  Mission {
-    ..mission,
-    zones: order.map(zone => mission.zones[zone]),
-    joints: renumbered(mission.joints, order).sorted_by(joint => joint.zone),
-    activities: mission.activities.map(activity => {
-      Activity { ..activity, joints: renumbered(activity.joints, order) }
-    }),
-  }
-}
-
-fn renumbered(joints: [Joint], order: [Int]) -> List<Joint> {
-  joints.map(joint => Joint { ..joint, zone: order.find(joint.zone) else panic("it's listed") })
-}
-
-fn shortfalls(plan: Plan) -> List<Dropped> {
-  plan.dropped.filter(loss => loss.reason is :battery(_))
-}
-
-// `draw` takes a seed and a count of zones.
-fn expect_same_in_any_zone_order(seed_count: Int, draw: fn(Int, Int) -> Mission) {
-  orders: List<List<Int>> = [[1, 0], [0, 2, 1], [1, 0, 2], [1, 2, 0], [2, 0, 1], [2, 1, 0]]
-  for seed in 0..seed_count {
-    order = orders[seed % orders.size]
-    mission = draw(seed, order.size)
-    (plan, other) = (make_plan(mission), make_plan(relisted(mission, order)))
-    expect other.schedule
-      == Schedule { ..plan.schedule, heaters: order.map(zone => plan.schedule.heaters[zone]) }
-    expect shortfalls(other) == shortfalls(plan)
-  }
-}
-
-test "listing the zones in another order changes no start, no heating and no shortfall" {
-  set_time_limit(120s)
-  expect_same_in_any_zone_order(1200, drawn_mission)
-}
-
-test "with follow-ups, listing the zones in another order changes no start, heating or shortfall" {
-  set_time_limit(120s)
-  expect_same_in_any_zone_order(600, linked_mission)
-}
-
-// The arm and the mast move at once, soon after there's been time to warm one and then the other.
-// Either may have the first name, and they may be in one activity or in two.
-fn turn_taking_mission(seed: Int) -> Mission {
-  var rng = random.new(u64(seed)), names: List<Text> = ["arm", "mast"]
-  rng.shuffle(edit names)
-  zones = names.map(name => Zone {
-    ..arm,
-    name,
-    start_temperature: -52,
-    warming_rate: Celsius(1 + rng.below(3)),
-    cooling_rate: Celsius(0.5) * (1 + rng.below(2)),
-    warm_power: Power(54 + 6 * rng.below(4)),
-    hold_power: Power(6 + 6 * rng.below(4)),
-  })
-
-  start = zones.sum(zone => minutes_to_warm(zone)) + rng.below(3)
-  groups: List<List<Joint>> = if seed % 2 == 0 { [[elbow, pan]] } else { [[elbow], [pan]] }
-  activities = groups.map(joints => movement(joints[0].name, 1, joints, start, start + 10))
-  Mission {
-    ..cold_day(activities),
-    air: List.filled(41, Temperature(-52)),
-    zones,
-    power_limit: 100,
-  }
-}
-
-fn minutes_to_warm(zone: Zone) -> Int { 12 / zone.warming_rate.to_int(:down) }
-
-// The first zone is held while the second warms, and then both are held for ten minutes.
-fn heat_taking_turns(first: Zone, second: Zone) -> WattMinutes {
-  energy_of(first.warm_power, minutes_to_warm(first))
-    + energy_of(first.hold_power + second.warm_power, minutes_to_warm(second))
-    + energy_of(first.hold_power + second.hold_power, 10)
-}
-
-test "a battery is enough if it pays for either zone to warm first and wait for the other" {
-  var missed = 0
-  for seed in 0..2000 {
-    mission = turn_taking_mission(seed)
-    [one, other] = mission.zones else panic("it has two")
-    heat = min(heat_taking_turns(one, other), heat_taking_turns(other, one))
-    battery = heat + mission.activities.sum(activity => activity.motor_energy())
-    if starts(Mission { ..mission, battery }).has(none) { missed += 1 }
-  }
-
-  expect missed == 0
-}
-
-test "no plan does harm, and each activity is either run or listed as dropped" {
-  var kept = 0, lost = 0
-  for seed in 0..1500 {
-    mission = drawn_mission(seed, zone_count: 1 + seed % 3)
-    plan = make_plan(mission)
-    expect_harmless(mission, plan.schedule)
-    for at, start in plan.schedule.starts {
-      expect plan.dropped.count(loss => loss.activity == at) == if start is none { 1 } else { 0 }
-      if start is none { lost += 1 } else { kept += 1 }
-    }
-  }
-
-  expect kept > 2000 and lost > 1000  // Both outcomes are well covered.
-}
-
-// Each way to start a dropped activity, with all the lesser ones gone and the others staying put.
-fn second_chances(mission: Mission, planned: [Minute?], at: Size) -> List<List<Minute?>> {
-  activity = mission.activities[at]
-  var tried = copy planned, chances = List<List<Minute?>>()
-  for other_at, other in mission.activities {
-    if other.priority > activity.priority { tried[other_at] = none }
-  }
-
-  for start in activity.earliest_start..=activity.latest_end - activity.minutes {
-    tried[at] = start
-    chances.push(tried)
-  }
-
-  chances
-}
-
-// Whether some start and some heating would serve an activity if all the lesser ones were gone.
-fn could_run(mission: Mission, planned: [Minute?], at: Size) -> Bool {
-  second_chances(mission, planned, at).any(tried => can_be_heated(mission, tried))
-}
-
-// How many activities are dropped from 500 missions, and how many of those could have run.
-fn count_drops(zone_count: Int) -> (Int, Int) {
-  var dropped = 0, missed = 0
-  for seed in 0..500 {
-    mission = Mission { ..drawn_mission(seed, zone_count), battery: none }
-    plan = make_plan(mission)
-    dropped += plan.dropped.size
-    missed += plan.dropped.count(loss => could_run(mission, plan.schedule.starts, loss.activity))
-  }
-
-  (dropped, missed)
-}
-
-test "with one zone, no heating at all could serve a dropped activity in place of lesser ones" {
-  (dropped, missed) = count_drops(zone_count: 1)
-  expect dropped > 100 and missed == 0
-}
-
-// The planner doesn't pulse two heaters in alternation, which a few of these missions call for.
-test "with two zones, sharing out the power misses under one drop in a hundred" {
-  set_time_limit(120s)
-  (dropped, missed) = count_drops(zone_count: 2)
-  expect missed * 100 < dropped
-}
-
-// One activity that needs two zones late on a cold day, without the power to warm both at once.
-fn two_zone_mission(seed: Int) -> Mission {
-  drawn = drawn_mission(seed, zone_count: 2)
-  joints: List<Joint> = [drawn.joints[0], drawn.joints[2]]
-  both = Activity { ..drawn.activities[0], joints, minutes: 3, earliest_start: 21, latest_end: 24 }
-  Mission {
-    ..drawn,
-    air: drawn.air.map(_ => Temperature(0)),
-    activities: [both],
-    power_limit: Power(drawn.zones[0].warm_power + drawn.zones[1].warm_power - 1),
-    battery: none,
-  }
-}
-
-test "where two heaters compete, a battery that's just enough is missed under twice in a hundred" {
-  set_time_limit(120s)
-  var affordable = 0, missed = 0
-  for seed in 0..1000 {
-    mission = two_zone_mission(seed)
-    least = least_shared_energy(mission, [21]) else continue
-    affordable += 1
-    if starts(Mission { ..mission, battery: WattMinutes(least) }) != [21] { missed += 1 }
-  }
-
-  expect missed * 50 < affordable
-  expect affordable > 800
-}
-
-// Two activities that want the same joints, with no shortage of power or energy.
-fn contested_mission(seed: Int) -> Mission {
-  var mission = drawn_mission(seed, zone_count: 1), rng = random.new(u64(seed))
-  joints = copy mission.activities[0].joints
-  mission.activities = List.filled_by(2, at => {
-    (from, minutes) = (rng.below(10), 2 + rng.below(6))
-    Activity {
-      ..movement("activity {at}", 1 + at, joints, 0, 24),
-      minutes,
-      earliest_start: from,
-      latest_end: from + minutes + rng.below(8),
-    }
-  })
-
-  Mission { ..mission, power_limit: 100, battery: none }
-}
-
-test "two activities that want the same joints both run, if any two starts would serve them" {
-  var dropped = 0, missed = 0
-  for seed in 0..2000 {
-    mission = contested_mission(seed)
-    if not starts(mission).has(none) { continue }
-    dropped += 1
-    could_both_run =
-      mission.activities[0].starts().any(first => { could_run(mission, [first, none], 1) })
-
-    if could_both_run { missed += 1 }
-  }
-
-  expect missed == 0
-  expect 500 < dropped < 1500  // Both outcomes are well covered.
-}
-
-test "taking the lesser activities out of the mission doesn't bring back a dropped one" {
-  for seed in 0..1000 {
-    mission = drawn_mission(seed, zone_count: 1 + seed % 3)
-    for loss in make_plan(mission).dropped {
-      activity = mission.activities[loss.activity]
-      activities = mission.activities.filter(other => other.priority <= activity.priority)
-      at = activities.find(activity) else panic("it has its own priority")
-      expect starts(Mission { ..mission, activities })[at] is none
-    }
-  }
-}
-
-// Six short activities in order of priority, with room to move each other and a battery that's
-// likely to run out.
-fn roomy_mission(seed: Int) -> Mission {
-  var mission = drawn_mission(seed, zone_count: 1), rng = random.new(u64(seed))
-  joints = copy mission.joints
-  mission.activities = List.filled_by(6, at => {
-    minutes = 2 + rng.below(3)
-    earliest_start = rng.below(24 - minutes + 1)
-    Activity {
-      name: "activity {at}",
-      priority: 1 + at,
-      minutes,
-      motor_power: Power(rng.below(7)),
-      joints: [joints[rng.below(2)]],
-      earliest_start,
-      latest_end: min(earliest_start + minutes + rng.below(24), 24),
-    }
-  })
-
-  Mission { ..mission, battery: WattMinutes(40 + rng.below(80)) }
-}
-
-// Whether each activity runs. If they're in order of priority, the greater list is the better plan.
-fn runs(mission: Mission) -> List<Bool> { starts(mission).map(start => start is not none) }
-
-test "an activity that would run without the lesser ones is only dropped for a greater one" {
-  set_time_limit(120s)
-  var dropped = 0, wronged = 0
-  for seed in 0..3000 {
-    mission = roomy_mission(seed)
-    with_all = runs(mission)
-    for at in 0..5 {
-      if with_all[at] { continue }
-      dropped += 1
-      without_lesser = runs(Mission { ..mission, activities: mission.activities[..=at] })
-      if without_lesser[at] and without_lesser[..] > with_all[..=at] { wronged += 1 }
-    }
-  }
-
-  expect wronged == 0
-  expect dropped > 3000
-}
-
-test "no heater spends energy that another heating of its zone would save" {
-  var heated = 0
-  for seed in 0..1500 {
-    mission = drawn_mission(seed, zone_count: 1 + seed % 3)
-    schedule = make_plan(mission).schedule
-    expect_no_waste(mission, schedule)
-    heated += mission.zone_positions()
-      .count(zone => effort_of(mission, schedule, zone).watt_minutes > 0)
-  }
-
-  expect heated > 1000
-}
-
-test "of a zone's cheapest heatings, a plan has the one with the fewest warm-ups, each on one line" {
-  var pulsed = 0
-  for seed in 0..1500 {
-    var mission = drawn_mission(seed, zone_count: 1 + seed % 3)
-
-    // Ties are commonest where holding costs as much as warming, or both are free.
-    for edit zone in mission.zones {
-      if seed % 5 < 2 { zone.hold_power = zone.warm_power }
-      if seed % 25 == 2 { zone = Zone { ..zone, warm_power: 0, hold_power: 0 } }
-    }
-
-    schedule = make_plan(mission).schedule
-    expect_harmless(mission, schedule)
-    expect_no_waste(mission, schedule)
-    for zone in 0..mission.zones.size {
-      expect_whole_warm_ups(mission, schedule, zone)
-      if effort_of(mission, schedule, zone).warm_ups > 1 { pulsed += 1 }
-    }
-  }
-
-  expect pulsed > 100
-}
-
-// No two heaters compete. Either there's power for them all, or only one zone ever needs heat.
-fn mission_without_rivalry(seed: Int) -> Mission {
-  var mission = drawn_mission(seed, zone_count: 1 + seed % 3)
-  mission.battery = WattMinutes(seed / 2 % 90)
-  if mission.zones.size > 1 and seed % 2 == 0 { return Mission { ..mission, power_limit: 100 } }
-
-  hardened(mission)
-}
-
-// Only the first zone's joints ever need heat.
-fn hardened(mission: Mission) -> Mission {
-  activities =
-    mission.activities.map(activity => Activity { ..activity, joints: hardy(activity.joints) })
-  Mission { ..mission, joints: hardy(mission.joints), activities }
-}
-
-fn hardy(joints: [Joint]) -> List<Joint> {
-  joints.map(joint => Joint { ..joint, min: if joint.zone > 0 { 0 } else { joint.min } })
-}
-
-test "no start and no heating would pay for a dropped activity, and its shortfall is the least" {
-  set_time_limit(480s)
-  var short = 0, wronged = 0, overstated = 0
-  for seed in 0..3000 {
-    mission = mission_without_rivalry(seed)
-    battery = mission.battery else panic("it has one")
-    plan = make_plan(mission)
-    expect_harmless(mission, plan.schedule)
-    for loss in plan.dropped {
-      expect not finds_rivalry(mission, plan.schedule.starts, loss.activity)
-      chances = second_chances(mission, plan.schedule.starts, loss.activity)
-      least = chances.filter_map(tried => least_energy(mission, tried)).min() else {
-        expect loss.reason is :blocked(_)
-        continue
-      }
-
-      short += 1
-      if WattMinutes(least) <= battery {
-        wronged += 1
-      } else if loss.reason != :battery(WattMinutes(least) - battery) {
-        overstated += 1
-      }
-    }
-  }
-
-  expect (wronged, overstated) == (0, 0)
-  expect short > 1000
-}
-
-test "a zone that no activity uses changes no plan, and excuses no drop" {
-  var excused = 0
-  for seed in 0..600 {
-    mission = drawn_mission(seed, zone_count: 1 + seed % 3)
-    larger = Mission {
-      ..mission,
-      zones: mission.zones + [mast],
-      joints: mission.joints + [Joint { ..pan, zone: mission.zones.size }],
-    }
-
-    (plan, other) = (make_plan(mission), make_plan(larger))
-    expect other.schedule == Schedule { ..plan.schedule, heaters: plan.schedule.heaters + [[]] }
-    expect other.dropped == plan.dropped
-    excused += plan.dropped.count(loss => {
-      finds_rivalry(larger, plan.schedule.starts, loss.activity)
-        != finds_rivalry(mission, plan.schedule.starts, loss.activity)
-    })
-  }
-
-  expect excused == 0
-}
-
-test "a lone activity starts where its cheapest heating costs least" {
-  var heated = 0
-  for seed in 0..1000 {
-    drawn = drawn_mission(seed, zone_count: 1)
-    mission = Mission { ..drawn, activities: drawn.activities[..1], battery: none }
-    schedule = make_plan(mission).schedule
-    if schedule.starts[0] is none { continue }
-    chances = second_chances(mission, schedule.starts, 0)
-    expect least_energy(mission, schedule.starts)
-      == chances.filter_map(tried => least_energy(mission, tried)).min()
-    if not schedule.heaters[0].is_empty() { heated += 1 }
-  }
-
-  expect heated > 200
-}
-
-test "of equal priorities, the first in the file runs if any start and heating would pay for it" {
-  var ran = 0
-  for seed in 0..1000 {
-    var mission = drawn_mission(seed, zone_count: 1)
-    for edit activity in mission.activities { activity.priority = 1 }
-    alone = second_chances(mission, mission.activities.map(_ => none), 0)
-    least = alone.filter_map(tried => least_energy(mission, tried)).min() else continue
-    mission.battery = WattMinutes(least)
-    expect starts(mission)[0] is not none
-    ran += 1
-  }
-
-  expect ran > 500
-}
-
 // The first activity that loses its appeal, though the finished heaters would serve it. The tests
 // below expect one, so that they can't stop reaching that part of `finish` unnoticed.
 fn first_wronged(mission: Mission) -> Size? {
@@ -590,122 +180,12 @@ test "an appeal is granted if the battery pays for it once the heaters have chan
   expect_no_waste(mission, schedule)
 }
 
-// A drawn mission with thousandths in its numbers, and a spell of air that may be too hot.
-fn uneven_mission(seed: Int) -> Mission {
-  var mission = drawn_mission(seed, zone_count: 1 + seed % 3), rng = random.new(u64(seed))
-  for edit air in mission.air { air += Celsius.units(rng.below(1000)) }
-  for edit air in mission.air[rng.below(20)..][..5] { air += Celsius(seed % 4 * 4) }
-  for edit zone in mission.zones {
-    zone.warming_rate = Celsius.units(rng.below(4000))
-    zone.cooling_rate = Celsius.units(rng.below(2000))
-    zone.warm_power += Watts.units(rng.below(1000))
-    zone.hold_power += Watts.units(rng.below(1000))
-  }
-
-  power_limit = if seed % 2 == 0 { 100 } else { mission.power_limit }
-  Mission { ..mission, power_limit, battery: WattMinutes.units(rng.below(100_000)) }
-}
-
-// The model only knows whole numbers. But `make_plan` checks its own answer, and would panic.
-test "a mission with uneven numbers gets a plan, whose first shortfall is exactly what's lacking" {
-  var short = 0
-  for seed in 0..600 {
-    mission = uneven_mission(seed)
-    first = make_plan(mission).dropped.first() else continue
-    :battery(shortfall) = first.reason else continue
-    if first.activity != mission.by_priority()[0] or seed % 2 == 1 { continue }
-
-    // Equals stay put in an appeal, so only an activity that has none is judged by itself.
-    if mission.outranked_by(first.activity).size < mission.activities.size - 1 { continue }
-    enough = shortfall + (mission.battery else panic("it has one"))
-    expect starts(Mission { ..mission, battery: enough })[first.activity] is not none
-    expect starts(Mission { ..mission, battery: enough - 0.001 })[first.activity] is none
-    short += 1
-  }
-
-  expect short > 20
-}
-
-test "with follow-ups, no plan breaks a wait, does other harm or wastes heat" {
-  set_time_limit(120s)
-  var followed = 0
-  for seed in 0..1500 {
-    mission = linked_mission(seed, zone_count: 1 + seed % 3)
-    schedule = make_plan(mission).schedule
-    expect_harmless(mission, schedule)
-    expect_no_waste(mission, schedule)
-
-    for at, activity in mission.activities {
-      if schedule.starts[at] is not none { followed += activity.after.size }
-    }
-  }
-
-  expect followed > 800
-}
-
-test "a follow-up that can never run changes nothing for the others" {
-  set_time_limit(120s)
-  for seed in 0..600 {
-    mission = linked_mission(seed, zone_count: 1 + seed % 3)
-    (first, need) = (mission.activities[0], seed % mission.activities.size)
-    too_strong = Activity { ..first, priority: 1, motor_power: 100, after: [] }
-    activities = missions.with_needs(mission.activities + [following(too_strong, need)])
-    expect starts(Mission { ..mission, activities }) == starts(mission) + [none]
-  }
-}
-
 test "a need gives its slot back if the battery can't pay for its follow-up" {
   (unstow, survey) =
     (movement("Unstow", 9, [elbow], 100, 110), movement("Survey", 2, [elbow], 100, 110))
   mission = cold_day([unstow, following(movement("Drill", 1, [elbow], 0, 300), 0), survey])
   expect starts(Mission { ..mission, battery: 1800 }) == [100, 110, none]
   expect starts(Mission { ..mission, battery: 1799.999 }) == [none, none, 100]
-}
-
-// A margin of up to four degrees, which is wider than some of the drawn joints' ranges.
-fn with_margin(mission: Mission, seed: Int) -> Mission {
-  Mission { ..mission, margin: Margin(1 + seed / 6 % 4) }
-}
-
-test "with a margin, no plan moves a joint without it, does other harm or wastes heat" {
-  set_time_limit(120s)
-  var kept = 0
-  for seed in 0..1500 {
-    drawn = with_margin(drawn_mission(seed, zone_count: 1 + seed % 3), seed)
-    mission = if seed % 2 == 0 { drawn } else { with_drawn_links(drawn, seed) }
-    schedule = make_plan(mission).schedule
-    expect_harmless(mission, schedule)
-    expect_no_waste(mission, schedule)
-
-    kept += schedule.starts.count(start => start is not none)
-  }
-
-  expect kept > 1000
-}
-
-test "with a margin, no dropped activity could run, and a shortfall is the least with its heat" {
-  set_time_limit(120s)
-  var blocked = 0, short = 0
-  for seed in 0..1500 {
-    drawn = with_margin(drawn_mission(seed, zone_count: 1 + seed % 2), seed)
-    power_limit = if drawn.zones.size > 1 { 100 } else { drawn.power_limit }
-    battery = WattMinutes(seed % 97)
-    mission = Mission { ..drawn, power_limit, battery }
-    plan = make_plan(mission)
-    for loss in plan.dropped {
-      chances = second_chances(mission, plan.schedule.starts, loss.activity)
-      if chances.filter_map(tried => least_energy(mission, tried)).min() is some(least) {
-        expect WattMinutes(least) > battery
-        expect loss.reason == :battery(WattMinutes(least) - battery)
-        short += 1
-      } else {
-        expect loss.reason is :blocked(_)
-        blocked += 1
-      }
-    }
-  }
-
-  expect blocked > 500 and short > 500
 }
 
 // One movement of a joint with this range, on a day when it and the air stay at one temperature.
@@ -745,24 +225,4 @@ test "an idle joint needs no margin, and isn't overheated for another's" {
 
   expect starts(Mission { ..mission, margin: 5 }) != [none]
   expect starts(Mission { ..mission, margin: 5.001 }) == [none]
-}
-
-// At the highest priority where two plans' activities differ, `ours` has all that `theirs` has.
-fn expect_no_worse(mission: Mission, ours: [Minute?], theirs: [Minute?]) {
-  changed = mission.by_priority().filter(at => (ours[at] is none) != (theirs[at] is none))
-  levels = changed.chunks_by(at => mission.activities[at].priority)
-  if levels.first() is some(highest) { expect highest.all(at => ours[at] is not none) }
-}
-
-test "a battery that pays for the unlimited plan keeps the same activities, or better ones" {
-  set_time_limit(120s)
-  for seed in 0..4000 {
-    drawn = drawn_mission(seed, zone_count: 1 + seed % 3)
-    mission = (if seed % 2 == 0 { drawn } else { with_drawn_links(drawn, seed) }).without_battery()
-    unlimited = make_plan(mission).schedule
-    limited = Mission { ..mission, battery: unlimited.energy(mission) + WattMinutes(seed % 5 / 4) }
-    schedule = make_plan(limited).schedule
-    expect_no_worse(mission, schedule.starts, unlimited.starts)
-    expect_harmless(limited, schedule)
-  }
 }

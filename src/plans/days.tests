@@ -1,11 +1,11 @@
 // Plans for whole days on the example's rover.
-import ./mission_file
-import ./missions { Activity, Mission, with_needs }
-import ./planner { make_plan }
-import ./samples { following }
-import ./units { Minute, Power, TimeOfSol, WattMinutes }
+import ../mission_file
+import ../missions { Activity, Mission, with_needs }
+import ../planner { make_plan }
+import ../samples { following }
+import ../units { Minute, Power, TimeOfSol, WattMinutes }
 
-const example: [u8] = embed "../examples/sol.json"
+const example: [u8] = embed "../../examples/sol.json"
 
 // It has no battery limit.
 fn sol(activities: [Activity]) -> Mission {

@@ -1,12 +1,12 @@
 // Whole plans for missions with follow-ups, against a search of every start and every heating.
-import ./appeals { Dropped }
-import ./missions { Activity }
-import ./model {
+import ../appeals { Dropped }
+import ../missions { Activity, Mission }
+import ../model {
   can_be_heated, drawn_mission, least_energy, least_shared_energy, linked_mission, waits_its_turn,
 }
-import ./planner { make_plan }
-import ./samples { following }
-import ./units { WattMinutes }
+import ../planner { make_plan, starts }
+import ../samples { following }
+import ../units { Minute, WattMinutes }
 
 // These activities, and all that they need. It goes by the `after` lists alone.
 fn with_all_needs(mission: Mission, take found: List<Int>) -> List<Int> {
@@ -103,11 +103,11 @@ test "no drop whose needs run has a slot, and every drop gets the first reason t
 }
 
 // Whether the battery pays for these starts, with the heaters sharing the power.
-fn is_paid_for(mission: Mission, starts: [Minute?]) -> Bool {
+fn is_paid_for(mission: Mission, tried: [Minute?]) -> Bool {
   // The first is only a bound, but it's much quicker.
-  least_energy(mission, starts) is some(bound)
+  least_energy(mission, tried) is some(bound)
     and mission.can_afford(WattMinutes(bound))
-    and least_shared_energy(mission, starts) is some(least)
+    and least_shared_energy(mission, tried) is some(least)
     and mission.can_afford(WattMinutes(least))
 }
 
@@ -228,4 +228,15 @@ test "up to three linked activities of any priorities all run, if any starts wou
 
   expect missed == 0
   expect fitted > 500
+}
+
+test "a follow-up that can never run changes nothing for the others" {
+  set_time_limit(120s)
+  for seed in 0..600 {
+    mission = linked_mission(seed, zone_count: 1 + seed % 3)
+    (first, need) = (mission.activities[0], seed % mission.activities.size)
+    too_strong = Activity { ..first, priority: 1, motor_power: 100, after: [] }
+    activities = missions.with_needs(mission.activities + [following(too_strong, need)])
+    expect starts(Mission { ..mission, activities }) == starts(mission) + [none]
+  }
 }
