@@ -29,3 +29,11 @@ test "pairs are also found among many activities" {
   expect paired(looks + [reach, movement("Twist", 1, [wrist], 130, 300)], [50, 60, 70, 80, 20, 290])
     == [50, 60, 70, 80, 130, 130]
 }
+
+test "a pair's tie goes by the coldest air that either meets, and then by the earlier starts" {
+  // Stow would be in warmer air just after Fixed than just before it, for the same energy.
+  (fixed, stow) = (movement("Fixed", 1, [elbow], 100, 110), movement("Stow", 1, [elbow], 0, 300))
+  var mission = cold_day([fixed, stow])
+  for edit air in mission.air[110..=120] { air = -79 }
+  expect share_warm_ups(mission, drafted(mission, [100, 290])).starts == [100, 90]
+}
