@@ -8,8 +8,8 @@ from pathlib import Path
 
 sys.dont_write_bytecode = True
 sys.path.append(str(Path(__file__).parent.parent / "test"))
-from measuring import plan_within_limits
-from replay import make_mission, with_chains
+from helpers.missions import make_mission, with_chains
+from helpers.program import plan_within_limits
 
 for seed, battery_wh in enumerate([1000, 2000, 3000, 10000] * 3):
     for free_share in (0.5, 1):

@@ -9,14 +9,9 @@ from pathlib import Path
 
 sys.dont_write_bytecode = True
 sys.path.append(str(Path(__file__).parent.parent / "test"))
-from measuring import plan_within_limits, saved_mission
-
-SOL = 1480
-FORECAST = [(0, -78), (360, -88), (540, -62), (720, -34), (870, -26), (1200, -66), (SOL, -78)]
-
-
-def clock(minute):
-    return "%02d:%02d" % divmod(minute, 60)
+from helpers.missions import saved_mission
+from helpers.program import plan_within_limits
+from helpers.sol import SOL, clock, forecast
 
 
 def even_heater(rng, capacity=100):
@@ -38,8 +33,7 @@ def slow_heater(rng):
 
 
 def mission_of(zones, activities, **battery):
-    forecast = [{"time": clock(minute), "air_c": degrees} for minute, degrees in FORECAST]
-    return {"power_limit_w": 200, "forecast": forecast, "zones": zones, "activities": activities,
+    return {"power_limit_w": 200, "forecast": forecast(), "zones": zones, "activities": activities,
             **battery}
 
 

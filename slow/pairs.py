@@ -12,8 +12,9 @@ from pathlib import Path
 
 sys.dont_write_bytecode = True
 sys.path.append(str(Path(__file__).parent.parent / "test"))
-from days import around, example_rover, total_wh, verdicts
-from replay import SOL, minute_of
+from helpers.missions import around, example_rover
+from helpers.program import total_wh, verdicts
+from helpers.sol import SOL, minute_of
 
 
 def span(activity):

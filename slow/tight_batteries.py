@@ -11,8 +11,8 @@ from pathlib import Path
 
 sys.dont_write_bytecode = True
 sys.path.append(str(Path(__file__).parent.parent / "test"))
-from measuring import plan_within_limits
-from tight_battery import EVEN, SLOW, steps
+from helpers.missions import EVEN, SLOW, steps
+from helpers.program import plan_within_limits
 
 ORDERS = {"falling": range(1, 51), "rising": range(50, 0, -1), "equal": [1] * 50}
 

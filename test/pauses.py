@@ -8,8 +8,9 @@ import random
 import sys
 
 sys.dont_write_bytecode = True
-from days import around, example_rover, total_wh, verdicts
-from replay import SOL
+from helpers.missions import around, example_rover
+from helpers.program import total_wh, verdicts
+from helpers.sol import SOL
 
 # Steps take turns between the arm, which needs the most heat, and the other zones.
 JOINTS = [["drive", "pan"], ["drill", "drill", "shoulder"]]

@@ -7,7 +7,8 @@ import re
 import sys
 
 sys.dont_write_bytecode = True
-from measuring import plan_within_limits, saved_mission
+from helpers.missions import saved_mission
+from helpers.program import plan_within_limits
 
 plans = {name: plan_within_limits(name, saved_mission(name))
          for name in ("long.json", "slow.json", "even.json")}

@@ -2,16 +2,14 @@
 import fcntl
 import json
 import os
+import re
 import subprocess
 import time
+from concurrent.futures import ThreadPoolExecutor
 from contextlib import contextmanager
-from pathlib import Path
+from decimal import Decimal
 
 MAX_BYTES = 2_000_000_000
-
-
-def saved_mission(name):
-    return json.loads((Path(__file__).parent / "missions" / name).read_text())
 
 
 @contextmanager
@@ -41,3 +39,18 @@ def plan_within_limits(name, mission, max_seconds=None):
     assert peak_bytes < MAX_BYTES, f"{name} took too much memory"
     assert max_seconds is None or seconds < max_seconds, f"{name} took too long"
     return printed
+
+
+def total_wh(rover, activities):
+    """What their plan takes, or None if it drops any."""
+    printed = subprocess.run([os.environ["PROGRAM"], "-"], check=True, capture_output=True,
+                             input=json.dumps({**rover, "activities": activities}).encode()).stdout
+    if printed.endswith(b"  None.\n"):
+        return Decimal(re.search(r"Total +(\S+)", printed.decode())[1])
+
+
+@sole_planner()
+def verdicts(judge, seeds):
+    """What `judge` says of each seed, leaving out those for which it gives None."""
+    with ThreadPoolExecutor(os.cpu_count()) as pool:
+        return [verdict for verdict in pool.map(judge, seeds) if verdict is not None]

@@ -1,75 +1,18 @@
-#!/usr/bin/env python3
-"""Plans full-size missions with the built program, and replays the timeline that it prints.
+"""A model that replays the plan which was printed for a drawn mission.
 
 The replay reads only the mission and the printed text, as an engineer would. It counts in
 thousandths of a degree and of a watt, so it's exact. It also works out each zone's cheapest heating
 for itself, and expects the timeline's to cost the same. A mission with a margin is replayed in air
 that's colder by that much too.
 """
-import random
 import re
-import sys
 from decimal import Decimal
 
-sys.dont_write_bytecode = True
-from measuring import plan_within_limits
-
-SOL = 1480
-FORECAST = [(0, -78), (360, -88), (540, -62), (720, -34), (870, -26), (1200, -66), (SOL, -78)]
-
-
-def clock(minute):
-    return "%02d:%02d" % divmod(minute, 60)
-
-
-def minute_of(text):
-    return int(text[:2]) * 60 + int(text[3:])
+from .sol import FORECAST, SOL, minute_of
 
 
 def milli(number):
     return int(Decimal(str(number)) * 1000)
-
-
-def make_mission(seed, activity_count, zone_count, battery_wh, cooling_rates=(0.125, 0.3, 0.5)):
-    rng = random.Random(seed)
-    zones = [{
-        "name": f"zone{z}",
-        "warm_w": rng.randint(20, 90),
-        "hold_w": rng.randint(40, 150) / 10,
-        "warming_c_per_min": rng.choice([0.5, 0.875, 1, 1.5]),
-        "cooling_c_per_min": rng.choice(cooling_rates),
-        "joints": [{"name": f"joint{z}{side}", "min_c": rng.choice([-55, -40, -20]),
-                    "max_c": rng.choice([-10, 50])} for side in "ab"],
-    } for z in range(zone_count)]
-    joints = [joint["name"] for zone in zones for joint in zone["joints"]]
-    activities = []
-    for number in range(activity_count):
-        minutes = rng.randint(5, 90)
-        start = rng.choice([0, rng.randint(0, SOL - minutes)])
-        end = rng.choice([SOL, min(SOL, start + minutes + rng.randint(0, 300))])
-        activities.append({
-            "name": f"activity{number}", "priority": rng.randint(1, 10), "minutes": minutes,
-            "motor_w": rng.randint(10, 110), "joints": rng.sample(joints, rng.randint(1, 3)),
-            "earliest_start": clock(start), "latest_end": clock(end),
-        })
-    forecast = [{"time": clock(minute), "air_c": degrees} for minute, degrees in FORECAST]
-    return {"power_limit_w": 180, "battery_wh": battery_wh, "forecast": forecast, "zones": zones,
-            "activities": activities}
-
-
-def with_chains(mission, seed, free_share):
-    """Links the first thirty activities in threes. About `free_share` of them lose their windows."""
-    rng, activities = random.Random(seed), mission["activities"]
-    for number, activity in enumerate(activities[:30]):
-        if rng.random() < free_share:
-            activity.update(earliest_start=clock(0), latest_end=clock(SOL))
-        if number % 3:
-            least, slack = rng.choice([0, 0, 5, 20]), rng.choice([None, 0, 30, 120])
-            link = {"activity": activities[number - 1]["name"], "min_wait_minutes": least}
-            if slack is not None:
-                link["max_wait_minutes"] = least + slack
-            activity["after"] = [link]
-    return mission
 
 
 def air_at(minute):
@@ -130,8 +73,7 @@ def least_heat(zone, floors, spare):
     return states[-1][1]
 
 
-def check(mission):
-    printed = plan_within_limits("the drawn mission", mission, max_seconds=30)
+def check_plan(mission, printed):
     timeline, budget, dropped = printed.split("\n\n")
     rows = []
     for line in timeline.splitlines()[2:]:
@@ -184,13 +126,3 @@ def check(mission):
     assert abs(milli(re.search(r"Total +(\S+)", budget)[1]) * 60 - sum(load)) <= 300  # 0.005 Wh
     assert {line.split()[0] for line in dropped.splitlines()[2:]} == set(waiting)
     assert len(waiting) < len(mission["activities"]) * 2 // 3, "too little was planned"
-
-
-if __name__ == "__main__":
-    check(make_mission(seed=1, activity_count=20, zone_count=4, battery_wh=900))
-    check(make_mission(seed=2, activity_count=50, zone_count=12, battery_wh=2000))
-    check(make_mission(seed=3, activity_count=50, zone_count=12, battery_wh=10000))
-    check(make_mission(seed=4, activity_count=50, zone_count=12, battery_wh=1500,
-                       cooling_rates=(0.05, 0.1, 0.137)))
-    check(with_chains(make_mission(seed=5, activity_count=50, zone_count=12, battery_wh=1500),
-                      seed=5, free_share=0.7))
