@@ -25,8 +25,6 @@ pub fn place_all(mission: Mission, take draft: Draft, waiting: [Int], aim: Aim) 
   claim if result is some(fuller) { fuller.keeps(old draft) and fuller.has_all(waiting) }
 
   for turn, at in waiting {
-    invariant draft.keeps(old draft) and draft.has_all(waiting[..turn])
-
     if draft.starts[at] is not none { continue }
     linked = linked_with(mission, [at], among: waiting[turn..]).keys()
     draft = try if linked.size == 1 {

@@ -64,6 +64,8 @@ pub fn make_plan(mission: Mission) -> Plan {
   // Finishing a draft is slow, and doesn't change its starts if it has every activity.
   if not draft.starts.has(none)
       and not mission.can_afford(least_plan_energy(unlimited, draft.starts)) {
+    // The battery wouldn't pay for those starts with any heating, so there's nothing to fall back
+    // on.
     prove every other: Schedule {
       if is_safe(unlimited, other) and other.starts == draft.starts {
         not keeps_battery(mission, other)
@@ -103,7 +105,6 @@ fn finish(mission: Mission, take draft: Draft) -> Plan {
 
   loop {
     decreases loss(mission, draft.starts)
-    invariant (old draft.starts).has(none) or draft.starts == old draft.starts
 
     (schedule, dropped) = hear_appeals(mission, copy draft)
     proof stays_no_worse(mission, old draft.starts, draft.starts, schedule.starts)
@@ -168,9 +169,6 @@ fn arrange_around(mission: Mission, take fairer: Draft, winner: Size, before: [M
   claim is_no_worse(mission, before, result.starts)
 
   fuller = with_follow_ups(mission, fairer, winner)
-  spec won = fuller.starts
-  proof making_way_gains(mission, before, won, winner)
-  arranged = arrange(mission, fuller, mission.outranked_by(winner))
-  proof stays_no_worse(mission, before, won, arranged.starts)
-  arranged
+  proof making_way_gains(mission, before, fuller.starts, winner)
+  arrange(mission, fuller, mission.outranked_by(winner))
 }
