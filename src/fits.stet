@@ -27,11 +27,13 @@ pub Fit is Ordered
 // holds. Their waits aren't looked at.
 pub fn Fit.of(mission: Mission, draft: Draft, members: [Int], starts: [Minute]) -> Fit? {
   fuller = try draft.adding_all(mission, members, starts)
-  chills = List.filled_by(members.size, member => {
+  var chills = List.filled_by(members.size, member => {
     -coldest_air(mission, mission.activities[members[member]], starts[member])
   })
 
-  Fit { energy: fuller.energy, chills: chills.sorted().reversed(), starts }
+  chills.sort()
+  chills.reverse()
+  Fit { energy: fuller.energy, chills, starts }
 }
 
 pub fn Fit.lead_start(self) -> Minute { @starts[0] }
