@@ -288,7 +288,8 @@ with plans that pin them in those ways, every ten minutes.
 
 The program sets no limit of its own on either, but its scripts hold missions of up to 50 activities
 to half a minute and 2 GB. The times below were measured on four cores. A slower machine can miss
-the half a minute with even zones, and even.json has taken up to 42 seconds on one.
+the half a minute with the slowest of these missions, and even.json has taken up to 42 seconds on
+one.
 
 Twenty activities in 5 zones take 1 to 3 seconds, and 50 in 12 zones take 4 to 14 seconds. A hundred
 in 16 zones, which is nearly twice what fits in a day, take about 40 seconds.
